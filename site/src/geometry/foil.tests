@@ -1,0 +1,34 @@
+fn expect_lobes_touch(shape: Shape, count: Int) {
+  lobes = foil(shape, count)
+  expect lobes.points(4.0).all(point => shape.holds(point, margin: 1e-3))
+  for i, lobe in lobes.curves {
+    expect shape.outline().gap(Outline { curves: [lobe] }) < 1e-3
+    expect lobe.length() > 1.0
+    if i > 0 {
+      expect lobes.curves[i - 1].at(1.0).distance(lobe.at(0.0)) < 1e-3
+    }
+  }
+}
+
+test "a ring's lobes are alike, touch it from inside and have a cusp between each two" {
+  count = each(2..=max_lobes)
+  ring = Shape.ring(Ring { center: xy(300.0, 200.0), radius: 80.0 })
+  expect_lobes_touch(ring, count)
+
+  lobes = foil(ring, count)
+  expect lobes.corners().size == count
+  expect lobes.curves.all(lobe => lobe.length().is_near(lobes.curves[0].length(), 1e-6))
+  expect lobes.curves[0].at(0.5).distance(xy(300.0, 120.0)) < 1e-6
+}
+
+test "an arch's lobes touch it from inside, however steep it is" {
+  count = each(1..=max_lobes)
+  apex = each(284.0, 227.0, 100.0)
+  arch = Shape.arch(Arch { left: 100.0, right: 300.0, apex, spring: 400.0, foot: 600.0 })
+  expect_lobes_touch(arch, count)
+  expect foil(arch, count).corners().size == count - 1
+}
+
+test "a single lobe is a smaller ring that touches the top" {
+  expect_lobes_touch(:ring(Ring { center: xy(300.0, 200.0), radius: 80.0 }), 1)
+}

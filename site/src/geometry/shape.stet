@@ -1,0 +1,215 @@
+// What a mark can be: a pointed arch, a ring or a bar. Each is made only of lines and compass arcs.
+import json { Json }
+import ./curve { Arc, Curve }
+import ./gap { other_side }
+import ./outline { Outline }
+import ./point { Bounds, Point, xy }
+
+// The size of the floor that's drawn on. One unit stands for a centimeter.
+pub const floor_width = 640.0
+pub const floor_height = 800.0
+
+pub const least_radius = 12.0
+pub const least_span = 30.0
+pub const least_length = 20.0
+
+// An arch's rise is at least this much of its span. At a half it would be round, and have no tip.
+pub const least_rise = 0.58
+
+// Two arcs rise from the level `spring` to a tip at the level `apex`, and their centers are on the
+// spring line. The legs go down to `foot`, where a whole window has a sill.
+pub data Arch { left: F64, right: F64, apex: F64, spring: F64, foot: F64, has_sill: Bool = false }
+pub data Ring { center: Point, radius: F64 }
+
+// `bow` is how far the bar's middle stands out to its left, so it's zero for a straight one.
+pub data Bar { from: Point, to: Point, bow: F64 = 0.0 }
+
+pub type Shape = arch(Arch) | ring(Ring) | bar(Bar)
+
+pub Arch is Json
+pub Ring is Json
+pub Bar is Json
+pub Shape is Json
+
+pub fn Arch.span(self) -> F64 { @right - @left }
+pub fn Arch.rise(self) -> F64 { @spring - @apex }
+pub fn Arch.axis(self) -> F64 { (@left + @right) / 2.0 }
+pub fn Arch.tip(self) -> Point { xy(@axis(), @apex) }
+pub fn Arch.radius(self) -> F64 { @span() / 4.0 + @rise() * @rise() / @span() }
+
+// Where the compass stands to draw the left arc, and the right one.
+pub fn Arch.centers(self) -> (Point, Point) {
+  (xy(@left + @radius(), @spring), xy(@right - @radius(), @spring))
+}
+
+pub fn Arch.head(self) -> Outline {
+  (for_left, for_right) = @centers()
+  Outline {
+    curves: [
+      :arc(Arc.clockwise(for_left, xy(@left, @spring), @tip())),
+      :arc(Arc.clockwise(for_right, @tip(), xy(@right, @spring))),
+    ],
+  }
+}
+
+// The left side, the right side and the sill if there's one, running clockwise.
+pub fn Arch.sides(self) -> List<Outline> {
+  var sides = @head().curves.map(curve => Outline { curves: [curve] })
+  if @foot > @spring {
+    sides[0].curves.insert(0, :straight(xy(@left, @foot), xy(@left, @spring)))
+    sides[1].curves.push(:straight(xy(@right, @spring), xy(@right, @foot)))
+  }
+
+  if @has_sill {
+    sides.push(Outline { curves: [:straight(xy(@right, @foot), xy(@left, @foot))] })
+  }
+
+  sides
+}
+
+// The arch that's drawn from the same centers, this much further out.
+pub fn Arch.grown(self, by: F64) -> Arch {
+  apex = @spring - other_side(@radius() + by, @radius() - @span() / 2.0)
+  Arch { ..self, left: @left - by, right: @right + by, apex, foot: @foot + by }
+}
+
+pub fn Bar.is_upright(self) -> Bool { @bow == 0.0 and @from.x == @to.x }
+pub fn Bar.is_level(self) -> Bool { @bow == 0.0 and @from.y == @to.y }
+
+pub fn Bar.curve(self) -> Curve {
+  if @bow == 0.0 { return :straight(@from, @to) }
+  half = @from.distance(@to) / 2.0
+  signed_radius = (half * half + @bow * @bow) / (2.0 * @bow)
+  center = @from.toward(@to, 0.5) + (@to - @from).unit().turned() * (signed_radius - @bow)
+  sweep = 4.0 * (@bow / half).atan()
+  :arc(Arc { center, radius: signed_radius.abs(), start: (@from - center).angle(), sweep })
+}
+
+// The stretches of the outline, each of which a ring could touch once.
+pub fn Shape.sides(self) -> List<Outline> {
+  match self {
+    :arch(arch) => arch.sides()
+    :ring(ring) => [Outline { curves: [:arc(Arc { center: ring.center, radius: ring.radius })] }]
+    :bar(bar) => [Outline { curves: [bar.curve()] }]
+  }
+}
+
+pub fn Shape.outline(self) -> Outline {
+  is_closed = match self {
+    :arch(arch) => arch.has_sill
+    :ring(_) => true
+    :bar(_) => false
+  }
+
+  Outline { curves: @sides().flat_map(side => side.curves), is_closed }
+}
+
+pub fn Shape.bounds(self) -> Bounds {
+  match self {
+    :arch(arch) => Bounds { left: arch.left, top: arch.apex, right: arch.right, bottom: arch.foot }
+    :ring(ring) => Bounds.around([ring.center - ring.radius, ring.center + ring.radius])
+    :bar(_) => @outline().bounds()
+  }
+}
+
+pub fn Shape.gap(self, other: Shape) -> F64 { @outline().gap(other.outline()) }
+
+// Whether a point is in the opening, or less than `margin` outside it. A bar has no opening.
+pub fn Shape.holds(self, point: Point, margin: F64 = 0.0) -> Bool {
+  match self {
+    :arch(arch) => {
+      (for_left, for_right) = arch.centers()
+      level = xy(point.x, min(point.y, arch.spring))
+      furthest = max(level.distance(for_left), level.distance(for_right))
+      point.y <= arch.foot + margin and furthest <= arch.radius() + margin
+    }
+    :ring(ring) => point.distance(ring.center) <= ring.radius + margin
+    :bar(_) => false
+  }
+}
+
+// Roughly the area of the opening, which is only used to compare shapes.
+pub fn Shape.area(self) -> F64 {
+  match self {
+    :arch(arch) => arch.span() * (arch.foot - arch.spring + 0.7 * arch.rise())
+    :ring(ring) => 3.14 * ring.radius * ring.radius
+    :bar(_) => 0.0
+  }
+}
+
+// Whether a smaller shape lies in this one's opening, but for a little spill over the edge.
+pub fn Shape.encloses(self, other: Shape) -> Bool {
+  if other.area() >= @area() { return false }
+  points = other.outline().points(25.0)
+  points.count(point => @holds(point, margin: 8.0)) * 10 >= points.size * 7
+}
+
+pub fn Shape.moved(self, by: Point) -> Shape {
+  match self {
+    :arch(arch) => :arch(Arch {
+      ..arch,
+      left: arch.left + by.x,
+      right: arch.right + by.x,
+      apex: arch.apex + by.y,
+      spring: arch.spring + by.y,
+      foot: arch.foot + by.y,
+    })
+    :ring(ring) => :ring(Ring { ..ring, center: ring.center + by })
+    :bar(bar) => :bar(Bar { ..bar, from: bar.from + by, to: bar.to + by })
+  }
+}
+
+pub fn Shape.mirrored(self, axis: F64) -> Shape {
+  match self {
+    :arch(arch) =>
+      :arch(Arch { ..arch, left: 2.0 * axis - arch.right, right: 2.0 * axis - arch.left })
+    :ring(ring) => :ring(Ring { ..ring, center: ring.center.mirrored(axis) })
+    :bar(bar) =>
+      :bar(Bar { from: bar.from.mirrored(axis), to: bar.to.mirrored(axis), bow: -bar.bow })
+  }
+}
+
+// The numbers that give its place and size.
+pub fn Shape.measures(self) -> List<F64> {
+  match self {
+    :arch(arch) => [arch.left, arch.right, arch.apex, arch.spring, arch.foot]
+    :ring(ring) => [ring.center.x, ring.center.y, ring.radius]
+    :bar(bar) => [bar.from.x, bar.from.y, bar.to.x, bar.to.y, bar.bow]
+  }
+}
+
+// The same kind of shape, with other measures.
+pub fn Shape.with_measures(self, measures: [F64]) -> Shape {
+  match (self, measures) {
+    (:arch(arch), [left, right, apex, spring, foot]) =>
+      :arch(Arch { ..arch, left, right, apex, spring, foot })
+    (:ring(_), [x, y, radius]) => :ring(Ring { center: xy(x, y), radius })
+    (:bar(_), [x, y, to_x, to_y, bow]) => :bar(Bar { from: xy(x, y), to: xy(to_x, to_y), bow })
+    else => panic("those are the measures of another kind of shape")
+  }
+}
+
+// The most that any one measure differs. Shapes of different kinds are infinitely far apart.
+pub fn Shape.difference(self, other: Shape) -> F64 {
+  if (self, other) is not (:arch(_), :arch(_)) | (:ring(_), :ring(_)) | (:bar(_), :bar(_)) {
+    return F64.infinity()
+  }
+
+  theirs = other.measures()
+  var most = 0.0
+  for i, mine in @measures() { most = max(most, (mine - theirs[i]).abs()) }
+  most
+}
+
+// Whether it's large enough to carve, the right way up, and not far off the floor.
+pub fn Shape.is_sound(self) -> Bool {
+  if not @measures().all(measure => -floor_height <= measure <= 2.0 * floor_height) { return false }
+  match self {
+    :arch(arch) => arch.span() >= least_span
+      and arch.rise() >= least_rise * arch.span() - 1e-6
+      and arch.foot >= arch.spring
+    :ring(ring) => ring.radius >= least_radius
+    :bar(bar) =>
+      bar.from.distance(bar.to) >= least_length and (bar.bow == 0.0 or bar.bow.abs() >= 1.0)
+  }
+}
