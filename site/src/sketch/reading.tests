@@ -1,0 +1,100 @@
+import math { pi }
+import ../geometry/foil { foil }
+import ../geometry/outline { Outline }
+import ../geometry/point { polar, xy }
+import ./hand { trace_by_hand }
+
+const middle = xy(300.0, 300.0)
+const roundel = Shape.ring(Ring { center: middle, radius: 90.0 })
+const light = Arch { left: 200.0, right: 400.0, apex: 130.0, spring: 300.0, foot: 600.0 }
+
+// `count` bumps that would fill a circle, of which the stroke has those from `from` to `to`. They
+// stand out from a circle of radius `base`, or in from it if `height` is negative.
+fn bumps(count: Int, from: F64, to: F64, base: F64 = 55.0, height: F64 = 28.0) -> List<Point> {
+  List.filled_by(241, i => {
+    along = from + (to - from) * F64(i) / 240.0
+    point = middle + polar(tau * along / F64(count), base + height * (pi * along).sin().abs())
+    xy(point.x.round(), point.y.round())
+  })
+}
+
+fn counted(rough: [Point], host: Shape) -> (Int, Bool)? {
+  :scallops(0, found, is_whole) = read_stroke(rough, [host]) else return none
+  (found.size, is_whole)
+}
+
+fn shapes_read(rough: [Point], shapes: [Shape]) -> List<Shape> {
+  :figures(figures) = read_stroke(rough, shapes) else return []
+  figures.map(figure => figure.shape)
+}
+
+test "scallops all round a ring are counted once each, wherever the pen starts and stops" {
+  count = each(3..=16)
+  start = each(0.0, 0.3, 0.5)
+  overlap = each(-0.1, 0.0, 0.6)
+  rough = bumps(count, start, start + F64(count) + overlap)
+  expect counted(rough, roundel) == (count, true)
+  expect counted(rough.reversed(), roundel) == (count, true)
+}
+
+test "a run of scallops is counted, whether they bulge out or in" {
+  drawn = each(1..=6)
+  expect counted(bumps(8, 0.0, F64(drawn)), roundel) == (drawn, false)
+  expect counted(bumps(8, 0.0, F64(drawn), base: 88.0, height: -25.0), roundel) == (drawn, false)
+}
+
+test "scallops that hang in from all round the rim are counted" {
+  count = each(3..=12)
+
+  // A bump that didn't reach past the chord between its ends would just be the side of a blob.
+  to_chord = 88.0 * (1.0 - (pi / F64(count)).cos())
+  rough = bumps(count, 0.0, F64(count), base: 88.0, height: -to_chord - 18.0)
+  expect counted(rough, roundel) == (count, true)
+}
+
+test "a shaky hand's foil is counted, in a small ring or a large one" (seed: u8) {
+  count = 3 + Int(seed) % 8
+  radius = [35.0, 60.0, 180.0][Int(seed) % 3]
+  lobes = foil(:ring(Ring { center: middle, radius: 0.88 * radius }), count)
+  ring = Shape.ring(Ring { center: middle, radius })
+  expect counted(trace_by_hand(lobes, 0.05 * radius, seed), ring) == (count, true)
+  expect counted(trace_by_hand(Outline { curves: [lobes.curves[1]] }, 1.0, seed), ring)
+    == (1, false)
+}
+
+test "a wobbly circle in a ring is a ring, and a line is a spoke" (seed: u8) {
+  inner = Shape.ring(Ring { center: middle + xy(10.0, 0.0), radius: 50.0 })
+  expect shapes_read(trace_by_hand(inner.outline(), 6.0, seed), [roundel]) is [:ring(_)]
+  expect shapes_read([middle, middle + xy(60.0, 60.0)], [roundel]) is [:bar(_)]
+}
+
+test "a flower by itself is a ring that has lobes" {
+  count = each(3..=10)
+  :figures([figure]) = read_stroke(bumps(count, 0.0, F64(count)), []) else panic("no figure")
+  expect figure.scallops.size == count
+  expect figure.shape.difference(:ring(Ring { center: middle, radius: 83.0 })) < 4.0
+}
+
+test "scallops across the head of an arch are its lobes" (seed: u8) {
+  count = [3, 4, 5, 7][Int(seed) % 4]
+  rough = trace_by_hand(foil(:arch(light.grown(-8.0)), count), 4.0, seed)
+  expect counted(rough, :arch(light)) == (count, true)
+  expect counted(rough.reversed(), :arch(light)) == (count, true)
+}
+
+test "a plain arch in an arch isn't taken for scallops" (seed: u8) {
+  rough = trace_by_hand(Shape.arch(light.grown(-35.0)).outline(), 6.0, seed)
+  expect shapes_read(rough, [:arch(light)]) is [:arch(_)]
+}
+
+test "arches drawn in a row without lifting the pen are read one by one" {
+  left = Arch { left: 200.0, right: 300.0, apex: 220.0, spring: 300.0, foot: 300.0 }
+  right = Arch { ..left, left: 300.0, right: 400.0 }
+  rough = trace_by_hand(Outline { curves: left.head().curves + right.head().curves }, 3.0, 1)
+  [first, second] = shapes_read(rough, [:arch(light)]) else panic("there aren't two")
+  expect first.difference(:arch(left)) < 22.0 and second.difference(:arch(right)) < 22.0
+}
+
+test "scallops belong to the smallest opening that they're in" {
+  expect read_stroke(bumps(8, 0.0, 2.0), [:arch(light), roundel]) is :scallops(1, [_, _], false)
+}

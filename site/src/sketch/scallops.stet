@@ -1,0 +1,90 @@
+// Counts the scallops in a stroke. Each count is a list with one point on each scallop, so that the
+// page can number them, and show just what it counted. The strokes have to be steadied.
+import math { tau }
+import ../geometry/point { Point, turn_between }
+import ../geometry/shape { Ring }
+import ./stroke
+
+// A stroke that turns back by this many radians has a cusp there, and not just a wobble.
+const least_dent = 0.85
+
+// The positions of the highs and lows among some values, which alternate. The ends are included,
+// and a swing that's smaller than `least` is ignored.
+pub fn extremes(values: [F64], least: F64) -> List<Int> {
+  var found = List<Int>(), low = 0, high = 0
+  var is_rising: Bool? = none
+  for i, value in values {
+    if value < values[low] { low = i }
+    if value > values[high] { high = i }
+    if is_rising != true and value - values[low] >= least {
+      found.push(low)
+      (is_rising, high) = (true, i)
+    } else if is_rising != false and values[high] - value >= least {
+      found.push(high)
+      (is_rising, low) = (false, i)
+    }
+  }
+
+  if is_rising is some(ends_high) { found.push(if ends_high { high } else { low }) }
+  found
+}
+
+// Whether the stroke goes all the way round a point, or very nearly.
+pub fn goes_round(points: [Point], center: Point) -> Bool {
+  stroke.winding(points, center).abs() >= 0.92 * tau
+}
+
+// The scallops of a stroke that goes all the way round. What overlaps its start isn't counted again.
+pub fn all_round(points: [Point], ring: Ring) -> List<Point> {
+  windings = stroke.windings(points, ring.center)
+  lap = points[..windings.find_where(angle => angle.abs() > tau) else points.size]
+
+  // Starting and ending at the deepest cusp leaves every scallop whole.
+  distances = lap.map(point => point.distance(ring.center))
+  deepest = distances.find(distances.min() else 0.0) else return []
+  swings(lap[deepest..] + lap[..deepest + 1], ring)
+}
+
+// The scallops of a stroke that goes part of the way round. A lone curve is one scallop.
+pub fn part_way_round(points: [Point], ring: Ring) -> List<Point> {
+  found = swings(points, ring)
+  if found.is_empty() and not points.is_empty() { [points[points.size / 2]] } else { found }
+}
+
+// A scallop swings away from the ring's center and back. Some people draw them the other way, in
+// from the rim and out again, so either will do.
+fn swings(points: [Point], ring: Ring) -> List<Point> {
+  distances = points.map(point => point.distance(ring.center))
+  range = (distances.max() else 0.0) - (distances.min() else 0.0)
+  turns = extremes(distances, max(max(2.5, 0.04 * ring.radius), 0.2 * range))
+  List.filled_by(max(turns.size - 1, 0) / 2, i => points[turns[2 * i + 1]])
+}
+
+// The positions at which a stroke that runs clockwise turns sharply the other way.
+pub fn dents(points: [Point]) -> List<Int> {
+  var headings: List<F64> = [0.0]
+  for i in 2..points.size {
+    before = (points[i - 1] - points[i - 2]).angle()
+    turn = turn_between(before, (points[i] - points[i - 1]).angle())
+
+    // A hairpin could be measured either way round, but it's always a cusp.
+    headings.push(headings[i - 2] + (if turn > 2.4 { turn - tau } else { turn }))
+  }
+
+  turns = extremes(headings, least_dent)
+  var found = List<Int>()
+  for i in 1..turns.size {
+    if headings[turns[i]] < headings[turns[i - 1]] { found.push((turns[i - 1] + turns[i] + 1) / 2) }
+  }
+
+  // A pen often makes a hook as it lands or lifts.
+  found.filter(at => points.size < at * 20 < points.size * 19)
+}
+
+// The scallops of a stroke that runs along the head of an arch, from one side to the other.
+pub fn along_head(points: [Point]) -> List<Point> {
+  last = points.last() else return []
+  clockwise = if points[0].x < last.x { points.list() } else { points.reversed() }
+  ends = [0] + dents(clockwise) + [points.size - 1]
+  List.filled_by(ends.size - 1, i => clockwise[(ends[i] + ends[i + 1]) / 2])
+}
