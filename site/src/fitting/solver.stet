@@ -1,0 +1,117 @@
+// Moves and resizes marks, as little as it can, until some ties hold. It uses Newton's method.
+import ../geometry/shape { Shape }
+import ./tie { Tie, exact }
+
+const max_rounds = 16
+const longest_step = 20.0
+
+// Ties often repeat each other, and without a little slack their equations couldn't be solved.
+const slack = 1e-8
+
+// How one miss changes with one measure of one mark, and how freely that measure moves.
+data Slope { mark: Int, measure: Int, slope: F64, freedom: F64 }
+data Equation { miss: F64, slopes: List<Slope> = [] }
+
+// It's none if the ties can't all hold. The mark at `newest` gives way before the others do.
+pub fn solve(start: [Shape], ties: [Tie], newest: Int) -> List<Shape>? {
+  var shapes = start.list()
+  for _ in 0..max_rounds {
+    if ties.all(tie => tie.miss(shapes) < exact / 100.0) { return shapes }
+    equations = ties.flat_map(tie => equations_of(tie, shapes, newest))
+    shapes = stepped(shapes, equations)
+    if not shapes.all(shape => shape.is_sound()) { return none }
+  }
+
+  none
+}
+
+// How freely each of a mark's measures moves. An arch can only rise or sink at its tip, and a whole
+// window not even that. An upright or a level bar can only stretch.
+fn freedoms(shape: Shape, is_newest: Bool) -> List<F64> {
+  free = if is_newest { 1.0 } else { 0.03 }
+  match shape {
+    :arch(arch) => [0.0, 0.0, if arch.has_sill { 0.0 } else { 0.001 }, 0.0, 0.0]
+    :ring(_) => [free, free, free]
+    :bar(bar) if bar.is_upright() => [0.0, free, 0.0, free, 0.0]
+    :bar(bar) if bar.is_level() => [free, 0.0, free, 0.0, 0.0]
+    :bar(_) => [free, free, free, free, 0.0]
+  }
+}
+
+fn equations_of(tie: Tie, shapes: [Shape], newest: Int) -> List<Equation> {
+  var equations = tie.misses(shapes).map(miss => Equation { miss })
+  var trial = shapes.list()
+  (first, second) = tie.marks()
+  marks: List<Int> = if first == second { [first] } else { [first, second] }
+  for mark in marks {
+    for measure, freedom in freedoms(shapes[mark], mark == newest) {
+      if freedom == 0.0 { continue }
+      trial[mark] = nudged(shapes[mark], measure, 1e-5)
+      for i, miss in tie.misses(trial) {
+        slope = (miss - equations[i].miss) / 1e-5
+        equations[i].slopes.push(Slope { mark, measure, slope, freedom })
+      }
+    }
+
+    trial[mark] = shapes[mark]
+  }
+
+  equations
+}
+
+fn nudged(shape: Shape, measure: Int, by: F64) -> Shape {
+  var measures = shape.measures()
+  measures[measure] += by
+  shape.with_measures(measures)
+}
+
+// Each equation pulls its marks along its slopes, and the pulls are chosen to cancel every miss.
+fn stepped(shapes: [Shape], equations: [Equation]) -> List<Shape> {
+  var rows = equations.map(row => equations.map(column => coupling(row, column)) + [-row.miss])
+  for i in 0..rows.size { rows[i][i] += slack }
+
+  var moves = shapes.map(shape => shape.measures().map(_ => 0.0))
+  for i, pull in solve_linear(rows) {
+    for part in equations[i].slopes {
+      moves[part.mark][part.measure] += pull * part.slope * part.freedom
+    }
+  }
+
+  longest = moves.flat_map(move => move.map(by => by.abs())).max() else 0.0
+  scale = longest_step / max(longest, longest_step)
+  List.filled_by(shapes.size, mark => {
+    measures = shapes[mark].measures()
+    shapes[mark].with_measures(
+      List.filled_by(measures.size, i => measures[i] + moves[mark][i] * scale)
+    )
+  })
+}
+
+// How much a pull on one equation changes another's miss.
+fn coupling(a: Equation, b: Equation) -> F64 {
+  var total = 0.0
+  for mine in a.slopes {
+    for theirs in b.slopes {
+      is_shared = mine.mark == theirs.mark and mine.measure == theirs.measure
+      if is_shared { total += mine.slope * theirs.slope * mine.freedom }
+    }
+  }
+
+  total
+}
+
+// Gaussian elimination, where each row ends with its right side. The matrix is positive definite,
+// so its rows needn't be reordered.
+fn solve_linear(take given: List<List<F64>>) -> List<F64> {
+  var rows = given
+  size = rows.size
+  for pivot in 0..size {
+    for row in 0..size {
+      factor = rows[row][pivot] / rows[pivot][pivot]
+      if row == pivot or factor == 0.0 { continue }
+      for column in pivot..=size { rows[row][column] -= factor * rows[pivot][column] }
+    }
+  }
+
+  List.filled_by(size, i => rows[i][size] / rows[i][i])
+}
