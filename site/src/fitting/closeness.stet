@@ -12,13 +12,41 @@ pub const max_shift = 48.0
 
 // Whether marks that were drawn as `before` may be changed to `after`.
 pub fn is_allowed(before: [Shape], after: [Shape]) -> Bool {
+  claim if result { after.size == before.size }
+  claim if result {
+    every i in 0..after.size {
+      after[i].is_sound() and after[i].difference(before[i]) <= max_shift
+    }
+  }
+
+  claim if result {
+    every i in 0..after.size {
+      every j in 0..i {
+        if would_touch(after[i], after[j]) { are_close(before[i], before[j]) }
+      }
+    }
+  }
+
   if after.size != before.size { return false }
-  for i, shape in after {
-    if not shape.is_sound() or not shape.difference(before[i]) <= max_shift { return false }
+  for i in 0..after.size {
+    invariant every done in 0..i {
+      every j in 0..done {
+        if would_touch(after[done], after[j]) { are_close(before[done], before[j]) }
+      }
+    }
+
+    if not (after[i].is_sound() and after[i].difference(before[i]) <= max_shift) { return false }
     for j in 0..i {
-      if shape.gap(after[j]) <= bar_width and not before[i].gap(before[j]) <= reach { return false }
+      invariant every done in 0..j {
+        if would_touch(after[i], after[done]) { are_close(before[i], before[done]) }
+      }
+
+      if would_touch(after[i], after[j]) and not are_close(before[i], before[j]) { return false }
     }
   }
 
   true
 }
+
+pub fn are_close(a: Shape, b: Shape) -> Bool { a.gap(b) <= reach }
+pub fn would_touch(a: Shape, b: Shape) -> Bool { a.gap(b) <= bar_width }

@@ -52,7 +52,8 @@ pub fn Tie.miss(self, shapes: [Shape]) -> F64 { @misses(shapes).sum(miss => miss
 // Where the two marks touch, if the tie holds. Mirror images needn't touch.
 pub fn Tie.place(self, shapes: [Shape]) -> Point? {
   match self {
-    :tangent(ring, other, side) => shapes[other].sides()[side].nearest(shapes[ring].bounds().middle())
+    :tangent(ring, other, side) =>
+      shapes[other].sides()[side].nearest(shapes[ring].bounds().middle())
     :lands(mark, _, end) | :meets(mark, _, end, _) => ends(shapes[mark])[end]
     :mirrors(_, _, _) => none
   }
@@ -61,8 +62,11 @@ pub fn Tie.place(self, shapes: [Shape]) -> Point? {
 // A bar's two ends, or an arch's tip and then its feet.
 fn ends(shape: Shape) -> List<Point> {
   match shape {
-    :arch(arch) =>
-      [arch.tip(), Point { x: arch.left, y: arch.foot }, Point { x: arch.right, y: arch.foot }]
+    :arch(arch) => [
+      arch.tip(),
+      Point { x: arch.left, y: arch.foot },
+      Point { x: arch.right, y: arch.foot },
+    ]
     :ring(_) => []
     :bar(bar) => [bar.from, bar.to]
   }
@@ -113,9 +117,13 @@ fn tangents(shapes: [Shape], mark: Int, ring: Ring) -> List<Tie> {
   near.filter(side => not near.any(front => hides(front, side))).map(side => side.tie)
 }
 
-// Where an arch springs from an upright, a ring can only rest on whichever is in front.
+// Where an arch springs from an upright, a ring can only rest on whichever is in front. A side
+// that the ring already touches is never hidden, or a new mark could pull the two apart.
 fn hides(front: NearSide, behind: NearSide) -> Bool {
-  not front.is_ring and not behind.is_ring and front.room < behind.room - exact
+  if behind.room.abs() < exact { return false }
+  not front.is_ring
+    and not behind.is_ring
+    and front.room < behind.room - exact
     and front.direction.dot(behind.direction) > 0.8
 }
 
@@ -124,11 +132,17 @@ fn landings(shapes: [Shape], mark: Int, end: Int) -> List<Tie> {
   var found = List<Tie>()
   for other, shape in shapes {
     // An end that's outside a ring is the ring's own business, as a tangent.
-    if other == mark or (shape is :ring(_) and not shape.holds(shapes[mark].bounds().middle())) { continue }
+    if other == mark or (shape is :ring(_) and not shape.holds(shapes[mark].bounds().middle())) {
+      continue
+    }
+
     nearest = shape.outline().nearest(point)
     if nearest.distance(point) > reach { continue }
 
-    if ends(shape).all(tip => tip.distance(nearest) > exact) { found.push(:lands(mark, other, end)) }
+    if ends(shape).all(tip => tip.distance(nearest) > exact) {
+      found.push(:lands(mark, other, end))
+    }
+
     for other_end, tip in ends(shape) {
       if tip.distance(point) <= reach { found.push(:meets(mark, other, end, other_end)) }
     }
@@ -150,7 +164,9 @@ pub fn symmetries(shapes: [Shape]) -> List<Tie> {
     if shape is :bar(_) { continue }
     axis = axis_of(shape, shapes)
     for other in mark..shapes.size {
-      if shape.mirrored(axis).difference(shapes[other]) < exact { found.push(:mirrors(mark, other, axis)) }
+      if shape.mirrored(axis).difference(shapes[other]) < exact {
+        found.push(:mirrors(mark, other, axis))
+      }
     }
   }
 

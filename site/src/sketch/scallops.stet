@@ -25,7 +25,10 @@ pub fn extremes(values: [F64], least: F64) -> List<Int> {
     }
   }
 
-  if is_rising is some(ends_high) { found.push(if ends_high { high } else { low }) }
+  if is_rising is some(ends_high) {
+    found.push(if ends_high { high } else { low })
+  }
+
   found
 }
 
@@ -34,7 +37,8 @@ pub fn goes_round(points: [Point], center: Point) -> Bool {
   stroke.winding(points, center).abs() >= 0.92 * tau
 }
 
-// The scallops of a stroke that goes all the way round. What overlaps its start isn't counted again.
+// The scallops of a stroke that goes all the way round. What overlaps its start isn't counted
+// again.
 pub fn all_round(points: [Point], ring: Ring) -> List<Point> {
   windings = stroke.windings(points, ring.center)
   lap = points[..windings.find_where(angle => angle.abs() > tau) else points.size]

@@ -46,7 +46,10 @@ pub fn centroid(stroke: [Point]) -> Point {
 pub fn windings(stroke: [Point], center: Point) -> List<F64> {
   var total = 0.0, angles = List<F64>()
   for i, point in stroke {
-    if i > 0 { total += turn_between((stroke[i - 1] - center).angle(), (point - center).angle()) }
+    if i > 0 {
+      total += turn_between((stroke[i - 1] - center).angle(), (point - center).angle())
+    }
+
     angles.push(total)
   }
 

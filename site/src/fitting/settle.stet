@@ -1,0 +1,80 @@
+// Fits a new mark in among its neighbors. The tidier and the solver only propose, and nothing that
+// they propose is used unless `is_allowed` agrees.
+import ../geometry/shape { Shape }
+import ./closeness { bar_width, is_allowed, max_shift, reach }
+import ./solver { solve }
+import ./tidy { tidied }
+import ./tie { Tie, contacts, exact, symmetries }
+
+// Only this many of the nearest misses are tried, so that a crowded corner can't stall the page.
+const max_attempts = 10
+
+data Fitting { shapes: List<Shape>, touch_count: Int }
+
+// `drawn` has the marks as they stand, with the one at `newest` as it was just drawn or dropped.
+pub fn settle(drawn: [Shape], newest: Int) -> List<Shape> {
+  require 0 <= newest < drawn.size
+
+  claim result.size == drawn.size
+
+  // Two marks whose stones would touch were already close.
+  claim every i in 0..drawn.size {
+    every j in 0..i {
+      if result[i].gap(result[j]) <= bar_width { drawn[i].gap(drawn[j]) <= reach }
+    }
+  }
+
+  // No mark is changed by much, or shrunk to less than can be carved.
+  claim every i in 0..drawn.size {
+    identical(result[i], drawn[i])
+      or (result[i].is_sound() and result[i].difference(drawn[i]) <= max_shift)
+  }
+
+  proposed = best_fitting(drawn, newest)?.shapes else drawn.list()
+  if is_allowed(drawn, proposed) { proposed } else { drawn.list() }
+}
+
+// Tries each tidier form of the new mark and then the mark as it was drawn, and keeps the first of
+// those that touch the most neighbors.
+fn best_fitting(drawn: [Shape], newest: Int) -> Fitting? {
+  others = drawn[..newest] + drawn[newest + 1..]
+  var best: Fitting? = none
+  for form in tidied(drawn[newest], others) + [drawn[newest]] {
+    var start = drawn.list()
+    start[newest] = form
+    if not is_allowed(drawn, start) { continue }
+    fitting = close_gaps(drawn, start, newest)
+    if fitting.touch_count > (best?.touch_count else -1) { best = fitting }
+  }
+
+  best
+}
+
+// Keeps the ties that already hold, and adds the new mark's near misses, the nearest first. One
+// that can't be had along with those before it is left out.
+fn close_gaps(drawn: [Shape], start: [Shape], newest: Int) -> Fitting {
+  found = contacts(start)
+  var held = symmetries(start) + found.filter(tie => tie.miss(start) < exact)
+  var shapes = start.list()
+
+  wanted = found.filter(tie => tie.involves(newest) and tie.miss(start) >= exact)
+  for attempt, tie in wanted.sorted_by(tie => tie.miss(start)) {
+    if attempt == max_attempts { break }
+    held.push(tie)
+    if solve(start, held, newest) is some(solved) and is_allowed(drawn, solved) {
+      shapes = solved
+    } else {
+      _ = held.pop()
+    }
+  }
+
+  Fitting { touch_count: touch_count(held, shapes, newest), shapes }
+}
+
+// The number of different places at which the new mark is tied to others.
+fn touch_count(held: [Tie], shapes: [Shape], newest: Int) -> Int {
+  places = held.filter(tie => tie.involves(newest)).filter_map(tie => tie.place(shapes))
+  Set.of(
+    places.map(place => (place.x.round().to_int_clamped(), place.y.round().to_int_clamped()))
+  ).size
+}

@@ -1,0 +1,120 @@
+import ../geometry/point { xy }
+import ../geometry/shape { Arch, Bar, Ring }
+
+fn ring(x: F64, y: F64, radius: F64) -> Shape { :ring(Ring { center: xy(x, y), radius }) }
+
+fn upright(x: F64, top: F64, bottom: F64) -> Shape {
+  :bar(Bar { from: xy(x, top), to: xy(x, bottom) })
+}
+
+fn head(left: F64, right: F64, apex: F64, spring: F64) -> Shape {
+  :arch(Arch { left, right, apex, spring, foot: spring })
+}
+
+// An equilateral window, 400 wide, in the middle of the floor.
+const window = Shape.arch(Arch {
+  left: 120.0,
+  right: 520.0,
+  apex: 53.589838486,
+  spring: 400.0,
+  foot: 740.0,
+  has_sill: true,
+})
+
+fn drawn_in_turn(marks: [Shape]) -> List<Shape> {
+  var shapes = List<Shape>()
+  for i, mark in marks { shapes = settle(shapes + [mark], newest: i) }
+  shapes
+}
+
+fn two_lights() -> List<Shape> {
+  [
+    window,
+    upright(331.0, 412.0, 725.0),
+    head(130.0, 309.0, 232.0, 409.0),
+    head(333.0, 512.0, 219.0, 390.0),
+  ]
+}
+
+test "a rough two-light window becomes the one in the textbooks" {
+  shapes = drawn_in_turn(two_lights() + [ring(326.0, 182.0, 88.0)])
+  expect shapes[1].outline().svg() == "M320 400L320 740"
+  expect shapes[2].difference(head(120.0, 320.0, 226.795, 400.0)) < 0.1
+  expect shapes[3].difference(head(320.0, 520.0, 226.795, 400.0)) < 0.1
+
+  // Its ring's radius is a quarter of the span, and its center is 300 from each springing point.
+  expect shapes[4].difference(ring(320.0, 400.0 - 50000.0.sqrt(), 100.0)) < 0.1
+}
+
+test "a ring that's close to another is made to touch it, and one that isn't is left alone" {
+  near = drawn_in_turn([ring(100.0, 200.0, 60.0), ring(100.0, 351.0, 60.0)])
+  expect near[0].gap(near[1]) < 1e-3
+
+  apart = [ring(100.0, 200.0, 60.0), ring(100.0, 353.0, 60.0)]
+  expect drawn_in_turn(apart) == apart
+}
+
+test "rings that overlap a little are eased apart until they just touch" {
+  [:ring(a), :ring(b)] = drawn_in_turn([ring(100.0, 200.0, 60.0), ring(100.0, 300.0, 60.0)])
+    else panic("they aren't rings")
+  expect a.center.distance(b.center).is_near(a.radius + b.radius, 1e-3)
+}
+
+test "a ring isn't grown to touch one side if that would bring it against another that was far" {
+  // The ring is 30 from the left upright, the top and the bottom, and 34 from the right upright.
+  rails = [80.0, 240.0].map(y => Shape.bar(Bar { from: xy(0.0, y), to: xy(230.0, y) }))
+  drawn =
+    [upright(40.0, 0.0, 400.0), upright(204.0, 0.0, 400.0)] + rails + [ring(120.0, 160.0, 50.0)]
+  shapes = settle(drawn, newest: 4)
+  expect shapes[4].gap(shapes[0]) < 1e-3
+  expect shapes[4].gap(shapes[1]) > bar_width
+}
+
+test "three rough rings in a window's head all come to touch, and stay symmetrical" {
+  shapes = drawn_in_turn([
+    window,
+    ring(316.0, 175.0, 78.0),
+    ring(226.0, 322.0, 82.0),
+    ring(408.0, 330.0, 88.0),
+  ])
+  for i in 0..4 {
+    for j in 0..i { expect shapes[i].gap(shapes[j]) < 1e-3 }
+  }
+
+  expect shapes[2].mirrored(320.0).difference(shapes[3]) < 1e-3
+  expect shapes[1].bounds().middle().x.is_near(320.0, 1e-3)
+}
+
+test "uprights are spaced evenly if they nearly were" {
+  shapes = drawn_in_turn([window, upright(260.0, 470.0, 730.0), upright(378.0, 481.0, 752.0)])
+  expect shapes[1..].map(shape => shape.outline().svg())
+    == ["M253.33 470L253.33 740", "M386.67 470L386.67 740"]
+}
+
+type Step = Int where 0 <= it <= 20
+type Sample = ring(Step, Step, Step) | upright(Step, Step) | head(Step, Step, Step)
+
+fn Sample.shape(self) -> Shape {
+  match self {
+    :ring(x, y, size) => ring(130.0 + 19.0 * F64(x), 90.0 + 21.0 * F64(y), 20.0 + 4.0 * F64(size))
+    :upright(x, top) => upright(130.0 + 19.0 * F64(x), 90.0 + 21.0 * F64(top), 730.0)
+    :head(x, y, size) => {
+      (left, spring, span) = (110.0 + 15.0 * F64(x), 300.0 + 9.0 * F64(y), 60.0 + 7.0 * F64(size))
+      head(left, left + span, spring - 0.8 * span, spring)
+    }
+  }
+}
+
+test "whatever is added, rings that touched still do" (samples: [Sample; 5]) {
+  before = drawn_in_turn([window] + samples[1..].map(sample => sample.shape()))
+  after = settle(before + [samples[0].shape()], newest: before.size)
+  for tie in contacts(before).filter(tie => tie is :tangent(_, _, _) and tie.miss(before) < 1e-3) {
+    expect tie.miss(after) < exact
+  }
+}
+
+test "an upright that's drawn through a ring's edge doesn't pull the ring off what it touched" {
+  before = drawn_in_turn([window, ring(130.0, 111.0, 56.0)])
+  after = settle(before + [upright(168.0, 90.0, 730.0)], newest: 2)
+  expect before[0].gap(before[1]) < exact and after[0].gap(after[1]) < exact
+}
