@@ -100,9 +100,10 @@ fn tidy_arch(drawn: Arch, others: [Shape]) -> Arch {
   arch = leveled_arch(placed_arch(drawn, others), others)
   alike = arches(others)
     .filter(other => (other.span() - arch.span()).abs() < 1.0 and other.spring == arch.spring)
+  equilateral = arch.spring - equilateral_rise * arch.span()
   apex = snapped(arch.apex, alike.map(other => other.apex), reach)
-    else (snapped(arch.apex, [arch.spring - equilateral_rise * arch.span()], 0.07 * arch.span())
-      else arch.apex)
+    else snapped(arch.apex, [equilateral], min(stray, 0.07 * arch.span()))
+    else arch.apex
   Arch { ..arch, apex: min(apex, arch.spring - least_rise * arch.span()) }
 }
 
@@ -127,12 +128,22 @@ fn leveled_arch(arch: Arch, others: [Shape]) -> Arch {
   tops = uprights(near).map(bar => bar.from.y)
   siblings = arches(others).filter(other => other.span().is_near(arch.span(), reach))
   spring = snapped(arch.spring, siblings.map(other => other.spring), reach)
-    else (snapped(arch.spring, tops + arches(near).map(other => other.spring), reach)
-      else arch.spring)
+    else snapped(arch.spring, tops + arches(near).map(other => other.spring), reach)
 
-  has_legs = arch.foot - arch.spring > 0.15 * arch.span()
-  sills =
-    near.filter_map(shape => if shape is :bar(bar) and bar.is_level() { bar.from.y } else { none })
-  foot = snapped(arch.foot, tops + sills + arches(near).map(other => other.foot), reach)
-  Arch { ..arch, spring, foot: if has_legs { max(foot else arch.foot, spring) } else { spring } }
+  if arch.foot - arch.spring < 0.15 * arch.span() {
+    return Arch { ..arch, spring: spring else arch.spring, foot: spring else arch.spring }
+  }
+
+  // It's hard to see just where a leg becomes an arc, so that level gives way before the tip does.
+  equilateral = arch.apex + equilateral_rise * arch.span()
+  level = spring else snapped(arch.spring, [equilateral], 0.1 * arch.span()) else arch.spring
+  footings = tops
+    + near
+      .filter(shape => shape is :arch(_) or (shape is :bar(bar) and bar.is_level()))
+      .map(shape => shape.bounds().bottom)
+  Arch {
+    ..arch,
+    spring: level,
+    foot: max(snapped(arch.foot, footings, reach) else arch.foot, level),
+  }
 }

@@ -1,0 +1,71 @@
+// A design is the marks on the floor. This is the only file that can change one.
+import json { Json }
+import ../fitting/closeness { are_close, would_touch }
+import ../fitting/settle { settle }
+import ../geometry/foil { LobeCount, foil }
+import ../geometry/outline { Outline }
+import ../geometry/point { Point }
+import ../geometry/shape { Shape }
+import ./ornament { Ornament }
+
+pub const max_marks = 60
+
+pub type SoundShape = Shape where it.is_sound()
+
+// `stroke` is the rough line that the shape was read from.
+pub data Mark { shape: SoundShape, stroke: List<Point> = [], ornament: Ornament = Ornament() }
+
+pub type Design { pub readonly marks: List<Mark> = [] }
+
+pub Mark is Json
+pub Design is Json
+
+// The lobes that are drawn on the floor and carved in stone, with one arc for each.
+pub fn Mark.foil(self) -> Outline {
+  claim @shape is :bar(_) or result.curves.size == @ornament.lobes
+
+  foil(@shape, @ornament.lobes)
+}
+
+pub fn Design.new() -> Design { Design {} }
+
+pub fn Design.shapes(self) -> List<Shape> { @marks.map(mark => mark.shape) }
+
+// Takes `marks` as they were drawn, and fits the one at `newest` in among the rest. No other
+// function gives a mark a shape.
+pub fn Design.fitted(take marks: List<Mark>, newest: Int) -> Design {
+  require 0 <= newest < marks.size
+
+  claim result.marks.size == marks.size
+  claim every i in 0..marks.size { identical(result.marks[i].ornament, marks[i].ornament) }
+  claim every i in 0..marks.size {
+    every j in 0..i {
+      if would_touch(result.marks[i].shape, result.marks[j].shape) {
+        are_close(marks[i].shape, marks[j].shape)
+      }
+    }
+  }
+
+  shapes = settle(marks.map(mark => mark.shape), newest)
+  Design { marks: List.filled_by(marks.size, i => Mark { ..marks[i], shape: shapes[i] }) }
+}
+
+pub fn Design.remove(edit self, at: Int) { _ = @marks.remove(at) }
+
+pub fn Design.count_in(
+  edit self,
+  at: Int,
+  found: [Point],
+  stroke: [Point],
+  is_whole: Bool,
+) -> Bool {
+  @marks[at].ornament.count_in(found, stroke, is_whole)
+}
+
+pub fn Design.correct(edit self, at: Int, lobes: LobeCount) {
+  require 0 <= at < @marks.size
+
+  claim @marks.size == old @marks.size and @marks[at].ornament.lobes == lobes
+
+  @marks[at].ornament.correct(lobes)
+}

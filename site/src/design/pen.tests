@@ -1,0 +1,104 @@
+import json
+import ../geometry/foil { foil }
+import ../geometry/outline { Outline }
+import ../geometry/shape { Ring }
+import ../sketch/hand { trace_by_hand }
+
+const frame = Arch { left: 120.0, right: 520.0, apex: 60.0, spring: 400.0, foot: 740.0 }
+const roundel = Shape.ring(Ring { center: xy(320.0, 250.0), radius: 80.0 })
+
+fn sketched(outlines: [Outline]) -> Design {
+  var design = Design()
+  for seed, outline in outlines {
+    design = draw(design, trace_by_hand(outline, 4.0, seed)).design
+  }
+
+  design
+}
+
+fn only_window(design: Design) -> Arch {
+  [:arch(arch)] = design.shapes() else panic("there isn't just one arch")
+  arch
+}
+
+test "a window is the same whether it's drawn in one stroke or in several, in any order" {
+  [left_leg, left_arc, right_arc, right_leg] = Shape.arch(frame)
+      .outline().curves
+      .map(curve => Outline { curves: [curve] })
+    else panic("no legs")
+  ways: List<List<Outline>> = [
+    [Shape.arch(frame).outline()],
+    frame.sides(),
+    [left_leg, right_leg, frame.head()],
+    [frame.head(), right_leg],
+    [left_leg, right_leg, left_arc, right_arc],
+    [left_leg, left_arc, right_arc],
+  ]
+  arch = only_window(sketched(ways[each(0..6)]))
+
+  // A leg runs smoothly into its arc, so the line is compared, and not the level where they meet.
+  meant = Shape.arch(Arch { ..frame, has_sill: true }).outline()
+  expect arch.has_sill and arch.tip().distance(frame.tip()) < 16.0
+  expect Shape.arch(arch).outline().points(20.0).all(point => meant.distance(point) < 16.0)
+}
+
+test "a circle can be drawn in two halves" {
+  circle = roundel.outline()
+  quarter = circle.length() / 4.0
+  design =
+    sketched([circle.part(quarter, 3.0 * quarter), circle.part(3.0 * quarter, 5.0 * quarter)])
+  expect design.marks.size == 1 and design.marks[0].shape.difference(roundel) < 8.0
+}
+
+test "a line that's drawn over again isn't added twice" {
+  design = sketched([Shape.arch(frame).outline(), roundel.outline()])
+  expect draw(design, trace_by_hand(roundel.outline(), 4.0, 9)) fails Refusal.already_there
+  expect draw(design, [xy(130.0, 745.0), xy(515.0, 738.0)]) fails Refusal.already_there
+}
+
+test "a window loses its own sill when another is drawn round it" {
+  light = Arch { left: 220.0, right: 420.0, apex: 300.0, spring: 480.0, foot: 650.0 }
+  design = sketched([Shape.arch(light).outline(), Shape.arch(frame).outline()])
+  expect design.shapes().map(shape => shape.outline().is_closed) == [false, true]
+}
+
+test "scallops that are drawn one at a time give the ring a lobe each" {
+  lobes = foil(:ring(Ring { center: xy(320.0, 250.0), radius: 70.0 }), 5).curves
+  drawn = each(1..=5)
+  design = sketched([roundel.outline()] + lobes[..drawn].map(lobe => Outline { curves: [lobe] }))
+  expect design.marks.size == 1 and design.marks[0].foil().curves.size == drawn
+}
+
+test "a scallop too many is refused" {
+  var design = sketched([roundel.outline()])
+  design.correct(0, 24)
+  lobe = foil(roundel, 6).curves[0]
+  expect draw(
+    design,
+    trace_by_hand(Outline { curves: [lobe] }, 1.0, 1),
+  ) fails Refusal.too_many_lobes
+}
+
+test "the floor holds sixty marks" {
+  rings = List.filled_by(61, i => Mark {
+    shape: :ring(Ring {
+      center: xy(40.0 + 75.0 * F64(i % 8), 40.0 + 75.0 * F64(i / 8)),
+      radius: 15.0,
+    }),
+  })
+
+  expect add_mark(rings[..59], rings[59]).design.marks.size == 60
+  expect add_mark(rings[..60], rings[60]) fails Refusal.too_many_marks
+}
+
+test "any strokes at all leave a design that can be saved and read back" (
+  strokes: List<List<(u8, u8)>>,
+) {
+  var design = sketched([Shape.arch(frame).outline(), roundel.outline()])
+  for steps in strokes {
+    rough = steps.map(((x, y)) => xy(F64(x) * 2.5, F64(y) * 3.0))
+    design = draw(design, rough).design catch _ { continue }
+  }
+
+  expect json.decode<Design>(json.encode(design)) == design
+}
