@@ -24,9 +24,10 @@ pub fn Outline.at(self, distance: F64) -> Point {
   curve.at(share)
 }
 
-// The stretch between two distances along it. On a closed outline, `to` may be in a second lap.
+// The stretch between two distances along it. A closed outline goes round again, for one lap.
 pub fn Outline.part(self, from: F64, to: F64) -> Outline {
-  var curves = List<Curve>(), start = 0.0
+  var curves = List<Curve>()
+  var start = if @is_closed { from - from.floor_mod(@length()) } else { 0.0 }
   for _ in 0..(if @is_closed { 2 } else { 1 }) {
     for curve in @curves {
       length = curve.length()

@@ -21,4 +21,5 @@ expect slice().distance(xy(12.0, 16.0)).is_near(10.0, 1e-9)
 test "a part of a closed outline can run past its start" {
   length = slice().length()
   expect slice().part(length - 3.0, length + 4.0).svg() == "M0 3L0 0L4 0"
+  expect slice().part(2.0 * length - 3.0, 2.0 * length + 4.0).svg() == "M0 3L0 0L4 0"
 }

@@ -1,0 +1,73 @@
+// Chooses where courses are cut into blocks.
+import ../geometry/point { Point }
+import ./course { Course, Molding }
+import ./stretches { Stretch, stretches_where }
+
+// A joint cuts straight across a course, at `distance` along it. `along` is the course's heading.
+pub data Joint { course: Int, distance: F64, center: Point, along: Point, molding: Molding }
+
+// A joint reaches half the stone's width from its center, so this leaves it well clear of a tip.
+pub fn clearance(molding: Molding) -> F64 { molding.width + 4.0 }
+
+// The joints of each course come in order along it.
+pub fn joints_of(courses: [Course]) -> List<Joint> {
+  // No joint falls on a pointed tip, whether that's on its own course or on any other.
+  claim every joint in result {
+    every course in courses {
+      every tip in course.tips() { joint.center.distance(tip) >= joint.molding.width + 4.0 }
+    }
+  }
+
+  tips = courses.flat_map(course => course.tips())
+  proposed(courses, tips).filter(joint => is_clear(joint.center, joint.molding, tips))
+}
+
+fn is_clear(point: Point, molding: Molding, tips: [Point]) -> Bool {
+  tips.all(tip => point.distance(tip) >= clearance(molding))
+}
+
+// Where two courses run together, they're carved from one stone. A foil is set into its opening
+// afterward, and is never part of anything else.
+pub fn can_merge(a: Molding, b: Molding) -> Bool { a == b and not a.is_cusp() }
+
+// Joints are spread along each stretch in which a course runs by itself, away from any tip.
+fn proposed(courses: [Course], tips: [Point]) -> List<Joint> {
+  bounds = courses.map(course => course.outline.bounds())
+  var joints = List<Joint>()
+  for index, course in courses {
+    (outline, molding) = (course.outline, course.molding)
+    rivals = List.filled_by(courses.size, i => i).filter(i =>
+      i != index and can_merge(courses[i].molding, molding)
+        and bounds[i].is_within(molding.width + 2.0, bounds[index]))
+    free = stretches_where(outline, point =>
+      is_clear(point, molding, tips)
+        and rivals.all(i => courses[i].outline.distance(point) > molding.width + 1.0))
+
+    for stretch in free {
+      for distance in spread(stretch, course) {
+        (curve, share) = outline.locate(distance)
+        joints.push(Joint { course: index, distance, center: curve.at(share), along: curve.heading(share), molding })
+      }
+    }
+  }
+
+  joints
+}
+
+fn spread(stretch: Stretch, course: Course) -> List<F64> {
+  block = course.molding.block_length
+  if course.outline.is_closed and stretch.length() >= course.outline.length() {
+    count = 2 * (stretch.length() / block / 2.0).round().to_int_clamped(1, 100)
+    return List.filled_by(count, i => stretch.length() * F64(i) / F64(count))
+  }
+
+  // A small foil is pierced from a single slab.
+  if stretch.length() < (if course.molding.is_cusp() { 90.0 } else { 5.0 }) { return [] }
+  if stretch.length() < block { return [(stretch.from + stretch.to) / 2.0] }
+
+  // The stone at a tip or a junction keeps a short stub, and equal blocks fill the rest.
+  stub = 0.15 * block
+  between = stretch.length() - 2.0 * stub
+  count = (between / block).round().to_int_clamped(1, 100)
+  List.filled_by(count + 1, i => stretch.from + stub + between * F64(i) / F64(count))
+}

@@ -1,0 +1,121 @@
+import math { pi }
+import ../design/design { Mark }
+import ../design/pen { add_mark }
+import ../geometry/foil { LobeCount }
+import ../geometry/point { xy }
+import ../geometry/shape { Arch, Bar, Ring, Shape }
+
+const window =
+  Shape.arch(Arch { left: 120.0, right: 520.0, apex: 53.59, spring: 400.0, foot: 740.0 })
+
+fn design_of(shapes: [Shape]) -> Design {
+  var design = Design()
+  for shape in shapes {
+    design = add_mark(design.marks, Mark { shape }).design catch _ { continue }
+  }
+
+  design
+}
+
+fn light(left: F64, right: F64) -> Shape {
+  :arch(Arch { left, right, apex: 400.0 - 0.87 * (right - left), spring: 400.0, foot: 740.0 })
+}
+
+fn upright(x: F64, top: F64) -> Shape { :bar(Bar { from: xy(x, top), to: xy(x, 740.0) }) }
+
+fn length_of(stones: [Stone], molding: Molding) -> F64 {
+  stones
+    .filter(stone => stone.molding == molding)
+    .sum(stone => stone.pieces.sum(piece => piece.length()))
+}
+
+expect stones_of(Design()).is_empty()
+
+test "the stones add up to the lines, and an upright that's also two legs is laid once" {
+  stones =
+    stones_of(design_of([window, upright(320.0, 400.0), light(120.0, 320.0), light(320.0, 520.0)]))
+  heads = 2.0 * (400.0 + 200.0 + 200.0) * pi / 3.0
+  expect length_of(stones, :bar).is_near(heads + 3.0 * 340.0 + 400.0, 1.0)
+}
+
+test "an upright that runs up to the tip is one stone with the top of the arch" {
+  stones = stones_of(design_of([window, upright(320.0, 60.0)]))
+  at_tip = stones.filter(stone => stone.pieces.any(piece => piece.distance(xy(320.0, 54.0)) < 6.0))
+  expect at_tip.map(stone => stone.joints.size) == [3]
+}
+
+test "the sill is set first, and the keystone last" {
+  stones = stones_of(design_of([window, upright(320.0, 400.0)]))
+  expect stones[0].bounds().bottom > 740.0
+  keystone = stones[stones.size - 1]
+  expect keystone.molding == :surround and keystone.pieces[0].corners().size == 1
+}
+
+test "two windows that share a leg have one surround, which crosses neither" {
+  (left, right) = (light(120.0, 320.0), light(320.0, 520.0))
+  for stone in stones_of(design_of([left, right])).filter(stone => stone.molding == :surround) {
+    points = stone.pieces.flat_map(piece => piece.points(5.0))
+    expect not points.any(
+      point => left.holds(point, margin: 10.0) or right.holds(point, margin: 10.0)
+    )
+  }
+}
+
+type Step = Int where 0 <= it <= 20
+type Sample = ring(Step, Step, Step, LobeCount) | upright(Step, Step) | light(Step, Step, LobeCount)
+
+fn sampled(samples: [Sample]) -> Design {
+  var design = design_of([window])
+  for sample in samples {
+    (shape, lobes): (Shape, LobeCount) = match sample {
+      :ring(x, y, size, lobes) => (
+        :ring(Ring {
+          center: xy(130.0 + 19.0 * F64(x), 90.0 + 21.0 * F64(y)),
+          radius: 14.0 + 6.0 * F64(size),
+        }),
+        lobes,
+      )
+      :upright(x, top) => (upright(130.0 + 19.0 * F64(x), 54.0 + 21.0 * F64(top)), 0)
+      :light(x, span, lobes) => (light(120.0 + 10.0 * F64(x), 170.0 + 10.0 * F64(x + span)), lobes)
+    }
+
+    change = add_mark(design.marks, Mark { shape }) catch _ { continue }
+    design = change.design
+    design.correct(change.at, lobes)
+  }
+
+  design
+}
+
+// This finds the tips afresh from the marks, and measures to the ends of the pieces that are drawn.
+test "each tip is in the body of a stone, and not at a cut" (samples: [Sample; 3]) {
+  design = sampled(samples)
+  var tips = List<Point>()
+  for mark in design.marks {
+    if mark.shape is :arch(arch) { tips.push(xy((arch.left + arch.right) / 2.0, arch.apex)) }
+    if mark.ornament.lobes > 1 { tips.append(mark.foil().curves.map(lobe => lobe.at(1.0))) }
+  }
+
+  stones = stones_of(design)
+  for stone in stones {
+    cuts = stone.pieces
+      .filter(piece => not piece.is_closed)
+      .flat_map(piece => [piece.at(0.0), piece.at(piece.length())].list())
+      .filter(end => stone.ends.all(free => free.distance(end) > 1e-6))
+    expect cuts.size == stone.joints.size
+    expect cuts.all(cut => tips.all(tip => tip.distance(cut) > stone.molding.width))
+  }
+
+  for tip in tips {
+    expect stones.any(stone => stone.pieces.any(piece => piece.distance(tip) < 1e-3))
+  }
+}
+
+test "cutting neither loses stone nor adds any" (samples: [Sample; 3]) {
+  design = sampled(samples)
+  stones = stones_of(design)
+  for molding in Molding.all {
+    uncut = courses_of(design).filter(course => course.molding == molding)
+    expect length_of(stones, molding).is_near(uncut.sum(course => course.outline.length()), 1e-3)
+  }
+}
