@@ -9,10 +9,10 @@ import ./stretches { stretches_where }
 
 // A molding is the profile that a course is carved to. They're listed from the back to the front.
 pub table Molding | width: F64 | block_length: F64 {
-  fine_cusp | 4.0 | 140.0
-  cusp | 8.0 | 140.0
-  surround | 28.0 | 95.0
-  bar | bar_width | 130.0
+  fine_cusp       | 4.0        | 140.0
+  cusp            | 8.0        | 140.0
+  surround        | 28.0       | 95.0
+  bar             | bar_width  | 130.0
 }
 
 pub data Course { outline: Outline, molding: Molding }
@@ -25,7 +25,12 @@ pub fn Molding.is_cusp(self) -> Bool { self is :cusp | :fine_cusp }
 // The pointed tips: the top of an arch, the cusps between lobes and the corners of a sill. The ends
 // count too, since two ribs may meet there in a point.
 pub fn Course.tips(self) -> List<Point> {
-  ends: List<Point> = if @outline.is_closed { [] } else { [@outline.at(0.0), @outline.at(@outline.length())] }
+  ends: List<Point> = if @outline.is_closed {
+    []
+  } else {
+    [@outline.at(0.0), @outline.at(@outline.length())]
+  }
+
   @outline.corners() + ends
 }
 
@@ -58,8 +63,10 @@ fn surrounds(holes: [Shape]) -> List<Course> {
   for i, hole in holes {
     outline = edge(hole, by: surround_offset)
     others = holes[..i] + holes[i + 1..]
-    is_clear = stretches_where(outline, point =>
-      not others.any(other => other.holds(point, margin: surround_offset - 1.0)))
+    is_clear = stretches_where(
+      outline,
+      point => not others.any(other => other.holds(point, margin: surround_offset - 1.0)),
+    )
     for stretch in is_clear {
       is_whole = stretch.length() >= outline.length()
       part = if is_whole { outline } else { outline.part(stretch.from, stretch.to) }
@@ -79,7 +86,13 @@ fn cusps(mark: Mark) -> Course? {
 // An arch's leg often stands just where an upright does, and that stone is only laid once.
 fn bars(shapes: [Shape]) -> List<Course> {
   var outlines = List<Outline>(), laid = List<Curve>()
-  for shape in shapes.sorted_by(shape => if shape.outline().is_closed { 0 } else if shape is :bar(_) { 1 } else { 2 }) {
+  for shape in shapes.sorted_by(shape => if shape.outline().is_closed {
+    0
+  } else if shape is :bar(_) {
+    1
+  } else {
+    2
+  }) {
     whole = shape.outline()
     straights = whole.curves.filter(curve => curve is :straight(_, _))
     new = straights.flat_map(curve => uncovered(curve, laid))
@@ -98,9 +111,12 @@ fn bars(shapes: [Shape]) -> List<Course> {
 
 // The parts of a straight line that none of those already laid runs along.
 fn uncovered(line: Curve, laid: [Curve]) -> List<Curve> {
-  along = laid.filter(other =>
-    line.offset(other.at(0.0)).abs() < 0.5 and line.offset(other.at(1.0)).abs() < 0.5)
+  along = laid.filter(
+    other => line.offset(other.at(0.0)).abs() < 0.5 and line.offset(other.at(1.0)).abs() < 0.5
+  )
   if along.is_empty() { return [line] }
-  stretches_where(Outline { curves: [line] }, point => along.all(other => other.distance(point) > 0.5))
-    .map(stretch => line.part(stretch.from / line.length(), stretch.to / line.length()))
+  stretches_where(
+    Outline { curves: [line] },
+    point => along.all(other => other.distance(point) > 0.5),
+  ).map(stretch => line.part(stretch.from / line.length(), stretch.to / line.length()))
 }

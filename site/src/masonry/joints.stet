@@ -36,17 +36,29 @@ fn proposed(courses: [Course], tips: [Point]) -> List<Joint> {
   var joints = List<Joint>()
   for index, course in courses {
     (outline, molding) = (course.outline, course.molding)
-    rivals = List.filled_by(courses.size, i => i).filter(i =>
-      i != index and can_merge(courses[i].molding, molding)
-        and bounds[i].is_within(molding.width + 2.0, bounds[index]))
-    free = stretches_where(outline, point =>
-      is_clear(point, molding, tips)
-        and rivals.all(i => courses[i].outline.distance(point) > molding.width + 1.0))
+    rivals = List
+      .filled_by(courses.size, i => i)
+      .filter(
+        i => i != index
+          and can_merge(courses[i].molding, molding)
+          and bounds[i].is_within(molding.width + 2.0, bounds[index])
+      )
+    free = stretches_where(
+      outline,
+      point => is_clear(point, molding, tips)
+        and rivals.all(i => courses[i].outline.distance(point) > molding.width + 1.0),
+    )
 
     for stretch in free {
       for distance in spread(stretch, course) {
         (curve, share) = outline.locate(distance)
-        joints.push(Joint { course: index, distance, center: curve.at(share), along: curve.heading(share), molding })
+        joints.push(Joint {
+          course: index,
+          distance,
+          center: curve.at(share),
+          along: curve.heading(share),
+          molding,
+        })
       }
     }
   }

@@ -1,0 +1,74 @@
+// What the page says about marks, in a mason's words.
+import ../fitting/tie { touch_points }
+import ../geometry/foil { max_lobes }
+import ../geometry/shape { Shape }
+import ./design { Mark, max_marks }
+import ./pen { Change, Refusal }
+
+pub fn name(mark: Mark) -> Text {
+  lobes = mark.ornament.lobes
+  match mark.shape {
+    :arch(arch) => {
+      kind = arch_name(arch.radius() / arch.span())
+      if lobes == 0 { kind } else { "Cusped {kind.lower_ascii()}" }
+    }
+    :ring(_) => ring_name(lobes)
+    :bar(bar) if bar.is_upright() => "Mullion"
+    :bar(bar) if bar.is_level() => "Transom"
+    :bar(bar) => if bar.bow == 0.0 { "Bar" } else { "Rib" }
+  }
+}
+
+// Arches are named by how wide the compass is opened, as a share of the span.
+fn arch_name(opening: F64) -> Text {
+  if opening < 0.98 {
+    "Drop arch"
+  } else if opening <= 1.02 {
+    "Equilateral arch"
+  } else {
+    "Lancet arch"
+  }
+}
+
+table ring_name(lobes: Int) -> Str {
+  0      => "Roundel"
+  1 or 2 => "Lobed roundel"
+  3      => "Trefoil"
+  4      => "Quatrefoil"
+  5      => "Cinquefoil"
+  6      => "Sexfoil"
+  7      => "Septfoil"
+  8      => "Octofoil"
+  else   => "Multifoil"
+}
+
+pub fn size(shape: Shape) -> Text {
+  match shape {
+    :arch(arch) => "{meters(arch.span())} wide"
+    :ring(ring) => "{meters(2.0 * ring.radius)} across"
+    :bar(bar) => "{meters(bar.curve().length())} long"
+  }
+}
+
+fn meters(length: F64) -> Text { "{(length / 100.0).to_fixed(2)} m" }
+
+pub fn news(change: Change) -> Text {
+  mark = change.design.marks[change.at]
+  if change.is_ornament {
+    return "{name(mark)}, with {mark.ornament.lobes.with_noun("lobe", "lobes")}. If that's wrong, correct it below."
+  }
+
+  outline = mark.shape.outline()
+  touches = touch_points(change.design.shapes()).count(point => outline.distance(point) < 0.1)
+  if touches == 0 { return "{name(mark)}, {size(mark.shape)}." }
+  "{name(mark)}, fitted to touch at {touches.with_noun("point", "points")}."
+}
+
+pub fn excuse(refusal: Refusal) -> Text {
+  match refusal {
+    :unreadable => "The mason couldn't read that. Try an arch, a line or a circle, a little larger."
+    :already_there => "That line is already there."
+    :too_many_lobes => "An opening has room for {max_lobes} lobes, and that would make more."
+    :too_many_marks => "The floor has room for {max_marks} marks. Remove one to draw another."
+  }
+}

@@ -1,0 +1,51 @@
+// The tracing floor, which follows the pointer.
+import ../geometry/point { Point, xy }
+import ../geometry/shape { floor_height, floor_width }
+import ../sketch/stroke
+import ./studio
+import ./tracing { Guide, Plaster, Tracing }
+
+// The pointer that's down, and where it has been. Other fingers are ignored until it lifts.
+data Gesture { pointer: Int, points: List<Point> }
+
+var gesture: Gesture? = none
+
+fn place_of(event: PointerEvent) -> Point {
+  scale = floor_width / max(event.width, 1.0)
+  xy((event.x * scale).clamp(0.0, floor_width), (event.y * scale).clamp(0.0, floor_height))
+}
+
+fn press(event: PointerEvent) {
+  if event.button != 0 or (@gesture is some(held) and held.pointer != event.id) { return }
+  @gesture = Gesture { pointer: event.id, points: [place_of(event)] }
+}
+
+fn drag(event: PointerEvent) {
+  if edit @gesture is some(held) and held.pointer == event.id { held.points.push(place_of(event)) }
+}
+
+fn lift(event: PointerEvent) {
+  if @gesture?.pointer != event.id { return }
+  held = @gesture.take() else return
+  studio.draw(held.points)
+}
+
+pub fn abandon_gesture() { @gesture = none }
+
+pub view Floor() {
+  <svg
+    class="floor"
+    viewBox="0 0 {floor_width} {floor_height}"
+    role="img"
+    aria-label="Tracing floor"
+    on.pointerdown={press(event)}
+    on.pointermove={drag(event)}
+    on.pointerup={lift(event)}
+    on.pointercancel={if @gesture?.pointer == event.id { abandon_gesture() }}
+  >
+    <Plaster/>
+    if studio.design.marks.is_empty() { <Guide/> }
+    <Tracing design={studio.design} chosen={studio.chosen}/>
+    if @gesture is some(held) { <path class="chalk" d={stroke.svg(held.points)}/> }
+  </svg>
+}
