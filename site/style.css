@@ -28,12 +28,32 @@ body { background: var(--night) }
 .masthead h1 { margin: 0; font-size: 1.7rem; font-weight: 500; color: var(--plaster) }
 .masthead p { margin: 0; font: italic 1.05rem var(--font-heading); color: var(--muted-foreground) }
 
-.workshop { display: grid; grid-template-columns: 80fr 106fr; gap: 1rem; margin-top: 0.4rem }
+.workshop { display: grid; grid-template-columns: 5.6rem 80fr 106fr; gap: 1rem; margin-top: 0.4rem }
 .workshop > section { display: flex; flex-direction: column; gap: 0.5rem; min-width: 0 }
 .tools { display: flex; align-items: center; gap: 0.4rem; min-height: 2.4rem }
 .tools .end { margin-inline-start: auto }
 .note { margin: 0; font: italic 1rem/1.3 var(--font-heading); color: var(--plaster) }
 .note.refused { color: #ffab8f }
+
+/* The pattern book */
+
+.patterns h2 { display: flex; align-items: center; justify-content: center; min-height: 2.4rem; margin: 0; font-size: 1rem; font-weight: 500 }
+.patterns > div { display: flex; flex-direction: column; gap: 0.4rem }
+
+.patterns button {
+  display: grid;
+  justify-items: center;
+  gap: 0.2rem;
+  padding: 0.45rem 0.2rem 0.3rem;
+  border-radius: var(--radius);
+  background: #221e29;
+  color: #cfc2a8;
+  font-size: 0.75rem;
+  white-space: nowrap;
+}
+
+.patterns button:hover { background: #302a39; color: var(--gold) }
+.patterns svg { width: auto; height: clamp(2.6rem, 9.5dvh, 5.6rem); fill: none; stroke: currentColor; stroke-width: 10 }
 
 /* The tracing floor */
 
@@ -63,3 +83,6 @@ body { background: var(--night) }
 .mark.chosen { stroke: var(--lapis); stroke-width: 4 }
 .mark .foil { stroke-width: 2 }
 .touch { fill: var(--gold); stroke: var(--ink); stroke-width: 1.5 }
+.compass { stroke: #9a6b1c; stroke-width: 6; stroke-linejoin: round }
+.hinge { fill: var(--gold); stroke: #6b4710; stroke-width: 2 }
+.rule { stroke: #a87b3e; stroke-opacity: 0.75; stroke-width: 18; stroke-linecap: square }

@@ -2,6 +2,7 @@ import icons { Icon }
 import widgets/shortcuts { Command }
 import widgets/tooltips { Tooltips }
 import ./ui/floor { Floor }
+import ./ui/pattern_book { PatternBook }
 import ./ui/studio
 
 type Shortcut = undo | redo | cancel
@@ -34,6 +35,7 @@ view Page() {
       <p>"Sketch it roughly. The compass does the rest."</p>
     </header>
     <main class="workshop">
+      <PatternBook/>
       <section class="bench" aria-label="Drawing">
         <FloorTools/>
         <Floor/>

@@ -1,4 +1,4 @@
-import test_tabs { css, open_tab }
+import test_tabs { css, open_tab, wait }
 import ./geometry/point { xy }
 import ./helpers {
   mark_count, note, open_empty_floor, path_commands, path_points, rough_circle, rough_scallops,
@@ -108,4 +108,42 @@ test "drawing goes on when nothing more can be saved" {
   sketch(tab, rough_window)
   sketch(tab, rough_circle(320.0, 250.0, 60.0))
   expect mark_count(tab) == 2
+}
+
+test "the first visit shows a finished window, which comes back if clearing it is undone" {
+  tab = open_tab("/")
+  expect mark_count(tab) == 13 and tab.count(css(".foil")) == 7
+  tab.click("New window")
+  expect mark_count(tab) == 0
+  tab.click("Undo")
+  expect mark_count(tab) == 13
+}
+
+test "a pattern is sketched a stroke at a time, and is one step to undo" {
+  tab = open_empty_floor()
+  tab.set_frame_rate(20)
+  tab.click("Two lights")
+  wait(700ms)
+  expect mark_count(tab) == 1 and tab.count(css(".compass, .rule")) == 1
+  wait(12s)
+  expect mark_count(tab) == 5 and tab.count(css(".foil")) == 3
+  expect tab.count(css(".compass, .rule, .chalk")) == 0
+  tab.click("Undo")
+  expect mark_count(tab) == 0
+}
+
+test "a pattern that's interrupted is all there, or all gone" {
+  tab = open_empty_floor()
+  tab.click("Rose")
+  wait(1s)
+  tab.click("Undo")
+  wait(5s)
+  expect mark_count(tab) == 0
+
+  tab.click("Rose")
+  wait(1s)
+  tab.click("Two lights")
+  wait(1s)
+  start_stroke(tab, [xy(30.0, 30.0)])
+  expect mark_count(tab) == 5
 }

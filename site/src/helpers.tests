@@ -1,9 +1,15 @@
 // Ways to draw on the page, and to read back what it drew.
 import math { pi, tau }
-import test_tabs { BrowserTab, css, open_tab }
+import test_tabs { BrowserTab, css, open_blank_tab, wait }
 import ./geometry/point { Point, polar, xy }
 
-pub fn open_empty_floor() -> BrowserTab { open_tab("/") }
+pub fn open_empty_floor() -> BrowserTab {
+  tab = open_blank_tab()
+  tab.set_frame_rate(4)
+  tab.store(:local, "design", "\{}")
+  tab.visit("/")
+  tab
+}
 
 pub fn start_stroke(tab: BrowserTab, points: [Point]) {
   for i, point in points {
@@ -12,9 +18,11 @@ pub fn start_stroke(tab: BrowserTab, points: [Point]) {
   }
 }
 
+// Draws a stroke, and waits for the compass to finish.
 pub fn sketch(tab: BrowserTab, points: [Point]) {
   start_stroke(tab, points)
   tab.pointer_up()
+  wait(2s)
 }
 
 // Near to an equilateral window from 120 to 520, which springs at 400 and has its sill at 740.

@@ -2,6 +2,7 @@
 import ../geometry/point { Point, xy }
 import ../geometry/shape { floor_height, floor_width }
 import ../sketch/stroke
+import ./playback
 import ./studio
 import ./tracing { Guide, Plaster, Tracing }
 
@@ -17,6 +18,7 @@ fn place_of(event: PointerEvent) -> Point {
 
 fn press(event: PointerEvent) {
   if event.button != 0 or (@gesture is some(held) and held.pointer != event.id) { return }
+  playback.stop()
   @gesture = Gesture { pointer: event.id, points: [place_of(event)] }
 }
 
@@ -45,7 +47,13 @@ pub view Floor() {
   >
     <Plaster/>
     if studio.design.marks.is_empty() { <Guide/> }
-    <Tracing design={studio.design} chosen={studio.chosen}/>
+    <Tracing
+      design={studio.shown}
+      shapes={playback.shapes else studio.shown.shapes()}
+      chosen={studio.chosen}
+      striking={playback.striking}
+    />
+    if not playback.chalk.is_empty() { <path class="chalk" d={stroke.svg(playback.chalk)}/> }
     if @gesture is some(held) { <path class="chalk" d={stroke.svg(held.points)}/> }
   </svg>
 }

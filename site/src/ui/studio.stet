@@ -2,16 +2,20 @@
 import storage
 import extra/undo { History }
 import ../design/design { Design }
+import ../design/patterns { Pattern }
 import ../design/pen { Change }
 import ../design/words
 import ../geometry/point { Point }
+import ./playback
 
 const first_hint = "Draw a tall pointed arch to begin. Rough is fine."
 
 var history = History<Design>.new(max_steps: 200)
 live saved = storage.slot("design", Design(), on.outside_change: start_afresh())
 
-pub live design = @saved.value
+// A first visit starts with a finished window, which shows what the pen can do.
+pub live design = @saved.found else Pattern.great_window.design()
+pub live shown = playback.design else @design
 pub live can_undo = @history.can_undo()
 pub live can_redo = @history.can_redo()
 
@@ -23,11 +27,19 @@ var said: Text? = none
 pub var has_refused = false
 
 pub live note = @said
-  else (if @design.marks.is_empty() { first_hint } else { "Add to it, or start a new window." })
+  else (if @design.marks.is_empty() { first_hint } else { "The red chalk is the sketch. Draw on it, or press New window to start your own." })
 
 pub fn draw(rough: [Point]) {
   change = pen.draw(@design, rough) catch refusal { return refuse(refusal) }
   accept(change)
+}
+
+pub fn sketch_pattern(pattern: Pattern) {
+  steps = pattern.steps()
+  keep(steps.last()?.change.design else Design())
+  forget()
+  say("{pattern.title}, from {steps.size} rough strokes. Draw on it, or undo to go back.")
+  playback.show_sketching(steps)
 }
 
 pub fn clear() {
@@ -53,6 +65,7 @@ fn accept(change: Change) {
   keep(change.design)
   @chosen = change.at
   say(words.news(change))
+  playback.show_change(change)
 }
 
 // Saves a design as one step that can be undone.
@@ -72,8 +85,9 @@ fn refuse(refusal: pen.Refusal) {
   @has_refused = true
 }
 
-// The choice and the note were about a design that has gone.
+// The choice, the note and the playback were about a design that has gone.
 fn forget() {
+  playback.stop()
   @chosen = none
   say(none)
 }

@@ -1,9 +1,13 @@
 // What's drawn on the tracing floor. Its colors are in style.css.
 import ../design/design { Design, Mark }
 import ../fitting/tie { touch_points }
+import ../geometry/foil { LobeCount, foil }
+import ../geometry/outline { Outline }
+import ../geometry/point { xy }
 import ../geometry/shape { Arch, Shape, floor_height, floor_width }
 import ../sketch/hand { trace_by_hand }
 import ../sketch/stroke
+import ./playback { Striking }
 
 pub view Plaster() {
   <defs>
@@ -27,21 +31,58 @@ pub view Guide() {
   </g>
 }
 
-pub view Tracing(design: Design, chosen: Int?) {
+// `shapes` has where each mark is drawn, which isn't where it belongs while it's being moved.
+pub view Tracing(design: Design, shapes: [Shape], chosen: Int?, striking: Striking?) {
   live touches = touch_points(design.shapes())
 
   for i, mark in design.marks key i { <Sketch mark={mark}/> }
+  for i, shape in shapes key i { <Construction shape={shape} is_chosen={chosen == i}/> }
   for i, mark in design.marks key i {
-    <Construction shape={mark.shape} is_chosen={chosen == i}/>
+    <Lines
+      shape={shapes.get(i) else mark.shape}
+      lobes={mark.ornament.lobes}
+      is_chosen={chosen == i}
+      striking={if striking?.at == i { striking } else { none }}
+    />
   }
-  for i, mark in design.marks key i {
-    <g class="mark" class.chosen={chosen == i}>
-      <path class="line" d={mark.shape.outline().svg()}/>
-      if mark.ornament.lobes > 0 { <path class="foil" d={mark.foil().svg()}/> }
-    </g>
+  if shapes == design.shapes() and striking is none {
+    for i, point in @touches key i {
+      <circle class="touch" cx={point.x.round_to(1)} cy={point.y.round_to(1)} r="4.5"/>
+    }
   }
-  for i, point in @touches key i {
-    <circle class="touch" cx={point.x.round_to(1)} cy={point.y.round_to(1)} r="4.5"/>
+}
+
+view Lines(shape: Shape, lobes: LobeCount, is_chosen: Bool, striking: Striking?) {
+  live line = shape.outline()
+  live ornament = foil(shape, lobes)
+
+  <g class="mark" class.chosen={is_chosen}>
+    if striking is some(stroke) {
+      outline = if stroke.is_ornament { @ornament } else { @line }
+      if stroke.is_ornament { <path class="line" d={@line.svg()}/> }
+      <path d={outline.part(0.0, stroke.share * outline.length()).svg()}/>
+      <Instrument outline={outline} distance={0.999 * stroke.share * outline.length()}/>
+    } else {
+      <path class="line" d={@line.svg()}/>
+      if lobes > 0 { <path class="foil" d={@ornament.svg()}/> }
+    }
+  </g>
+}
+
+// The compass that's drawing an arc, or the rule that's drawing a line.
+view Instrument(outline: Outline, distance: F64) {
+  (curve, share) = outline.locate(distance)
+  pen = curve.at(share)
+  match curve {
+    :arc(arc) => {
+      hinge = arc.center.toward(pen, 0.5) - xy(0.0, 45.0 + 0.35 * arc.radius)
+      <path class="compass" d="M{arc.center.svg()}L{hinge.svg()}L{pen.svg()}"/>
+      <circle class="hinge" cx={hinge.x} cy={hinge.y} r="8"/>
+    }
+    :straight(from, to) => {
+      aside = curve.heading(0.0).turned() * 11.0
+      <path class="rule" d="M{(from + aside).svg()}L{(to + aside).svg()}"/>
+    }
   }
 }
 
