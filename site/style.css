@@ -86,3 +86,8 @@ body { background: var(--night) }
 .compass { stroke: #9a6b1c; stroke-width: 6; stroke-linejoin: round }
 .hinge { fill: var(--gold); stroke: #6b4710; stroke-width: 2 }
 .rule { stroke: #a87b3e; stroke-opacity: 0.75; stroke-width: 18; stroke-linecap: square }
+
+/* The building site */
+
+.site { display: block; width: 100%; border-radius: var(--radius) }
+.tools select { width: auto }

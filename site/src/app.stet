@@ -1,6 +1,7 @@
 import icons { Icon }
 import widgets/shortcuts { Command }
 import widgets/tooltips { Tooltips }
+import ./ui/building_site { BuildingSite }
 import ./ui/floor { Floor }
 import ./ui/pattern_book { PatternBook }
 import ./ui/studio
@@ -41,6 +42,7 @@ view Page() {
         <Floor/>
         <p class="note" class.refused={studio.has_refused} role="status">{studio.note}</p>
       </section>
+      <BuildingSite/>
     </main>
     <Tooltips/>
   </div>

@@ -1,5 +1,5 @@
-import test_tabs { css, open_tab, wait }
-import ./geometry/point { xy }
+import test_tabs { BrowserTab, css, open_tab, wait }
+import ./geometry/point { Point, xy }
 import ./helpers {
   mark_count, note, open_empty_floor, path_commands, path_points, rough_circle, rough_scallops,
   rough_window, sketch, start_stroke,
@@ -146,4 +146,41 @@ test "a pattern that's interrupted is all there, or all gone" {
   wait(1s)
   start_stroke(tab, [xy(30.0, 30.0)])
   expect mark_count(tab) == 5
+}
+
+// The middle of each joint that's drawn in the stone.
+fn joints(tab: BrowserTab, molding: Str) -> List<Point> {
+  ends = path_points(tab, ".window .carving-{molding} .joints")
+  List.filled_by(ends.size / 2, i => ends[2 * i].toward(ends[2 * i + 1], 0.5))
+}
+
+test "the stone follows the lines, and has no joint at the tip of the arch or of a cusp" {
+  tab = open_empty_floor()
+  sketch(tab, rough_window)
+  sketch(tab, rough_circle(320.0, 520.0, 140.0))
+  sketch(tab, rough_scallops(320.0, 520.0, 140.0, 4))
+
+  tip = path_points(tab, ".mark:not(.chosen) .line")[2]
+  expect path_points(tab, ".window .carving-bar .stones").has(tip)
+  expect joints(tab, "bar").size > 10
+    and joints(tab, "bar").all(joint => joint.distance(tip) > 17.0)
+  expect joints(tab, "surround").all(joint => joint.distance(tip) > 32.0)
+
+  // A quatrefoil's cusps are on its diagonals, so its joints should be straight up, down and
+  // across.
+  // Each is drawn twice, once for the stone on either side.
+  expect joints(tab, "cusp").size == 8
+  for joint in joints(tab, "cusp") {
+    out = joint - xy(320.0, 520.0)
+    expect min(out.x.abs(), out.y.abs()) < 3.0
+  }
+}
+
+test "the choice of glass colors the window, and is remembered" {
+  tab = open_tab("/")
+  expect tab.count(css(".glass [fill='#2559c9']")) == 4
+  tab.type("Glass", "Ruby glass")
+  tab.reload()
+  expect tab.count(css(".glass [fill='#2559c9']")) == 0
+  expect tab.count(css(".glass [fill='#c22a2c']")) == 4
 }

@@ -73,9 +73,10 @@ fn spread(stretch: Stretch, course: Course) -> List<F64> {
     return List.filled_by(count, i => stretch.length() * F64(i) / F64(count))
   }
 
-  // A small foil is pierced from a single slab.
-  if stretch.length() < (if course.molding.is_cusp() { 90.0 } else { 5.0 }) { return [] }
-  if stretch.length() < block { return [(stretch.from + stretch.to) / 2.0] }
+  // A small foil is pierced from a single slab, and a large one has a stone for each cusp.
+  is_cusp = course.molding.is_cusp()
+  if stretch.length() < (if is_cusp { 90.0 } else { 5.0 }) { return [] }
+  if is_cusp or stretch.length() < block { return [(stretch.from + stretch.to) / 2.0] }
 
   // The stone at a tip or a junction keeps a short stub, and equal blocks fill the rest.
   stub = 0.15 * block

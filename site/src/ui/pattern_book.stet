@@ -6,7 +6,12 @@ pub view PatternBook() {
     <h2>"Patterns"</h2>
     <div>
       for pattern in Pattern.all {
-        <button class="plain" data-tip="Watch it being sketched" data-tip-side="right" on.click={studio.sketch_pattern(pattern)}>
+        <button
+          class="plain"
+          data-tip="Watch it being sketched"
+          data-tip-side="right"
+          on.click={studio.sketch_pattern(pattern)}
+        >
           <svg viewBox="20 20 600 760" aria-hidden="true">
             <path d={pattern.outlines().map(outline => outline.svg()).join("")}/>
           </svg>

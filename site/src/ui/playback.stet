@@ -16,11 +16,11 @@ pub var shapes: List<Shape>? = none
 pub var striking: Striking? = none
 pub var chalk: List<Point> = []
 
-pub fn show_change(change: Change) {
-  play([Step { stroke: [], change }], pace: 1.0)
-}
+pub fn show_change(change: Change) { play([Step { stroke: [], change }], pace: 1.0) }
 
-pub fn show_sketching(steps: [Step]) { play(steps, pace: if steps.size > 12 { 2.6 } else { 1.6 }) }
+pub fn show_sketching(steps: [Step]) {
+  play(steps, pace: if steps.size > 12 { 2.6 } else { 1.6 })
+}
 
 pub fn stop() {
   play.stop()
@@ -54,6 +54,7 @@ fn play_stroke(stroke: [Point], milliseconds: F64) {
   await animate(milliseconds, share => {
     @chalk = stroke[..(share * F64(stroke.size)).to_int_clamped(0, stroke.size)]
   })
+
   @chalk = []
 }
 
@@ -63,6 +64,7 @@ fn play_compass(change: Change, milliseconds: F64) {
   await animate(milliseconds, share => {
     @striking = Striking { at: change.at, is_ornament: change.is_ornament, share }
   })
+
   @striking = none
 }
 

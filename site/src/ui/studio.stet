@@ -27,7 +27,11 @@ var said: Text? = none
 pub var has_refused = false
 
 pub live note = @said
-  else (if @design.marks.is_empty() { first_hint } else { "The red chalk is the sketch. Draw on it, or press New window to start your own." })
+  else (if @design.marks.is_empty() {
+    first_hint
+  } else {
+    "The red chalk is the sketch. Draw on it, or press New window to start your own."
+  })
 
 pub fn draw(rough: [Point]) {
   change = pen.draw(@design, rough) catch refusal { return refuse(refusal) }

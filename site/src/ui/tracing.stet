@@ -73,6 +73,7 @@ view Lines(shape: Shape, lobes: LobeCount, is_chosen: Bool, striking: Striking?)
 view Instrument(outline: Outline, distance: F64) {
   (curve, share) = outline.locate(distance)
   pen = curve.at(share)
+
   match curve {
     :arc(arc) => {
       hinge = arc.center.toward(pen, 0.5) - xy(0.0, 45.0 + 0.35 * arc.radius)
