@@ -91,3 +91,7 @@ body { background: var(--night) }
 
 .site { display: block; width: 100%; border-radius: var(--radius) }
 .tools select { width: auto }
+.crane-button { min-width: 7.5rem }
+.progress { display: flex; align-items: center; gap: 1rem }
+.progress input { flex: 1; min-width: 0 }
+.tally { min-width: 10.5rem; margin: 0; font: italic 1rem var(--font-heading); color: var(--plaster); text-align: end }

@@ -184,3 +184,67 @@ test "the choice of glass colors the window, and is remembered" {
   expect tab.count(css(".glass [fill='#2559c9']")) == 0
   expect tab.count(css(".glass [fill='#c22a2c']")) == 4
 }
+
+fn tally(tab: BrowserTab) -> Text { tab.texts(css(".tally")).join("") }
+
+// A ring of radius 100 is 628 round, and its surround 745. That's nearest to 4 blocks of 130 and 8
+// of 95, if each has an even number.
+fn open_lone_ring() -> BrowserTab {
+  tab = open_empty_floor()
+  sketch(tab, rough_circle(320.0, 300.0, 100.0))
+  tab
+}
+
+test "the crane sets the stones one by one, and then the glass goes in" {
+  tab = open_lone_ring()
+  expect tally(tab) == "12 of 12 stones set" and tab.count(css(".glass")) == 1
+  tab.click("Build it")
+  expect tally(tab) == "0 of 12 stones set"
+  expect tab.count(css(".glass, .window .stones")) == 0 and tab.count(css(".load")) == 1
+
+  wheel = tab.attribute(css(".treadwheel"), "transform")
+  wait(3500ms)
+  expect tally(tab) == "1 of 12 stones set"
+    and path_commands(tab, ".window .stones").count(command => command.0 == 'M') == 1
+  expect tab.attribute(css(".treadwheel"), "transform") != wheel
+
+  wait(25s)
+  expect tally(tab) == "12 of 12 stones set" and tab.is_visible("Build it")
+  expect tab.count(css(".glass")) == 1 and tab.count(css(".load")) == 0
+}
+
+test "the work can be paused, wound to any stone, and hurried" {
+  tab = open_lone_ring()
+  tab.click("Build it")
+  wait(3500ms)
+  tab.click("Pause")
+  wait(10s)
+  expect tally(tab) == "1 of 12 stones set"
+
+  // From the eighth stone on, the crane sets 1.2 a second, or 3.6 in a hurry.
+  tab.type("Stones set", "8")
+  tab.click("Hurry")
+  tab.set_frame_rate(30)
+  tab.click("Carry on")
+  wait(1s)
+  expect tally(tab) == "11 of 12 stones set"
+}
+
+test "drawing stops the crane, and shows the new window finished" {
+  tab = open_lone_ring()
+  tab.click("Build it")
+  wait(3s)
+  sketch(tab, rough_scallops(320.0, 300.0, 100.0, 5))
+  expect tab.is_visible("Build it") and tab.count(css(".glass")) == 1
+  tab.click("New window")
+  expect tab.is_disabled("Build it") and tally(tab) == "The wall is waiting for a window."
+}
+
+test "the crane can be started while a pattern is still being sketched" {
+  tab = open_empty_floor()
+  tab.click("Two lights")
+  wait(2s)
+  tab.click("Build it")
+  wait(1s)
+  expect mark_count(tab) == 5 and tab.is_visible("Pause")
+}

@@ -10,6 +10,9 @@ pub const ground = 945.0
 const bay = Bounds { left: 475.0, top: 185.0, right: 945.0, bottom: 870.0 }
 const most_scale = 1.4
 
+// The height of a row of the wall's own blocks.
+pub const wall_row = 36.0
+
 // Takes a point on the tracing floor to the site.
 pub data Placement { scale: F64 = 1.0, shift: Point = Point {} }
 

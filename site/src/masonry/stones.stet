@@ -16,6 +16,15 @@ pub data Stone {
 
 pub fn Stone.bounds(self) -> Bounds { Bounds.around(@pieces.flat_map(piece => piece.points(10.0))) }
 
+// The two points that a sling is tied to, which are the nearest to the top corners of its box.
+pub fn Stone.lifting_points(self) -> List<Point> {
+  (box, points) = (@bounds(), @pieces.flat_map(piece => piece.points(10.0)))
+  [box.left, box.right].filter_map(x => points.min_by(point => point.distance(Point {
+    x,
+    y: box.top,
+  })))
+}
+
 pub fn stones_of(design: Design) -> List<Stone> {
   courses = courses_of(design)
   joints = joints_of(courses)

@@ -1,42 +1,118 @@
-// The window as it's built.
+// The window as it's built, and the controls for the crane.
+import icons { Icon }
 import storage
+import extra/zoomable { Zoomable }
+import ../geometry/point { Point }
 import ../masonry/course { edge, windows }
 import ../masonry/glass { Glazing }
-import ../masonry/site { placement_of, site_height, site_width }
-import ../masonry/stones { stones_of }
+import ../masonry/site { site_height, site_width }
+import ./crane_picture { Crane, hemp }
 import ./glasswork { Glasswork }
 import ./scenery { Ground, Sky, Wall }
 import ./stonework { Stonework }
 import ./studio
+import ./works
 
 live glazing = storage.slot("glazing", Glazing.sapphire, area: :device)
-
-live stones = stones_of(studio.shown)
-live placement = placement_of(studio.shown)
-live holes = windows(studio.shown.shapes()).map(shape => edge(shape).svg())
 
 pub view BuildingSite() {
   <section aria-label="Building">
     <div class="tools">
+      <CraneButton/>
+      <button class="ghost" aria-pressed={works.is_hurrying} on.click={works.toggle_hurry()}>
+        <Icon name={icons.fast_forward}/>
+        "Hurry"
+      </button>
       <select class="end" aria-label="Glass" value={@glazing.value} on.change={@glazing.set(value)}>
         for choice in Glazing.all {
           <option value={choice.name}>"{choice.title} glass"</option>
         }
       </select>
     </div>
-    <svg
-      class="site"
-      viewBox="0 0 {site_width} {site_height}"
-      role="img"
-      aria-label="The window in stone"
-    >
-      <Sky/>
-      <Wall holes={@holes} placement={@placement} top={0.0}/>
-      <g class="window" transform={@placement.svg()}>
-        <Glasswork design={studio.shown} glazing={@glazing.value}/>
-        <Stonework stones={@stones}/>
-      </g>
-      <Ground/>
-    </svg>
+    <Zoomable label="Building site" most={4.0}><Picture/></Zoomable>
+    <Progress/>
   </section>
+}
+
+view CraneButton() {
+  <button
+    class="primary crane-button"
+    disabled={works.stones.is_empty()}
+    on.click={if works.is_running { works.pause() } else { works.start() }}
+  >
+    <Icon name={if works.is_running { icons.pause } else { icons.play }}/>
+    if works.is_running { "Pause" } else if works.is_finished { "Build it" } else { "Carry on" }
+  </button>
+}
+
+view Progress() {
+  live total = works.stones.size
+  live set_count = works.pose.set_count
+
+  if @total == 0 {
+    <p class="tally">"The wall is waiting for a window."</p>
+    return
+  }
+
+  <div class="progress">
+    <input
+      type="range"
+      aria-label="Stones set"
+      min="0"
+      max={@total}
+      key={@total}
+      value={@set_count}
+      on.input={works.go_to(value)}
+    />
+    <span class="tally">"{@set_count} of {@total.with_noun("stone", "stones")} set"</span>
+  </div>
+}
+
+view Picture() {
+  live set_count = works.pose.set_count
+  live holes = windows(studio.shown.shapes()).map(shape => edge(shape).svg())
+
+  <svg
+    class="site"
+    viewBox="0 0 {site_width} {site_height}"
+    role="img"
+    aria-label="The window in stone"
+  >
+    <Sky/>
+    <Wall holes={@holes} placement={works.placement} top={works.wall_top}/>
+    <g class="window" transform={works.placement.svg()}>
+      if works.finishing > 0.4 {
+        <g opacity={((works.finishing - 0.4) / 0.6).round_to(2)}>
+          <Glasswork design={studio.shown} glazing={@glazing.value}/>
+        </g>
+      }
+      <Stonework stones={works.stones[..@set_count]}/>
+    </g>
+    <Ground/>
+    <Crane pose={works.pose}/>
+    if works.pose.load is some(load) {
+      <Hoisted
+        index={load.stone}
+        offset={load.offset}
+        hook={if load.is_hooked { works.pose.hook } else { none }}
+      />
+    }
+  </svg>
+}
+
+// The next stone, which hangs in a sling once there's a `hook` over it.
+view Hoisted(index: Int, offset: Point, hook: Point?) {
+  live stone = works.stones[index]
+  live knots = @stone.lifting_points().map(point => works.placement.apply(point))
+
+  <g class="load" transform="translate({offset.svg()}) {works.placement.svg()}">
+    <Stonework stones={[@stone]}/>
+  </g>
+  if hook is some(top) {
+    <path
+      d={@knots.map(knot => "M{top.svg()}m0 11L{(knot + offset).svg()}").join("")}
+      stroke={hemp}
+      stroke-width="2"
+    />
+  }
 }
