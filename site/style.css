@@ -31,7 +31,11 @@ body { background: var(--night) }
 .workshop { display: grid; grid-template-columns: 5.6rem 80fr 106fr; gap: 1rem; margin-top: 0.4rem }
 .workshop > section { display: flex; flex-direction: column; gap: 0.5rem; min-width: 0 }
 .tools { display: flex; align-items: center; gap: 0.4rem; min-height: 2.4rem }
-.tools .end { margin-inline-start: auto }
+.tools .end, .inspector .end { margin-inline-start: auto }
+.inspector { display: flex; flex-wrap: wrap; align-items: center; gap: 0.4rem; min-height: 2.25rem }
+.inspector select { flex: 0 1 12.5rem; width: 0; min-width: 7rem; text-overflow: ellipsis }
+.stepper { display: flex; align-items: center }
+.stepper output { min-width: 4.6rem; text-align: center; font-variant-numeric: tabular-nums }
 .note { margin: 0; font: italic 1rem/1.3 var(--font-heading); color: var(--plaster) }
 .note.refused { color: #ffab8f }
 
@@ -83,6 +87,8 @@ body { background: var(--night) }
 .mark.chosen { stroke: var(--lapis); stroke-width: 4 }
 .mark .foil { stroke-width: 2 }
 .touch { fill: var(--gold); stroke: var(--ink); stroke-width: 1.5 }
+.count circle { fill: var(--red-chalk) }
+.count text { fill: #fff; font: 600 13px var(--font-sans); text-anchor: middle }
 .compass { stroke: #9a6b1c; stroke-width: 6; stroke-linejoin: round }
 .hinge { fill: var(--gold); stroke: #6b4710; stroke-width: 2 }
 .rule { stroke: #a87b3e; stroke-opacity: 0.75; stroke-width: 18; stroke-linecap: square }

@@ -3,15 +3,20 @@ import widgets/shortcuts { Command }
 import widgets/tooltips { Tooltips }
 import ./ui/building_site { BuildingSite }
 import ./ui/floor { Floor }
+import ./ui/inspector { Inspector }
 import ./ui/pattern_book { PatternBook }
 import ./ui/studio
 
-type Shortcut = undo | redo | cancel
+type Shortcut = undo | redo | remove | more_lobes | fewer_lobes | cancel
 
 const commands: List<Command<Shortcut>> = [
   Command { id: :undo, label: "Undo", keys: "mod+z" },
   Command { id: :redo, label: "Redo", keys: "mod+shift+z" },
   Command { id: :redo, label: "Redo", keys: "mod+y" },
+  Command { id: :remove, label: "Remove the mark", keys: "delete" },
+  Command { id: :remove, label: "Remove the mark", keys: "backspace" },
+  Command { id: :more_lobes, label: "More lobes", keys: "plus" },
+  Command { id: :fewer_lobes, label: "Fewer lobes", keys: "-" },
   Command { id: :cancel, label: "Cancel the stroke", keys: "escape" },
 ]
 
@@ -22,6 +27,9 @@ fn run(shortcut: Shortcut) {
   match shortcut {
     :undo => studio.undo()
     :redo => studio.redo()
+    :remove => studio.remove()
+    :more_lobes => studio.add_lobes(1)
+    :fewer_lobes => studio.add_lobes(-1)
     :cancel => {}
   }
 }
@@ -40,6 +48,7 @@ view Page() {
       <section class="bench" aria-label="Drawing">
         <FloorTools/>
         <Floor/>
+        <Inspector/>
         <p class="note" class.refused={studio.has_refused} role="status">{studio.note}</p>
       </section>
       <BuildingSite/>

@@ -248,3 +248,61 @@ test "the crane can be started while a pattern is still being sketched" {
   wait(1s)
   expect mark_count(tab) == 5 and tab.is_visible("Pause")
 }
+
+// The chosen mark's cusps, which are the points of its foil that are nearest to its center.
+fn cusp_count(tab: BrowserTab, target: Str, center: Point) -> Int {
+  distances = path_points(tab, target)[1..].map(point => point.distance(center))
+  distances.count(distance => distance < (distances.min() else 0.0) + 3.0)
+}
+
+test "an ornament has as many lobes as there were scallops, on the floor and in the stone" {
+  tab = open_empty_floor()
+  sketch(tab, rough_circle(320.0, 300.0, 60.0))
+  for count in [3, 7] {
+    sketch(tab, rough_scallops(320.0, 300.0, 60.0, count))
+    expect note(tab).contains(": {count} scallops counted.")
+    expect tab.texts(css(".stepper output")) == ["{count} lobes"]
+    expect tab.texts(css(".count")) == List.filled_by(count, i => "{i + 1}")
+    expect cusp_count(tab, ".foil", xy(320.0, 300.0)) == count
+    expect cusp_count(tab, ".window > g > [class*=cusp] .stones", xy(320.0, 300.0)) == count
+  }
+}
+
+test "the count can be corrected, and the correction undone" {
+  tab = open_lone_ring()
+  expect tab.is_disabled("Fewer lobes")
+  sketch(tab, rough_scallops(320.0, 300.0, 100.0, 5))
+  tab.click("More lobes")
+  expect note(tab) == "Sexfoil: 5 scallops counted, corrected to 6."
+  expect cusp_count(tab, ".foil", xy(320.0, 300.0)) == 6
+
+  tab.click("Fewer lobes")
+  tab.press("-")
+  expect note(tab) == "Quatrefoil: 5 scallops counted, corrected to 4."
+  tab.reload()
+  expect cusp_count(tab, ".foil", xy(320.0, 300.0)) == 4
+
+  tab.type("Chosen mark", "1. Quatrefoil")
+  tab.click("Fewer lobes")
+  tab.click("Undo")
+  expect cusp_count(tab, ".foil", xy(320.0, 300.0)) == 4
+}
+
+test "a tap chooses the mark that's under it, and only that one is removed" {
+  tab = open_empty_floor()
+  sketch(tab, rough_window)
+  sketch(tab, rough_circle(320.0, 250.0, 60.0))
+  sketch(tab, [xy(320.0, 420.0), xy(322.0, 730.0)])
+  expect not tab.is_visible("More lobes")
+
+  sketch(tab, [xy(330.0, 260.0)])
+  expect note(tab).starts_with("Roundel, 1.") and tab.is_visible("More lobes")
+  tab.click("Remove")
+  tab.press("delete")
+  expect tab.texts(css(".inspector option"))[1..] == ["1. Equilateral arch", "2. Mullion"]
+
+  sketch(tab, [xy(325.0, 600.0)])
+  expect tab.value("Chosen mark") == "1"
+  sketch(tab, [xy(30.0, 30.0)])
+  expect not tab.is_visible("Remove") and mark_count(tab) == 2
+}

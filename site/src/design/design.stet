@@ -31,6 +31,15 @@ pub fn Design.new() -> Design { Design {} }
 
 pub fn Design.shapes(self) -> List<Shape> { @marks.map(mark => mark.shape) }
 
+// The mark that a tap at this point means: a line that's near it, or else the smallest opening.
+pub fn Design.mark_at(self, point: Point) -> Int? {
+  shapes = @shapes()
+  all = List.filled_by(shapes.size, i => i)
+  nearest = try all.min_by(i => shapes[i].outline().distance(point))
+  if shapes[nearest].outline().distance(point) <= 12.0 { return nearest }
+  all.filter(i => shapes[i].holds(point)).min_by(i => shapes[i].area())
+}
+
 // Takes `marks` as they were drawn, and fits the one at `newest` in among the rest. No other
 // function gives a mark a shape.
 pub fn Design.fitted(take marks: List<Mark>, newest: Int) -> Design {

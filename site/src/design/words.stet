@@ -42,7 +42,7 @@ table ring_name(lobes: Int) -> Str {
   else   => "Multifoil"
 }
 
-pub fn size(shape: Shape) -> Text {
+fn size(shape: Shape) -> Text {
   match shape {
     :arch(arch) => "{meters(arch.span())} wide"
     :ring(ring) => "{meters(2.0 * ring.radius)} across"
@@ -52,15 +52,30 @@ pub fn size(shape: Shape) -> Text {
 
 fn meters(length: F64) -> Text { "{(length / 100.0).to_fixed(2)} m" }
 
+pub fn summary(mark: Mark) -> Text {
+  if mark.ornament.scallops.is_empty() {
+    "{name(mark)}, {size(mark.shape)}."
+  } else {
+    lobe_news(mark)
+  }
+}
+
+fn lobe_news(mark: Mark) -> Text {
+  counted = mark.ornament.scallops.size.with_noun("scallop", "scallops")
+  if mark.ornament.is_corrected {
+    "{name(mark)}: {counted} counted, corrected to {mark.ornament.lobes}."
+  } else {
+    "{name(mark)}: {counted} counted. If that's wrong, press − or +."
+  }
+}
+
 pub fn news(change: Change) -> Text {
   mark = change.design.marks[change.at]
-  if change.is_ornament {
-    return "{name(mark)}, with {mark.ornament.lobes.with_noun("lobe", "lobes")}. If that's wrong, correct it below."
-  }
+  if change.is_ornament { return summary(mark) }
 
   outline = mark.shape.outline()
   touches = touch_points(change.design.shapes()).count(point => outline.distance(point) < 0.1)
-  if touches == 0 { return "{name(mark)}, {size(mark.shape)}." }
+  if touches == 0 { return summary(mark) }
   "{name(mark)}, fitted to touch at {touches.with_noun("point", "points")}."
 }
 

@@ -51,7 +51,7 @@ fn read_in_ring(points: [Point], ring: Ring, host: Int) -> Reading {
   if fit.fit_straight(points) is not none { return one_figure(points) }
   own = fit.fit_circle(points) else ring
   if fit.fit_ring(points, least_turn: 0.88 * tau) is not none and own.radius >= least_radius {
-    if not is_scalloped(points, own) {
+    if not is_scalloped(points, own) and not is_lobed(points, own) {
       return :figures([Figure { shape: :ring(own), stroke: points }])
     }
 
@@ -72,6 +72,12 @@ fn read_in_ring(points: [Point], ring: Ring, host: Int) -> Reading {
 fn is_scalloped(points: [Point], ring: Ring) -> Bool {
   is_clockwise = stroke.winding(points, ring.center) > 0.0
   scallops.dents(if is_clockwise { points.list() } else { points.reversed() }).size >= 2
+}
+
+// In a ring, three or more deep swings are scallops even if their cusps are blunt.
+fn is_lobed(points: [Point], ring: Ring) -> Bool {
+  distances = points.map(point => point.distance(ring.center))
+  scallops.extremes(distances, 0.22 * ring.radius).size >= 6
 }
 
 // Scallops that close on themselves, with no ring round them, are given one.

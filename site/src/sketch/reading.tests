@@ -98,3 +98,11 @@ test "arches drawn in a row without lifting the pen are read one by one" {
 test "scallops belong to the smallest opening that they're in" {
   expect read_stroke(bumps(8, 0.0, 2.0), [:arch(light), roundel]) is :scallops(1, [_, _], false)
 }
+
+test "a blunt trefoil in a ring is three scallops, and not a lumpy circle" {
+  rough = List.filled_by(
+    61,
+    i => middle + polar(tau * F64(i) / 60.0, 66.0 - 11.0 * (tau * F64(i) / 20.0).cos()),
+  )
+  expect counted(rough, roundel) == (3, true)
+}

@@ -1,10 +1,12 @@
 // The tracing floor, which follows the pointer.
-import ../geometry/point { Point, xy }
+import ../geometry/point { Bounds, Point, xy }
 import ../geometry/shape { floor_height, floor_width }
 import ../sketch/stroke
 import ./playback
 import ./studio
 import ./tracing { Guide, Plaster, Tracing }
+
+const longest_tap = 8.0
 
 // The pointer that's down, and where it has been. Other fingers are ignored until it lifts.
 data Gesture { pointer: Int, points: List<Point> }
@@ -29,7 +31,11 @@ fn drag(event: PointerEvent) {
 fn lift(event: PointerEvent) {
   if @gesture?.pointer != event.id { return }
   held = @gesture.take() else return
-  studio.draw(held.points)
+  if Bounds.around(held.points).longer_side() < longest_tap {
+    studio.choose(studio.design.mark_at(held.points[0]))
+  } else {
+    studio.draw(held.points)
+  }
 }
 
 pub fn abandon_gesture() { @gesture = none }

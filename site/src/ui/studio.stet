@@ -5,6 +5,7 @@ import ../design/design { Design }
 import ../design/patterns { Pattern }
 import ../design/pen { Change }
 import ../design/words
+import ../geometry/foil { LobeCount }
 import ../geometry/point { Point }
 import ./playback
 
@@ -21,6 +22,7 @@ pub live can_redo = @history.can_redo()
 
 // The position of the mark that's chosen.
 pub var chosen: Int? = none
+pub live chosen_mark = @design.marks.get(@chosen else -1)
 
 // What the mason last said, and whether it was a refusal.
 var said: Text? = none
@@ -36,6 +38,32 @@ pub live note = @said
 pub fn draw(rough: [Point]) {
   change = pen.draw(@design, rough) catch refusal { return refuse(refusal) }
   accept(change)
+}
+
+pub fn choose(at: Int?) {
+  forget()
+  mark = @design.marks.get(at else return) else return
+  @chosen = at
+  say(words.summary(mark))
+}
+
+pub fn add_lobes(count: Int) {
+  (some(at), some(mark)) = (@chosen, @chosen_mark) else return
+  if mark.shape is :bar(_) { return }
+  var next = copy @design
+  next.correct(at, LobeCount.of(mark.ornament.lobes + count) else return)
+  keep(next)
+  choose(at)
+}
+
+pub fn remove() {
+  (some(at), some(mark)) = (@chosen, @chosen_mark) else return
+  name = words.name(mark)
+  var next = copy @design
+  next.remove(at)
+  keep(next)
+  forget()
+  say("{name} removed.")
 }
 
 pub fn sketch_pattern(pattern: Pattern) {

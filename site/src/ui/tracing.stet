@@ -3,7 +3,7 @@ import ../design/design { Design, Mark }
 import ../fitting/tie { touch_points }
 import ../geometry/foil { LobeCount, foil }
 import ../geometry/outline { Outline }
-import ../geometry/point { xy }
+import ../geometry/point { Point, xy }
 import ../geometry/shape { Arch, Shape, floor_height, floor_width }
 import ../sketch/hand { trace_by_hand }
 import ../sketch/stroke
@@ -49,6 +49,17 @@ pub view Tracing(design: Design, shapes: [Shape], chosen: Int?, striking: Striki
     for i, point in @touches key i {
       <circle class="touch" cx={point.x.round_to(1)} cy={point.y.round_to(1)} r="4.5"/>
     }
+    if design.marks.get(chosen else -1) is some(mark) { <Count scallops={mark.ornament.scallops}/> }
+  }
+}
+
+// Numbers the scallops in the sketch, so that anyone can see whether they were counted right.
+view Count(scallops: [Point]) {
+  for i, point in scallops key i {
+    <g class="count" transform="translate({point.svg()})">
+      <circle r="10"/>
+      <text y="4.5">"{i + 1}"</text>
+    </g>
   }
 }
 
