@@ -74,6 +74,9 @@ body { background: var(--night) }
   stroke-linejoin: round;
 }
 
+.floor.moving { cursor: move }
+.easel { position: relative }
+.suggestion { position: absolute; top: 0.6rem; left: 0.6rem; background: var(--lapis); color: #fff }
 .floor * { pointer-events: none }
 .grid { stroke: var(--ink); stroke-opacity: 0.1 }
 .axis { stroke: var(--ink); stroke-opacity: 0.22; stroke-dasharray: 14 6 2 6 }

@@ -1,9 +1,8 @@
-import icons { Icon }
 import widgets/shortcuts { Command }
 import widgets/tooltips { Tooltips }
+import ./ui/bench { Bench }
 import ./ui/building_site { BuildingSite }
-import ./ui/floor { Floor }
-import ./ui/inspector { Inspector }
+import ./ui/floor
 import ./ui/pattern_book { PatternBook }
 import ./ui/studio
 
@@ -45,40 +44,9 @@ view Page() {
     </header>
     <main class="workshop">
       <PatternBook/>
-      <section class="bench" aria-label="Drawing">
-        <FloorTools/>
-        <Floor/>
-        <Inspector/>
-        <p class="note" class.refused={studio.has_refused} role="status">{studio.note}</p>
-      </section>
+      <Bench/>
       <BuildingSite/>
     </main>
     <Tooltips/>
-  </div>
-}
-
-view FloorTools() {
-  <div class="tools">
-    <button
-      class="ghost icon end"
-      aria-label="Undo"
-      data-tip="Undo"
-      disabled={not studio.can_undo}
-      on.click={studio.undo()}
-    >
-      <Icon name={icons.undo_2}/>
-    </button>
-    <button
-      class="ghost icon"
-      aria-label="Redo"
-      data-tip="Redo"
-      disabled={not studio.can_redo}
-      on.click={studio.redo()}
-    >
-      <Icon name={icons.redo_2}/>
-    </button>
-    <button disabled={studio.design.marks.is_empty()} on.click={studio.clear()}>
-      "New window"
-    </button>
   </div>
 }

@@ -303,6 +303,45 @@ test "a tap chooses the mark that's under it, and only that one is removed" {
 
   sketch(tab, [xy(325.0, 600.0)])
   expect tab.value("Chosen mark") == "1"
-  sketch(tab, [xy(30.0, 30.0)])
+  sketch(tab, [xy(610.0, 30.0)])
   expect not tab.is_visible("Remove") and mark_count(tab) == 2
+}
+
+test "a mark can be moved, and a move that's abandoned changes nothing" {
+  tab = open_lone_ring()
+  before = path_points(tab, ".line")[0]
+  tab.click("Move")
+  start_stroke(tab, [xy(320.0, 300.0), xy(200.0, 500.0)])
+  expect path_points(tab, ".line")[0].distance(before + xy(-120.0, 200.0)) < 2.0
+  tab.press("escape")
+  tab.pointer_up()
+  expect path_points(tab, ".line")[0] == before
+
+  // A drag that starts on bare floor neither moves nor draws.
+  sketch(tab, [xy(50.0, 50.0), xy(50.0, 600.0)])
+  sketch(tab, [xy(320.0, 300.0), xy(200.0, 500.0)])
+  expect mark_count(tab) == 1
+  expect path_points(tab, ".line")[0].distance(before + xy(-120.0, 200.0)) < 2.0
+}
+
+test "a mark can be mirrored once" {
+  tab = open_empty_floor()
+  sketch(tab, rough_circle(150.0, 300.0, 60.0))
+  tab.click("Mirror")
+  wait(2s)
+  expect path_points(tab, ".chosen .line")[0].distance(xy(550.0, 300.0)) < 3.0
+  tab.click("Mirror")
+  expect note(tab) == "That line is already there." and mark_count(tab) == 2
+}
+
+test "the lights between uprights can be arched in one step" {
+  tab = open_empty_floor()
+  sketch(tab, rough_window)
+  expect not tab.is_visible("Arch the lights")
+  sketch(tab, [xy(250.0, 450.0), xy(256.0, 730.0)])
+  sketch(tab, [xy(390.0, 460.0), xy(384.0, 735.0)])
+  tab.click("Arch the lights")
+  expect mark_count(tab) == 6 and not tab.is_visible("Arch the lights")
+  tab.click("Undo")
+  expect mark_count(tab) == 3
 }

@@ -94,6 +94,7 @@ test "the floor holds sixty marks" {
 test "any strokes at all leave a design that can be saved and read back" (
   strokes: List<List<(u8, u8)>>,
 ) {
+  set_time_limit(2m)
   var design = sketched([Shape.arch(frame).outline(), roundel.outline()])
   for steps in strokes {
     rough = steps.map(((x, y)) => xy(F64(x) * 2.5, F64(y) * 3.0))

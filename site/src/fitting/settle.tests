@@ -118,3 +118,17 @@ test "an upright that's drawn through a ring's edge doesn't pull the ring off wh
   after = settle(before + [upright(168.0, 90.0, 730.0)], newest: 2)
   expect before[0].gap(before[1]) < exact and after[0].gap(after[1]) < exact
 }
+
+test "two rough ribs grow smoothly out of their upright, as mirror images, and land on the arch" {
+  shapes = drawn_in_turn([
+    window,
+    upright(320.0, 400.0, 740.0),
+    :bar(Bar { from: xy(328.0, 409.0), to: xy(411.0, 150.0), bow: 34.0 }),
+    :bar(Bar { from: xy(315.0, 392.0), to: xy(232.0, 141.0), bow: -19.0 }),
+  ])
+  rib = shapes[2].outline().curves[0]
+  expect rib.heading(0.0).distance(xy(0.0, -1.0)) < 1e-3
+  expect shapes[1].outline().distance(rib.at(0.0)) < 1e-3
+  expect window.outline().distance(rib.at(1.0)) < 1e-3
+  expect shapes[2].mirrored(320.0).difference(shapes[3]) < 1e-3
+}

@@ -34,7 +34,7 @@ fn freedoms(shape: Shape, is_newest: Bool) -> List<F64> {
     :ring(_) => [free, free, free]
     :bar(bar) if bar.is_upright() => [0.0, free, 0.0, free, 0.0]
     :bar(bar) if bar.is_level() => [free, 0.0, free, 0.0, 0.0]
-    :bar(_) => [free, free, free, free, 0.0]
+    :bar(bar) => [free, free, free, free, if bar.bow == 0.0 { 0.0 } else { free }]
   }
 }
 

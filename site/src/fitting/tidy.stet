@@ -30,7 +30,7 @@ fn twin(shape: Shape, others: [Shape]) -> Shape? {
   axis = axis_of(shape, others)
   tolerance = min(reach, 0.25 * shape.bounds().longer_side())
   images = others
-    .filter(other => (other.bounds().middle().x - axis).abs() > tolerance)
+    .filter(other => other.mirrored(axis).difference(other) > 2.0 * tolerance)
     .map(other => other.mirrored(axis))
   nearest = try images.min_by(image => image.difference(shape))
   if nearest.difference(shape) <= tolerance { nearest } else { none }

@@ -1,6 +1,6 @@
 // A tie is something that fitting tries to make true of two marks, which it names by position.
 import ../geometry/point { Point }
-import ../geometry/shape { Ring, Shape, floor_width }
+import ../geometry/shape { Bar, Ring, Shape, floor_width }
 import ./closeness { reach }
 
 pub type Tie =
@@ -10,6 +10,8 @@ pub type Tie =
   | lands(mark: Int, other: Int, end: Int)
   // Two ends are at the same point.
   | meets(mark: Int, other: Int, end: Int, other_end: Int)
+  // A rib starts straight upward, and so grows smoothly out of the upright that it stands on.
+  | springs(rib: Int, upright: Int)
   // Each is the other's mirror image. A mark that's on the axis is its own.
   | mirrors(mark: Int, other: Int, axis: F64)
 
@@ -19,6 +21,7 @@ pub const exact = 0.01
 pub fn Tie.marks(self) -> (Int, Int) {
   match self {
     :tangent(a, b, _) | :lands(a, b, _) | :meets(a, b, _, _) | :mirrors(a, b, _) => (a, b)
+    :springs(rib, upright) => (rib, upright)
   }
 }
 
@@ -40,6 +43,7 @@ pub fn Tie.misses(self, shapes: [Shape]) -> List<F64> {
       apart = ends(mark)[end] - ends(other)[other_end]
       [apart.x, apart.y]
     }
+    :springs(_, _) => [lean(mark) * reach]
     :mirrors(_, _, axis) => {
       (mine, theirs) = (mark.mirrored(axis).measures(), other.measures())
       List.filled_by(mine.size, i => mine[i] - theirs[i])
@@ -49,13 +53,13 @@ pub fn Tie.misses(self, shapes: [Shape]) -> List<F64> {
 
 pub fn Tie.miss(self, shapes: [Shape]) -> F64 { @misses(shapes).sum(miss => miss * miss).sqrt() }
 
-// Where the two marks touch, if the tie holds. Mirror images needn't touch.
+// Where the two marks touch, if the tie is one that makes them.
 pub fn Tie.place(self, shapes: [Shape]) -> Point? {
   match self {
     :tangent(ring, other, side) =>
       shapes[other].sides()[side].nearest(shapes[ring].bounds().middle())
     :lands(mark, _, end) | :meets(mark, _, end, _) => ends(shapes[mark])[end]
-    :mirrors(_, _, _) => none
+    :springs(_, _) | :mirrors(_, _, _) => none
   }
 }
 
@@ -79,11 +83,24 @@ pub fn contacts(shapes: [Shape]) -> List<Tie> {
     match shape {
       :ring(ring) => found.append(tangents(shapes, mark, ring))
       :arch(_) => found.append(landings(shapes, mark, end: 0))
-      :bar(_) => found.append(landings(shapes, mark, end: 0) + landings(shapes, mark, end: 1))
+      :bar(bar) => {
+        found.append(landings(shapes, mark, end: 0) + landings(shapes, mark, end: 1))
+        if upright_under(bar, shapes) is some(upright) { found.push(:springs(mark, upright)) }
+      }
     }
   }
 
   found
+}
+
+// How far from upright a shape's line is where it starts, as the sine of the angle.
+fn lean(shape: Shape) -> F64 { shape.outline().curves[0].heading(0.0).x }
+
+fn upright_under(rib: Bar, shapes: [Shape]) -> Int? {
+  if rib.bow == 0.0 or lean(:bar(rib)).abs() > 0.4 { return none }
+  shapes.find_where(
+    shape => shape is :bar(bar) and bar.is_upright() and bar.curve().distance(rib.from) <= reach
+  )
 }
 
 // The points at which marks touch exactly.
@@ -136,19 +153,31 @@ fn landings(shapes: [Shape], mark: Int, end: Int) -> List<Tie> {
       continue
     }
 
-    nearest = shape.outline().nearest(point)
-    if nearest.distance(point) > reach { continue }
+    line = shape.outline().nearest_curve(point)
+    if line.distance(point) > reach { continue }
 
-    if ends(shape).all(tip => tip.distance(nearest) > exact) {
-      found.push(:lands(mark, other, end))
+    var is_near_an_end = false
+    for other_end, tip in ends(shape) {
+      if tip.distance(point) > reach { continue }
+      found.push(:meets(mark, other, end, other_end))
+      is_near_an_end = true
     }
 
-    for other_end, tip in ends(shape) {
-      if tip.distance(point) <= reach { found.push(:meets(mark, other, end, other_end)) }
+    // Two lines that run together near their ends can only be joined end to end.
+    is_grazing =
+      (line.offset(point + heading_at(shapes[mark], end)) - line.offset(point)).abs() < 0.4
+    is_past_end = ends(shape).any(tip => tip.distance(line.nearest(point)) < exact)
+    if not is_past_end and not (is_near_an_end and is_grazing) {
+      found.push(:lands(mark, other, end))
     }
   }
 
   found
+}
+
+// The way that a bar is running at one of its ends. An arch's tip points up.
+fn heading_at(shape: Shape, end: Int) -> Point {
+  if shape is :bar(bar) { bar.curve().heading(F64(end)) } else { Point { y: -1.0 } }
 }
 
 // The line that a mark is mirrored in, which is the middle of the whole window that it's part of.
@@ -157,11 +186,11 @@ pub fn axis_of(shape: Shape, shapes: [Shape]) -> F64 {
   window?.bounds().middle().x else floor_width / 2.0
 }
 
-// The arches and rings that are already mirror images, which fitting keeps so.
+// The arches, rings and ribs that are already mirror images, which fitting keeps so.
 pub fn symmetries(shapes: [Shape]) -> List<Tie> {
   var found = List<Tie>()
   for mark, shape in shapes {
-    if shape is :bar(_) { continue }
+    if shape is :bar(bar) and bar.bow == 0.0 { continue }
     axis = axis_of(shape, shapes)
     for other in mark..shapes.size {
       if shape.mirrored(axis).difference(shapes[other]) < exact {

@@ -164,6 +164,8 @@ pub fn Shape.mirrored(self, axis: F64) -> Shape {
     :arch(arch) =>
       :arch(Arch { ..arch, left: 2.0 * axis - arch.right, right: 2.0 * axis - arch.left })
     :ring(ring) => :ring(Ring { ..ring, center: ring.center.mirrored(axis) })
+    :bar(bar) if bar.is_level() =>
+      :bar(Bar { from: bar.to.mirrored(axis), to: bar.from.mirrored(axis) })
     :bar(bar) =>
       :bar(Bar { from: bar.from.mirrored(axis), to: bar.to.mirrored(axis), bow: -bar.bow })
   }

@@ -24,7 +24,7 @@ pub fn fit_shape(points: [Point]) -> Shape? {
 }
 
 pub fn fit_straight(points: [Point]) -> Bar? {
-  (from, to) = (try points.first(), try points.last())
+  (from, to) = try upward_ends(points)
   chord = Bar { from, to }.curve()
   if points.any(point => chord.distance(point) > max(3.0, 0.075 * chord.length())) { return none }
 
@@ -38,9 +38,15 @@ pub fn fit_straight(points: [Point]) -> Bar? {
   }
 }
 
+// The stroke's ends, the lower first, so that it doesn't matter which way a bar was drawn.
+fn upward_ends(points: [Point]) -> (Point, Point)? {
+  (first, last) = (try points.first(), try points.last())
+  if first.y >= last.y { (first, last) } else { (last, first) }
+}
+
 // A rib is a single arc, through the stroke's ends.
 fn fit_rib(points: [Point]) -> Bar? {
-  (from, to) = (try points.first(), try points.last())
+  (from, to) = try upward_ends(points)
   chord = Bar { from, to }.curve()
   furthest = try points.max_by(point => chord.offset(point).abs())
   rib = Bar { from, to, bow: -chord.offset(furthest) }

@@ -65,7 +65,7 @@ test "a blob is read as a ring, wherever it starts and even if it overlaps itsel
 test "a leaning line is stood upright, and a sagging one is made level" {
   expect read([xy(210.0, 600.0), xy(190.0, 300.0)])?.outline().svg() == "M200 300L200 600"
   expect read([xy(400.0, 310.0), xy(100.0, 290.0)])?.outline().svg() == "M100 300L400 300"
-  expect read([xy(100.0, 100.0), xy(200.0, 220.0)])?.outline().svg() == "M100 100L200 220"
+  expect read([xy(100.0, 100.0), xy(200.0, 220.0)])?.outline().svg() == "M200 220L100 100"
 }
 
 test "half of an arch is a rib" (seed: u8) {

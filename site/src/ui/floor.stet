@@ -1,4 +1,5 @@
 // The tracing floor, which follows the pointer.
+import ../design/edits
 import ../geometry/point { Bounds, Point, xy }
 import ../geometry/shape { floor_height, floor_width }
 import ../sketch/stroke
@@ -6,12 +7,31 @@ import ./playback
 import ./studio
 import ./tracing { Guide, Plaster, Tracing }
 
+pub type Tool = draw | move
+
 const longest_tap = 8.0
 
 // The pointer that's down, and where it has been. Other fingers are ignored until it lifts.
-data Gesture { pointer: Int, points: List<Point> }
+data Gesture { pointer: Int, tool: Tool, points: List<Point> }
 
+pub var tool = Tool.draw
 var gesture: Gesture? = none
+
+// The mark that's being dragged, and how far.
+live dragging = if @gesture is some(held) { dragged_by(held) } else { none }
+
+live shapes = if @dragging is some((at, by)) {
+  edits.dragged(studio.design.shapes(), at, by)
+} else {
+  playback.shapes else studio.shown.shapes()
+}
+
+fn dragged_by(held: Gesture) -> (Int, Point)? {
+  if held.tool != :move { return none }
+  (try studio.design.mark_at(held.points[0]), held.points[held.points.size - 1] - held.points[0])
+}
+
+pub fn take_up(next: Tool) { @tool = next }
 
 fn place_of(event: PointerEvent) -> Point {
   scale = floor_width / max(event.width, 1.0)
@@ -21,7 +41,7 @@ fn place_of(event: PointerEvent) -> Point {
 fn press(event: PointerEvent) {
   if event.button != 0 or (@gesture is some(held) and held.pointer != event.id) { return }
   playback.stop()
-  @gesture = Gesture { pointer: event.id, points: [place_of(event)] }
+  @gesture = Gesture { pointer: event.id, tool: @tool, points: [place_of(event)] }
 }
 
 fn drag(event: PointerEvent) {
@@ -33,7 +53,9 @@ fn lift(event: PointerEvent) {
   held = @gesture.take() else return
   if Bounds.around(held.points).longer_side() < longest_tap {
     studio.choose(studio.design.mark_at(held.points[0]))
-  } else {
+  } else if dragged_by(held) is some((at, by)) {
+    studio.move(at, by)
+  } else if held.tool == :draw {
     studio.draw(held.points)
   }
 }
@@ -43,6 +65,7 @@ pub fn abandon_gesture() { @gesture = none }
 pub view Floor() {
   <svg
     class="floor"
+    class.moving={@tool == :move}
     viewBox="0 0 {floor_width} {floor_height}"
     role="img"
     aria-label="Tracing floor"
@@ -55,11 +78,13 @@ pub view Floor() {
     if studio.design.marks.is_empty() { <Guide/> }
     <Tracing
       design={studio.shown}
-      shapes={playback.shapes else studio.shown.shapes()}
-      chosen={studio.chosen}
+      shapes={@shapes}
+      chosen={@dragging?.0 else studio.chosen}
       striking={playback.striking}
     />
     if not playback.chalk.is_empty() { <path class="chalk" d={stroke.svg(playback.chalk)}/> }
-    if @gesture is some(held) { <path class="chalk" d={stroke.svg(held.points)}/> }
+    if @gesture is some(held) and held.tool == :draw {
+      <path class="chalk" d={stroke.svg(held.points)}/>
+    }
   </svg>
 }

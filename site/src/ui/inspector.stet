@@ -28,6 +28,14 @@ view Controls(mark: Mark) {
   if mark.shape is not :bar(_) { <Lobes ornament={mark.ornament}/> }
   <button
     class="ghost icon end"
+    aria-label="Mirror"
+    data-tip="Copy it to the other side"
+    on.click={studio.mirror()}
+  >
+    <Icon name={icons.flip_horizontal_2}/>
+  </button>
+  <button
+    class="ghost icon"
     aria-label="Remove"
     data-tip="Remove"
     data-tip-keys="Delete"

@@ -22,8 +22,19 @@ pub fn show_sketching(steps: [Step]) {
   play(steps, pace: if steps.size > 12 { 2.6 } else { 1.6 })
 }
 
+// A mark that has been moved needn't be drawn again.
+pub action show_fitting(change: Change) {
+  restart if running
+
+  play.stop()
+  reset()
+  if not prefers_stillness() { await play_fitting(change, 300.0) }
+  reset()
+}
+
 pub fn stop() {
   play.stop()
+  show_fitting.stop()
   reset()
 }
 
@@ -34,11 +45,14 @@ fn reset() {
   @chalk = []
 }
 
+fn prefers_stillness() -> Bool { Window.matches_media("(prefers-reduced-motion: reduce)") }
+
 action play(steps: List<Step>, pace: F64) {
   restart if running
 
+  show_fitting.stop()
   reset()
-  if Window.matches_media("(prefers-reduced-motion: reduce)") { return }
+  if prefers_stillness() { return }
   @design = Design()
   for step in steps {
     if not step.stroke.is_empty() { await play_stroke(step.stroke, 500.0 / pace) }

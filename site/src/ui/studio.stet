@@ -2,6 +2,7 @@
 import storage
 import extra/undo { History }
 import ../design/design { Design }
+import ../design/edits
 import ../design/patterns { Pattern }
 import ../design/pen { Change }
 import ../design/words
@@ -17,6 +18,7 @@ live saved = storage.slot("design", Design(), on.outside_change: start_afresh())
 // A first visit starts with a finished window, which shows what the pen can do.
 pub live design = @saved.found else Pattern.great_window.design()
 pub live shown = playback.design else @design
+pub live missing_heads = edits.missing_heads(@design)
 pub live can_undo = @history.can_undo()
 pub live can_redo = @history.can_redo()
 
@@ -38,6 +40,7 @@ pub live note = @said
 pub fn draw(rough: [Point]) {
   change = pen.draw(@design, rough) catch refusal { return refuse(refusal) }
   accept(change)
+  playback.show_change(change)
 }
 
 pub fn choose(at: Int?) {
@@ -54,6 +57,24 @@ pub fn add_lobes(count: Int) {
   next.correct(at, LobeCount.of(mark.ornament.lobes + count) else return)
   keep(next)
   choose(at)
+}
+
+pub fn move(at: Int, by: Point) {
+  change = edits.move_mark(@design, at, by) catch refusal { return refuse(refusal) }
+  accept(change)
+  playback.show_fitting(change)
+}
+
+pub fn mirror() {
+  change = edits.mirror_mark(@design, @chosen else return) catch refusal { return refuse(refusal) }
+  accept(change)
+  playback.show_change(change)
+}
+
+pub fn arch_the_lights() {
+  change = pen.add_marks(@design, @missing_heads) catch refusal { return refuse(refusal) }
+  accept(change)
+  playback.show_change(change)
 }
 
 pub fn remove() {
@@ -97,7 +118,6 @@ fn accept(change: Change) {
   keep(change.design)
   @chosen = change.at
   say(words.news(change))
-  playback.show_change(change)
 }
 
 // Saves a design as one step that can be undone.

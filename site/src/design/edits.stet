@@ -1,0 +1,109 @@
+// Changes to a design that aren't strokes of the pen. They're fitted just as strokes are.
+import ../fitting/tidy { equilateral_rise, uprights }
+import ../fitting/tie { axis_of }
+import ../geometry/point { Point, xy }
+import ../geometry/shape { Arch, Shape, floor_height, floor_width }
+import ../masonry/course { windows }
+import ./design { Design, Mark, SoundShape }
+import ./pen { Change, Refusal, add_mark, placed, retraces }
+
+// Where each shape is while the one at `at` is dragged. It takes along whatever is inside it, and
+// stops at the edge of the floor.
+pub fn dragged(shapes: [Shape], at: Int, by: Point) -> List<Shape> {
+  offset = kept_on_floor(shapes[at], by)
+  List.filled_by(shapes.size, i => if is_carried(shapes, at, i) {
+    shapes[i].moved(offset)
+  } else {
+    shapes[i]
+  })
+}
+
+fn is_carried(shapes: [Shape], at: Int, other: Int) -> Bool {
+  other == at or shapes[at].encloses(shapes[other])
+}
+
+fn kept_on_floor(shape: Shape, by: Point) -> Point {
+  box = shape.bounds()
+  xy(
+    by.x.clamp(min(-box.left, 0.0), max(floor_width - box.right, 0.0)),
+    by.y.clamp(min(-box.top, 0.0), max(floor_height - box.bottom, 0.0)),
+  )
+}
+
+pub fn move_mark(design: Design, at: Int, by: Point) -> Change {
+  shapes = design.shapes()
+  offset = kept_on_floor(shapes[at], by)
+  var marks = List<Mark>()
+  for i, mark in design.marks {
+    if is_carried(shapes, at, i) {
+      marks.push(redrawn(mark, mark.shape.moved(offset), point => point + offset))
+    } else if retraces(shapes[at].moved(offset), mark.shape) {
+      fail Refusal.already_there
+    } else {
+      marks.push(mark)
+    }
+  }
+
+  placed(marks, at)
+}
+
+// Adds a copy of a mark, with its lobes, on the other side of its window.
+pub fn mirror_mark(design: Design, at: Int) -> Change {
+  mark = design.marks[at]
+  axis = axis_of(mark.shape, design.shapes())
+  add_mark(design.marks, redrawn(mark, mark.shape.mirrored(axis), point => point.mirrored(axis)))
+}
+
+fn redrawn(mark: Mark, shape: Shape, place: fn(Point) -> Point) -> Mark {
+  Mark {
+    shape: SoundShape.of(shape) else fail Refusal.off_the_floor,
+    stroke: mark.stroke.map(place),
+    ornament: mark.ornament.redrawn(place),
+  }
+}
+
+// A light is the space between two uprights. This gives an arch for each light that lacks one.
+pub fn missing_heads(design: Design) -> List<Mark> {
+  shapes = design.shapes()
+  var heads = List<Arch>()
+  for shape in windows(shapes) {
+    if shape is :arch(window) { heads.append(heads_for(window, shapes)) }
+  }
+
+  heads.filter_map(head => SoundShape.of(:arch(head))).map(shape => Mark { shape })
+}
+
+fn heads_for(window: Arch, shapes: [Shape]) -> List<Arch> {
+  mullions = uprights(shapes).filter(
+    bar => window.left + 10.0 < bar.from.x < window.right - 10.0
+      and (bar.to.y - window.foot).abs() < 40.0
+  )
+  lowest_top = mullions.map(bar => bar.from.y).max() else return []
+  lines = ([window.left, window.right] + mullions.map(bar => bar.from.x)).sorted()
+  lights = List
+    .filled_by(lines.size - 1, i => (lines[i], lines[i + 1]))
+    .filter(((left, right)) => not shapes.any(shape => spans(shape, left, right)))
+
+  // The heads spring from one level, which is lowered until they clear the rings above them.
+  highest = max(lowest_top, window.spring)
+  steps = ((window.foot - highest) / 6.0).to_int_clamped(1, 100)
+  rows = List.filled_by(
+    steps,
+    step => lights.map(((left, right)) => head(left, right, highest + 6.0 * F64(step))),
+  )
+  rows.first_where(row => row.all(arch => is_clear_of_rings(arch, shapes))) else rows[0]
+}
+
+fn head(left: F64, right: F64, spring: F64) -> Arch {
+  Arch { left, right, apex: spring - equilateral_rise * (right - left), spring, foot: spring }
+}
+
+fn spans(shape: Shape, left: F64, right: F64) -> Bool {
+  shape is :arch(arch) and arch.left.is_near(left, 20.0) and arch.right.is_near(right, 20.0)
+}
+
+fn is_clear_of_rings(arch: Arch, shapes: [Shape]) -> Bool {
+  shapes.all(
+    shape => shape is not :ring(_) or (shape.gap(:arch(arch)) > 0.5 and not shape.holds(arch.tip()))
+  )
+}

@@ -1,0 +1,51 @@
+import ../geometry/shape { Bar, Ring }
+import ./pen { add_marks }
+
+const window =
+  Shape.arch(Arch { left: 120.0, right: 520.0, apex: 53.59, spring: 400.0, foot: 740.0 })
+
+fn ring(x: F64, y: F64, radius: F64) -> Shape { :ring(Ring { center: xy(x, y), radius }) }
+fn upright(x: F64, top: F64) -> Shape { :bar(Bar { from: xy(x, top), to: xy(x, 740.0) }) }
+
+fn design_of(shapes: [Shape]) -> Design {
+  add_marks(
+    Design(),
+    shapes.filter_map(shape => SoundShape.of(shape)).map(shape => Mark { shape }),
+  ).design
+}
+
+test "a ring that's dropped near a leg is fitted to it, and keeps its lobes" {
+  var design = design_of([window, ring(320.0, 550.0, 60.0)])
+  design.correct(1, 5)
+  moved = move_mark(design, 1, xy(-125.0, 0.0)).design
+  expect moved.marks[1].shape.difference(ring(187.5, 550.0, 67.5)) < 0.01
+  expect moved.marks[1].ornament.lobes == 5
+}
+
+test "a window takes its tracery with it, and stops at the edge of the floor" {
+  design = design_of([window, upright(320.0, 400.0), ring(580.0, 60.0, 30.0)])
+  [frame, mullion, outside] =
+    move_mark(design, 0, xy(-500.0, 0.0)).design.shapes() else panic("a mark was lost")
+  expect (frame.bounds().left, mullion.bounds().left) == (0.0, 200.0)
+  expect outside == design.marks[2].shape
+}
+
+test "a mirror image has its twin's lobes, and a mark on the axis has no other image" {
+  var design = design_of([window, ring(220.0, 550.0, 50.0), upright(320.0, 400.0)])
+  design.correct(1, 7)
+  image = mirror_mark(design, 1).design.marks[3]
+  expect image.shape == ring(420.0, 550.0, 50.0) and image.ornament.lobes == 7
+  expect mirror_mark(design, 2) fails Refusal.already_there
+}
+
+test "each light gets one head, which comes to touch the ring above it" {
+  design = design_of([window, upright(320.0, 400.0), ring(320.0, 230.0, 125.0)])
+  arched = add_marks(design, missing_heads(design)).design
+  [_, _, roundel, left, right] = arched.shapes() else panic("there aren't two heads")
+  expect (left.bounds().left, left.bounds().right, right.bounds().right) == (120.0, 320.0, 520.0)
+  expect left.gap(roundel) < 1e-3 and right.gap(roundel) < 1e-3
+  expect not roundel.holds(xy(220.0, left.bounds().top), margin: -0.1)
+  expect missing_heads(arched).is_empty()
+}
+
+expect missing_heads(design_of([window])).is_empty()
