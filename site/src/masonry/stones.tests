@@ -119,3 +119,18 @@ test "cutting neither loses stone nor adds any" (samples: [Sample; 3]) {
     expect length_of(stones, molding).is_near(uncut.sum(course => course.outline.length()), 1e-3)
   }
 }
+
+test "a symmetrical window is cut symmetrically" {
+  right = each(500..=530)
+  frame = Arch {
+    left: 640.0 - F64(right),
+    right: F64(right),
+    apex: 50.0,
+    spring: 400.0,
+    foot: 740.0,
+  }
+
+  design = design_of([:arch(frame), upright(248.0, 450.0), upright(392.0, 450.0)])
+  centers = joints_of(courses_of(design)).map(joint => joint.center)
+  expect centers.all(center => centers.any(twin => twin.distance(center.mirrored(320.0)) < 0.1))
+}

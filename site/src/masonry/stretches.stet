@@ -6,7 +6,7 @@ pub data Stretch { from: F64, to: F64 }
 
 pub fn Stretch.length(self) -> F64 { @to - @from }
 
-// The stretches of an outline whose points pass a test, to within a unit or two.
+// The stretches of an outline whose points pass a test. One that's very short may be missed.
 pub fn stretches_where(outline: Outline, passes: fn(Point) -> Bool) -> List<Stretch> {
   length = outline.length()
   steps = (length / 3.0).ceil().to_int_clamped(1, 5000)
@@ -14,9 +14,12 @@ pub fn stretches_where(outline: Outline, passes: fn(Point) -> Bool) -> List<Stre
   var found = List<Stretch>(), is_inside = false
   for i in 0..steps {
     was_inside = is_inside
-    is_inside = passes(outline.at((F64(i) + 0.5) * step))
-    if is_inside and not was_inside { found.push(Stretch { from: F64(i) * step, to: length }) }
-    if was_inside and not is_inside { found[found.size - 1].to = F64(i) * step }
+    distance = (F64(i) + 0.5) * step
+    is_inside = passes(outline.at(distance))
+    if is_inside == was_inside { continue }
+
+    boundary = if i == 0 { 0.0 } else { boundary_between(distance - step, distance, at => passes(outline.at(at)) == is_inside) }
+    if is_inside { found.push(Stretch { from: boundary, to: length }) } else { found[found.size - 1].to = boundary }
   }
 
   // A stretch that crosses the start of a closed outline was found in two parts.
@@ -26,4 +29,15 @@ pub fn stretches_where(outline: Outline, passes: fn(Point) -> Bool) -> List<Stre
   }
 
   found
+}
+
+// Finds the end of a stretch closely, so that the two halves of a window are cut alike.
+fn boundary_between(before: F64, after: F64, is_after: fn(F64) -> Bool) -> F64 {
+  var low = before, high = after
+  for _ in 0..10 {
+    middle = (low + high) / 2.0
+    if is_after(middle) { high = middle } else { low = middle }
+  }
+
+  (low + high) / 2.0
 }
