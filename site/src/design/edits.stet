@@ -2,10 +2,10 @@
 import ../fitting/tidy { equilateral_rise, uprights }
 import ../fitting/tie { axis_of }
 import ../geometry/point { Point, xy }
-import ../geometry/shape { Arch, Shape, floor_height, floor_width }
+import ../geometry/shape { Arch, Bar, Shape, floor_height, floor_width }
 import ../masonry/course { windows }
 import ./design { Design, Mark, SoundShape }
-import ./pen { Change, Refusal, add_mark, placed, retraces }
+import ./pen { Change, Refusal, add_mark, add_marks, placed, retraces }
 
 // Where each shape is while the one at `at` is dragged. It takes along whatever is inside it, and
 // stops at the edge of the floor.
@@ -71,6 +71,33 @@ pub fn missing_heads(design: Design) -> List<Mark> {
   }
 
   heads.filter_map(head => SoundShape.of(:arch(head))).map(shape => Mark { shape })
+}
+
+// Adds the missing heads. An upright that stopped in midair above them is cut down to meet them.
+pub fn arch_the_lights(design: Design) -> Change {
+  (heads, shapes) = (missing_heads(design), design.shapes())
+  marks = design.marks.map(mark => Mark {
+    ..mark,
+    shape: SoundShape.of(cut_down(mark.shape, heads, shapes)) else mark.shape,
+  })
+
+  add_marks(marks, heads)
+}
+
+fn cut_down(shape: Shape, heads: [Mark], shapes: [Shape]) -> Shape {
+  :bar(bar) = shape else return shape
+  is_in_midair = shapes.count(other => other.outline().distance(bar.from) < 1.0) == 1
+  beside = heads
+    .map(mark => mark.shape.bounds())
+    .first_where(box => bar.from.x == box.left or bar.from.x == box.right)
+  if bar.is_upright()
+      and is_in_midair
+      and beside is some(box)
+      and bar.from.y < box.bottom < bar.to.y {
+    :bar(Bar { ..bar, from: xy(bar.from.x, box.bottom) })
+  } else {
+    shape
+  }
 }
 
 fn heads_for(window: Arch, shapes: [Shape]) -> List<Arch> {

@@ -1,5 +1,4 @@
-import ../geometry/shape { Bar, Ring }
-import ./pen { add_marks }
+import ../geometry/shape { Ring }
 
 const window =
   Shape.arch(Arch { left: 120.0, right: 520.0, apex: 53.59, spring: 400.0, foot: 740.0 })
@@ -8,10 +7,9 @@ fn ring(x: F64, y: F64, radius: F64) -> Shape { :ring(Ring { center: xy(x, y), r
 fn upright(x: F64, top: F64) -> Shape { :bar(Bar { from: xy(x, top), to: xy(x, 740.0) }) }
 
 fn design_of(shapes: [Shape]) -> Design {
-  add_marks(
-    Design(),
-    shapes.filter_map(shape => SoundShape.of(shape)).map(shape => Mark { shape }),
-  ).design
+  add_marks([], shapes
+    .filter_map(shape => SoundShape.of(shape))
+    .map(shape => Mark { shape })).design
 }
 
 test "a ring that's dropped near a leg is fitted to it, and keeps its lobes" {
@@ -40,11 +38,12 @@ test "a mirror image has its twin's lobes, and a mark on the axis has no other i
 
 test "each light gets one head, which comes to touch the ring above it" {
   design = design_of([window, upright(320.0, 400.0), ring(320.0, 230.0, 125.0)])
-  arched = add_marks(design, missing_heads(design)).design
-  [_, _, roundel, left, right] = arched.shapes() else panic("there aren't two heads")
+  arched = arch_the_lights(design).design
+  [_, mullion, roundel, left, right] = arched.shapes() else panic("there aren't two heads")
   expect (left.bounds().left, left.bounds().right, right.bounds().right) == (120.0, 320.0, 520.0)
   expect left.gap(roundel) < 1e-3 and right.gap(roundel) < 1e-3
   expect not roundel.holds(xy(220.0, left.bounds().top), margin: -0.1)
+  expect mullion.bounds().top.is_near(left.bounds().bottom, 0.01)
   expect missing_heads(arched).is_empty()
 }
 

@@ -25,7 +25,7 @@ pub fn draw(design: Design, rough: [Point]) -> Change {
     }
     :figures([figure]) if figure.shape is :bar(_) =>
       joined(design, rough) else add_mark(design.marks, mark_of(figure))
-    :figures(figures) => add_marks(design, figures.map(mark_of))
+    :figures(figures) => add_marks(design.marks, figures.map(mark_of))
     :unreadable => joined(design, rough) else fail Refusal.unreadable
   }
 }
@@ -51,10 +51,10 @@ fn rounded(points: [Point]) -> List<Point> {
 }
 
 // Adds each of the marks that isn't there already.
-pub fn add_marks(design: Design, marks: [Mark]) -> Change {
+pub fn add_marks(others: [Mark], marks: [Mark]) -> Change {
   var latest: Change? = none
   for mark in marks {
-    latest = add_mark((latest?.design else design).marks, mark) catch Refusal.already_there {
+    latest = add_mark(latest?.design.marks else others, mark) catch Refusal.already_there {
       continue
     }
   }

@@ -18,8 +18,17 @@ pub fn stretches_where(outline: Outline, passes: fn(Point) -> Bool) -> List<Stre
     is_inside = passes(outline.at(distance))
     if is_inside == was_inside { continue }
 
-    boundary = if i == 0 { 0.0 } else { boundary_between(distance - step, distance, at => passes(outline.at(at)) == is_inside) }
-    if is_inside { found.push(Stretch { from: boundary, to: length }) } else { found[found.size - 1].to = boundary }
+    boundary = if i == 0 {
+      0.0
+    } else {
+      boundary_between(distance - step, distance, at => passes(outline.at(at)) == is_inside)
+    }
+
+    if is_inside {
+      found.push(Stretch { from: boundary, to: length })
+    } else {
+      found[found.size - 1].to = boundary
+    }
   }
 
   // A stretch that crosses the start of a closed outline was found in two parts.

@@ -9,7 +9,7 @@ pub view Bench() {
     <FloorTools/>
     <div class="easel">
       <Floor/>
-      if not studio.missing_heads.is_empty() {
+      if studio.has_bare_lights {
         <button
           class="small suggestion"
           data-tip="Put a pointed head between each two uprights"

@@ -32,7 +32,7 @@ view Controls(mark: Mark) {
     data-tip="Copy it to the other side"
     on.click={studio.mirror()}
   >
-    <Icon name={icons.flip_horizontal_2}/>
+    <Icon name={icons.flip_vertical_2}/>
   </button>
   <button
     class="ghost icon"

@@ -18,7 +18,7 @@ live saved = storage.slot("design", Design(), on.outside_change: start_afresh())
 // A first visit starts with a finished window, which shows what the pen can do.
 pub live design = @saved.found else Pattern.great_window.design()
 pub live shown = playback.design else @design
-pub live missing_heads = edits.missing_heads(@design)
+pub live has_bare_lights = not edits.missing_heads(@design).is_empty()
 pub live can_undo = @history.can_undo()
 pub live can_redo = @history.can_redo()
 
@@ -72,7 +72,7 @@ pub fn mirror() {
 }
 
 pub fn arch_the_lights() {
-  change = pen.add_marks(@design, @missing_heads) catch refusal { return refuse(refusal) }
+  change = edits.arch_the_lights(@design) catch refusal { return refuse(refusal) }
   accept(change)
   playback.show_change(change)
 }
