@@ -104,3 +104,20 @@ body { background: var(--night) }
 .progress { display: flex; align-items: center; gap: 1rem }
 .progress input { flex: 1; min-width: 0 }
 .tally { min-width: 10.5rem; margin: 0; font: italic 1rem var(--font-heading); color: var(--plaster); text-align: end }
+
+/* On a narrow screen the pictures are one above the other, and the patterns are in a row. */
+
+@media (max-width: 56rem) {
+  .page { max-width: 34rem; padding: 0.6rem 0.6rem 1.5rem }
+  .masthead h1 { font-size: 1.5rem }
+  .workshop { grid-template-columns: minmax(0, 1fr); gap: 0.7rem }
+  .patterns h2 { display: none }
+  .patterns > div { flex-direction: row; gap: 0.3rem }
+  .patterns button { flex: 1 1 0; min-width: 0; font-size: 0.66rem }
+  .patterns svg { height: 2.6rem }
+  .tools { flex-wrap: wrap; gap: 0.25rem }
+  .tools button:not(.icon) { padding-inline: 0.55rem }
+  .crane-button { min-width: 6.2rem }
+  .inspector select { flex: 1 1 0; min-width: 5.5rem }
+  .note { min-height: 2.6em }
+}

@@ -179,7 +179,7 @@ test "the stone follows the lines, and has no joint at the tip of the arch or of
 test "the choice of glass colors the window, and is remembered" {
   tab = open_tab("/")
   expect tab.count(css(".glass [fill='#2559c9']")) == 4
-  tab.type("Glass", "Ruby glass")
+  tab.type("Glass", "Ruby")
   tab.reload()
   expect tab.count(css(".glass [fill='#2559c9']")) == 0
   expect tab.count(css(".glass [fill='#c22a2c']")) == 4
@@ -344,4 +344,34 @@ test "the lights between uprights can be arched in one step" {
   expect mark_count(tab) == 6 and not tab.is_visible("Arch the lights")
   tab.click("Undo")
   expect mark_count(tab) == 3
+}
+
+test "the picture is saved as an SVG file that has the stone in it" {
+  tab = open_lone_ring()
+  tab.click("Save the picture")
+  [file] = tab.downloads() else panic("there isn't one download")
+  expect file.name == "window.svg" and file.text().contains(`xmlns="http://www.w3.org/2000/svg"`)
+  expect file.text()
+    .contains(tab.attribute(css(".carving-bar .stones"), "d") else panic("there's no stone"))
+}
+
+test "the page fits a phone, and a laptop without scrolling" {
+  tab = open_tab("/")
+  tab.type("Chosen mark", "5. Octofoil")
+  expect tab.bounding_box(css(".page")).height <= 800.0
+  tab.resize(360, 740)
+  expect not tab.overflows_horizontally(css("html"))
+}
+
+test "a saved design that's damaged gives way to the sample" {
+  tab = open_empty_floor()
+  tab.store(:local, "design", `{"marks":[{"shape":{"ring":{"center":{"x":1,"y":1},"radius":-5}}}]}`)
+  tab.reload()
+  expect mark_count(tab) == 13
+}
+
+test "nothing breaks when the controls are pressed at random" {
+  set_time_limit(3m)
+  tab = open_lone_ring()
+  tab.run_random_steps(40)
 }

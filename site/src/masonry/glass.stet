@@ -110,21 +110,21 @@ fn medallions(arch: Arch, shapes: [Shape]) -> List<Pane> {
   panes
 }
 
+// A foil has a petal for each lobe. A plain ring has bands, so that it can't be taken for one.
 fn ring_panes(mark: Mark) -> List<Pane> {
   :ring(ring) = mark.shape else return []
   lobes = mark.ornament.lobes
-  var panes: List<Pane> = [
-    Pane {
-      outline: edge(mark.shape),
-      tint: if lobes > 0 { :cool } else { :field },
-      is_quarried: lobes == 0,
-    },
-  ]
-  if lobes > 0 {
-    panes.push(Pane { outline: mark.foil(), tint: if lobes % 2 == 0 { :rich } else { :light } })
+  if lobes == 0 {
+    ground = Pane { outline: edge(mark.shape), tint: :field, is_quarried: true }
+    return [ground, disc(ring, 0.62, :bright), Pane { ..disc(ring, 0.54, :rich), is_quarried: true }, disc(ring, 0.2, :pale)]
   }
 
-  panes + flower(Ring { ..ring, radius: 0.82 * ring.radius }, if lobes < 2 { 8 } else { lobes })
+  ornament = Pane { outline: mark.foil(), tint: if lobes % 2 == 0 { :rich } else { :light } }
+  [disc(ring, 1.0, :cool), ornament].list() + flower(Ring { ..ring, radius: 0.82 * ring.radius }, lobes)
+}
+
+fn disc(ring: Ring, share: F64, tint: Tint) -> Pane {
+  Pane { outline: edge(:ring(Ring { ..ring, radius: share * ring.radius })), tint }
 }
 
 // Pointed petals round an eye. The first points up, as a ring's first lobe does.
@@ -135,7 +135,7 @@ fn flower(ring: Ring, count: Int) -> List<Pane> {
     Pane { outline: petal(ring.center + out * 0.15, ring.center + out, fullness), tint: :bright }
   })
 
-  petals + [Pane { outline: edge(:ring(Ring { ..ring, radius: 0.22 * ring.radius })), tint: :pale }]
+  petals + [disc(ring, 0.22, :pale)]
 }
 
 fn petal(from: Point, to: Point, bow: F64) -> Outline {

@@ -1,6 +1,7 @@
 // The window as it's built, and the controls for the crane.
 import icons { Icon }
 import storage
+import browser
 import extra/zoomable { Zoomable }
 import ../geometry/point { Point }
 import ../masonry/course { edge, windows }
@@ -8,7 +9,7 @@ import ../masonry/glass { Glazing }
 import ../masonry/site { site_height, site_width }
 import ./crane_picture { Crane, hemp }
 import ./glasswork { Glasswork }
-import ./scenery { Ground, Sky, Wall }
+import ./scenery { Ground, Halo, Sky, Wall }
 import ./stonework { Stonework }
 import ./studio
 import ./works
@@ -23,15 +24,23 @@ pub view BuildingSite() {
         <Icon name={icons.fast_forward}/>
         "Hurry"
       </button>
-      <select class="end" aria-label="Glass" value={@glazing.value} on.change={@glazing.set(value)}>
+      <select class="end" aria-label="Glass" data-tip="The color of the glass" value={@glazing.value} on.change={@glazing.set(value)}>
         for choice in Glazing.all {
-          <option value={choice.name}>"{choice.title} glass"</option>
+          <option value={choice.name}>{choice.title}</option>
         }
       </select>
+      <button class="ghost icon" aria-label="Save the picture" data-tip="Save the picture" on.click={save_picture()}>
+        <Icon name={icons.download}/>
+      </button>
     </div>
     <Zoomable label="Building site" most={4.0}><Picture/></Zoomable>
     <Progress/>
   </section>
+}
+
+fn save_picture() {
+  picture = document.query_selector("svg.site") else return
+  Files.download(File([XMLSerializer().serialize_to_string(picture)], "window.svg"))
 }
 
 view CraneButton() {
@@ -80,6 +89,7 @@ view Picture() {
   >
     <Sky/>
     <Wall holes={@holes} placement={works.placement} top={works.wall_top}/>
+    if not @holes.is_empty() { <Halo strength={works.finishing}/> }
     <g class="window" transform={works.placement.svg()}>
       if works.finishing > 0.4 {
         <g opacity={((works.finishing - 0.4) / 0.6).round_to(2)}>

@@ -25,7 +25,7 @@ pub view Glasswork(design: Design, glazing: Glazing) {
       />
     </pattern>
     <radialGradient id="candlelight" cy="0.6" r="0.65">
-      <stop offset="0" stop-color="#fff3cf" stop-opacity="0.26"/>
+      <stop offset="0" stop-color="#fff3cf" stop-opacity="0.17"/>
       <stop offset="1" stop-color="#fff3cf" stop-opacity="0"/>
     </radialGradient>
     <clipPath id="openings">

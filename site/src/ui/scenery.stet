@@ -85,3 +85,12 @@ view Walling(outline: Str) {
   <path d={outline} fill="url(#ashlar)"/>
   <path d={outline} fill="url(#shade)"/>
 }
+
+// The candlelight that spills onto the wall once the glass is in.
+pub view Halo(strength: F64) {
+  <radialGradient id="halo">
+    <stop offset="0.45" stop-color="#ffcf87" stop-opacity="0.3"/>
+    <stop offset="1" stop-color="#ffcf87" stop-opacity="0"/>
+  </radialGradient>
+  <ellipse cx="710" cy="550" rx="370" ry="500" fill="url(#halo)" opacity={strength.round_to(2)} mask="url(#built)"/>
+}
