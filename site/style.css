@@ -100,6 +100,7 @@ body { background: var(--night) }
 
 .site { display: block; width: 100%; border-radius: var(--radius) }
 .tools select { width: auto }
+.page .zoomable-buttons { inset: auto auto 0.15rem 50%; translate: -50%; scale: 0.8; transform-origin: bottom }
 .crane-button { min-width: 7.5rem }
 .progress { display: flex; align-items: center; gap: 1rem }
 .progress input { flex: 1; min-width: 0 }

@@ -6,7 +6,7 @@ import ./ui/floor
 import ./ui/pattern_book { PatternBook }
 import ./ui/studio
 
-type Shortcut = undo | redo | remove | more_lobes | fewer_lobes | cancel
+type Shortcut = undo | redo | remove | cancel
 
 const commands: List<Command<Shortcut>> = [
   Command { id: :undo, label: "Undo", keys: "mod+z" },
@@ -14,8 +14,6 @@ const commands: List<Command<Shortcut>> = [
   Command { id: :redo, label: "Redo", keys: "mod+y" },
   Command { id: :remove, label: "Remove the mark", keys: "delete" },
   Command { id: :remove, label: "Remove the mark", keys: "backspace" },
-  Command { id: :more_lobes, label: "More lobes", keys: "plus" },
-  Command { id: :fewer_lobes, label: "Fewer lobes", keys: "-" },
   Command { id: :cancel, label: "Cancel the stroke", keys: "escape" },
 ]
 
@@ -27,8 +25,6 @@ fn run(shortcut: Shortcut) {
     :undo => studio.undo()
     :redo => studio.redo()
     :remove => studio.remove()
-    :more_lobes => studio.add_lobes(1)
-    :fewer_lobes => studio.add_lobes(-1)
     :cancel => {}
   }
 }

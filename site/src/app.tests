@@ -277,7 +277,7 @@ test "the count can be corrected, and the correction undone" {
   expect cusp_count(tab, ".foil", xy(320.0, 300.0)) == 6
 
   tab.click("Fewer lobes")
-  tab.press("-")
+  tab.click("Fewer lobes")
   expect note(tab) == "Quatrefoil: 5 scallops counted, corrected to 4."
   tab.reload()
   expect cusp_count(tab, ".foil", xy(320.0, 300.0)) == 4
@@ -374,4 +374,11 @@ test "nothing breaks when the controls are pressed at random" {
   set_time_limit(3m)
   tab = open_lone_ring()
   tab.run_random_steps(40)
+}
+
+test "zooming the picture by its keys leaves the lobes alone" {
+  tab = open_tab("/")
+  tab.type("Chosen mark", "5. Octofoil")
+  tab.press_in(css(".zoomable-frame"), "-")
+  expect tab.texts(css(".stepper output")) == ["8 lobes"]
 }
