@@ -163,8 +163,8 @@ test "the stone follows the lines, and has no joint at the tip of the arch or of
   tip = path_points(tab, ".mark:not(.chosen) .line")[2]
   expect path_points(tab, ".window .carving-bar .stones").has(tip)
   expect joints(tab, "bar").size > 10
-    and joints(tab, "bar").all(joint => joint.distance(tip) > 17.0)
-  expect joints(tab, "surround").all(joint => joint.distance(tip) > 32.0)
+    and joints(tab, "bar").all(joint => joint.distance(tip) > 26.9)
+  expect joints(tab, "surround").all(joint => joint.distance(tip) > 41.9)
 
   // A quatrefoil's cusps are on its diagonals, so its joints should be straight up, down and
   // across.

@@ -6,15 +6,16 @@ import ./stretches { Stretch, stretches_where }
 // A joint cuts straight across a course, at `distance` along it. `along` is the course's heading.
 pub data Joint { course: Int, distance: F64, center: Point, along: Point, molding: Molding }
 
-// A joint reaches half the stone's width from its center, so this leaves it well clear of a tip.
-pub fn clearance(molding: Molding) -> F64 { molding.width + 4.0 }
+// A joint reaches half the stone's width from its center, and a carved tip reaches past the point
+// of its line. This keeps the two apart.
+pub fn clearance(molding: Molding) -> F64 { molding.width + 14.0 }
 
 // The joints of each course come in order along it.
 pub fn joints_of(courses: [Course]) -> List<Joint> {
   // No joint falls on a pointed tip, whether that's on its own course or on any other.
   claim every joint in result {
     every course in courses {
-      every tip in course.tips() { joint.center.distance(tip) >= joint.molding.width + 4.0 }
+      every tip in course.tips() { joint.center.distance(tip) >= joint.molding.width + 14.0 }
     }
   }
 
