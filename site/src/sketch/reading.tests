@@ -1,4 +1,5 @@
 import math { pi }
+import random
 import ../geometry/foil { foil }
 import ../geometry/outline { Outline }
 import ../geometry/point { polar, xy }
@@ -105,4 +106,38 @@ test "a blunt trefoil in a ring is three scallops, and not a lumpy circle" {
     i => middle + polar(tau * F64(i) / 60.0, 66.0 - 11.0 * (tau * F64(i) / 20.0).cos()),
   )
   expect counted(rough, roundel) == (3, true)
+}
+
+// A slow mouse trembles by a pixel or so from one point to the next.
+fn jittered(points: [Point], seed: u8) -> List<Point> {
+  var dice = random.new(seed)
+  stroke.resampled(points, 2.0).map(point => point + (xy(dice.float(), dice.float()) - 0.5) * 3.0)
+}
+
+test "a trembling circle isn't given lobes, by itself or in a ring" (seed: u8) {
+  radius = [16.0, 24.0, 40.0, 60.0][Int(seed) % 4]
+  rough = jittered(
+    trace_by_hand(Shape.ring(Ring { center: middle, radius }).outline(), 0.1 * radius, seed),
+    seed,
+  )
+  expect read_stroke(rough, []) is :figures([Figure { shape: :ring(_), scallops: [], .. }])
+  expect read_stroke(rough, [roundel]) is :figures([Figure { shape: :ring(_), scallops: [], .. }])
+}
+
+test "trembling scallops are counted, one or many" (seed: u8) {
+  count = 3 + Int(seed) % 9
+  expect counted(jittered(bumps(count, 0.0, F64(count)), seed), roundel) == (count, true)
+  expect counted(jittered(bumps(count, 0.0, 1.0), seed), roundel) == (1, false)
+  lobes = foil(:arch(light.grown(-8.0)), 3)
+  expect counted(jittered(lobes.points(4.0), seed), :arch(light)) == (3, true)
+}
+
+test "scallops with a little loop at each cusp are counted" {
+  count = each(3..=8)
+  rough = List.filled_by(240, i => {
+    angle = tau * F64(i) / 239.0
+    middle + polar(angle, 62.0) - polar(F64(count + 1) * angle, 22.0)
+  })
+
+  expect counted(rough, roundel) == (count, true)
 }

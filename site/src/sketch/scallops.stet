@@ -1,12 +1,15 @@
 // Counts the scallops in a stroke. Each count is a list with one point on each scallop, so that the
 // page can number them, and show just what it counted. The strokes have to be steadied.
 import math { tau }
+import ../geometry/curve { Curve }
 import ../geometry/point { Point, turn_between }
 import ../geometry/shape { Ring }
 import ./stroke
 
-// A stroke that turns back by this many radians has a cusp there, and not just a wobble.
+// A stroke that turns back by this many radians has a cusp there, unless the dent is so shallow
+// that it's only a tremble.
 const least_dent = 0.85
+const least_depth = 2.0
 
 // The positions of the highs and lows among some values, which alternate. The ends are included,
 // and a swing that's smaller than `least` is ignored.
@@ -78,11 +81,20 @@ pub fn dents(points: [Point]) -> List<Int> {
   turns = extremes(headings, least_dent)
   var found = List<Int>()
   for i in 1..turns.size {
-    if headings[turns[i]] < headings[turns[i - 1]] { found.push((turns[i - 1] + turns[i] + 1) / 2) }
+    (from, to) = (turns[i - 1], turns[i])
+    if headings[to] > headings[from] { continue }
+    sharpest = List.filled_by(to - from + 1, step => from + step).max_by(at => depth_at(points, at)) else from
+    if depth_at(points, sharpest) >= least_depth { found.push(sharpest) }
   }
 
   // A pen often makes a hook as it lands or lifts.
   found.filter(at => points.size < at * 20 < points.size * 19)
+}
+
+// How far a point stands out from the line between the points a little before and after it.
+fn depth_at(points: [Point], at: Int) -> F64 {
+  chord = Curve.straight(points[max(at - 4, 0)], points[min(at + 4, points.size - 1)])
+  chord.distance(points[at])
 }
 
 // The scallops of a stroke that runs along the head of an arch, from one side to the other.
