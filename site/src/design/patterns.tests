@@ -7,3 +7,29 @@ test "each pattern's sketch is read as the window that it was meant to be" {
     expect part.shape.outline().points(20.0).all(point => drawn.distance(point) < 25.0)
   }
 }
+
+fn sketched_by(pattern: Pattern, hand: Int) -> Design {
+  var design = Design()
+  for i, outline in pattern.outlines(inset: 5.0) {
+    wobble = min(7.0, 0.03 * outline.bounds().longer_side())
+    design = draw(design, trace_by_hand(outline, wobble, 100 * hand + i)).design
+  }
+
+  design
+}
+
+test "whichever hand sketches two lights, the circle touches the window and both heads" {
+  design = sketched_by(:two_lights, hand: each(1..=40))
+  [window, _, left, right, roundel] = design.shapes() else panic("there aren't five marks")
+  expect [window, left, right].all(arch => roundel.gap(arch) < 0.01)
+  expect left.mirrored(window.bounds().middle().x).difference(right) < 0.01
+  expect design.marks.map(mark => mark.ornament.lobes) == [0, 0, 3, 3, 6]
+}
+
+test "whichever hand sketches three circles, they touch each other and the window" {
+  shapes = sketched_by(:three_circles, hand: each(1..=20)).shapes()
+  touching = [shapes[0]] + shapes[6..]
+  for i in 0..4 {
+    for j in 0..i { expect touching[i].gap(touching[j]) < 0.01 }
+  }
+}

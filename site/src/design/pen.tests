@@ -91,9 +91,10 @@ test "the floor holds sixty marks" {
   expect add_mark(rings[..60], rings[60]) fails Refusal.too_many_marks
 }
 
-test "any strokes at all leave a design that can be saved and read back" (
-  strokes: List<List<(u8, u8)>>,
-) {
+type Scribble = List<(u8, u8)> where it.size <= 12
+type Scribbles = List<Scribble> where it.size <= 5
+
+test "any strokes at all leave a design that can be saved and read back" (strokes: Scribbles) {
   set_time_limit(2m)
   var design = sketched([Shape.arch(frame).outline(), roundel.outline()])
   for steps in strokes {

@@ -130,7 +130,7 @@ fn leveled_arch(arch: Arch, others: [Shape]) -> Arch {
   spring = snapped(arch.spring, siblings.map(other => other.spring), reach)
     else snapped(arch.spring, tops + arches(near).map(other => other.spring), reach)
 
-  if arch.foot - arch.spring < 0.15 * arch.span() {
+  if arch.foot == arch.spring {
     return Arch { ..arch, spring: spring else arch.spring, foot: spring else arch.spring }
   }
 

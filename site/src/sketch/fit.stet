@@ -100,7 +100,10 @@ pub fn fit_arch(points: [Point]) -> Arch? {
   })
 
   few = stroke.resampled(points, stroke.length(points) / 40.0)
-  best = try arches.min_by(arch => misfit(few, arch))
+  closest = try arches.min_by(arch => misfit(few, arch))
+
+  // The foot of an arc is so nearly upright that a wobble can make it look like a short leg.
+  best = if closest.foot - closest.spring < 0.22 * closest.span() { arches[0] } else { closest }
   if misfit(few, best) < 0.13 * best.span() { Arch { ..best, has_sill: false } } else { none }
 }
 
