@@ -33,3 +33,11 @@ test "whichever hand sketches three circles, they touch each other and the windo
     for j in 0..i { expect touching[i].gap(touching[j]) < 0.01 }
   }
 }
+
+test "whichever hand sketches the great window, its small circles fill their arches" {
+  set_time_limit(2m)
+  marks = sketched_by(:great_window, hand: each(1..=12)).marks
+  expect marks.map(mark => mark.ornament.lobes) == [0, 0, 0, 0, 8, 0, 0, 3, 3, 3, 3, 4, 4]
+  expect marks[11].shape.bounds().width() > 125.0
+  expect [2, 7, 8].all(arch => marks[11].shape.gap(marks[arch].shape) < 0.01)
+}

@@ -25,13 +25,14 @@ pub fn tidied(shape: Shape, others: [Shape]) -> List<Shape> {
   }
 }
 
-// The mirror image of a mark on the other side of the window, if the shape is much like it.
+// The mirror image of a mark that has no twin yet, if the shape is much like it.
 fn twin(shape: Shape, others: [Shape]) -> Shape? {
   axis = axis_of(shape, others)
   tolerance = min(reach, 0.25 * shape.bounds().longer_side())
   images = others
     .filter(other => other.mirrored(axis).difference(other) > 2.0 * tolerance)
     .map(other => other.mirrored(axis))
+    .filter(image => others.all(other => other.difference(image) > 1.0))
   nearest = try images.min_by(image => image.difference(shape))
   if nearest.difference(shape) <= tolerance { nearest } else { none }
 }

@@ -1,4 +1,6 @@
 // A tie is something that fitting tries to make true of two marks, which it names by position.
+import ../geometry/curve { Curve }
+import ../geometry/outline { Outline }
 import ../geometry/point { Point }
 import ../geometry/shape { Bar, Ring, Shape, floor_width }
 import ./closeness { reach }
@@ -114,8 +116,9 @@ pub fn touch_points(shapes: [Shape]) -> List<Point> {
   points
 }
 
-// A side that's near a ring: the direction in which it lies, and the room that's left to it.
-data NearSide { tie: Tie, direction: Point, room: F64, is_ring: Bool }
+// A side that's near a ring. `sight` runs to it from the ring's center, and `room` is how far it is
+// from the ring's edge.
+data NearSide { tie: Tie, outline: Outline, sight: Curve, room: F64, is_ring: Bool }
 
 fn tangents(shapes: [Shape], mark: Int, ring: Ring) -> List<Tie> {
   var near = List<NearSide>()
@@ -123,25 +126,25 @@ fn tangents(shapes: [Shape], mark: Int, ring: Ring) -> List<Tie> {
     // Of two rings, it's the smaller that's tangent to the larger, from outside or from inside.
     if shape is :ring(rival) and (rival.radius, other) <= (ring.radius, mark) { continue }
     for side, outline in shape.sides() {
-      out = outline.nearest(ring.center) - ring.center
-      room = out.length() - ring.radius
+      sight = Curve.straight(ring.center, outline.nearest(ring.center))
+      room = sight.length() - ring.radius
       if room.abs() > min(reach, 0.6 * ring.radius) { continue }
       tie = Tie.tangent(mark, other, side)
-      near.push(NearSide { tie, direction: out.unit(), room, is_ring: shape is :ring(_) })
+      near.push(NearSide { tie, outline, sight, room, is_ring: shape is :ring(_) })
     }
   }
 
   near.filter(side => not near.any(front => hides(front, side))).map(side => side.tie)
 }
 
-// Where an arch springs from an upright, a ring can only rest on whichever is in front. A side
-// that the ring already touches is never hidden, or a new mark could pull the two apart.
+// A ring can't reach through one line to touch another. And where an arch springs from an upright,
+// it can only rest on whichever is in front. A side that the ring already touches is never hidden,
+// or a new mark could pull the two apart.
 fn hides(front: NearSide, behind: NearSide) -> Bool {
-  if behind.room.abs() < exact { return false }
-  not front.is_ring
-    and not behind.is_ring
-    and front.room < behind.room - exact
-    and front.direction.dot(behind.direction) > 0.8
+  if behind.room.abs() < exact or front.room >= behind.room - exact { return false }
+  are_in_line = front.sight.heading(0.0).dot(behind.sight.heading(0.0)) > 0.8
+  (are_in_line and not front.is_ring and not behind.is_ring)
+    or front.outline.gap(Outline { curves: [behind.sight] }) < exact
 }
 
 fn landings(shapes: [Shape], mark: Int, end: Int) -> List<Tie> {

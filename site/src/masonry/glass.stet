@@ -116,11 +116,17 @@ fn ring_panes(mark: Mark) -> List<Pane> {
   lobes = mark.ornament.lobes
   if lobes == 0 {
     ground = Pane { outline: edge(mark.shape), tint: :field, is_quarried: true }
-    return [ground, disc(ring, 0.62, :bright), Pane { ..disc(ring, 0.54, :rich), is_quarried: true }, disc(ring, 0.2, :pale)]
+    return [
+      ground,
+      disc(ring, 0.62, :bright),
+      Pane { ..disc(ring, 0.54, :rich), is_quarried: true },
+      disc(ring, 0.2, :pale),
+    ]
   }
 
   ornament = Pane { outline: mark.foil(), tint: if lobes % 2 == 0 { :rich } else { :light } }
-  [disc(ring, 1.0, :cool), ornament].list() + flower(Ring { ..ring, radius: 0.82 * ring.radius }, lobes)
+  [disc(ring, 1.0, :cool), ornament].list()
+    + flower(Ring { ..ring, radius: 0.82 * ring.radius }, lobes)
 }
 
 fn disc(ring: Ring, share: F64, tint: Tint) -> Pane {

@@ -83,7 +83,8 @@ pub fn dents(points: [Point]) -> List<Int> {
   for i in 1..turns.size {
     (from, to) = (turns[i - 1], turns[i])
     if headings[to] > headings[from] { continue }
-    sharpest = List.filled_by(to - from + 1, step => from + step).max_by(at => depth_at(points, at)) else from
+    sharpest = List.filled_by(to - from + 1, step => from + step).max_by(at => depth_at(points, at))
+      else from
     if depth_at(points, sharpest) >= least_depth { found.push(sharpest) }
   }
 

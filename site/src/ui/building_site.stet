@@ -1,7 +1,7 @@
 // The window as it's built, and the controls for the crane.
+import browser
 import icons { Icon }
 import storage
-import browser
 import extra/zoomable { Zoomable }
 import ../geometry/point { Point }
 import ../masonry/course { edge, windows }
@@ -24,12 +24,23 @@ pub view BuildingSite() {
         <Icon name={icons.fast_forward}/>
         "Hurry"
       </button>
-      <select class="end" aria-label="Glass" data-tip="The color of the glass" value={@glazing.value} on.change={@glazing.set(value)}>
+      <select
+        class="end"
+        aria-label="Glass"
+        data-tip="The color of the glass"
+        value={@glazing.value}
+        on.change={@glazing.set(value)}
+      >
         for choice in Glazing.all {
           <option value={choice.name}>{choice.title}</option>
         }
       </select>
-      <button class="ghost icon" aria-label="Save the picture" data-tip="Save the picture" on.click={save_picture()}>
+      <button
+        class="ghost icon"
+        aria-label="Save the picture"
+        data-tip="Save the picture"
+        on.click={save_picture()}
+      >
         <Icon name={icons.download}/>
       </button>
     </div>

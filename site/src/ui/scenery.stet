@@ -92,5 +92,13 @@ pub view Halo(strength: F64) {
     <stop offset="0.45" stop-color="#ffcf87" stop-opacity="0.3"/>
     <stop offset="1" stop-color="#ffcf87" stop-opacity="0"/>
   </radialGradient>
-  <ellipse cx="710" cy="550" rx="370" ry="500" fill="url(#halo)" opacity={strength.round_to(2)} mask="url(#built)"/>
+  <ellipse
+    cx="710"
+    cy="550"
+    rx="370"
+    ry="500"
+    fill="url(#halo)"
+    opacity={strength.round_to(2)}
+    mask="url(#built)"
+  />
 }
