@@ -2,7 +2,7 @@
 import ../fitting/closeness { reach }
 import ../geometry/point { Point, xy }
 import ../geometry/shape { Arch, Bar, Shape }
-import ../sketch/fit { fit_shape }
+import ../sketch/fit { fit_shape, fit_straight }
 import ../sketch/reading { Figure, host_of, read_stroke }
 import ../sketch/stroke
 import ./design { Design, Mark, max_marks }
@@ -67,7 +67,15 @@ pub fn add_mark(others: [Mark], mark: Mark) -> Change {
   marks = others + [mark]
   if with_legs(marks, mark.shape) is some(fewer) { return placed(fewer, fewer.size - 1) }
   if marks.size > max_marks { fail Refusal.too_many_marks }
-  placed(marks, others.size)
+
+  // Tidying may put a line that was only near another right on top of it.
+  change = placed(marks, others.size)
+  fitted = change.design.shapes()
+  if fitted[..others.size].any(other => retraces(fitted[others.size], other)) {
+    fail Refusal.already_there
+  }
+
+  change
 }
 
 pub fn retraces(shape: Shape, existing: Shape) -> Bool {
@@ -101,8 +109,10 @@ fn is_framed(shape: Shape, marks: [Mark]) -> Bool { marks.any(mark => mark.shape
 fn joined(design: Design, rough: [Point]) -> Change? {
   shapes = design.shapes()
   if host_of(rough, shapes) is some(host) and shapes[host] is :ring(_) { return none }
+  is_upright = fit_straight(stroke.steadied(rough))?.is_upright() else false
   for at, mark in reverse design.marks {
-    if mark.shape is not :bar(_) { continue }
+    :bar(bar) = mark.shape else continue
+    if is_upright and bar.is_upright() { continue }
     whole = end_to_end(mark.stroke, rough) else continue
     shape = fit_shape(stroke.steadied(whole)) else continue
     if shape is :bar(_) { continue }

@@ -56,6 +56,17 @@ test "a line that's drawn over again isn't added twice" {
   expect draw(design, [xy(130.0, 745.0), xy(515.0, 738.0)]) fails Refusal.already_there
 }
 
+test "a window that's drawn over again a little smaller isn't laid twice" {
+  design = sketched([Shape.arch(frame).outline()])
+  again = Shape.arch(frame.grown(-21.0)).outline().points(10.0)
+  expect draw(design, again) fails Refusal.already_there
+}
+
+test "two uprights that lean together stay two uprights" {
+  first = draw(Design(), [xy(280.0, 500.0), xy(305.0, 300.0)]).design
+  expect draw(first, [xy(335.0, 302.0), xy(360.0, 500.0)]).design.shapes() is [:bar(_), :bar(_)]
+}
+
 test "a window loses its own sill when another is drawn round it" {
   light = Arch { left: 220.0, right: 420.0, apex: 300.0, spring: 480.0, foot: 650.0 }
   design = sketched([Shape.arch(light).outline(), Shape.arch(frame).outline()])
