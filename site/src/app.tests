@@ -1,8 +1,9 @@
-import test_tabs { BrowserTab, css, open_tab, wait }
-import ./geometry/point { Point, xy }
+// Page tests of drawing, saving and the pattern book.
+import test_tabs { css, open_tab, wait }
+import ./geometry/point { xy }
 import ./helpers {
-  mark_count, note, open_empty_floor, path_commands, path_points, rough_circle, rough_scallops,
-  rough_window, sketch, start_stroke,
+  mark_count, note, open_empty_floor, open_lone_ring, path_commands, path_points, rough_circle,
+  rough_scallops, rough_window, sketch, start_stroke,
 }
 
 with test_tabs
@@ -148,213 +149,6 @@ test "a pattern that's interrupted is all there, or all gone" {
   expect mark_count(tab) == 5
 }
 
-// The middle of each joint that's drawn in the stone.
-fn joints(tab: BrowserTab, molding: Str) -> List<Point> {
-  ends = path_points(tab, ".window .carving-{molding} .joints")
-  List.filled_by(ends.size / 2, i => ends[2 * i].toward(ends[2 * i + 1], 0.5))
-}
-
-test "the stone follows the lines, and has no joint at the tip of the arch or of a cusp" {
-  tab = open_empty_floor()
-  sketch(tab, rough_window)
-  sketch(tab, rough_circle(320.0, 520.0, 140.0))
-  sketch(tab, rough_scallops(320.0, 520.0, 140.0, 4))
-
-  tip = path_points(tab, ".mark:not(.chosen) .line")[2]
-  expect path_points(tab, ".window .carving-bar .stones").has(tip)
-  expect joints(tab, "bar").size > 10
-    and joints(tab, "bar").all(joint => joint.distance(tip) > 26.9)
-  expect joints(tab, "surround").all(joint => joint.distance(tip) > 41.9)
-
-  // A quatrefoil's cusps are on its diagonals, so its joints should be straight up, down and
-  // across.
-  // Each is drawn twice, once for the stone on either side.
-  expect joints(tab, "cusp").size == 8
-  for joint in joints(tab, "cusp") {
-    out = joint - xy(320.0, 520.0)
-    expect min(out.x.abs(), out.y.abs()) < 3.0
-  }
-}
-
-test "the choice of glass colors the window, and is remembered" {
-  tab = open_tab("/")
-  expect tab.count(css(".glass [fill='#2559c9']")) == 4
-  tab.type("Glass", "Ruby")
-  tab.reload()
-  expect tab.count(css(".glass [fill='#2559c9']")) == 0
-  expect tab.count(css(".glass [fill='#c22a2c']")) == 4
-}
-
-fn tally(tab: BrowserTab) -> Text { tab.texts(css(".tally")).join("") }
-
-// A ring of radius 100 is 628 round, and its surround 745. That's nearest to 4 blocks of 130 and 8
-// of 95, if each has an even number.
-fn open_lone_ring() -> BrowserTab {
-  tab = open_empty_floor()
-  sketch(tab, rough_circle(320.0, 300.0, 100.0))
-  tab
-}
-
-test "the crane sets the stones one by one, and then the glass goes in" {
-  tab = open_lone_ring()
-  expect tally(tab) == "12 of 12 stones set" and tab.count(css(".glass")) == 1
-  tab.click("Build it")
-  expect tally(tab) == "0 of 12 stones set"
-  expect tab.count(css(".glass, .window .stones")) == 0 and tab.count(css(".load")) == 1
-
-  wheel = tab.attribute(css(".treadwheel"), "transform")
-  wait(3500ms)
-  expect tally(tab) == "1 of 12 stones set"
-    and path_commands(tab, ".window .stones").count(command => command.0 == 'M') == 1
-  expect tab.attribute(css(".treadwheel"), "transform") != wheel
-
-  wait(25s)
-  expect tally(tab) == "12 of 12 stones set" and tab.is_visible("Build it")
-  expect tab.count(css(".glass")) == 1 and tab.count(css(".load")) == 0
-}
-
-test "the work can be paused, wound to any stone, and hurried" {
-  tab = open_lone_ring()
-  tab.click("Build it")
-  wait(3500ms)
-  tab.click("Pause")
-  wait(10s)
-  expect tally(tab) == "1 of 12 stones set"
-
-  // From the eighth stone on, the crane sets 1.2 a second, or 3.6 in a hurry.
-  tab.type("Stones set", "8")
-  tab.click("Hurry")
-  tab.set_frame_rate(30)
-  tab.click("Carry on")
-  wait(1s)
-  expect tally(tab) == "11 of 12 stones set"
-}
-
-test "drawing stops the crane, and shows the new window finished" {
-  tab = open_lone_ring()
-  tab.click("Build it")
-  wait(3s)
-  sketch(tab, rough_scallops(320.0, 300.0, 100.0, 5))
-  expect tab.is_visible("Build it") and tab.count(css(".glass")) == 1
-  tab.click("New window")
-  expect tab.is_disabled("Build it") and tally(tab) == "The wall is waiting for a window."
-}
-
-test "the crane can be started while a pattern is still being sketched" {
-  tab = open_empty_floor()
-  tab.click("Two lights")
-  wait(2s)
-  tab.click("Build it")
-  wait(1s)
-  expect mark_count(tab) == 5 and tab.is_visible("Pause")
-}
-
-// The chosen mark's cusps, which are the points of its foil that are nearest to its center.
-fn cusp_count(tab: BrowserTab, target: Str, center: Point) -> Int {
-  distances = path_points(tab, target)[1..].map(point => point.distance(center))
-  distances.count(distance => distance < (distances.min() else 0.0) + 3.0)
-}
-
-test "an ornament has as many lobes as there were scallops, on the floor and in the stone" {
-  tab = open_empty_floor()
-  sketch(tab, rough_circle(320.0, 300.0, 60.0))
-  for count in [3, 7] {
-    sketch(tab, rough_scallops(320.0, 300.0, 60.0, count))
-    expect note(tab).contains(": {count} scallops counted.")
-    expect tab.texts(css(".stepper output")) == ["{count} lobes"]
-    expect tab.texts(css(".count")) == List.filled_by(count, i => "{i + 1}")
-    expect cusp_count(tab, ".foil", xy(320.0, 300.0)) == count
-    expect cusp_count(tab, ".window > g > [class*=cusp] .stones", xy(320.0, 300.0)) == count
-  }
-}
-
-test "the count can be corrected, and the correction undone" {
-  tab = open_lone_ring()
-  expect tab.is_disabled("Fewer lobes")
-  sketch(tab, rough_scallops(320.0, 300.0, 100.0, 5))
-  tab.click("More lobes")
-  expect note(tab) == "Sexfoil: 5 scallops counted, corrected to 6."
-  expect cusp_count(tab, ".foil", xy(320.0, 300.0)) == 6
-
-  tab.click("Fewer lobes")
-  tab.click("Fewer lobes")
-  expect note(tab) == "Quatrefoil: 5 scallops counted, corrected to 4."
-  tab.reload()
-  expect cusp_count(tab, ".foil", xy(320.0, 300.0)) == 4
-
-  tab.type("Chosen mark", "1. Quatrefoil")
-  tab.click("Fewer lobes")
-  tab.click("Undo")
-  expect cusp_count(tab, ".foil", xy(320.0, 300.0)) == 4
-}
-
-test "a tap chooses the mark that's under it, and only that one is removed" {
-  tab = open_empty_floor()
-  sketch(tab, rough_window)
-  sketch(tab, rough_circle(320.0, 250.0, 60.0))
-  sketch(tab, [xy(320.0, 420.0), xy(322.0, 730.0)])
-  expect not tab.is_visible("More lobes")
-
-  sketch(tab, [xy(330.0, 260.0)])
-  expect note(tab).starts_with("Roundel, 1.") and tab.is_visible("More lobes")
-  tab.click("Remove")
-  tab.press("delete")
-  expect tab.texts(css(".inspector option"))[1..] == ["1. Equilateral arch", "2. Mullion"]
-
-  sketch(tab, [xy(325.0, 600.0)])
-  expect tab.value("Chosen mark") == "1"
-  sketch(tab, [xy(610.0, 30.0)])
-  expect not tab.is_visible("Remove") and mark_count(tab) == 2
-}
-
-test "a mark can be moved, and a move that's abandoned changes nothing" {
-  tab = open_lone_ring()
-  before = path_points(tab, ".line")[0]
-  tab.click("Move")
-  start_stroke(tab, [xy(320.0, 300.0), xy(200.0, 500.0)])
-  expect path_points(tab, ".line")[0].distance(before + xy(-120.0, 200.0)) < 2.0
-  tab.press("escape")
-  tab.pointer_up()
-  expect path_points(tab, ".line")[0] == before
-
-  // A drag that starts on bare floor neither moves nor draws.
-  sketch(tab, [xy(50.0, 50.0), xy(50.0, 600.0)])
-  sketch(tab, [xy(320.0, 300.0), xy(200.0, 500.0)])
-  expect mark_count(tab) == 1
-  expect path_points(tab, ".line")[0].distance(before + xy(-120.0, 200.0)) < 2.0
-}
-
-test "a mark can be mirrored once" {
-  tab = open_empty_floor()
-  sketch(tab, rough_circle(150.0, 300.0, 60.0))
-  tab.click("Mirror")
-  wait(2s)
-  expect path_points(tab, ".chosen .line")[0].distance(xy(550.0, 300.0)) < 3.0
-  tab.click("Mirror")
-  expect note(tab) == "That line is already there." and mark_count(tab) == 2
-}
-
-test "the lights between uprights can be arched in one step" {
-  tab = open_empty_floor()
-  sketch(tab, rough_window)
-  expect not tab.is_visible("Arch the lights")
-  sketch(tab, [xy(250.0, 450.0), xy(256.0, 730.0)])
-  sketch(tab, [xy(390.0, 460.0), xy(384.0, 735.0)])
-  tab.click("Arch the lights")
-  expect mark_count(tab) == 6 and not tab.is_visible("Arch the lights")
-  tab.click("Undo")
-  expect mark_count(tab) == 3
-}
-
-test "the picture is saved as an SVG file that has the stone in it" {
-  tab = open_lone_ring()
-  tab.click("Save the picture")
-  [file] = tab.downloads() else panic("there isn't one download")
-  expect file.name == "window.svg" and file.text().contains(`xmlns="http://www.w3.org/2000/svg"`)
-  expect file.text()
-    .contains(tab.attribute(css(".carving-bar .stones"), "d") else panic("there's no stone"))
-}
-
 test "the page fits a phone, and a laptop without scrolling" {
   tab = open_tab("/")
   tab.type("Chosen mark", "5. Octofoil")
@@ -374,11 +168,4 @@ test "nothing breaks when the controls are pressed at random" {
   set_time_limit(3m)
   tab = open_lone_ring()
   tab.run_random_steps(40)
-}
-
-test "zooming the picture by its keys leaves the lobes alone" {
-  tab = open_tab("/")
-  tab.type("Chosen mark", "5. Octofoil")
-  tab.press_in(css(".zoomable-frame"), "-")
-  expect tab.texts(css(".stepper output")) == ["8 lobes"]
 }

@@ -11,6 +11,12 @@ pub fn open_empty_floor() -> BrowserTab {
   tab
 }
 
+pub fn open_lone_ring() -> BrowserTab {
+  tab = open_empty_floor()
+  sketch(tab, rough_circle(320.0, 300.0, 100.0))
+  tab
+}
+
 pub fn start_stroke(tab: BrowserTab, points: [Point]) {
   for i, point in points {
     tab.point_at(css(".floor"), point.x, point.y)

@@ -1,4 +1,4 @@
-// A design is the marks on the floor. This is the only file that can change one.
+// A design is the marks on the floor. Only this file can change one.
 import json { Json }
 import ../fitting/closeness { are_close, would_touch }
 import ../fitting/settle { settle }
@@ -20,7 +20,7 @@ pub type Design { pub readonly marks: List<Mark> = [] }
 pub Mark is Json
 pub Design is Json
 
-// The lobes that are drawn on the floor and carved in stone, with one arc for each.
+// The lobes that are carved in stone, with one arc for each.
 pub fn Mark.foil(self) -> Outline {
   claim @shape is :bar(_) or result.curves.size == @ornament.lobes
 

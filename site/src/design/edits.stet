@@ -1,11 +1,9 @@
 // Changes to a design that aren't strokes of the pen. They're fitted just as strokes are.
-import ../fitting/tidy { equilateral_rise, uprights }
-import ../fitting/tie { axis_of }
+import ../fitting/contacts { axis_of }
 import ../geometry/point { Point, xy }
-import ../geometry/shape { Arch, Bar, Shape, floor_height, floor_width }
-import ../masonry/course { windows }
+import ../geometry/shape { Shape, floor_height, floor_width }
 import ./design { Design, Mark, SoundShape }
-import ./pen { Change, Refusal, add_mark, add_marks, placed, retraces }
+import ./pen { Change, Refusal, add_mark, placed, retraces }
 
 // Where each shape is while the one at `at` is dragged. It takes along whatever is inside it, and
 // stops at the edge of the floor.
@@ -60,77 +58,4 @@ fn redrawn(mark: Mark, shape: Shape, place: fn(Point) -> Point) -> Mark {
     stroke: mark.stroke.map(place),
     ornament: mark.ornament.redrawn(place),
   }
-}
-
-// A light is the space between two uprights. This gives an arch for each light that lacks one.
-pub fn missing_heads(design: Design) -> List<Mark> {
-  shapes = design.shapes()
-  var heads = List<Arch>()
-  for shape in windows(shapes) {
-    if shape is :arch(window) { heads.append(heads_for(window, shapes)) }
-  }
-
-  heads.filter_map(head => SoundShape.of(:arch(head))).map(shape => Mark { shape })
-}
-
-// Adds the missing heads. An upright that stopped in midair above them is cut down to meet them.
-pub fn arch_the_lights(design: Design) -> Change {
-  (heads, shapes) = (missing_heads(design), design.shapes())
-  marks = design.marks.map(mark => Mark {
-    ..mark,
-    shape: SoundShape.of(cut_down(mark.shape, heads, shapes)) else mark.shape,
-  })
-
-  add_marks(marks, heads)
-}
-
-fn cut_down(shape: Shape, heads: [Mark], shapes: [Shape]) -> Shape {
-  :bar(bar) = shape else return shape
-  is_in_midair = shapes.count(other => other.outline().distance(bar.from) < 1.0) == 1
-  beside = heads
-    .map(mark => mark.shape.bounds())
-    .first_where(box => bar.from.x == box.left or bar.from.x == box.right)
-  if bar.is_upright()
-      and is_in_midair
-      and beside is some(box)
-      and bar.from.y < box.bottom < bar.to.y {
-    :bar(Bar { ..bar, from: xy(bar.from.x, box.bottom) })
-  } else {
-    shape
-  }
-}
-
-fn heads_for(window: Arch, shapes: [Shape]) -> List<Arch> {
-  mullions = uprights(shapes).filter(
-    bar => window.left + 10.0 < bar.from.x < window.right - 10.0
-      and (bar.to.y - window.foot).abs() < 40.0
-  )
-  lowest_top = mullions.map(bar => bar.from.y).max() else return []
-  lines = ([window.left, window.right] + mullions.map(bar => bar.from.x)).sorted()
-  lights = List
-    .filled_by(lines.size - 1, i => (lines[i], lines[i + 1]))
-    .filter(((left, right)) => not shapes.any(shape => spans(shape, left, right)))
-
-  // The heads spring from one level, which is lowered until they clear the rings above them.
-  highest = max(lowest_top, window.spring)
-  steps = ((window.foot - highest) / 6.0).to_int_clamped(1, 100)
-  rows = List.filled_by(
-    steps,
-    step => lights.map(((left, right)) => head(left, right, highest + 6.0 * F64(step))),
-  )
-  rows.first_where(row => row.all(arch => is_clear_of_rings(arch, shapes))) else rows[0]
-}
-
-fn head(left: F64, right: F64, spring: F64) -> Arch {
-  Arch { left, right, apex: spring - equilateral_rise * (right - left), spring, foot: spring }
-}
-
-fn spans(shape: Shape, left: F64, right: F64) -> Bool {
-  shape is :arch(arch) and arch.left.is_near(left, 20.0) and arch.right.is_near(right, 20.0)
-}
-
-fn is_clear_of_rings(arch: Arch, shapes: [Shape]) -> Bool {
-  shapes.all(
-    shape => shape is not :ring(_) or (shape.gap(:arch(arch)) > 0.5 and not shape.holds(arch.tip()))
-  )
 }

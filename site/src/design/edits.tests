@@ -1,4 +1,6 @@
-import ../geometry/shape { Ring }
+import ../geometry/shape { Arch, Bar, Ring }
+import ./lights { arch_the_lights, missing_heads }
+import ./pen { add_marks }
 
 const window =
   Shape.arch(Arch { left: 120.0, right: 520.0, apex: 53.59, spring: 400.0, foot: 740.0 })

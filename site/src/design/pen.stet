@@ -32,10 +32,8 @@ pub fn draw(design: Design, rough: [Point]) -> Change {
 
 fn mark_of(figure: Figure) -> Mark {
   var ornament = Ornament()
-  if not figure.scallops.is_empty() {
-    if not ornament.count_in(rounded(figure.scallops), [], is_whole: true) {
-      fail Refusal.too_many_lobes
-    }
+  if not ornament.count_in(rounded(figure.scallops), [], is_whole: true) {
+    fail Refusal.too_many_lobes
   }
 
   Mark { shape: figure.shape, stroke: kept(figure.stroke), ornament }

@@ -1,5 +1,5 @@
 // What the page says about marks, in a mason's words.
-import ../fitting/tie { touch_points }
+import ../fitting/contacts { touch_points }
 import ../geometry/foil { max_lobes }
 import ../geometry/shape { Shape }
 import ./design { Mark, max_marks }

@@ -2,9 +2,10 @@
 // they propose is used unless `is_allowed` agrees.
 import ../geometry/shape { Shape }
 import ./closeness { bar_width, is_allowed, max_shift, reach }
+import ./contacts { contacts, symmetries }
 import ./solver { solve }
 import ./tidy { tidied }
-import ./tie { Tie, contacts, exact, symmetries }
+import ./tie { Tie, exact }
 
 // Only this many of the nearest misses are tried, so that a crowded corner can't stall the page.
 const max_attempts = 10

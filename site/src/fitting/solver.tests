@@ -1,6 +1,6 @@
 import ../geometry/point { xy }
 import ../geometry/shape { Arch, Bar, Ring }
-import ./tie { contacts, touch_points }
+import ./contacts { contacts, touch_points }
 
 expect solve_linear([[2.0, 1.0, 5.0], [1.0, 3.0, 10.0]]) == [1.0, 3.0]
 

@@ -3,7 +3,7 @@
 import ../geometry/point { xy }
 import ../geometry/shape { Arch, Bar, Ring, Shape, least_rise }
 import ./closeness { reach }
-import ./tie { axis_of }
+import ./contacts { axis_of }
 
 // How far a mark may be from an axis or a division, and still have been meant to be on it.
 const stray = 20.0
@@ -38,7 +38,7 @@ fn twin(shape: Shape, others: [Shape]) -> Shape? {
 }
 
 // The smallest opening that the shape is in.
-pub fn parent_of(shape: Shape, others: [Shape]) -> Shape? {
+fn parent_of(shape: Shape, others: [Shape]) -> Shape? {
   others.filter(other => other.encloses(shape)).min_by(other => other.area())
 }
 

@@ -63,11 +63,11 @@ fn surrounds(holes: [Shape]) -> List<Course> {
   for i, hole in holes {
     outline = edge(hole, by: surround_offset)
     others = holes[..i] + holes[i + 1..]
-    is_clear = stretches_where(
+    outside = stretches_where(
       outline,
       point => not others.any(other => other.holds(point, margin: surround_offset - 1.0)),
     )
-    for stretch in is_clear {
+    for stretch in outside {
       is_whole = stretch.length() >= outline.length()
       part = if is_whole { outline } else { outline.part(stretch.from, stretch.to) }
       courses.push(Course { outline: part, molding: :surround })
@@ -86,13 +86,7 @@ fn cusps(mark: Mark) -> Course? {
 // An arch's leg often stands just where an upright does, and that stone is only laid once.
 fn bars(shapes: [Shape]) -> List<Course> {
   var outlines = List<Outline>(), laid = List<Curve>()
-  for shape in shapes.sorted_by(shape => if shape.outline().is_closed {
-    0
-  } else if shape is :bar(_) {
-    1
-  } else {
-    2
-  }) {
+  for shape in shapes.sorted_by(precedence) {
     whole = shape.outline()
     straights = whole.curves.filter(curve => curve is :straight(_, _))
     new = straights.flat_map(curve => uncovered(curve, laid))
@@ -107,6 +101,11 @@ fn bars(shapes: [Shape]) -> List<Course> {
   }
 
   outlines.map(outline => Course { outline, molding: :bar })
+}
+
+// Whole windows are laid first, then bars, and then the arches that stand on them.
+fn precedence(shape: Shape) -> Int {
+  if shape.outline().is_closed { 0 } else if shape is :bar(_) { 1 } else { 2 }
 }
 
 // The parts of a straight line that none of those already laid runs along.

@@ -1,5 +1,6 @@
 // Chooses where courses are cut into blocks.
-import ../geometry/point { Point }
+import ../geometry/outline { Outline }
+import ../geometry/point { Bounds, Point }
 import ./course { Course, Molding }
 import ./stretches { Stretch, stretches_where }
 
@@ -8,7 +9,7 @@ pub data Joint { course: Int, distance: F64, center: Point, along: Point, moldin
 
 // A joint reaches half the stone's width from its center, and a carved tip reaches past the point
 // of its line. This keeps the two apart.
-pub fn clearance(molding: Molding) -> F64 { molding.width + 14.0 }
+fn clearance(molding: Molding) -> F64 { molding.width + 14.0 }
 
 // The joints of each course come in order along it.
 pub fn joints_of(courses: [Course]) -> List<Joint> {
@@ -37,17 +38,11 @@ fn proposed(courses: [Course], tips: [Point]) -> List<Joint> {
   var joints = List<Joint>()
   for index, course in courses {
     (outline, molding) = (course.outline, course.molding)
-    rivals = List
-      .filled_by(courses.size, i => i)
-      .filter(
-        i => i != index
-          and can_merge(courses[i].molding, molding)
-          and bounds[i].is_within(molding.width + 2.0, bounds[index])
-      )
+    rivals = rivals_of(index, courses, bounds)
     free = stretches_where(
       outline,
       point => is_clear(point, molding, tips)
-        and rivals.all(i => courses[i].outline.distance(point) > molding.width + 1.0),
+        and rivals.all(rival => rival.distance(point) > molding.width + 1.0),
     )
 
     for stretch in free {
@@ -65,6 +60,18 @@ fn proposed(courses: [Course], tips: [Point]) -> List<Joint> {
   }
 
   joints
+}
+
+// The other courses that this one might run into.
+fn rivals_of(index: Int, courses: [Course], bounds: [Bounds]) -> List<Outline> {
+  molding = courses[index].molding
+  var rivals = List<Outline>()
+  for i, other in courses {
+    is_near = bounds[i].is_within(molding.width + 2.0, bounds[index])
+    if i != index and is_near and can_merge(other.molding, molding) { rivals.push(other.outline) }
+  }
+
+  rivals
 }
 
 fn spread(stretch: Stretch, course: Course) -> List<F64> {

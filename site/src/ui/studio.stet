@@ -3,6 +3,7 @@ import storage
 import extra/undo { History }
 import ../design/design { Design }
 import ../design/edits
+import ../design/lights
 import ../design/patterns { Pattern }
 import ../design/pen { Change }
 import ../design/words
@@ -11,6 +12,7 @@ import ../geometry/point { Point }
 import ./playback
 
 const first_hint = "Draw a tall pointed arch to begin. Rough is fine."
+const later_hint = "The red chalk is the sketch. Draw on it, or press New window to start your own."
 
 var history = History<Design>.new(max_steps: 200)
 live saved = storage.slot("design", Design(), on.outside_change: start_afresh())
@@ -18,7 +20,7 @@ live saved = storage.slot("design", Design(), on.outside_change: start_afresh())
 // A first visit starts with a finished window, which shows what the pen can do.
 pub live design = @saved.found else Pattern.great_window.design()
 pub live shown = playback.design else @design
-pub live has_bare_lights = not edits.missing_heads(@design).is_empty()
+pub live has_bare_lights = not lights.missing_heads(@design).is_empty()
 pub live can_undo = @history.can_undo()
 pub live can_redo = @history.can_redo()
 
@@ -30,12 +32,7 @@ pub live chosen_mark = @design.marks.get(@chosen else -1)
 var said: Text? = none
 pub var has_refused = false
 
-pub live note = @said
-  else (if @design.marks.is_empty() {
-    first_hint
-  } else {
-    "The red chalk is the sketch. Draw on it, or press New window to start your own."
-  })
+pub live note = @said else (if @design.marks.is_empty() { first_hint } else { later_hint })
 
 pub fn draw(rough: [Point]) {
   change = pen.draw(@design, rough) catch refusal { return refuse(refusal) }
@@ -52,7 +49,6 @@ pub fn choose(at: Int?) {
 
 pub fn add_lobes(count: Int) {
   (some(at), some(mark)) = (@chosen, @chosen_mark) else return
-  if mark.shape is :bar(_) { return }
   var next = copy @design
   next.correct(at, LobeCount.of(mark.ornament.lobes + count) else return)
   keep(next)
@@ -72,7 +68,7 @@ pub fn mirror() {
 }
 
 pub fn arch_the_lights() {
-  change = edits.arch_the_lights(@design) catch refusal { return refuse(refusal) }
+  change = lights.arch_the_lights(@design) catch refusal { return refuse(refusal) }
   accept(change)
   playback.show_change(change)
 }

@@ -1,6 +1,6 @@
 // What's drawn on the tracing floor. Its colors are in style.css.
 import ../design/design { Design, Mark }
-import ../fitting/tie { touch_points }
+import ../fitting/contacts { touch_points }
 import ../geometry/foil { LobeCount, foil }
 import ../geometry/outline { Outline }
 import ../geometry/point { Point, xy }

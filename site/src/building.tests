@@ -1,0 +1,120 @@
+// Page tests of the stone, the glass and the crane.
+import test_tabs { BrowserTab, css, open_tab, wait }
+import ./geometry/point { Point, xy }
+import ./helpers {
+  mark_count, open_empty_floor, open_lone_ring, path_commands, path_points, rough_circle,
+  rough_scallops, rough_window, sketch,
+}
+
+with test_tabs
+
+// The middle of each joint that's drawn in the stone.
+fn joints(tab: BrowserTab, molding: Str) -> List<Point> {
+  ends = path_points(tab, ".window .carving-{molding} .joints")
+  List.filled_by(ends.size / 2, i => ends[2 * i].toward(ends[2 * i + 1], 0.5))
+}
+
+test "the stone follows the lines, and has no joint at the tip of the arch or of a cusp" {
+  tab = open_empty_floor()
+  sketch(tab, rough_window)
+  sketch(tab, rough_circle(320.0, 520.0, 140.0))
+  sketch(tab, rough_scallops(320.0, 520.0, 140.0, 4))
+
+  tip = path_points(tab, ".mark:not(.chosen) .line")[2]
+  expect path_points(tab, ".window .carving-bar .stones").has(tip)
+  expect joints(tab, "bar").size > 10
+    and joints(tab, "bar").all(joint => joint.distance(tip) > 26.9)
+  expect joints(tab, "surround").all(joint => joint.distance(tip) > 41.9)
+
+  // A quatrefoil's cusps are on its diagonals, so its joints should be straight up, down and
+  // across.
+  // Each is drawn twice, once for the stone on either side.
+  expect joints(tab, "cusp").size == 8
+  for joint in joints(tab, "cusp") {
+    out = joint - xy(320.0, 520.0)
+    expect min(out.x.abs(), out.y.abs()) < 3.0
+  }
+}
+
+test "the choice of glass colors the window, and is remembered" {
+  tab = open_tab("/")
+  expect tab.count(css(".glass [fill='#2559c9']")) == 4
+  tab.type("Glass", "Ruby")
+  tab.reload()
+  expect tab.count(css(".glass [fill='#2559c9']")) == 0
+  expect tab.count(css(".glass [fill='#c22a2c']")) == 4
+}
+
+fn tally(tab: BrowserTab) -> Text { tab.texts(css(".tally")).join("") }
+
+// A ring of radius 100 is 628 round, and its surround 745. That's nearest to 4 blocks of 130 and 8
+// of 95, if each has an even number.
+test "the crane sets the stones one by one, and then the glass goes in" {
+  tab = open_lone_ring()
+  expect tally(tab) == "12 of 12 stones set" and tab.count(css(".glass")) == 1
+  tab.click("Build it")
+  expect tally(tab) == "0 of 12 stones set"
+  expect tab.count(css(".glass, .window .stones")) == 0 and tab.count(css(".load")) == 1
+
+  wheel = tab.attribute(css(".treadwheel"), "transform")
+  wait(3500ms)
+  expect tally(tab) == "1 of 12 stones set"
+    and path_commands(tab, ".window .stones").count(command => command.0 == 'M') == 1
+  expect tab.attribute(css(".treadwheel"), "transform") != wheel
+
+  wait(25s)
+  expect tally(tab) == "12 of 12 stones set" and tab.is_visible("Build it")
+  expect tab.count(css(".glass")) == 1 and tab.count(css(".load")) == 0
+}
+
+test "the work can be paused, wound to any stone, and hurried" {
+  tab = open_lone_ring()
+  tab.click("Build it")
+  wait(3500ms)
+  tab.click("Pause")
+  wait(10s)
+  expect tally(tab) == "1 of 12 stones set"
+
+  // From the eighth stone on, the crane sets 1.2 a second, or 3.6 in a hurry.
+  tab.type("Stones set", "8")
+  tab.click("Hurry")
+  tab.set_frame_rate(30)
+  tab.click("Carry on")
+  wait(1s)
+  expect tally(tab) == "11 of 12 stones set"
+}
+
+test "drawing stops the crane, and shows the new window finished" {
+  tab = open_lone_ring()
+  tab.click("Build it")
+  wait(3s)
+  sketch(tab, rough_scallops(320.0, 300.0, 100.0, 5))
+  expect tab.is_visible("Build it") and tab.count(css(".glass")) == 1
+  tab.click("New window")
+  expect tab.is_disabled("Build it") and tally(tab) == "The wall is waiting for a window."
+}
+
+test "the crane can be started while a pattern is still being sketched" {
+  tab = open_empty_floor()
+  tab.click("Two lights")
+  wait(2s)
+  tab.click("Build it")
+  wait(1s)
+  expect mark_count(tab) == 5 and tab.is_visible("Pause")
+}
+
+test "the picture is saved as an SVG file that has the stone in it" {
+  tab = open_lone_ring()
+  tab.click("Save the picture")
+  [file] = tab.downloads() else panic("there isn't one download")
+  expect file.name == "window.svg" and file.text().contains(`xmlns="http://www.w3.org/2000/svg"`)
+  expect file.text()
+    .contains(tab.attribute(css(".carving-bar .stones"), "d") else panic("there's no stone"))
+}
+
+test "zooming the picture by its keys leaves the lobes alone" {
+  tab = open_tab("/")
+  tab.type("Chosen mark", "5. Octofoil")
+  tab.press_in(css(".zoomable-frame"), "-")
+  expect tab.texts(css(".stepper output")) == ["8 lobes"]
+}

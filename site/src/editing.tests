@@ -1,0 +1,106 @@
+// Page tests of lobes, and of changing marks that are already drawn.
+import test_tabs { BrowserTab, css, wait }
+import ./geometry/point { Point, xy }
+import ./helpers {
+  mark_count, note, open_empty_floor, open_lone_ring, path_points, rough_circle, rough_scallops,
+  rough_window, sketch, start_stroke,
+}
+
+with test_tabs
+
+// The chosen mark's cusps, which are the points of its foil that are nearest to its center.
+fn cusp_count(tab: BrowserTab, target: Str, center: Point) -> Int {
+  distances = path_points(tab, target)[1..].map(point => point.distance(center))
+  distances.count(distance => distance < (distances.min() else 0.0) + 3.0)
+}
+
+test "an ornament has as many lobes as there were scallops, on the floor and in the stone" {
+  tab = open_empty_floor()
+  sketch(tab, rough_circle(320.0, 300.0, 60.0))
+  for count in [3, 7] {
+    sketch(tab, rough_scallops(320.0, 300.0, 60.0, count))
+    expect note(tab).contains(": {count} scallops counted.")
+    expect tab.texts(css(".stepper output")) == ["{count} lobes"]
+    expect tab.texts(css(".count")) == List.filled_by(count, i => "{i + 1}")
+    expect cusp_count(tab, ".foil", xy(320.0, 300.0)) == count
+    expect cusp_count(tab, ".window > g > [class*=cusp] .stones", xy(320.0, 300.0)) == count
+  }
+}
+
+test "the count can be corrected, and the correction undone" {
+  tab = open_lone_ring()
+  expect tab.is_disabled("Fewer lobes")
+  sketch(tab, rough_scallops(320.0, 300.0, 100.0, 5))
+  tab.click("More lobes")
+  expect note(tab) == "Sexfoil: 5 scallops counted, corrected to 6."
+  expect cusp_count(tab, ".foil", xy(320.0, 300.0)) == 6
+
+  tab.click("Fewer lobes")
+  tab.click("Fewer lobes")
+  expect note(tab) == "Quatrefoil: 5 scallops counted, corrected to 4."
+  tab.reload()
+  expect cusp_count(tab, ".foil", xy(320.0, 300.0)) == 4
+
+  tab.type("Chosen mark", "1. Quatrefoil")
+  tab.click("Fewer lobes")
+  tab.click("Undo")
+  expect cusp_count(tab, ".foil", xy(320.0, 300.0)) == 4
+}
+
+test "a tap chooses the mark that's under it, and only that one is removed" {
+  tab = open_empty_floor()
+  sketch(tab, rough_window)
+  sketch(tab, rough_circle(320.0, 250.0, 60.0))
+  sketch(tab, [xy(320.0, 420.0), xy(322.0, 730.0)])
+  expect not tab.is_visible("More lobes")
+
+  sketch(tab, [xy(330.0, 260.0)])
+  expect note(tab).starts_with("Roundel, 1.") and tab.is_visible("More lobes")
+  tab.click("Remove")
+  tab.press("delete")
+  expect tab.texts(css(".inspector option"))[1..] == ["1. Equilateral arch", "2. Mullion"]
+
+  sketch(tab, [xy(325.0, 600.0)])
+  expect tab.value("Chosen mark") == "1"
+  sketch(tab, [xy(610.0, 30.0)])
+  expect not tab.is_visible("Remove") and mark_count(tab) == 2
+}
+
+test "a mark can be moved, and a move that's abandoned changes nothing" {
+  tab = open_lone_ring()
+  before = path_points(tab, ".line")[0]
+  tab.click("Move")
+  start_stroke(tab, [xy(320.0, 300.0), xy(200.0, 500.0)])
+  expect path_points(tab, ".line")[0].distance(before + xy(-120.0, 200.0)) < 2.0
+  tab.press("escape")
+  tab.pointer_up()
+  expect path_points(tab, ".line")[0] == before
+
+  // A drag that starts on bare floor neither moves nor draws.
+  sketch(tab, [xy(50.0, 50.0), xy(50.0, 600.0)])
+  sketch(tab, [xy(320.0, 300.0), xy(200.0, 500.0)])
+  expect mark_count(tab) == 1
+  expect path_points(tab, ".line")[0].distance(before + xy(-120.0, 200.0)) < 2.0
+}
+
+test "a mark can be mirrored once" {
+  tab = open_empty_floor()
+  sketch(tab, rough_circle(150.0, 300.0, 60.0))
+  tab.click("Mirror")
+  wait(2s)
+  expect path_points(tab, ".chosen .line")[0].distance(xy(550.0, 300.0)) < 3.0
+  tab.click("Mirror")
+  expect note(tab) == "That line is already there." and mark_count(tab) == 2
+}
+
+test "the lights between uprights can be arched in one step" {
+  tab = open_empty_floor()
+  sketch(tab, rough_window)
+  expect not tab.is_visible("Arch the lights")
+  sketch(tab, [xy(250.0, 450.0), xy(256.0, 730.0)])
+  sketch(tab, [xy(390.0, 460.0), xy(384.0, 735.0)])
+  tab.click("Arch the lights")
+  expect mark_count(tab) == 6 and not tab.is_visible("Arch the lights")
+  tab.click("Undo")
+  expect mark_count(tab) == 3
+}
