@@ -118,3 +118,43 @@ test "zooming the picture by its keys leaves the lobes alone" {
   tab.press_in(css(".zoomable-frame"), "-")
   expect tab.texts(css(".stepper output")) == ["8 lobes"]
 }
+
+test "a ring's joints run toward its center, right across the stone" {
+  tab = open_lone_ring()
+  center = path_points(tab, ".construction path:not(.swept)")[0]
+  radius = path_points(tab, ".line")[0].distance(center)
+  reaches = path_points(tab, ".carving-bar .joints").map(end => end.distance(center) - radius)
+  expect reaches.size == 16 and reaches.all(reach => reach.abs().is_near(6.5, 0.05))
+}
+
+test "a stone waits in the yard, and the one that's lifted is the one that's set" {
+  tab = open_lone_ring()
+  tab.type("Stones set", "5")
+  (picture, waiting) = (tab.bounding_box(css(".site")), tab.bounding_box(css(".load")))
+  yard = picture.x + picture.width * 318.0 / 1060.0
+  expect (waiting.x + waiting.width / 2.0).is_near(yard, 8.0)
+
+  lifted = tab.attribute(css(".load .stones"), "d") else panic("there's no stone")
+  selector = css(".window .stones[d*='{lifted}']")
+  expect tab.count(selector) == 0
+  tab.type("Stones set", "6")
+  expect tab.count(selector) == 1
+}
+
+test "a window of any shape fits between the buttresses, and the wall rises with it" {
+  tab = open_empty_floor()
+  wall_top = css("#built rect")
+  for pattern in ["Rose", "Two lights"] {
+    tab.click(pattern)
+    tab.click("Build it")
+    expect (tab.attribute(wall_top, "y")?.to_float() else 0.0) > 750.0
+    tab.press_in("Stones set", "end")
+    expect tab.attribute(wall_top, "y") == "0"
+
+    (picture, window) = (tab.bounding_box(css(".site")), tab.bounding_box(css(".carving-surround")))
+    scale = 1060.0 / picture.width
+    expect (window.x - picture.x) * scale > 438.0
+      and (window.x + window.width - picture.x) * scale < 982.0
+    expect (window.y - picture.y) * scale > 130.0 and window.width * scale > 400.0
+  }
+}
