@@ -29,12 +29,6 @@ pub fn is_allowed(before: [Shape], after: [Shape]) -> Bool {
 
   if after.size != before.size { return false }
   for i in 0..after.size {
-    invariant every done in 0..i {
-      every j in 0..done {
-        if would_touch(after[done], after[j]) { are_close(before[done], before[j]) }
-      }
-    }
-
     if not (after[i].is_sound() and after[i].difference(before[i]) <= max_shift) { return false }
     for j in 0..i {
       invariant every done in 0..j {
