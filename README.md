@@ -24,7 +24,8 @@ Press **New window** and draw on the plaster floor, or press a pattern to watch 
 
 Your strokes stay as red chalk, and a gold dot shows each place where two marks were made to touch.
 Tap a mark to see its scallops numbered, to correct its lobes with − and +, or to mirror or remove it.
-**Move** drags a mark and whatever is in it. **Arch the lights** appears when uprights have no heads.
+**Move** drags a mark and whatever is in it. **Arch the lights** appears when uprights have no heads,
+and adds them, cutting down any upright that stopped in midair above them.
 Escape abandons a stroke, and Ctrl+Z undoes one.
 
 **Build it** starts the crane, and the slider winds it to any stone. You can zoom the picture, and
@@ -48,8 +49,8 @@ One unit of the floor stands for a centimeter, and the floor is 6.4 m wide.
   marks stay as they were drawn.
 - "Before" means the marks as they stood on the floor, with the new one as it was recognized or
   dropped. So a mark may move a little with each later stroke.
-- Only tested: measuring the gap between two marks, recognizing a stroke, and that close marks do come
-  to touch. When they can't all touch at once, the nearest win.
+- Only tested: measuring the gap between two marks and how far one has moved, recognizing a stroke, and
+  that close marks do come to touch. When they can't all touch at once, the nearest win.
 
 **Joints between blocks never fall on a pointed tip.**
 - Proved: the middle of every joint is at least its stone's width and 14 cm more from every tip, on its
