@@ -1,6 +1,7 @@
 // A design is the marks on the floor. Only this file can change one.
 import json { Json }
 import ../fitting/closeness { are_close, would_touch }
+import ../fitting/crossing { cross }
 import ../fitting/settle { settle }
 import ../geometry/foil { LobeCount, foil }
 import ../geometry/outline { Outline }
@@ -51,6 +52,14 @@ pub fn Design.fitted(take marks: List<Mark>, newest: Int) -> Design {
     every j in 0..i {
       if would_touch(result.marks[i].shape, result.marks[j].shape) {
         are_close(marks[i].shape, marks[j].shape)
+      }
+    }
+  }
+
+  claim every i in 0..marks.size {
+    every j in 0..i {
+      if cross(result.marks[i].shape, result.marks[j].shape) {
+        cross(marks[i].shape, marks[j].shape)
       }
     }
   }

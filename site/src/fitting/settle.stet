@@ -3,6 +3,7 @@
 import ../geometry/shape { Shape }
 import ./closeness { bar_width, is_allowed, max_shift, reach }
 import ./contacts { contacts, symmetries }
+import ./crossing { cross }
 import ./solver { solve }
 import ./tidy { tidied }
 import ./tie { Tie, exact }
@@ -22,6 +23,13 @@ pub fn settle(drawn: [Shape], newest: Int) -> List<Shape> {
   claim every i in 0..drawn.size {
     every j in 0..i {
       if result[i].gap(result[j]) <= bar_width { drawn[i].gap(drawn[j]) <= reach }
+    }
+  }
+
+  // No ring is pushed through another mark.
+  claim every i in 0..drawn.size {
+    every j in 0..i {
+      if cross(result[i], result[j]) { cross(drawn[i], drawn[j]) }
     }
   }
 

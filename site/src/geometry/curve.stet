@@ -66,6 +66,14 @@ pub fn Curve.nearest(self, point: Point) -> Point {
 
 pub fn Curve.distance(self, point: Point) -> F64 { @nearest(point).distance(point) }
 
+// How far from a point the curve gets.
+pub fn Curve.furthest(self, point: Point) -> F64 {
+  match self {
+    :straight(from, to) => max(from.distance(point), to.distance(point))
+    :arc(arc) => arc.nearest(arc.center * 2.0 - point).distance(point)
+  }
+}
+
 // How far a point is to one side of the curve, were the curve carried on. It's negative on the
 // other side, so it passes smoothly through zero.
 pub fn Curve.offset(self, point: Point) -> F64 {

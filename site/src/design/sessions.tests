@@ -1,0 +1,104 @@
+// Whole sittings at the page, made up from a seed, with the rules checked after every turn.
+import json
+import random
+import ../geometry/point { xy }
+import ../geometry/shape { Shape }
+import ../sketch/hand { trace_by_hand }
+import ./design { Design }
+import ./edits { mirror_mark, move_mark }
+import ./helpers { circle, mullion, overlap, tall_window }
+import ./lights { arch_the_lights, missing_heads }
+import ./pen { Change, draw }
+
+type Deed = added(count: Int) | dropped(carried: List<Int>) | removed(at: Int)
+
+// `drawn` has the marks as they stood, with any that were just drawn or dropped, before fitting.
+data Turn { deed: Deed, drawn: List<Shape>, fitted: List<Shape> }
+
+type Sitting { seed: Int, design: Design = Design(), turns: List<Turn> = [] }
+
+// An ordinary window with its lights arched, and then a few changes of any kind.
+fn sitting(seed: Int) -> List<Turn> {
+  var dice = random.new(u64.wrap(seed)), it = Sitting { seed }
+  it.sketch(tall_window)
+  lights = 2 + dice.below(3)
+  for i in 1..lights {
+    it.sketch(mullion(110.0 + 420.0 * F64(i) / F64(lights), 410.0 + 70.0 * dice.float()))
+  }
+
+  it.sketch(circle(320.0, 185.0 + 30.0 * dice.float(), 70.0 + 25.0 * dice.float()))
+  (aside, y) = (75.0 + 30.0 * dice.float(), 325.0 + 25.0 * dice.float())
+  for x in [320.0 - aside, 320.0 + aside] { it.sketch(circle(x, y, 58.0 + 14.0 * dice.float())) }
+  it.arch()
+
+  for _ in 0..8 {
+    at = dice.below(it.design.marks.size)
+    (x, down) = (dice.float(), dice.float())
+    match dice.below(8) {
+      0..=2 =>
+        it.sketch(circle(130.0 + 380.0 * x, 250.0 + 450.0 * down, 25.0 + 45.0 * dice.float()))
+      3 | 4 => it.move(at, 120.0 * x - 60.0, 120.0 * down - 60.0)
+      5 => it.mirror(at)
+      6 => it.remove(at)
+      else => it.design = json.decode<Design>(json.encode(it.design))
+    }
+  }
+
+  it.turns
+}
+
+fn Sitting.sketch(edit self, shape: Shape) {
+  rough = trace_by_hand(shape.outline(), 2.0, 100 * @seed + @turns.size)
+  change = draw(@design, rough) catch _ { return }
+  @add(change.as_drawn[change.as_drawn.size - 1..], change)
+}
+
+fn Sitting.mirror(edit self, at: Int) {
+  change = mirror_mark(@design, at) catch _ { return }
+  @add(change.as_drawn[change.as_drawn.size - 1..], change)
+}
+
+fn Sitting.arch(edit self) {
+  heads = missing_heads(@design).map(mark => mark.shape)
+  @add(heads, arch_the_lights(@design))
+}
+
+// Marks are followed by their positions, so a change that joins some together is passed over.
+fn Sitting.add(edit self, new: [Shape], change: Change) {
+  drawn = @design.shapes() + new
+  if change.design.marks.size == drawn.size { @keep(:added(new.size), drawn, change.design) }
+}
+
+fn Sitting.move(edit self, at: Int, x: F64, y: F64) {
+  shapes = @design.shapes()
+  carried =
+    List.filled_by(shapes.size, i => i).filter(i => i == at or shapes[at].encloses(shapes[i]))
+  change = move_mark(@design, at, xy(x, y)) catch _ { return }
+  @keep(:dropped(carried), change.as_drawn, change.design)
+}
+
+fn Sitting.remove(edit self, at: Int) {
+  if @design.marks.size == 1 { return }
+  var rest = copy @design
+  rest.remove(at)
+  @keep(:removed(at), rest.shapes(), rest)
+}
+
+fn Sitting.keep(edit self, deed: Deed, drawn: [Shape], design: Design) {
+  @turns.push(Turn { deed, drawn, fitted: design.shapes() })
+  @design = design
+}
+
+test "in any sitting, a circle only crosses a mark that it crossed before the fitting" {
+  set_time_limit(3m)
+  for turn in sitting(seed: each(0..60)) {
+    for i, shape in turn.fitted {
+      for j in 0..i {
+        // Walking along a line can fall a hair short of the deepest place.
+        if overlap(shape, turn.fitted[j]) > 1.0 {
+          expect overlap(turn.drawn[i], turn.drawn[j]) > 0.95
+        }
+      }
+    }
+  }
+}

@@ -1,0 +1,20 @@
+// A rule that limits all fitting: it never pushes a ring through another mark.
+import ../geometry/shape { Ring, Shape }
+
+// A line that cuts no further than this through another only touches it.
+const graze = 1.0
+
+// Only a ring can be crossed, since ribs and arches are free to interlace.
+pub fn cross(a: Shape, b: Shape) -> Bool {
+  match (a, b) {
+    (:ring(ring), other) | (other, :ring(ring)) => runs_through(other, ring)
+    else => false
+  }
+}
+
+// A line runs through a ring if it's inside it at one place and outside it at another.
+fn runs_through(shape: Shape, ring: Ring) -> Bool {
+  outline = shape.outline()
+  outline.distance(ring.center) < ring.radius - graze
+    and outline.curves.any(curve => curve.furthest(ring.center) > ring.radius + graze)
+}
