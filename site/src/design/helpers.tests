@@ -23,9 +23,13 @@ pub fn three_circles(x: F64, y: F64) -> List<Shape> {
 }
 
 pub fn three_heads() -> List<Shape> {
-  [110.0, 390.0, 250.0].map(
-    left => Shape.arch(Arch { left, right: left + 140.0, apex: 412.0, spring: 533.0, foot: 533.0 })
-  )
+  [110.0, 390.0, 250.0].map(left => Shape.arch(Arch {
+    left,
+    right: left + 140.0,
+    apex: 412.0,
+    spring: 533.0,
+    foot: 533.0,
+  }))
 }
 
 // Draws each shape in one steady stroke.

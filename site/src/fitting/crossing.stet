@@ -4,6 +4,27 @@ import ../geometry/shape { Ring, Shape }
 // A line that cuts no further than this through another only touches it.
 const graze = 1.0
 
+// Whether marks that cross in `after` already did in `before`.
+pub fn adds_no_crossing(before: [Shape], after: [Shape]) -> Bool {
+  require before.size == after.size
+
+  claim if result {
+    every i in 0..after.size {
+      every j in 0..i {
+        if cross(after[i], after[j]) { cross(before[i], before[j]) }
+      }
+    }
+  }
+
+  for i in 0..after.size {
+    for j in 0..i {
+      if cross(after[i], after[j]) and not cross(before[i], before[j]) { return false }
+    }
+  }
+
+  true
+}
+
 // Only a ring can be crossed, since ribs and arches are free to interlace.
 pub fn cross(a: Shape, b: Shape) -> Bool {
   match (a, b) {

@@ -1,9 +1,10 @@
 // Fits a new mark in among its neighbors. The tidier and the solver only propose, and nothing that
-// they propose is used unless `is_allowed` agrees.
+// they propose is used unless the rules allow it.
 import ../geometry/shape { Shape }
 import ./closeness { bar_width, is_allowed, max_shift, reach }
 import ./contacts { contacts, symmetries }
 import ./crossing { cross }
+import ./rules { Rules, Solution }
 import ./solver { solve }
 import ./tidy { tidied }
 import ./tie { Tie, exact }
@@ -39,20 +40,26 @@ pub fn settle(drawn: [Shape], newest: Int) -> List<Shape> {
       or (result[i].is_sound() and result[i].difference(drawn[i]) <= max_shift)
   }
 
-  proposed = best_fitting(drawn, newest)?.shapes else drawn.list()
-  if is_allowed(drawn, proposed) { proposed } else { drawn.list() }
+  // A fitting may break a rule on its way to a good end, so at first only its end is judged. If
+  // that won't do, it's done again with each step held to the rules.
+  rules = Rules { drawn }
+  free = best_fitting(drawn, newest, none)?.shapes else drawn.list()
+  if rules.allow(free) { return free }
+  careful = best_fitting(drawn, newest, rules)?.shapes else drawn.list()
+  if rules.allow(careful) { careful } else { drawn.list() }
 }
 
 // Tries each tidier form of the new mark and then the mark as it was drawn, and keeps the first of
 // those that touch the most neighbors.
-fn best_fitting(drawn: [Shape], newest: Int) -> Fitting? {
+fn best_fitting(drawn: [Shape], newest: Int, rules: read Rules?) -> Fitting? {
   others = drawn[..newest] + drawn[newest + 1..]
   var best: Fitting? = none
   for form in tidied(drawn[newest], others) + [drawn[newest]] {
     var start = drawn.list()
     start[newest] = form
     if not is_allowed(drawn, start) { continue }
-    fitting = close_gaps(drawn, start, newest)
+    fitting = close_gaps(drawn, start, newest, rules)
+    if rules is some(strict) and not strict.allow(fitting.shapes) { continue }
     if fitting.touch_count > (best?.touch_count else -1) { best = fitting }
   }
 
@@ -61,7 +68,7 @@ fn best_fitting(drawn: [Shape], newest: Int) -> Fitting? {
 
 // Keeps the ties that already hold, and adds the new mark's near misses, the nearest first. One
 // that can't be had along with those before it is left out.
-fn close_gaps(drawn: [Shape], start: [Shape], newest: Int) -> Fitting {
+fn close_gaps(drawn: [Shape], start: [Shape], newest: Int, rules: read Rules?) -> Fitting {
   found = contacts(start)
   var held = symmetries(start) + found.filter(tie => tie.miss(start) < exact)
   var shapes = start.list()
@@ -69,15 +76,19 @@ fn close_gaps(drawn: [Shape], start: [Shape], newest: Int) -> Fitting {
   wanted = found.filter(tie => tie.involves(newest) and tie.miss(start) >= exact)
   for attempt, tie in wanted.sorted_by(tie => tie.miss(start)) {
     if attempt == max_attempts { break }
-    held.push(tie)
-    if solve(start, held, newest) is some(solved) and is_allowed(drawn, solved) {
-      shapes = solved
-    } else {
-      _ = held.pop()
+    solved = solution(start, copy held + [tie], newest, rules) else continue
+    if is_allowed(drawn, solved.shapes) {
+      held = solved.ties
+      shapes = solved.shapes
     }
   }
 
   Fitting { touch_count: touch_count(held, shapes, newest), shapes }
+}
+
+fn solution(start: [Shape], take ties: List<Tie>, newest: Int, rules: read Rules?) -> Solution? {
+  if rules is some(strict) { return strict.solve(start, ties, newest) }
+  Solution { shapes: try solve(start, ties, newest), ties }
 }
 
 // The number of different places at which the new mark is tied to others.

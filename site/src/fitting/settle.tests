@@ -70,6 +70,13 @@ test "a ring isn't grown to touch one side if that would bring it against anothe
   expect shapes[4].gap(shapes[1]) > bar_width
 }
 
+test "a ring that's grown to reach an upright stops where it touches its neighbor" {
+  drawn = [ring(200.0, 200.0, 50.0), ring(200.0, 305.0, 50.0), upright(270.0, 280.0, 500.0)]
+  [:ring(above), :ring(grown), _] = settle(drawn, newest: 2) else panic("they aren't rings")
+  expect (grown.center.x + grown.radius).is_near(270.0, 1e-3)
+  expect above.center.distance(grown.center).is_near(above.radius + grown.radius, 1e-3)
+}
+
 test "three rough rings in a window's head all come to touch, and stay symmetrical" {
   shapes = drawn_in_turn([
     window,

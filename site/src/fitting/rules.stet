@@ -1,0 +1,34 @@
+// All that a fitting has to keep to, and a way to solve ties that does.
+import ../geometry/shape { Shape }
+import ./closeness { is_allowed }
+import ./contacts { contacts }
+import ./crossing { adds_no_crossing, cross }
+import ./solver { solve }
+import ./tie { Tie }
+
+// `drawn` has the marks as they were before the fitting.
+pub data Rules { drawn: List<Shape> }
+
+pub data Solution { ties: List<Tie>, shapes: List<Shape> }
+
+pub fn Rules.allow(self, shapes: [Shape]) -> Bool {
+  is_allowed(@drawn, shapes) and adds_no_crossing(@drawn, shapes)
+}
+
+// A ring that would be pushed through a neighbor is tied to it too, and so stops where they touch.
+pub fn Rules.solve(self, start: [Shape], wanted: [Tie], newest: Int) -> Solution? {
+  var ties = wanted.list()
+  while solve(start, ties, newest) is some(shapes) {
+    if @allow(shapes) { return Solution { ties, shapes } }
+    stops = contacts(start).filter(tie => not ties.has(tie) and @is_overrun(tie, shapes))
+    if stops.is_empty() { break }
+    ties.append(stops)
+  }
+
+  none
+}
+
+fn Rules.is_overrun(self, tie: Tie, shapes: [Shape]) -> Bool {
+  (a, b) = tie.marks()
+  cross(shapes[a], shapes[b]) and not cross(@drawn[a], @drawn[b])
+}
