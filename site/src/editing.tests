@@ -1,5 +1,7 @@
 // Page tests of lobes, and of changing marks that are already drawn.
+import json
 import test_tabs { BrowserTab, css, wait }
+import ./design/helpers as sketches { steadily, three_circles }
 import ./geometry/point { Point, xy }
 import ./helpers {
   mark_count, note, open_empty_floor, open_lone_ring, path_points, rough_circle, rough_scallops,
@@ -103,4 +105,34 @@ test "the lights between uprights can be arched in one step" {
   expect mark_count(tab) == 6 and not tab.is_visible("Arch the lights")
   tab.click("Undo")
   expect mark_count(tab) == 3
+}
+
+fn lines(tab: BrowserTab) -> List<List<Point>> {
+  List.filled_by(mark_count(tab), i => path_points(tab, ".mark:nth-child({i + 1} of .mark) .line"))
+}
+
+fn arched(tab: BrowserTab) -> List<List<Point>> {
+  tab.click("Arch the lights")
+  wait(2s)
+  lines(tab)
+}
+
+test "circles that were drawn apart stay apart, after undo, redo and a reload too" {
+  set_time_limit(2m)
+  tab = open_empty_floor()
+  shapes = three_circles(225.0, 335.0)
+  tab.store(:local, "design", json.encode(steadily(shapes[..5])))
+  tab.reload()
+  sketch(tab, shapes[5].outline().points(15.0))
+  window = arched(tab)
+  expect window.size == 9
+
+  // A circle's line starts at its right, and has its left among its points.
+  expect (window[5].map(point => point.x).min() else 0.0) - window[4][0].x > 13.0
+
+  for button in ["Undo", "Undo", "Redo"] { tab.click(button) }
+  expect arched(tab) == window
+  tab.click("Undo")
+  tab.reload()
+  expect arched(tab) == window
 }

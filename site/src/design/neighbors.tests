@@ -19,6 +19,13 @@ test "heads that are drawn by hand push no circle through another mark" {
   expect shapes.size == 9 and deepest_overlap(shapes) <= 1.0
 }
 
+test "circles that were drawn apart stay apart, whether the heads are added or drawn" {
+  design = steadily(three_circles(225.0, 335.0))
+  for arched in [arch_the_lights(design).design, steadily(three_heads(), on: design)] {
+    expect arched.marks.size == 9 and arched.marks[4].shape.gap(arched.marks[5].shape) > 13.0
+  }
+}
+
 test "circles that were close touch once the lights are arched" {
   shapes = arch_the_lights(steadily(three_circles(240.0, 340.0))).design.shapes()
   expect shapes[4].gap(shapes[5]) < 0.01 and overlap(shapes[4], shapes[5]) < 0.01
