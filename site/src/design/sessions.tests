@@ -102,3 +102,32 @@ test "in any sitting, a circle only crosses a mark that it crossed before the fi
     }
   }
 }
+
+test "in any sitting, marks that weren't close when they were drawn or dropped never touch" {
+  set_time_limit(3m)
+
+  // Each mark is named by a number, and `apart` has the pairs of names that weren't close.
+  var names = List<Int>(), next_name = 0, apart = Set<(Int, Int)>()
+  for turn in sitting(seed: each(0..60)) {
+    if turn.deed is :removed(at) { _ = names.remove(at) }
+    while names.size < turn.drawn.size {
+      names.push(next_name)
+      next_name += 1
+    }
+
+    for i, shape in turn.drawn {
+      for j in 0..i {
+        is_judged = match turn.deed {
+          :added(count) => i >= names.size - count
+          :dropped(carried) => carried.has(i) != carried.has(j)
+          :removed(_) => false
+        }
+
+        pair = (names[i], names[j])
+        if is_judged { _ = apart.swap_remove(pair) }
+        if is_judged and shape.gap(turn.drawn[j]) > 32.0 { _ = apart.add(pair) }
+        if apart.has(pair) { expect turn.fitted[i].gap(turn.fitted[j]) > 13.0 }
+      }
+    }
+  }
+}
