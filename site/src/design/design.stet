@@ -41,10 +41,10 @@ pub fn Design.mark_at(self, point: Point) -> Int? {
   all.filter(i => shapes[i].holds(point)).min_by(i => shapes[i].area())
 }
 
-// Takes `marks` as they were drawn, and fits the one at `newest` in among the rest. No other
-// function gives a mark a shape.
-pub fn Design.fitted(take marks: List<Mark>, newest: Int) -> Design {
-  require 0 <= newest < marks.size
+// Takes `marks` as they were drawn, and fits the one at `newest` in among the rest, or the last
+// `count`, which start there. No other function gives a mark a shape.
+pub fn Design.fitted(take marks: List<Mark>, newest: Int, count: Int = 1) -> Design {
+  require 0 <= newest < newest + count <= marks.size
 
   claim result.marks.size == marks.size
   claim every i in 0..marks.size { identical(result.marks[i].ornament, marks[i].ornament) }
@@ -64,7 +64,7 @@ pub fn Design.fitted(take marks: List<Mark>, newest: Int) -> Design {
     }
   }
 
-  shapes = settle(marks.map(mark => mark.shape), newest)
+  shapes = settle(marks.map(mark => mark.shape), newest, count: count)
   Design { marks: List.filled_by(marks.size, i => Mark { ..marks[i], shape: shapes[i] }) }
 }
 

@@ -3,7 +3,7 @@ import ../fitting/contacts { axis_of }
 import ../geometry/point { Point, xy }
 import ../geometry/shape { Shape, floor_height, floor_width }
 import ./design { Design, Mark, SoundShape }
-import ./pen { Change, Refusal, add_mark, placed, retraces }
+import ./pen { Change, Refusal, add_mark, retraces, with_sills }
 
 // Where each shape is while the one at `at` is dragged. It takes along whatever is inside it, and
 // stops at the edge of the floor.
@@ -42,7 +42,8 @@ pub fn move_mark(design: Design, at: Int, by: Point) -> Change {
     }
   }
 
-  placed(marks, at)
+  dropped = with_sills(marks, at)
+  Change { as_drawn: dropped.map(mark => mark.shape), design: Design.fitted(dropped, at), at }
 }
 
 // Adds a copy of a mark, with its lobes, on the other side of its window.

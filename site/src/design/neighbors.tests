@@ -1,8 +1,11 @@
 // What becomes of neighboring marks as more is drawn round them.
 import ../geometry/point { xy }
+import ../geometry/shape { Bar, Shape }
+import ./design { Mark }
 import ./edits { move_mark }
-import ./helpers { circle, deepest_overlap, overlap, steadily, three_circles, three_heads }
+import ./helpers { circle, deepest_overlap, mullion, overlap, steadily, three_circles, three_heads }
 import ./lights { arch_the_lights }
+import ./pen { add_marks }
 
 test "arching the lights pushes no circle through another mark" {
   (x, y) = each((225.0, 335.0), (230.0, 340.0), (240.0, 340.0))
@@ -24,6 +27,15 @@ test "circles that were drawn apart stay apart, whether the heads are added or d
   for arched in [arch_the_lights(design).design, steadily(three_heads(), on: design)] {
     expect arched.marks.size == 9 and arched.marks[4].shape.gap(arched.marks[5].shape) > 13.0
   }
+}
+
+test "marks that are drawn at one moment are all judged before any is fitted" {
+  // Growing to touch the upright brings the circle within reach of the bar, which was 40 away.
+  design = steadily([circle(200.0, 500.0, 60.0)])
+  (near, far) =
+    (mullion(110.0, 400.0), Shape.bar(Bar { from: xy(100.0, 400.0), to: xy(300.0, 400.0) }))
+  shapes = add_marks(design.marks, [Mark { shape: near }, Mark { shape: far }]).design.shapes()
+  expect shapes[0].gap(shapes[1]) < 0.01 and shapes[0].gap(shapes[2]) > 13.0
 }
 
 test "circles that were close touch once the lights are arched" {

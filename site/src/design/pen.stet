@@ -48,32 +48,35 @@ fn rounded(points: [Point]) -> List<Point> {
   points.map(point => xy(point.x.round_to(1), point.y.round_to(1)))
 }
 
-// Adds each of the marks that isn't there already.
+pub fn add_mark(others: [Mark], mark: Mark) -> Change { add_marks(others, [mark]) }
+
+// Adds each of the marks that isn't there already. They're drawn at one moment, so all of them are
+// put on the floor before any is fitted.
 pub fn add_marks(others: [Mark], marks: [Mark]) -> Change {
-  var latest: Change? = none
+  var drawn = others.list(), added = List<Mark>()
   for mark in marks {
-    latest = add_mark(latest?.design.marks else others, mark) catch Refusal.already_there {
-      continue
+    if drawn.any(other => retraces(mark.shape, other.shape)) { continue }
+    drawn.push(mark)
+    if with_legs(drawn, mark.shape) is some(fewer) { drawn = fewer }
+    if drawn.size > max_marks { fail Refusal.too_many_marks }
+    drawn = with_sills(drawn, drawn.size - 1)
+    added.push(mark)
+  }
+
+  if added.is_empty() { fail Refusal.already_there }
+  first = drawn.size - added.size
+  fitted = Design.fitted(drawn, first, count: added.size)
+
+  // Tidying may put a line that was only near another right on top of it.
+  shapes = fitted.shapes()
+  for at in first..shapes.size {
+    if shapes[..at].any(other => retraces(shapes[at], other)) {
+      _ = added.remove(at - first)
+      return add_marks(others, added)
     }
   }
 
-  latest else fail Refusal.already_there
-}
-
-pub fn add_mark(others: [Mark], mark: Mark) -> Change {
-  if others.any(other => retraces(mark.shape, other.shape)) { fail Refusal.already_there }
-  marks = others + [mark]
-  if with_legs(marks, mark.shape) is some(fewer) { return placed(fewer, fewer.size - 1) }
-  if marks.size > max_marks { fail Refusal.too_many_marks }
-
-  // Tidying may put a line that was only near another right on top of it.
-  change = placed(marks, others.size)
-  fitted = change.design.shapes()
-  if fitted[..others.size].any(other => retraces(fitted[others.size], other)) {
-    fail Refusal.already_there
-  }
-
-  change
+  Change { as_drawn: drawn.map(mark => mark.shape), design: fitted, at: shapes.size - 1 }
 }
 
 pub fn retraces(shape: Shape, existing: Shape) -> Bool {
@@ -83,7 +86,7 @@ pub fn retraces(shape: Shape, existing: Shape) -> Bool {
 }
 
 // An arch that stands by itself is a whole window, and has a sill. It loses that if it's framed.
-pub fn placed(marks: [Mark], newest: Int) -> Change {
+pub fn with_sills(marks: [Mark], newest: Int) -> List<Mark> {
   var drawn = marks.list()
   for at, mark in marks {
     :arch(arch) = mark.shape else continue
@@ -93,11 +96,7 @@ pub fn placed(marks: [Mark], newest: Int) -> Change {
     drawn[at] = Mark { ..mark, shape: :arch(Arch { ..arch, has_sill }) }
   }
 
-  Change {
-    as_drawn: drawn.map(mark => mark.shape),
-    design: Design.fitted(drawn, newest),
-    at: newest,
-  }
+  drawn
 }
 
 fn is_framed(shape: Shape, marks: [Mark]) -> Bool { marks.any(mark => mark.shape.encloses(shape)) }

@@ -62,6 +62,12 @@ test "a window that's drawn over again a little smaller isn't laid twice" {
   expect draw(design, again) fails Refusal.already_there
 }
 
+test "of several marks, only the one that tidying lays on another is left out" {
+  design = sketched([Shape.arch(frame).outline()])
+  marks = [Mark { shape: :arch(frame.grown(-25.0)) }, Mark { shape: roundel }]
+  expect add_marks(design.marks, marks).design.shapes() is [:arch(_), :ring(_)]
+}
+
 test "two uprights that lean together stay two uprights" {
   first = draw(Design(), [xy(280.0, 500.0), xy(305.0, 300.0)]).design
   expect draw(first, [xy(335.0, 302.0), xy(360.0, 500.0)]).design.shapes() is [:bar(_), :bar(_)]

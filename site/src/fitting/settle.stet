@@ -1,4 +1,4 @@
-// Fits a new mark in among its neighbors. The tidier and the solver only propose, and nothing that
+// Fits new marks in among their neighbors. The tidier and the solver only propose, and nothing that
 // they propose is used unless the rules allow it.
 import ../geometry/shape { Shape }
 import ./closeness { bar_width, is_allowed, max_shift, reach }
@@ -14,9 +14,10 @@ const max_attempts = 10
 
 data Fitting { shapes: List<Shape>, touch_count: Int }
 
-// `drawn` has the marks as they stand, with the one at `newest` as it was just drawn or dropped.
-pub fn settle(drawn: [Shape], newest: Int) -> List<Shape> {
-  require 0 <= newest < drawn.size
+// `drawn` has the marks as they stand, with the one at `newest` as it was just drawn or dropped. If
+// `count` marks were drawn at once, they come last, and `newest` is the first of them.
+pub fn settle(drawn: [Shape], newest: Int, count: Int = 1) -> List<Shape> {
+  require 0 <= newest < newest + count <= drawn.size
 
   claim result.size == drawn.size
 
@@ -43,10 +44,22 @@ pub fn settle(drawn: [Shape], newest: Int) -> List<Shape> {
   // A fitting may break a rule on its way to a good end, so at first only its end is judged. If
   // that won't do, it's done again with each step held to the rules.
   rules = Rules { drawn }
-  free = best_fitting(drawn, newest, none)?.shapes else drawn.list()
+  free = fitted_in_turn(drawn, newest, count, none)
   if rules.allow(free) { return free }
-  careful = best_fitting(drawn, newest, rules)?.shapes else drawn.list()
+  careful = fitted_in_turn(drawn, newest, count, rules)
   if rules.allow(careful) { careful } else { drawn.list() }
+}
+
+// Each new mark is fitted in its turn, while those after it wait.
+fn fitted_in_turn(drawn: [Shape], newest: Int, count: Int, rules: read Rules?) -> List<Shape> {
+  var shapes = drawn.list()
+  for turn in 0..count {
+    waiting = count - 1 - turn
+    best = best_fitting(shapes[..shapes.size - waiting], newest + turn, rules) else continue
+    for i, shape in best.shapes { shapes[i] = shape }
+  }
+
+  shapes
 }
 
 // Tries each tidier form of the new mark and then the mark as it was drawn, and keeps the first of
@@ -59,7 +72,7 @@ fn best_fitting(drawn: [Shape], newest: Int, rules: read Rules?) -> Fitting? {
     start[newest] = form
     if not is_allowed(drawn, start) { continue }
     fitting = close_gaps(drawn, start, newest, rules)
-    if rules is some(strict) and not strict.allow(fitting.shapes) { continue }
+    if rules is some(strict) and not strict.allow_so_far(fitting.shapes) { continue }
     if fitting.touch_count > (best?.touch_count else -1) { best = fitting }
   }
 
