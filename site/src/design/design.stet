@@ -1,6 +1,6 @@
 // A design is the marks on the floor. Only this file can change one.
 import json { Json }
-import ../fitting/closeness { are_close, would_touch }
+import ../fitting/closeness { Apartness, are_close, keeps_apart, were_apart, would_touch }
 import ../fitting/crossing { cross }
 import ../fitting/settle { settle }
 import ../geometry/foil { LobeCount, foil }
@@ -16,7 +16,10 @@ pub type SoundShape = Shape where it.is_sound()
 // `stroke` is the rough line that the shape was read from.
 pub data Mark { shape: SoundShape, stroke: List<Point> = [], ornament: Ornament = Ornament() }
 
-pub type Design { pub readonly marks: List<Mark> = [] }
+// A design that was saved by an earlier version has nothing in `apart`.
+pub type Design { pub readonly marks: List<Mark> = [], apart: Apartness = [] }
+  // Two marks that weren't close when they were drawn or dropped don't touch.
+  claim keeps_apart(@apart, @marks.map(mark => mark.shape))
 
 pub Mark is Json
 pub Design is Json
@@ -41,34 +44,104 @@ pub fn Design.mark_at(self, point: Point) -> Int? {
   all.filter(i => shapes[i].holds(point)).min_by(i => shapes[i].area())
 }
 
-// Takes `marks` as they were drawn, and fits the one at `newest` in among the rest, or the last
-// `count`, which start there. No other function gives a mark a shape.
-pub fn Design.fitted(take marks: List<Mark>, newest: Int, count: Int = 1) -> Design {
-  require 0 <= newest < newest + count <= marks.size
-
-  claim result.marks.size == marks.size
-  claim every i in 0..marks.size { identical(result.marks[i].ornament, marks[i].ornament) }
-  claim every i in 0..marks.size {
-    every j in 0..i {
-      if would_touch(result.marks[i].shape, result.marks[j].shape) {
-        are_close(marks[i].shape, marks[j].shape)
-      }
-    }
-  }
-
-  claim every i in 0..marks.size {
-    every j in 0..i {
-      if cross(result.marks[i].shape, result.marks[j].shape) {
-        cross(marks[i].shape, marks[j].shape)
-      }
-    }
-  }
-
-  shapes = settle(marks.map(mark => mark.shape), newest, count: count)
-  Design { marks: List.filled_by(marks.size, i => Mark { ..marks[i], shape: shapes[i] }) }
+// Whether two marks weren't close when the later was drawn, or when one was last dropped.
+spec fn Design.were_apart(self, later: Int, earlier: Int) -> Bool {
+  were_apart(@apart, @shapes(), later, earlier)
 }
 
-pub fn Design.remove(edit self, at: Int) { _ = @marks.remove(at) }
+// The design with its marks as they've just been drawn, dropped or cut, before any fitting. New
+// marks come last, and are judged as they stand. So are the `carried` marks, against those that
+// were left behind. It's none if that would bring together two others that were apart.
+pub fn Design.redrawn(self, take marks: List<Mark>, carried: [Int] = []) -> Design? {
+  claim if result is some(next) {
+    identical(next.marks, marks) and every i in 0..marks.size {
+      every j in 0..i {
+        if i >= @marks.size or carried.has(i) != carried.has(j) {
+          next.were_apart(i, j) == not (marks[i].shape.gap(marks[j].shape) <= 32.0)
+        } else {
+          next.were_apart(i, j) == @were_apart(i, j)
+        }
+      }
+    }
+  }
+
+  (before, after) = (@shapes(), marks.map(mark => mark.shape))
+  apart = for_each_pair(marks.size, (i, j) => {
+    is_afresh = i >= before.size or carried.has(i) != carried.has(j)
+    if is_afresh { not are_close(after[i], after[j]) } else { were_apart(@apart, before, i, j) }
+  })
+
+  if keeps_apart(apart, after) { Design { marks, apart } } else { none }
+}
+
+// Fits the mark at `newest` in among the rest, or the last `count` marks, which start there.
+pub fn Design.fitted(self, newest: Int, count: Int = 1) -> Design {
+  require 0 <= newest < newest + count <= @marks.size
+
+  claim result.marks.size == @marks.size
+  claim every i in 0..@marks.size { identical(result.marks[i].ornament, @marks[i].ornament) }
+  claim every i in 0..@marks.size {
+    every j in 0..i {
+      if would_touch(result.marks[i].shape, result.marks[j].shape) {
+        are_close(@marks[i].shape, @marks[j].shape)
+      }
+    }
+  }
+
+  claim every i in 0..@marks.size {
+    every j in 0..i { result.were_apart(i, j) == @were_apart(i, j) }
+  }
+
+  // The harm that the record is kept to prevent.
+  claim every i in 0..@marks.size {
+    every j in 0..i {
+      if @were_apart(i, j) {
+        not (result.marks[i].shape.gap(result.marks[j].shape) <= 13.0)
+      }
+    }
+  }
+
+  claim every i in 0..@marks.size {
+    every j in 0..i {
+      if cross(result.marks[i].shape, result.marks[j].shape) {
+        cross(@marks[i].shape, @marks[j].shape)
+      }
+    }
+  }
+
+  drawn = @shapes()
+  apart = for_each_pair(drawn.size, (i, j) => were_apart(@apart, drawn, i, j))
+  shapes = settle(drawn, newest, count: count, apart: apart)
+  Design { marks: List.filled_by(@marks.size, i => Mark { ..@marks[i], shape: shapes[i] }), apart }
+}
+
+pub fn Design.remove(edit self, at: Int) {
+  require 0 <= at < @marks.size
+
+  claim @marks.size == old @marks.size - 1
+  claim every i in 0..@marks.size { identical(@marks[i], old @marks[skipping(at, i)]) }
+  claim every i in 0..@marks.size {
+    every j in 0..i {
+      @were_apart(i, j) == (old self).were_apart(skipping(at, i), skipping(at, j))
+    }
+  }
+
+  shapes = @shapes()
+  @apart = for_each_pair(
+    shapes.size - 1,
+    (i, j) => were_apart(@apart, shapes, skipping(at, i), skipping(at, j)),
+  )
+  _ = @marks.remove(at)
+}
+
+// Where a mark was before the one at `removed` went.
+fn skipping(removed: Int, at: Int) -> Int {
+  if at < removed { at } else { at + 1 }
+}
+
+fn for_each_pair(size: Int, judge: fn(Int, Int) -> Bool) -> Apartness {
+  List.filled_by(size, later => List.filled_by(later, earlier => judge(later, earlier)))
+}
 
 pub fn Design.count_in(
   edit self,

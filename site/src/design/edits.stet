@@ -31,10 +31,11 @@ fn kept_on_floor(shape: Shape, by: Point) -> Point {
 pub fn move_mark(design: Design, at: Int, by: Point) -> Change {
   shapes = design.shapes()
   offset = kept_on_floor(shapes[at], by)
-  var marks = List<Mark>()
+  var marks = List<Mark>(), carried = List<Int>()
   for i, mark in design.marks {
     if is_carried(shapes, at, i) {
       marks.push(redrawn(mark, mark.shape.moved(offset), point => point + offset))
+      carried.push(i)
     } else if retraces(shapes[at].moved(offset), mark.shape) {
       fail Refusal.already_there
     } else {
@@ -42,15 +43,20 @@ pub fn move_mark(design: Design, at: Int, by: Point) -> Change {
     }
   }
 
-  dropped = with_sills(marks, at)
-  Change { as_drawn: dropped.map(mark => mark.shape), design: Design.fitted(dropped, at), at }
+  // An arch that's taken out of its window goes without a sill if that would touch something that
+  // it carries, and that it wasn't close to.
+  var silled = with_sills(marks, at)
+  if design.redrawn(silled, carried: carried) is none { silled[at] = marks[at] }
+  dropped =
+    design.redrawn(silled, carried: carried) else panic("carrying two marks brought them together")
+  Change { as_drawn: dropped.shapes(), design: dropped.fitted(at), at }
 }
 
 // Adds a copy of a mark, with its lobes, on the other side of its window.
 pub fn mirror_mark(design: Design, at: Int) -> Change {
   mark = design.marks[at]
   axis = axis_of(mark.shape, design.shapes())
-  add_mark(design.marks, redrawn(mark, mark.shape.mirrored(axis), point => point.mirrored(axis)))
+  add_mark(design, redrawn(mark, mark.shape.mirrored(axis), point => point.mirrored(axis)))
 }
 
 fn redrawn(mark: Mark, shape: Shape, place: fn(Point) -> Point) -> Mark {

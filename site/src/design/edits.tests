@@ -9,9 +9,10 @@ fn ring(x: F64, y: F64, radius: F64) -> Shape { :ring(Ring { center: xy(x, y), r
 fn upright(x: F64, top: F64) -> Shape { :bar(Bar { from: xy(x, top), to: xy(x, 740.0) }) }
 
 fn design_of(shapes: [Shape]) -> Design {
-  add_marks([], shapes
-    .filter_map(shape => SoundShape.of(shape))
-    .map(shape => Mark { shape })).design
+  add_marks(
+    Design(),
+    shapes.filter_map(shape => SoundShape.of(shape)).map(shape => Mark { shape }),
+  ).design
 }
 
 test "a ring that's dropped near a leg is fitted to it, and keeps its lobes" {

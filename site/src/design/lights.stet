@@ -25,7 +25,7 @@ pub fn arch_the_lights(design: Design) -> Change {
     shape: SoundShape.of(cut_down(mark.shape, heads, shapes)) else mark.shape,
   })
 
-  add_marks(marks, heads)
+  add_marks(design.redrawn(marks) else panic("cutting an upright brought it nearer a mark"), heads)
 }
 
 fn cut_down(shape: Shape, heads: [Mark], shapes: [Shape]) -> Shape {

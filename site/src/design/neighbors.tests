@@ -1,9 +1,12 @@
 // What becomes of neighboring marks as more is drawn round them.
+import json
 import ../geometry/point { xy }
-import ../geometry/shape { Bar, Shape }
-import ./design { Mark }
+import ../geometry/shape { Arch, Bar, Shape }
+import ./design { Design, Mark }
 import ./edits { move_mark }
-import ./helpers { circle, deepest_overlap, mullion, overlap, steadily, three_circles, three_heads }
+import ./helpers {
+  circle, deepest_overlap, mullion, overlap, steadily, tall_window, three_circles, three_heads,
+}
 import ./lights { arch_the_lights }
 import ./pen { add_marks }
 
@@ -34,7 +37,7 @@ test "marks that are drawn at one moment are all judged before any is fitted" {
   design = steadily([circle(200.0, 500.0, 60.0)])
   (near, far) =
     (mullion(110.0, 400.0), Shape.bar(Bar { from: xy(100.0, 400.0), to: xy(300.0, 400.0) }))
-  shapes = add_marks(design.marks, [Mark { shape: near }, Mark { shape: far }]).design.shapes()
+  shapes = add_marks(design, [Mark { shape: near }, Mark { shape: far }]).design.shapes()
   expect shapes[0].gap(shapes[1]) < 0.01 and shapes[0].gap(shapes[2]) > 13.0
 }
 
@@ -56,4 +59,65 @@ test "circles that were drawn apart touch once one is dropped near the other" {
   expect design.marks[0].shape.gap(design.marks[1].shape).is_near(80.0, 1.0)
   moved = move_mark(design, 1, xy(-60.0, 0.0)).design.shapes()
   expect moved[0].gap(moved[1]) < 0.01 and deepest_overlap(moved) < 0.01
+}
+
+// The ticket's first window, whose lower circles weren't close, but have drifted to 20 cm apart.
+fn drifted() -> Design { steadily(three_circles(225.0, 335.0)) }
+
+fn gap_once_arched(design: Design, first: Int) -> F64 {
+  shapes = arch_the_lights(design).design.shapes()
+  shapes[first].gap(shapes[first + 1])
+}
+
+test "marks that are carried together are still known to have been apart" {
+  expect gap_once_arched(move_mark(drifted(), 0, xy(-40.0, 10.0)).design, first: 4) > 13.0
+}
+
+test "marks are still known to have been apart once an earlier one is removed" {
+  var design = steadily([circle(50.0, 50.0, 30.0)] + three_circles(225.0, 335.0))
+  design.remove(0)
+  expect gap_once_arched(design, first: 4) > 13.0
+}
+
+// Two bars, each of which makes the second of two circles grow toward the first.
+fn gap_once_squeezed(design: Design) -> F64 {
+  bars = [410.0, 590.0].map(y => Shape.bar(Bar { from: xy(220.0, y), to: xy(400.0, y) }))
+  shapes = steadily(bars, on: design).shapes()
+  shapes[0].gap(shapes[1])
+}
+
+test "a mark that's dropped is judged afresh against one that it touched" {
+  touching = steadily([circle(100.0, 500.0, 60.0), circle(220.0, 500.0, 60.0)])
+  expect gap_once_squeezed(move_mark(touching, 1, xy(35.0, 0.0)).design) > 13.0
+}
+
+test "an arch that's taken out of its window gets no sill that would touch what it carries" {
+  light = Shape.arch(Arch { left: 200.0, right: 440.0, apex: 250.0, spring: 460.0, foot: 460.0 })
+  y = each(400.0, 425.0)
+  var design = steadily([tall_window, light, circle(320.0, y, 30.0)])
+  design.remove(0)
+  [arch, ring] = move_mark(design, 0, xy(0.0, 100.0)).design.shapes() else panic("one was lost")
+  expect arch.outline().is_closed == (y == 400.0) and arch.gap(ring) > 13.0
+}
+
+test "a window that's joined from several strokes is judged when it's joined" {
+  head = Shape.arch(Arch { left: 110.0, right: 530.0, apex: 56.0, spring: 420.0, foot: 420.0 })
+  shapes = steadily([head, circle(460.0, 620.0, 50.0), mullion(110.0, 420.0)]).shapes()
+  expect shapes.size == 2 and shapes[0].gap(shapes[1]) < 0.01
+}
+
+fn saved_earlier(marks: [Mark]) -> Design {
+  json.decode<Design>("\{\"marks\":{json.encode(marks.list())}}")
+}
+
+test "a design that an earlier version saved opens as it was, and what's close in it may touch" {
+  opened = saved_earlier(drifted().marks)
+  expect opened.marks == drifted().marks
+  expect gap_once_arched(opened, first: 4) < 0.01
+}
+
+test "in a design that an earlier version saved, marks that stand apart stay apart" {
+  gap = each(31.0, 35.0)
+  opened = saved_earlier([100.0, 220.0 + gap].map(x => Mark { shape: circle(x, 500.0, 60.0) }))
+  expect (gap_once_squeezed(opened) > 13.0) == (gap > 32.0)
 }

@@ -24,8 +24,8 @@ pub fn draw(design: Design, rough: [Point]) -> Change {
       Change { as_drawn: changed.shapes(), design: changed, at: host, is_ornament: true }
     }
     :figures([figure]) if figure.shape is :bar(_) =>
-      joined(design, rough) else add_mark(design.marks, mark_of(figure))
-    :figures(figures) => add_marks(design.marks, figures.map(mark_of))
+      joined(design, rough) else add_mark(design, mark_of(figure))
+    :figures(figures) => add_marks(design, figures.map(mark_of))
     :unreadable => joined(design, rough) else fail Refusal.unreadable
   }
 }
@@ -48,35 +48,39 @@ fn rounded(points: [Point]) -> List<Point> {
   points.map(point => xy(point.x.round_to(1), point.y.round_to(1)))
 }
 
-pub fn add_mark(others: [Mark], mark: Mark) -> Change { add_marks(others, [mark]) }
+pub fn add_mark(design: Design, mark: Mark) -> Change { add_marks(design, [mark]) }
 
 // Adds each of the marks that isn't there already. They're drawn at one moment, so all of them are
 // put on the floor before any is fitted.
-pub fn add_marks(others: [Mark], marks: [Mark]) -> Change {
-  var drawn = others.list(), added = List<Mark>()
+pub fn add_marks(design: Design, marks: [Mark]) -> Change {
+  var drawn = copy design, added = List<Mark>()
   for mark in marks {
-    if drawn.any(other => retraces(mark.shape, other.shape)) { continue }
-    drawn.push(mark)
+    if drawn.marks.any(other => retraces(mark.shape, other.shape)) { continue }
+    drawn = with_mark(drawn, mark)
     if with_legs(drawn, mark.shape) is some(fewer) { drawn = fewer }
-    if drawn.size > max_marks { fail Refusal.too_many_marks }
-    drawn = with_sills(drawn, drawn.size - 1)
+    if drawn.marks.size > max_marks { fail Refusal.too_many_marks }
     added.push(mark)
   }
 
   if added.is_empty() { fail Refusal.already_there }
-  first = drawn.size - added.size
-  fitted = Design.fitted(drawn, first, count: added.size)
+  first = drawn.marks.size - added.size
+  fitted = drawn.fitted(first, count: added.size)
 
   // Tidying may put a line that was only near another right on top of it.
   shapes = fitted.shapes()
   for at in first..shapes.size {
     if shapes[..at].any(other => retraces(shapes[at], other)) {
       _ = added.remove(at - first)
-      return add_marks(others, added)
+      return add_marks(design, added)
     }
   }
 
-  Change { as_drawn: drawn.map(mark => mark.shape), design: fitted, at: shapes.size - 1 }
+  Change { as_drawn: drawn.shapes(), design: fitted, at: shapes.size - 1 }
+}
+
+fn with_mark(take design: Design, mark: Mark) -> Design {
+  design.redrawn(with_sills(design.marks + [mark], design.marks.size))
+    else panic("losing a sill brought two marks together")
 }
 
 pub fn retraces(shape: Shape, existing: Shape) -> Bool {
@@ -113,10 +117,9 @@ fn joined(design: Design, rough: [Point]) -> Change? {
     whole = end_to_end(mark.stroke, rough) else continue
     shape = fit_shape(stroke.steadied(whole)) else continue
     if shape is :bar(_) { continue }
-    return add_mark(design.marks[..at] + design.marks[at + 1..], Mark {
-      shape,
-      stroke: kept(whole),
-    })
+    var rest = copy design
+    rest.remove(at)
+    return add_mark(rest, Mark { shape, stroke: kept(whole) })
   }
 
   none
@@ -132,8 +135,9 @@ fn end_to_end(first: [Point], second: [Point]) -> List<Point>? {
 }
 
 // Others draw a window's head and its legs separately, in either order. If the new shape is one of
-// those, this gives the marks with the legs made part of the window, which comes last.
-fn with_legs(marks: [Mark], new: Shape) -> List<Mark>? {
+// those, this gives the design with the legs made part of the window, which comes last.
+fn with_legs(design: Design, new: Shape) -> Design? {
+  marks = design.marks
   for at, mark in marks {
     :arch(arch) = mark.shape else continue
     legs = marks.filter(other => is_leg(other.shape, arch))
@@ -141,10 +145,13 @@ fn with_legs(marks: [Mark], new: Shape) -> List<Mark>? {
     if legs.is_empty() or not is_affected or is_framed(mark.shape, marks) { continue }
 
     foot = legs.map(leg => leg.shape.bounds().bottom).max() else arch.foot
-    rest = (marks[..at] + marks[at + 1..]).filter(other => not is_leg(other.shape, arch))
+    var rest = copy design
+    for i, other in reverse marks {
+      if i == at or is_leg(other.shape, arch) { rest.remove(i) }
+    }
 
     // allow(slow-guard): a shape has only five measures to check.
-    return rest + [Mark { ..mark, shape: :arch(Arch { ..arch, foot }) }]
+    return with_mark(rest, Mark { ..mark, shape: :arch(Arch { ..arch, foot }) })
   }
 
   none

@@ -65,7 +65,7 @@ test "a window that's drawn over again a little smaller isn't laid twice" {
 test "of several marks, only the one that tidying lays on another is left out" {
   design = sketched([Shape.arch(frame).outline()])
   marks = [Mark { shape: :arch(frame.grown(-25.0)) }, Mark { shape: roundel }]
-  expect add_marks(design.marks, marks).design.shapes() is [:arch(_), :ring(_)]
+  expect add_marks(design, marks).design.shapes() is [:arch(_), :ring(_)]
 }
 
 test "two uprights that lean together stay two uprights" {
@@ -104,8 +104,9 @@ test "the floor holds sixty marks" {
     }),
   })
 
-  expect add_mark(rings[..59], rings[59]).design.marks.size == 60
-  expect add_mark(rings[..60], rings[60]) fails Refusal.too_many_marks
+  full = add_mark(Design().redrawn(rings[..59]) else panic("they're all new"), rings[59]).design
+  expect full.marks.size == 60
+  expect add_mark(full, rings[60]) fails Refusal.too_many_marks
 }
 
 type Scribble = List<(u8, u8)> where it.size <= 12

@@ -42,5 +42,23 @@ pub fn is_allowed(before: [Shape], after: [Shape]) -> Bool {
   true
 }
 
+// A row for each mark, which says of each mark before it whether the two weren't close when they
+// were drawn or dropped.
+pub type Apartness = List<List<Bool>>
+
+// Marks that aren't on record are judged as they stand.
+pub fn were_apart(record: Apartness, shapes: [Shape], later: Int, earlier: Int) -> Bool {
+  record.get(later)?.get(earlier) else (not are_close(shapes[later], shapes[earlier]))
+}
+
+// Whether no two marks that are on record as apart would touch.
+pub fn keeps_apart(record: Apartness, shapes: [Shape]) -> Bool {
+  every i in 0..shapes.size {
+    every j in 0..i {
+      record.get(i)?.get(j) != true or not would_touch(shapes[i], shapes[j])
+    }
+  }
+}
+
 pub fn are_close(a: Shape, b: Shape) -> Bool { a.gap(b) <= reach }
 pub fn would_touch(a: Shape, b: Shape) -> Bool { a.gap(b) <= bar_width }

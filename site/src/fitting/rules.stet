@@ -1,28 +1,25 @@
 // All that a fitting has to keep to, and a way to solve ties that does.
 import ../geometry/shape { Shape }
-import ./closeness { is_allowed }
+import ./closeness { Apartness, is_allowed, keeps_apart }
 import ./contacts { contacts }
 import ./crossing { adds_no_crossing, cross }
 import ./solver { solve }
 import ./tie { Tie }
 
 // `drawn` has the marks as they were before the fitting.
-pub data Rules { drawn: List<Shape> }
+pub data Rules { drawn: List<Shape>, apart: Apartness }
 
 pub data Solution { ties: List<Tie>, shapes: List<Shape> }
 
 pub fn Rules.allow(self, shapes: [Shape]) -> Bool {
-  is_allowed(@drawn, shapes) and adds_no_crossing(@drawn, shapes)
+  is_allowed(@drawn, shapes) and keeps_apart(@apart, shapes) and adds_no_crossing(@drawn, shapes)
 }
-
-// `fitted` may leave out the last marks, which are still waiting as they were drawn.
-pub fn Rules.allow_so_far(self, fitted: [Shape]) -> Bool { @allow(fitted + @drawn[fitted.size..]) }
 
 // A ring that would be pushed through a neighbor is tied to it too, and so stops where they touch.
 pub fn Rules.solve(self, start: [Shape], wanted: [Tie], newest: Int) -> Solution? {
   var ties = wanted.list()
   while solve(start, ties, newest) is some(shapes) {
-    if @allow_so_far(shapes) { return Solution { ties, shapes } }
+    if @allow(shapes) { return Solution { ties, shapes } }
     stops = contacts(start).filter(tie => not ties.has(tie) and @is_overrun(tie, shapes))
     if stops.is_empty() { break }
     ties.append(stops)

@@ -1,7 +1,7 @@
 // Fits new marks in among their neighbors. The tidier and the solver only propose, and nothing that
 // they propose is used unless the rules allow it.
 import ../geometry/shape { Shape }
-import ./closeness { bar_width, is_allowed, max_shift, reach }
+import ./closeness { Apartness, bar_width, is_allowed, keeps_apart, max_shift, reach }
 import ./contacts { contacts, symmetries }
 import ./crossing { cross }
 import ./rules { Rules, Solution }
@@ -16,7 +16,7 @@ data Fitting { shapes: List<Shape>, touch_count: Int }
 
 // `drawn` has the marks as they stand, with the one at `newest` as it was just drawn or dropped. If
 // `count` marks were drawn at once, they come last, and `newest` is the first of them.
-pub fn settle(drawn: [Shape], newest: Int, count: Int = 1) -> List<Shape> {
+pub fn settle(drawn: [Shape], newest: Int, count: Int = 1, apart: Apartness = []) -> List<Shape> {
   require 0 <= newest < newest + count <= drawn.size
 
   claim result.size == drawn.size
@@ -27,6 +27,9 @@ pub fn settle(drawn: [Shape], newest: Int, count: Int = 1) -> List<Shape> {
       if result[i].gap(result[j]) <= bar_width { drawn[i].gap(drawn[j]) <= reach }
     }
   }
+
+  // Nor were they apart when they were drawn, however they've drifted since.
+  claim if keeps_apart(apart, drawn) { keeps_apart(apart, result) }
 
   // No ring is pushed through another mark.
   claim every i in 0..drawn.size {
@@ -43,19 +46,18 @@ pub fn settle(drawn: [Shape], newest: Int, count: Int = 1) -> List<Shape> {
 
   // A fitting may break a rule on its way to a good end, so at first only its end is judged. If
   // that won't do, it's done again with each step held to the rules.
-  rules = Rules { drawn }
+  rules = Rules { drawn, apart }
   free = fitted_in_turn(drawn, newest, count, none)
   if rules.allow(free) { return free }
   careful = fitted_in_turn(drawn, newest, count, rules)
   if rules.allow(careful) { careful } else { drawn.list() }
 }
 
-// Each new mark is fitted in its turn, while those after it wait.
 fn fitted_in_turn(drawn: [Shape], newest: Int, count: Int, rules: read Rules?) -> List<Shape> {
   var shapes = drawn.list()
   for turn in 0..count {
-    waiting = count - 1 - turn
-    best = best_fitting(shapes[..shapes.size - waiting], newest + turn, rules) else continue
+    present = drawn.size - (count - 1 - turn)
+    best = best_fitting(shapes, present, newest + turn, rules) else continue
     for i, shape in best.shapes { shapes[i] = shape }
   }
 
@@ -63,16 +65,17 @@ fn fitted_in_turn(drawn: [Shape], newest: Int, count: Int, rules: read Rules?) -
 }
 
 // Tries each tidier form of the new mark and then the mark as it was drawn, and keeps the first of
-// those that touch the most neighbors.
-fn best_fitting(drawn: [Shape], newest: Int, rules: read Rules?) -> Fitting? {
-  others = drawn[..newest] + drawn[newest + 1..]
+// those that touch the most neighbors. Only the first `present` marks count as neighbors, and the
+// rest are waiting their turn.
+fn best_fitting(drawn: [Shape], present: Int, newest: Int, rules: read Rules?) -> Fitting? {
+  others = drawn[..newest] + drawn[newest + 1..present]
   var best: Fitting? = none
   for form in tidied(drawn[newest], others) + [drawn[newest]] {
     var start = drawn.list()
     start[newest] = form
     if not is_allowed(drawn, start) { continue }
-    fitting = close_gaps(drawn, start, newest, rules)
-    if rules is some(strict) and not strict.allow_so_far(fitting.shapes) { continue }
+    fitting = close_gaps(drawn, start, present, newest, rules)
+    if rules is some(strict) and not strict.allow(fitting.shapes) { continue }
     if fitting.touch_count > (best?.touch_count else -1) { best = fitting }
   }
 
@@ -81,9 +84,15 @@ fn best_fitting(drawn: [Shape], newest: Int, rules: read Rules?) -> Fitting? {
 
 // Keeps the ties that already hold, and adds the new mark's near misses, the nearest first. One
 // that can't be had along with those before it is left out.
-fn close_gaps(drawn: [Shape], start: [Shape], newest: Int, rules: read Rules?) -> Fitting {
-  found = contacts(start)
-  var held = symmetries(start) + found.filter(tie => tie.miss(start) < exact)
+fn close_gaps(
+  drawn: [Shape],
+  start: [Shape],
+  present: Int,
+  newest: Int,
+  rules: read Rules?,
+) -> Fitting {
+  found = contacts(start[..present])
+  var held = symmetries(start[..present]) + found.filter(tie => tie.miss(start) < exact)
   var shapes = start.list()
 
   wanted = found.filter(tie => tie.involves(newest) and tie.miss(start) >= exact)

@@ -11,7 +11,7 @@ const window =
 fn design_of(shapes: [Shape]) -> Design {
   var design = Design()
   for shape in shapes {
-    design = add_mark(design.marks, Mark { shape }).design catch _ { continue }
+    design = add_mark(design, Mark { shape }).design catch _ { continue }
   }
 
   design
@@ -79,7 +79,7 @@ fn sampled(samples: [Sample]) -> Design {
       :light(x, span, lobes) => (light(120.0 + 10.0 * F64(x), 170.0 + 10.0 * F64(x + span)), lobes)
     }
 
-    change = add_mark(design.marks, Mark { shape }) catch _ { continue }
+    change = add_mark(design, Mark { shape }) catch _ { continue }
     design = change.design
     design.correct(change.at, lobes)
   }
