@@ -32,6 +32,14 @@ test "circles that were drawn apart stay apart, whether the heads are added or d
   }
 }
 
+test "the heads rise to circles that can't come down to them, and the other touches are kept" {
+  (x, y) = each((225.0, 335.0), (230.0, 340.0))
+  shapes = arch_the_lights(steadily(three_circles(x, y))).design.shapes()
+  for (a, b) in [(3, 4), (3, 5), (4, 6), (4, 7), (5, 7), (5, 8)] {
+    expect shapes[a].gap(shapes[b]) < 0.01
+  }
+}
+
 test "marks that are drawn at one moment are all judged before any is fitted" {
   // Growing to touch the upright brings the circle within reach of the bar, which was 40 away.
   design = steadily([circle(200.0, 500.0, 60.0)])

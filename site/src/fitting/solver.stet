@@ -12,12 +12,13 @@ const slack = 1e-8
 data Slope { mark: Int, measure: Int, slope: F64, freedom: F64 }
 data Equation { miss: F64, slopes: List<Slope> = [] }
 
-// It's none if the ties can't all hold. The mark at `newest` gives way before the others do.
-pub fn solve(start: [Shape], ties: [Tie], newest: Int) -> List<Shape>? {
+// It's none if the ties can't all hold. The mark at `newest` gives way before the others do, and
+// with `pins_rings` the other rings don't give way at all.
+pub fn solve(start: [Shape], ties: [Tie], newest: Int, pins_rings: Bool = false) -> List<Shape>? {
   var shapes = start.list()
   for _ in 0..max_rounds {
     if ties.all(tie => tie.miss(shapes) < exact / 100.0) { return shapes }
-    equations = ties.flat_map(tie => equations_of(tie, shapes, newest))
+    equations = ties.flat_map(tie => equations_of(tie, shapes, newest, pins_rings))
     shapes = stepped(shapes, equations)
     if not shapes.all(shape => shape.is_sound()) { return none }
   }
@@ -38,12 +39,13 @@ fn freedoms(shape: Shape, is_newest: Bool) -> List<F64> {
   }
 }
 
-fn equations_of(tie: Tie, shapes: [Shape], newest: Int) -> List<Equation> {
+fn equations_of(tie: Tie, shapes: [Shape], newest: Int, pins_rings: Bool) -> List<Equation> {
   var equations = tie.misses(shapes).map(miss => Equation { miss })
   var trial = shapes.list()
   (first, second) = tie.marks()
   marks: List<Int> = if first == second { [first] } else { [first, second] }
   for mark in marks {
+    if pins_rings and mark != newest and shapes[mark] is :ring(_) { continue }
     for measure, freedom in freedoms(shapes[mark], mark == newest) {
       if freedom == 0.0 { continue }
       trial[mark] = nudged(shapes[mark], measure, 1e-5)
