@@ -1,4 +1,4 @@
-import ./helpers { steadily, three_circles }
+import ./helpers { circle, mullion, steadily, tall_window, three_circles }
 
 fn top_of(shape: Shape) -> F64 { shape.bounds().top }
 
@@ -9,5 +9,37 @@ test "an upright that ends on a circle is cut down along with its twin" {
   shapes = arch_the_lights(design).design.shapes()
   for head in shapes[6..] {
     expect shapes[1..3].all(upright => top_of(upright).is_near(head.bounds().bottom, 0.01))
+  }
+}
+
+type End = midair | on_circle | on_transom
+
+// An upright whose top is at y = 440, and what it ends on.
+fn ending(end: End, x: F64) -> List<Shape> {
+  match end {
+    :midair => [mullion(x, 440.0)]
+    :on_circle => [mullion(x, 440.0), circle(x, 400.0, 40.0)]
+    :on_transom => [
+      mullion(x, 440.0),
+      :bar(Bar { from: xy(x - 30.0, 440.0), to: xy(x + 30.0, 440.0) }),
+    ]
+  }
+}
+
+test "an upright is cut if it ends in midair, or on a circle while its twin is cut" {
+  (left, right) = (End.all[each(0..3)], End.all[each(0..3)])
+  (are_twins, offset) = (each(true, false), xy(each(0.0, -70.0), 0.0))
+
+  // The third upright is on the window's axis, and is short so that the heads spring from its top.
+  places = [215.0, if are_twins { 425.0 } else { 460.0 }]
+  shapes = [tall_window, mullion(320.0, 560.0)] + ending(left, places[0]) + ending(right, places[1])
+  marks =
+    shapes.filter_map(shape => SoundShape.of(shape.moved(offset))).map(shape => Mark { shape })
+  design = Design().redrawn(marks) else panic("they're all new")
+
+  arched = uprights(arch_the_lights(design).design.shapes())
+  for i, (end, other) in [(left, right), (right, left)] {
+    is_cut = end == :midair or (end == :on_circle and other == :midair and are_twins)
+    expect arched[i + 1].from.y.is_near(if is_cut { 560.0 } else { 440.0 }, 0.01)
   }
 }
