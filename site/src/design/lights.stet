@@ -1,5 +1,5 @@
 // Puts pointed heads over the lights of a window, which are the spaces between its uprights.
-import ../fitting/tidy { equilateral_rise, uprights }
+import ../fitting/tidy { equilateral_rise, stray, uprights }
 import ../geometry/point { xy }
 import ../geometry/shape { Arch, Bar, Shape }
 import ../masonry/course { windows }
@@ -17,31 +17,50 @@ pub fn missing_heads(design: Design) -> List<Mark> {
   heads.filter_map(head => SoundShape.of(:arch(head))).map(shape => Mark { shape })
 }
 
-// Adds the missing heads. An upright that stopped in midair above them is cut down to meet them.
+// Adds the missing heads. An upright that stopped in midair above them is cut down to meet them,
+// and so is its twin if that ends on a ring.
 pub fn arch_the_lights(design: Design) -> Change {
   (heads, shapes) = (missing_heads(design), design.shapes())
-  marks = design.marks.map(mark => Mark {
-    ..mark,
-    shape: SoundShape.of(cut_down(mark.shape, heads, shapes)) else mark.shape,
+  stumps = uprights(shapes).filter_map(bar => cut_from_midair(bar, heads, shapes))
+  marks = design.marks.map(mark => {
+    :bar(bar) = mark.shape else return mark
+    cut = cut_from_midair(bar, heads, shapes) else cut_like_twin(bar, stumps, shapes)
+
+    // allow(slow-guard): a shape has only five measures to check.
+    Mark { ..mark, shape: :bar(cut else bar) }
   })
 
   add_marks(design.redrawn(marks) else panic("cutting an upright brought it nearer a mark"), heads)
 }
 
-fn cut_down(shape: Shape, heads: [Mark], shapes: [Shape]) -> Shape {
-  :bar(bar) = shape else return shape
-  is_in_midair = shapes.count(other => other.outline().distance(bar.from) < 1.0) == 1
-  beside = heads
+fn cut_from_midair(bar: Bar, heads: [Mark], shapes: [Shape]) -> Bar? {
+  if shapes.count(other => ends_on(bar, other)) != 1 { return none }
+  beside = try heads
     .map(mark => mark.shape.bounds())
     .first_where(box => bar.from.x == box.left or bar.from.x == box.right)
-  if bar.is_upright()
-      and is_in_midair
-      and beside is some(box)
-      and bar.from.y < box.bottom < bar.to.y {
-    :bar(Bar { ..bar, from: xy(bar.from.x, box.bottom) })
-  } else {
-    shape
+  cut_down(bar, beside.bottom)
+}
+
+// `stumps` are the uprights that were in midair, as they've been cut.
+fn cut_like_twin(bar: Bar, stumps: [Bar], shapes: [Shape]) -> Bar? {
+  if not shapes.any(other => other is :ring(_) and ends_on(bar, other)) { return none }
+  for window in windows(shapes) {
+    image = bar.from.mirrored(window.bounds().middle().x)
+    twin =
+      stumps.first_where(stump => window.holds(stump.from) and stump.from.x.is_near(image.x, stray))
+    if twin is some(stump) and cut_down(bar, stump.from.y) is some(cut) { return cut }
   }
+
+  none
+}
+
+fn ends_on(bar: Bar, other: Shape) -> Bool { other.outline().distance(bar.from) < 1.0 }
+
+// It's none unless the bar is an upright that runs through that level, with enough left to carve.
+fn cut_down(bar: Bar, level: F64) -> Bar? {
+  if not (bar.is_upright() and bar.from.y < level < bar.to.y) { return none }
+  cut = Bar { ..bar, from: xy(bar.from.x, level) }
+  if Shape.bar(cut).is_sound() { cut } else { none }
 }
 
 fn heads_for(window: Arch, shapes: [Shape]) -> List<Arch> {

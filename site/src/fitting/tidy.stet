@@ -6,7 +6,7 @@ import ./closeness { reach }
 import ./contacts { axis_of }
 
 // How far a mark may be from an axis or a division, and still have been meant to be on it.
-const stray = 20.0
+pub const stray = 20.0
 
 // The rise of an arch whose compass stands on one springing point to reach the other.
 pub const equilateral_rise = 0.8660254037844386
