@@ -10,7 +10,7 @@ const slack = 1e-8
 
 // How one miss changes with one measure of one mark, and how freely that measure moves.
 data Slope { mark: Int, measure: Int, slope: F64, freedom: F64 }
-data Equation { miss: F64, slopes: List<Slope> = [] }
+data Equation { miss: F64, first: Int, second: Int, slopes: List<Slope> = [] }
 
 // It's none if the ties can't all hold. The mark at `newest` gives way before the others do, and
 // with `pins_rings` the other rings don't give way at all.
@@ -40,9 +40,9 @@ fn freedoms(shape: Shape, is_newest: Bool) -> List<F64> {
 }
 
 fn equations_of(tie: Tie, shapes: [Shape], newest: Int, pins_rings: Bool) -> List<Equation> {
-  var equations = tie.misses(shapes).map(miss => Equation { miss })
-  var trial = shapes.list()
   (first, second) = tie.marks()
+  var equations = tie.misses(shapes).map(miss => Equation { miss, first, second })
+  var trial = shapes.list()
   marks: List<Int> = if first == second { [first] } else { [first, second] }
   for mark in marks {
     if pins_rings and mark != newest and shapes[mark] is :ring(_) { continue }
@@ -91,6 +91,11 @@ fn stepped(shapes: [Shape], equations: [Equation]) -> List<Shape> {
 
 // How much a pull on one equation changes another's miss.
 fn coupling(a: Equation, b: Equation) -> F64 {
+  // On a crowded floor, most equations have no mark in common.
+  if a.first != b.first and a.first != b.second and a.second != b.first and a.second != b.second {
+    return 0.0
+  }
+
   var total = 0.0
   for mine in a.slopes {
     for theirs in b.slopes {
