@@ -1,3 +1,5 @@
+import ../fitting/contacts { touch_points }
+
 test "each pattern's sketch is read as the window that it was meant to be" {
   pattern = Pattern.all[each(0..Pattern.all.size)]
   (parts, marks) = (parts_of(pattern), pattern.design().marks)
@@ -6,6 +8,11 @@ test "each pattern's sketch is read as the window that it was meant to be" {
     drawn = marks[i].shape.outline()
     expect part.shape.outline().points(20.0).all(point => drawn.distance(point) < 25.0)
   }
+}
+
+test "each pattern has all of its touches" {
+  expect Pattern.all.map(pattern => touch_points(pattern.design().shapes()).size)
+    == [6, 15, 18, 8, 24]
 }
 
 fn sketched_by(pattern: Pattern, hand: Int) -> Design {
