@@ -25,7 +25,8 @@ Press **New window** and draw on the plaster floor, or press a pattern to watch 
 Your strokes stay as red chalk, and a gold dot shows each place where two marks were made to touch.
 Tap a mark to see its scallops numbered, to correct its lobes with − and +, or to mirror or remove it.
 **Move** drags a mark and whatever is in it. **Arch the lights** appears when uprights have no heads,
-and adds them, cutting down any upright that stopped in midair above them.
+and adds them, cutting down any upright that stopped in midair above them. If the upright in its mirror
+position ends on a circle above the heads' springing, that's cut down to the same level.
 Escape abandons a stroke, and Ctrl+Z undoes one.
 
 **Build it** starts the crane, and the slider winds it to any stone. You can zoom the picture, and
@@ -42,15 +43,32 @@ One unit of the floor stands for a centimeter, and the floor is 6.4 m wide.
 - Only tested: finding the scallops in a stroke, that the lobes are even and touch their opening, and
   that the page draws them.
 
-**Marks are made to touch only when they were already close.**
-- Proved: if two marks are within 13 cm after a fitting, so that their stones would touch, they were
-  within 32 cm before it. No fitting changes a position or a size by more than 48 cm. These hold because
+**Marks are made to touch only when they were already close.** That's settled when the later of two is
+drawn: its recognized shape, before any tidying or fitting, has to be within 32 cm of the other as that
+then stands. If it isn't, the two may drift, but never to within 13 cm, where their stones would touch.
+A mirror copy, a mark that's joined from several strokes and the heads from **Arch the lights** count as
+drawn at that moment. **Move** judges a mark, and whatever it carries, afresh against the marks left
+behind. The design keeps a record of this, through undo, redo and a reload. One that was saved without
+a record is judged as it stands.
+- Proved: no design has two marks within 13 cm that are on record as not close. A new or dropped mark is
+  recorded by its gap from each other mark, and adding, fitting, moving or removing marks changes no
+  other pair's record. Also, two marks that are within 13 cm after a fitting were within 32 cm just
+  before it, and no fitting changes a position or a size by more than 48 cm. The limits hold because
   they're checked on every call: the solver only proposes, and if nothing that it proposes passes, the
   marks stay as they were drawn.
-- "Before" means the marks as they stood on the floor, with the new one as it was recognized or
-  dropped. So a mark may move a little with each later stroke.
-- Only tested: measuring the gap between two marks and how far one has moved, recognizing a stroke, and
-  that close marks do come to touch. When they can't all touch at once, the nearest win.
+- Only tested: that each stroke, button and move names the right marks as new or carried, that the
+  record outlasts undo and a reload, measuring the gap between two marks and how far one has moved,
+  recognizing a stroke, and that close marks do come to touch.
+
+**Fitting never pushes a circle through another mark.** A circle and another mark cross if either line
+cuts more than 1 cm through the other. Where you draw them crossing, a slight overlap becomes a touch
+and a large one stays.
+- Proved: two marks that cross after a fitting crossed before it, with a new mark taken as it was drawn
+  or dropped. That's checked on every call too. All the heads from one press are one fitting.
+- Only tested: telling whether two marks cross.
+
+When close marks can't all touch within these two rules, the nearest win, and the other gaps are left.
+No stroke or button is refused for that. This is only tested.
 
 **Joints between blocks never fall on a pointed tip.**
 - Proved: the middle of every joint is at least its stone's width and 14 cm more from every tip, on its
@@ -59,7 +77,7 @@ One unit of the floor stands for a centimeter, and the floor is 6.4 m wide.
   that there are joints at all, and that the stones are cut at them and add up to the lines.
 
 It's also proved that the stone on the crane's hook is always the first one that isn't yet set. The
-page's controls, saving and undo are only tested.
+page's controls, saving, undo and which uprights are cut down are only tested.
 
 ## What the brief left open
 
@@ -68,6 +86,9 @@ page's controls, saving and undo are only tested.
   two lobes.
 - A mark that's nearly centered, nearly level with a neighbor or nearly the mirror image of another is
   made exactly so, within the rule about touching.
+- An upright within 20 cm of another's mirror position counts as its twin.
+- An arch that's moved out of its window is given a sill, unless that would touch a mark that it carries
+  and wasn't close to.
 - Lines that run together are carved from one stone. So very crowded tracery has few joints, and
   large stones.
 - The floor holds 60 marks.
@@ -80,7 +101,7 @@ Everything is in site/src. Only ui/ and app.stet have vars or views.
 |-|-|
 | geometry | Lines, arcs, shapes and foils |
 | sketch | Recognizes a stroke, and counts scallops |
-| fitting | Tidies a mark, and solves for the sizes at which neighbors touch |
+| fitting | Tidies a mark, solves for the sizes at which neighbors touch, and checks the rules |
 | design | The marks, each way to change them, and the pattern book |
 | masonry | Courses, joints, stones, glass and the crane's movements |
 | ui | The page's state and pictures |
