@@ -87,8 +87,8 @@ page's controls, saving, undo and which uprights are cut down are only tested.
 - A mark that's nearly centered, nearly level with a neighbor or nearly the mirror image of another is
   made exactly so, within the rule about touching.
 - An upright within 20 cm of another's mirror position counts as its twin.
-- An arch that's moved out of its window is given a sill, unless that would touch a mark that it carries
-  and wasn't close to.
+- A sill counts as part of the arch that was drawn or dropped. An arch that's moved out of its window is
+  given one, unless that would touch a mark that it carries and wasn't close to.
 - Lines that run together are carved from one stone. So very crowded tracery has few joints, and
   large stones.
 - The floor holds 60 marks.
