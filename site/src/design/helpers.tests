@@ -1,4 +1,5 @@
-// Marks to draw, and ways to measure them that share no code with the rules of fitting.
+// Marks to draw, and ways to draw them.
+import ../geometry/helpers as ruler { overlap }
 import ../geometry/point { xy }
 import ../geometry/shape { Arch, Bar, Ring, Shape }
 import ./design { Design }
@@ -37,13 +38,6 @@ pub fn steadily(shapes: [Shape], on: Design = Design()) -> Design {
   var design = on
   for shape in shapes { design = draw(design, shape.outline().points(6.0)).design }
   design
-}
-
-// How far a circle and another mark cut through each other, found by walking along the other.
-pub fn overlap(a: Shape, b: Shape) -> F64 {
-  :ring(ring) = a else return (if b is :ring(_) { overlap(b, a) } else { 0.0 })
-  heights = b.outline().points(1.0).map(point => point.distance(ring.center) - ring.radius)
-  max(min(-(heights.min() else 0.0), heights.max() else 0.0), 0.0)
 }
 
 pub fn deepest_overlap(shapes: [Shape]) -> F64 {

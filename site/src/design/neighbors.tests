@@ -1,11 +1,12 @@
 // What becomes of neighboring marks as more is drawn round them.
 import json
+import ../geometry/helpers as ruler { overlap }
 import ../geometry/point { xy }
 import ../geometry/shape { Arch, Bar, Shape }
 import ./design { Design, Mark }
 import ./edits { move_mark }
 import ./helpers {
-  circle, deepest_overlap, mullion, overlap, steadily, tall_window, three_circles, three_heads,
+  circle, deepest_overlap, mullion, steadily, tall_window, three_circles, three_heads,
 }
 import ./lights { arch_the_lights }
 import ./pen { add_marks }

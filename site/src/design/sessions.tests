@@ -1,12 +1,13 @@
 // Whole sittings at the page, made up from a seed, with the rules checked after every turn.
 import json
 import random
+import ../geometry/helpers as ruler { overlap, ruled_gap, ruler_error }
 import ../geometry/point { xy }
 import ../geometry/shape { Shape }
 import ../sketch/hand { trace_by_hand }
 import ./design { Design }
 import ./edits { mirror_mark, move_mark }
-import ./helpers { circle, mullion, overlap, tall_window }
+import ./helpers { circle, mullion, tall_window }
 import ./lights { arch_the_lights, missing_heads }
 import ./pen { Change, draw }
 
@@ -128,6 +129,18 @@ test "in any sitting, marks that weren't close when they were drawn or dropped n
         if is_judged and shape.gap(turn.drawn[j]) > 32.0 { _ = apart.add(pair) }
         if apart.has(pair) { expect turn.fitted[i].gap(turn.fitted[j]) > 13.0 }
       }
+    }
+  }
+}
+
+// Fitting leaves marks tangent and end to end, which is where a gap is hardest to measure.
+test "in any sitting, the gaps that the rules go by are what a ruler finds" {
+  set_time_limit(3m)
+  shapes = sitting(seed: each(0..20)).last()?.fitted else panic("nothing was drawn")
+  for i, shape in shapes {
+    for other in shapes[..i] {
+      ruled = ruled_gap(shape, other)
+      expect ruled - ruler_error - 1e-6 <= shape.gap(other) <= ruled + 1e-6
     }
   }
 }

@@ -1,3 +1,5 @@
+import random
+import ../geometry/helpers { AnyShape, any_shape, overlap, ruler_error }
 import ../geometry/point { xy }
 import ../geometry/shape { Arch, Bar }
 
@@ -32,3 +34,24 @@ test "a line crosses a ring once it cuts more than 1 cm through, from outside or
 }
 
 expect not cross(head(400.0), upright(280.0, 300.0, 600.0))
+
+fn expect_true_crossing(a: Shape, b: Shape) {
+  depth = overlap(a, b)
+  if depth > 1.0 + 1e-6 { expect cross(a, b) and cross(b, a) }
+  if depth < 1.0 - ruler_error { expect not cross(a, b) and not cross(b, a) }
+}
+
+test "any two marks cross just when a ruler finds that they do" (a: AnyShape, b: AnyShape) {
+  expect_true_crossing(a.shape(), b.shape())
+}
+
+test "a ring that grows crosses each kind of mark just when a ruler finds that it does" {
+  set_time_limit(2m)
+  var dice = random.new(1)
+  for _ in 0..150 {
+    (other, center) = (any_shape(edit dice), xy(200.0, 300.0) + 240.0 * dice.float())
+    for step in 0..200 {
+      expect_true_crossing(:ring(Ring { center, radius: 12.0 + 1.3 * F64(step) }), other)
+    }
+  }
+}
