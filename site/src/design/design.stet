@@ -1,7 +1,7 @@
 // A design is the marks on the floor. Only this file can change one.
 import json { Json }
-import ../fitting/closeness { Apartness, are_close, keeps_apart, were_apart, would_touch }
-import ../fitting/crossing { cross }
+import ../fitting/closeness { Apartness, are_close, come_within, keeps_apart, were_apart }
+import ../fitting/rules { is_fair_fitting }
 import ../fitting/settle { settle }
 import ../geometry/foil { LobeCount, foil }
 import ../geometry/outline { Outline }
@@ -57,7 +57,7 @@ pub fn Design.redrawn(self, take marks: List<Mark>, carried: [Int] = []) -> Desi
     identical(next.marks, marks) and every i in 0..marks.size {
       every j in 0..i {
         if i >= @marks.size or carried.has(i) != carried.has(j) {
-          next.were_apart(i, j) == not (marks[i].shape.gap(marks[j].shape) <= 32.0)
+          next.were_apart(i, j) == not come_within(32.0, marks[i].shape, marks[j].shape)
         } else {
           next.were_apart(i, j) == @were_apart(i, j)
         }
@@ -79,15 +79,8 @@ pub fn Design.fitted(self, newest: Int, count: Int = 1) -> Design {
   require 0 <= newest < newest + count <= @marks.size
 
   claim result.marks.size == @marks.size
+  claim is_fair_fitting(@shapes(), result.shapes())
   claim every i in 0..@marks.size { identical(result.marks[i].ornament, @marks[i].ornament) }
-  claim every i in 0..@marks.size {
-    every j in 0..i {
-      if would_touch(result.marks[i].shape, result.marks[j].shape) {
-        are_close(@marks[i].shape, @marks[j].shape)
-      }
-    }
-  }
-
   claim every i in 0..@marks.size {
     every j in 0..i { result.were_apart(i, j) == @were_apart(i, j) }
   }
@@ -96,15 +89,7 @@ pub fn Design.fitted(self, newest: Int, count: Int = 1) -> Design {
   claim every i in 0..@marks.size {
     every j in 0..i {
       if @were_apart(i, j) {
-        not (result.marks[i].shape.gap(result.marks[j].shape) <= 13.0)
-      }
-    }
-  }
-
-  claim every i in 0..@marks.size {
-    every j in 0..i {
-      if cross(result.marks[i].shape, result.marks[j].shape) {
-        cross(@marks[i].shape, @marks[j].shape)
+        not come_within(13.0, result.marks[i].shape, result.marks[j].shape)
       }
     }
   }

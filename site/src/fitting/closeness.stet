@@ -1,4 +1,5 @@
 // The rule that limits all fitting: marks are made to touch only when they were already close.
+import ../geometry/gap { gap_between }
 import ../geometry/shape { Shape }
 
 // Two marks are close if their lines come within this distance, which is about a finger's width.
@@ -22,7 +23,7 @@ pub fn is_allowed(before: [Shape], after: [Shape]) -> Bool {
   claim if result {
     every i in 0..after.size {
       every j in 0..i {
-        if would_touch(after[i], after[j]) { are_close(before[i], before[j]) }
+        if come_within(13.0, after[i], after[j]) { come_within(32.0, before[i], before[j]) }
       }
     }
   }
@@ -32,7 +33,7 @@ pub fn is_allowed(before: [Shape], after: [Shape]) -> Bool {
     if not (after[i].is_sound() and after[i].difference(before[i]) <= max_shift) { return false }
     for j in 0..i {
       invariant every done in 0..j {
-        if would_touch(after[i], after[done]) { are_close(before[i], before[done]) }
+        if come_within(13.0, after[i], after[done]) { come_within(32.0, before[i], before[done]) }
       }
 
       if would_touch(after[i], after[j]) and not are_close(before[i], before[j]) { return false }
@@ -60,5 +61,26 @@ pub fn keeps_apart(record: Apartness, shapes: [Shape]) -> Bool {
   }
 }
 
-pub fn are_close(a: Shape, b: Shape) -> Bool { a.gap(b) <= reach }
-pub fn would_touch(a: Shape, b: Shape) -> Bool { a.gap(b) <= bar_width }
+pub fn are_close(a: Shape, b: Shape) -> Bool {
+  claim never panics
+  claim result == come_within(32.0, a, b)
+  claim result == (a.gap(b) <= 32.0)
+
+  a.gap(b) <= reach
+}
+
+pub fn would_touch(a: Shape, b: Shape) -> Bool {
+  claim never panics
+  claim result == come_within(13.0, a, b)
+  claim result == (a.gap(b) <= 13.0)
+
+  a.gap(b) <= bar_width
+}
+
+// Whether some line or arc of one mark is this near to one of the other's. The rules are stated by
+// this, with their own numbers, so that they don't follow a slip in `Shape.gap` or in a constant.
+pub spec fn come_within(distance: F64, a: Shape, b: Shape) -> Bool {
+  any mine in a.lines() {
+    any theirs in b.lines() { gap_between(mine, theirs) <= distance }
+  }
+}

@@ -11,13 +11,23 @@ pub fn adds_no_crossing(before: [Shape], after: [Shape]) -> Bool {
   claim if result {
     every i in 0..after.size {
       every j in 0..i {
-        if cross(after[i], after[j]) { cross(before[i], before[j]) }
+        if cut_each_other(after[i], after[j]) { cut_each_other(before[i], before[j]) }
       }
     }
   }
 
   for i in 0..after.size {
+    invariant every row in 0..i {
+      every j in 0..row {
+        if cut_each_other(after[row], after[j]) { cut_each_other(before[row], before[j]) }
+      }
+    }
+
     for j in 0..i {
+      invariant every done in 0..j {
+        if cut_each_other(after[i], after[done]) { cut_each_other(before[i], before[done]) }
+      }
+
       if cross(after[i], after[j]) and not cross(before[i], before[j]) { return false }
     }
   }
@@ -27,6 +37,9 @@ pub fn adds_no_crossing(before: [Shape], after: [Shape]) -> Bool {
 
 // Only a ring can be crossed, since ribs and arches are free to interlace.
 pub fn cross(a: Shape, b: Shape) -> Bool {
+  claim never panics
+  claim result == cut_each_other(a, b)
+
   match (a, b) {
     (:ring(ring), other) | (other, :ring(ring)) => runs_through(other, ring)
     else => false
@@ -35,7 +48,17 @@ pub fn cross(a: Shape, b: Shape) -> Bool {
 
 // A line runs through a ring if it's inside it at one place and outside it at another.
 fn runs_through(shape: Shape, ring: Ring) -> Bool {
-  outline = shape.outline()
-  outline.distance(ring.center) < ring.radius - graze
-    and outline.curves.any(curve => curve.furthest(ring.center) > ring.radius + graze)
+  curves = shape.outline().curves
+  curves.any(curve => curve.distance(ring.center) < ring.radius - graze)
+    and curves.any(curve => curve.furthest(ring.center) > ring.radius + graze)
+}
+
+// What the rule means by crossing, with its own number, and apart from the code that it judges.
+pub spec fn cut_each_other(a: Shape, b: Shape) -> Bool {
+  if a is :ring(ring) { cuts_through(b, ring) } else { b is :ring(ring) and cuts_through(a, ring) }
+}
+
+spec fn cuts_through(shape: Shape, ring: Ring) -> Bool {
+  (any line in shape.lines() { line.distance(ring.center) < ring.radius - 1.0 })
+    and (any line in shape.lines() { line.furthest(ring.center) > ring.radius + 1.0 })
 }

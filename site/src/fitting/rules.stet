@@ -1,8 +1,8 @@
 // All that a fitting has to keep to, and a way to solve ties that does.
 import ../geometry/shape { Shape }
-import ./closeness { Apartness, is_allowed, keeps_apart }
+import ./closeness { Apartness, come_within, is_allowed, keeps_apart }
 import ./contacts { contacts }
-import ./crossing { adds_no_crossing, cross }
+import ./crossing { adds_no_crossing, cross, cut_each_other }
 import ./solver { solve }
 import ./tie { Tie }
 
@@ -11,7 +11,19 @@ pub data Rules { drawn: List<Shape>, apart: Apartness }
 
 pub data Solution { ties: List<Tie>, shapes: List<Shape> }
 
+// The README's rules for one fitting, which takes the marks from `drawn` to `fitted`.
+pub spec fn is_fair_fitting(drawn: [Shape], fitted: [Shape]) -> Bool {
+  fitted.size == drawn.size and every i in 0..drawn.size {
+    (identical(fitted[i], drawn[i]) or fitted[i].is_within_48_cm_of(drawn[i])) and every j in 0..i {
+      (not come_within(13.0, fitted[i], fitted[j]) or come_within(32.0, drawn[i], drawn[j]))
+        and (not cut_each_other(fitted[i], fitted[j]) or cut_each_other(drawn[i], drawn[j]))
+    }
+  }
+}
+
 pub fn Rules.allow(self, shapes: [Shape]) -> Bool {
+  claim if result { is_fair_fitting(@drawn, shapes) }
+
   is_allowed(@drawn, shapes) and keeps_apart(@apart, shapes) and adds_no_crossing(@drawn, shapes)
 }
 

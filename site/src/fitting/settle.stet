@@ -3,8 +3,7 @@
 import ../geometry/shape { Shape }
 import ./closeness { Apartness, bar_width, is_allowed, keeps_apart, max_shift, reach }
 import ./contacts { contacts, symmetries }
-import ./crossing { cross }
-import ./rules { Rules, Solution }
+import ./rules { Rules, Solution, is_fair_fitting }
 import ./solver { solve }
 import ./tidy { tidied }
 import ./tie { Tie, exact }
@@ -21,22 +20,11 @@ pub fn settle(drawn: [Shape], newest: Int, count: Int = 1, apart: Apartness = []
 
   claim result.size == drawn.size
 
-  // Two marks whose stones would touch were already close.
-  claim every i in 0..drawn.size {
-    every j in 0..i {
-      if result[i].gap(result[j]) <= bar_width { drawn[i].gap(drawn[j]) <= reach }
-    }
-  }
+  // Two marks whose stones would touch were already close, and no ring is pushed through a mark.
+  claim is_fair_fitting(drawn, result)
 
   // Nor were they apart when they were drawn, however they've drifted since.
   claim if keeps_apart(apart, drawn) { keeps_apart(apart, result) }
-
-  // No ring is pushed through another mark.
-  claim every i in 0..drawn.size {
-    every j in 0..i {
-      if cross(result[i], result[j]) { cross(drawn[i], drawn[j]) }
-    }
-  }
 
   // No mark is changed by much, or shrunk to less than can be carved.
   claim every i in 0..drawn.size {

@@ -38,7 +38,10 @@ fn arch_lines(arch: Arch) -> List<Line> {
     :arc(Ring { center: Point { x: arch.right - radius, y: arch.spring }, radius }, -half, half),
   ]
   [left, right] = [arch.left, arch.right].map(x => Point { x, y: arch.foot }) else never
-  for foot in [left, right] { lines.push(:straight(foot, Point { ..foot, y: arch.spring })) }
+  for foot in [left, right] {
+    lines.push(:straight(foot, Point { ..foot, y: arch.spring }))
+  }
+
   if arch.has_sill { lines.push(:straight(left, right)) }
   lines
 }
@@ -62,8 +65,10 @@ fn Line.length(self) -> F64 {
 
 fn Line.at(self, share: F64) -> Point {
   match self {
-    :straight(from, to) =>
-      Point { x: from.x + (to.x - from.x) * share, y: from.y + (to.y - from.y) * share }
+    :straight(from, to) => Point {
+      x: from.x + (to.x - from.x) * share,
+      y: from.y + (to.y - from.y) * share,
+    }
     :arc(ring, middle, half) => on_ring(ring, middle + half * (2.0 * share - 1.0))
   }
 }
@@ -132,6 +137,7 @@ pub fn overlap(a: Shape, b: Shape) -> F64 {
 
 // Any sound shape, on a grid that's coarse enough for lines to meet, graze and share centers.
 pub type Notch = Int where 0 <= it <= 24
+
 pub type AnyShape =
   | ring(x: Notch, y: Notch, size: Notch)
   | arch(x: Notch, y: Notch, size: Notch, rise: Notch, leg: Notch, has_sill: Bool)

@@ -53,9 +53,23 @@ pub fn Outline.distance(self, point: Point) -> F64 {
 }
 
 pub fn Outline.gap(self, other: Outline) -> F64 {
+  // It's the gap of the nearest two curves, and none is passed over.
+  claim not result.is_nan()
+  claim every mine in @curves {
+    every theirs in other.curves { not (gap_between(mine, theirs) < result) }
+  }
+
+  claim result == F64.infinity() or any mine in @curves {
+    any theirs in other.curves { gap_between(mine, theirs) == result }
+  }
+
   var least = F64.infinity()
   for mine in @curves {
-    for theirs in other.curves { least = min(least, gap_between(mine, theirs)) }
+    for theirs in other.curves {
+      // With `min`, one gap that wasn't a number would hide a touch elsewhere.
+      gap = gap_between(mine, theirs)
+      if gap < least { least = gap }
+    }
   }
 
   least

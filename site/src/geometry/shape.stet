@@ -1,5 +1,6 @@
 // What a mark can be: a pointed arch, a ring or a bar. Each is made only of lines and compass arcs.
 import json { Json }
+import math { tau }
 import ./curve { Arc, Curve }
 import ./gap { other_side }
 import ./outline { Outline }
@@ -94,7 +95,30 @@ pub fn Shape.sides(self) -> List<Outline> {
   }
 }
 
+// All that's drawn of a shape. Gaps and crossings are measured to this, legs and sill included.
+pub spec fn Shape.lines(self) -> [Curve] {
+  match self {
+    :arch(arch) => arch.lines_above_sill() + arch.sill()
+    :ring(ring) => [:arc(Arc { center: ring.center, radius: ring.radius, start: 0.0, sweep: tau })]
+    :bar(bar) => [bar.curve()]
+  }
+}
+
+spec fn Arch.lines_above_sill(self) -> [Curve] {
+  if not (@foot > @spring) { return @head().curves }
+  [Curve.straight(xy(@left, @foot), xy(@left, @spring))]
+    + @head().curves
+    + [Curve.straight(xy(@right, @spring), xy(@right, @foot))]
+}
+
+spec fn Arch.sill(self) -> [Curve] {
+  if @has_sill { [:straight(xy(@right, @foot), xy(@left, @foot))] } else { [] }
+}
+
 pub fn Shape.outline(self) -> Outline {
+  claim never panics
+  claim identical(result.curves, @lines())
+
   is_closed = match self {
     :arch(arch) => arch.has_sill
     :ring(_) => true
@@ -112,7 +136,11 @@ pub fn Shape.bounds(self) -> Bounds {
   }
 }
 
-pub fn Shape.gap(self, other: Shape) -> F64 { @outline().gap(other.outline()) }
+pub fn Shape.gap(self, other: Shape) -> F64 {
+  claim never panics
+
+  @outline().gap(other.outline())
+}
 
 // Whether a point is in the opening, or less than `margin` outside it. A bar has no opening.
 pub fn Shape.holds(self, point: Point, margin: F64 = 0.0) -> Bool {
@@ -193,6 +221,8 @@ pub fn Shape.with_measures(self, measures: [F64]) -> Shape {
 
 // The most that any one measure differs. Shapes of different kinds are infinitely far apart.
 pub fn Shape.difference(self, other: Shape) -> F64 {
+  claim if result <= 48.0 { @is_within_48_cm_of(other) }
+
   if (self, other) is not (:arch(_), :arch(_)) | (:ring(_), :ring(_)) | (:bar(_), :bar(_)) {
     return F64.infinity()
   }
@@ -202,6 +232,28 @@ pub fn Shape.difference(self, other: Shape) -> F64 {
   for i, mine in @measures() { most = max(most, (mine - theirs[i]).abs()) }
   most
 }
+
+// Whether two shapes are of one kind, and no position or size differs by more than 48 cm.
+pub spec fn Shape.is_within_48_cm_of(self, other: Shape) -> Bool {
+  match (self, other) {
+    (:arch(a), :arch(b)) => is_slight(a.left - b.left)
+      and is_slight(a.right - b.right)
+      and is_slight(a.apex - b.apex)
+      and is_slight(a.spring - b.spring)
+      and is_slight(a.foot - b.foot)
+    (:ring(a), :ring(b)) => is_slight(a.center.x - b.center.x)
+      and is_slight(a.center.y - b.center.y)
+      and is_slight(a.radius - b.radius)
+    (:bar(a), :bar(b)) => is_slight(a.from.x - b.from.x)
+      and is_slight(a.from.y - b.from.y)
+      and is_slight(a.to.x - b.to.x)
+      and is_slight(a.to.y - b.to.y)
+      and is_slight(a.bow - b.bow)
+    else => false
+  }
+}
+
+spec fn is_slight(change: F64) -> Bool { change.abs() <= 48.0 }
 
 // Whether it's large enough to carve, the right way up, and not far off the floor.
 pub fn Shape.is_sound(self) -> Bool {
