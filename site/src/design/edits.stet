@@ -47,8 +47,9 @@ pub fn move_mark(design: Design, at: Int, by: Point) -> Change {
   // it carries, and that it wasn't close to.
   var silled = with_sills(marks, at)
   if design.redrawn(silled, carried: carried) is none { silled[at] = marks[at] }
-  dropped =
-    design.redrawn(silled, carried: carried) else panic("carrying two marks brought them together")
+
+  // Two marks that are carried keep their gap only to within rounding, so they too could touch.
+  dropped = design.redrawn(silled, carried: carried) else fail Refusal.would_touch
   Change { as_drawn: dropped.shapes(), design: dropped.fitted(at), at }
 }
 

@@ -30,7 +30,8 @@ pub fn arch_the_lights(design: Design) -> Change {
     Mark { ..mark, shape: :bar(cut else bar) }
   })
 
-  add_marks(design.redrawn(marks) else panic("cutting an upright brought it nearer a mark"), heads)
+  // Only rounding could bring a shorter upright nearer to a mark, and then nothing is cut.
+  add_marks(design.redrawn(marks) else design, heads)
 }
 
 fn cut_from_midair(bar: Bar, heads: [Mark], shapes: [Shape]) -> Bar? {

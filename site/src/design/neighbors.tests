@@ -1,15 +1,15 @@
 // What becomes of neighboring marks as more is drawn round them.
 import json
 import ../geometry/helpers as ruler { overlap }
-import ../geometry/point { xy }
+import ../geometry/point { Point, xy }
 import ../geometry/shape { Arch, Bar, Shape }
-import ./design { Design, Mark }
+import ./design { Design, Mark, SoundShape }
 import ./edits { move_mark }
 import ./helpers {
   circle, deepest_overlap, mullion, steadily, tall_window, three_circles, three_heads,
 }
 import ./lights { arch_the_lights }
-import ./pen { add_marks }
+import ./pen { Refusal, add_marks }
 
 test "arching the lights pushes no circle through another mark" {
   (x, y) = each((225.0, 335.0), (230.0, 340.0), (240.0, 340.0))
@@ -129,4 +129,40 @@ test "in a design that an earlier version saved, marks that stand apart stay apa
   gap = each(31.0, 35.0)
   opened = saved_earlier([100.0, 220.0 + gap].map(x => Mark { shape: circle(x, 500.0, 60.0) }))
   expect (gap_once_squeezed(opened) > 13.0) == (gap > 32.0)
+}
+
+fn marks_of(shapes: [Shape]) -> List<Mark> {
+  shapes.filter_map(shape => SoundShape.of(shape)).map(shape => Mark { shape })
+}
+
+// The last mark is drawn apart from the rest, and drifts left until it's as near as the rule
+// allows. Then it takes only a rounding error to bring it within 13 cm.
+fn barely_apart(others: [Shape], last: Shape) -> Design {
+  drawn = Design().redrawn(marks_of(others + [last])) else panic("they're all new")
+  var nearest = copy drawn, allowed = 0.0, refused = 40.0
+  for _ in 0..60 {
+    drift = (allowed + refused) / 2.0
+    if drawn.redrawn(marks_of(others + [last.moved(xy(-drift, 0.0))])) is some(drifted) {
+      (nearest, allowed) = (drifted, drift)
+    } else {
+      refused = drift
+    }
+  }
+
+  nearest
+}
+
+test "a move is refused if rounding would make two marks touch that it carries, and were apart" {
+  design = barely_apart([tall_window, circle(150.0, 450.0, 15.0)], circle(215.0, 460.0, 15.0))
+  expect move_mark(design, 0, xy(6.0 * 7.3, 0.0)) fails Refusal.would_touch
+
+  moved = move_mark(design, 0, xy(7.3, 0.0)).design.shapes()
+  expect moved[1].gap(moved[2]) > 13.0
+}
+
+test "the lights can be arched beside a mark that's barely apart from an upright that's cut" {
+  uprights = [mullion(320.0, 560.0), mullion(each(215.0, 215.3), 440.3)]
+  design = barely_apart([tall_window] + uprights, circle(270.0, each(540.0, 581.7, 700.1), 15.0))
+  shapes = arch_the_lights(design).design.shapes()
+  expect shapes[2].bounds().top > 550.0 and shapes[2].gap(shapes[3]) > 13.0
 }

@@ -8,7 +8,13 @@ import ../sketch/stroke
 import ./design { Design, Mark, max_marks }
 import ./ornament { Ornament }
 
-pub type Refusal = unreadable | already_there | too_many_lobes | too_many_marks | off_the_floor
+pub type Refusal =
+  | unreadable
+  | already_there
+  | too_many_lobes
+  | too_many_marks
+  | off_the_floor
+  | would_touch
 
 // A design that has had a mark added or changed. `as_drawn` has its shapes before they were fitted.
 pub data Change { design: Design, at: Int, as_drawn: List<Shape>, is_ornament: Bool = false }
