@@ -45,8 +45,15 @@ pub fn Design.mark_at(self, point: Point) -> Int? {
 }
 
 // Whether two marks weren't close when the later was drawn, or when one was last dropped.
-spec fn Design.were_apart(self, later: Int, earlier: Int) -> Bool {
+pub spec fn Design.were_apart(self, later: Int, earlier: Int) -> Bool {
   were_apart(@apart, @shapes(), later, earlier)
+}
+
+// The harm that the record is kept to prevent. It holds of every design, however that was made.
+pub proof fn apart_marks_never_touch(design: Design, later: Int, earlier: Int) {
+  require 0 <= earlier < later < design.marks.size, design.were_apart(later, earlier)
+
+  claim not come_within(13.0, design.marks[later].shape, design.marks[earlier].shape)
 }
 
 // The design with its marks as they've just been drawn, dropped or cut, before any fitting. New
@@ -128,6 +135,13 @@ fn for_each_pair(size: Int, judge: fn(Int, Int) -> Bool) -> Apartness {
   List.filled_by(size, later => List.filled_by(later, earlier => judge(later, earlier)))
 }
 
+// Whether the shapes, the record and every ornament but the one at `at` are as they were.
+pub spec fn Design.differs_only_in_ornament(self, was: Design, at: Int) -> Bool {
+  @marks.size == was.marks.size and identical(@apart, was.apart) and every i, mark in was.marks {
+    identical(@marks[i].shape, mark.shape) and (i == at or identical(@marks[i], mark))
+  }
+}
+
 pub fn Design.count_in(
   edit self,
   at: Int,
@@ -135,6 +149,15 @@ pub fn Design.count_in(
   stroke: [Point],
   is_whole: Bool,
 ) -> Bool {
+  require 0 <= at < @marks.size
+
+  spec was = old @marks[at].ornament
+  spec wanted = found.size + (if is_whole { 0 } else { was.lobes })
+  claim result == (wanted <= 24)
+  claim if result { @marks[at].ornament.lobes == wanted } else { identical(self, old self) }
+  claim if result and (is_whole or not was.is_corrected) { not @marks[at].ornament.is_corrected }
+  claim @differs_only_in_ornament(old self, at)
+
   @marks[at].ornament.count_in(found, stroke, is_whole)
 }
 
@@ -142,6 +165,8 @@ pub fn Design.correct(edit self, at: Int, lobes: LobeCount) {
   require 0 <= at < @marks.size
 
   claim @marks.size == old @marks.size and @marks[at].ornament.lobes == lobes
+  claim identical(@marks[at].ornament.scallops, old @marks[at].ornament.scallops)
+  claim @differs_only_in_ornament(old self, at)
 
   @marks[at].ornament.correct(lobes)
 }

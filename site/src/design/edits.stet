@@ -1,9 +1,11 @@
 // Changes to a design that aren't strokes of the pen. They're fitted just as strokes are.
+import ../fitting/closeness { come_within }
 import ../fitting/contacts { axis_of }
 import ../geometry/point { Point, xy }
 import ../geometry/shape { Shape, floor_height, floor_width }
+import ./change { Change }
 import ./design { Design, Mark, SoundShape }
-import ./pen { Change, Refusal, add_mark, retraces, with_sills }
+import ./pen { Refusal, add_mark, retraces, with_sills }
 
 // Where each shape is while the one at `at` is dragged. It takes along whatever is inside it, and
 // stops at the edge of the floor.
@@ -29,10 +31,54 @@ fn kept_on_floor(shape: Shape, by: Point) -> Point {
 }
 
 pub fn move_mark(design: Design, at: Int, by: Point) -> Change {
+  require 0 <= at < design.marks.size
+
+  claim if succeeds {
+    result.at == at and result.design.marks.size == design.marks.size
+  }
+
+  // Moving changes no count.
+  claim if succeeds {
+    every i, mark in design.marks { result.design.marks[i].ornament.has_count_of(mark.ornament) }
+  }
+
+  // Each mark is dropped where it was shown while it was dragged. Only sills come and go.
+  claim if succeeds {
+    every i, put in dragged(design.shapes(), at, by) {
+      identical(result.as_drawn[i].without_sill(), put.without_sill())
+        and (i == at or result.as_drawn[i].is_still(put))
+    }
+  }
+
+  // What's carried is judged afresh against what's left behind, and no other pair's record changes.
+  claim if succeeds {
+    every i in 0..design.marks.size {
+      every j in 0..i {
+        result.design.were_apart(i, j)
+          == if is_carried(design.shapes(), at, i) == is_carried(design.shapes(), at, j) {
+            design.were_apart(i, j)
+          } else {
+            not come_within(32.0, result.as_drawn[i], result.as_drawn[j])
+          }
+      }
+    }
+  }
+
   shapes = design.shapes()
   offset = kept_on_floor(shapes[at], by)
   var marks = List<Mark>(), carried = List<Int>()
   for i, mark in design.marks {
+    invariant marks.size == i
+    invariant every done in 0..i {
+      marks[done].ornament.has_count_of(design.marks[done].ornament)
+        and identical(
+          marks[done].shape,
+          if is_carried(shapes, at, done) { shapes[done].moved(offset) } else { shapes[done] },
+        )
+    }
+
+    invariant every k in 0..shapes.size { carried.has(k) == (k < i and is_carried(shapes, at, k)) }
+
     if is_carried(shapes, at, i) {
       marks.push(redrawn(mark, mark.shape.moved(offset), point => point + offset))
       carried.push(i)
@@ -50,7 +96,7 @@ pub fn move_mark(design: Design, at: Int, by: Point) -> Change {
 
   // Two marks that are carried keep their gap only to within rounding, so they too could touch.
   dropped = design.redrawn(silled, carried: carried) else fail Refusal.would_touch
-  Change { as_drawn: dropped.shapes(), design: dropped.fitted(at), at }
+  Change.fitting(dropped, at)
 }
 
 // Adds a copy of a mark, with its lobes, on the other side of its window.
@@ -61,6 +107,10 @@ pub fn mirror_mark(design: Design, at: Int) -> Change {
 }
 
 fn redrawn(mark: Mark, shape: Shape, place: fn(Point) -> Point) -> Mark {
+  claim if succeeds {
+    identical(result.shape, shape) and result.ornament.has_count_of(mark.ornament)
+  }
+
   Mark {
     shape: SoundShape.of(shape) else fail Refusal.off_the_floor,
     stroke: mark.stroke.map(place),

@@ -3,8 +3,9 @@ import ../fitting/tidy { equilateral_rise, stray, uprights }
 import ../geometry/point { xy }
 import ../geometry/shape { Arch, Bar, Shape }
 import ../masonry/course { windows }
+import ./change { Change }
 import ./design { Design, Mark, SoundShape }
-import ./pen { Change, add_marks }
+import ./pen { add_marks }
 
 // An arch for each light that lacks one.
 pub fn missing_heads(design: Design) -> List<Mark> {

@@ -25,7 +25,7 @@ pub fn Ornament.new() -> Ornament {
 // it returns false, since a count is never rounded down.
 pub fn Ornament.count_in(edit self, found: [Point], stroke: [Point], is_whole: Bool) -> Bool {
   spec wanted = found.size + (if is_whole { 0 } else { old @lobes })
-  claim result == (wanted <= max_lobes)
+  claim result == (wanted <= 24)
   claim if result { @lobes == wanted } else { identical(self, old self) }
   claim if result and (is_whole or not old @is_corrected) { not @is_corrected }
 
@@ -45,9 +45,16 @@ pub fn Ornament.correct(edit self, lobes: LobeCount) {
   @is_corrected = lobes != @scallops.size
 }
 
+// Whether two have the same number of lobes, from the same count and correction.
+pub spec fn Ornament.has_count_of(self, other: Ornament) -> Bool {
+  @lobes == other.lobes
+    and @scallops.size == other.scallops.size
+    and @is_corrected == other.is_corrected
+}
+
 // The same ornament, with its sketch drawn somewhere else.
 pub fn Ornament.redrawn(self, place: fn(Point) -> Point) -> Ornament {
-  claim result.lobes == @lobes
+  claim result.has_count_of(self)
 
   Ornament {
     ..self,

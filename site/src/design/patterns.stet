@@ -6,8 +6,9 @@ import ../geometry/outline { Outline }
 import ../geometry/point { Point, polar, xy }
 import ../geometry/shape { Arch, Bar, Ring, Shape }
 import ../sketch/hand { trace_by_hand }
+import ./change { Change }
 import ./design { Design }
-import ./pen { Change, draw }
+import ./pen { draw }
 
 pub table Pattern | title: Str {
   two_lights      | "Two lights"

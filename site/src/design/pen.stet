@@ -5,6 +5,7 @@ import ../geometry/shape { Arch, Bar, Shape }
 import ../sketch/fit { fit_shape, fit_straight }
 import ../sketch/reading { Figure, host_of, read_stroke }
 import ../sketch/stroke
+import ./change { Change }
 import ./design { Design, Mark, max_marks }
 import ./ornament { Ornament }
 
@@ -16,9 +17,6 @@ pub type Refusal =
   | off_the_floor
   | would_touch
 
-// A design that has had a mark added or changed. `as_drawn` has its shapes before they were fitted.
-pub data Change { design: Design, at: Int, as_drawn: List<Shape>, is_ornament: Bool = false }
-
 pub fn draw(design: Design, rough: [Point]) -> Change {
   match read_stroke(rough, design.shapes()) {
     :scallops(host, found, is_whole) => {
@@ -27,7 +25,7 @@ pub fn draw(design: Design, rough: [Point]) -> Change {
         fail Refusal.too_many_lobes
       }
 
-      Change { as_drawn: changed.shapes(), design: changed, at: host, is_ornament: true }
+      Change.of_ornament(changed, host)
     }
     :figures([figure]) if figure.shape is :bar(_) =>
       joined(design, rough) else add_mark(design, mark_of(figure))
@@ -70,10 +68,10 @@ pub fn add_marks(design: Design, marks: [Mark]) -> Change {
 
   if added.is_empty() { fail Refusal.already_there }
   first = drawn.marks.size - added.size
-  fitted = drawn.fitted(first, count: added.size)
+  change = Change.fitting(drawn, first, count: added.size)
 
   // Tidying may put a line that was only near another right on top of it.
-  shapes = fitted.shapes()
+  shapes = change.design.shapes()
   for at in first..shapes.size {
     if shapes[..at].any(other => retraces(shapes[at], other)) {
       _ = added.remove(at - first)
@@ -81,7 +79,7 @@ pub fn add_marks(design: Design, marks: [Mark]) -> Change {
     }
   }
 
-  Change { as_drawn: drawn.shapes(), design: fitted, at: shapes.size - 1 }
+  change
 }
 
 fn with_mark(take design: Design, mark: Mark) -> Design {
@@ -97,6 +95,13 @@ pub fn retraces(shape: Shape, existing: Shape) -> Bool {
 
 // An arch that stands by itself is a whole window, and has a sill. It loses that if it's framed.
 pub fn with_sills(marks: [Mark], newest: Int) -> List<Mark> {
+  claim result.size == marks.size
+  claim every i, mark in marks {
+    identical(result[i].ornament, mark.ornament)
+      and identical(result[i].shape.without_sill(), mark.shape.without_sill())
+      and (i == newest or result[i].shape.is_still(mark.shape))
+  }
+
   var drawn = marks.list()
   for at, mark in marks {
     :arch(arch) = mark.shape else continue

@@ -5,11 +5,12 @@ import ../geometry/helpers as ruler { overlap, ruled_gap, ruler_error }
 import ../geometry/point { xy }
 import ../geometry/shape { Shape }
 import ../sketch/hand { trace_by_hand }
+import ./change { Change }
 import ./design { Design }
 import ./edits { mirror_mark, move_mark }
 import ./helpers { circle, mullion, tall_window }
 import ./lights { arch_the_lights, missing_heads }
-import ./pen { Change, draw }
+import ./pen { draw }
 
 type Deed = added(count: Int) | dropped(carried: List<Int>) | removed(at: Int)
 

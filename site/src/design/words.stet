@@ -2,8 +2,9 @@
 import ../fitting/contacts { touch_points }
 import ../geometry/foil { max_lobes }
 import ../geometry/shape { Shape }
+import ./change { Change }
 import ./design { Mark, max_marks }
-import ./pen { Change, Refusal }
+import ./pen { Refusal }
 
 pub fn name(mark: Mark) -> Text {
   lobes = mark.ornament.lobes

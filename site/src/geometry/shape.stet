@@ -115,6 +115,15 @@ spec fn Arch.sill(self) -> [Curve] {
   if @has_sill { [:straight(xy(@right, @foot), xy(@left, @foot))] } else { [] }
 }
 
+pub spec fn Shape.without_sill(self) -> Shape {
+  if self is :arch(arch) { :arch(Arch { ..arch, has_sill: false }) } else { self }
+}
+
+// Whether it's just as it was, but that an arch may have lost its sill.
+pub spec fn Shape.is_still(self, was: Shape) -> Bool {
+  identical(self, was) or identical(self, was.without_sill())
+}
+
 pub fn Shape.outline(self) -> Outline {
   claim never panics
   claim identical(result.curves, @lines())

@@ -1,8 +1,8 @@
 // Shows the compass at work. It's only for the eye: a change is saved before it's played, so
 // playback can be stopped at any moment and nothing is lost.
+import ../design/change { Change }
 import ../design/design { Design }
 import ../design/patterns { Step }
-import ../design/pen { Change }
 import ../geometry/point { Point }
 import ../geometry/shape { Shape }
 

@@ -1,11 +1,12 @@
 // The design that's being worked on, which is saved as it changes, and all that can be done to it.
 import storage
 import extra/undo { History }
+import ../design/change { Change }
 import ../design/design { Design }
 import ../design/edits
 import ../design/lights
 import ../design/patterns { Pattern }
-import ../design/pen { Change }
+import ../design/pen
 import ../design/words
 import ../geometry/foil { LobeCount }
 import ../geometry/point { Point }
