@@ -1,6 +1,8 @@
 // A design is the marks on the floor. Only this file can change one.
 import json { Json }
-import ../fitting/closeness { Apartness, are_close, come_within, keeps_apart, were_apart }
+import ../fitting/closeness {
+  Apartness, are_close, come_within, keeps_apart, no_nearer_without_sills, were_apart,
+}
 import ../fitting/rules { is_fair_fitting }
 import ../fitting/settle { settle }
 import ../geometry/foil { LobeCount, foil }
@@ -23,6 +25,16 @@ pub type Design { pub readonly marks: List<Mark> = [], apart: Apartness = [] }
 
 pub Mark is Json
 pub Design is Json
+
+// Whether it's just as it was, but that an arch may have lost its sill.
+pub spec fn Mark.is_still(self, was: Mark) -> Bool {
+  @shape.is_still(was.shape) and identical(@ornament, was.ornament)
+}
+
+// The same, but an arch may also have gained a sill, or legs.
+pub spec fn Mark.is_made_from(self, was: Mark) -> Bool {
+  identical(@shape.without_legs(), was.shape.without_legs()) and identical(@ornament, was.ornament)
+}
 
 // The lobes that are carved in stone, with one arc for each.
 pub fn Mark.foil(self) -> Outline {
@@ -60,6 +72,13 @@ pub proof fn apart_marks_never_touch(design: Design, later: Int, earlier: Int) {
 // marks come last, and are judged as they stand. So are the `carried` marks, against those that
 // were left behind. It's none if that would bring together two others that were apart.
 pub fn Design.redrawn(self, take marks: List<Mark>, carried: [Int] = []) -> Design? {
+  claim never panics
+
+  // Adding marks and taking away sills is never refused.
+  claim if every i in 0..min(marks.size, @marks.size) { marks[i].shape.is_still(@marks[i].shape) } {
+    result is not none
+  }
+
   claim if result is some(next) {
     identical(next.marks, marks) and every i in 0..marks.size {
       every j in 0..i {
@@ -78,6 +97,15 @@ pub fn Design.redrawn(self, take marks: List<Mark>, carried: [Int] = []) -> Desi
     if is_afresh { not are_close(after[i], after[j]) } else { were_apart(@apart, before, i, j) }
   })
 
+  prove every i in 0..min(before.size, after.size) {
+    every j in 0..i {
+      apart[i][j] == false
+        or carried.has(i) != carried.has(j)
+        or not come_within(13.0, before[i], before[j])
+    }
+  }
+
+  proof no_nearer_without_sills(before, after)
   if keeps_apart(apart, after) { Design { marks, apart } } else { none }
 }
 
@@ -105,6 +133,26 @@ pub fn Design.fitted(self, newest: Int, count: Int = 1) -> Design {
   apart = for_each_pair(drawn.size, (i, j) => were_apart(@apart, drawn, i, j))
   shapes = settle(drawn, newest, count: count, apart: apart)
   Design { marks: List.filled_by(@marks.size, i => Mark { ..@marks[i], shape: shapes[i] }), apart }
+}
+
+// The design with only the marks at some positions, which are in order.
+pub fn Design.keeping(self, kept: [Int]) -> Design {
+  proved require every i, was in kept {
+    0 <= was < @marks.size and every j in 0..i { kept[j] < was }
+  }
+
+  claim never panics
+  claim result.marks.size == kept.size
+  claim every i, was in kept {
+    identical(result.marks[i], @marks[was])
+      and every j in 0..i { result.were_apart(i, j) == @were_apart(was, kept[j]) }
+  }
+
+  shapes = @shapes()
+  Design {
+    marks: kept.map(was => @marks[was]),
+    apart: for_each_pair(kept.size, (i, j) => were_apart(@apart, shapes, kept[i], kept[j])),
+  }
 }
 
 pub fn Design.remove(edit self, at: Int) {

@@ -5,7 +5,8 @@ import ../geometry/point { Point, xy }
 import ../geometry/shape { Shape, floor_height, floor_width }
 import ./change { Change }
 import ./design { Design, Mark, SoundShape }
-import ./pen { Refusal, add_mark, retraces, with_sills }
+import ./layout { silled }
+import ./pen { Refusal, add_mark, retraces }
 
 // Where each shape is while the one at `at` is dragged. It takes along whatever is inside it, and
 // stops at the edge of the floor.
@@ -44,9 +45,9 @@ pub fn move_mark(design: Design, at: Int, by: Point) -> Change {
 
   // Each mark is dropped where it was shown while it was dragged. Only sills come and go.
   claim if succeeds {
-    every i, put in dragged(design.shapes(), at, by) {
-      identical(result.as_drawn[i].without_sill(), put.without_sill())
-        and (i == at or result.as_drawn[i].is_still(put))
+    every i, shown in dragged(design.shapes(), at, by) {
+      identical(result.as_drawn[i].without_sill(), shown.without_sill())
+        and (i == at or result.as_drawn[i].is_still(shown))
     }
   }
 
@@ -91,11 +92,12 @@ pub fn move_mark(design: Design, at: Int, by: Point) -> Change {
 
   // An arch that's taken out of its window goes without a sill if that would touch something that
   // it carries, and that it wasn't close to.
-  var silled = with_sills(marks, at)
-  if design.redrawn(silled, carried: carried) is none { silled[at] = marks[at] }
+  places = marks.map(mark => mark.shape)
+  var put = List.filled_by(marks.size, i => silled(marks[i], places, is_newest: i == at))
+  if design.redrawn(put, carried: carried) is none { put[at] = marks[at] }
 
   // Two marks that are carried keep their gap only to within rounding, so they too could touch.
-  dropped = design.redrawn(silled, carried: carried) else fail Refusal.would_touch
+  dropped = design.redrawn(put, carried: carried) else fail Refusal.would_touch
   Change.fitting(dropped, at)
 }
 

@@ -122,3 +122,9 @@ test "any strokes at all leave a design that can be saved and read back" (stroke
 
   expect json.decode<Design>(json.encode(design)) == design
 }
+
+test "a head and its leg that are added at one moment stay two marks" {
+  leg = Bar { from: xy(120.0, 400.0), to: xy(120.0, 740.0) }
+  marks = [Mark { shape: :arch(Arch { ..frame, foot: 400.0 }) }, Mark { shape: :bar(leg) }]
+  expect add_marks(Design(), marks).design.shapes() is [:arch(_), :bar(_)]
+}

@@ -84,3 +84,14 @@ pub spec fn come_within(distance: F64, a: Shape, b: Shape) -> Bool {
     any theirs in b.lines() { gap_between(mine, theirs) <= distance }
   }
 }
+
+// Taking a sill away leaves fewer lines, so it brings no two marks nearer.
+pub proof fn no_nearer_without_sills(before: [Shape], after: [Shape]) {
+  claim every i in 0..min(before.size, after.size) {
+    every j in 0..i {
+      if after[i].is_still(before[i]) and after[j].is_still(before[j]) {
+        not come_within(13.0, after[i], after[j]) or come_within(13.0, before[i], before[j])
+      }
+    }
+  }
+}

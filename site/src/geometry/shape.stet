@@ -119,6 +119,15 @@ pub spec fn Shape.without_sill(self) -> Shape {
   if self is :arch(arch) { :arch(Arch { ..arch, has_sill: false }) } else { self }
 }
 
+// All but an arch's sill and the length of its legs.
+pub spec fn Shape.without_legs(self) -> Shape {
+  if self is :arch(arch) {
+    :arch(Arch { ..arch, foot: arch.spring, has_sill: false })
+  } else {
+    self
+  }
+}
+
 // Whether it's just as it was, but that an arch may have lost its sill.
 pub spec fn Shape.is_still(self, was: Shape) -> Bool {
   identical(self, was) or identical(self, was.without_sill())
