@@ -1,13 +1,16 @@
 // What the page is given when a mark is drawn, moved or mirrored. Only this file can make one.
+import ../fitting/closeness { come_within }
 import ../fitting/rules { is_fair_fitting }
 import ../geometry/shape { Shape }
-import ./design { Design }
+import ./design { Design, Mark }
 
 // A design that has had a mark added or changed. `as_drawn` has its shapes before they were fitted.
+// The older marks come first, and `kept` has the position that each of them had before.
 pub type Change {
   pub readonly design: Design,
   pub readonly at: Int,
   pub readonly as_drawn: List<Shape>,
+  pub readonly kept: List<Int>,
   pub readonly is_ornament: Bool = false,
 }
   claim 0 <= @at < @design.marks.size
@@ -15,11 +18,11 @@ pub type Change {
   claim is_fair_fitting(@as_drawn, @design.shapes())
 
 // Fits the mark at `first`, or the last `count` marks, which start there.
-pub fn Change.fitting(drawn: Design, first: Int, count: Int = 1) -> Change {
+pub fn Change.fitting(drawn: Design, kept: [Int], first: Int, count: Int = 1) -> Change {
   require 0 <= first < first + count <= drawn.marks.size
 
   claim result.at == first + count - 1 and result.design.marks.size == drawn.marks.size
-  claim result.as_drawn.size == drawn.marks.size
+  claim result.as_drawn.size == drawn.marks.size and result.kept == kept
   claim every i, mark in drawn.marks {
     identical(result.as_drawn[i], mark.shape)
       and identical(result.design.marks[i].ornament, mark.ornament)
@@ -33,6 +36,7 @@ pub fn Change.fitting(drawn: Design, first: Int, count: Int = 1) -> Change {
     design: drawn.fitted(first, count: count),
     at: first + count - 1,
     as_drawn: drawn.shapes(),
+    kept,
   }
 }
 
@@ -41,5 +45,67 @@ pub fn Change.of_ornament(design: Design, at: Int) -> Change {
 
   claim identical(result.design, design) and result.at == at
 
-  Change { design, at, as_drawn: design.shapes(), is_ornament: true }
+  Change { design, at, as_drawn: design.shapes(), kept: design.positions(), is_ornament: true }
+}
+
+// The README's rules for any change that adds marks to the design `before`.
+pub spec fn Change.adds_to(self, before: Design) -> Bool {
+  @kept.size <= @at == @design.marks.size - 1
+    and @design.marks.size <= 60
+    and @keeps_ornaments_of(before)
+    and @loses_no_opening_of(before)
+    and @keeps_record_of(before)
+    and @judges_new_marks()
+}
+
+spec fn Change.keeps_ornaments_of(self, before: Design) -> Bool {
+  @kept.size <= @design.marks.size and every i, was in @kept {
+    0 <= was < before.marks.size
+      and (every j in 0..i { @kept[j] < was })
+      and identical(@design.marks[i].ornament, before.marks[was].ornament)
+  }
+}
+
+// A window that's joined to its legs is among the new marks, and still has its ornament.
+spec fn Change.loses_no_opening_of(self, before: Design) -> Bool {
+  every was, mark in before.marks {
+    mark.shape is :bar(_)
+      or @kept.has(was)
+      or (mark.shape is :arch(_) and any i in @kept.size..@design.marks.size { @makes(i, mark) })
+  }
+}
+
+spec fn Change.keeps_record_of(self, before: Design) -> Bool {
+  @keeps_ornaments_of(before) and every i in 0..@kept.size {
+    every j in 0..i {
+      @design.were_apart(i, j) == before.were_apart(@kept[i], @kept[j])
+    }
+  }
+}
+
+spec fn Change.judges_new_marks(self) -> Bool {
+  every i in @kept.size..@design.marks.size {
+    every j in 0..i {
+      @design.were_apart(i, j) == not come_within(32.0, @as_drawn[i], @as_drawn[j])
+    }
+  }
+}
+
+// Whether the older marks went into the fitting where they stood.
+pub spec fn Change.starts_from(self, before: Design) -> Bool {
+  @keeps_ornaments_of(before)
+    and every i, was in @kept { @as_drawn[i].is_still(before.marks[was].shape) }
+}
+
+// Whether the mark at `at` went into the fitting as this one, but for a sill or legs, and came out
+// with its ornament.
+pub spec fn Change.makes(self, at: Int, mark: Mark) -> Bool {
+  0 <= at < @design.marks.size
+    and identical(@as_drawn[at].without_legs(), mark.shape.without_legs())
+    and identical(@design.marks[at].ornament, mark.ornament)
+}
+
+// Whether the mark at `at` is a window from the design `before`, which has been given legs.
+pub spec fn Change.rejoins(self, at: Int, before: Design) -> Bool {
+  any window in before.marks { window.shape is :arch(_) and @makes(at, window) }
 }

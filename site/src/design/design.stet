@@ -47,10 +47,12 @@ pub fn Design.new() -> Design { Design {} }
 
 pub fn Design.shapes(self) -> List<Shape> { @marks.map(mark => mark.shape) }
 
+pub fn Design.positions(self) -> List<Int> { List.filled_by(@marks.size, i => i) }
+
 // The mark that a tap at this point means: a line that's near it, or else the smallest opening.
 pub fn Design.mark_at(self, point: Point) -> Int? {
   shapes = @shapes()
-  all = List.filled_by(shapes.size, i => i)
+  all = @positions()
   nearest = try all.min_by(i => shapes[i].outline().distance(point))
   if shapes[nearest].outline().distance(point) <= 12.0 { return nearest }
   all.filter(i => shapes[i].holds(point)).min_by(i => shapes[i].area())

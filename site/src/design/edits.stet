@@ -98,11 +98,19 @@ pub fn move_mark(design: Design, at: Int, by: Point) -> Change {
 
   // Two marks that are carried keep their gap only to within rounding, so they too could touch.
   dropped = design.redrawn(put, carried: carried) else fail Refusal.would_touch
-  Change.fitting(dropped, at)
+  Change.fitting(dropped, design.positions(), at)
 }
 
 // Adds a copy of a mark, with its lobes, on the other side of its window.
 pub fn mirror_mark(design: Design, at: Int) -> Change {
+  require 0 <= at < design.marks.size
+
+  claim if succeeds { result.adds_to(design) and result.starts_from(design) }
+  claim if succeeds { result.at == result.kept.size }
+  claim if succeeds and design.marks[at].shape is not :bar(_) {
+    result.design.marks[result.at].ornament.has_count_of(design.marks[at].ornament)
+  }
+
   mark = design.marks[at]
   axis = axis_of(mark.shape, design.shapes())
   add_mark(design, redrawn(mark, mark.shape.mirrored(axis), point => point.mirrored(axis)))

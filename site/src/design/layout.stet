@@ -50,6 +50,8 @@ pub fn Layout.shapes(self) -> List<Shape> {
   @older.map(old_one => old_one.mark.shape) + @new.map(mark => mark.shape)
 }
 
+pub fn Layout.kept(self) -> List<Int> { @older.map(old_one => old_one.was) }
+
 pub fn Layout.add(edit self, mark: Mark) {
   claim identical(@design, old @design) and identical(@drawn, old @drawn + [mark])
 
@@ -143,7 +145,6 @@ pub fn Layout.judged(self) -> Design {
     }
   }
 
-  @design.keeping(@older.map(old_one => old_one.was))
-      .redrawn(@older.map(old_one => old_one.mark) + @new)
+  @design.keeping(@kept()).redrawn(@older.map(old_one => old_one.mark) + @new)
     else panic("losing a sill brought two marks together")
 }

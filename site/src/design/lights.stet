@@ -9,6 +9,8 @@ import ./pen { add_marks }
 
 // An arch for each light that lacks one.
 pub fn missing_heads(design: Design) -> List<Mark> {
+  claim every head in result { head.shape is :arch(_) and head.ornament.lobes == 0 }
+
   shapes = design.shapes()
   var heads = List<Arch>()
   for shape in windows(shapes) {
@@ -21,6 +23,22 @@ pub fn missing_heads(design: Design) -> List<Mark> {
 // Adds the missing heads. An upright that stopped in midair above them is cut down to meet them,
 // and so is its twin if that ends on a ring.
 pub fn arch_the_lights(design: Design) -> Change {
+  claim if succeeds { result.adds_to(design) }
+
+  // The older marks go into the fitting where they stood, but that an upright may be shorter.
+  claim if succeeds {
+    every i, was in result.kept {
+      shape = design.marks[was].shape
+      result.as_drawn[i].is_still(shape) or is_cut_from(result.as_drawn[i], shape)
+    }
+  }
+
+  claim if succeeds {
+    every i in result.kept.size..result.design.marks.size {
+      result.as_drawn[i] is :arch(_) and result.design.marks[i].ornament.lobes == 0
+    }
+  }
+
   (heads, shapes) = (missing_heads(design), design.shapes())
   stumps = uprights(shapes).filter_map(bar => cut_from_midair(bar, heads, shapes))
   marks = design.marks.map(mark => {
@@ -33,6 +51,13 @@ pub fn arch_the_lights(design: Design) -> Change {
 
   // Only rounding could bring a shorter upright nearer to a mark, and then nothing is cut.
   add_marks(design.redrawn(marks) else design, heads)
+}
+
+spec fn is_cut_from(shape: Shape, whole: Shape) -> Bool {
+  (shape, whole) is (:bar(cut), :bar(bar))
+    and bar.is_upright()
+    and bar.from.y < cut.from.y < bar.to.y
+    and identical(cut, Bar { ..bar, from: xy(bar.from.x, cut.from.y) })
 }
 
 fn cut_from_midair(bar: Bar, heads: [Mark], shapes: [Shape]) -> Bar? {

@@ -19,6 +19,44 @@ pub type Refusal =
   | would_touch
 
 pub fn draw(design: Design, rough: [Point]) -> Change {
+  spec reading = read_stroke(rough, design.shapes())
+
+  // Scallops give their opening a lobe each, are refused only if that's too many, and do nothing
+  // else.
+  claim if reading is :scallops(host, found, is_whole) {
+    wanted = found.size + (if is_whole { 0 } else { design.marks[host].ornament.lobes })
+    succeeds == (wanted <= 24)
+      and if succeeds {
+        result.at == host
+          and result.design.marks[host].ornament.lobes == wanted
+          and result.design.differs_only_in_ornament(design, host)
+      }
+  }
+
+  claim if succeeds and reading is not :scallops(_, _, _) {
+    result.adds_to(design) and result.starts_from(design)
+  }
+
+  // A new opening has a lobe for each scallop that it was drawn with.
+  claim if succeeds
+      and reading is :figures(figures)
+      and (every figure in figures { figure.shape is not :bar(_) }) {
+    every i in result.kept.size..result.design.marks.size {
+      any figure in figures {
+        identical(result.as_drawn[i].without_legs(), figure.shape.without_legs())
+          and result.design.marks[i].ornament.lobes == figure.scallops.size
+      }
+    }
+  }
+
+  // No other stroke makes a lobe, though it may give legs to a window that has some.
+  claim if succeeds
+      and reading is :unreadable | :figures([Figure { shape: :bar(_), scallops: [], .. }]) {
+    every i in result.kept.size..result.design.marks.size {
+      result.design.marks[i].ornament.lobes == 0 or result.rejoins(i, design)
+    }
+  }
+
   match read_stroke(rough, design.shapes()) {
     :scallops(host, found, is_whole) => {
       var changed = design
@@ -36,6 +74,11 @@ pub fn draw(design: Design, rough: [Point]) -> Change {
 }
 
 fn mark_of(figure: Figure) -> Mark {
+  claim succeeds == (figure.scallops.size <= 24)
+  claim if succeeds {
+    identical(result.shape, figure.shape) and result.ornament.lobes == figure.scallops.size
+  }
+
   var ornament = Ornament()
   if not ornament.count_in(rounded(figure.scallops), [], is_whole: true) {
     fail Refusal.too_many_lobes
@@ -58,8 +101,27 @@ pub fn add_mark(design: Design, mark: Mark) -> Change { add_marks(design, [mark]
 // Adds each of the marks that isn't there already, in place of the bar at `replaced` if there's
 // one. They're drawn at one moment, so all of them are put on the floor before any is fitted.
 pub fn add_marks(design: Design, marks: [Mark], replaced: Int? = none) -> Change {
+  claim if succeeds { result.adds_to(design) and result.starts_from(design) }
+  claim if succeeds { result.design.marks.size <= result.kept.size + marks.size }
+
+  // Each new mark is one of these with its own ornament, or the window that one of them is a leg
+  // of.
+  claim if succeeds {
+    every i in result.kept.size..result.design.marks.size {
+      any mark in marks {
+        result.makes(i, mark) or (mark.shape is :bar(_) and result.rejoins(i, design))
+      }
+    }
+  }
+
   var layout = Layout.of(design, replaced)
-  for mark in marks {
+  for i, mark in marks {
+    invariant identical(layout.design, design) and layout.drawn.size <= i
+    invariant layout.new.is_empty() or layout.older.size + layout.new.size <= 60
+    invariant every drawn in layout.drawn {
+      any given in marks { identical(drawn, given) }
+    }
+
     if layout.shapes().any(other => retraces(mark.shape, other)) { continue }
     layout.add(mark)
     if layout.older.size + layout.new.size > max_marks { fail Refusal.too_many_marks }
@@ -67,7 +129,7 @@ pub fn add_marks(design: Design, marks: [Mark], replaced: Int? = none) -> Change
 
   if layout.new.is_empty() { fail Refusal.already_there }
   first = layout.older.size
-  change = Change.fitting(layout.judged(), first, count: layout.new.size)
+  change = Change.fitting(layout.judged(), layout.kept(), first, count: layout.new.size)
 
   // Tidying may put a line that was only near another right on top of it.
   shapes = change.design.shapes()
@@ -91,6 +153,14 @@ pub fn retraces(shape: Shape, existing: Shape) -> Bool {
 // Many people draw an arch or a circle in two halves. If this stroke carries on from one that was
 // read as a bar, and the two make such a shape, that takes the bar's place.
 fn joined(design: Design, rough: [Point]) -> Change? {
+  claim if succeeds and result is some(change) {
+    change.adds_to(design)
+      and change.starts_from(design)
+      and every i in change.kept.size..change.design.marks.size {
+        change.design.marks[i].ornament.lobes == 0
+      }
+  }
+
   shapes = design.shapes()
   if host_of(rough, shapes) is some(host) and shapes[host] is :ring(_) { return none }
   is_upright = fit_straight(stroke.steadied(rough))?.is_upright() else false

@@ -16,6 +16,10 @@ pub type Reading =
   | unreadable
 
 pub fn read_stroke(rough: [Point], shapes: [Shape]) -> Reading {
+  claim if result is :scallops(host, _, _) {
+    0 <= host < shapes.size and shapes[host] is not :bar(_)
+  }
+
   points = stroke.steadied(rough)
   if points.size < 4 { return :unreadable }
   if host_of(points, shapes) is some(host) {
