@@ -1,8 +1,14 @@
 // Marks to draw, and ways to draw them.
+import random { Rng }
+import ../geometry/foil { foil }
 import ../geometry/helpers as ruler { overlap }
+import ../geometry/outline { Outline }
 import ../geometry/point { xy }
 import ../geometry/shape { Arch, Bar, Ring, Shape }
+import ../sketch/hand { trace_by_hand }
 import ./design { Design }
+import ./edits { mirror_mark, move_mark }
+import ./lights { arch_the_lights }
 import ./pen { draw }
 
 pub const tall_window =
@@ -47,4 +53,65 @@ pub fn deepest_overlap(shapes: [Shape]) -> F64 {
   }
 
   deepest
+}
+
+// Whatever comes of a doodler who tries everything, all over the floor. Some draw on a grid and
+// with a steady hand, so that their lines meet and run together exactly.
+pub fn doodle(seed: Int, turns: Int = 16) -> Design {
+  var dice = random.new(u64.wrap(seed))
+  var design = steadily([if seed % 4 == 0 { circle(320.0, 400.0, 250.0) } else { tall_window }])
+  for _ in 0..turns {
+    (at, by) = (dice.below(design.marks.size), xy(dice.float(), dice.float()) * 200.0 - 100.0)
+    deed = dice.below(12)
+    lines = doodled_lines(design.marks[at].shape, [1.0, 20.0][seed / 2 % 2], edit dice)
+    design = match deed {
+      0 | 1 => move_mark(design, at, by).design
+      2 => mirror_mark(design, at).design
+      3 => arch_the_lights(design).design
+      else => sketched_on(design, lines, wobble: 2.0 * F64(seed % 2))
+    } catch _ {
+      continue
+    }
+  }
+
+  design
+}
+
+fn sketched_on(take design: Design, lines: [Outline], wobble: F64) -> Design {
+  var drawn = design
+  for i, line in lines { drawn = draw(drawn, trace_by_hand(line, wobble, i)).design }
+  drawn
+}
+
+// The strokes for one mark, which may have to do with the mark `near`.
+fn doodled_lines(near: Shape, grid: F64, edit dice: Rng) -> List<Outline> {
+  [x, y, size, leg] = [(40.0, 560.0), (140.0, 600.0), (40.0, 200.0), (0.0, 200.0)].map(
+    ((least, range)) => ((least + range * dice.float()) / grid).round() * grid
+  ) else never
+  head = Arch {
+    left: x,
+    right: x + size,
+    apex: y - size * (0.6 + 0.5 * dice.float()),
+    spring: y,
+    foot: y,
+  }
+
+  corner = xy(near.bounds().left, near.bounds().bottom)
+  match dice.below(10) {
+    0 | 1 => [circle(x, y, size / 2.0).outline()]
+    2 => [Shape.arch(Arch { ..head, foot: y + leg }).outline()]
+    3 => head.sides()
+    4 => [
+      Outline {
+        curves: head.head().curves + Shape.arch(head).moved(xy(size, 0.0)).outline().curves,
+      },
+    ]
+    5 => [mullion(x, y - 40.0).outline()]
+    6 => [Shape.bar(Bar { from: corner, to: corner + xy(0.0, size) }).outline()]
+    7 => [
+      Shape.bar(Bar { from: xy(x, y), to: xy(x + leg - 100.0, y - size), bow: 0.1 * size })
+        .outline(),
+    ]
+    else => if near is :bar(_) { [] } else { [foil(near, 2 + dice.below(8))] }
+  }
 }

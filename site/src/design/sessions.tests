@@ -8,7 +8,7 @@ import ../sketch/hand { trace_by_hand }
 import ./change { Change }
 import ./design { Design }
 import ./edits { mirror_mark, move_mark }
-import ./helpers { circle, mullion, tall_window }
+import ./helpers { circle, doodle, mullion, tall_window }
 import ./lights { arch_the_lights, missing_heads }
 import ./pen { draw }
 
@@ -144,4 +144,10 @@ test "in any sitting, the gaps that the rules go by are what a ruler finds" {
       expect ruled - ruler_error - 1e-6 <= shape.gap(other) <= ruled + 1e-6
     }
   }
+}
+
+test "whatever is doodled, nothing panics, and the design can be saved and read back" (seed: u32) {
+  set_time_limit(3m)
+  design = doodle(seed)
+  expect json.decode<Design>(json.encode(design)) == design
 }

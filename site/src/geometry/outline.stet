@@ -1,4 +1,5 @@
 // A chain of curves, each of which starts where the one before it ends.
+import ../lists { is_among }
 import ./curve { Curve }
 import ./gap { gap_between }
 import ./point { Bounds, Point }
@@ -75,8 +76,20 @@ pub fn Outline.gap(self, other: Outline) -> F64 {
   least
 }
 
+// Whether there's a curve after the one at `at`, which sets off more than about 2.6 degrees from
+// it.
+pub spec fn Outline.turns_after(self, at: Int) -> Bool {
+  0 <= at < @curves.size
+    and (at + 1 < @curves.size or @is_closed)
+    and @curves[at].heading(1.0)
+        .dot(@curves[if at + 1 < @curves.size { at + 1 } else { 0 }].heading(0.0))
+      < 0.999
+}
+
 // The points where it turns sharply, such as the top of an arch or the cusp between two lobes.
 pub fn Outline.corners(self) -> List<Point> {
+  claim every i, curve in @curves { not @turns_after(i) or is_among(curve.at(1.0), result) }
+
   var corners = List<Point>()
   for i, curve in @curves {
     if i + 1 == @curves.size and not @is_closed { break }

@@ -5,6 +5,7 @@ import ../geometry/curve { Curve }
 import ../geometry/outline { Outline }
 import ../geometry/point { Point }
 import ../geometry/shape { Ring, Shape }
+import ../lists { is_among }
 import ./stretches { stretches_where }
 
 // A molding is the profile that a course is carved to. They're listed from the back to the front.
@@ -25,6 +26,12 @@ pub fn Molding.is_cusp(self) -> Bool { self is :cusp | :fine_cusp }
 // The pointed tips: the top of an arch, the cusps between lobes and the corners of a sill. The ends
 // count too, since two ribs may meet there in a point.
 pub fn Course.tips(self) -> List<Point> {
+  claim @outline.is_closed
+    or (is_among(@outline.at(0.0), result) and is_among(@outline.at(@outline.length()), result))
+  claim every i, curve in @outline.curves {
+    not @outline.turns_after(i) or is_among(curve.at(1.0), result)
+  }
+
   ends: List<Point> = if @outline.is_closed {
     []
   } else {

@@ -1,27 +1,98 @@
 // Chooses where courses are cut into blocks.
+import ../design/design { Mark }
 import ../geometry/outline { Outline }
-import ../geometry/point { Bounds, Point }
+import ../geometry/point { Bounds, Point, xy }
 import ./course { Course, Molding }
 import ./stretches { Stretch, stretches_where }
 
 // A joint cuts straight across a course, at `distance` along it. `along` is the course's heading.
-pub data Joint { course: Int, distance: F64, center: Point, along: Point, molding: Molding }
+// Only this file can make one.
+pub type Joint {
+  pub readonly course: Int,
+  pub readonly distance: F64,
+  pub readonly center: Point,
+  pub readonly along: Point,
+  pub readonly molding: Molding,
+}
+
+// Whether the joint is drawn at the very place where its course is cut.
+pub spec fn Joint.lies_on(self, courses: [Course]) -> Bool {
+  0 <= @course < courses.size
+    and @molding == courses[@course].molding
+    and identical(@center, courses[@course].outline.at(@distance))
+}
+
+// The rule, with the tips named afresh, so that it doesn't depend on the code that finds them.
+pub spec fn Joint.avoids_tips(self, courses: [Course], marks: [Mark]) -> Bool {
+  (every mark in marks { @avoids_tips_of(mark) })
+    and every course in courses { @avoids_corners_of(course.outline) }
+}
+
+// The top of an arch, and the cusp after each lobe, however blunt they are.
+spec fn Joint.avoids_tips_of(self, mark: Mark) -> Bool {
+  (if mark.shape is :arch(arch) { @avoids(xy((arch.left + arch.right) / 2.0, arch.apex)) })
+    and if mark.ornament.lobes > 1 {
+      every lobe in mark.foil().curves { @avoids(lobe.at(1.0)) }
+    }
+}
+
+// Both ends of a line of stone, and wherever it turns by more than about 2.6 degrees.
+spec fn Joint.avoids_corners_of(self, outline: Outline) -> Bool {
+  (outline.is_closed or (@avoids(outline.at(0.0)) and @avoids(outline.at(outline.length()))))
+    and every i, curve in outline.curves { not outline.turns_after(i) or @avoids(curve.at(1.0)) }
+}
+
+spec fn Joint.avoids_all(self, tips: [Point]) -> Bool {
+  every tip in tips { @avoids(tip) }
+}
+
+spec fn Joint.avoids(self, tip: Point) -> Bool { @center.distance(tip) >= @molding.width + 14.0 }
 
 // A joint reaches half the stone's width from its center, and a carved tip reaches past the point
 // of its line. This keeps the two apart.
 fn clearance(molding: Molding) -> F64 { molding.width + 14.0 }
 
 // The joints of each course come in order along it.
-pub fn joints_of(courses: [Course]) -> List<Joint> {
+pub fn joints_of(courses: [Course], marks: [Mark]) -> List<Joint> {
   // No joint falls on a pointed tip, whether that's on its own course or on any other.
+  claim every joint in result { joint.lies_on(courses) and joint.avoids_tips(courses, marks) }
   claim every joint in result {
-    every course in courses {
-      every tip in course.tips() { joint.center.distance(tip) >= joint.molding.width + 14.0 }
+    every course in courses { joint.avoids_all(course.tips()) }
+  }
+
+  // Every place that's picked on a free stretch gets its joint, unless it's too near a tip.
+  claim every joint in proposed(courses) {
+    not joint.avoids_all(tips_in(courses, marks)) or any kept in result { identical(kept, joint) }
+  }
+
+  tips = tips_in(courses, marks)
+  proposed(courses).filter(joint => is_clear(joint.center, joint.molding, tips))
+}
+
+fn tips_in(courses: [Course], marks: [Mark]) -> List<Point> {
+  claim every joint: Joint {
+    if joint.avoids_all(result) {
+      joint.avoids_tips(courses, marks)
+        and every course in courses { joint.avoids_all(course.tips()) }
     }
   }
 
-  tips = courses.flat_map(course => course.tips())
-  proposed(courses, tips).filter(joint => is_clear(joint.center, joint.molding, tips))
+  corners_of(courses) + marks.flat_map(tips_of)
+}
+
+fn corners_of(courses: [Course]) -> List<Point> { courses.flat_map(course => course.tips()) }
+fn bounds_of(courses: [Course]) -> List<Bounds> { courses.map(course => course.outline.bounds()) }
+
+// These are corners of the courses too, but are known without measuring how sharply a line turns.
+fn tips_of(mark: Mark) -> List<Point> {
+  claim every joint: Joint {
+    if joint.avoids_all(result) { joint.avoids_tips_of(mark) }
+  }
+
+  var tips = List<Point>()
+  if mark.ornament.lobes > 1 { tips = mark.foil().curves.map(lobe => lobe.at(1.0)) }
+  if mark.shape is :arch(arch) { tips.push(arch.tip()) }
+  tips
 }
 
 fn is_clear(point: Point, molding: Molding, tips: [Point]) -> Bool {
@@ -32,34 +103,47 @@ fn is_clear(point: Point, molding: Molding, tips: [Point]) -> Bool {
 // afterward, and is never part of anything else.
 pub fn can_merge(a: Molding, b: Molding) -> Bool { a == b and not a.is_cusp() }
 
-// Joints are spread along each stretch in which a course runs by itself, away from any tip.
-fn proposed(courses: [Course], tips: [Point]) -> List<Joint> {
-  bounds = courses.map(course => course.outline.bounds())
-  var joints = List<Joint>()
-  for index, course in courses {
-    (outline, molding) = (course.outline, course.molding)
-    rivals = rivals_of(index, courses, bounds)
-    free = stretches_where(
-      outline,
-      point => is_clear(point, molding, tips)
-        and rivals.all(rival => rival.distance(point) > molding.width + 1.0),
-    )
-
-    for stretch in free {
-      for distance in spread(stretch, course) {
-        (curve, share) = outline.locate(distance)
-        joints.push(Joint {
-          course: index,
-          distance,
-          center: curve.at(share),
-          along: curve.heading(share),
-          molding,
-        })
+fn proposed(courses: [Course]) -> List<Joint> {
+  claim every joint in result { joint.lies_on(courses) }
+  claim every index, course in courses {
+    every stretch in free_stretches(index, courses, bounds_of(courses), corners_of(courses)) {
+      every distance in spread(stretch, course) {
+        any joint in result {
+          joint.course == index and identical(joint.distance, distance)
+        }
       }
     }
   }
 
-  joints
+  (bounds, tips) = (bounds_of(courses), corners_of(courses))
+  List
+    .filled_by(courses.size, index => index)
+    .flat_map(
+      index => free_stretches(index, courses, bounds, tips)
+        .flat_map(stretch => spread(stretch, courses[index]))
+        .map(distance => joint_at(index, courses[index], distance))
+    )
+}
+
+fn joint_at(index: Int, course: Course, distance: F64) -> Joint {
+  (curve, share) = course.outline.locate(distance)
+  Joint {
+    course: index,
+    distance,
+    center: curve.at(share),
+    along: curve.heading(share),
+    molding: course.molding,
+  }
+}
+
+// The stretches in which a course runs by itself, away from any tip.
+fn free_stretches(index: Int, courses: [Course], bounds: [Bounds], tips: [Point]) -> List<Stretch> {
+  (molding, rivals) = (courses[index].molding, rivals_of(index, courses, bounds))
+  stretches_where(
+    courses[index].outline,
+    point => is_clear(point, molding, tips)
+      and rivals.all(rival => rival.distance(point) > molding.width + 1.0),
+  )
 }
 
 // The other courses that this one might run into.
@@ -75,6 +159,10 @@ fn rivals_of(index: Int, courses: [Course], bounds: [Bounds]) -> List<Outline> {
 }
 
 fn spread(stretch: Stretch, course: Course) -> List<F64> {
+  claim if stretch.length() >= (if course.molding.is_cusp() { 90.0 } else { 5.0 }) {
+    result.size > 0
+  }
+
   block = course.molding.block_length
   if course.outline.is_closed and stretch.length() >= course.outline.length() {
     count = 2 * (stretch.length() / block / 2.0).round().to_int_clamped(1, 100)

@@ -27,7 +27,7 @@ pub fn Stone.lifting_points(self) -> List<Point> {
 
 pub fn stones_of(design: Design) -> List<Stone> {
   courses = courses_of(design)
-  joints = joints_of(courses)
+  joints = joints_of(courses, design.marks)
   blocks = List.filled_by(
     courses.size,
     index => cut(courses[index], joints.filter(joint => joint.course == index)),

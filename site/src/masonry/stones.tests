@@ -131,6 +131,6 @@ test "a symmetrical window is cut symmetrically" {
   }
 
   design = design_of([:arch(frame), upright(248.0, 450.0), upright(392.0, 450.0)])
-  centers = joints_of(courses_of(design)).map(joint => joint.center)
+  centers = joints_of(courses_of(design), design.marks).map(joint => joint.center)
   expect centers.all(center => centers.any(twin => twin.distance(center.mirrored(320.0)) < 0.1))
 }
