@@ -39,6 +39,7 @@ pub spec fn Mark.is_made_from(self, was: Mark) -> Bool {
 // The lobes that are carved in stone, with one arc for each.
 pub fn Mark.foil(self) -> Outline {
   claim @shape is :bar(_) or result.curves.size == @ornament.lobes
+  claim every lobe in result.curves { lobe is :arc(_) }
 
   foil(@shape, @ornament.lobes)
 }

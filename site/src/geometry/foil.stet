@@ -16,6 +16,7 @@ const spacing = 1.82
 // Each lobe is one arc. They go evenly round a ring, or along the head of an arch.
 pub fn foil(shape: Shape, count: LobeCount) -> Outline {
   claim result.curves.size == (if shape is :bar(_) { 0 } else { count })
+  claim every lobe in result.curves { lobe is :arc(_) }
 
   match shape {
     :ring(ring) => Outline {

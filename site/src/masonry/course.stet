@@ -42,6 +42,13 @@ pub fn Course.tips(self) -> List<Point> {
 }
 
 pub fn courses_of(design: Design) -> List<Course> {
+  // Each ornament is carved, with an arc for each of its lobes.
+  claim every mark in design.marks {
+    mark.shape is :bar(_) or mark.ornament.lobes == 0 or any course in result {
+      identical(course.outline, mark.foil()) and course.outline.curves.size == mark.ornament.lobes
+    }
+  }
+
   shapes = design.shapes()
   surrounds(windows(shapes)) + bars(shapes) + design.marks.filter_map(cusps)
 }

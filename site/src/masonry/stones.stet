@@ -2,16 +2,17 @@
 import ../design/design { Design }
 import ../geometry/outline { Outline }
 import ../geometry/point { Bounds, Point }
+import ../lists { is_among }
 import ./course { Course, Molding, courses_of }
 import ./joints { Joint, can_merge, joints_of }
 
 // A stone has a piece of each course that runs through it. Each end of a piece is either cut at one
-// of the `joints`, or else is one of the `ends` of a whole course.
-pub data Stone {
-  molding: Molding,
-  pieces: List<Outline>,
-  joints: List<Joint> = [],
-  ends: List<Point> = [],
+// of the `joints`, or else is one of the `ends` of a whole course. Only this file can make one.
+pub type Stone {
+  pub readonly molding: Molding,
+  pub readonly pieces: List<Outline>,
+  pub readonly joints: List<Joint> = [],
+  pub readonly ends: List<Point> = [],
 }
 
 pub fn Stone.bounds(self) -> Bounds { Bounds.around(@pieces.flat_map(piece => piece.points(10.0))) }
@@ -26,13 +27,62 @@ pub fn Stone.lifting_points(self) -> List<Point> {
 }
 
 pub fn stones_of(design: Design) -> List<Stone> {
+  spec lines = courses_of(design)
+  spec chosen = joints_of(lines, design.marks)
+
+  // The stones have the joints that were chosen, all of them and no others.
+  claim every stone in result {
+    every joint in stone.joints { is_among(joint, chosen) }
+  }
+
+  claim every joint in chosen {
+    any stone in result { is_among(joint, stone.joints) }
+  }
+
+  // No course is cut anywhere but at those joints.
+  claim every stone in result {
+    every piece in stone.pieces {
+      any index, course in lines { is_piece_of(piece, course.outline, index, chosen) }
+    }
+  }
+
+  // So no stone is cut at a pointed tip.
+  claim every stone in result {
+    every joint in stone.joints {
+      joint.lies_on(lines) and joint.avoids_tips(lines, design.marks)
+    }
+  }
+
   courses = courses_of(design)
   joints = joints_of(courses, design.marks)
-  blocks = List.filled_by(
-    courses.size,
-    index => cut(courses[index], joints.filter(joint => joint.course == index)),
-  )
-  merged(blocks).sorted_by(setting_order)
+  in_setting_order(merged(blocks_of(courses, joints)))
+}
+
+// Whether a piece is the whole of a course's outline, or a part with a joint or an end at each end.
+spec fn is_piece_of(piece: Outline, outline: Outline, course: Int, joints: [Joint]) -> Bool {
+  identical(piece, outline) or any joint in joints {
+    joint.course == course
+      and ((not outline.is_closed and identical(piece, outline.part(0.0, joint.distance)))
+        or (not outline.is_closed
+          and identical(piece, outline.part(joint.distance, outline.length())))
+        or any next in joints {
+          next.course == course and is_between(piece, outline, joint, next)
+        })
+  }
+}
+
+// On a closed outline, the next joint may be in the next lap.
+spec fn is_between(piece: Outline, outline: Outline, joint: Joint, next: Joint) -> Bool {
+  identical(piece, outline.part(joint.distance, next.distance))
+    or (outline.is_closed
+      and identical(piece, outline.part(joint.distance, next.distance + outline.length())))
+}
+
+fn in_setting_order(stones: [Stone]) -> List<Stone> {
+  claim every stone in result { is_among(stone, stones) }
+  claim every stone in stones { is_among(stone, result) }
+
+  stones.sorted_by(setting_order)
 }
 
 // Stones go up from the bottom. A foil waits until its opening has been built as high as its top.
@@ -69,22 +119,81 @@ fn cut(course: Course, joints: [Joint]) -> List<Stone> {
 
 data Block { course: Int, stone: Stone, bounds: Bounds }
 
-// Blocks of different courses that run into each other become one stone.
-fn merged(by_course: [List<Stone>]) -> List<Stone> {
-  var groups = List<List<Block>>()
-  for course, stones in by_course {
-    for stone in stones {
-      block = Block { course, stone, bounds: stone.bounds() }
-      var group: List<Block> = [block]
-      for i in reverse 0..groups.size {
-        if groups[i].any(other => overlap(block, other)) { group.append(groups.remove(i)) }
-      }
+fn blocks_of(courses: [Course], joints: [Joint]) -> List<Block> {
+  claim every block in result {
+    every joint in block.stone.joints { is_among(joint, joints) }
+  }
 
-      groups.push(group)
+  claim every joint in joints {
+    not (0 <= joint.course < courses.size)
+      or any block in result { is_among(joint, block.stone.joints) }
+  }
+
+  claim every block in result {
+    0 <= block.course < courses.size and every piece in block.stone.pieces {
+      is_piece_of(piece, courses[block.course].outline, block.course, joints)
     }
   }
 
-  groups.map(group => Stone {
+  var blocks = List<Block>()
+  for index, course in courses { blocks.append(blocks_in(index, course, joints)) }
+  blocks
+}
+
+fn blocks_in(index: Int, course: Course, joints: [Joint]) -> List<Block> {
+  claim every block in result {
+    (every joint in block.stone.joints { is_among(joint, joints) })
+      and every piece in block.stone.pieces { is_piece_of(piece, course.outline, index, joints) }
+  }
+
+  claim every joint in joints {
+    joint.course != index or any block in result { is_among(joint, block.stone.joints) }
+  }
+
+  cut(course, joints.filter(joint => joint.course == index))
+    .map(stone => Block { course: index, stone, bounds: stone.bounds() })
+}
+
+// Blocks of different courses that run into each other become one stone.
+fn grouped(blocks: [Block]) -> List<List<Block>> {
+  claim every group in result {
+    group.size > 0 and every block in group { is_among(block, blocks) }
+  }
+
+  claim every block in blocks {
+    any group in result { is_among(block, group) }
+  }
+
+  var groups = List<List<Block>>()
+  for block in blocks {
+    var group: List<Block> = [block]
+    for i in reverse 0..groups.size {
+      if groups[i].any(other => overlap(block, other)) { group.append(groups.remove(i)) }
+    }
+
+    groups.push(group)
+  }
+
+  groups
+}
+
+fn merged(blocks: [Block]) -> List<Stone> {
+  claim every stone in result {
+    (every joint in stone.joints {
+      any block in blocks { is_among(joint, block.stone.joints) }
+    })
+      and every piece in stone.pieces {
+        any block in blocks { is_among(piece, block.stone.pieces) }
+      }
+  }
+
+  claim every block in blocks {
+    every joint in block.stone.joints {
+      any stone in result { is_among(joint, stone.joints) }
+    }
+  }
+
+  grouped(blocks).map(group => Stone {
     molding: group[0].stone.molding,
     pieces: group.flat_map(block => block.stone.pieces),
     joints: group.flat_map(block => block.stone.joints),
