@@ -1,10 +1,13 @@
 // Page tests of the stone, the glass and the crane.
 import test_tabs { BrowserTab, css, open_tab, wait }
+import ./design/patterns { Pattern }
 import ./geometry/point { Point, xy }
 import ./helpers {
   mark_count, open_empty_floor, open_lone_ring, path_commands, path_points, rough_circle,
   rough_scallops, rough_window, sketch,
 }
+import ./masonry/course { Molding, courses_of }
+import ./masonry/joints { joints_of }
 
 with test_tabs
 
@@ -33,6 +36,24 @@ test "the stone follows the lines, and has no joint at the tip of the arch or of
   for joint in joints(tab, "cusp") {
     out = joint - xy(320.0, 520.0)
     expect min(out.x.abs(), out.y.abs()) < 3.0
+  }
+}
+
+test "the joints that are drawn are the ones that were chosen, each once for either side" {
+  set_time_limit(2m)
+  pattern = each(Pattern.great_window, :interlace, :rose)
+  tab = open_tab("/")
+  tab.click(pattern.title)
+  tab.reload()
+
+  design = pattern.design()
+  chosen = joints_of(courses_of(design), design.marks)
+  for molding in Molding.all {
+    centers = chosen.filter(joint => joint.molding == molding).map(joint => joint.center)
+    is_carved = tab.count(css(".window .carving-{molding.name}")) > 0
+    drawn = if is_carved { joints(tab, molding.name) } else { [] }
+    expect drawn.size == 2 * centers.size
+    expect centers.all(center => drawn.count(middle => middle.distance(center) < 0.02) == 2)
   }
 }
 

@@ -20,6 +20,25 @@ pub spec fn Joint.lies_on(self, courses: [Course]) -> Bool {
   0 <= @course < courses.size
     and @molding == courses[@course].molding
     and identical(@center, courses[@course].outline.at(@distance))
+    and identical(@along, heading_at(courses[@course].outline, @distance))
+}
+
+spec fn heading_at(outline: Outline, distance: F64) -> Point {
+  (curve, share) = outline.locate(distance)
+  curve.heading(share)
+}
+
+// Whether a line runs square across the stone, for half its width to each side of the center.
+pub spec fn Joint.is_drawn_as(self, line: (Point, Point)) -> Bool {
+  half = xy(-@along.y, @along.x) * @molding.width / 2.0
+  identical(line, (@center - half, @center + half))
+}
+
+pub fn Joint.line(self) -> (Point, Point) {
+  claim @is_drawn_as(result)
+
+  half = @along.turned() * @molding.width / 2.0
+  (@center - half, @center + half)
 }
 
 // The rule, with the tips named afresh, so that it doesn't depend on the code that finds them.

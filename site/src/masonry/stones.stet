@@ -26,6 +26,23 @@ pub fn Stone.lifting_points(self) -> List<Point> {
   })))
 }
 
+// The lines that the page draws for some stones' joints.
+pub fn joint_lines(stones: [Stone]) -> List<(Point, Point)> {
+  claim every line in result {
+    any stone in stones {
+      any joint in stone.joints { joint.is_drawn_as(line) }
+    }
+  }
+
+  claim every stone in stones {
+    every joint in stone.joints {
+      any line in result { joint.is_drawn_as(line) }
+    }
+  }
+
+  stones.flat_map(stone => stone.joints).map(joint => joint.line())
+}
+
 pub fn stones_of(design: Design) -> List<Stone> {
   spec lines = courses_of(design)
   spec chosen = joints_of(lines, design.marks)

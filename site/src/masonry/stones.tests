@@ -1,7 +1,9 @@
 import math { pi }
 import ../design/design { Mark }
+import ../design/helpers as sketches { doodle }
 import ../design/pen { add_mark }
 import ../geometry/foil { LobeCount }
+import ../geometry/helpers as ruler { span }
 import ../geometry/point { xy }
 import ../geometry/shape { Arch, Bar, Ring, Shape }
 
@@ -133,4 +135,49 @@ test "a symmetrical window is cut symmetrically" {
   design = design_of([:arch(frame), upright(248.0, 450.0), upright(392.0, 450.0)])
   centers = joints_of(courses_of(design), design.marks).map(joint => joint.center)
   expect centers.all(center => centers.any(twin => twin.distance(center.mirrored(320.0)) < 0.1))
+}
+
+// The claims say where a course is asked to be cut, and this measures where its pieces really end.
+test "each joint's line is square across the ends of the two pieces that meet there" {
+  set_time_limit(3m)
+  design = doodle(each(0..40))
+  stones = stones_of(design)
+  chosen = joints_of(courses_of(design), design.marks)
+  expect joint_lines(stones).size == 2 * chosen.size
+  for stone in stones {
+    // Each end of a piece, with a point just inside it.
+    ends = stone.pieces.filter(piece => not piece.is_closed).flat_map(piece => {
+      length = piece.length()
+      [(piece.at(0.0), piece.at(0.001)), (piece.at(length), piece.at(length - 0.001))].list()
+    })
+
+    expect ends.size == stone.joints.size + stone.ends.size
+    for (from, to) in joint_lines([stone]) {
+      expect span(from, to).is_near(stone.molding.width, 1e-6)
+      expect ends.any(
+        ((end, inside)) => span(end, from.toward(to, 0.5)) < 1e-5
+          and span(inside, from).is_near(span(inside, to), 1e-5)
+      )
+    }
+  }
+}
+
+test "cutting a doodle neither loses stone nor adds any" {
+  set_time_limit(3m)
+  design = doodle(each(0..40))
+  (stones, courses) = (stones_of(design), courses_of(design))
+  for molding in Molding.all {
+    uncut = courses.filter(course => course.molding == molding)
+    expect length_of(stones, molding).is_near(uncut.sum(course => course.outline.length()), 1e-3)
+  }
+}
+
+test "every line of a doodle is laid in stone" {
+  set_time_limit(3m)
+  design = doodle(each(0..40))
+  pieces = stones_of(design).filter(stone => stone.molding == :bar).flat_map(stone => stone.pieces)
+  for point in design.shapes().flat_map(shape => shape.outline().points(40.0)) {
+    // The stub of a line that mostly runs along another may be up to a step short.
+    expect pieces.any(piece => piece.distance(point) < 3.5)
+  }
 }

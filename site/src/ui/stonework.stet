@@ -1,8 +1,7 @@
 // Carved stone. The site's pictures take their colors from attributes and not from the style sheet,
 // so that a saved copy looks the same.
 import ../masonry/course { Molding }
-import ../masonry/joints { Joint }
-import ../masonry/stones { Stone }
+import ../masonry/stones { Stone, joint_lines }
 
 // A molding is painted as narrower and narrower lines, each of them along every stone before the
 // next begins. Where two bars meet, their lines then run into each other as a mason's miter does.
@@ -25,7 +24,7 @@ pub view Stonework(stones: [Stone]) {
 view Carving(molding: Molding, stones: [Stone]) {
   live lines = stones.map(lines_of).join("")
   live ends = stones.flat_map(stone => stone.ends).map(end => "M{end.svg()}h0").join("")
-  live joints = stones.flat_map(stone => stone.joints).map(across).join("")
+  live joints = joint_lines(stones).map(((from, to)) => "M{from.svg()}L{to.svg()}").join("")
 
   if stones.is_empty() { return }
   <g class="carving-{molding.name}">
@@ -62,11 +61,6 @@ view Carving(molding: Molding, stones: [Stone]) {
 }
 
 fn lines_of(stone: Stone) -> Text { stone.pieces.map(piece => piece.svg()).join("") }
-
-fn across(joint: Joint) -> Text {
-  half = joint.along.turned() * joint.molding.width / 2.0
-  "M{(joint.center - half).svg()}L{(joint.center + half).svg()}"
-}
 
 fn weathering(stone: Stone) -> F64 {
   place = stone.pieces[0].at(0.0)
