@@ -1,10 +1,18 @@
 import widgets/shortcuts { Command }
 import widgets/tooltips { Tooltips }
+import ./design/design { Design }
+import ./design/edits { move_mark }
+import ./design/lights { arch_the_lights }
+import ./design/pen { add_marks }
 import ./ui/bench { Bench }
 import ./ui/building_site { BuildingSite }
 import ./ui/floor
 import ./ui/pattern_book { PatternBook }
 import ./ui/studio
+
+// No handler puts down or shifts a mark but through these, which claim to keep the rules.
+claim never uses Design.redrawn except [add_marks, move_mark, arch_the_lights]
+claim never uses Design.fitted except [add_marks, move_mark]
 
 type Shortcut = undo | redo | remove | cancel
 
