@@ -51,3 +51,27 @@ test "each light gets one head, which comes to touch the ring above it" {
 }
 
 expect missing_heads(design_of([window])).is_empty()
+
+fn with_two_scallops() -> Design {
+  var design = design_of([window, ring(220.0, 550.0, 50.0)])
+  scallops = [xy(200.0, 520.0), xy(250.0, 560.0)]
+  expect design.count_in(1, scallops, scallops, is_whole: true)
+  design
+}
+
+test "the scallops that were counted go with their mark when it's moved, carried or mirrored" {
+  for at in [0, 1] {
+    moved = move_mark(with_two_scallops(), at, xy(10.0, 20.0)).design.marks[1].ornament
+    expect moved.scallops == [xy(210.0, 540.0), xy(260.0, 580.0)]
+      and moved.strokes == [moved.scallops]
+  }
+
+  image = mirror_mark(with_two_scallops(), 1).design.marks[2].ornament
+  expect image.scallops == [xy(440.0, 520.0), xy(390.0, 560.0)]
+    and image.strokes == [image.scallops]
+}
+
+test "a mark can't be dropped right on top of another" {
+  design = design_of([ring(200.0, 400.0, 50.0), ring(400.0, 400.0, 50.0)])
+  expect move_mark(design, 1, xy(-197.0, 0.0)) fails Refusal.already_there
+}

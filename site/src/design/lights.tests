@@ -43,3 +43,14 @@ test "an upright is cut if it ends in midair, or on a circle while its twin is c
     expect arched[i + 1].from.y.is_near(if is_cut { 560.0 } else { 440.0 }, 0.01)
   }
 }
+
+test "an upright counts as a twin if it's within 20 cm of the mirror position" {
+  aside = each(-21.0, -19.0, 19.0, 21.0)
+  shapes = [tall_window, mullion(320.0, 560.0)]
+    + ending(:midair, 215.0)
+    + ending(:on_circle, 425.0 + aside)
+  marks = shapes.filter_map(shape => SoundShape.of(shape)).map(shape => Mark { shape })
+  design = Design().redrawn(marks) else panic("they're all new")
+  twin = uprights(arch_the_lights(design).design.shapes())[2]
+  expect twin.from.y.is_near(if aside.abs() < 20.0 { 560.0 } else { 440.0 }, 0.01)
+}

@@ -128,3 +128,22 @@ test "a head and its leg that are added at one moment stay two marks" {
   marks = [Mark { shape: :arch(Arch { ..frame, foot: 400.0 }) }, Mark { shape: :bar(leg) }]
   expect add_marks(Design(), marks).design.shapes() is [:arch(_), :bar(_)]
 }
+
+test "a head that's drawn on two legs goes down as far as the longer" {
+  (left, right) = each((740.0, 660.0), (660.0, 740.0))
+  legs = [(120.0, left), (520.0, right)].map(((x, foot)) => Outline {
+    curves: [:straight(xy(x, 400.0), xy(x, foot))],
+  })
+
+  expect only_window(sketched(legs + [frame.head()])).foot.is_near(740.0, 5.0)
+}
+
+test "a head that's given a leg keeps its lobes, and so do the marks that come after it" {
+  aside = Shape.ring(Ring { center: xy(570.0, 60.0), radius: 40.0 })
+  var design = sketched([frame.head(), aside.outline()])
+  design.correct(0, 5)
+  design.correct(1, 3)
+  change = draw(design, [xy(120.0, 400.0), xy(120.0, 740.0)])
+  expect change.kept == [1] and change.design.shapes() is [:ring(_), :arch(_)]
+  expect change.design.marks.map(mark => mark.ornament.lobes) == [3, 5]
+}

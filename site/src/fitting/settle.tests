@@ -139,3 +139,10 @@ test "two rough ribs grow smoothly out of their upright, as mirror images, and l
   expect window.outline().distance(rib.at(1.0)) < 1e-3
   expect shapes[2].mirrored(320.0).difference(shapes[3]) < 1e-3
 }
+
+test "a bar that's close to two uprights, and can end on only one, ends on the nearer" {
+  (end, nearer) = each((208.0, 200.0), (227.0, 235.0))
+  uprights = [200.0, 235.0].map(x => upright(x, 100.0, 500.0))
+  bar = Shape.bar(Bar { from: xy(60.0, 300.0), to: xy(end, 300.0) })
+  expect settle(uprights + [bar], newest: 2)[2].bounds().right.is_near(nearer, 0.01)
+}
