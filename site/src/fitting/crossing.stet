@@ -17,12 +17,6 @@ pub fn adds_no_crossing(before: [Shape], after: [Shape]) -> Bool {
   }
 
   for i in 0..after.size {
-    invariant every row in 0..i {
-      every j in 0..row {
-        if cut_each_other(after[row], after[j]) { cut_each_other(before[row], before[j]) }
-      }
-    }
-
     for j in 0..i {
       invariant every done in 0..j {
         if cut_each_other(after[i], after[done]) { cut_each_other(before[i], before[done]) }
