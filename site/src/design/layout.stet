@@ -54,6 +54,7 @@ pub fn Layout.kept(self) -> List<Int> { @older.map(old_one => old_one.was) }
 
 pub fn Layout.add(edit self, mark: Mark) {
   claim identical(@design, old @design) and identical(@drawn, old @drawn + [mark])
+  claim @older.size <= old @older.size
 
   @drawn.push(mark)
   @new.push(mark)
@@ -65,7 +66,7 @@ fn Layout.set_sills(edit self) {
   claim identical(@design, old @design) and identical(@drawn, old @drawn)
 
   shapes = @shapes()
-  @older = @older.map(old_one => Older { ..old_one, mark: silled(old_one.mark, shapes, false) })
+  @older = @older.map(old_one => Older { ..old_one, mark: silled(old_one.mark, shapes) })
   @new = List.filled_by(@new.size, i => silled(@new[i], shapes, is_newest: i == @new.size - 1))
 }
 
@@ -110,8 +111,7 @@ fn Layout.join_legs(edit self) -> Bool {
   false
 }
 
-// The arch, carried down to the foot of its legs among `bars`. It's none if it has none, or is
-// framed.
+// The arch, carried down to the foot of its legs among `bars`, unless it has none or is framed.
 fn on_legs(head: Mark, bars: [Shape], shapes: [Shape]) -> Mark? {
   claim if result is some(window) { window.is_made_from(head) }
 

@@ -21,8 +21,7 @@ pub type Refusal =
 pub fn draw(design: Design, rough: [Point]) -> Change {
   spec reading = read_stroke(rough, design.shapes())
 
-  // Scallops give their opening a lobe each, are refused only if that's too many, and do nothing
-  // else.
+  // Scallops add a lobe each and do nothing else. They're refused only if that's too many.
   claim if reading is :scallops(host, found, is_whole) {
     wanted = found.size + (if is_whole { 0 } else { design.marks[host].ornament.lobes })
     succeeds == (wanted <= 24)
@@ -104,8 +103,13 @@ pub fn add_marks(design: Design, marks: [Mark], replaced: Int? = none) -> Change
   claim if succeeds { result.adds_to(design) and result.starts_from(design) }
   claim if succeeds { result.design.marks.size <= result.kept.size + marks.size }
 
-  // Each new mark is one of these with its own ornament, or the window that one of them is a leg
-  // of.
+  // Nothing is refused because it can't be fitted, or while the floor has room for all of it.
+  claim if fails refusal {
+    refusal is :already_there
+      or (refusal is :too_many_marks and design.marks.size + marks.size > 60)
+  }
+
+  // Each new mark is one of these with its own ornament, or a window that one is a leg of.
   claim if succeeds {
     every i in result.kept.size..result.design.marks.size {
       any mark in marks {
@@ -117,6 +121,7 @@ pub fn add_marks(design: Design, marks: [Mark], replaced: Int? = none) -> Change
   var layout = Layout.of(design, replaced)
   for i, mark in marks {
     invariant identical(layout.design, design) and layout.drawn.size <= i
+    invariant layout.older.size <= design.marks.size
     invariant layout.new.is_empty() or layout.older.size + layout.new.size <= 60
     invariant every drawn in layout.drawn {
       any given in marks { identical(drawn, given) }

@@ -76,8 +76,7 @@ pub fn Outline.gap(self, other: Outline) -> F64 {
   least
 }
 
-// Whether there's a curve after the one at `at`, which sets off more than about 2.6 degrees from
-// it.
+// Whether the curve at `at` is followed by one that turns off by more than about 2.6 degrees.
 pub spec fn Outline.turns_after(self, at: Int) -> Bool {
   0 <= at < @curves.size
     and (at + 1 < @curves.size or @is_closed)

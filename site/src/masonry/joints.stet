@@ -2,6 +2,7 @@
 import ../design/design { Mark }
 import ../geometry/outline { Outline }
 import ../geometry/point { Bounds, Point, xy }
+import ../lists { is_among }
 import ./course { Course, Molding }
 import ./stretches { Stretch, stretches_where }
 
@@ -81,7 +82,7 @@ pub fn joints_of(courses: [Course], marks: [Mark]) -> List<Joint> {
 
   // Every place that's picked on a free stretch gets its joint, unless it's too near a tip.
   claim every joint in proposed(courses) {
-    not joint.avoids_all(tips_in(courses, marks)) or any kept in result { identical(kept, joint) }
+    not joint.avoids_all(tips_in(courses, marks)) or is_among(joint, result)
   }
 
   tips = tips_in(courses, marks)

@@ -20,6 +20,12 @@ pub fn read_stroke(rough: [Point], shapes: [Shape]) -> Reading {
     0 <= host < shapes.size and shapes[host] is not :bar(_)
   }
 
+  // A bar comes alone and has no scallops, so the claims about drawing cover every reading.
+  claim if result is :figures(figures) {
+    figures is [Figure { shape: :bar(_), scallops: [], .. }]
+      or every figure in figures { figure.shape is not :bar(_) }
+  }
+
   points = stroke.steadied(rough)
   if points.size < 4 { return :unreadable }
   if host_of(points, shapes) is some(host) {
