@@ -38,10 +38,13 @@ One unit of the floor stands for a centimeter, and the floor is 6.4 m wide.
 
 **An ornament gets exactly the lobes that were counted, and the count can be corrected.**
 - Proved: an opening has one lobe for each scallop that was counted unless it has been corrected, and
-  then it has the number that was chosen. Its foil is made of that many arcs. Fitting never changes the
-  number. A stroke that would make more than 24 lobes is refused, and never rounded down.
-- Only tested: finding the scallops in a stroke, that the lobes are even and touch their opening, and
-  that the page draws them.
+  then it has the number that was chosen. Scallops change no other opening, and are refused just when
+  they would make more than 24 lobes. A count is never rounded down.
+- Proved: fitting, moving, drawing or removing other marks, **Arch the lights** and joining a window to
+  its legs all keep each opening's count, and lose no other opening. A mirror copy has its twin's count.
+  The foil has an arc for each lobe, and is one of the lines of stone.
+- Only tested: finding the scallops in a stroke and the opening that they're in, that the lobes are even
+  and touch their opening, and that the page draws them.
 
 **Marks are made to touch only when they were already close.** That's settled when the later of two is
 drawn: its recognized shape, before any tidying or fitting, has to be within 32 cm of the other as that
@@ -50,34 +53,52 @@ A mirror copy, a mark that's joined from several strokes and the heads from **Ar
 drawn at that moment. **Move** judges a mark, and whatever it carries, afresh against the marks left
 behind. The design keeps a record of this, through undo, redo and a reload. One that was saved without
 a record is judged as it stands.
-- Proved: no design has two marks within 13 cm that are on record as not close. A new or dropped mark is
-  recorded by its gap from each other mark, and adding, fitting, moving or removing marks changes no
-  other pair's record. Also, two marks that are within 13 cm after a fitting were within 32 cm just
-  before it, and no fitting changes a position or a size by more than 48 cm. The limits hold because
+- Proved: no design has two marks within 13 cm that are on record as not close. Each stroke, mirror copy
+  and press of **Arch the lights** records its new marks by their gaps as drawn, and **Move** records
+  what it carries against what it leaves. None of them changes another pair's record, nor does removing
+  a mark. They shift no other mark before the fitting, though a sill may go or an upright be cut.
+- Proved for each of those: two marks that are within 13 cm after the fitting were within 32 cm just
+  before it, and the fitting changes no position or size by more than 48 cm. The limits hold because
   they're checked on every call: the solver only proposes, and if nothing that it proposes passes, the
   marks stay as they were drawn.
-- Only tested: that each stroke, button and move names the right marks as new or carried, that the
-  record outlasts undo and a reload, measuring the gap between two marks and how far one has moved,
-  recognizing a stroke, and that close marks do come to touch.
+- Proved: a gap is the least between any line or arc of one mark and any of the other, with legs and
+  sills included.
+- Only tested: where a mark's arcs lie and how far apart two lines or arcs are, which marks lie inside
+  one that's moved, that the record outlasts undo and a reload, recognizing a stroke, and that close
+  marks do come to touch.
 
 **Fitting never pushes a circle through another mark.** A circle and another mark cross if either line
 cuts more than 1 cm through the other. Where you draw them crossing, a slight overlap becomes a touch
 and a large one stays.
-- Proved: two marks that cross after a fitting crossed before it, with a new mark taken as it was drawn
-  or dropped. That's checked on every call too. All the heads from one press are one fitting.
-- Only tested: telling whether two marks cross.
+- Proved for each stroke, move, mirror copy and press: two marks that cross after the fitting crossed
+  before it, with a new mark taken as it was drawn or dropped. That's checked on every call too. All the
+  heads from one press are one fitting. Every line and arc of a mark is tried against the 1 cm.
+- Only tested: how near to a circle's center a line or arc comes, and how far from it it goes.
 
 When close marks can't all touch within these two rules, the nearest win, and the other gaps are left.
-No stroke or button is refused for that. This is only tested.
+That's only tested. It's proved that adding marks is never refused for it, but only because they're
+already there or the floor would be overfull. Telling that a mark is already there is only tested.
 
 **Joints between blocks never fall on a pointed tip.**
-- Proved: the middle of every joint is at least its stone's width and 14 cm more from every tip, on its
-  own line of stone or any other. That too is checked on every call, and a joint that fails is left out.
-- Only tested: finding the tips (of arches and cusps, with the corners of sills and the ends of bars),
-  that there are joints at all, and that the stones are cut at them and add up to the lines.
+- Proved: the middle of every joint is at least its stone's width and 14 cm more from the top of every
+  arch, from every cusp, and from each end and corner of every line of stone. That too is checked on
+  every call, and a joint that fails is left out. No joint is left out for any other reason, and each
+  bare stretch that's found is offered one, if it's 5 cm long (or 90 cm on a foil).
+- Proved: the stones have those joints and no others. A line of stone is cut only at their distances
+  along it, which is where their middles are, and the lines for the page to draw go through those
+  middles.
+- Only tested: laying out the lines of stone, and so that a surround's top, a sill's corners and a bar's
+  ends are among their ends and corners. Also finding the bare stretches, and so that there are joints
+  at all, that a piece ends at the distance that was asked for, that the pieces add up to the lines,
+  and that the page draws the joints that it's given.
 
 It's also proved that the stone on the crane's hook is always the first one that isn't yet set. The
 page's controls, saving, undo and which uprights are cut down are only tested.
+
+The proofs are about calls that return, and take the arithmetic of lines and arcs as it is. Gaps and
+crossings are tested against a ruler that shares no code with the program (geometry/helpers.tests).
+Judging new marks is proved never to panic. That reading a stroke, fitting and cutting stones don't is
+only tested, on generated doodles.
 
 ## What the brief left open
 
@@ -89,6 +110,8 @@ page's controls, saving, undo and which uprights are cut down are only tested.
 - An upright within 20 cm of another's mirror position counts as its twin.
 - A sill counts as part of the arch that was drawn or dropped. An arch that's moved out of its window is
   given one, unless that would touch a mark that it carries and wasn't close to.
+- If two marks that weren't close have drifted to a hair over 13 cm, rounding can bring them within it
+  as they're carried. That move is refused.
 - Lines that run together are carved from one stone. So very crowded tracery has few joints, and
   large stones.
 - The floor holds 60 marks.
