@@ -75,3 +75,9 @@ test "a mark can't be dropped right on top of another" {
   design = design_of([ring(200.0, 400.0, 50.0), ring(400.0, 400.0, 50.0)])
   expect move_mark(design, 1, xy(-197.0, 0.0)) fails Refusal.already_there
 }
+
+test "a window that's dropped a little off center keeps its upright in the middle" {
+  design = design_of([window, upright(320.0, 400.0)])
+  [frame, mullion] = move_mark(design, 0, xy(15.0, 0.0)).design.shapes() else panic("one was lost")
+  expect mullion.bounds().left == frame.bounds().middle().x
+}
