@@ -18,7 +18,13 @@ pub type Change {
   claim is_fair_fitting(@as_drawn, @design.shapes())
 
 // Fits the mark at `first`, or the last `count` marks, which start there.
-pub fn Change.fitting(drawn: Design, kept: [Int], first: Int, count: Int = 1) -> Change {
+pub fn Change.fitting(
+  drawn: Design,
+  kept: [Int],
+  first: Int,
+  count: Int = 1,
+  carried: [Int] = [],
+) -> Change {
   require 0 <= first < first + count <= drawn.marks.size
 
   claim result.at == first + count - 1 and result.design.marks.size == drawn.marks.size
@@ -33,7 +39,7 @@ pub fn Change.fitting(drawn: Design, kept: [Int], first: Int, count: Int = 1) ->
   }
 
   Change {
-    design: drawn.fitted(first, count: count),
+    design: drawn.fitted(first, count: count, carried: carried),
     at: first + count - 1,
     as_drawn: drawn.shapes(),
     kept,

@@ -113,7 +113,7 @@ pub fn Design.redrawn(self, take marks: List<Mark>, carried: [Int] = []) -> Desi
 }
 
 // Fits the mark at `newest` in among the rest, or the last `count` marks, which start there.
-pub fn Design.fitted(self, newest: Int, count: Int = 1) -> Design {
+pub fn Design.fitted(self, newest: Int, count: Int = 1, carried: [Int] = []) -> Design {
   require 0 <= newest < newest + count <= @marks.size
 
   claim result.marks.size == @marks.size
@@ -134,7 +134,7 @@ pub fn Design.fitted(self, newest: Int, count: Int = 1) -> Design {
 
   drawn = @shapes()
   apart = for_each_pair(drawn.size, (i, j) => were_apart(@apart, drawn, i, j))
-  shapes = settle(drawn, newest, count: count, apart: apart)
+  shapes = settle(drawn, newest, count: count, apart: apart, carried: carried)
   Design { marks: List.filled_by(@marks.size, i => Mark { ..@marks[i], shape: shapes[i] }), apart }
 }
 

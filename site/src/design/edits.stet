@@ -98,7 +98,7 @@ pub fn move_mark(design: Design, at: Int, by: Point) -> Change {
 
   // Two marks that are carried keep their gap only to within rounding, so they too could touch.
   dropped = design.redrawn(put, carried: carried) else fail Refusal.would_touch
-  Change.fitting(dropped, design.positions(), at)
+  Change.fitting(dropped, design.positions(), at, carried: carried)
 }
 
 // Adds a copy of a mark, with its lobes, on the other side of its window.

@@ -5,7 +5,7 @@ import ./closeness { Apartness, bar_width, is_allowed, keeps_apart, max_shift, r
 import ./contacts { contacts, symmetries }
 import ./rules { Rules, Solution, is_fair_fitting }
 import ./solver { solve }
-import ./tidy { tidied }
+import ./tidy { tidied, tidy_shifts }
 import ./tie { Tie, exact }
 
 // Only this many of the nearest misses are tried, so that a crowded corner can't stall the page.
@@ -14,8 +14,15 @@ const max_attempts = 10
 data Fitting { shapes: List<Shape>, touch_count: Int }
 
 // `drawn` has the marks as they stand, with the one at `newest` as it was just drawn or dropped. If
-// `count` marks were drawn at once, they come last, and `newest` is the first of them.
-pub fn settle(drawn: [Shape], newest: Int, count: Int = 1, apart: Apartness = []) -> List<Shape> {
+// `count` marks were drawn at once, they come last, and `newest` is the first of them. If it was
+// dropped, `carried` has its position and those of the marks that came with it.
+pub fn settle(
+  drawn: [Shape],
+  newest: Int,
+  count: Int = 1,
+  apart: Apartness = [],
+  carried: [Int] = [],
+) -> List<Shape> {
   require 0 <= newest < newest + count <= drawn.size
 
   claim result.size == drawn.size
@@ -35,17 +42,23 @@ pub fn settle(drawn: [Shape], newest: Int, count: Int = 1, apart: Apartness = []
   // A fitting may break a rule on its way to a good end, so at first only its end is judged. If
   // that won't do, it's done again with each step held to the rules.
   rules = Rules { drawn, apart }
-  free = fitted_in_turn(drawn, newest, count, none)
+  free = fitted_in_turn(drawn, newest, count, carried, none)
   if rules.allow(free) { return free }
-  careful = fitted_in_turn(drawn, newest, count, rules)
+  careful = fitted_in_turn(drawn, newest, count, carried, rules)
   if rules.allow(careful) { careful } else { drawn.list() }
 }
 
-fn fitted_in_turn(drawn: [Shape], newest: Int, count: Int, rules: read Rules?) -> List<Shape> {
+fn fitted_in_turn(
+  drawn: [Shape],
+  newest: Int,
+  count: Int,
+  carried: [Int],
+  rules: read Rules?,
+) -> List<Shape> {
   var shapes = drawn.list()
   for turn in 0..count {
     present = drawn.size - (count - 1 - turn)
-    best = best_fitting(shapes, present, newest + turn, rules) else continue
+    best = best_fitting(shapes, present, newest + turn, carried, rules) else continue
     for i, shape in best.shapes { shapes[i] = shape }
   }
 
@@ -55,12 +68,15 @@ fn fitted_in_turn(drawn: [Shape], newest: Int, count: Int, rules: read Rules?) -
 // Tries each tidier form of the new mark and then the mark as it was drawn, and keeps the first of
 // those that touch the most neighbors. Only the first `present` marks count as neighbors, and the
 // rest are waiting their turn.
-fn best_fitting(drawn: [Shape], present: Int, newest: Int, rules: read Rules?) -> Fitting? {
-  others = drawn[..newest] + drawn[newest + 1..present]
+fn best_fitting(
+  drawn: [Shape],
+  present: Int,
+  newest: Int,
+  carried: [Int],
+  rules: read Rules?,
+) -> Fitting? {
   var best: Fitting? = none
-  for form in tidied(drawn[newest], others) + [drawn[newest]] {
-    var start = drawn.list()
-    start[newest] = form
+  for start in tidier_floors(drawn, present, newest, carried) + [drawn.list()] {
     if not is_allowed(drawn, start) { continue }
     fitting = close_gaps(drawn, start, present, newest, rules)
     if rules is some(strict) and not strict.allow(fitting.shapes) { continue }
@@ -68,6 +84,23 @@ fn best_fitting(drawn: [Shape], present: Int, newest: Int, rules: read Rules?) -
   }
 
   best
+}
+
+// All of the marks, once for each way to tidy the new one. What it carries goes with it.
+fn tidier_floors(drawn: [Shape], present: Int, newest: Int, carried: [Int]) -> List<List<Shape>> {
+  others = List
+    .filled_by(present, i => i)
+    .filter(i => i != newest and not carried.has(i))
+    .map(i => drawn[i])
+  if carried.size <= 1 {
+    return tidied(drawn[newest], others).map(form => drawn[..newest] + [form] + drawn[newest + 1..])
+  }
+
+  tidy_shifts(drawn[newest], others).map(by => List.filled_by(drawn.size, i => if carried.has(i) {
+    drawn[i].moved(by)
+  } else {
+    drawn[i]
+  }))
 }
 
 // Keeps the ties that already hold, and adds the new mark's near misses, the nearest first. One

@@ -1,6 +1,6 @@
 // A mason's eye for order: a new mark is centered, leveled or paired with a twin if it nearly was.
 // These are only suggestions, which `settle` checks.
-import ../geometry/point { xy }
+import ../geometry/point { Point, xy }
 import ../geometry/shape { Arch, Bar, Ring, Shape, least_rise }
 import ./closeness { reach }
 import ./contacts { axis_of }
@@ -23,6 +23,20 @@ pub fn tidied(shape: Shape, others: [Shape]) -> List<Shape> {
     }
     :bar(_) => twins
   }
+}
+
+// The same for a mark that carries others, which keeps its shape so that they still fit in it. Each
+// is a shift for all of them.
+pub fn tidy_shifts(shape: Shape, others: [Shape]) -> List<Point> {
+  was = shape.bounds()
+  tidied(shape, others).map(form => {
+    box = form.bounds()
+    if shape is not :arch(_) { return box.middle() - was.middle() }
+
+    // It may be that only one of its legs has found a line to stand on.
+    aside = if box.left != was.left { box.left - was.left } else { box.right - was.right }
+    xy(aside, box.bottom - was.bottom)
+  })
 }
 
 // The mirror image of a mark that has no twin yet, if the shape is much like it.
