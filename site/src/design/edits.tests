@@ -81,3 +81,8 @@ test "a window that's dropped a little off center keeps its upright in the middl
   [frame, mullion] = move_mark(design, 0, xy(15.0, 0.0)).design.shapes() else panic("one was lost")
   expect mullion.bounds().left == frame.bounds().middle().x
 }
+
+test "a short upright that's dropped beside another isn't tidied onto it" {
+  design = design_of([window, upright(320.0, 640.0), upright(420.0, 640.0)])
+  expect move_mark(design, 2, xy(-82.0, 0.0)) fails Refusal.already_there
+}
