@@ -43,6 +43,14 @@ pub fn move_mark(design: Design, at: Int, by: Point) -> Change {
     every i, mark in design.marks { result.design.marks[i].ornament.has_count_of(mark.ornament) }
   }
 
+  // It doesn't end up hidden under a mark that was left behind.
+  claim if succeeds {
+    every i in 0..design.marks.size {
+      is_carried(design.shapes(), at, i)
+        or not retraces(result.design.marks[at].shape, result.design.marks[i].shape)
+    }
+  }
+
   // Each mark is dropped where it was shown while it was dragged. Only sills come and go.
   claim if succeeds {
     every i, shown in dragged(design.shapes(), at, by) {

@@ -103,6 +103,15 @@ pub fn add_marks(design: Design, marks: [Mark], replaced: Int? = none) -> Change
   claim if succeeds { result.adds_to(design) and result.starts_from(design) }
   claim if succeeds { result.design.marks.size <= result.kept.size + marks.size }
 
+  // No new mark ends up hidden under an earlier one.
+  claim if succeeds {
+    every i in result.kept.size..result.design.marks.size {
+      every j in 0..i {
+        not retraces(result.design.marks[i].shape, result.design.marks[j].shape)
+      }
+    }
+  }
+
   // Nothing is refused because it can't be fitted, or while the floor has room for all of it.
   claim if fails refusal {
     refusal is :already_there
