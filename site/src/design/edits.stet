@@ -106,7 +106,16 @@ pub fn move_mark(design: Design, at: Int, by: Point) -> Change {
 
   // Two marks that are carried keep their gap only to within rounding, so they too could touch.
   dropped = design.redrawn(put, carried: carried) else fail Refusal.would_touch
-  Change.fitting(dropped, design.positions(), at, carried: carried)
+  change = Change.fitting(dropped, design.positions(), at, carried: carried)
+
+  // Tidying may put a line that was only near another right on top of it.
+  for i, other in change.design.marks {
+    if not carried.has(i) and retraces(change.design.marks[at].shape, other.shape) {
+      fail Refusal.already_there
+    }
+  }
+
+  change
 }
 
 // Adds a copy of a mark, with its lobes, on the other side of its window.
