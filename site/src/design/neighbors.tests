@@ -63,6 +63,13 @@ test "a slight overlap becomes a touch, and a large one stays" {
   expect deepest_overlap(large).is_near(80.0, 1.0)
 }
 
+test "a circle that's drawn grazing the window isn't pushed out through it" {
+  head = Shape.arch(Arch { left: 110.0, right: 320.0, apex: 270.0, spring: 450.0, foot: 450.0 })
+  drawn = [tall_window, mullion(320.0, 450.0), head, circle(185.0, 350.0, 69.0)]
+  shapes = steadily(drawn).shapes()
+  expect overlap(shapes[3], shapes[0]) <= 13.0
+}
+
 test "circles that were drawn apart touch once one is dropped near the other" {
   design = steadily([circle(200.0, 400.0, 60.0), circle(400.0, 400.0, 60.0)])
   expect design.marks[0].shape.gap(design.marks[1].shape).is_near(80.0, 1.0)
