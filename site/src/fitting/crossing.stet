@@ -11,7 +11,7 @@ pub fn adds_no_crossing(before: [Shape], after: [Shape]) -> Bool {
   claim if result {
     every i in 0..after.size {
       every j in 0..i {
-        if cut_each_other(after[i], after[j]) { cut_each_other(before[i], before[j]) }
+        if cut_each_other(1.0, after[i], after[j]) { cut_each_other(1.0, before[i], before[j]) }
       }
     }
   }
@@ -19,7 +19,9 @@ pub fn adds_no_crossing(before: [Shape], after: [Shape]) -> Bool {
   for i in 0..after.size {
     for j in 0..i {
       invariant every done in 0..j {
-        if cut_each_other(after[i], after[done]) { cut_each_other(before[i], before[done]) }
+        if cut_each_other(1.0, after[i], after[done]) {
+          cut_each_other(1.0, before[i], before[done])
+        }
       }
 
       if cross(after[i], after[j]) and not cross(before[i], before[j]) { return false }
@@ -32,7 +34,7 @@ pub fn adds_no_crossing(before: [Shape], after: [Shape]) -> Bool {
 // Only a ring can be crossed, since ribs and arches are free to interlace.
 pub fn cross(a: Shape, b: Shape) -> Bool {
   claim never panics
-  claim result == cut_each_other(a, b)
+  claim result == cut_each_other(1.0, a, b)
 
   match (a, b) {
     (:ring(ring), other) | (other, :ring(ring)) => runs_through(other, ring)
@@ -47,12 +49,22 @@ fn runs_through(shape: Shape, ring: Ring) -> Bool {
     and curves.any(curve => curve.furthest(ring.center) > ring.radius + graze)
 }
 
-// What the rule means by crossing, with its own number, and apart from the code that it judges.
-pub spec fn cut_each_other(a: Shape, b: Shape) -> Bool {
-  if a is :ring(ring) { cuts_through(b, ring) } else { b is :ring(ring) and cuts_through(a, ring) }
+// The rule for two marks, with its own numbers, and apart from the code that it judges. They don't
+// come to cross, and an overlap that their stones would hide doesn't grow into one that shows.
+pub spec fn cross_no_further(before: [Shape], after: [Shape], i: Int, j: Int) -> Bool {
+  (not cut_each_other(1.0, after[i], after[j]) or cut_each_other(1.0, before[i], before[j]))
+    and (not cut_each_other(13.0, after[i], after[j]) or cut_each_other(13.0, before[i], before[j]))
 }
 
-spec fn cuts_through(shape: Shape, ring: Ring) -> Bool {
-  (any line in shape.lines() { line.distance(ring.center) < ring.radius - 1.0 })
-    and (any line in shape.lines() { line.furthest(ring.center) > ring.radius + 1.0 })
+spec fn cut_each_other(depth: F64, a: Shape, b: Shape) -> Bool {
+  if a is :ring(ring) {
+    cuts_through(depth, b, ring)
+  } else {
+    b is :ring(ring) and cuts_through(depth, a, ring)
+  }
+}
+
+spec fn cuts_through(depth: F64, shape: Shape, ring: Ring) -> Bool {
+  (any line in shape.lines() { line.distance(ring.center) < ring.radius - depth })
+    and (any line in shape.lines() { line.furthest(ring.center) > ring.radius + depth })
 }

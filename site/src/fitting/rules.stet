@@ -2,7 +2,7 @@
 import ../geometry/shape { Shape }
 import ./closeness { Apartness, come_within, is_allowed, keeps_apart }
 import ./contacts { contacts }
-import ./crossing { adds_no_crossing, cross, cut_each_other }
+import ./crossing { adds_no_crossing, cross, cross_no_further }
 import ./solver { solve }
 import ./tie { Tie }
 
@@ -16,7 +16,7 @@ pub spec fn is_fair_fitting(drawn: [Shape], fitted: [Shape]) -> Bool {
   fitted.size == drawn.size and every i in 0..drawn.size {
     (identical(fitted[i], drawn[i]) or fitted[i].is_within_48_cm_of(drawn[i])) and every j in 0..i {
       (not come_within(13.0, fitted[i], fitted[j]) or come_within(32.0, drawn[i], drawn[j]))
-        and (not cut_each_other(fitted[i], fitted[j]) or cut_each_other(drawn[i], drawn[j]))
+        and cross_no_further(drawn, fitted, i, j)
     }
   }
 }
