@@ -1,52 +1,56 @@
 // A rule that limits all fitting: it never pushes a ring through another mark.
 import ../geometry/shape { Ring, Shape }
+import ./closeness { bar_width }
 
 // A line that cuts no further than this through another only touches it.
 const graze = 1.0
 
-// Whether marks that cross in `after` already did in `before`.
+// Whether no two marks are pushed through each other in going from `before` to `after`.
 pub fn adds_no_crossing(before: [Shape], after: [Shape]) -> Bool {
   require before.size == after.size
 
   claim if result {
     every i in 0..after.size {
-      every j in 0..i {
-        if cut_each_other(1.0, after[i], after[j]) { cut_each_other(1.0, before[i], before[j]) }
-      }
+      every j in 0..i { cross_no_further(before, after, i, j) }
     }
   }
 
   for i in 0..after.size {
     for j in 0..i {
-      invariant every done in 0..j {
-        if cut_each_other(1.0, after[i], after[done]) {
-          cut_each_other(1.0, before[i], before[done])
-        }
-      }
+      invariant every done in 0..j { cross_no_further(before, after, i, done) }
 
-      if cross(after[i], after[j]) and not cross(before[i], before[j]) { return false }
+      if are_pushed_through(before, after, i, j) { return false }
     }
   }
 
   true
 }
 
+pub fn are_pushed_through(before: [Shape], after: [Shape], i: Int, j: Int) -> Bool {
+  claim result == not cross_no_further(before, after, i, j)
+
+  [graze, bar_width].any(
+    depth => cross(after[i], after[j], depth: depth)
+      and not cross(before[i], before[j], depth: depth)
+  )
+}
+
 // Only a ring can be crossed, since ribs and arches are free to interlace.
-pub fn cross(a: Shape, b: Shape) -> Bool {
+fn cross(a: Shape, b: Shape, depth: F64 = graze) -> Bool {
   claim never panics
-  claim result == cut_each_other(1.0, a, b)
+  claim result == cut_each_other(depth, a, b)
 
   match (a, b) {
-    (:ring(ring), other) | (other, :ring(ring)) => runs_through(other, ring)
+    (:ring(ring), other) | (other, :ring(ring)) => runs_through(other, ring, depth)
     else => false
   }
 }
 
 // A line runs through a ring if it's inside it at one place and outside it at another.
-fn runs_through(shape: Shape, ring: Ring) -> Bool {
+fn runs_through(shape: Shape, ring: Ring, depth: F64) -> Bool {
   curves = shape.outline().curves
-  curves.any(curve => curve.distance(ring.center) < ring.radius - graze)
-    and curves.any(curve => curve.furthest(ring.center) > ring.radius + graze)
+  curves.any(curve => curve.distance(ring.center) < ring.radius - depth)
+    and curves.any(curve => curve.furthest(ring.center) > ring.radius + depth)
 }
 
 // The rule for two marks, with its own numbers, and apart from the code that it judges. They don't

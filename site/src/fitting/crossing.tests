@@ -39,6 +39,8 @@ fn expect_true_crossing(a: Shape, b: Shape) {
   depth = overlap(a, b)
   if depth > 1.0 + 1e-6 { expect cross(a, b) and cross(b, a) }
   if depth < 1.0 - ruler_error { expect not cross(a, b) and not cross(b, a) }
+  if depth > 13.0 + 1e-6 { expect cross(a, b, depth: 13.0) }
+  if depth < 13.0 - ruler_error { expect not cross(a, b, depth: 13.0) }
 }
 
 test "any two marks cross just when a ruler finds that they do" (a: AnyShape, b: AnyShape) {

@@ -2,7 +2,7 @@
 import ../geometry/shape { Shape }
 import ./closeness { Apartness, come_within, is_allowed, keeps_apart }
 import ./contacts { contacts }
-import ./crossing { adds_no_crossing, cross, cross_no_further }
+import ./crossing { adds_no_crossing, are_pushed_through, cross_no_further }
 import ./solver { solve }
 import ./tie { Tie }
 
@@ -45,5 +45,5 @@ pub fn Rules.solve(self, start: [Shape], wanted: [Tie], newest: Int) -> Solution
 
 fn Rules.is_overrun(self, tie: Tie, shapes: [Shape]) -> Bool {
   (a, b) = tie.marks()
-  cross(shapes[a], shapes[b]) and not cross(@drawn[a], @drawn[b])
+  are_pushed_through(@drawn, shapes, a, b)
 }
