@@ -1,4 +1,4 @@
-import ../design/helpers as sketches { doodle }
+import ../design/helpers as sketches { doodle, steadily }
 import ../design/design { Design }
 import ../design/patterns { Pattern }
 import ../geometry/helpers as ruler { ruled_distance, span }
@@ -108,5 +108,15 @@ test "a line that runs by itself has a joint in every block and a half, and a la
         expect cuts.any(cut => start < cut < end)
       }
     }
+  }
+}
+
+test "no joint cuts through the point of a tall, narrow lancet" {
+  lancet = Arch { left: 280.0, right: 360.0, apex: 60.0, spring: 700.0, foot: 750.0 }
+  design = steadily([:arch(lancet)])
+  axis = design.marks[0].shape.bounds().middle().x
+  for joint in joints_of(courses_of(design), design.marks).filter(joint => joint.center.y < 700.0) {
+    (from, to) = joint.line()
+    expect (from.x < axis) == (to.x < axis)
   }
 }
