@@ -62,6 +62,17 @@ spec fn Joint.avoids_corners_of(self, outline: Outline) -> Bool {
     and every i, curve in outline.curves { not outline.turns_after(i) or @avoids(curve.at(1.0)) }
 }
 
+// The harm itself, which no fixed distance rules out: the sharper a point is, the further from its
+// corner the two sides are still one piece of stone.
+pub spec fn Joint.cuts_a_point_of(self, outline: Outline) -> Bool {
+  any i, curve in outline.curves {
+    outline.turns_after(i)
+      and curve.distance(@center) <= @molding.width
+      and outline.curves[if i + 1 < outline.curves.size { i + 1 } else { 0 }].distance(@center)
+        <= @molding.width
+  }
+}
+
 spec fn Joint.avoids_all(self, tips: [Point]) -> Bool {
   every tip in tips { @avoids(tip) }
 }
@@ -79,6 +90,8 @@ pub fn joints_of(courses: [Course], marks: [Mark]) -> List<Joint> {
   claim every joint in result {
     every course in courses { joint.avoids_all(course.tips()) }
   }
+
+  claim every joint in result { not joint.cuts_a_point_of(courses[joint.course].outline) }
 
   // Every place that's picked on a free stretch gets its joint, unless it's too near a tip.
   claim every joint in proposed(courses) {

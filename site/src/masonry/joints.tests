@@ -2,7 +2,7 @@ import ../design/helpers as sketches { doodle, steadily }
 import ../design/design { Design }
 import ../design/patterns { Pattern }
 import ../geometry/helpers as ruler { ruled_distance, span }
-import ../geometry/shape { Arch, Shape }
+import ../geometry/shape { Arch, Bar, Shape }
 import ./course { courses_of }
 
 // The five patterns, and then doodles.
@@ -118,5 +118,22 @@ test "no joint cuts through the point of a tall, narrow lancet" {
   for joint in joints_of(courses_of(design), design.marks).filter(joint => joint.center.y < 700.0) {
     (from, to) = joint.line()
     expect (from.x < axis) == (to.x < axis)
+  }
+}
+
+// The claims cover a point within one line of stone. Ribs that meet or cross make points too.
+test "no joint is in the point that two ribs make, however sharp it is" {
+  (aside, past) = (each(20.0, 45.0, 120.0, 250.0), each(0.0, 15.0))
+  rib = Shape.bar(Bar {
+    from: xy(320.0 - aside, 700.0),
+    to: xy(320.0 + past, 100.0),
+    bow: 0.1 * aside,
+  })
+
+  marks = [rib, rib.mirrored(320.0)].map(shape => Mark { shape })
+  joints = joints_of(courses_of(Design().redrawn(marks) else panic("they're all new")), marks)
+  expect joints.size >= 2
+  for joint in joints {
+    expect ruled_distance(marks[1 - joint.course].shape, joint.center) > 13.0
   }
 }
