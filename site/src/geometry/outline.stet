@@ -93,10 +93,26 @@ pub fn Outline.corners(self) -> List<Point> {
   for i, curve in @curves {
     if i + 1 == @curves.size and not @is_closed { break }
     next = @curves[(i + 1) % @curves.size]
-    if curve.heading(1.0).dot(next.heading(0.0)) < 0.999 { corners.push(curve.at(1.0)) }
+    if makes_a_corner(curve, next) { corners.push(curve.at(1.0)) }
   }
 
   corners
+}
+
+// Whether a point is this near to both of the curves that meet at one of its corners.
+pub fn Outline.is_in_a_corner(self, point: Point, within: F64) -> Bool {
+  for i, curve in @curves {
+    if i + 1 == @curves.size and not @is_closed { break }
+    next = @curves[(i + 1) % @curves.size]
+    is_near_both = curve.distance(point) <= within and next.distance(point) <= within
+    if is_near_both and makes_a_corner(curve, next) { return true }
+  }
+
+  false
+}
+
+fn makes_a_corner(curve: Curve, next: Curve) -> Bool {
+  curve.heading(1.0).dot(next.heading(0.0)) < 0.999
 }
 
 // Points along it, at most `spacing` apart, which include the ends of each curve.

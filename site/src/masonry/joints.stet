@@ -91,15 +91,27 @@ pub fn joints_of(courses: [Course], marks: [Mark]) -> List<Joint> {
     every course in courses { joint.avoids_all(course.tips()) }
   }
 
+  // Nor is one below a sharp corner, where the two sides are still one stone.
   claim every joint in result { not joint.cuts_a_point_of(courses[joint.course].outline) }
 
   // Every place that's picked on a free stretch gets its joint, unless it's too near a tip.
   claim every joint in proposed(courses) {
-    not joint.avoids_all(tips_in(courses, marks)) or is_among(joint, result)
+    not joint.avoids_all(tips_in(courses, marks))
+      or joint.cuts_a_point_of(courses[joint.course].outline)
+      or is_among(joint, result)
   }
 
   tips = tips_in(courses, marks)
-  proposed(courses).filter(joint => is_clear(joint.center, joint.molding, tips))
+  proposed(courses).filter(
+    joint => is_clear(joint.center, joint.molding, tips)
+      and not is_in_a_point(joint, courses[joint.course].outline)
+  )
+}
+
+fn is_in_a_point(joint: Joint, outline: Outline) -> Bool {
+  claim result == joint.cuts_a_point_of(outline)
+
+  outline.is_in_a_corner(joint.center, within: joint.molding.width)
 }
 
 fn tips_in(courses: [Course], marks: [Mark]) -> List<Point> {
@@ -175,6 +187,7 @@ fn free_stretches(index: Int, courses: [Course], bounds: [Bounds], tips: [Point]
   stretches_where(
     courses[index].outline,
     point => is_clear(point, molding, tips)
+      and not courses[index].outline.is_in_a_corner(point, within: molding.width + 1.0)
       and rivals.all(rival => rival.distance(point) > molding.width + 1.0),
   )
 }

@@ -66,7 +66,9 @@ pub fn stones_of(design: Design) -> List<Stone> {
   // So no stone is cut at a pointed tip.
   claim every stone in result {
     every joint in stone.joints {
-      joint.lies_on(lines) and joint.avoids_tips(lines, design.marks) and not joint.cuts_a_point_of(lines[joint.course].outline)
+      joint.lies_on(lines)
+        and joint.avoids_tips(lines, design.marks)
+        and not joint.cuts_a_point_of(lines[joint.course].outline)
     }
   }
 
