@@ -21,3 +21,9 @@ fn top_of_stone(span: F64, rise: F64, leg: F64) -> F64 {
 test "the surround of a tall, narrow lancet stays in the wall" {
   expect top_of_stone(80.0, 540.0, 150.0) > 130.0
 }
+
+test "however steep or small a window is, it's as high as fits, and its surround stays in the wall" {
+  (span, steepness) = (each(30.0, 80.0, 200.0), each(0.6, 0.87, 1.5, 3.0, 6.0, 20.0))
+  rise = min(steepness * span, 600.0)
+  expect 130.0 < top_of_stone(span, rise, max(each(500.0, 760.0) - rise, 0.0)) < 185.0
+}
