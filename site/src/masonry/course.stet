@@ -19,7 +19,7 @@ pub table Molding | width: F64 | block_length: F64 {
 pub data Course { outline: Outline, molding: Molding }
 
 // How far outside a window's own line the middle of its surround is.
-const surround_offset = (Molding.bar.width + Molding.surround.width) / 2.0 - 2.0
+pub const surround_offset = (Molding.bar.width + Molding.surround.width) / 2.0 - 2.0
 
 pub fn Molding.is_cusp(self) -> Bool { self is :cusp | :fine_cusp }
 
