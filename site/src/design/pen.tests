@@ -56,6 +56,18 @@ test "a line that's drawn over again isn't added twice" {
   expect draw(design, [xy(130.0, 745.0), xy(515.0, 738.0)]) fails Refusal.already_there
 }
 
+test "closing the gap in a circle doesn't give it a lobe" {
+  circle = roundel.outline()
+  design = sketched([circle.part(0.0, 0.8 * circle.length())])
+  rest = circle.part(0.8 * circle.length(), circle.length())
+  expect draw(design, rest.points(5.0)) fails Refusal.already_there
+}
+
+test "a circle in a circle that's too small to carve isn't a lobe" {
+  dot = Shape.ring(Ring { center: xy(320.0, 230.0), radius: 11.0 })
+  expect draw(sketched([roundel.outline()]), dot.outline().points(3.0)) fails Refusal.unreadable
+}
+
 test "a window that's drawn over again a little smaller isn't laid twice" {
   design = sketched([Shape.arch(frame).outline()])
   again = Shape.arch(frame.grown(-21.0)).outline().points(10.0)
