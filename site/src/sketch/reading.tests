@@ -69,6 +69,30 @@ test "a wobbly circle in a ring is a ring, and a line is a spoke" (seed: u8) {
   expect shapes_read([middle, middle + xy(60.0, 60.0)], [roundel]) is [:bar(_)]
 }
 
+test "going over any part of a ring's own line makes no scallop" {
+  (radius, share) = (each(40.0, 90.0, 200.0, 280.0), each(0.2, 0.35, 0.5, 0.8, 1.0))
+  ring = Shape.ring(Ring { center: middle, radius })
+  line = ring.outline()
+  for seed in 0..10 {
+    start = 0.1 * F64(seed) * line.length()
+    part = line.part(start, start + share * line.length())
+    expect counted(trace_by_hand(part, min(0.04 * radius, 6.0), seed), ring) is none
+  }
+}
+
+test "a plain circle of any size makes no scallop, wherever it is in a ring" {
+  (radius, aside) = (each(6.0, 9.0, 11.5, 14.0, 30.0), each(0.0, 25.0, 55.0))
+  inner = Shape.ring(Ring { center: middle + xy(aside, 0.0), radius })
+  expect counted(inner.outline().points(2.0), roundel) is none
+}
+
+test "scallops that keep close to the rim are counted, one or several" {
+  (radius, count, drawn) = (each(60.0, 100.0, 200.0), each(8, 12, 16, 24), each(1, 2, 5))
+  lobes = foil(:ring(Ring { center: middle, radius }), count).curves[..drawn]
+  ring = Shape.ring(Ring { center: middle, radius })
+  expect counted(Outline { curves: lobes }.points(2.0), ring) == (drawn, false)
+}
+
 test "a flower by itself is a ring that has lobes" {
   count = each(3..=10)
   :figures([figure]) = read_stroke(bumps(count, 0.0, F64(count)), []) else panic("no figure")
