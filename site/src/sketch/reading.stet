@@ -56,12 +56,13 @@ pub fn host_of(points: [Point], shapes: [Shape]) -> Int? {
   holders.min_by(i => shapes[i].area())
 }
 
-// Whatever is drawn in a ring is scallops, unless it's a spoke or a plain smaller ring.
+// Whatever is drawn in a ring is scallops, unless it's a spoke, a plain smaller ring or the rim.
 fn read_in_ring(points: [Point], ring: Ring, host: Int) -> Reading {
   if fit.fit_straight(points) is not none { return one_figure(points) }
   own = fit.fit_circle(points) else ring
-  if fit.fit_ring(points, least_turn: 0.88 * tau) is not none and own.radius >= least_radius {
+  if fit.fit_ring(points, least_turn: 0.88 * tau) is not none {
     if not is_scalloped(points, own) and not is_lobed(points, own) {
+      if own.radius < least_radius { return :unreadable }
       return :figures([Figure { shape: :ring(own), stroke: points }])
     }
 
@@ -75,7 +76,21 @@ fn read_in_ring(points: [Point], ring: Ring, host: Int) -> Reading {
     if not found.is_empty() { return :scallops(host, found, is_whole: true) }
   }
 
+  if follows_rim(points, ring) {
+    return :figures([Figure { shape: :ring(ring), stroke: points }])
+  }
+
   :scallops(host, scallops.part_way_round(points, ring), is_whole: false)
+}
+
+// Going over a ring's line swings in and out too, but far less steeply than scallops do.
+fn follows_rim(points: [Point], ring: Ring) -> Bool {
+  offsets = points.map(point => point.distance(ring.center) - ring.radius)
+  turns = scallops.extremes(offsets, 2.5).map(at => offsets[at])
+  var swung = 0.0
+  for i in 1..turns.size { swung += (turns[i] - turns[i - 1]).abs() }
+  offsets.all(offset => offset.abs() <= min(20.0, 0.3 * ring.radius))
+    and swung < 0.2 * stroke.length(points)
 }
 
 // A lumpy circle swings in and out too, but only scallops have dents between them.
