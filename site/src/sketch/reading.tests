@@ -107,6 +107,18 @@ test "scallops across the head of an arch are its lobes" (seed: u8) {
   expect counted(rough.reversed(), :arch(light)) == (count, true)
 }
 
+const great_arch = Arch { left: 110.0, right: 530.0, apex: 56.0, spring: 420.0, foot: 750.0 }
+
+test "thirteen scallops across a large arch are thirteen lobes" {
+  rough = foil(:arch(great_arch.grown(-8.0)), 13).points(3.0)
+  expect counted(rough, :arch(great_arch)) == (13, true)
+}
+
+test "six small scallops in a large ring are six lobes" {
+  rough = bumps(20, 0.0, 6.0, base: 264.0, height: 12.0)
+  expect counted(rough, :ring(Ring { center: middle, radius: 280.0 })) == (6, false)
+}
+
 test "a plain arch in an arch isn't taken for scallops" (seed: u8) {
   rough = trace_by_hand(Shape.arch(light.grown(-35.0)).outline(), 6.0, seed)
   expect shapes_read(rough, [:arch(light)]) is [:arch(_)]
