@@ -119,6 +119,37 @@ test "six small scallops in a large ring are six lobes" {
   expect counted(rough, :ring(Ring { center: middle, radius: 280.0 })) == (6, false)
 }
 
+// With an even number over 14, the cusp under the tip is too blunt to find.
+test "scallops across an arch are counted up to the most that it can have" {
+  count = each(3, 4, 5, 6, 7, 8, 9, 10, 11, 12, 13, 14, 15, 17, 19, 21, 23)
+  rough = trace_by_hand(foil(:arch(great_arch.grown(-8.0)), count), each(0.0, 3.0), count)
+  expect counted(rough, :arch(great_arch)) == (count, true)
+  expect counted(rough.reversed(), :arch(great_arch)) == (count, true)
+}
+
+test "a hook where the pen lands or lifts isn't a scallop" {
+  (count, hook) = (each(0, 3, 5, 9), each(12.0, 25.0))
+  inner = great_arch.grown(-30.0)
+  line = (if count == 0 { inner.head() } else { foil(:arch(inner), count) }).points(3.0)
+  (first, last) = (line[0], line[line.size - 1])
+  rough = [first + xy(-0.7, -0.7) * hook] + line + [last + xy(0.7, -0.7) * hook]
+  expect (counted(rough, :arch(great_arch))?.0 else 0) == count
+}
+
+test "a run of scallops is counted the same in a ring of any size" {
+  (radius, depth, drawn) = (each(90.0, 150.0, 280.0), each(10.0, 12.0, 20.0), each(1..=8))
+
+  // They're 45 to 55 cm wide.
+  rough = bumps(
+    (radius / 8.0).to_int_clamped(),
+    0.0,
+    F64(drawn),
+    base: radius - depth - 4.0,
+    height: depth,
+  )
+  expect counted(rough, :ring(Ring { center: middle, radius })) == (drawn, false)
+}
+
 test "a plain arch in an arch isn't taken for scallops" (seed: u8) {
   rough = trace_by_hand(Shape.arch(light.grown(-35.0)).outline(), 6.0, seed)
   expect shapes_read(rough, [:arch(light)]) is [:arch(_)]
