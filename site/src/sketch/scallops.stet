@@ -63,12 +63,36 @@ pub fn part_way_round(points: [Point], ring: Ring) -> List<Point> {
 fn swings(points: [Point], ring: Ring) -> List<Point> {
   distances = points.map(point => point.distance(ring.center))
   range = (distances.max() else 0.0) - (distances.min() else 0.0)
-  turns = extremes(distances, max(max(2.5, 0.04 * ring.radius), 0.2 * range))
+
+  // A hand trembles no more in a large ring than in a middling one.
+  tremble = (0.04 * ring.radius).clamp(2.5, 4.0)
+  turns = extremes(distances, max(tremble, 0.2 * range))
   List.filled_by(max(turns.size - 1, 0) / 2, i => points[turns[2 * i + 1]])
 }
 
-// The positions at which a stroke that runs clockwise turns sharply the other way.
+// The positions of the cusps in a stroke that runs clockwise. Hooks at its ends are cut off first,
+// since a hook and the cusp beside it would be taken for one turn.
 pub fn dents(points: [Point]) -> List<Int> {
+  found = sharp_turns(points)
+  start = hook_size(found, points.size)
+  end = points.size - hook_size(found.reversed().map(at => points.size - 1 - at), points.size)
+  sharp_turns(points[start..end]).map(at => start + at)
+}
+
+// A pen often makes a hook as it lands or lifts. That's short beside both the whole stroke and the
+// scallop that comes next.
+fn hook_size(turns: [Int], size: Int) -> Int {
+  var hook = 0
+  for i, at in turns {
+    next = turns.get(i + 1) else size
+    if at * 20 <= size and at * 3 < next - at { hook = at + 1 }
+  }
+
+  hook
+}
+
+// The positions at which a stroke that runs clockwise turns sharply the other way.
+fn sharp_turns(points: [Point]) -> List<Int> {
   var headings: List<F64> = [0.0]
   for i in 2..points.size {
     before = (points[i - 1] - points[i - 2]).angle()
@@ -88,8 +112,7 @@ pub fn dents(points: [Point]) -> List<Int> {
     if depth_at(points, sharpest) >= least_depth { found.push(sharpest) }
   }
 
-  // A pen often makes a hook as it lands or lifts.
-  found.filter(at => points.size < at * 20 < points.size * 19)
+  found
 }
 
 // How far a point stands out from the line between the points a little before and after it.
