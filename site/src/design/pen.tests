@@ -91,6 +91,14 @@ test "a window loses its own sill when another is drawn round it" {
   expect design.shapes().map(shape => shape.outline().is_closed) == [false, true]
 }
 
+test "an arch that stands alone has a sill, though it mirrors a light that has none" {
+  window = Arch { left: 20.0, right: 300.0, apex: 100.0, spring: 340.0, foot: 740.0 }
+  light = Shape.arch(Arch { left: 60.0, right: 150.0, apex: 420.0, spring: 500.0, foot: 650.0 })
+  design = sketched([Shape.arch(window).outline(), light.outline()])
+  alone = draw(design, design.marks[1].shape.mirrored(320.0).outline().points(5.0)).design
+  expect alone.shapes().map(shape => shape.outline().is_closed) == [true, false, true]
+}
+
 test "scallops that are drawn one at a time give the ring a lobe each" {
   lobes = foil(:ring(Ring { center: xy(320.0, 250.0), radius: 70.0 }), 5).curves
   drawn = each(1..=5)
