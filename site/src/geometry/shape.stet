@@ -115,6 +115,8 @@ spec fn Arch.sill(self) -> [Curve] {
   if @has_sill { [:straight(xy(@right, @foot), xy(@left, @foot))] } else { [] }
 }
 
+pub fn Shape.has_sill(self) -> Bool { self is :arch(arch) and arch.has_sill }
+
 pub spec fn Shape.without_sill(self) -> Shape {
   if self is :arch(arch) { :arch(Arch { ..arch, has_sill: false }) } else { self }
 }
