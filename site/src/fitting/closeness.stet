@@ -16,7 +16,9 @@ pub fn is_allowed(before: [Shape], after: [Shape]) -> Bool {
   claim if result { after.size == before.size }
   claim if result {
     every i in 0..after.size {
-      after[i].is_sound() and after[i].difference(before[i]) <= max_shift
+      after[i].is_sound()
+        and after[i].difference(before[i]) <= max_shift
+        and after[i].has_sill() == before[i].has_sill()
     }
   }
 
@@ -31,6 +33,7 @@ pub fn is_allowed(before: [Shape], after: [Shape]) -> Bool {
   if after.size != before.size { return false }
   for i in 0..after.size {
     if not (after[i].is_sound() and after[i].difference(before[i]) <= max_shift) { return false }
+    if after[i].has_sill() != before[i].has_sill() { return false }
     for j in 0..i {
       invariant every done in 0..j {
         if come_within(13.0, after[i], after[done]) { come_within(32.0, before[i], before[done]) }

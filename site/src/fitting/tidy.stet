@@ -39,7 +39,8 @@ pub fn tidy_shifts(shape: Shape, others: [Shape]) -> List<Point> {
   })
 }
 
-// The mirror image of a mark that has no twin yet, if the shape is much like it.
+// The mirror image of a mark that has no twin yet, if the shape is much like it. An arch keeps
+// its own sill, or lack of one.
 fn twin(shape: Shape, others: [Shape]) -> Shape? {
   axis = axis_of(shape, others)
   tolerance = min(reach, 0.25 * shape.bounds().longer_side())
@@ -48,7 +49,11 @@ fn twin(shape: Shape, others: [Shape]) -> Shape? {
     .map(other => other.mirrored(axis))
     .filter(image => others.all(other => other.difference(image) > 1.0))
   nearest = try images.min_by(image => image.difference(shape))
-  if nearest.difference(shape) <= tolerance { nearest } else { none }
+  if nearest.difference(shape) <= tolerance {
+    shape.with_measures(nearest.measures())
+  } else {
+    none
+  }
 }
 
 // The smallest opening that the shape is in.
