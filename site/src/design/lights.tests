@@ -54,3 +54,13 @@ test "an upright counts as a twin if it's within 20 cm of the mirror position" {
   twin = uprights(arch_the_lights(design).design.shapes())[2]
   expect twin.from.y.is_near(if aside.abs() < 20.0 { 560.0 } else { 440.0 }, 0.01)
 }
+
+const drop_window =
+  Shape.arch(Arch { left: 110.0, right: 530.0, apex: 170.0, spring: 420.0, foot: 750.0 })
+
+test "the head of a wide light stays under a low window's arch" {
+  design = steadily([drop_window, mullion(each(425.0, 499.0), 415.0)])
+  shapes = arch_the_lights(design).design.shapes()
+  expect shapes is [:arch(_), :bar(_), :arch(_), :arch(_)] and shapes[0] == design.marks[0].shape
+  expect top_of(shapes[2]) > top_of(shapes[0])
+}
