@@ -1,3 +1,4 @@
+import random
 import ./helpers { circle, mullion, steadily, tall_window, three_circles }
 
 fn top_of(shape: Shape) -> F64 { shape.bounds().top }
@@ -63,4 +64,41 @@ test "the head of a wide light stays under a low window's arch" {
   shapes = arch_the_lights(design).design.shapes()
   expect shapes is [:arch(_), :bar(_), :arch(_), :arch(_)] and shapes[0] == design.marks[0].shape
   expect top_of(shapes[2]) > top_of(shapes[0])
+}
+
+// A low or a tall window, with up to four uprights and two circles anywhere in it.
+fn bare_window(seed: Int) -> Design {
+  var dice = random.new(u64.wrap(seed))
+  var design = steadily([if seed % 2 == 0 { drop_window } else { tall_window }])
+  bars = List.filled_by(
+    1 + dice.below(4),
+    _ => mullion(130.0 + 380.0 * dice.float(), 300.0 + 250.0 * dice.float()),
+  )
+  rings = List.filled_by(
+    dice.below(3),
+    _ => circle(
+      220.0 + 200.0 * dice.float(),
+      200.0 + 200.0 * dice.float(),
+      40.0 + 50.0 * dice.float(),
+    ),
+  )
+  for shape in bars + rings {
+    design = steadily([shape], on: design) catch _ { continue }
+  }
+
+  design
+}
+
+test "in any window, a press only adds heads, and they're inside it" {
+  set_time_limit(3m)
+  design = bare_window(each(0..300))
+  if missing_heads(design).is_empty() { return }
+  change = arch_the_lights(design)
+  shapes = change.design.shapes()
+  expect change.kept == design.positions()
+  for head in shapes[design.marks.size..] {
+    // Its line may be lost in the window's stone.
+    expect head.outline().points(10.0).all(point => shapes[0].holds(point, margin: 6.5))
+    expect not head.has_sill()
+  }
 }
