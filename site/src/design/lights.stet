@@ -1,7 +1,7 @@
 // Puts pointed heads over the lights of a window, which are the spaces between its uprights.
 import ../fitting/tidy { equilateral_rise, stray, uprights }
 import ../geometry/point { xy }
-import ../geometry/shape { Arch, Bar, Shape }
+import ../geometry/shape { Arch, Bar, Shape, least_span }
 import ../masonry/course { windows }
 import ./change { Change }
 import ./design { Design, Mark, SoundShape }
@@ -99,17 +99,24 @@ fn heads_for(window: Arch, shapes: [Shape]) -> List<Arch> {
   lines = ([window.left, window.right] + mullions.map(bar => bar.from.x)).sorted()
   lights = List
     .filled_by(lines.size - 1, i => (lines[i], lines[i + 1]))
+    .filter(((left, right)) => right - left >= least_span)
     .filter(((left, right)) => not shapes.any(shape => spans(shape, left, right)))
 
-  // The heads spring from one level, which is lowered until they clear the rings above them.
+  // The heads spring from one level, which is lowered until they're under the window's own arch and
+  // clear the rings above them. If the window is too short for that, a wide light goes without.
   highest = max(lowest_top, window.spring)
   steps = ((window.foot - highest) / 6.0).to_int_clamped(1, 100)
   rows = List.filled_by(
     steps,
     step => lights.map(((left, right)) => head(left, right, highest + 6.0 * F64(step))),
   )
-  rows.first_where(row => row.all(arch => is_clear_of_rings(arch, shapes))) else rows[0]
+  inside = rows.filter(row => row.all(arch => is_under(window, arch)))
+  inside.first_where(row => row.all(arch => is_clear_of_rings(arch, shapes)))
+    else inside.first()
+    else rows[0].filter(arch => is_under(window, arch))
 }
+
+fn is_under(window: Arch, arch: Arch) -> Bool { Shape.arch(window).holds(arch.tip(), margin: 1.0) }
 
 fn head(left: F64, right: F64, spring: F64) -> Arch {
   Arch { left, right, apex: spring - equilateral_rise * (right - left), spring, foot: spring }
