@@ -102,3 +102,10 @@ test "in any window, a press only adds heads, and they're inside it" {
     expect not head.has_sill()
   }
 }
+
+test "a head isn't taken off the window's leg to mirror a narrower one" {
+  design = steadily([tall_window, mullion(134.0, 424.0), mullion(320.0, 424.0)])
+  arched = arch_the_lights(design).design
+  expect arched.marks[4].shape.bounds().right.is_near(530.0, 0.01)
+  expect missing_heads(arched).is_empty()
+}
