@@ -1,4 +1,5 @@
 import random
+import ../geometry/helpers as ruler { ruled_distance }
 import ./helpers { circle, mullion, steadily, tall_window, three_circles }
 
 fn top_of(shape: Shape) -> F64 { shape.bounds().top }
@@ -108,4 +109,19 @@ test "a head isn't taken off the window's leg to mirror a narrower one" {
   arched = arch_the_lights(design).design
   expect arched.marks[4].shape.bounds().right.is_near(530.0, 0.01)
   expect missing_heads(arched).is_empty()
+}
+
+test "in any window, each head stands on two lines, and one press is enough" {
+  set_time_limit(3m)
+  design = bare_window(each(0..300))
+  if missing_heads(design).is_empty() { return }
+  arched = arch_the_lights(design).design
+  expect missing_heads(arched).is_empty()
+
+  (older, heads) = (arched.shapes()[..design.marks.size], arched.shapes()[design.marks.size..])
+  for box in heads.map(head => head.bounds()) {
+    for x in [box.left, box.right] {
+      expect older.any(other => ruled_distance(other, xy(x, box.bottom)) < 1.0)
+    }
+  }
 }
