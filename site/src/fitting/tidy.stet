@@ -4,6 +4,7 @@ import ../geometry/point { Point, xy }
 import ../geometry/shape { Arch, Bar, Ring, Shape, least_rise }
 import ./closeness { reach }
 import ./contacts { axis_of }
+import ./tie { ends, exact }
 
 // How far a mark may be from an axis or a division, and still have been meant to be on it.
 pub const stray = 20.0
@@ -16,7 +17,9 @@ pub fn tidied(shape: Shape, others: [Shape]) -> List<Shape> {
   twins = twin(shape, others).map(found => [found].list()) else []
   match shape {
     :ring(ring) => twins + [Shape.ring(tidy_ring(ring, others))]
-    :arch(arch) => twins + [Shape.arch(tidy_arch(arch, others))]
+    :arch(arch) => (twins + [Shape.arch(tidy_arch(arch, others))]).filter(
+      form => keeps_footing(shape, form, others)
+    )
     :bar(bar) if bar.is_upright() => {
       placed = placed_upright(bar, others)
       [:bar(leveled_upright(placed, others)), :bar(placed)]
@@ -114,6 +117,17 @@ fn placed_upright(bar: Bar, others: [Shape]) -> Bar {
 fn leveled_upright(bar: Bar, others: [Shape]) -> Bar {
   levels = uprights(others).map(other => other.from.y) + arches(others).map(arch => arch.spring)
   Bar { ..bar, from: xy(bar.from.x, snapped(bar.from.y, levels, stray) else bar.from.y) }
+}
+
+// Whether each foot that's already on another mark's line would still be on one.
+fn keeps_footing(arch: Shape, form: Shape, others: [Shape]) -> Bool {
+  [1, 2].all(
+    foot => not is_on_a_line(ends(arch)[foot], others) or is_on_a_line(ends(form)[foot], others)
+  )
+}
+
+fn is_on_a_line(point: Point, shapes: [Shape]) -> Bool {
+  shapes.any(shape => shape.outline().distance(point) < exact)
 }
 
 fn tidy_arch(drawn: Arch, others: [Shape]) -> Arch {
