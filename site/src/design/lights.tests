@@ -125,3 +125,16 @@ test "in any window, each head stands on two lines, and one press is enough" {
     }
   }
 }
+
+// A small window with an upright that stops in midair above the springing.
+fn small_window(x: F64, y: F64) -> List<Shape> {
+  [
+    Shape.arch(Arch { left: 0.0, right: 240.0, apex: 0.0, spring: 208.0, foot: 350.0 }),
+    Shape.bar(Bar { from: xy(120.0, 150.0), to: xy(120.0, 350.0) }),
+  ].map(shape => shape.moved(xy(x, y)))
+}
+
+test "a window under one that has its heads can still have its own" {
+  upper = arch_the_lights(steadily(small_window(40.0, 20.0))).design
+  expect missing_heads(steadily(small_window(40.0, 430.0), on: upper)).size == 2
+}
