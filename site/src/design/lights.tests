@@ -138,3 +138,20 @@ test "a window under one that has its heads can still have its own" {
   upper = arch_the_lights(steadily(small_window(40.0, 20.0))).design
   expect missing_heads(steadily(small_window(40.0, 430.0), on: upper)).size == 2
 }
+
+test "a window is arched the same wherever another stands, and whichever is arched first" {
+  (x, y) = each((40.0, 430.0), (50.0, 430.0), (160.0, 430.0), (360.0, 430.0), (360.0, 20.0))
+  (first, second) = each(
+    (small_window(40.0, 20.0), small_window(x, y)),
+    (small_window(x, y), small_window(40.0, 20.0)),
+  )
+  var design = steadily(first)
+  if each(true, false) { design = arch_the_lights(design).design }
+  together = arch_the_lights(steadily(second, on: design)).design.shapes()
+  expect together.size == 8
+  for window in [first, second] {
+    for alone in arch_the_lights(steadily(window)).design.shapes() {
+      expect together.any(shape => shape.difference(alone) < 1.0)
+    }
+  }
+}
