@@ -62,10 +62,11 @@ spec fn is_cut_from(shape: Shape, whole: Shape) -> Bool {
 
 fn cut_from_midair(bar: Bar, heads: [Mark], shapes: [Shape]) -> Bar? {
   if shapes.count(other => ends_on(bar, other)) != 1 { return none }
-  beside = try heads
+  heads
     .map(mark => mark.shape.bounds())
-    .first_where(box => bar.from.x == box.left or bar.from.x == box.right)
-  cut_down(bar, beside.bottom)
+    .filter(box => bar.from.x == box.left or bar.from.x == box.right)
+    .filter_map(box => cut_down(bar, box.bottom))
+    .first()
 }
 
 // `stumps` are the uprights that were in midair, as they've been cut.
@@ -100,7 +101,7 @@ fn heads_for(window: Arch, shapes: [Shape]) -> List<Arch> {
   lights = List
     .filled_by(lines.size - 1, i => (lines[i], lines[i + 1]))
     .filter(((left, right)) => right - left >= least_span)
-    .filter(((left, right)) => not shapes.any(shape => spans(shape, left, right)))
+    .filter(((left, right)) => not shapes.any(shape => spans(shape, window, left, right)))
 
   // The heads spring from one level, which is lowered until they're under the window's own arch and
   // clear the rings above them. If the window is too short for that, a wide light goes without.
@@ -122,8 +123,12 @@ fn head(left: F64, right: F64, spring: F64) -> Arch {
   Arch { left, right, apex: spring - equilateral_rise * (right - left), spring, foot: spring }
 }
 
-fn spans(shape: Shape, left: F64, right: F64) -> Bool {
-  shape is :arch(arch) and arch.left.is_near(left, 20.0) and arch.right.is_near(right, 20.0)
+fn spans(shape: Shape, window: Arch, left: F64, right: F64) -> Bool {
+  shape is :arch(arch)
+    and arch.left.is_near(left, 20.0)
+    and arch.right.is_near(right, 20.0)
+    and arch.apex < window.foot
+    and arch.foot > window.apex
 }
 
 fn is_clear_of_rings(arch: Arch, shapes: [Shape]) -> Bool {
