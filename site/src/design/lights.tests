@@ -111,6 +111,12 @@ test "a head isn't taken off the window's leg to mirror a narrower one" {
   expect missing_heads(arched).is_empty()
 }
 
+test "a head isn't stretched past its upright to mirror a wider one" {
+  design = steadily([tall_window, mullion(320.0, 530.0), mullion(each(345.0, 351.0), 470.0)])
+  shapes = arch_the_lights(design).design.shapes()
+  expect shapes[shapes.size - 1].bounds().left == shapes[2].bounds().left
+}
+
 test "in any window, each head stands on two lines, and one press is enough" {
   set_time_limit(3m)
   design = bare_window(each(0..300))
