@@ -119,15 +119,15 @@ fn leveled_upright(bar: Bar, others: [Shape]) -> Bar {
   Bar { ..bar, from: xy(bar.from.x, snapped(bar.from.y, levels, stray) else bar.from.y) }
 }
 
-// Whether each foot that's already on another mark's line would still be on one.
+// Whether each foot that's already on another mark's line would still be on that line.
 fn keeps_footing(arch: Shape, form: Shape, others: [Shape]) -> Bool {
-  [1, 2].all(
-    foot => not is_on_a_line(ends(arch)[foot], others) or is_on_a_line(ends(form)[foot], others)
-  )
-}
-
-fn is_on_a_line(point: Point, shapes: [Shape]) -> Bool {
-  shapes.any(shape => shape.outline().distance(point) < exact)
+  others
+    .map(other => other.outline())
+    .all(
+      line => [1, 2].all(
+        foot => line.distance(ends(arch)[foot]) >= exact or line.distance(ends(form)[foot]) < exact
+      )
+    )
 }
 
 fn tidy_arch(drawn: Arch, others: [Shape]) -> Arch {
