@@ -19,6 +19,15 @@ test "a rough arch is read as that arch" (
   has_sill: Bool,
   seed: u8,
 ) {
+  expect_arch_is_read(span, steep, leg, has_sill, seed)
+}
+
+test "a small arch is read as that arch, though its sill wobbles or its legs are short" {
+  (span, steep, leg, has_sill, seed) = each((60, 1, 0, true, 8), (70, 3, 6, false, 64))
+  expect_arch_is_read(span, steep, leg, has_sill, seed)
+}
+
+fn expect_arch_is_read(span: Int, steep: Int, leg: Int, has_sill: Bool, seed: Int) {
   width = F64(span)
   spring = 40.0 + width * (0.6 + F64(steep) / 200.0)
   meant = Arch {
