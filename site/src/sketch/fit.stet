@@ -103,7 +103,7 @@ pub fn fit_arch(points: [Point]) -> Arch? {
   closest = try arches.min_by(arch => misfit(few, arch))
 
   // The foot of an arc is so nearly upright that a wobble can make it look like a short leg.
-  best = if closest.foot - closest.spring < 0.22 * closest.span() { arches[0] } else { closest }
+  best = if closest.foot - closest.spring < 0.21 * closest.span() { arches[0] } else { closest }
   if misfit(few, best) < 0.13 * best.span() { Arch { ..best, has_sill: false } } else { none }
 }
 
@@ -136,11 +136,20 @@ fn has_square_foot(points: [Point], box: Bounds) -> Bool {
 
 // How far across the two legs are, judged low down but above any sill.
 fn legs(points: [Point], box: Bounds) -> (F64, F64) {
-  low = points.filter(point => 0.08 < (box.bottom - point.y) / box.height() < 0.35)
+  low = climbing(points).filter(point => 0.08 < (box.bottom - point.y) / box.height() < 0.35)
   on_left = low.filter(point => point.x < box.left + 0.3 * box.width())
   on_right = low.filter(point => point.x > box.right - 0.3 * box.width())
   (
     if on_left.is_empty() { box.left } else { stroke.centroid(on_left).x },
     if on_right.is_empty() { box.right } else { stroke.centroid(on_right).x },
   )
+}
+
+// The points at which a stroke runs more up or down than across, as no sill does, however it
+// wobbles.
+fn climbing(points: [Point]) -> List<Point> {
+  List.filled_by(points.size, i => i).filter_map(i => {
+    run = points[min(i + 1, points.size - 1)] - points[max(i - 1, 0)]
+    if run.y.abs() > run.x.abs() { points[i] } else { none }
+  })
 }
