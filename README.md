@@ -10,6 +10,24 @@ been tried in Chromium.
     stet test           # most of the page tests need Chromium
     stet prove
 
+## Questions for the owner
+
+The brief doesn't settle these. Each says what the page does today, and what it could do instead.
+
+1. **Should a design outlast being replaced?** A pattern or **New window** overwrites the one saved
+   design. Undo brings it back, but not after a reload, or a change in another tab. A saved design that
+   can't be read gives way to the sample without a word. The page could keep earlier designs, or ask.
+2. **Should arches and ribs be drawable inside a circle?** They look like scallops, so they're counted
+   as lobes, and a rose can't have arched petals. A pointed top could tell them apart.
+3. **Should a line that wasn't drawn attract other marks?** A sill, or a window's second leg, counts as
+   part of its arch. So a circle grows to touch a sill though it was far from every stroke.
+4. **Should a line ever hop over a small circle?** Only the start and the end of a fitting are compared,
+   so a leg that's tidied onto the window's can pass right over a circle under about 32 cm across.
+5. **Should lobes that are too small to see be refused?** With 20 in a circle that's 90 cm across, the
+   circle's own stone hides them, and only the glass shows the count.
+6. **Should an arch get a sill when its window is removed?** It only gets one once it's moved.
+7. **Should the keyboard draw and move marks?** It can do everything else.
+
 ## Using it
 
 Press **New window** and draw on the plaster floor, or press a pattern to watch one being sketched.
@@ -22,15 +40,18 @@ Press **New window** and draw on the plaster floor, or press a pattern to watch 
 | Scallops in a circle, all at once or a few at a time | A lobe for each. A whole ring of them starts the count again |
 | Scallops across the head of an arch, in one stroke | A cusped arch |
 
-Your strokes stay as red chalk, and a gold dot shows each place where two marks were made to touch.
+Your strokes stay as red chalk, but for legs that are joined to a head and scallops that are replaced.
+A gold dot shows each place where two marks were made to touch.
 Tap a mark to see its scallops numbered, to correct its lobes with − and +, or to mirror or remove it.
 **Move** drags a mark and whatever is in it. **Arch the lights** appears when uprights have no heads,
 and adds them, cutting down any upright that stopped in midair above them. If the upright in its mirror
-position ends on a circle above the heads' springing, that's cut down to the same level.
+position ends on a circle above the heads' springing, that's cut down to the same level. A light gets no
+head if it's under 30 cm wide, or so wide that its head can't fit under the window's arch.
 Escape abandons a stroke, and Ctrl+Z undoes one.
 
 **Build it** starts the crane, and the slider winds it to any stone. You can zoom the picture, and
-save it as an SVG file. The design is kept in the browser. Drawing needs a mouse, a pen or a finger.
+save it as an SVG file. The design is kept in the browser. Drawing and moving need a mouse, a pen or
+a finger.
 
 ## The rules that it keeps
 
@@ -45,6 +66,8 @@ One unit of the floor stands for a centimeter, and the floor is 6.4 m wide.
   The foil has an arc for each lobe, and is one of the lines of stone.
 - Only tested: finding the scallops in a stroke and the opening that they're in, that the lobes are even
   and touch their opening, and that the page draws them.
+- Finding them has limits. A whole ring of shallow scallops, such as 12 cm deep and 70 cm wide, is read
+  as a plain circle, and likewise in an arch. In an arch, a cusp right under the tip is often missed.
 
 **Marks are made to touch only when they were already close.** That's settled when the later of two is
 drawn: its recognized shape, before any tidying or fitting, has to be within 32 cm of the other as that
@@ -58,42 +81,48 @@ a record is judged as it stands.
   what it carries against what it leaves. None of them changes another pair's record, nor does removing
   a mark. They shift no other mark before the fitting, though a sill may go or an upright be cut.
 - Proved for each of those: two marks that are within 13 cm after the fitting were within 32 cm just
-  before it, and the fitting changes no position or size by more than 48 cm. The limits hold because
-  they're checked on every call: the solver only proposes, and if nothing that it proposes passes, the
-  marks stay as they were drawn.
+  before it, and the fitting changes no position or size by more than 48 cm, nor adds or removes a
+  sill. The limits hold because they're checked on every call: the solver only proposes, and if nothing
+  that it proposes passes, the marks stay as they were drawn.
 - Proved: a gap is the least between any line or arc of one mark and any of the other, with legs and
   sills included.
 - Only tested: where a mark's arcs lie and how far apart two lines or arcs are, which marks lie inside
-  one that's moved, that the record outlasts undo and a reload, recognizing a stroke, and that close
-  marks do come to touch.
+  one that's moved and that they keep their places in it, that the record outlasts undo and a reload,
+  recognizing a stroke, and that close marks do come to touch.
 
 **Fitting never pushes a circle through another mark.** A circle and another mark cross if either line
 cuts more than 1 cm through the other. Where you draw them crossing, a slight overlap becomes a touch
-and a large one stays.
+if it can. A large one stays, and may get deeper or shallower.
 - Proved for each stroke, move, mirror copy and press: two marks that cross after the fitting crossed
-  before it, with a new mark taken as it was drawn or dropped. That's checked on every call too. All the
-  heads from one press are one fitting. Every line and arc of a mark is tried against the 1 cm.
+  before it, with a new mark taken as it was drawn or dropped. An overlap of up to 13 cm, which their
+  stones hide, doesn't grow past 13 cm. That's checked on every call too. All the heads from one press
+  are one fitting. Every line and arc of a mark is tried against both depths.
 - Only tested: how near to a circle's center a line or arc comes, and how far from it it goes.
 
 When close marks can't all touch within these two rules, the nearest win, and the other gaps are left.
 That's only tested. It's proved that adding marks is never refused for it, but only because they're
-already there or the floor would be overfull. Telling that a mark is already there is only tested.
+already there or the floor would be overfull. It's also proved, by a check on every call, that a new
+mark doesn't end up lying along an older one, nor a moved mark along one that it left behind. Telling
+that one lies along another is only tested.
 
 **Joints between blocks never fall on a pointed tip.**
 - Proved: the middle of every joint is at least its stone's width and 14 cm more from the top of every
-  arch, from every cusp, and from each end and corner of every line of stone. That too is checked on
-  every call, and a joint that fails is left out. No joint is left out for any other reason, and each
-  bare stretch that's found is offered one, if it's 5 cm long (or 90 cm on a foil).
+  arch, from every cusp, and from each end and corner of every line of stone. However sharp a corner of
+  its own line is, a joint is never where the two sides are still within a stone's width. That too is
+  checked on every call, and a joint that fails is left out. No joint is left out for any other reason,
+  and each bare stretch that's found is offered one, if it's 5 cm long (or 90 cm on a foil).
 - Proved: the stones have those joints and no others. A line of stone is cut only at their distances
   along it, which is where their middles are, and the lines for the page to draw go through those
   middles.
 - Only tested: laying out the lines of stone, and so that a surround's top, a sill's corners and a bar's
   ends are among their ends and corners. Also finding the bare stretches, and so that there are joints
   at all, that a piece ends at the distance that was asked for, that the pieces add up to the lines,
-  and that the page draws the joints that it's given.
+  and that the page draws the joints that it's given. So is keeping joints out of the point where two
+  separate lines cross or run together, from which they stay only a stone's width.
 
 It's also proved that the stone on the crane's hook is always the first one that isn't yet set. The
-page's controls, saving, undo and which uprights are cut down are only tested.
+page's controls, saving, undo, where the heads of lights go and which uprights are cut down are only
+tested.
 
 The proofs are about calls that return, and take the arithmetic of lines and arcs as it is. Gaps and
 crossings are tested against a ruler that shares no code with the program (geometry/helpers.tests).
@@ -103,10 +132,12 @@ only tested, on generated doodles.
 ## What the brief left open
 
 - Every arch is pointed, so a round one is given a tip.
-- A small closed circle in a circle is another circle, and not a lobe. One or two scallops give one or
-  two lobes.
+- A small closed circle in a circle is another circle, and not a lobe. Under 24 cm across, it's refused.
+  Going over a circle's own line adds nothing. One or two scallops give one or two lobes.
 - A mark that's nearly centered, nearly level with a neighbor or nearly the mirror image of another is
-  made exactly so, within the rule about touching.
+  made exactly so, within the rule about touching. An arch's foot is never tidied off a line that it's
+  exactly on. A moved mark that carries others is only shifted, along with them, and the chalk stays
+  where it was dropped.
 - An upright within 20 cm of another's mirror position counts as its twin.
 - A sill counts as part of the arch that was drawn or dropped. An arch that's moved out of its window is
   given one, unless that would touch a mark that it carries and wasn't close to.
