@@ -1,6 +1,10 @@
 // Page tests of the list of earlier windows.
+import json
+import random
 import test_tabs { BrowserTab, css, open_tab, wait }
+import ./design/design { Design }
 import ./design/helpers as sketches { circle, tall_window }
+import ./geometry/point { xy }
 import ./helpers { mark_count, note, open_empty_floor, sketch }
 
 with test_tabs
@@ -54,4 +58,48 @@ test "a window outlasts a look at two patterns and a reload, and comes back exac
 
   tab.click("Undo")
   expect mark_count(tab) == 5 and picture_count(tab) == 1 and tab.is_disabled("Undo")
+}
+
+fn saved_design(tab: BrowserTab) -> Design {
+  json.decode<Design>(tab.stored(:local, "design") else "")
+}
+
+fn lines_of(design: Design) -> Text { design.shapes().map(shape => shape.outline().svg()).join("") }
+
+test "whatever is pressed in two tabs, each window that was replaced is listed and comes back" {
+  set_time_limit(3m)
+  var dice = random.new(each(0..4))
+  tabs = [open_empty_floor(), open_tab("/")]
+  tabs[1].set_frame_rate(4)
+  var model = List<Design>(), unlisted: List<Design> = [Design()]
+  for _ in 0..30 {
+    (tab, deed) = (tabs[dice.below(2)], dice.below(12))
+    before = saved_design(tab)
+    match deed {
+      0..=3 => {
+        x = 40.0 + 280.0 * F64(dice.below(3))
+        sketch(tab, [xy(x, 30.0), xy(x, 200.0)])
+      }
+      4 | 5 => if not before.marks.is_empty() { tab.click("New window") }
+      6 => {
+        tab.click("Two lights")
+        unlisted.push(saved_design(tab))
+      }
+      7 | 8 => if not model.is_empty() {
+        at = dice.below(model.size)
+        press_picture(tab, at)
+        expect saved_design(tab) == model[at]
+      }
+      9 => tab.press("ctrl+z")
+      10 => tab.press("ctrl+y")
+      else => tab.reload()
+    }
+
+    wait(600ms)
+    if 4 <= deed <= 8 and saved_design(tab) != before and not unlisted.has(before) {
+      model = [before] + model.filter(design => design != before)
+    }
+
+    for each_tab in tabs { expect pictures(each_tab) == model.map(lines_of) }
+  }
 }
