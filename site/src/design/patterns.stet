@@ -37,6 +37,15 @@ pub fn Pattern.steps(self) -> List<Step> {
 
 pub fn Pattern.design(self) -> Design { @steps().last()?.change.design else Design() }
 
+// Whether a design is one of the patterns, unchanged. Sketching one takes a while, so their lobes
+// are compared first.
+pub fn is_a_pattern(design: Design) -> Bool {
+  lobes = design.marks.map(mark => mark.ornament.lobes)
+  Pattern.all.any(
+    pattern => parts_of(pattern).map(part => part.lobes) == lobes and pattern.design() == design
+  )
+}
+
 // The lines to sketch: first the shapes, and then their scallops. With an `inset`, each circle
 // falls a little short of its neighbors, and the scallops short of their opening.
 pub fn Pattern.outlines(self, inset: F64 = 0.0) -> List<Outline> {
