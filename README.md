@@ -53,9 +53,23 @@ Escape abandons a stroke, and Ctrl+Z undoes one.
 save it as an SVG file. The design is kept in the browser. Drawing and moving need a mouse, a pen or
 a finger.
 
+A design that a pattern or **New window** replaces goes to the front of **Earlier windows**, unless it's
+an empty floor or an unchanged pattern. Press its picture to put it back on the floor, which is one step
+to undo. It stays listed, and what it replaces is kept in the same way. Undo and redo never change the
+list, which all tabs share.
+
 ## The rules that it keeps
 
 One unit of the floor stands for a centimeter, and the floor is 6.4 m wide.
+
+**A window is never lost by being replaced.** It comes back exactly as it was left, until 20 newer ones
+are listed. So if you press the oldest of 20, and what it replaces is new to the list, the oldest makes
+way for that. It's on the floor by then, and is listed again when it's replaced.
+- Proved: of the windows that are kept, the list has at most 20, with the newest first and no design
+  twice. A design is only left out if 20 are listed that are at least as new.
+- Only tested: that the page keeps each design that it replaces, in front of the rest, and deletes only
+  what isn't listed. So is telling an unchanged pattern, that a window comes back exactly, and that one
+  that can't be read doesn't cost the others.
 
 **An ornament gets exactly the lobes that were counted, and the count can be corrected.**
 - Proved: an opening has one lobe for each scallop that was counted unless it has been corrected, and
@@ -156,7 +170,7 @@ Everything is in site/src. Only ui/ and app.stet have vars or views.
 | geometry | Lines, arcs, shapes and foils |
 | sketch | Recognizes a stroke, and counts scallops |
 | fitting | Tidies a mark, solves for the sizes at which neighbors touch, and checks the rules |
-| design | The marks, each way to change them, and the pattern book |
+| design | The marks, each way to change them, the pattern book, and which earlier windows are listed |
 | masonry | Courses, joints, stones, glass and the crane's movements |
 | ui | The page's state and pictures |
 

@@ -28,7 +28,8 @@ body { background: var(--night) }
 .masthead h1 { margin: 0; font-size: 1.7rem; font-weight: 500; color: var(--plaster) }
 .masthead p { margin: 0; font: italic 1.05rem var(--font-heading); color: var(--muted-foreground) }
 
-.workshop { display: grid; grid-template-columns: 5.6rem 80fr 106fr; gap: 1rem; margin-top: 0.4rem }
+.workshop { display: grid; grid-template: auto 1fr / 5.6rem 80fr 106fr; gap: 0 1rem; margin-top: 0.4rem }
+.patterns, .bench { grid-row: span 2 }
 .workshop > section { display: flex; flex-direction: column; gap: 0.5rem; min-width: 0 }
 .tools { display: flex; align-items: center; gap: 0.4rem; min-height: 2.4rem }
 .tools .end, .inspector .end { margin-inline-start: auto }
@@ -44,7 +45,7 @@ body { background: var(--night) }
 .patterns h2 { display: flex; align-items: center; justify-content: center; min-height: 2.4rem; margin: 0; font-size: 1rem; font-weight: 500 }
 .patterns > div { display: flex; flex-direction: column; gap: 0.4rem }
 
-.patterns button {
+.patterns button, .earlier button {
   display: grid;
   justify-items: center;
   gap: 0.2rem;
@@ -56,8 +57,18 @@ body { background: var(--night) }
   white-space: nowrap;
 }
 
-.patterns button:hover { background: #302a39; color: var(--gold) }
+.patterns button:hover, .earlier button:hover { background: #302a39; color: var(--gold) }
 .patterns svg { width: auto; height: clamp(2.6rem, 9.5dvh, 5.6rem); fill: none; stroke: currentColor; stroke-width: 10 }
+
+/* The earlier windows are in a row under the building site, so nothing shifts when they appear. */
+
+.workshop > .earlier { grid-area: 2 / 3; flex-direction: row; align-items: center; align-self: start }
+.earlier h2 { flex: 0 0 min-content; margin: 0; font-size: 1rem; font-weight: 500; line-height: 1.2 }
+.earlier ol { display: flex; gap: 0.3rem; min-width: 0; margin: 0; padding: 4px; list-style: none; overflow-x: auto; scrollbar-width: thin }
+.earlier li { flex: none; margin: 0 }
+.earlier button { padding: 0.15rem }
+.earlier svg { width: 2.8rem; height: 3.5rem; fill: none; stroke: currentColor; stroke-width: 14 }
+.earlier .lobes { stroke-width: 9 }
 
 /* The tracing floor */
 
@@ -111,7 +122,8 @@ body { background: var(--night) }
 @media (max-width: 56rem) {
   .page { max-width: 34rem; padding: 0.6rem 0.6rem 1.5rem }
   .masthead h1 { font-size: 1.5rem }
-  .workshop { grid-template-columns: minmax(0, 1fr); gap: 0.7rem }
+  .workshop { grid-template: none / minmax(0, 1fr); gap: 0.7rem }
+  .patterns, .bench, .workshop > .earlier { grid-area: auto }
   .patterns h2 { display: none }
   .patterns > div { flex-direction: row; gap: 0.3rem }
   .patterns button { flex: 1 1 0; min-width: 0; font-size: 0.66rem }

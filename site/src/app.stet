@@ -6,6 +6,7 @@ import ./design/lights { arch_the_lights }
 import ./design/pen { add_marks }
 import ./ui/bench { Bench }
 import ./ui/building_site { BuildingSite }
+import ./ui/earlier_windows { EarlierWindows }
 import ./ui/floor
 import ./ui/pattern_book { PatternBook }
 import ./ui/studio
@@ -49,6 +50,7 @@ view Page() {
     <main class="workshop">
       <PatternBook/>
       <Bench/>
+      <EarlierWindows/>
       <BuildingSite/>
     </main>
     <Tooltips/>

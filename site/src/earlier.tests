@@ -3,7 +3,7 @@ import json
 import random
 import test_tabs { BrowserTab, css, open_tab, wait }
 import ./design/design { Design }
-import ./design/helpers as sketches { circle, tall_window }
+import ./design/helpers as sketches { circle, steadily, tall_window, three_circles }
 import ./geometry/point { xy }
 import ./helpers { mark_count, note, open_empty_floor, sketch }
 
@@ -102,4 +102,103 @@ test "whatever is pressed in two tabs, each window that was replaced is listed a
 
     for each_tab in tabs { expect pictures(each_tab) == model.map(lines_of) }
   }
+}
+
+test "a window that's replaced again moves to the front, and a changed one is listed beside it" {
+  set_time_limit(2m)
+  tab = open_my_window()
+  window = floor_lines(tab)
+  tab.click("New window")
+  sketch(tab, circle(200.0, 400.0, 60.0).outline().points(10.0))
+  ring = floor_lines(tab)
+  press_picture(tab, 0)
+  expect pictures(tab) == [ring, window]
+  tab.click("New window")
+  expect pictures(tab) == [window, ring]
+
+  press_picture(tab, 1)
+  tab.type("Chosen mark", "1. Roundel")
+  for _ in 0..3 { tab.click("More lobes") }
+  tab.click("Rose")
+  expect pictures(tab) == [ring, window, ring]
+  expect paths(tab, ".earlier li", ".lobes").map(path => path.is_empty()) == [false, false, true]
+  expect tab.attribute(css(".earlier li:first-child button"), "aria-label")
+    == "Earlier window 1: Trefoil, 1.20 m across"
+}
+
+fn roundel(radius: Int) -> Design { steadily([circle(320.0, 400.0, F64(radius))]) }
+
+// It's quicker than drawing, and looks to the page like another tab's work.
+fn put_on_floor(tab: BrowserTab, design: Design) {
+  tab.store(:local, "design", json.encode(design))
+}
+
+// Circles with radii of 50, 60 and so on have each been replaced by a new window.
+fn open_with_circles(count: Int) -> BrowserTab {
+  tab = open_empty_floor()
+  for i in 0..count {
+    put_on_floor(tab, roundel(50 + 10 * i))
+    tab.click("New window")
+  }
+
+  tab
+}
+
+test "the list has the newest twenty, also after a reload and in a second tab" {
+  set_time_limit(2m)
+  tab = open_with_circles(21)
+  newest = List.filled_by(20, i => lines_of(roundel(250 - 10 * i)))
+  expect pictures(tab) == newest
+  tab.reload()
+  expect pictures(tab) == newest and pictures(open_tab("/")) == newest
+}
+
+test "the oldest of twenty can be brought back, though what it replaces takes its place" {
+  set_time_limit(2m)
+  tab = open_with_circles(20)
+  put_on_floor(tab, roundel(250))
+  press_picture(tab, 19)
+  expect saved_design(tab) == roundel(50)
+  expect pictures(tab) == List.filled_by(20, i => lines_of(roundel(250 - 10 * i)))
+  tab.click("New window")
+  expect pictures(tab)[0] == lines_of(roundel(50)) and picture_count(tab) == 20
+}
+
+test "an earlier window that can't be read doesn't cost the others" {
+  tab = open_with_circles(2)
+  damaged = `{"id":"a","replaced_at":1,"design":{"marks":[{"shape":{"ring":{"radius":-5}}}]}}`
+  tab.store_file("earlier/a", each("nonsense", damaged).bytes)
+  tab.reload()
+  put_on_floor(tab, roundel(70))
+  tab.click("New window")
+  tab.reload()
+  expect pictures(tab) == [70, 60, 50].map(radius => lines_of(roundel(radius)))
+}
+
+test "in a window that's brought back, circles that were drawn apart still stay apart" {
+  tab = open_empty_floor()
+  put_on_floor(tab, steadily(three_circles(225.0, 335.0)))
+  tab.click("New window")
+  tab.reload()
+  press_picture(tab, 0)
+  tab.click("Arch the lights")
+  shapes = saved_design(tab).shapes()
+  expect shapes.size == 9 and shapes[4].gap(shapes[5]) > 13.0
+}
+
+test "a full list works by keyboard, and fits a laptop and a phone" {
+  set_time_limit(2m)
+  tab = open_with_circles(20)
+  expect tab.bounding_box(css(".page")).height <= 800.0
+  tab.focus(css(".earlier li:first-child button"))
+  for key in ["tab", "enter"] { tab.press(key) }
+  expect saved_design(tab) == roundel(230)
+  expect tab.is_focused(css(".earlier li:nth-child(2) button"))
+
+  tab.resize(360, 740)
+  expect not tab.overflows_horizontally(css("html"))
+  last = css(".earlier li:last-child button")
+  expect tab.bounding_box(last).width >= 44.0
+  tab.tap(last)
+  expect saved_design(tab) == roundel(50)
 }

@@ -3,7 +3,7 @@ import ../fitting/contacts { touch_points }
 import ../geometry/foil { max_lobes }
 import ../geometry/shape { Shape }
 import ./change { Change }
-import ./design { Mark, max_marks }
+import ./design { Design, Mark, max_marks }
 import ./pen { Refusal }
 
 pub fn name(mark: Mark) -> Text {
@@ -68,6 +68,13 @@ fn lobe_news(mark: Mark) -> Text {
   } else {
     "{name(mark)}: {counted} counted. If that's wrong, press − or +."
   }
+}
+
+// Enough to tell one design from another without seeing them.
+pub fn contents(design: Design) -> Text {
+  first = design.marks.first() else return "No marks"
+  others = (design.marks.size - 1).with_noun("other mark", "other marks")
+  "{name(first)}, {size(first.shape)}{if design.marks.size > 1 { ", and {others}" } else { "" }}"
 }
 
 pub fn news(change: Change) -> Text {

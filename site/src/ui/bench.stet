@@ -5,7 +5,7 @@ import ./inspector { Inspector }
 import ./studio
 
 pub view Bench() {
-  <section aria-label="Drawing">
+  <section class="bench" aria-label="Drawing">
     <FloorTools/>
     <div class="easel">
       <Floor/>

@@ -10,6 +10,7 @@ import ../design/pen
 import ../design/words
 import ../geometry/foil { LobeCount }
 import ../geometry/point { Point }
+import ./archive
 import ./playback
 
 const first_hint = "Draw a tall pointed arch to begin. Rough is fine."
@@ -86,15 +87,16 @@ pub fn remove() {
 
 pub fn sketch_pattern(pattern: Pattern) {
   steps = pattern.steps()
-  keep(steps.last()?.change.design else Design())
-  forget()
+  replace_with(steps.last()?.change.design else Design())
   say("{pattern.title}, from {steps.size} rough strokes. Draw on it, or undo to go back.")
   playback.show_sketching(steps)
 }
 
-pub fn clear() {
-  keep(Design())
-  forget()
+pub fn clear() { replace_with(Design()) }
+
+pub fn bring_back(window: Design) {
+  replace_with(window)
+  say("An earlier window is back on the floor. Draw on it, or undo to go back.")
 }
 
 pub fn undo() {
@@ -115,6 +117,13 @@ fn accept(change: Change) {
   keep(change.design)
   @chosen = change.at
   say(words.news(change))
+}
+
+// Puts another design on the floor, and the one that was there among the earlier windows.
+fn replace_with(next: Design) {
+  if next != @design { archive.add(@design) }
+  keep(next)
+  forget()
 }
 
 // Saves a design as one step that can be undone.
