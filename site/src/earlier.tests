@@ -1,7 +1,7 @@
 // Page tests of the list of earlier windows.
 import json
 import random
-import test_tabs { BrowserTab, css, open_tab, wait }
+import test_tabs { BrowserTab, css, open_tab, role, wait }
 import ./design/design { Design }
 import ./design/helpers as sketches { circle, steadily, tall_window, three_circles }
 import ./geometry/point { xy }
@@ -201,4 +201,35 @@ test "a full list works by keyboard, and fits a laptop and a phone" {
   expect tab.bounding_box(last).width >= 44.0
   tab.tap(last)
   expect saved_design(tab) == roundel(50)
+}
+
+const unstored = "The browser won't store the window that was replaced"
+
+test "a window that the browser won't list isn't overwritten, and the page says so" {
+  tab = open_with_circles(1)
+  put_on_floor(tab, roundel(60))
+  tab.set_storage_full(true)
+  tab.click(each("New window", "Rose", css(".earlier button")))
+  expect tab.has_text(role(:alert), unstored) and picture_count(tab) == 2
+  sketch(tab, [xy(20.0, 30.0), xy(20.0, 200.0)])
+  expect saved_design(tab) == roundel(60)
+
+  // Once there's room, the next change saves both.
+  tab.set_storage_full(false)
+  sketch(tab, [xy(620.0, 30.0), xy(620.0, 200.0)])
+  expect not tab.has_text(css("body"), unstored)
+  floor = floor_lines(tab)
+  tab.reload()
+  expect floor_lines(tab) == floor and pictures(tab) == [60, 50].map(r => lines_of(roundel(r)))
+}
+
+test "a window that was replaced while storage was full isn't lost to the next stroke" {
+  tab = open_empty_floor()
+  put_on_floor(tab, roundel(60))
+  tab.set_storage_full(true)
+  tab.click("New window")
+  tab.set_storage_full(false)
+  sketch(tab, [xy(20.0, 30.0), xy(20.0, 200.0)])
+  tab.reload()
+  expect mark_count(tab) == 1 and pictures(tab) == [lines_of(roundel(60))]
 }
