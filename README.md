@@ -64,12 +64,14 @@ One unit of the floor stands for a centimeter, and the floor is 6.4 m wide.
 
 **A window is never lost by being replaced.** It comes back exactly as it was left, until 20 newer ones
 are listed. So if you press the oldest of 20, and what it replaces is new to the list, the oldest makes
-way for that. It's on the floor by then, and is listed again when it's replaced.
+way for that. It's on the floor by then, and is listed again when it's replaced. If the browser
+won't store a replaced window, the page says so, and tries again at each change. You can go on drawing,
+but until then nothing is saved over that window, so a reload puts it back on the floor.
 - Proved: of the windows that are kept, the list has at most 20, with the newest first and no design
   twice. A design is only left out if 20 are listed that are at least as new.
 - Only tested: that the page keeps each design that it replaces, in front of the rest, and deletes only
-  what isn't listed. So is telling an unchanged pattern, that a window comes back exactly, and that one
-  that can't be read doesn't cost the others.
+  what isn't listed. So is telling an unchanged pattern, that a window comes back exactly, that one that
+  can't be read doesn't cost the others, and what happens when storage is full.
 
 **An ornament gets exactly the lobes that were counted, and the count can be corrected.**
 - Proved: an opening has one lobe for each scallop that was counted unless it has been corrected, and

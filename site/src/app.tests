@@ -103,12 +103,12 @@ test "a second finger doesn't spoil a stroke, and an interrupted one leaves no m
   expect tab.count(css(".chalk")) == 0 and mark_count(tab) == 1
 }
 
-test "drawing goes on when nothing more can be saved" {
+test "drawing goes on when nothing more can be saved, and the page says so" {
   tab = open_empty_floor()
   tab.set_storage_full(true)
   sketch(tab, rough_window)
   sketch(tab, rough_circle(320.0, 250.0, 60.0))
-  expect mark_count(tab) == 2
+  expect mark_count(tab) == 2 and tab.is_visible("Your changes couldn't be saved on this device.")
 }
 
 test "the first visit shows a finished window, which comes back if clearing it is undone" {

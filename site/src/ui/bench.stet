@@ -1,5 +1,6 @@
 // The tracing floor, with the tools round it.
 import icons { Icon }
+import ./archive
 import ./floor { Floor }
 import ./inspector { Inspector }
 import ./studio
@@ -22,6 +23,11 @@ pub view Bench() {
     </div>
     <Inspector/>
     <p class="note" class.refused={studio.has_refused} role="status">{studio.note}</p>
+    if archive.has_failed {
+      <p class="alert warning" role="alert">
+        "The browser won't store the window that was replaced. Until it does, nothing new is saved."
+      </p>
+    }
   </section>
 }
 

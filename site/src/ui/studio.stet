@@ -19,8 +19,11 @@ const later_hint = "The red chalk is the sketch. Draw on it, or press New window
 var history = History<Design>.new(max_steps: 200)
 live saved = storage.slot("design", Design(), on.outside_change: start_afresh())
 
+// The design on the floor, while the one that it replaced has yet to be stored in the archive.
+var waiting: Design? = none
+
 // A first visit starts with a finished window, which shows what the pen can do.
-pub live design = @saved.found else Pattern.great_window.design()
+pub live design = @waiting else (@saved.found else Pattern.great_window.design())
 pub live shown = playback.design else @design
 pub live has_bare_lights = not lights.missing_heads(@design).is_empty()
 pub live can_undo = @history.can_undo()
@@ -102,14 +105,14 @@ pub fn bring_back(window: Design) {
 pub fn undo() {
   var earlier = copy @design
   if not @history.undo(edit earlier) { return }
-  @saved.set(earlier)
+  save(earlier)
   forget()
 }
 
 pub fn redo() {
   var later = copy @design
   if not @history.redo(edit later) { return }
-  @saved.set(later)
+  save(later)
   forget()
 }
 
@@ -130,7 +133,25 @@ fn replace_with(next: Design) {
 fn keep(next: Design) {
   if next == @design { return }
   @history.record(@design)
-  @saved.set(next)
+  save(next)
+}
+
+// The saved design may be the only stored copy of a window that has been replaced, so it isn't
+// overwritten until the archive has that.
+fn save(next: Design) {
+  if archive.is_saved {
+    @saved.set(next)
+    @waiting = none
+  } else {
+    @waiting = next
+    archive.try_again()
+  }
+}
+
+task save_when_archived {
+  run while archive.is_saved and @waiting is not none
+
+  if @waiting is some(next) { save(next) }
 }
 
 fn say(text: Text?) {
@@ -153,5 +174,6 @@ fn forget() {
 // Another tab has changed the design, and undoing a step from here would erase its work.
 fn start_afresh() {
   @history.clear()
+  @waiting = none
   forget()
 }
