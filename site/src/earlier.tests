@@ -233,3 +233,20 @@ test "a window that was replaced while storage was full isn't lost to the next s
   tab.reload()
   expect mark_count(tab) == 1 and pictures(tab) == [lines_of(roundel(60))]
 }
+
+test "if the saved design can't be read, the note says so, and an earlier window still opens" {
+  set_time_limit(2m)
+  tab = open_my_window()
+  window = saved_design(tab)
+  tab.click("Rose")
+  tab.click("Two lights")
+  tab.reload()
+  tab.store(:local, "design", "nonsense")
+  tab.reload()
+  expect mark_count(tab) == 13 and note(tab).starts_with("The saved design couldn't be read")
+
+  press_picture(tab, 0)
+  expect saved_design(tab) == window and picture_count(tab) == 1
+  tab.click("New window")
+  expect note(tab).starts_with("Draw a tall pointed arch")
+}
