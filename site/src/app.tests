@@ -114,6 +114,7 @@ test "drawing goes on when nothing more can be saved, and the page says so" {
 test "the first visit shows a finished window, which comes back if clearing it is undone" {
   tab = open_tab("/")
   expect mark_count(tab) == 13 and tab.count(css(".foil")) == 7
+  expect note(tab).starts_with("The red chalk is the sketch.")
   tab.click("New window")
   expect mark_count(tab) == 0
   tab.click("Undo")
@@ -157,11 +158,17 @@ test "the page fits a phone, and a laptop without scrolling" {
   expect not tab.overflows_horizontally(css("html"))
 }
 
-test "a saved design that's damaged gives way to the sample" {
+test "however a saved design is damaged, it gives way to the sample, and the note says why" {
   tab = open_empty_floor()
-  tab.store(:local, "design", `{"marks":[{"shape":{"ring":{"center":{"x":1,"y":1},"radius":-5}}}]}`)
-  tab.reload()
-  expect mark_count(tab) == 13
+  unsound = `{"marks":[{"shape":{"ring":{"center":{"x":1,"y":1},"radius":-5}}}]}`
+  tab.store(:local, "design", each(unsound, unsound[..30], "", "[]", `{"marks":3}`))
+  if each(true, false) { tab.reload() }
+  expect mark_count(tab) == 13 and note(tab).starts_with("The saved design couldn't be read")
+
+  // The note is only about the sample, even if nothing can be saved in the damaged design's place.
+  tab.set_storage_full(each(true, false))
+  tab.click("New window")
+  expect note(tab).starts_with("Draw a tall pointed arch")
 }
 
 test "nothing breaks when the controls are pressed at random" {
