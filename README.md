@@ -50,8 +50,8 @@ head if it's under 30 cm wide, or so wide that its head can't fit under the wind
 Escape abandons a stroke, and Ctrl+Z undoes one.
 
 **Build it** starts the crane, and the slider winds it to any stone. You can zoom the picture, and
-save it as an SVG file. The design is kept in the browser. Drawing and moving need a mouse, a pen or
-a finger.
+save it as an SVG file. The design is kept in the browser. If it can't be read, the sample is shown, and
+the note says why. Drawing and moving need a mouse, a pen or a finger. The keyboard can do all the rest.
 
 A design that a pattern or **New window** replaces goes to the front of **Earlier windows**, unless it's
 an empty floor or an unchanged pattern. Press its picture to put it back on the floor, which is one step

@@ -15,6 +15,7 @@ import ./playback
 
 const first_hint = "Draw a tall pointed arch to begin. Rough is fine."
 const later_hint = "The red chalk is the sketch. Draw on it, or press New window to start your own."
+const unreadable_hint = "The saved design couldn't be read, so this is the sample."
 
 var history = History<Design>.new(max_steps: 200)
 live saved = storage.slot("design", Design(), on.outside_change: start_afresh())
@@ -37,7 +38,15 @@ pub live chosen_mark = @design.marks.get(@chosen else -1)
 var said: Text? = none
 pub var has_refused = false
 
-pub live note = @said else (if @design.marks.is_empty() { first_hint } else { later_hint })
+pub live note = @said else @hint
+
+live hint = if @saved.is_unreadable and @saved.found is none {
+  unreadable_hint
+} else if @design.marks.is_empty() {
+  first_hint
+} else {
+  later_hint
+}
 
 pub fn draw(rough: [Point]) {
   change = pen.draw(@design, rough) catch refusal { return refuse(refusal) }
