@@ -161,3 +161,16 @@ test "a window is arched the same wherever another stands, and whichever is arch
     }
   }
 }
+
+fn spring_of(shape: Shape) -> F64 {
+  :arch(arch) = shape else panic("it isn't an arch")
+  arch.spring
+}
+
+test "the four heads of a symmetrical window spring from one level" {
+  bars = [215.0, 320.0, 425.0].map(x => mullion(x, 150.0))
+  design = steadily([tall_window, circle(320.0, 265.0, 95.0)] + bars)
+  heads = arch_the_lights(design).design.shapes()[5..]
+  expect heads.size == 4 and heads.all(head => spring_of(head) == spring_of(heads[0]))
+  expect heads[0].mirrored(320.0).difference(heads[3]) < 0.01
+}
