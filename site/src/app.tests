@@ -162,7 +162,10 @@ test "however a saved design is damaged, it gives way to the sample, and the not
   tab = open_empty_floor()
   unsound = `{"marks":[{"shape":{"ring":{"center":{"x":1,"y":1},"radius":-5}}}]}`
   tab.store(:local, "design", each(unsound, unsound[..30], "", "[]", `{"marks":3}`))
-  if each(true, false) { tab.reload() }
+
+  // A tab that's open goes on with the design that it had.
+  expect mark_count(tab) == 0 and note(tab).starts_with("Draw a tall pointed arch")
+  tab.reload()
   expect mark_count(tab) == 13 and note(tab).starts_with("The saved design couldn't be read")
 
   // The note is only about the sample, even if nothing can be saved in the damaged design's place.
