@@ -11,13 +11,15 @@ import ./pen { add_marks }
 pub fn missing_heads(design: Design) -> List<Mark> {
   claim every head in result { head.shape is :arch(_) and head.ornament.lobes == 0 }
 
-  shapes = design.shapes()
-  var heads = List<Arch>()
-  for shape in windows(shapes) {
-    if shape is :arch(window) { heads.append(heads_for(window, shapes)) }
-  }
+  rows_of_heads(design.shapes())
+    .flat_map(row => row.filter_map(head => SoundShape.of(:arch(head))))
+    .map(shape => Mark { shape })
+}
 
-  heads.filter_map(head => SoundShape.of(:arch(head))).map(shape => Mark { shape })
+// The heads that each window lacks.
+fn rows_of_heads(shapes: [Shape]) -> List<List<Arch>> {
+  windows(shapes)
+    .filter_map(shape => if shape is :arch(window) { heads_for(window, shapes) } else { none })
 }
 
 // Adds the missing heads. An upright that stopped in midair above them is cut down to meet them,
@@ -39,6 +41,8 @@ pub fn arch_the_lights(design: Design) -> Change {
     }
   }
 
+  claim if succeeds { has_level_heads(result, design) }
+
   (heads, shapes) = (missing_heads(design), design.shapes())
   stumps = uprights(shapes).filter_map(bar => cut_from_midair(bar, heads, shapes))
   marks = design.marks.map(mark => {
@@ -51,6 +55,24 @@ pub fn arch_the_lights(design: Design) -> Change {
 
   // Only rounding could bring a shorter upright nearer to a mark, and then nothing is cut.
   add_marks(design.redrawn(marks) else design, heads)
+}
+
+// Whether the heads that a press has added to each window of the design spring from one level.
+fn has_level_heads(change: Change, design: Design) -> Bool {
+  rows_of_heads(design.shapes()).all(row => is_level(row, change))
+}
+
+fn is_level(row: [Arch], change: Change) -> Bool {
+  every i in change.kept.size..change.as_drawn.size {
+    every j in change.kept.size..i {
+      not (is_in_row(change.as_drawn[i], row) and is_in_row(change.as_drawn[j], row))
+        or change.design.marks[i].shape.springing() == change.design.marks[j].shape.springing()
+    }
+  }
+}
+
+fn is_in_row(shape: Shape, row: [Arch]) -> Bool {
+  shape is :arch(arch) and row.any(head => head.left == arch.left and head.spring == arch.spring)
 }
 
 spec fn is_cut_from(shape: Shape, whole: Shape) -> Bool {

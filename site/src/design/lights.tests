@@ -174,3 +174,32 @@ test "the four heads of a symmetrical window spring from one level" {
   expect heads.size == 4 and heads.all(head => spring_of(head) == spring_of(heads[0]))
   expect heads[0].mirrored(320.0).difference(heads[3]) < 0.01
 }
+
+// Uprights that run up past the springing to the window's arch leave the heads free to slide.
+fn window_with_tall_uprights(seed: Int) -> Design {
+  var dice = random.new(u64.wrap(seed))
+  count = 2 + dice.below(3)
+  bars = List.filled_by(count, i => mullion(110.0 + 420.0 * F64(i + 1) / F64(count + 1), 150.0))
+  ring =
+    circle(290.0 + 60.0 * dice.float(), 230.0 + 70.0 * dice.float(), 70.0 + 30.0 * dice.float())
+  steadily([tall_window, ring] + bars)
+}
+
+test "in any window, the heads from one press spring from one level" {
+  set_time_limit(3m)
+  seed = each(0..150)
+  for design in [window_with_tall_uprights(seed), bare_window(seed)] {
+    if missing_heads(design).is_empty() { continue }
+    heads = arch_the_lights(design).design.shapes()[design.marks.size..]
+    expect heads.all(head => spring_of(head) == spring_of(heads[0]))
+  }
+}
+
+test "heads are still brought level with one that was drawn by hand, if they all can be" {
+  drawn = Shape.arch(Arch { left: 110.0, right: 250.0, apex: 349.0, spring: 470.0, foot: 470.0 })
+  bars = [250.0, 390.0].map(x => mullion(x, 445.0))
+  shapes = [tall_window, drawn] + bars
+  marks = shapes.filter_map(shape => SoundShape.of(shape)).map(shape => Mark { shape })
+  design = Design().redrawn(marks) else panic("they're all new")
+  expect arch_the_lights(design).design.shapes()[4..].map(spring_of) == [470.0, 470.0]
+}

@@ -117,6 +117,11 @@ spec fn Arch.sill(self) -> [Curve] {
 
 pub fn Shape.has_sill(self) -> Bool { self is :arch(arch) and arch.has_sill }
 
+// The level that an arch springs from.
+pub fn Shape.springing(self) -> F64? {
+  if self is :arch(arch) { arch.spring } else { none }
+}
+
 pub spec fn Shape.without_sill(self) -> Shape {
   if self is :arch(arch) { :arch(Arch { ..arch, has_sill: false }) } else { self }
 }
