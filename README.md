@@ -136,8 +136,12 @@ that one lies along another is only tested.
   and that the page draws the joints that it's given. So is keeping joints out of the point where two
   separate lines cross or run together, from which they stay only a stone's width.
 
+**The heads that one press adds to one window spring from one level.** If tidying would put them out of
+line, all the heads of that press stay on the levels that they were set out on, and any gap that this
+leaves stays open. That's proved, by a check on every call.
+
 It's also proved that the stone on the crane's hook is always the first one that isn't yet set. The
-page's controls, saving, undo, where the heads of lights go and which uprights are cut down are only
+page's controls, saving, undo, which level the heads of lights take and which uprights are cut down are only
 tested.
 
 The proofs are about calls that return, and take the arithmetic of lines and arcs as it is. Gaps and

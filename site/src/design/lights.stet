@@ -1,4 +1,5 @@
 // Puts pointed heads over the lights of a window, which are the spaces between its uprights.
+import ../fitting/rules { has_same_levels }
 import ../fitting/tidy { equilateral_rise, stray, uprights }
 import ../geometry/point { xy }
 import ../geometry/shape { Arch, Bar, Shape, least_span }
@@ -18,6 +19,8 @@ pub fn missing_heads(design: Design) -> List<Mark> {
 
 // The heads that each window lacks.
 fn rows_of_heads(shapes: [Shape]) -> List<List<Arch>> {
+  claim every row in result { is_set_out_level(row) }
+
   windows(shapes)
     .filter_map(shape => if shape is :arch(window) { heads_for(window, shapes) } else { none })
 }
@@ -54,7 +57,14 @@ pub fn arch_the_lights(design: Design) -> Change {
   })
 
   // Only rounding could bring a shorter upright nearer to a mark, and then nothing is cut.
-  add_marks(design.redrawn(marks) else design, heads)
+  ready = design.redrawn(marks) else design
+
+  // Each head is tidied by itself, and may find a level that the rest of its row can't follow.
+  change = add_marks(ready, heads)
+  if has_level_heads(change, design) { return change }
+  level = add_marks(ready, heads, keeps_levels: true)
+  prove every row in rows_of_heads(shapes) { is_level(row, level) } by { stays_level(row, level) }
+  level
 }
 
 // Whether the heads that a press has added to each window of the design spring from one level.
@@ -73,6 +83,12 @@ fn is_level(row: [Arch], change: Change) -> Bool {
 
 fn is_in_row(shape: Shape, row: [Arch]) -> Bool {
   shape is :arch(arch) and row.any(head => head.left == arch.left and head.spring == arch.spring)
+}
+
+proof fn stays_level(row: [Arch], change: Change) {
+  require is_set_out_level(row), has_same_levels(change.as_drawn, change.design.shapes())
+
+  claim is_level(row, change)
 }
 
 spec fn is_cut_from(shape: Shape, whole: Shape) -> Bool {
@@ -113,7 +129,15 @@ fn cut_down(bar: Bar, level: F64) -> Bar? {
   if Shape.bar(cut).is_sound() { cut } else { none }
 }
 
+spec fn is_set_out_level(row: [Arch]) -> Bool {
+  every one in row {
+    every other in row { identical(one.spring, other.spring) }
+  }
+}
+
 fn heads_for(window: Arch, shapes: [Shape]) -> List<Arch> {
+  claim is_set_out_level(result)
+
   mullions = uprights(shapes).filter(
     bar => window.left + 10.0 < bar.from.x < window.right - 10.0
       and (bar.to.y - window.foot).abs() < 40.0

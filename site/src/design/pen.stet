@@ -1,5 +1,6 @@
 // What a stroke of the pen does to a design.
 import ../fitting/closeness { reach }
+import ../fitting/rules { has_same_levels }
 import ../geometry/point { Point, xy }
 import ../geometry/shape { Arch, Bar, Shape }
 import ../sketch/fit { fit_shape, fit_straight }
@@ -98,10 +99,17 @@ fn rounded(points: [Point]) -> List<Point> {
 pub fn add_mark(design: Design, mark: Mark) -> Change { add_marks(design, [mark]) }
 
 // Adds each of the marks that isn't there already, in place of the bar at `replaced` if there's
-// one. They're drawn at one moment, so all of them are put on the floor before any is fitted.
-pub fn add_marks(design: Design, marks: [Mark], replaced: Int? = none) -> Change {
+// one. They're drawn at one moment, so all of them are put on the floor before any is fitted. With
+// `keeps_levels`, each arch goes on springing from the level that it was drawn at.
+pub fn add_marks(
+  design: Design,
+  marks: [Mark],
+  replaced: Int? = none,
+  keeps_levels: Bool = false,
+) -> Change {
   claim if succeeds { result.adds_to(design) and result.starts_from(design) }
   claim if succeeds { result.design.marks.size <= result.kept.size + marks.size }
+  claim if succeeds and keeps_levels { has_same_levels(result.as_drawn, result.design.shapes()) }
 
   // No new mark ends up hidden under an earlier one.
   claim if succeeds {
@@ -143,7 +151,13 @@ pub fn add_marks(design: Design, marks: [Mark], replaced: Int? = none) -> Change
 
   if layout.new.is_empty() { fail Refusal.already_there }
   first = layout.older.size
-  change = Change.fitting(layout.judged(), layout.kept(), first, count: layout.new.size)
+  change = Change.fitting(
+    layout.judged(),
+    layout.kept(),
+    first,
+    count: layout.new.size,
+    keeps_levels: keeps_levels,
+  )
 
   // Tidying may put a line that was only near another right on top of it.
   shapes = change.design.shapes()
@@ -151,7 +165,7 @@ pub fn add_marks(design: Design, marks: [Mark], replaced: Int? = none) -> Change
     if shapes[..at].any(other => retraces(shapes[at], other)) {
       var rest = copy layout.drawn
       _ = rest.remove(at - first)
-      return add_marks(design, rest, replaced: replaced)
+      return add_marks(design, rest, replaced: replaced, keeps_levels: keeps_levels)
     }
   }
 

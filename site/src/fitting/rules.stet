@@ -7,7 +7,7 @@ import ./solver { solve }
 import ./tie { Tie }
 
 // `drawn` has the marks as they were before the fitting.
-pub data Rules { drawn: List<Shape>, apart: Apartness }
+pub data Rules { drawn: List<Shape>, apart: Apartness, keeps_levels: Bool }
 
 pub data Solution { ties: List<Tie>, shapes: List<Shape> }
 
@@ -23,10 +23,20 @@ pub spec fn is_fair_fitting(drawn: [Shape], fitted: [Shape]) -> Bool {
   }
 }
 
+// Whether every arch springs from the level that it was drawn at.
+pub fn has_same_levels(drawn: [Shape], fitted: [Shape]) -> Bool {
+  every i in 0..drawn.size {
+    fitted[i].springing()?.bits() == drawn[i].springing()?.bits()
+  }
+}
+
 pub fn Rules.allow(self, shapes: [Shape]) -> Bool {
   claim if result { is_fair_fitting(@drawn, shapes) }
 
-  is_allowed(@drawn, shapes) and keeps_apart(@apart, shapes) and adds_no_crossing(@drawn, shapes)
+  is_allowed(@drawn, shapes)
+    and keeps_apart(@apart, shapes)
+    and adds_no_crossing(@drawn, shapes)
+    and (not @keeps_levels or has_same_levels(@drawn, shapes))
 }
 
 // A ring that would be pushed through a neighbor is tied to it too, and so stops where they touch.
