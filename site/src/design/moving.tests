@@ -34,3 +34,20 @@ test "wherever a lone window is dropped, it and its tracery are all shifted alik
     for i, shape in design.shapes() { expect moved[i].difference(shape.moved(shift)) < 0.05 }
   }
 }
+
+// A window with another arch just inside it, which is fitted onto its legs.
+fn nested_arches(inner_tip: F64) -> Design {
+  steadily([
+    :arch(Arch { left: 170.0, right: 470.0, apex: 250.0, spring: 450.0, foot: 650.0 }),
+    :arch(Arch { left: 200.0, right: 440.0, apex: inner_tip, spring: 450.0, foot: 650.0 }),
+  ])
+}
+
+test "an arch isn't hidden under its window when that's dragged sideways" {
+  design = nested_arches(inner_tip: 315.0)
+  moved = move_mark(design, 0, xy(80.0, 0.0)).design.shapes()
+  expect (moved[1].bounds().top - moved[0].bounds().top).is_near(28.0, 0.5)
+  for i, shape in design.shapes() {
+    expect moved[i].difference(shape.moved(xy(80.0, 0.0))) < 0.01
+  }
+}
