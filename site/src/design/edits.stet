@@ -51,6 +51,17 @@ pub fn move_mark(design: Design, at: Int, by: Point) -> Change {
     }
   }
 
+  // Nor does any mark, carried or not, come to lie along another.
+  claim if succeeds {
+    every i, mark in result.design.marks {
+      every j, other in result.design.marks {
+        i == j
+          or not retraces(mark.shape, other.shape)
+          or retraces(design.marks[i].shape, design.marks[j].shape)
+      }
+    }
+  }
+
   // Each mark is dropped where it was shown while it was dragged. Only sills come and go.
   claim if succeeds {
     every i, shown in dragged(design.shapes(), at, by) {

@@ -1,10 +1,13 @@
 // What Move does to the marks that it carries, and to those that it leaves.
+import random
+import ../geometry/helpers as ruler { ruled_distance }
 import ../geometry/point { xy }
-import ../geometry/shape { Arch, Shape }
+import ../geometry/shape { Arch, Bar, Shape }
 import ./design { Design }
 import ./edits { move_mark }
-import ./helpers { circle, mullion, steadily, tall_window }
+import ./helpers { circle, doodle, mullion, steadily, tall_window }
 import ./patterns { Pattern }
+import ./pen { Refusal }
 
 const light =
   Shape.arch(Arch { left: 260.0, right: 380.0, apex: 330.0, spring: 440.0, foot: 620.0 })
@@ -50,4 +53,53 @@ test "an arch isn't hidden under its window when that's dragged sideways" {
   for i, shape in design.shapes() {
     expect moved[i].difference(shape.moved(xy(80.0, 0.0))) < 0.01
   }
+}
+
+// How much further a mark strays from another's line than it would if it lay along it.
+fn clearance(shape: Shape, other: Shape) -> F64 {
+  furthest = shape.outline().points(15.0).map(point => ruled_distance(other, point)).max() else 0.0
+  furthest - min(20.0, 0.15 * shape.bounds().longer_side())
+}
+
+fn expect_none_newly_hidden(before: [Shape], after: [Shape]) {
+  for i in 0..after.size {
+    for j in 0..after.size {
+      if clearance(after[i], after[j]) < -0.01 { expect clearance(before[i], before[j]) < 0.01 }
+    }
+  }
+}
+
+test "a window with an arch just inside it can be dropped anywhere, and both stay in sight" {
+  design = nested_arches(inner_tip: each(305.0, 310.0, 315.0, 320.0, 330.0))
+  moved = move_mark(design, 0, xy(each(-80.0, 10.0, 80.0), each(-60.0, 0.0, 35.0))).design
+  expect_none_newly_hidden(design.shapes(), moved.shapes())
+}
+
+test "in any doodle, no move leaves a mark lying along another that it didn't before" {
+  set_time_limit(3m)
+  seed = each(0..60)
+  design = doodle(seed)
+  var dice = random.new(u64.wrap(seed))
+  for at in 0..design.marks.size {
+    // Each is dropped near another, as marks are mostly hidden by what lands on them.
+    other = design.marks[dice.below(design.marks.size)].shape.bounds()
+    own = design.marks[at].shape.bounds()
+    by = xy(other.left - own.left, other.top - own.top) + xy(dice.float(), dice.float()) * 20.0
+    moved = move_mark(design, at, by).design catch _ { continue }
+    expect_none_newly_hidden(design.shapes(), moved.shapes())
+  }
+}
+
+test "a window can't be dropped so that its leg or its upright hides one that's left behind" {
+  narrow = Shape.arch(Arch { left: 20.0, right: 260.0, apex: 200.0, spring: 410.0, foot: 750.0 })
+  design = steadily([narrow, mullion(140.0, 450.0), mullion(500.0, 600.0)])
+  expect move_mark(design, 0, xy(each(240.0, 360.0), 0.0)) fails Refusal.already_there
+}
+
+test "an arch that's taken out of its window gets no sill that would hide a bar at its foot" {
+  bar = Shape.bar(Bar { from: xy(260.0, 620.0), to: xy(380.0, 620.0) })
+  var design = steadily([tall_window, light, bar])
+  design.remove(0)
+  [arch, transom] = move_mark(design, 0, xy(90.0, 0.0)).design.shapes() else panic("one was lost")
+  expect not arch.has_sill() and transom.bounds().left.is_near(350.0, 0.5)
 }
