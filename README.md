@@ -117,9 +117,15 @@ if it can. A large one stays, and may get deeper or shallower.
 
 When close marks can't all touch within these two rules, the nearest win, and the other gaps are left.
 That's only tested. It's proved that adding marks is never refused for it, but only because they're
-already there or the floor would be overfull. It's also proved, by a check on every call, that a new
-mark doesn't end up lying along an older one, nor a moved mark along one that it left behind. Telling
-that one lies along another is only tested.
+already there or the floor would be overfull.
+
+**Move never leaves a mark lying along another that it didn't lie along before.** Two marks that are
+both carried, or both left behind, keep their gap if closing it would hide one. If a carried mark and
+one that's left behind would end up along each other, the move is refused.
+- Proved, by a check on every call: that rule, for every pair of marks. Also that a new mark doesn't end
+  up lying along an older one, nor the dragged mark along one that it left behind.
+- Only tested: telling that one mark lies along another, and that such a gap is left and the move goes
+  ahead.
 
 **Joints between blocks never fall on a pointed tip.**
 - Proved: the middle of every joint is at least its stone's width and 14 cm more from the top of every
@@ -160,7 +166,7 @@ only tested, on generated doodles.
   where it was dropped.
 - An upright within 20 cm of another's mirror position counts as its twin.
 - A sill counts as part of the arch that was drawn or dropped. An arch that's moved out of its window is
-  given one, unless that would touch a mark that it carries and wasn't close to.
+  given one, unless that would touch a mark that it carries and wasn't close to, or hide a mark.
 - If two marks that weren't close have drifted to a hair over 13 cm, rounding can bring them within it
   as they're carried. That move is refused.
 - Lines that run together are carved from one stone. So very crowded tracery has few joints, and

@@ -1,12 +1,13 @@
 // Changes to a design that aren't strokes of the pen. They're fitted just as strokes are.
 import ../fitting/closeness { come_within }
 import ../fitting/contacts { axis_of }
+import ../fitting/hiding { hides_no_mark, retraces }
 import ../geometry/point { Point, xy }
 import ../geometry/shape { Shape, floor_height, floor_width }
 import ./change { Change }
 import ./design { Design, Mark, SoundShape }
 import ./layout { silled }
-import ./pen { Refusal, add_mark, retraces }
+import ./pen { Refusal, add_mark }
 
 // Where each shape is while the one at `at` is dragged. It takes along whatever is inside it, and
 // stops at the edge of the floor.
@@ -110,10 +111,12 @@ pub fn move_mark(design: Design, at: Int, by: Point) -> Change {
   }
 
   // An arch that's taken out of its window goes without a sill if that would touch something that
-  // it carries, and that it wasn't close to.
+  // it carries, and that it wasn't close to, or would hide a mark.
   places = marks.map(mark => mark.shape)
   var put = List.filled_by(marks.size, i => silled(marks[i], places, is_newest: i == at))
-  if design.redrawn(put, carried: carried) is none { put[at] = marks[at] }
+  is_sill_in_the_way = design.redrawn(put, carried: carried) is none
+    or places.any(other => retraces(other, put[at].shape) and not retraces(other, places[at]))
+  if is_sill_in_the_way { put[at] = marks[at] }
 
   // Two marks that are carried keep their gap only to within rounding, so they too could touch.
   dropped = design.redrawn(put, carried: carried) else fail Refusal.would_touch
@@ -126,6 +129,7 @@ pub fn move_mark(design: Design, at: Int, by: Point) -> Change {
     }
   }
 
+  if not hides_no_mark(shapes, change.design.shapes()) { fail Refusal.already_there }
   change
 }
 

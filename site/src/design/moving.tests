@@ -101,5 +101,6 @@ test "an arch that's taken out of its window gets no sill that would hide a bar 
   var design = steadily([tall_window, light, bar])
   design.remove(0)
   [arch, transom] = move_mark(design, 0, xy(90.0, 0.0)).design.shapes() else panic("one was lost")
-  expect not arch.has_sill() and transom.bounds().left.is_near(350.0, 0.5)
+  expect not arch.has_sill()
+  expect transom.difference(design.marks[1].shape.moved(xy(90.0, 0.0))) < 0.01
 }

@@ -1,5 +1,6 @@
 // What a stroke of the pen does to a design.
 import ../fitting/closeness { reach }
+import ../fitting/hiding { retraces }
 import ../fitting/rules { has_same_levels }
 import ../geometry/point { Point, xy }
 import ../geometry/shape { Arch, Bar, Shape }
@@ -170,12 +171,6 @@ pub fn add_marks(
   }
 
   change
-}
-
-pub fn retraces(shape: Shape, existing: Shape) -> Bool {
-  tolerance = min(20.0, 0.15 * shape.bounds().longer_side())
-  outline = existing.outline()
-  shape.outline().points(15.0).all(point => outline.distance(point) <= tolerance)
 }
 
 // Many people draw an arch or a circle in two halves. If this stroke carries on from one that was

@@ -3,11 +3,12 @@ import ../geometry/shape { Shape }
 import ./closeness { Apartness, come_within, is_allowed, keeps_apart }
 import ./contacts { contacts }
 import ./crossing { adds_no_crossing, are_pushed_through, cross_no_further }
+import ./hiding { is_newly_hidden }
 import ./solver { solve }
 import ./tie { Tie }
 
-// `drawn` has the marks as they were before the fitting.
-pub data Rules { drawn: List<Shape>, apart: Apartness, keeps_levels: Bool }
+// `drawn` has the marks as they were before the fitting. `carried` is empty unless it's for a move.
+pub data Rules { drawn: List<Shape>, apart: Apartness, carried: List<Int>, keeps_levels: Bool }
 
 pub data Solution { ties: List<Tie>, shapes: List<Shape> }
 
@@ -37,6 +38,17 @@ pub fn Rules.allow(self, shapes: [Shape]) -> Bool {
     and keeps_apart(@apart, shapes)
     and adds_no_crossing(@drawn, shapes)
     and (not @keeps_levels or has_same_levels(@drawn, shapes))
+    and (@carried.is_empty() or @keeps_companions_in_sight(shapes))
+}
+
+// Two marks that moved together, or stayed together, keep their gap if closing it would hide one.
+// A mark that lands on one that was left behind isn't judged here, since that move is refused.
+fn Rules.keeps_companions_in_sight(self, shapes: [Shape]) -> Bool {
+  every i in 0..shapes.size {
+    every j in 0..shapes.size {
+      @carried.has(i) != @carried.has(j) or not is_newly_hidden(@drawn, shapes, i, j)
+    }
+  }
 }
 
 // A ring that would be pushed through a neighbor is tied to it too, and so stops where they touch.

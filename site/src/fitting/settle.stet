@@ -44,7 +44,7 @@ pub fn settle(
 
   // A fitting may break a rule on its way to a good end, so at first only its end is judged. If
   // that won't do, it's done again with each step held to the rules.
-  rules = Rules { drawn, apart, keeps_levels }
+  rules = Rules { drawn, apart, carried, keeps_levels }
   free = fitted_in_turn(drawn, newest, count, carried, none)
   if rules.allow(free) { return free }
   careful = fitted_in_turn(drawn, newest, count, carried, rules)
