@@ -173,3 +173,10 @@ test "the lights can be arched beside a mark that's barely apart from an upright
   shapes = arch_the_lights(design).design.shapes()
   expect shapes[2].bounds().top > 550.0 and shapes[2].gap(shapes[3]) > 13.0
 }
+
+test "a light's leg doesn't hop over a small circle that was drawn beside it" {
+  light = Shape.arch(Arch { left: 141.0, right: 300.0, apex: 430.0, spring: 540.0, foot: 750.0 })
+  shapes = steadily([tall_window, circle(126.0, 600.0, 13.0), light]).shapes()
+  [window, ring, arch] = shapes.map(shape => shape.bounds()) else panic("one was lost")
+  expect window.left < ring.middle().x < arch.left and deepest_overlap(shapes) < 0.01
+}
