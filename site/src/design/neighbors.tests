@@ -180,3 +180,32 @@ test "a light's leg doesn't hop over a small circle that was drawn beside it" {
   [window, ring, arch] = shapes.map(shape => shape.bounds()) else panic("one was lost")
   expect window.left < ring.middle().x < arch.left and deepest_overlap(shapes) < 0.01
 }
+
+// Whether a circle that was clear of a mark's upright lines is now on the other side of one.
+fn has_changed_sides(before: [Shape], after: [Shape], ring: Int, other: Int) -> Bool {
+  (was, now) = (before[ring].bounds().middle().x, after[ring].bounds().middle().x)
+  (old_box, box) = (before[other].bounds(), after[other].bounds())
+  overlap(before[ring], before[other]) == 0.0
+    and ((was < old_box.left) != (now < box.left) or (was < old_box.right) != (now < box.right))
+}
+
+test "whether a light is drawn or dropped beside a small circle, no leg changes sides" {
+  set_time_limit(3m)
+  (radius, aside, room) = (each(12.5, 13.5, 15.0), each(0.0, 2.0, 6.0), each(0.5, 2.0, 5.0))
+  x = 110.0 + aside + radius
+  left = x + radius + room
+  light = Shape.arch(Arch { left, right: 300.0, apex: 430.0, spring: 540.0, foot: 700.0 })
+  ring = circle(x, 600.0, radius)
+  pair = each([light, ring], [light.mirrored(320.0), ring.mirrored(320.0)])
+  change = if each(true, false) {
+    add_marks(Design().redrawn(marks_of([tall_window, pair[1]])) else never, marks_of([pair[0]]))
+  } else {
+    far = pair[0].moved(xy(0.0, -200.0))
+    design = Design().redrawn(marks_of([tall_window, pair[1], far])) else never
+    move_mark(design, 2, xy(0.0, 200.0))
+  }
+
+  for other in [0, 2] {
+    expect not has_changed_sides(change.as_drawn, change.design.shapes(), 1, other)
+  }
+}

@@ -1,4 +1,5 @@
-// A rule that limits all fitting: it never pushes a ring through another mark.
+// A rule that limits all fitting: it never pushes a ring through another mark, or hops a line over
+// one.
 import ../geometry/shape { Ring, Shape }
 import ./closeness { bar_width }
 
@@ -51,6 +52,35 @@ fn runs_through(shape: Shape, ring: Ring, depth: F64) -> Bool {
   curves = shape.outline().curves
   curves.any(curve => curve.distance(ring.center) < ring.radius - depth)
     and curves.any(curve => curve.furthest(ring.center) > ring.radius + depth)
+}
+
+// Whether the marks at `i` and `j` are a ring and a line that has hopped over it.
+pub fn have_hopped(before: [Shape], after: [Shape], i: Int, j: Int) -> Bool {
+  hops_over(before[i], after[i], before[j], after[j])
+    or hops_over(before[j], after[j], before[i], after[i])
+}
+
+// A line that was clear of a ring has hopped if it ends on the other side of the ring's rim, or if
+// it cuts well into the ring while both go straight to their new places. A line that only slides
+// round a ring cuts the corner too, but by less than a quarter of the radius.
+fn hops_over(line: Shape, new_line: Shape, ring: Shape, new_ring: Shape) -> Bool {
+  (:ring(start), :ring(end)) = (ring, new_ring) else return false
+  travel = line.difference(new_line) + ring.difference(new_ring)
+  if travel == 0.0 or runs_through(line, start, graze) { return false }
+
+  was_inside = line.outline().distance(start.center) < start.radius - graze
+  is_inside = new_line.outline().distance(end.center) < end.radius - graze
+  if was_inside or is_inside { return was_inside != is_inside }
+
+  steps = (travel / 2.0).ceil().to_int_clamped(1, 100)
+  for step in 1..steps {
+    share = F64(step) / F64(steps)
+    radius = start.radius + (end.radius - start.radius) * share
+    center = start.center.toward(end.center, share)
+    if line.toward(new_line, share).outline().distance(center) < 0.75 * radius { return true }
+  }
+
+  false
 }
 
 // The rule for two marks, with its own numbers, and apart from the code that it judges. They don't

@@ -57,3 +57,35 @@ test "a ring that grows crosses each kind of mark just when a ruler finds that i
     }
   }
 }
+
+fn hops(line: Shape, new_line: Shape, circle: Shape, new_circle: Shape) -> Bool {
+  (before, after) = ([line, circle], [new_line, new_circle])
+  expect have_hopped(before, after, 0, 1) == have_hopped(before, after, 1, 0)
+  have_hopped(before, after, 0, 1)
+}
+
+test "a line hops if it gets from one side of a ring to the other, whichever of them moves" {
+  (small, left) = (ring(300.0, 12.0), upright(285.0, 100.0, 500.0))
+  expect hops(left, upright(315.0, 100.0, 500.0), small, small)
+  expect hops(left, left, small, ring(270.0, 12.0))
+  expect hops(head(315.0), head(275.0).moved(xy(0.0, -8.0)), small, small)
+  expect hops(ring(275.0, 12.0), ring(325.0, 12.0), small, small)
+  expect hops(roundel, roundel, ring(385.0, 12.0), ring(415.0, 12.0))
+  expect hops(upright(410.0, 290.0, 310.0), upright(390.0, 290.0, 310.0), roundel, roundel)
+  expect hops(upright(390.0, 290.0, 310.0), upright(410.0, 290.0, 310.0), roundel, roundel)
+
+  rib = Bar { from: xy(300.0, 200.0), to: xy(300.0, 400.0), bow: 15.0 }
+  expect hops(:bar(rib), :bar(Bar { ..rib, bow: -15.0 }), small, small)
+}
+
+test "a line doesn't hop if it stays on its side, goes by, stays inside or already crossed" {
+  (small, left) = (ring(300.0, 12.0), upright(285.0, 100.0, 500.0))
+  expect not hops(left, upright(315.0, 100.0, 500.0), small, ring(330.0, 12.0))
+  expect not hops(upright(285.0, 315.0, 500.0), upright(315.0, 315.0, 500.0), small, small)
+  expect not hops(upright(290.0, 250.0, 350.0), upright(310.0, 250.0, 350.0), roundel, roundel)
+  expect not hops(upright(295.0, 100.0, 500.0), upright(315.0, 100.0, 500.0), small, small)
+
+  // It rolls 40 cm round the larger ring.
+  above = ring(404.62, 12.0).moved(xy(0.0, -40.0))
+  expect not hops(roundel, roundel, ring(412.0, 12.0), above)
+}

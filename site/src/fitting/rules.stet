@@ -2,7 +2,7 @@
 import ../geometry/shape { Shape }
 import ./closeness { Apartness, come_within, is_allowed, keeps_apart }
 import ./contacts { contacts }
-import ./crossing { adds_no_crossing, are_pushed_through, cross_no_further }
+import ./crossing { adds_no_crossing, are_pushed_through, cross_no_further, have_hopped }
 import ./hiding { is_newly_hidden }
 import ./solver { solve }
 import ./tie { Tie }
@@ -20,6 +20,7 @@ pub spec fn is_fair_fitting(drawn: [Shape], fitted: [Shape]) -> Bool {
       and every j in 0..i {
         (not come_within(13.0, fitted[i], fitted[j]) or come_within(32.0, drawn[i], drawn[j]))
           and cross_no_further(drawn, fitted, i, j)
+          and (identical(fitted, drawn) or not have_hopped(drawn, fitted, i, j))
       }
   }
 }

@@ -244,6 +244,12 @@ pub fn Shape.with_measures(self, measures: [F64]) -> Shape {
   }
 }
 
+// The shape that's a share of the way to another of the same kind.
+pub fn Shape.toward(self, other: Shape, share: F64) -> Shape {
+  (start, end) = (@measures(), other.measures())
+  other.with_measures(List.filled_by(end.size, i => start[i] + (end[i] - start[i]) * share))
+}
+
 // The most that any one measure differs. Shapes of different kinds are infinitely far apart.
 pub fn Shape.difference(self, other: Shape) -> F64 {
   claim if result <= 48.0 { @is_within_48_cm_of(other) }

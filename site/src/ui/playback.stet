@@ -85,13 +85,8 @@ fn play_compass(change: Change, milliseconds: F64) {
 fn play_fitting(change: Change, milliseconds: F64) {
   fitted = change.design.shapes()
   await animate(milliseconds, share => {
-    @shapes = List.filled_by(fitted.size, i => blend(change.as_drawn[i], fitted[i], share))
+    @shapes = List.filled_by(fitted.size, i => change.as_drawn[i].toward(fitted[i], share))
   })
-}
-
-fn blend(from: Shape, to: Shape, share: F64) -> Shape {
-  (start, end) = (from.measures(), to.measures())
-  to.with_measures(List.filled_by(end.size, i => start[i] + (end[i] - start[i]) * share))
 }
 
 // Calls `show` for each frame, with a share that eases from 0 to 1.
