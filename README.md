@@ -106,14 +106,18 @@ a record is judged as it stands.
   one that's moved and that they keep their places in it, that the record outlasts undo and a reload,
   recognizing a stroke, and that close marks do come to touch.
 
-**Fitting never pushes a circle through another mark.** A circle and another mark cross if either line
-cuts more than 1 cm through the other. Where you draw them crossing, a slight overlap becomes a touch
-if it can. A large one stays, and may get deeper or shallower.
+**Fitting never pushes a circle through another mark, or hops a line over it.** A circle and another mark
+cross if either line cuts more than 1 cm through the other. Where you draw them crossing, a slight overlap
+becomes a touch if it can. A large one stays, and may get deeper or shallower. A line that didn't cross
+a circle hops if it goes from outside it to inside, or the other way. One that's outside also hops if it
+cuts in by over a quarter of the radius, as both go straight from where they were drawn to their places.
 - Proved for each stroke, move, mirror copy and press: two marks that cross after the fitting crossed
   before it, with a new mark taken as it was drawn or dropped. An overlap of up to 13 cm, which their
   stones hide, doesn't grow past 13 cm. That's checked on every call too. All the heads from one press
   are one fitting. Every line and arc of a mark is tried against both depths.
-- Only tested: how near to a circle's center a line or arc comes, and how far from it it goes.
+- Proved for each of those, by a check on every call: no line is found to have hopped over a circle.
+- Only tested: finding a hop, how near to a circle's center a line or arc comes, and how far from it it
+  goes.
 
 When close marks can't all touch within these two rules, the nearest win, and the other gaps are left.
 That's only tested. It's proved that adding marks is never refused for it, but only because they're

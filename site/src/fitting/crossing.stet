@@ -12,13 +12,13 @@ pub fn adds_no_crossing(before: [Shape], after: [Shape]) -> Bool {
 
   claim if result {
     every i in 0..after.size {
-      every j in 0..i { cross_no_further(before, after, i, j) }
+      every j in 0..i { keep_their_sides(before, after, i, j) }
     }
   }
 
   for i in 0..after.size {
     for j in 0..i {
-      invariant every done in 0..j { cross_no_further(before, after, i, done) }
+      invariant every done in 0..j { keep_their_sides(before, after, i, done) }
 
       if are_pushed_through(before, after, i, j) { return false }
     }
@@ -28,12 +28,13 @@ pub fn adds_no_crossing(before: [Shape], after: [Shape]) -> Bool {
 }
 
 pub fn are_pushed_through(before: [Shape], after: [Shape], i: Int, j: Int) -> Bool {
-  claim result == not cross_no_further(before, after, i, j)
+  claim result == not keep_their_sides(before, after, i, j)
 
-  [graze, bar_width].any(
-    depth => cross(after[i], after[j], depth: depth)
-      and not cross(before[i], before[j], depth: depth)
-  )
+  have_hopped(before, after, i, j)
+    or [graze, bar_width].any(
+      depth => cross(after[i], after[j], depth: depth)
+        and not cross(before[i], before[j], depth: depth)
+    )
 }
 
 // Only a ring can be crossed, since ribs and arches are free to interlace.
@@ -81,6 +82,10 @@ fn hops_over(line: Shape, new_line: Shape, ring: Shape, new_ring: Shape) -> Bool
   }
 
   false
+}
+
+spec fn keep_their_sides(before: [Shape], after: [Shape], i: Int, j: Int) -> Bool {
+  cross_no_further(before, after, i, j) and not have_hopped(before, after, i, j)
 }
 
 // The rule for two marks, with its own numbers, and apart from the code that it judges. They don't
