@@ -64,6 +64,14 @@ pub spec fn Change.adds_to(self, before: Design) -> Bool {
     and @loses_no_opening_of(before)
     and @keeps_record_of(before)
     and @judges_new_marks()
+    and @keeps_to_floor(before)
+}
+
+// A mark is only off the floor if it already was, as in a design that an earlier version saved.
+spec fn Change.keeps_to_floor(self, before: Design) -> Bool {
+  @keeps_ornaments_of(before) and every i, mark in @design.marks {
+    mark.shape.is_on_floor() or (i < @kept.size and not before.marks[@kept[i]].shape.is_on_floor())
+  }
 }
 
 spec fn Change.keeps_ornaments_of(self, before: Design) -> Bool {

@@ -63,6 +63,10 @@ pub fn move_mark(design: Design, at: Int, by: Point) -> Change {
     }
   }
 
+  claim if succeeds {
+    every i, mark in design.marks { not result.design.marks[i].shape.has_left_floor(mark.shape) }
+  }
+
   // Each mark is dropped where it was shown while it was dragged. Only sills come and go.
   claim if succeeds {
     every i, shown in dragged(design.shapes(), at, by) {

@@ -17,6 +17,7 @@ pub spec fn is_fair_fitting(drawn: [Shape], fitted: [Shape]) -> Bool {
   fitted.size == drawn.size and every i in 0..drawn.size {
     (identical(fitted[i], drawn[i]) or fitted[i].is_within_48_cm_of(drawn[i]))
       and fitted[i].has_sill() == drawn[i].has_sill()
+      and not fitted[i].has_left_floor(drawn[i])
       and every j in 0..i {
         (not come_within(13.0, fitted[i], fitted[j]) or come_within(32.0, drawn[i], drawn[j]))
           and cross_no_further(drawn, fitted, i, j)

@@ -135,6 +135,14 @@ pub fn overlap(a: Shape, b: Shape) -> F64 {
   max(min(inward, outward), 0.0)
 }
 
+// How far a mark's line is from getting onto the floor, which is negative if it's well on.
+pub fn distance_off_floor(shape: Shape) -> F64 {
+  least_along(
+    lines_of(shape),
+    point => max(max(-point.x, point.x - 640.0), max(-point.y, point.y - 800.0)),
+  )
+}
+
 // Any sound shape, on a grid that's coarse enough for lines to meet, graze and share centers.
 pub type Notch = Int where 0 <= it <= 24
 

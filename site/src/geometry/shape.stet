@@ -10,6 +10,15 @@ import ./point { Bounds, Point, xy }
 pub const floor_width = 640.0
 pub const floor_height = 800.0
 
+const floor_edges = Outline {
+  curves: [
+    :straight(xy(0.0, 0.0), xy(floor_width, 0.0)),
+    :straight(xy(floor_width, 0.0), xy(floor_width, floor_height)),
+    :straight(xy(floor_width, floor_height), xy(0.0, floor_height)),
+    :straight(xy(0.0, floor_height), xy(0.0, 0.0)),
+  ],
+}
+
 pub const least_radius = 12.0
 pub const least_span = 30.0
 pub const least_length = 20.0
@@ -298,3 +307,15 @@ pub fn Shape.is_sound(self) -> Bool {
       bar.from.distance(bar.to) >= least_length and (bar.bow == 0.0 or bar.bow.abs() >= 1.0)
   }
 }
+
+// Whether some of its line is on the floor. A line along the very edge is, whatever the rounding.
+pub fn Shape.is_on_floor(self) -> Bool {
+  // A line that starts off the floor can only get onto it over an edge.
+  outline = @outline()
+  start = outline.curves[0].at(0.0)
+  (0.0 <= start.x <= floor_width and 0.0 <= start.y <= floor_height)
+    or outline.gap(floor_edges) < 1e-6
+}
+
+// Whether it's wholly off the floor, and wasn't before.
+pub fn Shape.has_left_floor(self, was: Shape) -> Bool { not @is_on_floor() and was.is_on_floor() }
