@@ -119,9 +119,9 @@ cuts in by over a quarter of the radius, as both go straight from where they wer
 - Only tested: finding a hop, how near to a circle's center a line or arc comes, and how far from it it
   goes.
 
-When close marks can't all touch within these two rules, the nearest win, and the other gaps are left.
+When close marks can't all touch within these rules, the nearest win, and the other gaps are left.
 That's only tested. It's proved that adding marks is never refused for it, but only because they're
-already there or the floor would be overfull.
+already there, or off the floor, or the floor would be overfull.
 
 **Move never leaves a mark lying along another that it didn't lie along before.** Two marks that are
 both carried, or both left behind, keep their gap if closing it would hide one. If a carried mark and
@@ -145,6 +145,13 @@ one that's left behind would end up along each other, the move is refused.
   at all, that a piece ends at the distance that was asked for, that the pieces add up to the lines,
   and that the page draws the joints that it's given. So is keeping joints out of the point where two
   separate lines cross or run together, from which they stay only a stone's width.
+
+**Every mark has some of its line on the floor.** A stroke or a mirror copy that would have none is
+refused, and so is a move that would leave a mark with none. A light whose head would be off the floor
+gets no head. A design that was saved with such a mark opens as it was, and can be worked on.
+- Proved, by a check on every call: after a stroke, a mirror copy, a press or a move, a mark is only off
+  the floor if it already was.
+- Only tested: telling that a line is on the floor, and that a mark that's on it isn't refused.
 
 **The heads that one press adds to one window spring from one level.** If tidying would put them out of
 line, all the heads of that press stay on the levels that they were set out on, and any gap that this

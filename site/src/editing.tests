@@ -1,7 +1,7 @@
 // Page tests of lobes, and of changing marks that are already drawn.
 import json
 import test_tabs { BrowserTab, css, wait }
-import ./design/helpers as sketches { steadily, three_circles }
+import ./design/helpers as sketches { circle, steadily, three_circles }
 import ./geometry/point { Point, xy }
 import ./helpers {
   mark_count, note, open_empty_floor, open_lone_ring, path_points, rough_circle, rough_scallops,
@@ -93,6 +93,16 @@ test "a mark can be mirrored once" {
   expect path_points(tab, ".chosen .line")[0].distance(xy(550.0, 300.0)) < 3.0
   tab.click("Mirror")
   expect note(tab) == "That line is already there." and mark_count(tab) == 2
+}
+
+test "the note says why a mirror copy off the floor is refused" {
+  tab = open_empty_floor()
+  design = steadily([circle(145.0, 400.0, 190.0), circle(310.0, 400.0, 20.0)])
+  tab.store(:local, "design", json.encode(design))
+  tab.type("Chosen mark", "2. Roundel")
+  tab.click("Mirror")
+  expect note(tab) == "That would be off the floor, where you couldn't see it."
+  expect mark_count(tab) == 2
 }
 
 test "the lights between uprights can be arched in one step" {

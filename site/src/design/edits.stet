@@ -2,6 +2,7 @@
 import ../fitting/closeness { come_within }
 import ../fitting/contacts { axis_of }
 import ../fitting/hiding { hides_no_mark, retraces }
+import ../fitting/rules { stays_on_floor }
 import ../geometry/point { Point, xy }
 import ../geometry/shape { Shape, floor_height, floor_width }
 import ./change { Change }
@@ -134,6 +135,7 @@ pub fn move_mark(design: Design, at: Int, by: Point) -> Change {
   }
 
   if not hides_no_mark(shapes, change.design.shapes()) { fail Refusal.already_there }
+  if not stays_on_floor(shapes, change.design.shapes()) { fail Refusal.off_the_floor }
   change
 }
 

@@ -14,6 +14,7 @@ pub fn missing_heads(design: Design) -> List<Mark> {
 
   rows_of_heads(design.shapes())
     .flat_map(row => row.filter_map(head => SoundShape.of(:arch(head))))
+    .filter(shape => shape.is_on_floor())
     .map(shape => Mark { shape })
 }
 
@@ -122,11 +123,16 @@ fn cut_like_twin(bar: Bar, stumps: [Bar], shapes: [Shape]) -> Bar? {
 
 fn ends_on(bar: Bar, other: Shape) -> Bool { other.outline().distance(bar.from) < 1.0 }
 
-// It's none unless the bar is an upright that runs through that level, with enough left to carve.
+// It's none unless the bar is an upright that runs through that level, with enough left to carve
+// and to see.
 fn cut_down(bar: Bar, level: F64) -> Bar? {
   if not (bar.is_upright() and bar.from.y < level < bar.to.y) { return none }
   cut = Bar { ..bar, from: xy(bar.from.x, level) }
-  if Shape.bar(cut).is_sound() { cut } else { none }
+  if Shape.bar(cut).is_sound() and not Shape.bar(cut).has_left_floor(:bar(bar)) {
+    cut
+  } else {
+    none
+  }
 }
 
 spec fn is_set_out_level(row: [Arch]) -> Bool {

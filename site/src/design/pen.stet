@@ -123,7 +123,7 @@ pub fn add_marks(
 
   // Nothing is refused because it can't be fitted, or while the floor has room for all of it.
   claim if fails refusal {
-    refusal is :already_there
+    refusal is :already_there | :off_the_floor
       or (refusal is :too_many_marks and design.marks.size + marks.size > 60)
   }
 
@@ -151,6 +151,7 @@ pub fn add_marks(
   }
 
   if layout.new.is_empty() { fail Refusal.already_there }
+  if not layout.is_on_floor() { fail Refusal.off_the_floor }
   first = layout.older.size
   change = Change.fitting(
     layout.judged(),

@@ -91,7 +91,7 @@ pub fn excuse(refusal: Refusal) -> Text {
   match refusal {
     :unreadable => "The mason couldn't read that. Try an arch, a line or a circle, a little larger."
     :already_there => "That line is already there."
-    :off_the_floor => "That would be too far off the floor."
+    :off_the_floor => "That would be off the floor, where you couldn't see it."
     :would_touch => "Two marks that were drawn apart would touch there. Try a little to one side."
     :too_many_lobes => "An opening has room for {max_lobes} lobes, and that would make more."
     :too_many_marks => "The floor has room for {max_marks} marks. Remove one to draw another."

@@ -33,12 +33,21 @@ pub fn has_same_levels(drawn: [Shape], fitted: [Shape]) -> Bool {
   }
 }
 
+pub fn stays_on_floor(before: [Shape], after: [Shape]) -> Bool {
+  claim if result {
+    every i in 0..after.size { not after[i].has_left_floor(before[i]) }
+  }
+
+  every i in 0..after.size { not after[i].has_left_floor(before[i]) }
+}
+
 pub fn Rules.allow(self, shapes: [Shape]) -> Bool {
   claim if result { is_fair_fitting(@drawn, shapes) }
 
   is_allowed(@drawn, shapes)
     and keeps_apart(@apart, shapes)
     and adds_no_crossing(@drawn, shapes)
+    and stays_on_floor(@drawn, shapes)
     and (not @keeps_levels or has_same_levels(@drawn, shapes))
     and (@carried.is_empty() or @keeps_companions_in_sight(shapes))
 }
