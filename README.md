@@ -123,9 +123,9 @@ When close marks can't all touch within these rules, the nearest win, and the ot
 That's only tested. It's proved that adding marks is never refused for it, but only because they're
 already there, or off the floor, or the floor would be overfull.
 
-**Move never leaves a mark lying along another that it didn't lie along before.** Two marks that are
-both carried, or both left behind, keep their gap if closing it would hide one. If a carried mark and
-one that's left behind would end up along each other, the move is refused.
+**Move never leaves a mark lying along another that it didn't lie along before.** Where tidying or closing a gap
+would hide a mark, the gap is left. A move is refused if it drops one mark along another, or if the mark
+that's dragged is fitted onto one that it left behind.
 - Proved, by a check on every call: that rule, for every pair of marks. Also that a new mark doesn't end
   up lying along an older one, nor the dragged mark along one that it left behind.
 - Only tested: telling that one mark lies along another, and that such a gap is left and the move goes

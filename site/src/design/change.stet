@@ -1,6 +1,6 @@
 // What the page is given when a mark is drawn, moved or mirrored. Only this file can make one.
 import ../fitting/closeness { come_within }
-import ../fitting/rules { has_same_levels, is_fair_fitting }
+import ../fitting/rules { Proviso, has_same_levels, is_fair_fitting }
 import ../geometry/shape { Shape }
 import ./design { Design, Mark }
 
@@ -24,13 +24,13 @@ pub fn Change.fitting(
   first: Int,
   count: Int = 1,
   carried: [Int] = [],
-  keeps_levels: Bool = false,
+  proviso: Proviso? = none,
 ) -> Change {
   require 0 <= first < first + count <= drawn.marks.size
 
   claim result.at == first + count - 1 and result.design.marks.size == drawn.marks.size
   claim result.as_drawn.size == drawn.marks.size and result.kept == kept
-  claim if keeps_levels { has_same_levels(result.as_drawn, result.design.shapes()) }
+  claim if proviso == :same_levels { has_same_levels(result.as_drawn, result.design.shapes()) }
   claim every i, mark in drawn.marks {
     identical(result.as_drawn[i], mark.shape)
       and identical(result.design.marks[i].ornament, mark.ornament)
@@ -41,7 +41,7 @@ pub fn Change.fitting(
   }
 
   Change {
-    design: drawn.fitted(first, count: count, carried: carried, keeps_levels: keeps_levels),
+    design: drawn.fitted(first, count: count, carried: carried, proviso: proviso),
     at: first + count - 1,
     as_drawn: drawn.shapes(),
     kept,

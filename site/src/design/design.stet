@@ -3,7 +3,7 @@ import json { Json }
 import ../fitting/closeness {
   Apartness, are_close, come_within, keeps_apart, no_nearer_without_sills, were_apart,
 }
-import ../fitting/rules { has_same_levels, is_fair_fitting }
+import ../fitting/rules { Proviso, has_same_levels, is_fair_fitting }
 import ../fitting/settle { settle }
 import ../geometry/foil { LobeCount, foil }
 import ../geometry/outline { Outline }
@@ -118,13 +118,13 @@ pub fn Design.fitted(
   newest: Int,
   count: Int = 1,
   carried: [Int] = [],
-  keeps_levels: Bool = false,
+  proviso: Proviso? = none,
 ) -> Design {
   require 0 <= newest < newest + count <= @marks.size
 
   claim result.marks.size == @marks.size
   claim is_fair_fitting(@shapes(), result.shapes())
-  claim if keeps_levels { has_same_levels(@shapes(), result.shapes()) }
+  claim if proviso == :same_levels { has_same_levels(@shapes(), result.shapes()) }
   claim every i in 0..@marks.size { identical(result.marks[i].ornament, @marks[i].ornament) }
   claim every i in 0..@marks.size {
     every j in 0..i { result.were_apart(i, j) == @were_apart(i, j) }
@@ -141,8 +141,7 @@ pub fn Design.fitted(
 
   drawn = @shapes()
   apart = for_each_pair(drawn.size, (i, j) => were_apart(@apart, drawn, i, j))
-  shapes =
-    settle(drawn, newest, count: count, apart: apart, carried: carried, keeps_levels: keeps_levels)
+  shapes = settle(drawn, newest, count: count, apart: apart, carried: carried, proviso: proviso)
   Design { marks: List.filled_by(@marks.size, i => Mark { ..@marks[i], shape: shapes[i] }), apart }
 }
 

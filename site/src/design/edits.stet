@@ -125,18 +125,29 @@ pub fn move_mark(design: Design, at: Int, by: Point) -> Change {
 
   // Two marks that are carried keep their gap only to within rounding, so they too could touch.
   dropped = design.redrawn(put, carried: carried) else fail Refusal.would_touch
-  change = Change.fitting(dropped, design.positions(), at, carried: carried)
+  var change = Change.fitting(dropped, design.positions(), at, carried: carried)
 
-  // Tidying may put a line that was only near another right on top of it.
-  for i, other in change.design.marks {
-    if not carried.has(i) and retraces(change.design.marks[at].shape, other.shape) {
-      fail Refusal.already_there
-    }
+  // Where closing a gap would hide a mark, the gap is left.
+  if not lies_on_one_left(change, carried) and not hides_no_mark(shapes, change.design.shapes()) {
+    change =
+      Change.fitting(dropped, design.positions(), at, carried: carried, proviso: :nothing_hidden)
   }
 
-  if not hides_no_mark(shapes, change.design.shapes()) { fail Refusal.already_there }
-  if not stays_on_floor(shapes, change.design.shapes()) { fail Refusal.off_the_floor }
+  fitted = change.design.shapes()
+  if lies_on_one_left(change, carried) or not hides_no_mark(shapes, fitted) {
+    fail Refusal.already_there
+  }
+
+  if not stays_on_floor(shapes, fitted) { fail Refusal.off_the_floor }
   change
+}
+
+// Tidying may put a line that was only near another right on top of it.
+fn lies_on_one_left(change: Change, carried: [Int]) -> Bool {
+  marks = change.design.marks
+  any i in 0..marks.size {
+    not carried.has(i) and retraces(marks[change.at].shape, marks[i].shape)
+  }
 }
 
 // Adds a copy of a mark, with its lobes, on the other side of its window.

@@ -63,7 +63,7 @@ pub fn arch_the_lights(design: Design) -> Change {
   // Each head is tidied by itself, and may find a level that the rest of its row can't follow.
   change = add_marks(ready, heads)
   if has_level_heads(change, design) { return change }
-  level = add_marks(ready, heads, keeps_levels: true)
+  level = add_marks(ready, heads, proviso: :same_levels)
   prove every row in rows_of_heads(shapes) { is_level(row, level) } by { stays_level(row, level) }
   level
 }

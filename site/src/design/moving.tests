@@ -3,7 +3,7 @@ import random
 import ../geometry/helpers as ruler { ruled_distance }
 import ../geometry/point { xy }
 import ../geometry/shape { Arch, Bar, Shape }
-import ./design { Design }
+import ./design { Design, Mark, SoundShape }
 import ./edits { move_mark }
 import ./helpers { circle, doodle, mullion, steadily, tall_window }
 import ./patterns { Pattern }
@@ -103,4 +103,13 @@ test "an arch that's taken out of its window gets no sill that would hide a bar 
   [arch, transom] = move_mark(design, 0, xy(90.0, 0.0)).design.shapes() else panic("one was lost")
   expect not arch.has_sill()
   expect transom.difference(design.marks[1].shape.moved(xy(90.0, 0.0))) < 0.01
+}
+
+test "a window that's dropped near an upright isn't centered if its leg would then hide that" {
+  window = steadily([tall_window, mullion(320.0, 450.0)]).shapes()
+  shapes = window.map(shape => shape.moved(xy(60.0, 0.0))) + [mullion(95.0, 550.0)]
+  marks = shapes.filter_map(shape => SoundShape.of(shape)).map(shape => Mark { shape })
+  placed = Design().redrawn(marks) else panic("they're all new")
+  moved = move_mark(placed, 0, xy(-45.0, 0.0)).design.shapes()
+  expect moved.map(shape => shape.bounds().left.round()) == [125.0, 335.0, 95.0]
 }

@@ -1,7 +1,7 @@
 // What a stroke of the pen does to a design.
 import ../fitting/closeness { reach }
 import ../fitting/hiding { retraces }
-import ../fitting/rules { has_same_levels }
+import ../fitting/rules { Proviso, has_same_levels }
 import ../geometry/point { Point, xy }
 import ../geometry/shape { Arch, Bar, Shape }
 import ../sketch/fit { fit_shape, fit_straight }
@@ -100,17 +100,18 @@ fn rounded(points: [Point]) -> List<Point> {
 pub fn add_mark(design: Design, mark: Mark) -> Change { add_marks(design, [mark]) }
 
 // Adds each of the marks that isn't there already, in place of the bar at `replaced` if there's
-// one. They're drawn at one moment, so all of them are put on the floor before any is fitted. With
-// `keeps_levels`, each arch goes on springing from the level that it was drawn at.
+// one. They're drawn at one moment, so all of them are put on the floor before any is fitted.
 pub fn add_marks(
   design: Design,
   marks: [Mark],
   replaced: Int? = none,
-  keeps_levels: Bool = false,
+  proviso: Proviso? = none,
 ) -> Change {
   claim if succeeds { result.adds_to(design) and result.starts_from(design) }
   claim if succeeds { result.design.marks.size <= result.kept.size + marks.size }
-  claim if succeeds and keeps_levels { has_same_levels(result.as_drawn, result.design.shapes()) }
+  claim if succeeds and proviso == :same_levels {
+    has_same_levels(result.as_drawn, result.design.shapes())
+  }
 
   // No new mark ends up hidden under an earlier one.
   claim if succeeds {
@@ -153,13 +154,8 @@ pub fn add_marks(
   if layout.new.is_empty() { fail Refusal.already_there }
   if not layout.is_on_floor() { fail Refusal.off_the_floor }
   first = layout.older.size
-  change = Change.fitting(
-    layout.judged(),
-    layout.kept(),
-    first,
-    count: layout.new.size,
-    keeps_levels: keeps_levels,
-  )
+  change =
+    Change.fitting(layout.judged(), layout.kept(), first, count: layout.new.size, proviso: proviso)
 
   // Tidying may put a line that was only near another right on top of it.
   shapes = change.design.shapes()
@@ -167,7 +163,7 @@ pub fn add_marks(
     if shapes[..at].any(other => retraces(shapes[at], other)) {
       var rest = copy layout.drawn
       _ = rest.remove(at - first)
-      return add_marks(design, rest, replaced: replaced, keeps_levels: keeps_levels)
+      return add_marks(design, rest, replaced: replaced, proviso: proviso)
     }
   }
 

@@ -12,13 +12,19 @@ pub fn retraces(shape: Shape, existing: Shape) -> Bool {
   line.points(15.0).all(point => outline.distance(point) <= tolerance)
 }
 
-// Whether the mark at `at` has come to lie along the one at `other`.
-pub fn is_newly_hidden(before: [Shape], after: [Shape], at: Int, other: Int) -> Bool {
-  at != other and retraces(after[at], after[other]) and not retraces(before[at], before[other])
-}
-
+// Whether no mark has come to lie along another.
 pub fn hides_no_mark(before: [Shape], after: [Shape]) -> Bool {
+  claim if result {
+    every i in 0..after.size {
+      every j in 0..after.size { not is_newly_hidden(before, after, i, j) }
+    }
+  }
+
   every i in 0..after.size {
     every j in 0..after.size { not is_newly_hidden(before, after, i, j) }
   }
+}
+
+fn is_newly_hidden(before: [Shape], after: [Shape], at: Int, other: Int) -> Bool {
+  at != other and retraces(after[at], after[other]) and not retraces(before[at], before[other])
 }

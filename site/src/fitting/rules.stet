@@ -3,12 +3,15 @@ import ../geometry/shape { Shape }
 import ./closeness { Apartness, come_within, is_allowed, keeps_apart }
 import ./contacts { contacts }
 import ./crossing { adds_no_crossing, are_pushed_through, cross_no_further, have_hopped }
-import ./hiding { is_newly_hidden }
+import ./hiding { hides_no_mark }
 import ./solver { solve }
 import ./tie { Tie }
 
-// `drawn` has the marks as they were before the fitting. `carried` is empty unless it's for a move.
-pub data Rules { drawn: List<Shape>, apart: Apartness, carried: List<Int>, keeps_levels: Bool }
+// One more rule, for a second try at a change whose first fitting broke it.
+pub type Proviso = same_levels | nothing_hidden
+
+// `drawn` has the marks as they were before the fitting.
+pub data Rules { drawn: List<Shape>, apart: Apartness, proviso: Proviso? }
 
 pub data Solution { ties: List<Tie>, shapes: List<Shape> }
 
@@ -48,18 +51,11 @@ pub fn Rules.allow(self, shapes: [Shape]) -> Bool {
     and keeps_apart(@apart, shapes)
     and adds_no_crossing(@drawn, shapes)
     and stays_on_floor(@drawn, shapes)
-    and (not @keeps_levels or has_same_levels(@drawn, shapes))
-    and (@carried.is_empty() or @keeps_companions_in_sight(shapes))
-}
-
-// Two marks that moved together, or stayed together, keep their gap if closing it would hide one.
-// A mark that lands on one that was left behind isn't judged here, since that move is refused.
-fn Rules.keeps_companions_in_sight(self, shapes: [Shape]) -> Bool {
-  every i in 0..shapes.size {
-    every j in 0..shapes.size {
-      @carried.has(i) != @carried.has(j) or not is_newly_hidden(@drawn, shapes, i, j)
+    and match @proviso {
+      some(:same_levels) => has_same_levels(@drawn, shapes)
+      some(:nothing_hidden) => hides_no_mark(@drawn, shapes)
+      none => true
     }
-  }
 }
 
 // A ring that would be pushed through a neighbor is tied to it too, and so stops where they touch.

@@ -3,7 +3,7 @@
 import ../geometry/shape { Shape }
 import ./closeness { Apartness, bar_width, is_allowed, keeps_apart, max_shift, reach }
 import ./contacts { contacts, symmetries }
-import ./rules { Rules, Solution, has_same_levels, is_fair_fitting }
+import ./rules { Proviso, Rules, Solution, has_same_levels, is_fair_fitting }
 import ./solver { solve }
 import ./tidy { tidied, tidy_shifts }
 import ./tie { Tie, exact }
@@ -22,7 +22,7 @@ pub fn settle(
   count: Int = 1,
   apart: Apartness = [],
   carried: [Int] = [],
-  keeps_levels: Bool = false,
+  proviso: Proviso? = none,
 ) -> List<Shape> {
   require 0 <= newest < newest + count <= drawn.size
 
@@ -34,7 +34,7 @@ pub fn settle(
   // Nor were they apart when they were drawn, however they've drifted since.
   claim if keeps_apart(apart, drawn) { keeps_apart(apart, result) }
 
-  claim if keeps_levels { has_same_levels(drawn, result) }
+  claim if proviso == :same_levels { has_same_levels(drawn, result) }
 
   // No mark is changed by much, or shrunk to less than can be carved.
   claim every i in 0..drawn.size {
@@ -44,7 +44,7 @@ pub fn settle(
 
   // A fitting may break a rule on its way to a good end, so at first only its end is judged. If
   // that won't do, it's done again with each step held to the rules.
-  rules = Rules { drawn, apart, carried, keeps_levels }
+  rules = Rules { drawn, apart, proviso }
   free = fitted_in_turn(drawn, newest, count, carried, none)
   if rules.allow(free) { return free }
   careful = fitted_in_turn(drawn, newest, count, carried, rules)
