@@ -50,9 +50,15 @@ fn cross(a: Shape, b: Shape, depth: F64 = graze) -> Bool {
 
 // A line runs through a ring if it's inside it at one place and outside it at another.
 fn runs_through(shape: Shape, ring: Ring, depth: F64) -> Bool {
-  curves = shape.outline().curves
-  curves.any(curve => curve.distance(ring.center) < ring.radius - depth)
-    and curves.any(curve => curve.furthest(ring.center) > ring.radius + depth)
+  gets_inside(shape, ring, depth) and gets_outside(shape, ring, depth)
+}
+
+fn gets_inside(shape: Shape, ring: Ring, depth: F64 = graze) -> Bool {
+  shape.outline().curves.any(curve => curve.distance(ring.center) < ring.radius - depth)
+}
+
+fn gets_outside(shape: Shape, ring: Ring, depth: F64 = graze) -> Bool {
+  shape.outline().curves.any(curve => curve.furthest(ring.center) > ring.radius + depth)
 }
 
 // Whether the marks at `i` and `j` are a ring and a line that has hopped over it.
@@ -67,18 +73,19 @@ pub fn have_hopped(before: [Shape], after: [Shape], i: Int, j: Int) -> Bool {
 fn hops_over(line: Shape, new_line: Shape, ring: Shape, new_ring: Shape) -> Bool {
   (:ring(start), :ring(end)) = (ring, new_ring) else return false
   travel = line.difference(new_line) + ring.difference(new_ring)
-  if travel == 0.0 or runs_through(line, start, graze) { return false }
+  if travel == 0.0 { return false }
 
-  was_inside = line.outline().distance(start.center) < start.radius - graze
-  is_inside = new_line.outline().distance(end.center) < end.radius - graze
-  if was_inside or is_inside { return was_inside != is_inside }
+  // A line that's on both sides crosses the ring, and one that's on neither lies along its rim.
+  was_inside = gets_inside(line, start)
+  if was_inside == gets_outside(line, start) { return false }
+  if was_inside { return gets_outside(new_line, end) }
+  if gets_inside(new_line, end) { return true }
 
   steps = (travel / 2.0).ceil().to_int_clamped(1, 100)
   for step in 1..steps {
     share = F64(step) / F64(steps)
-    radius = start.radius + (end.radius - start.radius) * share
-    center = start.center.toward(end.center, share)
-    if line.toward(new_line, share).outline().distance(center) < 0.75 * radius { return true }
+    :ring(midway) = ring.toward(new_ring, share) else panic("it isn't a ring")
+    if gets_inside(line.toward(new_line, share), midway, depth: midway.radius / 4.0) { return true }
   }
 
   false

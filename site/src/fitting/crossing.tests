@@ -85,6 +85,9 @@ test "a line doesn't hop if it stays on its side, goes by, stays inside or alrea
   expect not hops(upright(290.0, 250.0, 350.0), upright(310.0, 250.0, 350.0), roundel, roundel)
   expect not hops(upright(295.0, 100.0, 500.0), upright(315.0, 100.0, 500.0), small, small)
 
+  // It ends along the rim, and so on neither side.
+  expect not hops(upright(390.0, 290.0, 310.0), upright(399.5, 290.0, 310.0), roundel, roundel)
+
   // It rolls 40 cm round the larger ring.
   above = ring(404.62, 12.0).moved(xy(0.0, -40.0))
   expect not hops(roundel, roundel, ring(412.0, 12.0), above)
