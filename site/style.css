@@ -38,6 +38,7 @@ body { background: var(--night) }
 .stepper { display: flex; align-items: center }
 .stepper output { min-width: 4.6rem; text-align: center; font-variant-numeric: tabular-nums }
 .note { margin: 0; font: italic 1rem/1.3 var(--font-heading); color: var(--plaster) }
+.bench .alert { margin: 0; padding-block: 0.3rem }
 .note.refused { color: #ffab8f }
 
 /* The pattern book */

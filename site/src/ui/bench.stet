@@ -21,13 +21,13 @@ pub view Bench() {
         </button>
       }
     </div>
-    <Inspector/>
-    <p class="note" class.refused={studio.has_refused} role="status">{studio.note}</p>
     if archive.has_failed {
       <p class="alert warning" role="alert">
         "The browser won't store the window that was replaced. Until it does, nothing new is saved."
       </p>
     }
+    <Inspector/>
+    <p class="note" class.refused={studio.has_refused} role="status">{studio.note}</p>
   </section>
 }
 
