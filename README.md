@@ -10,24 +10,6 @@ been tried in Chromium.
     stet test           # most of the page tests need Chromium
     stet prove
 
-## Questions for the owner
-
-The brief doesn't settle these. Each says what the page does today, and what it could do instead.
-
-1. **Should a design outlast being replaced?** A pattern or **New window** overwrites the one saved
-   design. Undo brings it back, but not after a reload, or a change in another tab. A saved design that
-   can't be read gives way to the sample without a word. The page could keep earlier designs, or ask.
-2. **Should arches and ribs be drawable inside a circle?** They look like scallops, so they're counted
-   as lobes, and a rose can't have arched petals. A pointed top could tell them apart.
-3. **Should a line that wasn't drawn attract other marks?** A sill, or a window's second leg, counts as
-   part of its arch. So a circle grows to touch a sill though it was far from every stroke.
-4. **Should a line ever hop over a small circle?** Only the start and the end of a fitting are compared,
-   so a leg that's tidied onto the window's can pass right over a circle under about 32 cm across.
-5. **Should lobes that are too small to see be refused?** With 20 in a circle that's 90 cm across, the
-   circle's own stone hides them, and only the glass shows the count.
-6. **Should an arch get a sill when its window is removed?** It only gets one once it's moved.
-7. **Should the keyboard draw and move marks?** It can do everything else.
-
 ## Using it
 
 Press **New window** and draw on the plaster floor, or press a pattern to watch one being sketched.
@@ -51,7 +33,7 @@ Escape abandons a stroke, and Ctrl+Z undoes one.
 
 **Build it** starts the crane, and the slider winds it to any stone. You can zoom the picture, and
 save it as an SVG file. The design is kept in the browser. If it can't be read, the sample is shown, and
-the note says why. Drawing and moving need a mouse, a pen or a finger. The keyboard can do all the rest.
+the note says why. Drawing and moving need a mouse, a pen or a finger. The keyboard does all the rest.
 
 A design that a pattern or **New window** replaces goes to the front of **Earlier windows**, unless it's
 an empty floor or an unchanged pattern. Press its picture to put it back on the floor, which is one step
@@ -64,9 +46,9 @@ One unit of the floor stands for a centimeter, and the floor is 6.4 m wide.
 
 **A window is never lost by being replaced.** It comes back exactly as it was left, until 20 newer ones
 are listed. So if you press the oldest of 20, and what it replaces is new to the list, the oldest makes
-way for that. It's on the floor by then, and is listed again when it's replaced. If the browser
-won't store a replaced window, the page says so, and tries again at each change. You can go on drawing,
-but until then nothing is saved over that window, so a reload puts it back on the floor.
+way for that. It's on the floor by then, and is listed again when it's replaced. If the browser won't store a
+replaced window, the page says so, and tries again at each change. You can go on drawing, but until it's
+stored nothing new is saved, so a reload puts back the design that was saved last.
 - Proved: of the windows that are kept, the list has at most 20, with the newest first and no design
   twice. A design is only left out if 20 are listed that are at least as new.
 - Only tested: that the page keeps each design that it replaces, in front of the rest, and deletes only
@@ -84,6 +66,8 @@ but until then nothing is saved over that window, so a reload puts it back on th
   and touch their opening, and that the page draws them.
 - Finding them has limits. A whole ring of shallow scallops, such as 12 cm deep and 70 cm wide, is read
   as a plain circle, and likewise in an arch. In an arch, a cusp right under the tip is often missed.
+- Lobes aren't refused for being too small to see. With 20 in a circle that's 90 cm across, the circle's
+  own stone hides them, and only the glass shows the count.
 
 **Marks are made to touch only when they were already close.** That's settled when the later of two is
 drawn: its recognized shape, before any tidying or fitting, has to be within 32 cm of the other as that
@@ -123,11 +107,11 @@ When close marks can't all touch within these rules, the nearest win, and the ot
 That's only tested. It's proved that adding marks is never refused for it, but only because they're
 already there, or off the floor, or the floor would be overfull.
 
-**Move never leaves a mark lying along another that it didn't lie along before.** Where tidying or closing a gap
-would hide a mark, the gap is left. A move is refused if it drops one mark along another, or if the mark
-that's dragged is fitted onto one that it left behind.
-- Proved, by a check on every call: that rule, for every pair of marks. Also that a new mark doesn't end
-  up lying along an older one, nor the dragged mark along one that it left behind.
+**Move never leaves a mark lying along another that it didn't lie along before.** Where tidying or
+closing a gap would hide a mark, the gap is left. A move is refused if it drops one mark along another,
+or if the mark that's dragged is fitted onto one that it left behind.
+- Proved, by a check on every call: after a move, a mark only lies along another if it did before, and
+  the dragged mark lies along none that it left behind. Nor does a new mark lie along an older one.
 - Only tested: telling that one mark lies along another, and that such a gap is left and the move goes
   ahead.
 
@@ -155,11 +139,12 @@ gets no head. A design that was saved with such a mark opens as it was, and can 
 
 **The heads that one press adds to one window spring from one level.** If tidying would put them out of
 line, all the heads of that press stay on the levels that they were set out on, and any gap that this
-leaves stays open. That's proved, by a check on every call.
+leaves stays open.
+- Proved, by a check on every call: the heads that are set out for one window end on one level.
+- Only tested: finding the windows and their lights, which level that is, and which uprights are cut down.
 
 It's also proved that the stone on the crane's hook is always the first one that isn't yet set. The
-page's controls, saving, undo, which level the heads of lights take and which uprights are cut down are only
-tested.
+page's controls, saving and undo are only tested.
 
 The proofs are about calls that return, and take the arithmetic of lines and arcs as it is. Gaps and
 crossings are tested against a ruler that shares no code with the program (geometry/helpers.tests).
@@ -171,13 +156,17 @@ only tested, on generated doodles.
 - Every arch is pointed, so a round one is given a tip.
 - A small closed circle in a circle is another circle, and not a lobe. Under 24 cm across, it's refused.
   Going over a circle's own line adds nothing. One or two scallops give one or two lobes.
+- An arch or a rib that's drawn inside a circle looks like a scallop, and is counted as a lobe. So a rose
+  can't have arched petals.
 - A mark that's nearly centered, nearly level with a neighbor or nearly the mirror image of another is
   made exactly so, within the rule about touching. An arch's foot is never tidied off a line that it's
   exactly on. A moved mark that carries others is only shifted, along with them, and the chalk stays
   where it was dropped.
 - An upright within 20 cm of another's mirror position counts as its twin.
-- A sill counts as part of the arch that was drawn or dropped. An arch that's moved out of its window is
-  given one, unless that would touch a mark that it carries and wasn't close to, or hide a mark.
+- A sill, or a window's second leg, counts as part of the arch that was drawn or dropped. So a circle can
+  grow to touch one, though it was far from every stroke.
+- An arch gets no sill when its window is removed, but only once it's moved. One that's moved out of its
+  window is given one, unless that would hide a mark, or touch one that it carries and wasn't close to.
 - If two marks that weren't close have drifted to a hair over 13 cm, rounding can bring them within it
   as they're carried. That move is refused.
 - Lines that run together are carved from one stone. So very crowded tracery has few joints, and
@@ -200,4 +189,5 @@ Everything is in site/src. Only ui/ and app.stet have vars or views.
 The page uses Stet's look, icons, tooltips, shortcuts, undo and zoomable. It leaves out toasts, since
 what the mason says should stay beside the floor while you draw. It leaves out menus, since a plain
 `<select>` does for its two lists, and dialog, since everything can be undone. The floor doesn't use
-gestures, which reports motions and not the points of a stroke.
+gestures, which reports motions and not the points of a stroke. The earlier windows are a plain row of
+buttons. They have no columns for data_table, and the page sets their order, so sortable doesn't fit.
