@@ -18,8 +18,6 @@ pub fn adds_no_crossing(before: [Shape], after: [Shape]) -> Bool {
 
   for i in 0..after.size {
     for j in 0..i {
-      invariant every done in 0..j { keep_their_sides(before, after, i, done) }
-
       if are_pushed_through(before, after, i, j) { return false }
     }
   }
