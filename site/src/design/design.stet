@@ -142,6 +142,9 @@ pub fn Design.fitted(
   drawn = @shapes()
   apart = for_each_pair(drawn.size, (i, j) => were_apart(@apart, drawn, i, j))
   shapes = settle(drawn, newest, count: count, apart: apart, carried: carried, proviso: proviso)
+
+  // The record still holds. Saying so here keeps the proof quick.
+  prove keeps_apart(apart, shapes)
   Design { marks: List.filled_by(@marks.size, i => Mark { ..@marks[i], shape: shapes[i] }), apart }
 }
 
