@@ -31,6 +31,33 @@ position ends on a circle above the heads' springing, that's cut down to the sam
 head if it's under 30 cm wide, or so wide that its head can't fit under the window's arch.
 Escape abandons a stroke, and Ctrl+Z undoes one.
 
+### Roses
+
+A circle or a straight bar that lies in a circle, off its center, has a **Repeat** count from 1 to 24.
+That many stand at equal angles round the smallest circle that holds it, and make a *set*.
+
+- The chosen mark keeps its direction from the center, and what's inside it isn't copied. A bar that
+  points within 10° of the center becomes a spoke. Circles that would overlap are set out smaller, so
+  that they just touch and reach as far out as before.
+- The copies count as drawn at that moment, and are fitted together. A gap is only closed if every
+  copy has one like it.
+- Going to another count and back gives the same set, and a count of 1 leaves just the chosen mark.
+- A count is refused if it would make more than 60 marks, or if a copy would be too small to carve, lie
+  along another mark or be off the floor.
+- Scallops, − and + give the whole set that count, and the lobes turn with each copy.
+- Dragging one moves them all round the center, and is refused if it leaves its circle. Dragging that
+  circle, or the window that holds it, carries the set.
+- **Remove** takes the whole set, and removing its circle leaves ordinary marks. **Mirror** copies only
+  the chosen mark, as an ordinary one.
+
+**Arch the lights** also gives a set of three or more spokes a *petal* in each gap, or none if one has no
+room. That's an equilateral head whose tip touches the rim, or the circle in the outer end of the gap. The
+spokes are cut down to the springing, and if they stop short of it, the petals spring from their ends.
+The petals are a set, take lobes as any arch does, and are each glazed as a light. Changing the spokes'
+count or place sets them out afresh, with the same lobes.
+
+### Building and keeping
+
 **Build it** starts the crane, and the slider winds it to any stone. You can zoom the picture, and
 save it as an SVG file. The design is kept in the browser. If it can't be read, the sample is shown, and
 the note says why. Drawing and moving need a mouse, a pen or a finger. The keyboard does all the rest.
@@ -68,6 +95,10 @@ stored nothing new is saved, so a reload puts back the design that was saved las
   as a plain circle, and likewise in an arch. In an arch, a cusp right under the tip is often missed.
 - Lobes aren't refused for being too small to see. With 20 in a circle that's 90 cm across, the circle's
   own stone hides them, and only the glass shows the count.
+
+**A set stays a set.** It has exactly its count of marks, at equal angles round its circle's center, and
+alike in size, distance and lobes. Fitting a later mark changes all of it alike, or none of it. Every
+copy keeps the other rules here.
 
 **Marks are made to touch only when they were already close.** That's settled when the later of two is
 drawn: its recognized shape, before any tidying or fitting, has to be within 32 cm of the other as that
@@ -130,6 +161,9 @@ or if the mark that's dragged is fitted onto one that it left behind.
   and that the page draws the joints that it's given. So is keeping joints out of the point where two
   separate lines cross or run together, from which they stay only a stone's width.
 
+**A rose goes up in blocks.** One joint may cut through two lines that run together. None falls on a
+petal's tip or a cusp, whichever way it points.
+
 **Every mark has some of its line on the floor.** A stroke or a mirror copy that would have none is
 refused, and so is a move that would leave a mark with none. A light whose head would be off the floor
 gets no head. A design that was saved with such a mark opens as it was, and can be worked on.
@@ -156,8 +190,8 @@ only tested, on generated doodles.
 - Every arch is pointed, so a round one is given a tip.
 - A small closed circle in a circle is another circle, and not a lobe. Under 24 cm across, it's refused.
   Going over a circle's own line adds nothing. One or two scallops give one or two lobes.
-- An arch or a rib that's drawn inside a circle looks like a scallop, and is counted as a lobe. So a rose
-  can't have arched petals.
+- An arch or a rib that's drawn inside a circle looks like a scallop, and is counted as a lobe. So
+  petals only come from **Arch the lights**.
 - A mark that's nearly centered, nearly level with a neighbor or nearly the mirror image of another is
   made exactly so, within the rule about touching. An arch's foot is never tidied off a line that it's
   exactly on. A moved mark that carries others is only shifted, along with them, and the chalk stays
