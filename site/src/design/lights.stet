@@ -1,8 +1,8 @@
 // Puts pointed heads over the lights of a window, which are the spaces between its uprights.
 import ../fitting/rules { has_same_levels }
-import ../fitting/tidy { equilateral_rise, stray, uprights }
+import ../fitting/tidy { stray, uprights }
 import ../geometry/point { xy }
-import ../geometry/shape { Arch, Bar, Shape, least_span }
+import ../geometry/shape { Arch, Bar, Shape, equilateral_rise, least_span }
 import ../masonry/course { windows }
 import ./change { Change }
 import ./design { Design, Mark, SoundShape }

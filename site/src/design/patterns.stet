@@ -63,7 +63,7 @@ fn shrunk(shape: Shape, by: F64) -> Shape {
   match shape {
     :arch(arch) => :arch(arch.grown(-by))
     :ring(ring) => :ring(Ring { ..ring, radius: ring.radius - by })
-    :bar(_) => shape
+    :bar(_) | :petal(_) => shape
   }
 }
 

@@ -17,6 +17,7 @@ pub fn name(mark: Mark) -> Text {
     :bar(bar) if bar.is_upright() => "Mullion"
     :bar(bar) if bar.is_level() => "Transom"
     :bar(bar) => if bar.bow == 0.0 { "Bar" } else { "Rib" }
+    :petal(_) => if lobes == 0 { "Petal" } else { "Cusped petal" }
   }
 }
 
@@ -48,6 +49,7 @@ fn size(shape: Shape) -> Text {
     :arch(arch) => "{meters(arch.span())} wide"
     :ring(ring) => "{meters(2.0 * ring.radius)} across"
     :bar(bar) => "{meters(bar.curve().length())} long"
+    :petal(petal) => "{meters(petal.span())} wide"
   }
 }
 

@@ -12,7 +12,7 @@ pub fn contacts(shapes: [Shape]) -> List<Tie> {
   for mark, shape in shapes {
     match shape {
       :ring(ring) => found.append(tangents(shapes, mark, ring))
-      :arch(_) => found.append(landings(shapes, mark, end: 0))
+      :arch(_) | :petal(_) => found.append(landings(shapes, mark, end: 0))
       :bar(bar) => {
         found.append(landings(shapes, mark, end: 0) + landings(shapes, mark, end: 1))
         if upright_under(bar, shapes) is some(upright) { found.push(:springs(mark, upright)) }
@@ -105,7 +105,11 @@ fn landings(shapes: [Shape], mark: Int, end: Int) -> List<Tie> {
 
 // The way that a bar is running at one of its ends. An arch's tip points up.
 fn heading_at(shape: Shape, end: Int) -> Point {
-  if shape is :bar(bar) { bar.curve().heading(F64(end)) } else { Point { y: -1.0 } }
+  match shape {
+    :bar(bar) => bar.curve().heading(F64(end))
+    :petal(petal) => (petal.tip() - petal.base()).unit()
+    else => Point { y: -1.0 }
+  }
 }
 
 // The line that a mark is mirrored in, which is the middle of the whole window that it's part of.

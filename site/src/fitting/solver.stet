@@ -27,7 +27,7 @@ pub fn solve(start: [Shape], ties: [Tie], newest: Int, pins_rings: Bool = false)
 }
 
 // How freely each of a mark's measures moves. An arch can only rise or sink at its tip, and a whole
-// window not even that. An upright or a level bar can only stretch.
+// window not even that. An upright or a level bar can only stretch, and an older petal stays put.
 fn freedoms(shape: Shape, is_newest: Bool) -> List<F64> {
   free = if is_newest { 1.0 } else { 0.03 }
   match shape {
@@ -36,6 +36,7 @@ fn freedoms(shape: Shape, is_newest: Bool) -> List<F64> {
     :bar(bar) if bar.is_upright() => [0.0, free, 0.0, free, 0.0]
     :bar(bar) if bar.is_level() => [free, 0.0, free, 0.0, 0.0]
     :bar(bar) => [free, free, free, free, if bar.bow == 0.0 { 0.0 } else { free }]
+    :petal(_) => List.filled(4, if is_newest { free } else { 0.0 })
   }
 }
 

@@ -1,16 +1,13 @@
 // A mason's eye for order: a new mark is centered, leveled or paired with a twin if it nearly was.
 // These are only suggestions, which `settle` checks.
 import ../geometry/point { Point, xy }
-import ../geometry/shape { Arch, Bar, Ring, Shape, least_rise }
+import ../geometry/shape { Arch, Bar, Ring, Shape, equilateral_rise, least_rise }
 import ./closeness { reach }
 import ./contacts { axis_of }
 import ./tie { ends, exact }
 
 // How far a mark may be from an axis or a division, and still have been meant to be on it.
 pub const stray = 20.0
-
-// The rise of an arch whose compass stands on one springing point to reach the other.
-pub const equilateral_rise = 0.8660254037844386
 
 // The tidier forms of a shape that's drawn among `others`, the best first.
 pub fn tidied(shape: Shape, others: [Shape]) -> List<Shape> {
@@ -24,7 +21,7 @@ pub fn tidied(shape: Shape, others: [Shape]) -> List<Shape> {
       placed = placed_upright(bar, others)
       [:bar(leveled_upright(placed, others)), :bar(placed)]
     }
-    :bar(_) => twins
+    :bar(_) | :petal(_) => twins
   }
 }
 

@@ -63,7 +63,7 @@ pub fn Tie.place(self, shapes: [Shape]) -> Point? {
   }
 }
 
-// A bar's two ends, or an arch's tip and then its feet.
+// A bar's two ends, or an arch's or a petal's tip and then its feet.
 pub fn ends(shape: Shape) -> List<Point> {
   match shape {
     :arch(arch) => [
@@ -73,6 +73,7 @@ pub fn ends(shape: Shape) -> List<Point> {
     ]
     :ring(_) => []
     :bar(bar) => [bar.from, bar.to]
+    :petal(petal) => [petal.tip(), petal.from, petal.to]
   }
 }
 

@@ -53,6 +53,14 @@ pub fn Curve.part(self, from: F64, to: F64) -> Curve {
   }
 }
 
+pub fn Curve.swung(self, center: Point, angle: F64) -> Curve {
+  match self {
+    :straight(from, to) => :straight(from.swung(center, angle), to.swung(center, angle))
+    :arc(arc) =>
+      :arc(Arc { ..arc, center: arc.center.swung(center, angle), start: arc.start + angle })
+  }
+}
+
 pub fn Curve.nearest(self, point: Point) -> Point {
   match self {
     :straight(from, to) => {

@@ -23,26 +23,28 @@ pub fn foil(shape: Shape, count: LobeCount) -> Outline {
       curves: List.filled_by(count, i => Curve.arc(lobe_in_ring(ring, i, count))),
       is_closed: true,
     }
-    :arch(arch) => {
-      radius = lobe_radius_in_arch(arch, count)
-      Outline {
-        curves: List.filled_by(count, i => Curve.arc(lobe_in_arch(arch, radius, i, count))),
-      }
-    }
+    :arch(arch) => foil_in_arch(arch, count)
     :bar(_) => Outline { curves: [] }
+    :petal(petal) => petal.laid_back(foil_in_arch(petal.upright(), count))
   }
 }
 
-// The first lobe points straight up.
+fn foil_in_arch(arch: Arch, count: LobeCount) -> Outline {
+  radius = lobe_radius_in_arch(arch, count)
+  Outline { curves: List.filled_by(count, i => Curve.arc(lobe_in_arch(arch, radius, i, count))) }
+}
+
+// The first lobe points straight up, unless the ring has been turned.
 fn lobe_in_ring(ring: Ring, index: Int, count: Int) -> Arc {
   if count == 1 {
-    return Arc { center: ring.center - xy(0.0, 0.4 * ring.radius), radius: 0.6 * ring.radius }
+    up = xy(0.0, -0.4 * ring.radius).swung(Point {}, ring.turn)
+    return Arc { center: ring.center + up, radius: 0.6 * ring.radius, start: ring.turn }
   }
 
   sine = (pi / F64(count)).sin()
   radius = ring.radius * sine / (sine + spacing / 2.0)
   centers = [index - 1, index, index + 1].map(
-    i => ring.center + polar(tau * F64(i) / F64(count) - pi / 2.0, ring.radius - radius)
+    i => ring.center + polar(tau * F64(i) / F64(count) - pi / 2.0 + ring.turn, ring.radius - radius)
   )
   Arc.clockwise(
     centers[1],

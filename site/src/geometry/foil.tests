@@ -1,3 +1,5 @@
+import ./shape { Petal }
+
 fn expect_lobes_touch(shape: Shape, count: Int) {
   lobes = foil(shape, count)
   expect lobes.points(4.0).all(point => shape.holds(point, margin: 1e-3))
@@ -31,4 +33,21 @@ test "an arch's lobes touch it from inside, however steep it is" {
 
 test "a single lobe is a smaller ring that touches the top" {
   expect_lobes_touch(:ring(Ring { center: xy(300.0, 200.0), radius: 80.0 }), 1)
+}
+
+test "a ring's lobes turn with it" {
+  count = each(1, 2, 5)
+  ring = Shape.ring(Ring { center: xy(300.0, 200.0), radius: 80.0 })
+  swung = ring.swung(xy(300.0, 400.0), pi / 2.0)
+  expect_lobes_touch(swung, count)
+  expect foil(swung, count).curves[0].distance(xy(580.0, 400.0)) < 1e-6
+  expect foil(swung.mirrored(300.0), count).curves[0].distance(xy(20.0, 400.0)) < 1e-6
+}
+
+test "a petal's lobes touch it from inside, whichever way it points" {
+  count = each(1, 3, 8, 24)
+  up = Shape.petal(Petal { from: xy(250.0, 200.0), to: xy(350.0, 200.0) })
+  petal = up.swung(xy(300.0, 400.0), F64(each(0..7)))
+  expect_lobes_touch(petal, count)
+  expect foil(petal, count).corners().size == count - 1
 }

@@ -3,7 +3,7 @@
 import math { pi }
 import random { Rng }
 import ./point { Point }
-import ./shape { Arch, Bar, Ring, Shape }
+import ./shape { Arch, Bar, Petal, Ring, Shape }
 
 // A walk along a line can step past the nearest or furthest place, and so be out by this much.
 pub const ruler_error = 0.05
@@ -12,6 +12,8 @@ pub const ruler_error = 0.05
 type Line = straight(from: Point, to: Point) | arc(Ring, middle: F64, half: F64)
 
 pub fn span(a: Point, b: Point) -> F64 { (a.x - b.x).hypot(a.y - b.y) }
+
+pub fn bearing(from: Point, to: Point) -> F64 { (to.y - from.y).atan2(to.x - from.x) }
 
 fn on_ring(ring: Ring, angle: F64) -> Point {
   Point {
@@ -25,6 +27,14 @@ fn lines_of(shape: Shape) -> List<Line> {
     :arch(arch) => arch_lines(arch)
     :ring(ring) => [:arc(ring, 0.0, pi)]
     :bar(bar) => [if bar.bow == 0.0 { :straight(bar.from, bar.to) } else { rib_line(bar) }]
+    :petal(petal) => {
+      // Each arc is struck from one foot, and turns by 60° from the other.
+      (radius, across) = (span(petal.from, petal.to), bearing(petal.from, petal.to))
+      [
+        :arc(Ring { center: petal.to, radius }, across + pi + pi / 6.0, pi / 6.0),
+        :arc(Ring { center: petal.from, radius }, across - pi / 6.0, pi / 6.0),
+      ]
+    }
   }
 }
 
@@ -150,6 +160,7 @@ pub type AnyShape =
   | ring(x: Notch, y: Notch, size: Notch)
   | arch(x: Notch, y: Notch, size: Notch, rise: Notch, leg: Notch, has_sill: Bool)
   | bar(x: Notch, y: Notch, size: Notch, heading: Notch, bow: Notch)
+  | petal(x: Notch, y: Notch, size: Notch, heading: Notch)
 
 fn place(x: Notch, y: Notch) -> Point {
   Point { x: 200.0 + 10.0 * F64(x), y: 300.0 + 10.0 * F64(y) }
@@ -176,6 +187,10 @@ pub fn AnyShape.shape(self) -> Shape {
       to = Point { x: end.x.round(), y: end.y.round() }
       :bar(Bar { from, to, bow: if bow < 4 { 0.0 } else { side * length * F64(bow - 2) / 22.0 } })
     }
+    :petal(x, y, size, heading) => {
+      reach = Ring { center: place(x, y), radius: 31.0 + 10.0 * F64(size) }
+      :petal(Petal { from: reach.center, to: on_ring(reach, pi * F64(heading) / 12.0) })
+    }
   }
 }
 
@@ -183,9 +198,10 @@ pub fn AnyShape.shape(self) -> Shape {
 pub fn any_shape(edit dice: Rng) -> Shape {
   notches = List.filled_by(5, _ => Notch.of(dice.below(25)) else never)
   [x, y, size, a, b] = notches else never
-  sample: AnyShape = match dice.below(3) {
+  sample: AnyShape = match dice.below(4) {
     0 => :ring(x, y, size)
     1 => :arch(x, y, size, a, b, dice.below(2) == 0)
+    2 => :petal(x, y, size, a)
     else => :bar(x, y, size, a, b)
   }
 

@@ -41,6 +41,10 @@ pub fn Outline.part(self, from: F64, to: F64) -> Outline {
   Outline { curves }
 }
 
+pub fn Outline.swung(self, center: Point, angle: F64) -> Outline {
+  Outline { ..self, curves: @curves.map(curve => curve.swung(center, angle)) }
+}
+
 pub fn Outline.nearest_curve(self, point: Point) -> Curve {
   @curves.min_by(curve => curve.distance(point)) else panic("an outline has no curves")
 }

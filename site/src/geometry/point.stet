@@ -20,6 +20,12 @@ pub fn Point.mirrored(self, axis: F64) -> Point { xy(2.0 * axis - @x, @y) }
 // A quarter turn clockwise.
 pub fn Point.turned(self) -> Point { xy(-@y, @x) }
 
+// Swung clockwise round a center.
+pub fn Point.swung(self, center: Point, angle: F64) -> Point {
+  out = self - center
+  center + out * angle.cos() + out.turned() * angle.sin()
+}
+
 // A vector of zero has no direction of its own, and is taken to point right.
 pub fn Point.unit(self) -> Point {
   if @length() < 1e-9 { xy(1.0, 0.0) } else { self / @length() }

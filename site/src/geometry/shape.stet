@@ -1,4 +1,5 @@
-// What a mark can be: a pointed arch, a ring or a bar. Each is made only of lines and compass arcs.
+// What a mark can be: a pointed arch, a ring, a bar or a petal. Each is made only of lines and
+// compass arcs.
 import json { Json }
 import math { tau }
 import ./curve { Arc, Curve }
@@ -26,19 +27,28 @@ pub const least_length = 20.0
 // An arch's rise is at least this much of its span. At a half it would be round, and have no tip.
 pub const least_rise = 0.58
 
+// The rise of an arch whose compass stands on one springing point to reach the other.
+pub const equilateral_rise = 0.8660254037844386
+
 // Two arcs rise from the level `spring` to a tip at the level `apex`, and their centers are on the
 // spring line. The legs go down to `foot`, where a whole window has a sill.
 pub data Arch { left: F64, right: F64, apex: F64, spring: F64, foot: F64, has_sill: Bool = false }
-pub data Ring { center: Point, radius: F64 }
+
+// `turn` is how far clockwise from straight up its first lobe points.
+pub data Ring { center: Point, radius: F64, turn: F64 = 0.0 }
 
 // `bow` is how far the bar's middle stands out to its left, so it's zero for a straight one.
 pub data Bar { from: Point, to: Point, bow: F64 = 0.0 }
 
-pub type Shape = arch(Arch) | ring(Ring) | bar(Bar)
+// An equilateral head that may point any way. It runs clockwise between its two springing points.
+pub data Petal { from: Point, to: Point }
+
+pub type Shape = arch(Arch) | ring(Ring) | bar(Bar) | petal(Petal)
 
 pub Arch is Json
 pub Ring is Json
 pub Bar is Json
+pub Petal is Json
 pub Shape is Json
 
 pub fn Arch.span(self) -> F64 { @right - @left }
@@ -95,12 +105,42 @@ pub fn Bar.curve(self) -> Curve {
   :arc(Arc { center, radius: signed_radius.abs(), start: (@from - center).angle(), sweep })
 }
 
+pub fn Petal.span(self) -> F64 { @from.distance(@to) }
+pub fn Petal.base(self) -> Point { @from.toward(@to, 0.5) }
+pub fn Petal.tip(self) -> Point { @base() - (@to - @from).turned() * equilateral_rise }
+
+// How far clockwise from straight up it points.
+pub fn Petal.turn(self) -> F64 { (@to - @from).angle() }
+
+pub fn Petal.head(self) -> Outline {
+  Outline {
+    curves: [:arc(Arc.clockwise(@to, @from, @tip())), :arc(Arc.clockwise(@from, @tip(), @to))],
+  }
+}
+
+// The arch that it would be if it were swung round its base to point up.
+pub fn Petal.upright(self) -> Arch {
+  (base, span) = (@base(), @span())
+  Arch {
+    left: base.x - span / 2.0,
+    right: base.x + span / 2.0,
+    apex: base.y - equilateral_rise * span,
+    spring: base.y,
+    foot: base.y,
+  }
+}
+
+// These take a point of the petal to the upright arch, and a line of that arch back to the petal.
+pub fn Petal.stood_up(self, point: Point) -> Point { point.swung(@base(), -@turn()) }
+pub fn Petal.laid_back(self, line: Outline) -> Outline { line.swung(@base(), @turn()) }
+
 // The stretches of the outline, each of which a ring could touch once.
 pub fn Shape.sides(self) -> List<Outline> {
   match self {
     :arch(arch) => arch.sides()
     :ring(ring) => [Outline { curves: [:arc(Arc { center: ring.center, radius: ring.radius })] }]
     :bar(bar) => [Outline { curves: [bar.curve()] }]
+    :petal(petal) => petal.head().curves.map(curve => Outline { curves: [curve] })
   }
 }
 
@@ -110,6 +150,7 @@ pub spec fn Shape.lines(self) -> [Curve] {
     :arch(arch) => arch.lines_above_sill() + arch.sill()
     :ring(ring) => [:arc(Arc { center: ring.center, radius: ring.radius, start: 0.0, sweep: tau })]
     :bar(bar) => [bar.curve()]
+    :petal(petal) => petal.head().curves
   }
 }
 
@@ -156,7 +197,7 @@ pub fn Shape.outline(self) -> Outline {
   is_closed = match self {
     :arch(arch) => arch.has_sill
     :ring(_) => true
-    :bar(_) => false
+    :bar(_) | :petal(_) => false
   }
 
   Outline { curves: @sides().flat_map(side => side.curves), is_closed }
@@ -166,7 +207,17 @@ pub fn Shape.bounds(self) -> Bounds {
   match self {
     :arch(arch) => Bounds { left: arch.left, top: arch.apex, right: arch.right, bottom: arch.foot }
     :ring(ring) => Bounds.around([ring.center - ring.radius, ring.center + ring.radius])
-    :bar(_) => @outline().bounds()
+    :bar(_) | :petal(_) => @outline().bounds()
+  }
+}
+
+// A point that stands for the whole shape, and stays in the same place in it as it's swung.
+pub fn Shape.middle(self) -> Point {
+  match self {
+    :arch(_) => @bounds().middle()
+    :ring(ring) => ring.center
+    :bar(bar) => bar.from.toward(bar.to, 0.5)
+    :petal(petal) => petal.base()
   }
 }
 
@@ -187,6 +238,8 @@ pub fn Shape.holds(self, point: Point, margin: F64 = 0.0) -> Bool {
     }
     :ring(ring) => point.distance(ring.center) <= ring.radius + margin
     :bar(_) => false
+    :petal(petal) => (petal.to - petal.from).unit().cross(point - petal.from) <= margin
+      and max(point.distance(petal.from), point.distance(petal.to)) <= petal.span() + margin
   }
 }
 
@@ -196,6 +249,7 @@ pub fn Shape.area(self) -> F64 {
     :arch(arch) => arch.span() * (arch.foot - arch.spring + 0.7 * arch.rise())
     :ring(ring) => 3.14 * ring.radius * ring.radius
     :bar(_) => 0.0
+    :petal(petal) => 0.6 * petal.span() * petal.span()
   }
 }
 
@@ -218,6 +272,20 @@ pub fn Shape.moved(self, by: Point) -> Shape {
     })
     :ring(ring) => :ring(Ring { ..ring, center: ring.center + by })
     :bar(bar) => :bar(Bar { ..bar, from: bar.from + by, to: bar.to + by })
+    :petal(petal) => :petal(Petal { from: petal.from + by, to: petal.to + by })
+  }
+}
+
+// Swung clockwise round a center, lobes and all. An arch can only point up, so it's just carried.
+pub fn Shape.swung(self, center: Point, angle: F64) -> Shape {
+  match self {
+    :arch(_) => @moved(@middle().swung(center, angle) - @middle())
+    :ring(ring) =>
+      :ring(Ring { ..ring, center: ring.center.swung(center, angle), turn: ring.turn + angle })
+    :bar(bar) =>
+      :bar(Bar { ..bar, from: bar.from.swung(center, angle), to: bar.to.swung(center, angle) })
+    :petal(petal) =>
+      :petal(Petal { from: petal.from.swung(center, angle), to: petal.to.swung(center, angle) })
   }
 }
 
@@ -225,11 +293,12 @@ pub fn Shape.mirrored(self, axis: F64) -> Shape {
   match self {
     :arch(arch) =>
       :arch(Arch { ..arch, left: 2.0 * axis - arch.right, right: 2.0 * axis - arch.left })
-    :ring(ring) => :ring(Ring { ..ring, center: ring.center.mirrored(axis) })
+    :ring(ring) => :ring(Ring { ..ring, center: ring.center.mirrored(axis), turn: 0.0 - ring.turn })
     :bar(bar) if bar.is_level() =>
       :bar(Bar { from: bar.to.mirrored(axis), to: bar.from.mirrored(axis) })
     :bar(bar) =>
       :bar(Bar { from: bar.from.mirrored(axis), to: bar.to.mirrored(axis), bow: -bar.bow })
+    :petal(petal) => :petal(Petal { from: petal.to.mirrored(axis), to: petal.from.mirrored(axis) })
   }
 }
 
@@ -239,6 +308,7 @@ pub fn Shape.measures(self) -> List<F64> {
     :arch(arch) => [arch.left, arch.right, arch.apex, arch.spring, arch.foot]
     :ring(ring) => [ring.center.x, ring.center.y, ring.radius]
     :bar(bar) => [bar.from.x, bar.from.y, bar.to.x, bar.to.y, bar.bow]
+    :petal(petal) => [petal.from.x, petal.from.y, petal.to.x, petal.to.y]
   }
 }
 
@@ -247,8 +317,9 @@ pub fn Shape.with_measures(self, measures: [F64]) -> Shape {
   match (self, measures) {
     (:arch(arch), [left, right, apex, spring, foot]) =>
       :arch(Arch { ..arch, left, right, apex, spring, foot })
-    (:ring(_), [x, y, radius]) => :ring(Ring { center: xy(x, y), radius })
+    (:ring(ring), [x, y, radius]) => :ring(Ring { ..ring, center: xy(x, y), radius })
     (:bar(_), [x, y, to_x, to_y, bow]) => :bar(Bar { from: xy(x, y), to: xy(to_x, to_y), bow })
+    (:petal(_), [x, y, to_x, to_y]) => :petal(Petal { from: xy(x, y), to: xy(to_x, to_y) })
     else => panic("those are the measures of another kind of shape")
   }
 }
@@ -263,7 +334,10 @@ pub fn Shape.toward(self, other: Shape, share: F64) -> Shape {
 pub fn Shape.difference(self, other: Shape) -> F64 {
   claim if result <= 48.0 { @is_within_48_cm_of(other) }
 
-  if (self, other) is not (:arch(_), :arch(_)) | (:ring(_), :ring(_)) | (:bar(_), :bar(_)) {
+  if (self, other) is not (:arch(_), :arch(_))
+      | (:ring(_), :ring(_))
+      | (:bar(_), :bar(_))
+      | (:petal(_), :petal(_)) {
     return F64.infinity()
   }
 
@@ -289,6 +363,10 @@ pub spec fn Shape.is_within_48_cm_of(self, other: Shape) -> Bool {
       and is_slight(a.to.x - b.to.x)
       and is_slight(a.to.y - b.to.y)
       and is_slight(a.bow - b.bow)
+    (:petal(a), :petal(b)) => is_slight(a.from.x - b.from.x)
+      and is_slight(a.from.y - b.from.y)
+      and is_slight(a.to.x - b.to.x)
+      and is_slight(a.to.y - b.to.y)
     else => false
   }
 }
@@ -305,6 +383,7 @@ pub fn Shape.is_sound(self) -> Bool {
     :ring(ring) => ring.radius >= least_radius
     :bar(bar) =>
       bar.from.distance(bar.to) >= least_length and (bar.bow == 0.0 or bar.bow.abs() >= 1.0)
+    :petal(petal) => petal.span() >= least_span
   }
 }
 

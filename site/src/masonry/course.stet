@@ -68,6 +68,7 @@ pub fn edge(shape: Shape, by: F64 = 0.0) -> Outline {
     }
     :ring(ring) => Shape.ring(Ring { ..ring, radius: ring.radius + by }).outline()
     :bar(_) => shape.outline()
+    :petal(petal) => petal.laid_back(edge(:arch(petal.upright()), by: by))
   }
 }
 

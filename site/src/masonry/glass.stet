@@ -79,7 +79,7 @@ fn divides(shape: Shape, arch: Arch) -> Bool {
   opening = Shape.arch(arch)
   match shape {
     :arch(inner) => inner.span() < arch.span() - 10.0 and opening.holds(inner.tip(), margin: 1.0)
-    :ring(_) => false
+    :ring(_) | :petal(_) => false
     :bar(bar) => not bar.is_level() and opening.holds(bar.curve().at(0.5), margin: -10.0)
   }
 }
@@ -133,11 +133,11 @@ fn disc(ring: Ring, share: F64, tint: Tint) -> Pane {
   Pane { outline: edge(:ring(Ring { ..ring, radius: share * ring.radius })), tint }
 }
 
-// Pointed petals round an eye. The first points up, as a ring's first lobe does.
+// Pointed petals round an eye. The first points the way that the ring's first lobe does.
 fn flower(ring: Ring, count: Int) -> List<Pane> {
   fullness = ring.radius * min(0.19, 0.85 / F64(count))
   petals = List.filled_by(count, i => {
-    out = polar(tau * F64(i) / F64(count) - pi / 2.0, ring.radius)
+    out = polar(tau * F64(i) / F64(count) - pi / 2.0 + ring.turn, ring.radius)
     Pane { outline: petal(ring.center + out * 0.15, ring.center + out, fullness), tint: :bright }
   })
 

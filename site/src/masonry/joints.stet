@@ -48,9 +48,10 @@ pub spec fn Joint.avoids_tips(self, courses: [Course], marks: [Mark]) -> Bool {
     and every course in courses { @avoids_corners_of(course.outline) }
 }
 
-// The top of an arch, and the cusp after each lobe, however blunt they are.
+// The tip of an arch or a petal, and the cusp after each lobe, however blunt they are.
 spec fn Joint.avoids_tips_of(self, mark: Mark) -> Bool {
   (if mark.shape is :arch(arch) { @avoids(xy((arch.left + arch.right) / 2.0, arch.apex)) })
+    and (if mark.shape is :petal(petal) { @avoids(petal.tip()) })
     and if mark.ornament.lobes > 1 {
       every lobe in mark.foil().curves { @avoids(lobe.at(1.0)) }
     }
@@ -137,6 +138,7 @@ fn tips_of(mark: Mark) -> List<Point> {
   var tips = List<Point>()
   if mark.ornament.lobes > 1 { tips = mark.foil().curves.map(lobe => lobe.at(1.0)) }
   if mark.shape is :arch(arch) { tips.push(arch.tip()) }
+  if mark.shape is :petal(petal) { tips.push(petal.tip()) }
   tips
 }
 

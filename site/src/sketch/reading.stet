@@ -35,6 +35,17 @@ pub fn read_stroke(rough: [Point], shapes: [Shape]) -> Reading {
         return :scallops(host, found, is_whole: true)
       }
       :bar(_) => {}
+      :petal(petal) => {
+        if cusping(points.map(point => petal.stood_up(point)), petal.upright()) is some(found) {
+          laid_back = found.map(point => point.swung(petal.base(), petal.turn()))
+          return :scallops(host, laid_back, is_whole: true)
+        }
+
+        // Any other stroke is still one that's drawn in the rose's circle.
+        if circle_round(points, shapes) is some(at) and shapes[at] is :ring(ring) {
+          return read_in_ring(points, ring, at)
+        }
+      }
     }
   }
 
@@ -50,10 +61,17 @@ fn one_figure(points: [Point]) -> Reading {
 
 // The smallest opening that holds most of the stroke.
 pub fn host_of(points: [Point], shapes: [Shape]) -> Int? {
-  holders = List
+  holders_of(points, shapes).min_by(i => shapes[i].area())
+}
+
+fn circle_round(points: [Point], shapes: [Shape]) -> Int? {
+  holders_of(points, shapes).filter(i => shapes[i] is :ring(_)).min_by(i => shapes[i].area())
+}
+
+fn holders_of(points: [Point], shapes: [Shape]) -> List<Int> {
+  List
     .filled_by(shapes.size, i => i)
     .filter(i => points.count(point => shapes[i].holds(point, margin: 8.0)) * 10 >= points.size * 8)
-  holders.min_by(i => shapes[i].area())
 }
 
 // Whatever is drawn in a ring is scallops, unless it's a spoke, a plain smaller ring or the rim.
@@ -116,7 +134,7 @@ fn flower(points: [Point]) -> Figure? {
   if found.size < 3 { return none }
 
   radius = found.sum(crown => crown.distance(middle.center)) / F64(found.size)
-  shape = Shape.ring(Ring { center: middle.center, radius })
+  shape = Shape.ring(Ring { ..middle, radius })
   if shape.is_sound() { Figure { shape, stroke: points, scallops: found } } else { none }
 }
 

@@ -3,6 +3,7 @@ import random
 import ../geometry/foil { foil }
 import ../geometry/outline { Outline }
 import ../geometry/point { polar, xy }
+import ../geometry/shape { Petal }
 import ./hand { trace_by_hand }
 
 const middle = xy(300.0, 300.0)
@@ -207,4 +208,23 @@ test "scallops with a little loop at each cusp are counted" {
   })
 
   expect counted(rough, roundel) == (count, true)
+}
+
+test "scallops across a petal are counted as an arch's are, whichever way it points" {
+  count = each(2..=5)
+  up = Shape.petal(Petal { from: xy(240.0, 130.0), to: xy(360.0, 130.0) })
+  arch = Shape.arch(Arch { left: 240.0, right: 360.0, apex: 26.08, spring: 130.0, foot: 130.0 })
+  (rough, angle) = (trace_by_hand(foil(arch, count), 1.0, count), F64(each(0..7)))
+  found = counted(rough.map(point => point.swung(middle, angle)), up.swung(middle, angle))
+  expect found == counted(rough, arch)
+
+  // An even count has a cusp right under the tip, which is often missed in an arch too.
+  if count % 2 == 1 { expect found == (count, true) }
+}
+
+test "any other curve in a petal is a scallop of the circle that it's in" {
+  rim = Shape.ring(Ring { center: middle, radius: 280.0 })
+  petal = Shape.petal(Petal { from: xy(240.0, 130.0), to: xy(360.0, 130.0) })
+  curve = List.filled_by(21, i => xy(300.0, 120.0) + polar(pi * F64(i) / 20.0, -30.0))
+  expect read_stroke(curve, [rim, petal]) is :scallops(0, [_], false)
 }
