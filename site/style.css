@@ -35,6 +35,8 @@ body { background: var(--night) }
 .tools .end, .inspector .end { margin-inline-start: auto }
 .inspector { display: flex; flex-wrap: wrap; align-items: center; gap: 0.4rem; min-height: 2.25rem }
 .inspector select { flex: 0 1 12.5rem; width: 0; min-width: 7rem; text-overflow: ellipsis }
+.repeat { display: flex; align-items: center; gap: 0.4rem }
+.inspector .repeat select { flex: none; width: 4rem; min-width: 0 }
 .stepper { display: flex; align-items: center }
 .stepper output { min-width: 4.6rem; text-align: center; font-variant-numeric: tabular-nums }
 .note { margin: 0; font: italic 1rem/1.3 var(--font-heading); color: var(--plaster) }

@@ -4,6 +4,7 @@ import ../fitting/closeness {
   Apartness, are_close, come_within, keeps_apart, no_nearer_without_sills, were_apart,
 }
 import ../fitting/rules { Proviso, has_same_levels, is_fair_fitting }
+import ../fitting/sets { MarkSet, are_regular, are_separate, set_with }
 import ../fitting/settle { settle }
 import ../geometry/foil { LobeCount, foil }
 import ../geometry/outline { Outline }
@@ -19,12 +20,29 @@ pub type SoundShape = Shape where it.is_sound()
 pub data Mark { shape: SoundShape, stroke: List<Point> = [], ornament: Ornament = Ornament() }
 
 // A design that was saved by an earlier version has nothing in `apart`.
-pub type Design { pub readonly marks: List<Mark> = [], apart: Apartness = [] }
+pub type Design {
+  pub readonly marks: List<Mark> = [],
+  apart: Apartness = [],
+  pub readonly sets: List<MarkSet> = [],
+}
   // Two marks that weren't close when they were drawn or dropped don't touch.
   claim keeps_apart(@apart, @marks.map(mark => mark.shape))
+  // A set's marks are at equal angles round its circle's center, and alike in size, distance and
+  // lobes.
+  claim are_whole(@sets, @marks)
 
 pub Mark is Json
 pub Design is Json
+
+fn are_whole(sets: [MarkSet], marks: [Mark]) -> Bool {
+  are_regular(sets, marks.map(mark => mark.shape))
+    and are_separate(sets)
+    and sets.all(set => have_one_count(set.members, marks))
+}
+
+fn have_one_count(fellows: [Int], marks: [Mark]) -> Bool {
+  fellows.all(at => marks[at].ornament.lobes == marks[fellows[0]].ornament.lobes)
+}
 
 // Whether it's just as it was, but that an arch may have lost its sill.
 pub spec fn Mark.is_still(self, was: Mark) -> Bool {
@@ -50,6 +68,20 @@ pub fn Design.shapes(self) -> List<Shape> { @marks.map(mark => mark.shape) }
 
 pub fn Design.positions(self) -> List<Int> { List.filled_by(@marks.size, i => i) }
 
+pub fn Design.set_with(self, at: Int) -> MarkSet? { set_with(@sets, at) }
+
+// Whether two are the same mark, or in the same set.
+pub fn Design.are_fellows(self, one: Int, other: Int) -> Bool {
+  one == other or @sets.any(set => set.members.has(one) and set.members.has(other))
+}
+
+// The marks of a set in clockwise order from this one, or just this one if it's in no set.
+pub fn Design.fellows(self, at: Int) -> List<Int> {
+  members = @set_with(at)?.members else return [at]
+  start = members.find(at) else never
+  members[start..] + members[..start]
+}
+
 // The mark that a tap at this point means: a line that's near it, or else the smallest opening.
 pub fn Design.mark_at(self, point: Point) -> Int? {
   shapes = @shapes()
@@ -73,17 +105,18 @@ pub proof fn apart_marks_never_touch(design: Design, later: Int, earlier: Int) {
 
 // The design with its marks as they've just been drawn, dropped or cut, before any fitting. New
 // marks come last, and are judged as they stand. So are the `carried` marks, against those that
-// were left behind. It's none if that would bring together two others that were apart.
+// were left behind. It's none if that would bring together two others that were apart, or break up
+// a set.
 pub fn Design.redrawn(self, take marks: List<Mark>, carried: [Int] = []) -> Design? {
   claim never panics
 
   // Adding marks and taking away sills is never refused.
-  claim if every i in 0..min(marks.size, @marks.size) { marks[i].shape.is_still(@marks[i].shape) } {
+  claim if marks.size >= @marks.size and every i, mark in @marks { marks[i].is_still(mark) } {
     result is not none
   }
 
   claim if result is some(next) {
-    identical(next.marks, marks) and every i in 0..marks.size {
+    identical(next.marks, marks) and identical(next.sets, @sets) and every i in 0..marks.size {
       every j in 0..i {
         if i >= @marks.size or carried.has(i) != carried.has(j) {
           next.were_apart(i, j) == not come_within(32.0, marks[i].shape, marks[j].shape)
@@ -109,7 +142,44 @@ pub fn Design.redrawn(self, take marks: List<Mark>, carried: [Int] = []) -> Desi
   }
 
   proof no_nearer_without_sills(before, after)
-  if keeps_apart(apart, after) { Design { marks, apart } } else { none }
+  if not (keeps_apart(apart, after) and are_whole(@sets, marks)) { return none }
+  Design { marks, apart, sets: @sets }
+}
+
+// The design with some copies just set out, before any fitting. Each mark has a `party`, and is
+// judged afresh against those of other parties. It's none if that would bring together two of one
+// party that were apart, or if a set isn't whole.
+pub fn Design.set_out(
+  self,
+  take marks: List<Mark>,
+  take sets: List<MarkSet>,
+  parties: [Int],
+) -> Design? {
+  require parties.size == marks.size
+
+  claim if result is some(next) {
+    identical(next.marks, marks) and identical(next.sets, sets) and every i in 0..marks.size {
+      every j in 0..i {
+        if i >= @marks.size or parties[i] != parties[j] {
+          next.were_apart(i, j) == not come_within(32.0, marks[i].shape, marks[j].shape)
+        } else {
+          next.were_apart(i, j) == @were_apart(i, j)
+        }
+      }
+    }
+  }
+
+  (before, after) = (@shapes(), marks.map(mark => mark.shape))
+  apart = for_each_pair(marks.size, (i, j) => {
+    is_afresh = i >= before.size or parties[i] != parties[j]
+    if is_afresh { not are_close(after[i], after[j]) } else { were_apart(@apart, before, i, j) }
+  })
+
+  if keeps_apart(apart, after) and are_whole(sets, marks) {
+    Design { marks, apart, sets }
+  } else {
+    none
+  }
 }
 
 // Fits the mark at `newest` in among the rest, or the last `count` marks, which start there.
@@ -122,7 +192,7 @@ pub fn Design.fitted(
 ) -> Design {
   require 0 <= newest < newest + count <= @marks.size
 
-  claim result.marks.size == @marks.size
+  claim result.marks.size == @marks.size and identical(result.sets, @sets)
   claim is_fair_fitting(@shapes(), result.shapes())
   claim if proviso == :same_levels { has_same_levels(@shapes(), result.shapes()) }
   claim every i in 0..@marks.size { identical(result.marks[i].ornament, @marks[i].ornament) }
@@ -141,11 +211,23 @@ pub fn Design.fitted(
 
   drawn = @shapes()
   apart = for_each_pair(drawn.size, (i, j) => were_apart(@apart, drawn, i, j))
-  shapes = settle(drawn, newest, count: count, apart: apart, carried: carried, proviso: proviso)
+  shapes = settle(
+    drawn,
+    newest,
+    count: count,
+    apart: apart,
+    carried: carried,
+    proviso: proviso,
+    sets: @sets,
+  )
 
   // The record still holds. Saying so here keeps the proof quick.
   prove keeps_apart(apart, shapes)
-  Design { marks: List.filled_by(@marks.size, i => Mark { ..@marks[i], shape: shapes[i] }), apart }
+  Design {
+    marks: List.filled_by(@marks.size, i => Mark { ..@marks[i], shape: shapes[i] }),
+    apart,
+    sets: @sets,
+  }
 }
 
 // The design with only the marks at some positions, which are in order.
@@ -165,44 +247,46 @@ pub fn Design.keeping(self, kept: [Int]) -> Design {
   Design {
     marks: kept.map(was => @marks[was]),
     apart: for_each_pair(kept.size, (i, j) => were_apart(@apart, shapes, kept[i], kept[j])),
+    sets: @sets.filter_map(set => set.keeping(kept)),
   }
 }
 
+// Removes a mark, along with the rest of its set.
 pub fn Design.remove(edit self, at: Int) {
   require 0 <= at < @marks.size
 
-  claim @marks.size == old @marks.size - 1
-  claim every i in 0..@marks.size { identical(@marks[i], old @marks[skipping(at, i)]) }
-  claim every i in 0..@marks.size {
-    every j in 0..i {
-      @were_apart(i, j) == (old self).were_apart(skipping(at, i), skipping(at, j))
+  spec kept = (old self).left_by_removing(at)
+  claim every i in 0..old @marks.size { kept.has(i) == not (old self).are_fellows(at, i) }
+  claim @marks.size == kept.size
+  claim every i, was in kept {
+    identical(@marks[i], old @marks[was]) and every j in 0..i {
+      kept[j] < was and @were_apart(i, j) == (old self).were_apart(was, kept[j])
     }
   }
 
-  shapes = @shapes()
-  @apart = for_each_pair(
-    shapes.size - 1,
-    (i, j) => were_apart(@apart, shapes, skipping(at, i), skipping(at, j)),
-  )
-  _ = @marks.remove(at)
+  self = @keeping(@left_by_removing(at))
 }
 
-// Where a mark was before the one at `removed` went.
-fn skipping(removed: Int, at: Int) -> Int {
-  if at < removed { at } else { at + 1 }
+fn Design.left_by_removing(self, at: Int) -> List<Int> {
+  @positions().filter(i => not @are_fellows(at, i))
 }
 
 fn for_each_pair(size: Int, judge: fn(Int, Int) -> Bool) -> Apartness {
   List.filled_by(size, later => List.filled_by(later, earlier => judge(later, earlier)))
 }
 
-// Whether the shapes, the record and every ornament but the one at `at` are as they were.
+// Whether all is as it was, but for the ornaments of the mark at `at` and the rest of its set.
 pub spec fn Design.differs_only_in_ornament(self, was: Design, at: Int) -> Bool {
-  @marks.size == was.marks.size and identical(@apart, was.apart) and every i, mark in was.marks {
-    identical(@marks[i].shape, mark.shape) and (i == at or identical(@marks[i], mark))
-  }
+  @marks.size == was.marks.size
+    and identical(@apart, was.apart)
+    and identical(@sets, was.sets)
+    and every i, mark in was.marks {
+      identical(@marks[i].shape, mark.shape)
+        and (was.are_fellows(at, i) or identical(@marks[i], mark))
+    }
 }
 
+// Counts scallops into a mark and the rest of its set. The chalk is only where it was drawn.
 pub fn Design.count_in(
   edit self,
   at: Int,
@@ -219,7 +303,28 @@ pub fn Design.count_in(
   claim if result and (is_whole or not was.is_corrected) { not @marks[at].ornament.is_corrected }
   claim @differs_only_in_ornament(old self, at)
 
-  @marks[at].ornament.count_in(found, stroke, is_whole)
+  var counted = copy @marks[at].ornament
+  if not counted.count_in(found, stroke, is_whole) { return false }
+  @marks = List.filled_by(@marks.size, i => {
+    var mark = copy @marks[i]
+    if i == at {
+      mark.ornament = counted
+    } else if @are_fellows(at, i) {
+      _ = mark.ornament.count_in(found.map(point => @in_fellow(point, at, i)), [], is_whole)
+    }
+
+    mark
+  })
+
+  true
+}
+
+// Where a point of one mark is in another of its set.
+fn Design.in_fellow(self, point: Point, at: Int, fellow: Int) -> Point {
+  set = @set_with(at) else panic("it has no fellows")
+  center = @marks[set.circle].shape.middle()
+  (from, to) = (@marks[at].shape.middle(), @marks[fellow].shape.middle())
+  point.swung(center, (to - center).angle() - (from - center).angle())
 }
 
 pub fn Design.correct(edit self, at: Int, lobes: LobeCount) {
@@ -229,5 +334,9 @@ pub fn Design.correct(edit self, at: Int, lobes: LobeCount) {
   claim identical(@marks[at].ornament.scallops, old @marks[at].ornament.scallops)
   claim @differs_only_in_ornament(old self, at)
 
-  @marks[at].ornament.correct(lobes)
+  @marks = List.filled_by(@marks.size, i => {
+    var mark = copy @marks[i]
+    if @are_fellows(at, i) { mark.ornament.correct(lobes) }
+    mark
+  })
 }

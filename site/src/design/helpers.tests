@@ -1,21 +1,70 @@
 // Marks to draw, and ways to draw them.
+import math { tau }
 import random { Rng }
 import ../geometry/foil { foil }
-import ../geometry/helpers as ruler { overlap }
+import ../geometry/helpers as ruler { bearing, overlap, span }
 import ../geometry/outline { Outline }
-import ../geometry/point { xy }
+import ../geometry/point { Point, xy }
 import ../geometry/shape { Arch, Bar, Ring, Shape }
 import ../sketch/hand { trace_by_hand }
 import ./design { Design }
 import ./edits { mirror_mark, move_mark }
 import ./lights { arch_the_lights }
 import ./pen { draw }
+import ./repeat { Count, repeat_mark }
 
 pub const tall_window =
   Shape.arch(Arch { left: 110.0, right: 530.0, apex: 56.0, spring: 420.0, foot: 750.0 })
 
 pub fn circle(x: F64, y: F64, radius: F64) -> Shape { :ring(Ring { center: xy(x, y), radius }) }
 pub fn mullion(x: F64, top: F64) -> Shape { :bar(Bar { from: xy(x, top), to: xy(x, 750.0) }) }
+
+// The parts of a rose.
+pub const rose_center = xy(320.0, 400.0)
+pub const rim = circle(320.0, 400.0, 280.0)
+pub const hub = circle(320.0, 400.0, 70.0)
+pub const spoke = Shape.bar(Bar { from: xy(320.0, 330.0), to: xy(320.0, 120.0) })
+
+// Repeats the last mark, unless another is named.
+pub fn repeated(design: Design, count: Count, at: Int? = none) -> Design {
+  repeat_mark(design, at else (design.marks.size - 1), count).design
+}
+
+pub fn mark_near(design: Design, x: F64, y: F64) -> Int {
+  design.mark_at(xy(x, y)) else panic("there's no mark there")
+}
+
+pub fn rings(shapes: [Shape]) -> List<Ring> {
+  shapes.filter_map(shape => if shape is :ring(ring) { ring } else { none })
+}
+
+// Points that fix a mark's place and size, and a ring's radius.
+fn landmarks(shape: Shape) -> (List<Point>, F64) {
+  match shape {
+    :ring(ring) => ([ring.center], ring.radius)
+    :bar(bar) => ([bar.from, bar.to], 0.0)
+    :petal(petal) => ([petal.from, petal.to], 0.0)
+    :arch(_) => panic("an arch is in a set")
+  }
+}
+
+// Measures the marks of a set by their distances and bearings, and not as the program does.
+pub fn expect_set(design: Design, fellows: [Int], center: Point) {
+  first = design.marks[fellows[0]]
+  (points, radius) = landmarks(first.shape)
+  for place, at in fellows {
+    (mine, my_radius) = landmarks(design.marks[at].shape)
+    expect my_radius.is_near(radius, 1e-6)
+      and design.marks[at].ornament.lobes == first.ornament.lobes
+    for i, point in mine {
+      distance = span(center, point)
+      turn =
+        bearing(center, point) - bearing(center, points[i]) - tau * F64(place) / F64(fellows.size)
+      expect distance.is_near(span(center, points[i]), 1e-6)
+        and distance * (turn / 2.0).sin().abs() < 1e-6
+    }
+  }
+}
 
 // A window, two uprights, a top circle and two lower circles, the first of which is at (x, y).
 pub fn three_circles(x: F64, y: F64) -> List<Shape> {

@@ -52,6 +52,13 @@ pub spec fn Ornament.has_count_of(self, other: Ornament) -> Bool {
     and @is_corrected == other.is_corrected
 }
 
+// The same count, for a copy that wasn't sketched in.
+pub fn Ornament.without_chalk(self) -> Ornament {
+  claim result.has_count_of(self)
+
+  Ornament { ..self, strokes: [] }
+}
+
 // The same ornament, with its sketch drawn somewhere else.
 pub fn Ornament.redrawn(self, place: fn(Point) -> Point) -> Ornament {
   claim result.has_count_of(self)

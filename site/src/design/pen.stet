@@ -19,6 +19,10 @@ pub type Refusal =
   | too_many_marks
   | off_the_floor
   | would_touch
+  | too_many_copies(total: Int)
+  | copy_too_small
+  | copy_hidden
+  | copy_off_the_floor
 
 pub fn draw(design: Design, rough: [Point]) -> Change {
   spec reading = read_stroke(rough, design.shapes())

@@ -97,5 +97,10 @@ pub fn excuse(refusal: Refusal) -> Text {
     :would_touch => "Two marks that were drawn apart would touch there. Try a little to one side."
     :too_many_lobes => "An opening has room for {max_lobes} lobes, and that would make more."
     :too_many_marks => "The floor has room for {max_marks} marks. Remove one to draw another."
+    :too_many_copies(total) =>
+      "That would make {total} marks, and the floor has room for {max_marks}."
+    :copy_too_small => "The copies would be too small to carve."
+    :copy_hidden => "A copy would lie along another mark."
+    :copy_off_the_floor => "A copy would be off the floor, where you couldn't see it."
   }
 }

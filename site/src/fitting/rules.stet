@@ -4,6 +4,7 @@ import ./closeness { Apartness, come_within, is_allowed, keeps_apart }
 import ./contacts { contacts }
 import ./crossing { adds_no_crossing, are_pushed_through, cross_no_further, have_hopped }
 import ./hiding { hides_no_mark }
+import ./sets { MarkSet, are_regular }
 import ./solver { solve }
 import ./tie { Tie }
 
@@ -11,7 +12,7 @@ import ./tie { Tie }
 pub type Proviso = same_levels | nothing_hidden
 
 // `drawn` has the marks as they were before the fitting.
-pub data Rules { drawn: List<Shape>, apart: Apartness, proviso: Proviso? }
+pub data Rules { drawn: List<Shape>, apart: Apartness, proviso: Proviso?, sets: List<MarkSet> }
 
 pub data Solution { ties: List<Tie>, shapes: List<Shape> }
 
@@ -45,12 +46,15 @@ pub fn stays_on_floor(before: [Shape], after: [Shape]) -> Bool {
 }
 
 pub fn Rules.allow(self, shapes: [Shape]) -> Bool {
-  claim if result { is_fair_fitting(@drawn, shapes) }
+  claim if result {
+    is_fair_fitting(@drawn, shapes) and are_regular(@sets, shapes)
+  }
 
   is_allowed(@drawn, shapes)
     and keeps_apart(@apart, shapes)
     and adds_no_crossing(@drawn, shapes)
     and stays_on_floor(@drawn, shapes)
+    and are_regular(@sets, shapes)
     and match @proviso {
       some(:same_levels) => has_same_levels(@drawn, shapes)
       some(:nothing_hidden) => hides_no_mark(@drawn, shapes)

@@ -4,6 +4,7 @@ import ../geometry/shape { Shape }
 import ./closeness { Apartness, bar_width, is_allowed, keeps_apart, max_shift, reach }
 import ./contacts { contacts, symmetries }
 import ./rules { Proviso, Rules, Solution, has_same_levels, is_fair_fitting }
+import ./sets { MarkSet, are_regular }
 import ./solver { solve }
 import ./tidy { tidied, tidy_shifts }
 import ./tie { Tie, exact }
@@ -23,6 +24,7 @@ pub fn settle(
   apart: Apartness = [],
   carried: [Int] = [],
   proviso: Proviso? = none,
+  sets: [MarkSet] = [],
 ) -> List<Shape> {
   require 0 <= newest < newest + count <= drawn.size
 
@@ -34,6 +36,7 @@ pub fn settle(
   // Nor were they apart when they were drawn, however they've drifted since.
   claim if keeps_apart(apart, drawn) { keeps_apart(apart, result) }
 
+  claim if are_regular(sets, drawn) { are_regular(sets, result) }
   claim if proviso == :same_levels { has_same_levels(drawn, result) }
 
   // No mark is changed by much, or shrunk to less than can be carved.
@@ -44,7 +47,7 @@ pub fn settle(
 
   // A fitting may break a rule on its way to a good end, so at first only its end is judged. If
   // that won't do, it's done again with each step held to the rules.
-  rules = Rules { drawn, apart, proviso }
+  rules = Rules { drawn, apart, proviso, sets }
   free = fitted_in_turn(drawn, newest, count, carried, none)
   if rules.allow(free) { return free }
   careful = fitted_in_turn(drawn, newest, count, carried, rules)

@@ -2,6 +2,7 @@
 import icons { Icon }
 import ../design/design { Mark }
 import ../design/ornament { Ornament }
+import ../design/repeat { Count, max_count }
 import ../design/words
 import ../geometry/foil { max_lobes }
 import ./studio
@@ -26,6 +27,7 @@ pub view Inspector() {
 
 view Controls(mark: Mark) {
   if mark.shape is not :bar(_) { <Lobes ornament={mark.ornament}/> }
+  if studio.chosen_count is some(count) { <Repeat count={count}/> }
   <button
     class="ghost icon end"
     aria-label="Mirror"
@@ -43,6 +45,18 @@ view Controls(mark: Mark) {
   >
     <Icon name={icons.trash_2}/>
   </button>
+}
+
+view Repeat(count: Int) {
+  <label class="repeat">
+    "Repeat"
+    <select
+      value="{count}"
+      on.change={studio.repeat_chosen(Count.of(value.to_int() else return) else return)}
+    >
+      for choice in 1..=max_count { <option value="{choice}">"{choice}"</option> }
+    </select>
+  </label>
 }
 
 view Lobes(ornament: Ornament) {

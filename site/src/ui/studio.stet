@@ -7,6 +7,7 @@ import ../design/edits
 import ../design/lights
 import ../design/patterns { Pattern }
 import ../design/pen
+import ../design/repeat { Count }
 import ../design/words
 import ../geometry/foil { LobeCount }
 import ../geometry/point { Point }
@@ -33,6 +34,15 @@ pub live can_redo = @history.can_redo()
 // The position of the mark that's chosen.
 pub var chosen: Int? = none
 pub live chosen_mark = @design.marks.get(@chosen else -1)
+
+// How many there are in the chosen mark's set. It's none if that mark can't be repeated.
+pub live chosen_count = if @chosen is some(at)
+    and @chosen_mark is not none
+    and repeat.circle_of(@design, at) is not none {
+  @design.fellows(at).size
+} else {
+  none
+}
 
 // What the mason last said, and whether it was a refusal.
 var said: Text? = none
@@ -71,6 +81,15 @@ pub fn add_lobes(count: Int) {
 
 pub fn move(at: Int, by: Point) {
   change = edits.move_mark(@design, at, by) catch refusal { return refuse(refusal) }
+  accept(change)
+  playback.show_fitting(change)
+}
+
+pub fn repeat_chosen(count: Count) {
+  change = repeat.repeat_mark(@design, @chosen else return, count) catch refusal {
+    return refuse(refusal)
+  }
+
   accept(change)
   playback.show_fitting(change)
 }

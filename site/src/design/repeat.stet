@@ -1,0 +1,119 @@
+// Repeats a mark round the center of the circle that it's in.
+import math { pi }
+import ../fitting/hiding { retraces }
+import ../fitting/sets { MarkSet, angle_of, can_repeat, copy_of, is_centered }
+import ../geometry/point { Point }
+import ../geometry/shape { Bar, Ring, Shape }
+import ../geometry/track { Extent, Track }
+import ./change { Change }
+import ./design { Design, Mark, SoundShape, max_marks }
+import ./pen { Refusal }
+
+pub const max_count = 24
+pub type Count = Int where 1 <= it <= max_count
+
+// A bar that points within this angle of the center was meant to be a spoke.
+const most_aside = 10.0 * pi / 180.0
+
+// The position of the circle that a mark is repeated round. It's none if it can't be repeated.
+pub fn circle_of(design: Design, at: Int) -> Int? {
+  if design.set_with(at) is some(set) { return set.circle }
+  shapes = design.shapes()
+  if not can_repeat(shapes[at]) { return none }
+  circle = try design.positions()
+    .filter(i => shapes[i] is :ring(_) and shapes[i].encloses(shapes[at]))
+    .min_by(i => shapes[i].area())
+  if shapes[circle] is :ring(ring) and not is_centered(shapes[at], ring) { circle } else { none }
+}
+
+pub fn repeat_mark(design: Design, at: Int, count: Count) -> Change {
+  require 0 <= at < design.marks.size
+
+  circle = circle_of(design, at) else panic("that mark can't be repeated")
+  total = design.marks.size - design.fellows(at).size + count
+  if total > max_marks { fail Refusal.too_many_copies(total) }
+
+  :ring(ring) = design.marks[circle].shape else panic("it isn't a ring")
+  shape = aimed(design.marks[at].shape, ring.center)
+  track = Track.of(shape, ring.center)
+  sketched = design.set_with(at)?.sketched else (track.extent(shape) / ring.radius)
+  first = sized(track.laid(shape, sketched * ring.radius), ring.center, count)
+  set_out(design, at, first, count, MarkSet { circle, members: [], sketched })
+}
+
+// A ring's first lobe points outward, and so does a spoke, whose ends keep their distances.
+fn aimed(shape: Shape, center: Point) -> Shape {
+  out = (shape.middle() - center).unit()
+  match shape {
+    :ring(ring) => :ring(Ring { ..ring, turn: out.turned().angle() })
+    :bar(bar) => {
+      along = (bar.to - bar.from).unit().dot(out)
+      if along.abs() < most_aside.cos() { return shape }
+      (inner, outer) = if along > 0.0 { (bar.from, bar.to) } else { (bar.to, bar.from) }
+      from = center + out * inner.distance(center) * (inner - center).dot(out).sign()
+      :bar(Bar { from, to: center + out * outer.distance(center) })
+    }
+    else => shape
+  }
+}
+
+// The first of so many copies. Rings that would overlap are made to just touch, and reach as far.
+fn sized(shape: Shape, center: Point, count: Count) -> Shape {
+  if count == 1 { return as_if_drawn(shape) }
+  :ring(ring) = shape else return shape
+  (track, sine) = (Track.of(shape, center), (pi / F64(count)).sin())
+  if ring.radius <= sine * ring.center.distance(center) { return shape }
+  reach = track.extent(shape).to
+  track.laid(shape, Extent { from: reach * (1.0 - sine) / (1.0 + sine), to: reach })
+}
+
+// A ring that's drawn has its first lobe at the top, and an upright runs downward.
+fn as_if_drawn(shape: Shape) -> Shape {
+  match shape {
+    :ring(ring) => :ring(Ring { ..ring, turn: 0.0 })
+    :bar(bar) if bar.is_upright() and bar.from.y > bar.to.y =>
+      :bar(Bar { from: bar.to, to: bar.from })
+    else => shape
+  }
+}
+
+// Puts `count` copies of `first` in place of the mark at `at` and the rest of its set. A mark whose
+// direction is still wanted becomes the copy there, and so keeps its chalk and its number.
+fn set_out(design: Design, at: Int, first: Shape, count: Count, blank: MarkSet) -> Change {
+  (fellows, center) = (design.fellows(at), design.marks[blank.circle].shape.middle())
+  var marks = copy design.marks, set = copy blank
+  for place in 0..count {
+    wanted = copy_of(first, center, place, count)
+    if not wanted.is_on_floor() { fail Refusal.copy_off_the_floor }
+    shape = SoundShape.of(wanted) else fail Refusal.copy_too_small
+    if place * fellows.size % count == 0 {
+      fellow = fellows[place * fellows.size / count]
+      set.members.push(fellow)
+      marks[fellow].shape = shape
+    } else {
+      ornament = marks[at].ornament.without_chalk()
+      set.members.push(marks.size)
+      marks.push(Mark {
+        shape,
+        ornament: ornament.redrawn(point => point.swung(center, angle_of(place, count))),
+      })
+    }
+  }
+
+  var sets = design.sets.filter(other => not other.members.has(at))
+  if count > 1 { sets.push(set) }
+  parties = List.filled_by(marks.size, i => if set.members.has(i) { i } else { -1 })
+  drawn = design.set_out(marks, sets, parties) else fail Refusal.would_touch
+  kept = drawn.positions().filter(i => set.members.has(i) or not fellows.has(i))
+  change = Change.unfitted(drawn.keeping(kept), kept.find(at) else never)
+  if hides_a_copy(change) { fail Refusal.copy_hidden }
+  change
+}
+
+// Whether a mark of the set that was changed lies along another mark.
+fn hides_a_copy(change: Change) -> Bool {
+  shapes = change.design.shapes()
+  change.design.fellows(change.at).any(at => {
+    any other in 0..shapes.size { other != at and retraces(shapes[at], shapes[other]) }
+  })
+}

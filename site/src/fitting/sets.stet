@@ -1,0 +1,89 @@
+// A set is some copies of one mark, which stand at equal angles round the center of a circle.
+import json { Json }
+import math { tau }
+import ../geometry/point { Point, turn_between }
+import ../geometry/shape { Ring, Shape }
+import ../geometry/track { Extent }
+import ./tidy { stray }
+import ./tie { exact }
+
+// Marks are named by position, and the members run clockwise. `sketched` is the extent that each
+// count starts from, in radii of the circle.
+pub data MarkSet { circle: Int, members: List<Int>, sketched: Extent }
+pub MarkSet is Json
+
+pub fn MarkSet.ring(self, shapes: [Shape]) -> Ring {
+  :ring(ring) = shapes[@circle] else panic("a set's circle isn't a ring")
+  ring
+}
+
+pub fn set_with(sets: [MarkSet], mark: Int) -> MarkSet? {
+  sets.first_where(set => set.members.has(mark))
+}
+
+// Where the copy goes that's this many places round from the first.
+pub fn copy_of(first: Shape, center: Point, place: Int, count: Int) -> Shape {
+  if place == 0 { first } else { first.swung(center, angle_of(place, count)) }
+}
+
+pub fn angle_of(place: Int, count: Int) -> F64 { tau * F64(place) / F64(count) }
+
+// Whether a mark is so near to a circle's center that it was meant to be on it.
+pub fn is_centered(shape: Shape, circle: Ring) -> Bool {
+  shape.middle().distance(circle.center) <= min(stray, 0.2 * shape.bounds().longer_side())
+}
+
+pub fn are_regular(sets: [MarkSet], shapes: [Shape]) -> Bool {
+  sets.all(set => set.is_regular(shapes))
+}
+
+// Whether its marks are alike in size and distance, and at equal angles round its circle's center.
+pub fn MarkSet.is_regular(self, shapes: [Shape]) -> Bool {
+  2 <= @members.size <= 24
+    and 0 <= @circle < shapes.size
+    and go_round(@members, shapes, shapes[@circle])
+    and @members.all(at => can_repeat(shapes[at]))
+}
+
+pub fn can_repeat(shape: Shape) -> Bool {
+  shape is :ring(_) or (shape is :bar(bar) and bar.bow == 0.0)
+}
+
+fn go_round(marks: [Int], shapes: [Shape], circle: Shape) -> Bool {
+  circle is :ring(ring) and (marks.all(at => 0 <= at < shapes.size)) and every place, at in marks {
+    are_alike(shapes[at], shapes[marks[0]].swung(ring.center, angle_of(place, marks.size)))
+  }
+}
+
+fn are_alike(a: Shape, b: Shape) -> Bool {
+  match (a, b) {
+    (:ring(one), :ring(other)) => one.center.distance(other.center) < exact
+      and (one.radius - other.radius).abs() < exact
+      and turn_between(one.turn, other.turn).abs() < 1e-6
+    (:bar(one), :bar(other)) =>
+      one.from.distance(other.from) < exact and one.to.distance(other.to) < exact
+    else => false
+  }
+}
+
+// Whether no mark is in two sets.
+pub fn are_separate(sets: [MarkSet]) -> Bool {
+  sets.all(one => {
+    sets.all(other => are_same_or_separate(one.members, other.members))
+  })
+}
+
+fn are_same_or_separate(some_marks: [Int], others: [Int]) -> Bool {
+  some_marks == others or some_marks.all(at => not others.has(at))
+}
+
+// The set as it's numbered when only some marks are kept. It's none if it loses a member or its
+// circle, and then what's left of it is ordinary marks.
+pub fn MarkSet.keeping(self, kept: [Int]) -> MarkSet? {
+  MarkSet { ..self, circle: try kept.find(@circle), members: try renumbered(@members, kept) }
+}
+
+fn renumbered(marks: [Int], kept: [Int]) -> List<Int>? {
+  if not marks.all(at => kept.has(at)) { return none }
+  marks.map(at => kept.find(at) else never)
+}
