@@ -16,6 +16,7 @@ import ./ui/studio
 claim never uses Design.redrawn except [add_marks, move_mark, arch_the_lights]
 claim never uses Design.fitted except [add_marks, move_mark]
 claim never uses Design.set_out except [repeat_mark]
+claim never uses Design.fitted_together except [repeat_mark]
 
 type Shortcut = undo | redo | remove | cancel
 

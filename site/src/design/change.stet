@@ -1,6 +1,7 @@
 // What the page is given when a mark is drawn, moved or mirrored. Only this file can make one.
 import ../fitting/closeness { come_within }
 import ../fitting/rules { Proviso, has_same_levels, is_fair_fitting }
+import ../fitting/sets { MarkSet }
 import ../geometry/shape { Shape }
 import ./design { Design, Mark }
 
@@ -56,13 +57,23 @@ pub fn Change.of_ornament(design: Design, at: Int) -> Change {
   Change { design, at, as_drawn: design.shapes(), kept: design.positions(), is_ornament: true }
 }
 
-// Marks that have been set out just where they belong.
-pub fn Change.unfitted(design: Design, at: Int) -> Change {
-  require 0 <= at < design.marks.size
+// Fits the copies in a set, of which the first is the one that was chosen.
+pub fn Change.fitting_together(drawn: Design, set: MarkSet, may_turn: Bool) -> Change {
+  require set.members.size > 0 and 0 <= set.members[0] < drawn.marks.size
 
-  claim identical(result.design, design) and result.at == at
+  claim result.at == set.members[0] and result.design.marks.size == drawn.marks.size
+  claim identical(result.design.sets, drawn.sets) and identical(result.as_drawn, drawn.shapes())
+  claim every i in 0..drawn.marks.size {
+    identical(result.design.marks[i].ornament, drawn.marks[i].ornament)
+      and every j in 0..i { result.design.were_apart(i, j) == drawn.were_apart(i, j) }
+  }
 
-  Change { design, at, as_drawn: design.shapes(), kept: design.positions() }
+  Change {
+    design: drawn.fitted_together(set, may_turn),
+    at: set.members[0],
+    as_drawn: drawn.shapes(),
+    kept: drawn.positions(),
+  }
 }
 
 // The README's rules for any change that adds marks to the design `before`.

@@ -6,6 +6,7 @@ import ../fitting/closeness {
 import ../fitting/rules { Proviso, has_same_levels, is_fair_fitting }
 import ../fitting/sets { MarkSet, are_regular, are_separate, set_with }
 import ../fitting/settle { settle }
+import ../fitting/together { settle_set }
 import ../geometry/foil { LobeCount, foil }
 import ../geometry/outline { Outline }
 import ../geometry/point { Point }
@@ -221,13 +222,28 @@ pub fn Design.fitted(
     sets: @sets,
   )
 
-  // The record still holds. Saying so here keeps the proof quick.
-  prove keeps_apart(apart, shapes)
-  Design {
-    marks: List.filled_by(@marks.size, i => Mark { ..@marks[i], shape: shapes[i] }),
-    apart,
-    sets: @sets,
+  @reshaped(shapes, apart)
+}
+
+// Fits the copies in a set together.
+pub fn Design.fitted_together(self, set: MarkSet, may_turn: Bool) -> Design {
+  claim result.marks.size == @marks.size and identical(result.sets, @sets)
+  claim is_fair_fitting(@shapes(), result.shapes())
+  claim every i in 0..@marks.size { identical(result.marks[i].ornament, @marks[i].ornament) }
+  claim every i in 0..@marks.size {
+    every j in 0..i { result.were_apart(i, j) == @were_apart(i, j) }
   }
+
+  drawn = @shapes()
+  apart = for_each_pair(drawn.size, (i, j) => were_apart(@apart, drawn, i, j))
+  @reshaped(settle_set(drawn, set, @sets, apart, may_turn), apart)
+}
+
+fn Design.reshaped(self, shapes: [Shape], take apart: Apartness) -> Design {
+  proved require shapes.size == @marks.size, keeps_apart(apart, shapes), are_regular(@sets, shapes)
+
+  marks = List.filled_by(@marks.size, i => Mark { ..@marks[i], shape: shapes[i] })
+  Design { marks, apart, sets: @sets }
 }
 
 // The design with only the marks at some positions, which are in order.

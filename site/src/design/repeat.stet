@@ -1,7 +1,7 @@
 // Repeats a mark round the center of the circle that it's in.
 import math { pi }
 import ../fitting/hiding { retraces }
-import ../fitting/sets { MarkSet, angle_of, can_repeat, copy_of, is_centered }
+import ../fitting/sets { MarkSet, angle_of, can_repeat, circles_round, copy_of, in_step, is_centered }
 import ../geometry/point { Point }
 import ../geometry/shape { Bar, Ring, Shape }
 import ../geometry/track { Extent, Track }
@@ -100,14 +100,34 @@ fn set_out(design: Design, at: Int, first: Shape, count: Count, blank: MarkSet) 
     }
   }
 
-  var sets = design.sets.filter(other => not other.members.has(at))
-  if count > 1 { sets.push(set) }
-  parties = List.filled_by(marks.size, i => if set.members.has(i) { i } else { -1 })
-  drawn = design.set_out(marks, sets, parties) else fail Refusal.would_touch
+  // A set that's inside one of the copies stays round its center.
+  others = design.sets.filter(other => not other.members.has(at))
+  for i, shape in in_step(others, design.shapes(), marks.map(mark => mark.shape)) {
+    marks[i].shape = SoundShape.of(shape) else fail Refusal.copy_off_the_floor
+  }
+
+  parties = List.filled_by(marks.size, i => party_of(i, marks[i].shape, design, set))
+  drawn = design.set_out(marks, if count > 1 { others + [set] } else { others }, parties)
+    else fail Refusal.would_touch
   kept = drawn.positions().filter(i => set.members.has(i) or not fellows.has(i))
-  change = Change.unfitted(drawn.keeping(kept), kept.find(at) else never)
+  change = Change.fitting_together(drawn.keeping(kept), set.keeping(kept) else never, may_turn: false)
   if hides_a_copy(change) { fail Refusal.copy_hidden }
   change
+}
+
+// Each copy counts as drawn now. What has gone along with one is judged afresh against the rest.
+fn party_of(at: Int, shape: Shape, before: Design, set: MarkSet) -> Int {
+  if set.members.has(at) { return at }
+  if shape == before.marks[at].shape { return -1 }
+  -2 - (carrier_of(before, set.members, at) else panic("it moved by itself"))
+}
+
+// Which of some copies another mark goes along with.
+fn carrier_of(design: Design, copies: [Int], at: Int) -> Int? {
+  circles = circles_round(design.sets, at)
+  if circles.first_where(circle => copies.has(circle)) is some(circle) { return circle }
+  outermost = design.marks[circles.last() else at].shape
+  copies.first_where(one => design.marks[one].shape.encloses(outermost))
 }
 
 // Whether a mark of the set that was changed lies along another mark.

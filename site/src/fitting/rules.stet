@@ -4,6 +4,7 @@ import ./closeness { Apartness, come_within, is_allowed, keeps_apart }
 import ./contacts { contacts }
 import ./crossing { adds_no_crossing, are_pushed_through, cross_no_further, have_hopped }
 import ./hiding { hides_no_mark }
+import ./linkage { Linkage }
 import ./sets { MarkSet, are_regular }
 import ./solver { solve }
 import ./tie { Tie }
@@ -67,7 +68,7 @@ pub fn Rules.allow(self, shapes: [Shape]) -> Bool {
 pub fn Rules.solve(self, start: [Shape], wanted: [Tie], newest: Int) -> Solution? {
   for pins_rings in [false, true] {
     var ties = wanted.list()
-    while solve(start, ties, newest, pins_rings: pins_rings) is some(shapes) {
+    while solve(start, ties, newest, pins_rings: pins_rings, linkage: Linkage { sets: @sets }) is some(shapes) {
       if @allow(shapes) { return Solution { ties, shapes } }
       stops = contacts(start).filter(tie => not ties.has(tie) and @is_overrun(tie, shapes))
       if stops.is_empty() { break }

@@ -28,6 +28,26 @@ pub fn copy_of(first: Shape, center: Point, place: Int, count: Int) -> Shape {
 
 pub fn angle_of(place: Int, count: Int) -> F64 { tau * F64(place) / F64(count) }
 
+// The circle of a mark's set, then the circle of that circle's set, and so on outward.
+pub fn circles_round(sets: [MarkSet], mark: Int) -> List<Int> {
+  var circles = List<Int>()
+  for _ in sets { circles.push(set_with(sets, circles.last() else mark)?.circle else break) }
+  circles
+}
+
+// Each set follows its first member and its circle, wherever those have gone since `before`.
+pub fn in_step(sets: [MarkSet], before: [Shape], take after: List<Shape>) -> List<Shape> {
+  var shapes = after
+  for set in sets.sorted_by(set => circles_round(sets, set.circle).size) {
+    (was, center, first) = (set.ring(before).center, set.ring(shapes).center, set.members[0])
+    if center == was and shapes[first] == before[first] { continue }
+    leader = shapes[first].moved(center - was)
+    for place, at in set.members { shapes[at] = copy_of(leader, center, place, set.members.size) }
+  }
+
+  shapes
+}
+
 // Whether a mark is so near to a circle's center that it was meant to be on it.
 pub fn is_centered(shape: Shape, circle: Ring) -> Bool {
   shape.middle().distance(circle.center) <= min(stray, 0.2 * shape.bounds().longer_side())

@@ -3,6 +3,7 @@
 import ../geometry/shape { Shape }
 import ./closeness { Apartness, bar_width, is_allowed, keeps_apart, max_shift, reach }
 import ./contacts { contacts, symmetries }
+import ./linkage { Linkage }
 import ./rules { Proviso, Rules, Solution, has_same_levels, is_fair_fitting }
 import ./sets { MarkSet, are_regular }
 import ./solver { solve }
@@ -10,7 +11,7 @@ import ./tidy { tidied, tidy_shifts }
 import ./tie { Tie, exact }
 
 // Only this many of the nearest misses are tried, so that a crowded corner can't stall the page.
-const max_attempts = 10
+pub const max_attempts = 10
 
 data Fitting { shapes: List<Shape>, touch_count: Int }
 
@@ -48,9 +49,9 @@ pub fn settle(
   // A fitting may break a rule on its way to a good end, so at first only its end is judged. If
   // that won't do, it's done again with each step held to the rules.
   rules = Rules { drawn, apart, proviso, sets }
-  free = fitted_in_turn(drawn, newest, count, carried, none)
+  free = fitted_in_turn(drawn, newest, count, carried, sets, none)
   if rules.allow(free) { return free }
-  careful = fitted_in_turn(drawn, newest, count, carried, rules)
+  careful = fitted_in_turn(drawn, newest, count, carried, sets, rules)
   if rules.allow(careful) { careful } else { drawn.list() }
 }
 
@@ -59,12 +60,13 @@ fn fitted_in_turn(
   newest: Int,
   count: Int,
   carried: [Int],
+  sets: [MarkSet],
   rules: read Rules?,
 ) -> List<Shape> {
   var shapes = drawn.list()
   for turn in 0..count {
     present = drawn.size - (count - 1 - turn)
-    best = best_fitting(shapes, present, newest + turn, carried, rules) else continue
+    best = best_fitting(shapes, present, newest + turn, carried, sets, rules) else continue
     for i, shape in best.shapes { shapes[i] = shape }
   }
 
@@ -79,12 +81,13 @@ fn best_fitting(
   present: Int,
   newest: Int,
   carried: [Int],
+  sets: [MarkSet],
   rules: read Rules?,
 ) -> Fitting? {
   var best: Fitting? = none
   for start in tidier_floors(drawn, present, newest, carried) + [drawn.list()] {
     if not is_allowed(drawn, start) { continue }
-    fitting = close_gaps(drawn, start, present, newest, rules)
+    fitting = close_gaps(drawn, start, present, newest, sets, rules)
     if rules is some(strict) and not strict.allow(fitting.shapes) { continue }
     if fitting.touch_count > (best?.touch_count else -1) { best = fitting }
   }
@@ -116,6 +119,7 @@ fn close_gaps(
   start: [Shape],
   present: Int,
   newest: Int,
+  sets: [MarkSet],
   rules: read Rules?,
 ) -> Fitting {
   found = contacts(start[..present])
@@ -125,7 +129,7 @@ fn close_gaps(
   wanted = found.filter(tie => tie.involves(newest) and tie.miss(start) >= exact)
   for attempt, tie in wanted.sorted_by(tie => tie.miss(start)) {
     if attempt == max_attempts { break }
-    solved = solution(start, copy held + [tie], newest, rules) else continue
+    solved = solution(start, copy held + [tie], newest, sets, rules) else continue
     if is_allowed(drawn, solved.shapes) {
       held = solved.ties
       shapes = solved.shapes
@@ -135,9 +139,9 @@ fn close_gaps(
   Fitting { touch_count: touch_count(held, shapes, newest), shapes }
 }
 
-fn solution(start: [Shape], take ties: List<Tie>, newest: Int, rules: read Rules?) -> Solution? {
+fn solution(start: [Shape], take ties: List<Tie>, newest: Int, sets: [MarkSet], rules: read Rules?) -> Solution? {
   if rules is some(strict) { return strict.solve(start, ties, newest) }
-  Solution { shapes: try solve(start, ties, newest), ties }
+  Solution { shapes: try solve(start, ties, newest, linkage: Linkage { sets }), ties }
 }
 
 // The number of different places at which the new mark is tied to others.

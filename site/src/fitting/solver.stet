@@ -1,25 +1,29 @@
 // Moves and resizes marks, as little as it can, until some ties hold. It uses Newton's method.
 import ../geometry/shape { Shape }
+import ./linkage { Linkage }
 import ./tie { Tie, exact }
 
 const max_rounds = 16
 const longest_step = 20.0
+const older_freedom = 0.03
 
 // Ties often repeat each other, and without a little slack their equations couldn't be solved.
 const slack = 1e-8
 
 // How one miss changes with one measure of one mark, and how freely that measure moves.
 data Slope { mark: Int, measure: Int, slope: F64, freedom: F64 }
-data Equation { miss: F64, first: Int, second: Int, slopes: List<Slope> = [] }
+
+// It's linked if either of its marks is in a set, and then it has slopes for other marks too.
+data Equation { miss: F64, first: Int, second: Int, is_linked: Bool, slopes: List<Slope> = [] }
 
 // It's none if the ties can't all hold. The mark at `newest` gives way before the others do, and
 // with `pins_rings` the other rings don't give way at all.
-pub fn solve(start: [Shape], ties: [Tie], newest: Int, pins_rings: Bool = false) -> List<Shape>? {
+pub fn solve(start: [Shape], ties: [Tie], newest: Int, pins_rings: Bool = false, linkage: Linkage = Linkage {}) -> List<Shape>? {
   var shapes = start.list()
   for _ in 0..max_rounds {
     if ties.all(tie => tie.miss(shapes) < exact / 100.0) { return shapes }
-    equations = ties.flat_map(tie => equations_of(tie, shapes, newest, pins_rings))
-    shapes = stepped(shapes, equations)
+    equations = ties.flat_map(tie => equations_of(tie, shapes, newest, pins_rings, linkage))
+    shapes = linkage.followed(shapes, stepped(shapes, equations))
     if not shapes.all(shape => shape.is_sound()) { return none }
   }
 
@@ -29,7 +33,7 @@ pub fn solve(start: [Shape], ties: [Tie], newest: Int, pins_rings: Bool = false)
 // How freely each of a mark's measures moves. An arch can only rise or sink at its tip, and a whole
 // window not even that. An upright or a level bar can only stretch, and an older petal stays put.
 fn freedoms(shape: Shape, is_newest: Bool) -> List<F64> {
-  free = if is_newest { 1.0 } else { 0.03 }
+  free = if is_newest { 1.0 } else { older_freedom }
   match shape {
     :arch(arch) => [0.0, 0.0, if arch.has_sill { 0.0 } else { 0.001 }, 0.0, 0.0]
     :ring(_) => [free, free, free]
@@ -40,17 +44,26 @@ fn freedoms(shape: Shape, is_newest: Bool) -> List<F64> {
   }
 }
 
-fn equations_of(tie: Tie, shapes: [Shape], newest: Int, pins_rings: Bool) -> List<Equation> {
+fn equations_of(
+  tie: Tie,
+  shapes: [Shape],
+  newest: Int,
+  pins_rings: Bool,
+  linkage: Linkage,
+) -> List<Equation> {
   (first, second) = tie.marks()
-  var equations = tie.misses(shapes).map(miss => Equation { miss, first, second })
+  is_linked = linkage.links(first) or linkage.links(second)
+  var equations = tie.misses(shapes).map(miss => Equation { miss, first, second, is_linked })
   var trial = shapes.list()
-  marks: List<Int> = if first == second { [first] } else { [first, second] }
-  for mark in marks {
+  for mark in Set.of(linkage.leaders(first) + linkage.leaders(second)) {
     if pins_rings and mark != newest and shapes[mark] is :ring(_) { continue }
-    for measure, freedom in freedoms(shapes[mark], mark == newest) {
+    free = if mark == newest { 1.0 } else { older_freedom }
+    own = linkage.freedoms(shapes, mark)?.map(share => share * free)
+    for measure, freedom in own else freedoms(shapes[mark], mark == newest) {
       if freedom == 0.0 { continue }
       trial[mark] = nudged(shapes[mark], measure, 1e-5)
-      for i, miss in tie.misses(trial) {
+      misses = if is_linked { tie.misses(linkage.followed(shapes, trial)) } else { tie.misses(trial) }
+      for i, miss in misses {
         slope = (miss - equations[i].miss) / 1e-5
         equations[i].slopes.push(Slope { mark, measure, slope, freedom })
       }
@@ -93,9 +106,8 @@ fn stepped(shapes: [Shape], equations: [Equation]) -> List<Shape> {
 // How much a pull on one equation changes another's miss.
 fn coupling(a: Equation, b: Equation) -> F64 {
   // On a crowded floor, most equations have no mark in common.
-  if a.first != b.first and a.first != b.second and a.second != b.first and a.second != b.second {
-    return 0.0
-  }
+  are_strangers = a.first != b.first and a.first != b.second and a.second != b.first and a.second != b.second
+  if are_strangers and not a.is_linked and not b.is_linked { return 0.0 }
 
   var total = 0.0
   for mine in a.slopes {

@@ -1,0 +1,51 @@
+// How sets give way in a fitting. Only a set's first member and its circle are solved for, and the
+// rest follow, so that they all change alike.
+import ../geometry/point { turn_between }
+import ../geometry/shape { Shape }
+import ../geometry/track { Track }
+import ./sets { MarkSet, circles_round, in_step, is_centered, set_with }
+
+// `turning` is how readily a set turns round its center, from 0 to 1. If one set is being fitted
+// `alone`, the other marks stay as they are, so that trying a count leaves no trace on them.
+pub data Linkage { sets: List<MarkSet> = [], turning: F64 = 0.01, alone: MarkSet? = none }
+
+pub fn Linkage.links(self, mark: Int) -> Bool { @sets.any(set => set.members.has(mark)) }
+
+// The marks whose measures decide where this one is.
+pub fn Linkage.leaders(self, mark: Int) -> List<Int> {
+  ([mark] + circles_round(@sets, mark)).map(at => set_with(@sets, at)?.members[0] else at)
+}
+
+// The share of its freedom that each of a leader's measures has, unless it's as for any mark.
+pub fn Linkage.freedoms(self, shapes: [Shape], leader: Int) -> List<F64>? {
+  if @alone is some(set) and leader != set.members[0] {
+    return if @is_hub(shapes, leader) { [1.0, 1.0, 0.0] } else { [] }
+  }
+
+  if @links(leader) and shapes[leader] is :bar(_) { [1.0, 1.0, 1.0, 1.0] } else { none }
+}
+
+// Earlier fittings may have left a hub a little off center, where its spokes couldn't all touch it.
+// So it's the one other mark that can shift while a set is fitted alone.
+pub fn Linkage.is_hub(self, shapes: [Shape], mark: Int) -> Bool {
+  set = @alone else return false
+  shapes[mark] is :ring(_)
+    and not @links(mark)
+    and not circles_round(@sets, set.members[0]).has(mark)
+    and is_centered(shapes[mark], set.ring(shapes))
+}
+
+// All of the marks, once some leaders have been changed from `before`.
+pub fn Linkage.followed(self, before: [Shape], take after: List<Shape>) -> List<Shape> {
+  var shapes = after
+  for set in @sets {
+    (first, center) = (set.members[0], set.ring(before).center)
+    (was, now) = (before[first], shapes[first])
+    if now == was { continue }
+    track = Track.of(was, center)
+    turn = turn_between((was.middle() - center).angle(), (now.middle() - center).angle())
+    shapes[first] = track.laid(was, track.extent(now)).swung(center, @turning * turn)
+  }
+
+  in_step(@sets, before, shapes)
+}
