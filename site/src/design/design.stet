@@ -71,6 +71,8 @@ pub fn Design.positions(self) -> List<Int> { List.filled_by(@marks.size, i => i)
 
 pub fn Design.set_with(self, at: Int) -> MarkSet? { set_with(@sets, at) }
 
+pub fn Design.is_in_set(self, at: Int) -> Bool { @sets.any(set => set.members.has(at)) }
+
 // Whether two are the same mark, or in the same set.
 pub fn Design.are_fellows(self, one: Int, other: Int) -> Bool {
   one == other or @sets.any(set => set.members.has(one) and set.members.has(other))

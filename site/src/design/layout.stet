@@ -22,9 +22,10 @@ pub type Layout {
   }
   claim @new.size == @drawn.size and every i, mark in @new { comes_from(mark, @drawn[i], @design) }
 
-  // Only a bar is ever used up. An arch that's joined to its legs is among the new marks.
+  // Only a bar that's in no set is ever used up. An arch that's joined to its legs is among the new
+  // marks.
   claim every was, mark in @design.marks {
-    mark.shape is :bar(_)
+    (mark.shape is :bar(_) and not @design.is_in_set(was))
       or (any old_one in @older { old_one.was == was })
       or (mark.shape is :arch(_) and any window in @new { window.is_made_from(mark) })
   }
@@ -39,6 +40,7 @@ spec fn comes_from(new: Mark, drawn: Mark, design: Design) -> Bool {
 // A design's marks, without the bar at `replaced` if there's one.
 pub fn Layout.of(design: Design, replaced: Int?) -> Layout {
   require design.marks.get(replaced else -1)?.shape is none | some(:bar(_))
+  require not design.is_in_set(replaced else -1)
 
   claim identical(result.design, design) and result.drawn.is_empty()
 
@@ -100,23 +102,28 @@ fn Layout.join_legs(edit self) -> Bool {
 
   newest = @new.last() else return false
   shapes = @shapes()
+  loose =
+    @older.filter(old_one => not @design.is_in_set(old_one.was)).map(old_one => old_one.mark.shape)
   if newest.shape is :arch(arch) {
-    @new[@new.size - 1] = on_legs(newest, shapes[..@older.size], shapes) else return false
-    @older = @older.filter(old_one => not is_leg(old_one.mark.shape, arch))
+    @new[@new.size - 1] = on_legs(newest, loose, shapes) else return false
+    @older = @older.filter(old_one => not is_used_up(old_one, arch, @design))
     return true
   }
 
   for head in copy @older {
     :arch(arch) = head.mark.shape else continue
     if not is_leg(newest.shape, arch) { continue }
-    @new[@new.size - 1] =
-      on_legs(head.mark, shapes[..@older.size] + [newest.shape], shapes) else continue
+    @new[@new.size - 1] = on_legs(head.mark, loose + [newest.shape], shapes) else continue
     @older =
-      @older.filter(old_one => old_one.was != head.was and not is_leg(old_one.mark.shape, arch))
+      @older.filter(old_one => old_one.was != head.was and not is_used_up(old_one, arch, @design))
     return true
   }
 
   false
+}
+
+fn is_used_up(old_one: Older, arch: Arch, design: Design) -> Bool {
+  is_leg(old_one.mark.shape, arch) and not design.is_in_set(old_one.was)
 }
 
 // The arch, carried down to the foot of its legs among `bars`, unless it has none or is framed.

@@ -12,10 +12,17 @@ import ./pen { add_marks }
 pub fn missing_heads(design: Design) -> List<Mark> {
   claim every head in result { head.shape is :arch(_) and head.ornament.lobes == 0 }
 
-  rows_of_heads(design.shapes())
+  rows_of_heads(without_spokes(design))
     .flat_map(row => row.filter_map(head => SoundShape.of(:arch(head))))
     .filter(shape => shape.is_on_floor())
     .map(shape => Mark { shape })
+}
+
+// A bar that's in a set doesn't divide a window into lights, even if it's upright.
+fn without_spokes(design: Design) -> List<Shape> {
+  design.positions()
+    .filter(at => not (design.marks[at].shape is :bar(_) and design.is_in_set(at)))
+    .map(at => design.marks[at].shape)
 }
 
 // The heads that each window lacks.
@@ -48,9 +55,11 @@ pub fn arch_the_lights(design: Design) -> Change {
   claim if succeeds { has_level_heads(result, design) }
 
   (heads, shapes) = (missing_heads(design), design.shapes())
-  stumps = uprights(shapes).filter_map(bar => cut_from_midair(bar, heads, shapes))
-  marks = design.marks.map(mark => {
+  stumps = uprights(without_spokes(design)).filter_map(bar => cut_from_midair(bar, heads, shapes))
+  marks = List.filled_by(design.marks.size, at => {
+    mark = design.marks[at]
     :bar(bar) = mark.shape else return mark
+    if design.is_in_set(at) { return mark }
     cut = cut_from_midair(bar, heads, shapes) else cut_like_twin(bar, stumps, shapes)
 
     // allow(slow-guard): a shape has only five measures to check.
@@ -67,13 +76,16 @@ pub fn arch_the_lights(design: Design) -> Change {
   change = add_marks(ready, heads)
   if has_level_heads(change, design) { return change }
   level = add_marks(ready, heads, proviso: :same_levels)
-  prove every row in rows_of_heads(shapes) { is_level(row, level) } by { stays_level(row, level) }
+  prove every row in rows_of_heads(without_spokes(design)) { is_level(row, level) } by {
+    stays_level(row, level)
+  }
+
   level
 }
 
 // Whether the heads that a press has added to each window of the design spring from one level.
 fn has_level_heads(change: Change, design: Design) -> Bool {
-  rows_of_heads(design.shapes()).all(row => is_level(row, change))
+  rows_of_heads(without_spokes(design)).all(row => is_level(row, change))
 }
 
 fn is_level(row: [Arch], change: Change) -> Bool {

@@ -190,7 +190,7 @@ fn joined(design: Design, rough: [Point]) -> Change? {
   is_upright = fit_straight(stroke.steadied(rough))?.is_upright() else false
   for at, mark in reverse design.marks {
     :bar(bar) = mark.shape else continue
-    if is_upright and bar.is_upright() { continue }
+    if design.is_in_set(at) or (is_upright and bar.is_upright()) { continue }
     whole = end_to_end(mark.stroke, rough) else continue
     shape = fit_shape(stroke.steadied(whole)) else continue
     if shape is :bar(_) { continue }

@@ -1,7 +1,9 @@
 // Repeats a mark round the center of the circle that it's in.
 import math { pi }
 import ../fitting/hiding { retraces }
-import ../fitting/sets { MarkSet, angle_of, can_repeat, circles_round, copy_of, in_step, is_centered }
+import ../fitting/sets {
+  MarkSet, angle_of, can_repeat, circles_round, copy_of, in_step, is_centered,
+}
 import ../geometry/point { Point }
 import ../geometry/shape { Bar, Ring, Shape }
 import ../geometry/track { Extent, Track }
@@ -110,7 +112,8 @@ fn set_out(design: Design, at: Int, first: Shape, count: Count, blank: MarkSet) 
   drawn = design.set_out(marks, if count > 1 { others + [set] } else { others }, parties)
     else fail Refusal.would_touch
   kept = drawn.positions().filter(i => set.members.has(i) or not fellows.has(i))
-  change = Change.fitting_together(drawn.keeping(kept), set.keeping(kept) else never, may_turn: false)
+  change =
+    Change.fitting_together(drawn.keeping(kept), set.keeping(kept) else never, may_turn: false)
   if hides_a_copy(change) { fail Refusal.copy_hidden }
   change
 }

@@ -1,12 +1,13 @@
 import json
 import ../geometry/foil { foil }
-import ../geometry/helpers as ruler { overlap }
 import ../geometry/point { polar, xy }
+import ../geometry/shape { Arch }
 import ./edits { mirror_mark }
 import ./helpers {
   circle, expect_set, hub, mark_near, repeated, rim, rings, rose_center, spoke, steadily,
   tall_window,
 }
+import ./lights { missing_heads }
 import ./pen { add_mark, draw }
 
 fn bar(x: F64, y: F64, to_x: F64, to_y: F64) -> Shape {
@@ -151,4 +152,29 @@ test "Mirror copies only the chosen mark, as an ordinary one" {
   change = mirror_mark(three, mark_near(three, 420.0, 227.0))
   expect change.design.marks.size == 6 and change.design.fellows(change.at) == [5]
   expect change.design.fellows(1).size == 4
+}
+
+// A set of two upright bars, of which the right one runs from (420, 300) down to (420, 500).
+fn two_uprights() -> Design { repeated(exactly([rim, bar(420.0, 300.0, 420.0, 500.0)]), 2) }
+
+test "a bar in a set isn't taken for a window's leg" {
+  head = Shape.arch(Arch { left: 420.0, right: 630.0, apex: 60.0, spring: 290.0, foot: 290.0 })
+  (lone, set) = (repeated(two_uprights(), 1, at: 1), two_uprights())
+  expect add_mark(lone, Mark { shape: head }).design.marks.size == 2
+  design = add_mark(set, Mark { shape: head }).design
+  expect design.marks.size == 4 and design.sets == set.sets
+}
+
+test "a bar in a set isn't joined to a later stroke" {
+  half = Shape.bar(Bar { from: xy(590.0, 400.0), to: xy(520.0, 520.0) })
+  other_half = Shape.bar(Bar { from: xy(600.0, 400.0), to: xy(638.0, 520.0), bow: 12.0 })
+  lone = steadily([rim, half])
+  expect steadily([other_half], on: lone).marks[1].shape is :arch(_)
+  design = steadily([other_half], on: repeated(lone, 3))
+  expect design.marks.size == 5 and design.fellows(1) == [1, 2, 3]
+}
+
+test "a spoke doesn't divide the window that it's in into lights" {
+  lone = exactly([tall_window, circle(320.0, 600.0, 150.0), bar(320.0, 650.0, 320.0, 750.0)])
+  expect missing_heads(lone).size == 2 and missing_heads(repeated(lone, 2)).is_empty()
 }

@@ -68,7 +68,8 @@ pub fn Rules.allow(self, shapes: [Shape]) -> Bool {
 pub fn Rules.solve(self, start: [Shape], wanted: [Tie], newest: Int) -> Solution? {
   for pins_rings in [false, true] {
     var ties = wanted.list()
-    while solve(start, ties, newest, pins_rings: pins_rings, linkage: Linkage { sets: @sets }) is some(shapes) {
+    while solve(start, ties, newest, pins_rings: pins_rings, linkage: Linkage { sets: @sets })
+        is some(shapes) {
       if @allow(shapes) { return Solution { ties, shapes } }
       stops = contacts(start).filter(tie => not ties.has(tie) and @is_overrun(tie, shapes))
       if stops.is_empty() { break }

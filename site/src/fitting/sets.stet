@@ -31,7 +31,10 @@ pub fn angle_of(place: Int, count: Int) -> F64 { tau * F64(place) / F64(count) }
 // The circle of a mark's set, then the circle of that circle's set, and so on outward.
 pub fn circles_round(sets: [MarkSet], mark: Int) -> List<Int> {
   var circles = List<Int>()
-  for _ in sets { circles.push(set_with(sets, circles.last() else mark)?.circle else break) }
+  for _ in sets {
+    circles.push(set_with(sets, circles.last() else mark)?.circle else break)
+  }
+
   circles
 }
 
@@ -42,7 +45,9 @@ pub fn in_step(sets: [MarkSet], before: [Shape], take after: List<Shape>) -> Lis
     (was, center, first) = (set.ring(before).center, set.ring(shapes).center, set.members[0])
     if center == was and shapes[first] == before[first] { continue }
     leader = shapes[first].moved(center - was)
-    for place, at in set.members { shapes[at] = copy_of(leader, center, place, set.members.size) }
+    for place, at in set.members {
+      shapes[at] = copy_of(leader, center, place, set.members.size)
+    }
   }
 
   shapes

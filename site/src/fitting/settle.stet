@@ -139,7 +139,13 @@ fn close_gaps(
   Fitting { touch_count: touch_count(held, shapes, newest), shapes }
 }
 
-fn solution(start: [Shape], take ties: List<Tie>, newest: Int, sets: [MarkSet], rules: read Rules?) -> Solution? {
+fn solution(
+  start: [Shape],
+  take ties: List<Tie>,
+  newest: Int,
+  sets: [MarkSet],
+  rules: read Rules?,
+) -> Solution? {
   if rules is some(strict) { return strict.solve(start, ties, newest) }
   Solution { shapes: try solve(start, ties, newest, linkage: Linkage { sets }), ties }
 }

@@ -18,7 +18,13 @@ data Equation { miss: F64, first: Int, second: Int, is_linked: Bool, slopes: Lis
 
 // It's none if the ties can't all hold. The mark at `newest` gives way before the others do, and
 // with `pins_rings` the other rings don't give way at all.
-pub fn solve(start: [Shape], ties: [Tie], newest: Int, pins_rings: Bool = false, linkage: Linkage = Linkage {}) -> List<Shape>? {
+pub fn solve(
+  start: [Shape],
+  ties: [Tie],
+  newest: Int,
+  pins_rings: Bool = false,
+  linkage: Linkage = Linkage {},
+) -> List<Shape>? {
   var shapes = start.list()
   for _ in 0..max_rounds {
     if ties.all(tie => tie.miss(shapes) < exact / 100.0) { return shapes }
@@ -62,7 +68,12 @@ fn equations_of(
     for measure, freedom in own else freedoms(shapes[mark], mark == newest) {
       if freedom == 0.0 { continue }
       trial[mark] = nudged(shapes[mark], measure, 1e-5)
-      misses = if is_linked { tie.misses(linkage.followed(shapes, trial)) } else { tie.misses(trial) }
+      misses = if is_linked {
+        tie.misses(linkage.followed(shapes, trial))
+      } else {
+        tie.misses(trial)
+      }
+
       for i, miss in misses {
         slope = (miss - equations[i].miss) / 1e-5
         equations[i].slopes.push(Slope { mark, measure, slope, freedom })
@@ -106,7 +117,8 @@ fn stepped(shapes: [Shape], equations: [Equation]) -> List<Shape> {
 // How much a pull on one equation changes another's miss.
 fn coupling(a: Equation, b: Equation) -> F64 {
   // On a crowded floor, most equations have no mark in common.
-  are_strangers = a.first != b.first and a.first != b.second and a.second != b.first and a.second != b.second
+  are_strangers =
+    a.first != b.first and a.first != b.second and a.second != b.first and a.second != b.second
   if are_strangers and not a.is_linked and not b.is_linked { return 0.0 }
 
   var total = 0.0

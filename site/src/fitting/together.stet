@@ -71,7 +71,9 @@ fn for_every_copy(tie: Tie, found: [Tie], set: MarkSet, shapes: [Shape]) -> List
       return set.members.map(at => Tie.tangent(at, other, side))
     }
 
-    if other == set.members[0] and is_centered(shapes[ring], circle) { return set.members.map(at => Tie.tangent(ring, at, side)) }
+    if other == set.members[0] and is_centered(shapes[ring], circle) {
+      return set.members.map(at => Tie.tangent(ring, at, side))
+    }
   }
 
   var ties = List<Tie>()
