@@ -3,6 +3,7 @@ import ../fitting/closeness { come_within }
 import ../fitting/contacts { axis_of }
 import ../fitting/hiding { hides_no_mark, retraces }
 import ../fitting/rules { stays_on_floor }
+import ../fitting/sets { circles_round }
 import ../geometry/point { Point, xy }
 import ../geometry/shape { Shape, floor_height, floor_width }
 import ./change { Change }
@@ -12,17 +13,20 @@ import ./pen { Refusal, add_mark }
 
 // Where each shape is while the one at `at` is dragged. It takes along whatever is inside it, and
 // stops at the edge of the floor.
-pub fn dragged(shapes: [Shape], at: Int, by: Point) -> List<Shape> {
+pub fn dragged(design: Design, at: Int, by: Point) -> List<Shape> {
+  shapes = design.shapes()
   offset = kept_on_floor(shapes[at], by)
-  List.filled_by(shapes.size, i => if is_carried(shapes, at, i) {
+  List.filled_by(shapes.size, i => if is_carried(design, at, i) {
     shapes[i].moved(offset)
   } else {
     shapes[i]
   })
 }
 
-fn is_carried(shapes: [Shape], at: Int, other: Int) -> Bool {
-  other == at or shapes[at].encloses(shapes[other])
+// A set goes wherever its circle does, and nowhere else.
+fn is_carried(design: Design, at: Int, other: Int) -> Bool {
+  outermost = circles_round(design.sets, other).last() else other
+  other == at or outermost == at or design.marks[at].shape.encloses(design.marks[outermost].shape)
 }
 
 fn kept_on_floor(shape: Shape, by: Point) -> Point {
@@ -33,11 +37,14 @@ fn kept_on_floor(shape: Shape, by: Point) -> Point {
   )
 }
 
+// Moves a mark that isn't in a set.
 pub fn move_mark(design: Design, at: Int, by: Point) -> Change {
-  require 0 <= at < design.marks.size
+  require 0 <= at < design.marks.size, not design.is_in_set(at)
 
   claim if succeeds {
-    result.at == at and result.design.marks.size == design.marks.size
+    result.at == at
+      and result.design.marks.size == design.marks.size
+      and identical(result.design.sets, design.sets)
   }
 
   // Moving changes no count.
@@ -48,7 +55,7 @@ pub fn move_mark(design: Design, at: Int, by: Point) -> Change {
   // It doesn't end up hidden under a mark that was left behind.
   claim if succeeds {
     every i in 0..design.marks.size {
-      is_carried(design.shapes(), at, i)
+      is_carried(design, at, i)
         or not retraces(result.design.marks[at].shape, result.design.marks[i].shape)
     }
   }
@@ -70,7 +77,7 @@ pub fn move_mark(design: Design, at: Int, by: Point) -> Change {
 
   // Each mark is dropped where it was shown while it was dragged. Only sills come and go.
   claim if succeeds {
-    every i, shown in dragged(design.shapes(), at, by) {
+    every i, shown in dragged(design, at, by) {
       identical(result.as_drawn[i].without_sill(), shown.without_sill())
         and (i == at or result.as_drawn[i].is_still(shown))
     }
@@ -81,7 +88,7 @@ pub fn move_mark(design: Design, at: Int, by: Point) -> Change {
     every i in 0..design.marks.size {
       every j in 0..i {
         result.design.were_apart(i, j)
-          == if is_carried(design.shapes(), at, i) == is_carried(design.shapes(), at, j) {
+          == if is_carried(design, at, i) == is_carried(design, at, j) {
             design.were_apart(i, j)
           } else {
             not come_within(32.0, result.as_drawn[i], result.as_drawn[j])
@@ -99,13 +106,13 @@ pub fn move_mark(design: Design, at: Int, by: Point) -> Change {
       marks[done].ornament.has_count_of(design.marks[done].ornament)
         and identical(
           marks[done].shape,
-          if is_carried(shapes, at, done) { shapes[done].moved(offset) } else { shapes[done] },
+          if is_carried(design, at, done) { shapes[done].moved(offset) } else { shapes[done] },
         )
     }
 
-    invariant every k in 0..shapes.size { carried.has(k) == (k < i and is_carried(shapes, at, k)) }
+    invariant every k in 0..shapes.size { carried.has(k) == (k < i and is_carried(design, at, k)) }
 
-    if is_carried(shapes, at, i) {
+    if is_carried(design, at, i) {
       marks.push(redrawn(mark, mark.shape.moved(offset), point => point + offset))
       carried.push(i)
     } else if retraces(shapes[at].moved(offset), mark.shape) {
@@ -165,7 +172,7 @@ pub fn mirror_mark(design: Design, at: Int) -> Change {
   add_mark(design, redrawn(mark, mark.shape.mirrored(axis), point => point.mirrored(axis)))
 }
 
-fn redrawn(mark: Mark, shape: Shape, place: fn(Point) -> Point) -> Mark {
+pub fn redrawn(mark: Mark, shape: Shape, place: fn(Point) -> Point) -> Mark {
   claim if succeeds {
     identical(result.shape, shape) and result.ornament.has_count_of(mark.ornament)
   }

@@ -66,6 +66,12 @@ pub fn expect_set(design: Design, fellows: [Int], center: Point) {
   }
 }
 
+pub fn expect_sets(design: Design) {
+  for set in design.sets {
+    expect_set(design, set.members, design.marks[set.circle].shape.middle())
+  }
+}
+
 // A window, two uprights, a top circle and two lower circles, the first of which is at (x, y).
 pub fn three_circles(x: F64, y: F64) -> List<Shape> {
   [

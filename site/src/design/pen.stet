@@ -23,6 +23,7 @@ pub type Refusal =
   | copy_too_small
   | copy_hidden
   | copy_off_the_floor
+  | out_of_its_circle
 
 pub fn draw(design: Design, rough: [Point]) -> Change {
   spec reading = read_stroke(rough, design.shapes())

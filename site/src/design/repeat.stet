@@ -39,12 +39,12 @@ pub fn repeat_mark(design: Design, at: Int, count: Count) -> Change {
   shape = aimed(design.marks[at].shape, ring.center)
   track = Track.of(shape, ring.center)
   sketched = design.set_with(at)?.sketched else (track.extent(shape) / ring.radius)
-  first = sized(track.laid(shape, sketched * ring.radius), ring.center, count)
-  set_out(design, at, first, count, MarkSet { circle, members: [], sketched })
+  first = track.laid(shape, sketched * ring.radius)
+  set_out(design, Plan { at, circle, first, count, sketched, marks: design.marks })
 }
 
 // A ring's first lobe points outward, and so does a spoke, whose ends keep their distances.
-fn aimed(shape: Shape, center: Point) -> Shape {
+pub fn aimed(shape: Shape, center: Point) -> Shape {
   out = (shape.middle() - center).unit()
   match shape {
     :ring(ring) => :ring(Ring { ..ring, turn: out.turned().angle() })
@@ -79,11 +79,25 @@ fn as_if_drawn(shape: Shape) -> Shape {
   }
 }
 
-// Puts `count` copies of `first` in place of the mark at `at` and the rest of its set. A mark whose
-// direction is still wanted becomes the copy there, and so keeps its chalk and its number.
-fn set_out(design: Design, at: Int, first: Shape, count: Count, blank: MarkSet) -> Change {
-  (fellows, center) = (design.fellows(at), design.marks[blank.circle].shape.middle())
-  var marks = copy design.marks, set = copy blank
+// So many copies of `first`, in place of the mark at `at` and the rest of its set. `marks` are the
+// design's own, as they were dropped if the set was dragged.
+pub data Plan {
+  at: Int,
+  circle: Int,
+  first: Shape,
+  count: Count,
+  sketched: Extent,
+  marks: List<Mark>,
+  is_dragged: Bool = false,
+}
+
+// A mark whose direction is still wanted becomes the copy there, so it keeps its chalk and number.
+pub fn set_out(design: Design, plan: Plan) -> Change {
+  (at, count, fellows) = (plan.at, plan.count, design.fellows(plan.at))
+  center = design.marks[plan.circle].shape.middle()
+  first = sized(plan.first, center, count)
+  var marks = copy plan.marks
+  var set = MarkSet { circle: plan.circle, members: [], sketched: plan.sketched }
   for place in 0..count {
     wanted = copy_of(first, center, place, count)
     if not wanted.is_on_floor() { fail Refusal.copy_off_the_floor }
@@ -104,7 +118,11 @@ fn set_out(design: Design, at: Int, first: Shape, count: Count, blank: MarkSet) 
 
   // A set that's inside one of the copies stays round its center.
   others = design.sets.filter(other => not other.members.has(at))
-  for i, shape in in_step(others, design.shapes(), marks.map(mark => mark.shape)) {
+  for i, shape in in_step(
+    others,
+    plan.marks.map(mark => mark.shape),
+    marks.map(mark => mark.shape),
+  ) {
     marks[i].shape = SoundShape.of(shape) else fail Refusal.copy_off_the_floor
   }
 
@@ -112,9 +130,12 @@ fn set_out(design: Design, at: Int, first: Shape, count: Count, blank: MarkSet) 
   drawn = design.set_out(marks, if count > 1 { others + [set] } else { others }, parties)
     else fail Refusal.would_touch
   kept = drawn.positions().filter(i => set.members.has(i) or not fellows.has(i))
-  change =
-    Change.fitting_together(drawn.keeping(kept), set.keeping(kept) else never, may_turn: false)
-  if hides_a_copy(change) { fail Refusal.copy_hidden }
+  change = Change.fitting_together(
+    drawn.keeping(kept),
+    set.keeping(kept) else never,
+    may_turn: plan.is_dragged,
+  )
+  if hides_a_mark(change, design.shapes(), kept) { fail Refusal.copy_hidden }
   change
 }
 
@@ -126,17 +147,22 @@ fn party_of(at: Int, shape: Shape, before: Design, set: MarkSet) -> Int {
 }
 
 // Which of some copies another mark goes along with.
-fn carrier_of(design: Design, copies: [Int], at: Int) -> Int? {
+pub fn carrier_of(design: Design, copies: [Int], at: Int) -> Int? {
   circles = circles_round(design.sets, at)
   if circles.first_where(circle => copies.has(circle)) is some(circle) { return circle }
   outermost = design.marks[circles.last() else at].shape
   copies.first_where(one => design.marks[one].shape.encloses(outermost))
 }
 
-// Whether a mark of the set that was changed lies along another mark.
-fn hides_a_copy(change: Change) -> Bool {
+// Whether a mark lies along another that it didn't lie along `before`. `kept` has the position that
+// each had then, which is past the end for a new one.
+fn hides_a_mark(change: Change, before: [Shape], kept: [Int]) -> Bool {
   shapes = change.design.shapes()
-  change.design.fellows(change.at).any(at => {
-    any other in 0..shapes.size { other != at and retraces(shapes[at], shapes[other]) }
-  })
+  any i in 0..shapes.size {
+    any j in 0..shapes.size {
+      i != j
+        and retraces(shapes[i], shapes[j])
+        and not (max(kept[i], kept[j]) < before.size and retraces(before[kept[i]], before[kept[j]]))
+    }
+  }
 }

@@ -60,10 +60,7 @@ test "a bar becomes a spoke just if it points within ten degrees of the center" 
 test "circles that would overlap just touch, and reach as far out as before" {
   count = each(4, 5, 12)
   shapes = repeated(exactly([rim, circle(320.0, 270.0, 100.0)]), count).shapes()
-  if count > 2 {
-    expect shapes[1].gap(shapes[2]) < 1e-6 and rings(shapes)[1].radius < 107.0
-  }
-
+  expect shapes[1].gap(shapes[2]) < 1e-6 and rings(shapes)[1].radius < 100.0
   expect rings(shapes)[1..]
     .all(ring => (ring.center.distance(rose_center) + ring.radius).is_near(230.0, 1e-6))
 }

@@ -4,13 +4,7 @@ import ../geometry/point { xy }
 import ../geometry/shape { Arch, Bar, Shape }
 import ./design { Design }
 import ./helpers {
-  circle, deepest_overlap, expect_set, hub, repeated, rim, rings, rose_center, spoke, steadily,
-}
-
-fn expect_sets(design: Design) {
-  for set in design.sets {
-    expect_set(design, set.members, design.marks[set.circle].shape.middle())
-  }
+  circle, deepest_overlap, expect_sets, hub, repeated, rim, rings, rose_center, spoke, steadily,
 }
 
 fn dots(design: Design) -> Int { touch_points(design.shapes()).size }

@@ -66,10 +66,10 @@ pub fn Rules.allow(self, shapes: [Shape]) -> Bool {
 // A ring that would be pushed through a neighbor is tied to it too, and so stops where they touch.
 // If that isn't enough, the older rings stay where they are, and the new mark goes the whole way.
 pub fn Rules.solve(self, start: [Shape], wanted: [Tie], newest: Int) -> Solution? {
+  linkage = Linkage { sets: @sets }
   for pins_rings in [false, true] {
     var ties = wanted.list()
-    while solve(start, ties, newest, pins_rings: pins_rings, linkage: Linkage { sets: @sets })
-        is some(shapes) {
+    while solve(start, ties, newest, pins_rings: pins_rings, linkage: linkage) is some(shapes) {
       if @allow(shapes) { return Solution { ties, shapes } }
       stops = contacts(start).filter(tie => not ties.has(tie) and @is_overrun(tie, shapes))
       if stops.is_empty() { break }

@@ -69,7 +69,7 @@ fn equations_of(
       if freedom == 0.0 { continue }
       trial[mark] = nudged(shapes[mark], measure, 1e-5)
       misses = if is_linked {
-        tie.misses(linkage.followed(shapes, trial))
+        tie.misses(linkage.followed(shapes, copy trial))
       } else {
         tie.misses(trial)
       }

@@ -1,5 +1,5 @@
 // The tracing floor, which follows the pointer.
-import ../design/edits
+import ../design/drag { Drag }
 import ../geometry/point { Bounds, Point, xy }
 import ../geometry/shape { floor_height, floor_width }
 import ../sketch/stroke
@@ -20,15 +20,16 @@ var gesture: Gesture? = none
 // The mark that's being dragged, and how far.
 live dragging = if @gesture is some(held) { dragged_by(held) } else { none }
 
-live shapes = if @dragging is some((at, by)) {
-  edits.dragged(studio.design.shapes(), at, by)
+live shapes = if @dragging is some(pull) {
+  pull.shapes(studio.design)
 } else {
   playback.shapes else studio.shown.shapes()
 }
 
-fn dragged_by(held: Gesture) -> (Int, Point)? {
+fn dragged_by(held: Gesture) -> Drag? {
   if held.tool != :move { return none }
-  (try studio.design.mark_at(held.points[0]), held.points[held.points.size - 1] - held.points[0])
+  grip = held.points[0]
+  Drag { at: try studio.design.mark_at(grip), grip, by: held.points[held.points.size - 1] - grip }
 }
 
 pub fn take_up(next: Tool) { @tool = next }
@@ -44,7 +45,7 @@ fn press(event: PointerEvent) {
   @gesture = Gesture { pointer: event.id, tool: @tool, points: [place_of(event)] }
 }
 
-fn drag(event: PointerEvent) {
+fn follow(event: PointerEvent) {
   if edit @gesture is some(held) and held.pointer == event.id { held.points.push(place_of(event)) }
 }
 
@@ -53,8 +54,8 @@ fn lift(event: PointerEvent) {
   held = @gesture.take() else return
   if Bounds.around(held.points).longer_side() < longest_tap {
     studio.choose(studio.design.mark_at(held.points[0]))
-  } else if dragged_by(held) is some((at, by)) {
-    studio.move(at, by)
+  } else if dragged_by(held) is some(pull) {
+    studio.move(pull)
   } else if held.tool == :draw {
     studio.draw(held.points)
   }
@@ -70,7 +71,7 @@ pub view Floor() {
     role="img"
     aria-label="Tracing floor"
     on.pointerdown={press(event)}
-    on.pointermove={drag(event)}
+    on.pointermove={follow(event)}
     on.pointerup={lift(event)}
     on.pointercancel={if @gesture?.pointer == event.id { abandon_gesture() }}
   >
@@ -79,7 +80,7 @@ pub view Floor() {
     <Tracing
       design={studio.shown}
       shapes={@shapes}
-      chosen={@dragging?.0 else studio.chosen}
+      chosen={@dragging?.at else studio.chosen}
       striking={playback.striking}
     />
     if not playback.chalk.is_empty() { <path class="chalk" d={stroke.svg(playback.chalk)}/> }

@@ -3,6 +3,7 @@ import storage
 import extra/undo { History }
 import ../design/change { Change }
 import ../design/design { Design }
+import ../design/drag { Drag }
 import ../design/edits
 import ../design/lights
 import ../design/patterns { Pattern }
@@ -79,8 +80,8 @@ pub fn add_lobes(count: Int) {
   choose(at)
 }
 
-pub fn move(at: Int, by: Point) {
-  change = edits.move_mark(@design, at, by) catch refusal { return refuse(refusal) }
+pub fn move(pull: Drag) {
+  change = pull.dropped(@design) catch refusal { return refuse(refusal) }
   accept(change)
   playback.show_fitting(change)
 }
