@@ -2,6 +2,7 @@
 import ../fitting/closeness { come_within }
 import ../fitting/rules { Proviso, has_same_levels, is_fair_fitting }
 import ../fitting/sets { MarkSet }
+import ../fitting/together { Fit }
 import ../geometry/shape { Shape }
 import ./design { Design, Mark }
 
@@ -58,7 +59,7 @@ pub fn Change.of_ornament(design: Design, at: Int) -> Change {
 }
 
 // Fits the copies in a set, of which the first is the one that was chosen.
-pub fn Change.fitting_together(drawn: Design, set: MarkSet, may_turn: Bool) -> Change {
+pub fn Change.fitting_together(drawn: Design, set: MarkSet, fit: Fit) -> Change {
   require set.members.size > 0 and 0 <= set.members[0] < drawn.marks.size
 
   claim result.at == set.members[0] and result.design.marks.size == drawn.marks.size
@@ -69,7 +70,7 @@ pub fn Change.fitting_together(drawn: Design, set: MarkSet, may_turn: Bool) -> C
   }
 
   Change {
-    design: drawn.fitted_together(set, may_turn),
+    design: drawn.fitted_together(set, fit),
     at: set.members[0],
     as_drawn: drawn.shapes(),
     kept: drawn.positions(),

@@ -6,11 +6,12 @@ import ../fitting/closeness {
 import ../fitting/rules { Proviso, has_same_levels, is_fair_fitting }
 import ../fitting/sets { MarkSet, are_regular, are_separate, set_with }
 import ../fitting/settle { settle }
-import ../fitting/together { settle_set }
+import ../fitting/together { Fit, settle_set }
 import ../geometry/foil { LobeCount, foil }
 import ../geometry/outline { Outline }
 import ../geometry/point { Point }
 import ../geometry/shape { Shape }
+import ../geometry/track { Extent }
 import ./ornament { Ornament }
 
 pub const max_marks = 60
@@ -20,11 +21,16 @@ pub type SoundShape = Shape where it.is_sound()
 // `stroke` is the rough line that the shape was read from.
 pub data Mark { shape: SoundShape, stroke: List<Point> = [], ornament: Ornament = Ornament() }
 
+// How a set stood before other counts were tried, from the mark that's now at `at`. Any other
+// change to the lines ends the trial. The extent is in radii of the set's circle.
+pub data Trial { at: Int, count: Int, extent: Extent }
+
 // A design that was saved by an earlier version has nothing in `apart`.
 pub type Design {
   pub readonly marks: List<Mark> = [],
   apart: Apartness = [],
   pub readonly sets: List<MarkSet> = [],
+  pub readonly trial: Trial? = none,
 }
   // Two marks that weren't close when they were drawn or dropped don't touch.
   claim keeps_apart(@apart, @marks.map(mark => mark.shape))
@@ -33,6 +39,7 @@ pub type Design {
   claim are_whole(@sets, @marks)
 
 pub Mark is Json
+pub Trial is Json
 pub Design is Json
 
 fn are_whole(sets: [MarkSet], marks: [Mark]) -> Bool {
@@ -146,7 +153,7 @@ pub fn Design.redrawn(self, take marks: List<Mark>, carried: [Int] = []) -> Desi
 
   proof no_nearer_without_sills(before, after)
   if not (keeps_apart(apart, after) and are_whole(@sets, marks)) { return none }
-  Design { marks, apart, sets: @sets }
+  Design { marks, apart, sets: @sets, trial: none }
 }
 
 // The design with some copies just set out, before any fitting. Each mark has a `party`, and is
@@ -228,7 +235,7 @@ pub fn Design.fitted(
 }
 
 // Fits the copies in a set together.
-pub fn Design.fitted_together(self, set: MarkSet, may_turn: Bool) -> Design {
+pub fn Design.fitted_together(self, set: MarkSet, fit: Fit) -> Design {
   claim result.marks.size == @marks.size and identical(result.sets, @sets)
   claim is_fair_fitting(@shapes(), result.shapes())
   claim every i in 0..@marks.size { identical(result.marks[i].ornament, @marks[i].ornament) }
@@ -238,15 +245,17 @@ pub fn Design.fitted_together(self, set: MarkSet, may_turn: Bool) -> Design {
 
   drawn = @shapes()
   apart = for_each_pair(drawn.size, (i, j) => were_apart(@apart, drawn, i, j))
-  @reshaped(settle_set(drawn, set, @sets, apart, may_turn), apart)
+  @reshaped(settle_set(drawn, set, @sets, apart, fit), apart)
 }
 
 fn Design.reshaped(self, shapes: [Shape], take apart: Apartness) -> Design {
   proved require shapes.size == @marks.size, keeps_apart(apart, shapes), are_regular(@sets, shapes)
 
   marks = List.filled_by(@marks.size, i => Mark { ..@marks[i], shape: shapes[i] })
-  Design { marks, apart, sets: @sets }
+  Design { ..self, marks, apart }
 }
+
+pub fn Design.on_trial(self, trial: Trial?) -> Design { Design { ..self, trial } }
 
 // The design with only the marks at some positions, which are in order.
 pub fn Design.keeping(self, kept: [Int]) -> Design {

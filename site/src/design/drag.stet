@@ -46,7 +46,7 @@ pub fn Drag.dropped(self, design: Design) -> Change {
     count: Count.of(set.members.size) else never,
     sketched: Track.of(first, ring.center).extent(first) / ring.radius,
     marks,
-    is_dragged: true,
+    fit: :turning,
   })
 
   // One that's dropped a little over the rim is brought back by the fitting.

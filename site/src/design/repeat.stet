@@ -4,11 +4,12 @@ import ../fitting/hiding { retraces }
 import ../fitting/sets {
   MarkSet, angle_of, can_repeat, circles_round, copy_of, in_step, is_centered,
 }
+import ../fitting/together { Fit }
 import ../geometry/point { Point }
 import ../geometry/shape { Bar, Ring, Shape }
 import ../geometry/track { Extent, Track }
 import ./change { Change }
-import ./design { Design, Mark, SoundShape, max_marks }
+import ./design { Design, Mark, SoundShape, Trial, max_marks }
 import ./pen { Refusal }
 
 pub const max_count = 24
@@ -36,21 +37,48 @@ pub fn repeat_mark(design: Design, at: Int, count: Count) -> Change {
   if total > max_marks { fail Refusal.too_many_copies(total) }
 
   :ring(ring) = design.marks[circle].shape else panic("it isn't a ring")
-  shape = aimed(design.marks[at].shape, ring.center)
+  own = design.marks[at].shape
+  shape = if design.is_in_set(at) { own } else { aimed(own, ring.center) }
   track = Track.of(shape, ring.center)
-  sketched = design.set_with(at)?.sketched else (track.extent(shape) / ring.radius)
-  first = track.laid(shape, sketched * ring.radius)
-  set_out(design, Plan { at, circle, first, count, sketched, marks: design.marks })
+  extent = track.extent(shape) / ring.radius
+  sketched = design.set_with(at)?.sketched else extent
+
+  // Fitting a set afresh needn't end just where it stood, so going back to its count isn't fitted.
+  trial = if design.trial is some(begun) and begun.at == at {
+    begun
+  } else {
+    Trial { at, count: design.fellows(at).size, extent }
+  }
+
+  is_back = count == trial.count and count > 1
+  set_out(design, Plan {
+    at,
+    circle,
+    first: track.laid(shape, (if is_back { trial.extent } else { sketched }) * ring.radius),
+    count,
+    sketched,
+    marks: design.marks,
+    fit: if is_back { :as_it_is } else { :in_line },
+    trial,
+  })
 }
 
-// A ring's first lobe points outward, and so does a spoke, whose ends keep their distances.
+// A ring's first lobe points outward, and so does a spoke, whose ends keep their distances. Any
+// other bar runs clockwise.
 pub fn aimed(shape: Shape, center: Point) -> Shape {
   out = (shape.middle() - center).unit()
   match shape {
     :ring(ring) => :ring(Ring { ..ring, turn: out.turned().angle() })
     :bar(bar) => {
       along = (bar.to - bar.from).unit().dot(out)
-      if along.abs() < most_aside.cos() { return shape }
+      if along.abs() < most_aside.cos() {
+        return if out.cross(bar.to - bar.from) > 0.0 {
+          shape
+        } else {
+          :bar(Bar { from: bar.to, to: bar.from })
+        }
+      }
+
       (inner, outer) = if along > 0.0 { (bar.from, bar.to) } else { (bar.to, bar.from) }
       from = center + out * inner.distance(center) * (inner - center).dot(out).sign()
       :bar(Bar { from, to: center + out * outer.distance(center) })
@@ -88,7 +116,8 @@ pub data Plan {
   count: Count,
   sketched: Extent,
   marks: List<Mark>,
-  is_dragged: Bool = false,
+  fit: Fit,
+  trial: Trial? = none,
 }
 
 // A mark whose direction is still wanted becomes the copy there, so it keeps its chalk and number.
@@ -130,11 +159,9 @@ pub fn set_out(design: Design, plan: Plan) -> Change {
   drawn = design.set_out(marks, if count > 1 { others + [set] } else { others }, parties)
     else fail Refusal.would_touch
   kept = drawn.positions().filter(i => set.members.has(i) or not fellows.has(i))
-  change = Change.fitting_together(
-    drawn.keeping(kept),
-    set.keeping(kept) else never,
-    may_turn: plan.is_dragged,
-  )
+  left = set.keeping(kept) else never
+  trial = plan.trial.map(begun => Trial { ..begun, at: left.members[0] })
+  change = Change.fitting_together(drawn.keeping(kept).on_trial(trial), left, plan.fit)
   if hides_a_mark(change, design.shapes(), kept) { fail Refusal.copy_hidden }
   change
 }

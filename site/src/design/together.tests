@@ -86,3 +86,27 @@ test "a set inside one of a set stays round its center as the count changes" {
   expect design.sets.any(set => set.circle == 1 and set.members.size == 3)
   expect_sets(design)
 }
+
+fn expect_same_lines(a: Design, b: Design) {
+  expect a.marks.size == b.marks.size
+  expect a.shapes().all(mine => b.shapes().any(theirs => mine.difference(theirs) < 0.001))
+}
+
+test "counts can be tried freely, and a count of 1 gives back the mark that was drawn" {
+  one = steadily([rim, circle(320.0, 190.0, 70.0)])
+  eight = repeated(one, 8)
+  twelve = steadily([circle(60.0, 60.0, 30.0)], on: repeated(eight, 12, at: 1))
+  expect_same_lines(repeated(twelve, 8, at: 1), steadily([circle(60.0, 60.0, 30.0)], on: eight))
+  expect_same_lines(repeated(repeated(eight, 12, at: 1), 1, at: 1), one)
+}
+
+test "going back to a count gives the same set, even one that would now be fitted otherwise" {
+  // These are changed a little by a hub, which is then removed.
+  eight = repeated(steadily([rim, circle(320.0, 250.0, 45.0)]), 8)
+  with_hub = steadily([circle(320.0, 400.0, 80.0)], on: eight)
+  var design = copy with_hub
+  design.remove(design.marks.size - 1)
+  stood = copy design
+  for count in [12, each(1, 5), 8] { design = repeated(design, count, at: 1) }
+  expect_same_lines(design, stood)
+}

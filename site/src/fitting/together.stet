@@ -12,24 +12,27 @@ import ./tie { Tie, exact }
 // Two copies have the same gap to their neighbors if it differs by no more than this.
 const most_unlike = 2.0
 
-// `set` is one of the `sets`, unless it has just one member. With `may_turn`, it needn't keep its
-// direction.
+// Whether a set stays just as it's set out, keeps its direction, or may turn to close a gap.
+pub type Fit = as_it_is | in_line | turning
+
+// `set` is one of the `sets`, unless it has just one member.
 pub fn settle_set(
   drawn: [Shape],
   set: MarkSet,
   sets: [MarkSet],
   apart: Apartness,
-  may_turn: Bool,
+  fit: Fit,
 ) -> List<Shape> {
   claim is_fair_fitting(drawn, result)
   claim if keeps_apart(apart, drawn) { keeps_apart(apart, result) }
   claim if are_regular(sets, drawn) { are_regular(sets, result) }
   claim every i in 0..drawn.size { identical(result[i], drawn[i]) or result[i].is_sound() }
 
+  if fit == :as_it_is { return drawn.list() }
   rules = Rules { drawn, apart, proviso: :nothing_hidden, sets }
   linkage = Linkage {
     sets: if sets.has(set) { sets } else { sets + [set] },
-    turning: if may_turn { 1.0 } else { 0.0 },
+    turning: if fit == :turning { 1.0 } else { 0.0 },
     alone: set,
   }
 
