@@ -4,6 +4,7 @@ import ./design/design { Design }
 import ./design/edits { move_mark }
 import ./design/lights { arch_the_lights }
 import ./design/pen { add_marks }
+import ./design/petals { with_petals }
 import ./design/repeat { set_out }
 import ./ui/bench { Bench }
 import ./ui/building_site { BuildingSite }
@@ -15,7 +16,7 @@ import ./ui/studio
 // No handler puts down or shifts a mark but through these, which claim to keep the rules.
 claim never uses Design.redrawn except [add_marks, move_mark, arch_the_lights]
 claim never uses Design.fitted except [add_marks, move_mark]
-claim never uses Design.set_out except [set_out]
+claim never uses Design.set_out except [set_out, with_petals]
 claim never uses Design.fitted_together except [set_out]
 
 type Shortcut = undo | redo | remove | cancel

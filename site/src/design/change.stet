@@ -77,6 +77,15 @@ pub fn Change.fitting_together(drawn: Design, set: MarkSet, fit: Fit) -> Change 
   }
 }
 
+// Marks that have been set out just where they belong.
+pub fn Change.unfitted(design: Design, at: Int) -> Change {
+  require 0 <= at < design.marks.size
+
+  claim identical(result.design, design) and result.at == at
+
+  Change { design, at, as_drawn: design.shapes(), kept: design.positions() }
+}
+
 // The README's rules for any change that adds marks to the design `before`.
 pub spec fn Change.adds_to(self, before: Design) -> Bool {
   @kept.size <= @at == @design.marks.size - 1

@@ -22,8 +22,9 @@ pub type SoundShape = Shape where it.is_sound()
 pub data Mark { shape: SoundShape, stroke: List<Point> = [], ornament: Ornament = Ornament() }
 
 // How a set stood before other counts were tried, from the mark that's now at `at`. Any other
-// change to the lines ends the trial. The extent is in radii of the set's circle.
-pub data Trial { at: Int, count: Int, extent: Extent }
+// change to the lines ends the trial. The extent is in radii of the set's circle. `petal` is one
+// that the set had, which a count with no room for petals mustn't lose.
+pub data Trial { at: Int, count: Int, extent: Extent, petal: Mark? = none }
 
 // A design that was saved by an earlier version has nothing in `apart`.
 pub type Design {
@@ -45,7 +46,7 @@ pub Design is Json
 fn are_whole(sets: [MarkSet], marks: [Mark]) -> Bool {
   are_regular(sets, marks.map(mark => mark.shape))
     and are_separate(sets)
-    and sets.all(set => have_one_count(set.members, marks))
+    and sets.all(set => have_one_count(set.members, marks) and have_one_count(set.petals, marks))
 }
 
 fn have_one_count(fellows: [Int], marks: [Mark]) -> Bool {
@@ -78,16 +79,21 @@ pub fn Design.positions(self) -> List<Int> { List.filled_by(@marks.size, i => i)
 
 pub fn Design.set_with(self, at: Int) -> MarkSet? { set_with(@sets, at) }
 
-pub fn Design.is_in_set(self, at: Int) -> Bool { @sets.any(set => set.members.has(at)) }
+pub fn Design.is_in_set(self, at: Int) -> Bool { @sets.any(set => set.has(at)) }
 
 // Whether two are the same mark, or in the same set.
 pub fn Design.are_fellows(self, one: Int, other: Int) -> Bool {
-  one == other or @sets.any(set => set.members.has(one) and set.members.has(other))
+  one == other
+    or @sets.any(
+      set => (set.members.has(one) and set.members.has(other))
+        or (set.petals.has(one) and set.petals.has(other))
+    )
 }
 
 // The marks of a set in clockwise order from this one, or just this one if it's in no set.
 pub fn Design.fellows(self, at: Int) -> List<Int> {
-  members = @set_with(at)?.members else return [at]
+  set = @set_with(at) else return [at]
+  members = if set.members.has(at) { set.members } else { set.petals }
   start = members.find(at) else never
   members[start..] + members[..start]
 }
@@ -278,12 +284,12 @@ pub fn Design.keeping(self, kept: [Int]) -> Design {
   }
 }
 
-// Removes a mark, along with the rest of its set.
+// Removes a mark, along with the rest of its set. Spokes take their petals too.
 pub fn Design.remove(edit self, at: Int) {
   require 0 <= at < @marks.size
 
   spec kept = (old self).left_by_removing(at)
-  claim every i in 0..old @marks.size { kept.has(i) == not (old self).are_fellows(at, i) }
+  claim every i in 0..old @marks.size { kept.has(i) == not (old self).goes_with(at, i) }
   claim @marks.size == kept.size
   claim every i, was in kept {
     identical(@marks[i], old @marks[was]) and every j in 0..i {
@@ -295,7 +301,11 @@ pub fn Design.remove(edit self, at: Int) {
 }
 
 fn Design.left_by_removing(self, at: Int) -> List<Int> {
-  @positions().filter(i => not @are_fellows(at, i))
+  @positions().filter(i => not @goes_with(at, i))
+}
+
+fn Design.goes_with(self, at: Int, other: Int) -> Bool {
+  @are_fellows(at, other) or @sets.any(set => set.members.has(at) and set.petals.has(other))
 }
 
 fn for_each_pair(size: Int, judge: fn(Int, Int) -> Bool) -> Apartness {

@@ -68,7 +68,9 @@ pub fn expect_set(design: Design, fellows: [Int], center: Point) {
 
 pub fn expect_sets(design: Design) {
   for set in design.sets {
-    expect_set(design, set.members, design.marks[set.circle].shape.middle())
+    center = design.marks[set.circle].shape.middle()
+    expect_set(design, set.members, center)
+    if not set.petals.is_empty() { expect_set(design, set.petals, center) }
   }
 }
 

@@ -20,9 +20,9 @@ const most_aside = 10.0 * pi / 180.0
 
 // The position of the circle that a mark is repeated round. It's none if it can't be repeated.
 pub fn circle_of(design: Design, at: Int) -> Int? {
-  if design.set_with(at) is some(set) { return set.circle }
   shapes = design.shapes()
   if not can_repeat(shapes[at]) { return none }
+  if design.set_with(at) is some(set) { return set.circle }
   circle = try design.positions()
     .filter(i => shapes[i] is :ring(_) and shapes[i].encloses(shapes[at]))
     .min_by(i => shapes[i].area())

@@ -9,7 +9,7 @@ import ./sets { MarkSet, circles_round, in_step, is_centered, set_with }
 // `alone`, the other marks stay as they are, so that trying a count leaves no trace on them.
 pub data Linkage { sets: List<MarkSet> = [], turning: F64 = 0.01, alone: MarkSet? = none }
 
-pub fn Linkage.links(self, mark: Int) -> Bool { @sets.any(set => set.members.has(mark)) }
+pub fn Linkage.links(self, mark: Int) -> Bool { @sets.any(set => set.has(mark)) }
 
 // The marks whose measures decide where this one is.
 pub fn Linkage.leaders(self, mark: Int) -> List<Int> {
@@ -22,7 +22,10 @@ pub fn Linkage.freedoms(self, shapes: [Shape], leader: Int) -> List<F64>? {
     return if @is_hub(shapes, leader) { [1.0, 1.0, 0.0] } else { [] }
   }
 
-  if @links(leader) and shapes[leader] is :bar(_) { [1.0, 1.0, 1.0, 1.0] } else { none }
+  // Spokes that have petals only go where their circle takes them.
+  own = try set_with(@sets, leader)
+  if not own.petals.is_empty() { return some([]) }
+  if shapes[leader] is :bar(_) { [1.0, 1.0, 1.0, 1.0] } else { none }
 }
 
 // Earlier fittings may have left a hub a little off center, where its spokes couldn't all touch it.

@@ -8,8 +8,9 @@ import ./tidy { stray }
 import ./tie { exact }
 
 // Marks are named by position, and the members run clockwise. `sketched` is the extent that each
-// count starts from, in radii of the circle.
-pub data MarkSet { circle: Int, members: List<Int>, sketched: Extent }
+// count starts from, in radii of the circle. If they're spokes that have been arched, the `petals`
+// are a set of their own, and each is in the gap after its spoke.
+pub data MarkSet { circle: Int, members: List<Int>, sketched: Extent, petals: List<Int> = [] }
 pub MarkSet is Json
 
 pub fn MarkSet.ring(self, shapes: [Shape]) -> Ring {
@@ -17,9 +18,9 @@ pub fn MarkSet.ring(self, shapes: [Shape]) -> Ring {
   ring
 }
 
-pub fn set_with(sets: [MarkSet], mark: Int) -> MarkSet? {
-  sets.first_where(set => set.members.has(mark))
-}
+pub fn MarkSet.has(self, mark: Int) -> Bool { @members.has(mark) or @petals.has(mark) }
+
+pub fn set_with(sets: [MarkSet], mark: Int) -> MarkSet? { sets.first_where(set => set.has(mark)) }
 
 // Where the copy goes that's this many places round from the first.
 pub fn copy_of(first: Shape, center: Point, place: Int, count: Int) -> Shape {
@@ -48,6 +49,8 @@ pub fn in_step(sets: [MarkSet], before: [Shape], take after: List<Shape>) -> Lis
     for place, at in set.members {
       shapes[at] = copy_of(leader, center, place, set.members.size)
     }
+
+    for at in set.petals { shapes[at] = before[at].moved(center - was) }
   }
 
   shapes
@@ -68,6 +71,9 @@ pub fn MarkSet.is_regular(self, shapes: [Shape]) -> Bool {
     and 0 <= @circle < shapes.size
     and go_round(@members, shapes, shapes[@circle])
     and @members.all(at => can_repeat(shapes[at]))
+    and (@petals.is_empty() or @petals.size == @members.size)
+    and go_round(@petals, shapes, shapes[@circle])
+    and @petals.all(at => shapes[at] is :petal(_))
 }
 
 pub fn can_repeat(shape: Shape) -> Bool {
@@ -75,7 +81,7 @@ pub fn can_repeat(shape: Shape) -> Bool {
 }
 
 fn go_round(marks: [Int], shapes: [Shape], circle: Shape) -> Bool {
-  circle is :ring(ring) and (marks.all(at => 0 <= at < shapes.size)) and every place, at in marks {
+  circle is :ring(ring) and marks.all(at => 0 <= at < shapes.size) and every place, at in marks {
     are_alike(shapes[at], shapes[marks[0]].swung(ring.center, angle_of(place, marks.size)))
   }
 }
@@ -87,25 +93,31 @@ fn are_alike(a: Shape, b: Shape) -> Bool {
       and turn_between(one.turn, other.turn).abs() < 1e-6
     (:bar(one), :bar(other)) =>
       one.from.distance(other.from) < exact and one.to.distance(other.to) < exact
+    (:petal(one), :petal(other)) =>
+      one.from.distance(other.from) < exact and one.to.distance(other.to) < exact
     else => false
   }
 }
 
 // Whether no mark is in two sets.
 pub fn are_separate(sets: [MarkSet]) -> Bool {
-  sets.all(one => {
-    sets.all(other => are_same_or_separate(one.members, other.members))
-  })
+  sets.all(one => sets.all(other => are_same_or_separate(one, other)))
 }
 
-fn are_same_or_separate(some_marks: [Int], others: [Int]) -> Bool {
-  some_marks == others or some_marks.all(at => not others.has(at))
+fn are_same_or_separate(one: MarkSet, other: MarkSet) -> Bool {
+  (one.members == other.members or one.members.all(at => not other.members.has(at)))
+    and (one.petals == other.petals or one.petals.all(at => not other.petals.has(at)))
 }
 
 // The set as it's numbered when only some marks are kept. It's none if it loses a member or its
 // circle, and then what's left of it is ordinary marks.
 pub fn MarkSet.keeping(self, kept: [Int]) -> MarkSet? {
-  MarkSet { ..self, circle: try kept.find(@circle), members: try renumbered(@members, kept) }
+  MarkSet {
+    ..self,
+    circle: try kept.find(@circle),
+    members: try renumbered(@members, kept),
+    petals: renumbered(@petals, kept) else [],
+  }
 }
 
 fn renumbered(marks: [Int], kept: [Int]) -> List<Int>? {

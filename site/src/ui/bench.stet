@@ -13,7 +13,7 @@ pub view Bench() {
       if studio.has_bare_lights {
         <button
           class="small suggestion"
-          data-tip="Put a pointed head between each two uprights"
+          data-tip="Put a pointed head between each two uprights or spokes"
           on.click={studio.arch_the_lights()}
         >
           <Icon name={icons.sparkles}/>

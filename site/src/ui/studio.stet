@@ -5,9 +5,9 @@ import ../design/change { Change }
 import ../design/design { Design }
 import ../design/drag { Drag }
 import ../design/edits
-import ../design/lights
 import ../design/patterns { Pattern }
 import ../design/pen
+import ../design/petals
 import ../design/repeat { Count }
 import ../design/words
 import ../geometry/foil { LobeCount }
@@ -28,7 +28,7 @@ var waiting: Design? = none
 // A first visit starts with a finished window, which shows what the pen can do.
 pub live design = @waiting else (@saved.found else Pattern.great_window.design())
 pub live shown = playback.design else @design
-pub live has_bare_lights = not lights.missing_heads(@design).is_empty()
+pub live has_bare_lights = petals.has_bare_lights(@design)
 pub live can_undo = @history.can_undo()
 pub live can_redo = @history.can_redo()
 
@@ -102,7 +102,7 @@ pub fn mirror() {
 }
 
 pub fn arch_the_lights() {
-  change = lights.arch_the_lights(@design) catch refusal { return refuse(refusal) }
+  change = petals.arch_windows_and_roses(@design) catch refusal { return refuse(refusal) }
   accept(change)
   playback.show_change(change)
 }
