@@ -1,11 +1,11 @@
 import widgets/shortcuts { Command }
 import widgets/tooltips { Tooltips }
+import ./design/copies { set_out }
 import ./design/design { Design }
 import ./design/edits { move_mark }
 import ./design/lights { arch_the_lights }
 import ./design/pen { add_marks }
 import ./design/petals { with_petals }
-import ./design/repeat { set_out }
 import ./ui/bench { Bench }
 import ./ui/building_site { BuildingSite }
 import ./ui/earlier_windows { EarlierWindows }

@@ -7,11 +7,12 @@ import ../geometry/outline { Outline }
 import ../geometry/point { Point, xy }
 import ../geometry/shape { Arch, Bar, Ring, Shape }
 import ../sketch/hand { trace_by_hand }
+import ./copies { Count }
 import ./design { Design }
 import ./edits { mirror_mark, move_mark }
 import ./lights { arch_the_lights }
 import ./pen { draw }
-import ./repeat { Count, repeat_mark }
+import ./repeat { repeat_mark }
 
 pub const tall_window =
   Shape.arch(Arch { left: 110.0, right: 530.0, apex: 56.0, spring: 420.0, foot: 750.0 })

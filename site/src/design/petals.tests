@@ -1,13 +1,15 @@
 import ../fitting/contacts { touch_points }
 import ../geometry/foil { foil }
 import ../geometry/point { xy }
+import ./copies { Count }
+import ./drag { Drag }
 import ./edits { mirror_mark, move_mark }
 import ./helpers {
   circle, deepest_overlap, expect_sets, hub, mullion, repeated, rim, rose_center, spoke, steadily,
   tall_window,
 }
 import ./pen { draw }
-import ./repeat { Count }
+import ./repeat { circle_of }
 
 fn wheel(count: Count) -> Design { repeated(steadily([rim, hub, spoke]), count) }
 
@@ -135,4 +137,55 @@ test "a petal whose circle has gone is an ordinary mark, which can be moved and 
   moved = move_mark(design, 6, xy(0.0, -60.0)).design
   expect mirror_mark(moved, 6).design.marks.map(mark => Int(mark.ornament.lobes))[6..]
     == [3, 0, 0, 0, 0, 3]
+}
+
+fn cusped_rose() -> Design {
+  var design = arched(wheel(12))
+  design.correct(20, 3)
+  design
+}
+
+fn petal_lobes(design: Design) -> List<Int> {
+  design.marks.filter(mark => mark.shape is :petal(_)).map(mark => Int(mark.ornament.lobes))
+}
+
+test "changing the spokes' count sets their petals out afresh, with the same lobes" {
+  eight = repeated(cusped_rose(), 8, at: each(2, 7))
+  expect eight.marks.size == 18 and petal_lobes(eight) == List.filled(8, 3)
+  expect_rose(eight, 176.5, 135.0, tip: 280.0)
+  expect_rose(repeated(eight, 24, at: 2), 230.0, 60.0, tip: 280.0)
+  expect circle_of(eight, 17) is none
+}
+
+test "petals come back after a count that has no room for them" {
+  count = each(1, 2)
+  bare = repeated(cusped_rose(), count, at: 2)
+  expect bare.marks.size == 2 + count and bare.marks[2].shape.gap(bare.marks[0].shape) < 0.01
+  again = repeated(bare, 12, at: 2)
+  expect_rose(again, 198.0, 102.5, tip: 280.0)
+  expect petal_lobes(again) == List.filled(12, 3)
+}
+
+test "a count is refused if its petals would make too many marks" {
+  design = repeated(steadily([circle(320.0, 355.0, 22.0)], on: cusped_rose()), 11)
+  expect repeated(design, 23, at: 2).marks.size == 59
+  expect repeated(design, 24, at: 2) fails Refusal.too_many_copies(61)
+}
+
+test "dragging a spoke or a petal turns the whole rose" {
+  (at, grip) = each((2, xy(320.0, 260.0)), (14, xy(380.0, 180.0)))
+  by = rose_center.toward(grip.swung(rose_center, 0.2), each(0.9, 1.05)) - grip
+  design = Drag { at, grip, by }.dropped(cusped_rose()).design
+  expect_sets(design)
+  expect_rose(design, 198.0, 102.5, tip: 280.0)
+  expect (design.marks[2].shape.middle() - rose_center).angle().is_near(0.2 - pi / 2.0, 0.001)
+  expect petal_lobes(design) == List.filled(12, 3) and touch_points(design.shapes()).size == 36
+  expect Drag { at, grip, by: xy(0.0, -150.0) }.dropped(design) fails Refusal.out_of_its_circle
+}
+
+test "a circle in a petal turns with it" {
+  design = steadily([circle(395.0, 219.0, 30.0)], on: arched(wheel(8)))
+  grip = xy(410.0, 160.0)
+  after = Drag { at: 10, grip, by: grip.swung(rose_center, 0.3) - grip }.dropped(design).design
+  expect after.marks[10].shape.difference(design.marks[18].shape.swung(rose_center, 0.3)) < 0.5
 }

@@ -2,13 +2,14 @@ import json
 import ../geometry/foil { foil }
 import ../geometry/point { polar, xy }
 import ../geometry/shape { Arch }
+import ./copies { max_count }
 import ./edits { mirror_mark }
 import ./helpers {
   circle, expect_set, hub, mark_near, repeated, rim, rings, rose_center, spoke, steadily,
   tall_window,
 }
 import ./lights { missing_heads }
-import ./pen { add_mark, draw }
+import ./pen { Refusal, add_mark, draw }
 
 fn bar(x: F64, y: F64, to_x: F64, to_y: F64) -> Shape {
   :bar(Bar { from: xy(x, y), to: xy(to_x, to_y) })

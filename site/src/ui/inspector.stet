@@ -1,8 +1,8 @@
 // The controls for the mark that's chosen.
 import icons { Icon }
+import ../design/copies { Count, max_count }
 import ../design/design { Mark }
 import ../design/ornament { Ornament }
-import ../design/repeat { Count, max_count }
 import ../design/words
 import ../geometry/foil { max_lobes }
 import ./studio

@@ -2,13 +2,14 @@
 import storage
 import extra/undo { History }
 import ../design/change { Change }
+import ../design/copies { Count }
 import ../design/design { Design }
 import ../design/drag { Drag }
 import ../design/edits
 import ../design/patterns { Pattern }
 import ../design/pen
 import ../design/petals
-import ../design/repeat { Count }
+import ../design/repeat
 import ../design/words
 import ../geometry/foil { LobeCount }
 import ../geometry/point { Point }

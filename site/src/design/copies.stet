@@ -1,0 +1,136 @@
+// Sets out the copies of a mark, when it's repeated or when its set is dropped.
+import math { pi }
+import ../fitting/hiding { retraces }
+import ../fitting/sets { MarkSet, angle_of, circles_round, copy_of, in_step }
+import ../fitting/together { Fit }
+import ../geometry/point { Point }
+import ../geometry/shape { Bar, Ring, Shape }
+import ../geometry/track { Extent, Track }
+import ./change { Change }
+import ./design { Design, Mark, SoundShape, Trial, max_marks }
+import ./pen { Refusal }
+import ./petals { with_petals }
+
+pub const max_count = 24
+pub type Count = Int where 1 <= it <= max_count
+
+// So many copies of `first`, in place of the mark at `at` and the rest of its set. `marks` are the
+// design's own, as they were dropped if the set was dragged. If there's a `petal`, the copies are
+// given petals like it.
+pub data Plan {
+  at: Int,
+  circle: Int,
+  first: Shape,
+  count: Count,
+  sketched: Extent,
+  marks: List<Mark>,
+  fit: Fit,
+  petal: Mark?,
+  trial: Trial? = none,
+}
+
+pub fn set_out(design: Design, plan: Plan) -> Change {
+  old_marks = design.fellows(plan.at) + (design.set_with(plan.at)?.petals else [])
+  total = design.marks.size - old_marks.size + plan.count
+  if total > max_marks { fail Refusal.too_many_copies(total) }
+
+  (drawn, placed) = with_copies(design, plan, old_marks)
+  kept = drawn.positions().filter(i => placed.members.has(i) or not old_marks.has(i))
+  set = placed.keeping(kept) else never
+  trial = plan.trial.map(begun => Trial { ..begun, at: set.members[0] })
+  var change = Change.fitting_together(drawn.keeping(kept).on_trial(trial), set, plan.fit)
+  if plan.petal is not none and with_petals(change.design, set, model: plan.petal) is some(arched) {
+    change = Change.unfitted(arched.on_trial(trial), change.at)
+  }
+
+  shapes = change.design.shapes()
+  if shapes.size > max_marks { fail Refusal.too_many_copies(shapes.size) }
+  if hides_a_mark(shapes, kept.map(was => design.marks.get(was)?.shape)) {
+    fail Refusal.copy_hidden
+  }
+
+  change
+}
+
+// The design with the copies as well as the `old_marks`, and the set that they make. A mark whose
+// direction is still wanted becomes the copy there, so it keeps its chalk and its number.
+fn with_copies(design: Design, plan: Plan, old_marks: [Int]) -> (Design, MarkSet) {
+  (count, fellows) = (plan.count, design.fellows(plan.at))
+  center = design.marks[plan.circle].shape.middle()
+  first = sized(plan.first, center, count)
+  ornament = plan.marks[plan.at].ornament.without_chalk()
+  var marks = copy plan.marks
+  var set = MarkSet { circle: plan.circle, members: [], sketched: plan.sketched }
+  for place in 0..count {
+    wanted = copy_of(first, center, place, count)
+    if not wanted.is_on_floor() { fail Refusal.copy_off_the_floor }
+    shape = SoundShape.of(wanted) else fail Refusal.copy_too_small
+    if place * fellows.size % count == 0 {
+      fellow = fellows[place * fellows.size / count]
+      set.members.push(fellow)
+      marks[fellow].shape = shape
+    } else {
+      angle = angle_of(place, count)
+      set.members.push(marks.size)
+      marks.push(Mark { shape, ornament: ornament.redrawn(point => point.swung(center, angle)) })
+    }
+  }
+
+  // A set that's inside one of the copies stays round its center.
+  others = design.sets.filter(other => not other.has(plan.at))
+  (before, after) = (plan.marks.map(mark => mark.shape), marks.map(mark => mark.shape))
+  for i, shape in in_step(others, before, after) {
+    marks[i].shape = SoundShape.of(shape) else fail Refusal.copy_off_the_floor
+  }
+
+  // Each copy counts as drawn now. What has gone along with one is judged afresh against the rest.
+  parties = List.filled_by(marks.size, i => {
+    if set.members.has(i) or old_marks.has(i) { return i }
+    if marks[i].shape == design.marks[i].shape { return -1 }
+    -2 - (carrier_of(design, old_marks, i) else panic("it moved by itself"))
+  })
+
+  sets = if count > 1 { others + [set] } else { others }
+  (design.set_out(marks, sets, parties) else fail Refusal.would_touch, set)
+}
+
+// The first of so many copies. Rings that would overlap are made to just touch, and reach as far.
+fn sized(shape: Shape, center: Point, count: Count) -> Shape {
+  if count == 1 { return as_if_drawn(shape) }
+  :ring(ring) = shape else return shape
+  (track, sine) = (Track.of(shape, center), (pi / F64(count)).sin())
+  if ring.radius <= sine * ring.center.distance(center) { return shape }
+  reach = track.extent(shape).to
+  track.laid(shape, Extent { from: reach * (1.0 - sine) / (1.0 + sine), to: reach })
+}
+
+// A ring that's drawn has its first lobe at the top, and an upright runs downward.
+fn as_if_drawn(shape: Shape) -> Shape {
+  match shape {
+    :ring(ring) => :ring(Ring { ..ring, turn: 0.0 })
+    :bar(bar) if bar.is_upright() and bar.from.y > bar.to.y =>
+      :bar(Bar { from: bar.to, to: bar.from })
+    else => shape
+  }
+}
+
+// Which of some copies another mark goes along with.
+pub fn carrier_of(design: Design, copies: [Int], at: Int) -> Int? {
+  circles = circles_round(design.sets, at)
+  if circles.first_where(circle => copies.has(circle)) is some(circle) { return circle }
+  outermost = design.marks[circles.last() else at].shape
+  copies.first_where(one => design.marks[one].shape.encloses(outermost))
+}
+
+// Whether a mark lies along another that it didn't lie along before. A new mark has no shape
+// `before`.
+fn hides_a_mark(shapes: [Shape], before: [Shape?]) -> Bool {
+  any i in 0..shapes.size {
+    any j in 0..shapes.size {
+      i != j
+        and retraces(shapes[i], shapes[j])
+        and not ((before.get(i), before.get(j)) is (some(some(one)), some(some(other)))
+          and retraces(one, other))
+    }
+  }
+}
