@@ -1,7 +1,7 @@
 // Marks to draw, and ways to draw them.
 import math { tau }
 import random { Rng }
-import ../geometry/foil { foil }
+import ../geometry/foil { LobeCount, foil }
 import ../geometry/helpers as ruler { bearing, overlap, span }
 import ../geometry/outline { Outline }
 import ../geometry/point { Point, xy }
@@ -12,6 +12,7 @@ import ./design { Design }
 import ./edits { mirror_mark, move_mark }
 import ./lights { arch_the_lights }
 import ./pen { draw }
+import ./petals { arch_windows_and_roses }
 import ./repeat { repeat_mark }
 
 pub const tall_window =
@@ -29,6 +30,19 @@ pub const spoke = Shape.bar(Bar { from: xy(320.0, 330.0), to: xy(320.0, 120.0) }
 // Repeats the last mark, unless another is named.
 pub fn repeated(design: Design, count: Count, at: Int? = none) -> Design {
   repeat_mark(design, at else (design.marks.size - 1), count).design
+}
+
+pub fn wheel(count: Count) -> Design { repeated(steadily([rim, hub, spoke]), count) }
+
+// Twelve spokes, with a circle in the outer end of each gap.
+pub fn ringed_wheel() -> Design {
+  repeated(steadily([circle(376.0, 189.0, 48.0)], on: wheel(12)), 12)
+}
+
+pub fn with_petals_of(lobes: LobeCount, bare: Design) -> Design {
+  var design = arch_windows_and_roses(bare).design
+  design.correct(design.marks.size - 1, lobes)
+  design
 }
 
 pub fn mark_near(design: Design, x: F64, y: F64) -> Int {

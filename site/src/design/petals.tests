@@ -1,17 +1,14 @@
 import ../fitting/contacts { touch_points }
 import ../geometry/foil { foil }
 import ../geometry/point { xy }
-import ./copies { Count }
 import ./drag { Drag }
 import ./edits { mirror_mark, move_mark }
 import ./helpers {
   circle, deepest_overlap, expect_sets, hub, mullion, repeated, rim, rose_center, spoke, steadily,
-  tall_window,
+  tall_window, wheel, with_petals_of,
 }
 import ./pen { draw }
 import ./repeat { circle_of }
-
-fn wheel(count: Count) -> Design { repeated(steadily([rim, hub, spoke]), count) }
 
 fn arched(design: Design) -> Design {
   after = arch_windows_and_roses(design).design
@@ -139,11 +136,7 @@ test "a petal whose circle has gone is an ordinary mark, which can be moved and 
     == [3, 0, 0, 0, 0, 3]
 }
 
-fn cusped_rose() -> Design {
-  var design = arched(wheel(12))
-  design.correct(20, 3)
-  design
-}
+fn cusped_rose() -> Design { with_petals_of(3, wheel(12)) }
 
 fn petal_lobes(design: Design) -> List<Int> {
   design.marks.filter(mark => mark.shape is :petal(_)).map(mark => Int(mark.ornament.lobes))

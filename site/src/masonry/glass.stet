@@ -2,10 +2,12 @@
 import json { Json }
 import math { pi, tau }
 import ../design/design { Design, Mark }
+import ../fitting/sets { MarkSet }
+import ../geometry/curve { Arc, Curve }
 import ../geometry/foil { foil }
 import ../geometry/outline { Outline }
 import ../geometry/point { Point, polar, xy }
-import ../geometry/shape { Arch, Bar, Ring, Shape }
+import ../geometry/shape { Arch, Bar, Petal, Ring, Shape }
 import ./course { edge }
 
 // A tint is a part to play. A glazing says which color plays it.
@@ -47,7 +49,57 @@ pub data Pane { outline: Outline, tint: Tint, is_quarried: Bool = false }
 pub fn panes_of(design: Design) -> List<Pane> {
   shapes = design.shapes()
   marks = design.marks.sorted_by(mark => -mark.shape.area())
-  marks.flat_map(mark => arch_panes(mark, shapes)) + marks.flat_map(ring_panes)
+
+  // A rose's petals go right on top of its circle, and so under its hub, however small they are.
+  openings = design.positions().sorted_by(at => -shapes[at].area())
+  marks.flat_map(mark => arch_panes(mark, shapes)) + openings.flat_map(at => match shapes[at] {
+    :ring(ring) => {
+      petals = design.sets.filter(set => set.circle == at).flat_map(set => rose_panes(design, set))
+      ring_panes(ring, design.marks[at], is_rose: not petals.is_empty()) + petals
+    }
+    :petal(petal) if not design.is_in_set(at) =>
+      petal_panes(design.marks[at], petal, edge(shapes[at]))
+    else => []
+  })
+}
+
+// Each petal's light goes on down between its two spokes.
+fn rose_panes(design: Design, set: MarkSet) -> List<Pane> {
+  center = set.ring(design.shapes()).center
+  var panes = List<Pane>()
+  for place, at in set.petals {
+    spokes = [place, (place + 1) % set.members.size].map(i => design.marks[set.members[i]].shape)
+    (:petal(petal), :bar(before), :bar(after)) =
+      (design.marks[at].shape, spokes[0], spokes[1]) else continue
+
+    // Spokes that run through the center share it.
+    is_past_center = (before.from - center).dot(before.to - center) <= 0.0
+    (start, end) = if is_past_center { (center, center) } else { (before.from, after.from) }
+    sides =
+      [Curve.straight(start, petal.from)] + petal.head().curves + [Curve.straight(petal.to, end)]
+    foot = Curve.arc(Arc.clockwise(center, start, end)).part(1.0, 0.0)
+    panes.append(petal_panes(design.marks[at], petal, Outline {
+      curves: sides + [foot],
+      is_closed: true,
+    }))
+  }
+
+  panes
+}
+
+fn petal_panes(mark: Mark, petal: Petal, light: Outline) -> List<Pane> {
+  var panes: List<Pane> = [Pane { outline: light, tint: :light, is_quarried: true }]
+  if mark.ornament.lobes > 0 {
+    panes.push(Pane { outline: spandrels(petal.head(), mark.foil()), tint: :cool })
+  }
+
+  medallion = Ring {
+    center: petal.base().toward(petal.tip(), 0.3),
+    radius: 0.19 * petal.span(),
+    turn: petal.turn(),
+  }
+
+  panes + medallion_panes(medallion, :rich)
 }
 
 fn arch_panes(mark: Mark, shapes: [Shape]) -> List<Pane> {
@@ -58,7 +110,7 @@ fn arch_panes(mark: Mark, shapes: [Shape]) -> List<Pane> {
 
   var panes: List<Pane> = [Pane { outline: edge(:arch(light)), tint, is_quarried: true }]
   if mark.ornament.lobes > 0 {
-    panes.push(Pane { outline: spandrels(head, mark.foil()), tint: :cool })
+    panes.push(Pane { outline: spandrels(head.head(), mark.foil()), tint: :cool })
   }
 
   if is_divided { panes } else { panes + medallions(light, shapes) }
@@ -84,10 +136,10 @@ fn divides(shape: Shape, arch: Arch) -> Bool {
   }
 }
 
-// The slivers between an arch and its lobes.
-fn spandrels(arch: Arch, lobes: Outline) -> Outline {
+// The slivers between a head and its lobes.
+fn spandrels(head: Outline, lobes: Outline) -> Outline {
   back = lobes.curves.reversed().map(lobe => lobe.part(1.0, 0.0))
-  Outline { curves: arch.head().curves + back, is_closed: true }
+  Outline { curves: head.curves + back, is_closed: true }
 }
 
 // A column of medallions runs down a light, and skips any place that a ring has taken.
@@ -99,23 +151,24 @@ fn medallions(arch: Arch, shapes: [Shape]) -> List<Pane> {
   for i in 0..count {
     center = xy(arch.axis(), top + (bottom - top) * (F64(i) + 0.5) / F64(count))
     if shapes.any(other => other is :ring(_) and other.holds(center, margin: radius)) { continue }
-    panes.push(Pane {
-      outline: foil(:ring(Ring { center, radius }), 4),
-      tint: if i % 2 == 0 { :rich } else { :cool },
-    })
-
-    panes.append(flower(Ring { center, radius: 0.8 * radius }, 4))
+    panes.append(medallion_panes(Ring { center, radius }, if i % 2 == 0 { :rich } else { :cool }))
   }
 
   panes
 }
 
-// A foil has a petal for each lobe. A plain ring has bands, so that it can't be taken for one.
-fn ring_panes(mark: Mark) -> List<Pane> {
-  :ring(ring) = mark.shape else return []
+fn medallion_panes(ring: Ring, tint: Tint) -> List<Pane> {
+  [Pane { outline: foil(:ring(ring), 4), tint }]
+    + flower(Ring { ..ring, radius: 0.8 * ring.radius }, 4)
+}
+
+// A foil has a petal for each lobe. A plain ring has bands, so that it can't be taken for one,
+// unless it's the ground for the lights of a rose.
+fn ring_panes(ring: Ring, mark: Mark, is_rose: Bool) -> List<Pane> {
   lobes = mark.ornament.lobes
   if lobes == 0 {
     ground = Pane { outline: edge(mark.shape), tint: :field, is_quarried: true }
+    if is_rose { return [ground] }
     return [
       ground,
       disc(ring, 0.62, :bright),
