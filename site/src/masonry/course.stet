@@ -41,6 +41,15 @@ pub fn Course.tips(self) -> List<Point> {
   @outline.corners() + ends
 }
 
+// The circle that a course of tracery is, if it's one.
+pub fn Course.ring(self) -> Ring? {
+  if @molding == :bar and @outline.is_closed and @outline.curves is [:arc(arc)] {
+    Ring { center: arc.center, radius: arc.radius }
+  } else {
+    none
+  }
+}
+
 pub fn courses_of(design: Design) -> List<Course> {
   // Each ornament is carved, with an arc for each of its lobes.
   claim every mark in design.marks {
@@ -56,6 +65,13 @@ pub fn courses_of(design: Design) -> List<Course> {
 // The openings that aren't inside any other, each of which is a hole in the wall.
 pub fn windows(shapes: [Shape]) -> List<Shape> {
   shapes.filter(shape => shape is not :bar(_) and not shapes.any(other => other.encloses(shape)))
+}
+
+// The circles that have tracery in them.
+pub fn roses(shapes: [Shape]) -> List<Ring> {
+  shapes
+    .filter(shape => shape is :ring(_) and shapes.count(other => shape.encloses(other)) >= 3)
+    .filter_map(shape => if shape is :ring(ring) { ring } else { none })
 }
 
 // The edge of a shape's opening, moved outward. It's closed even if the shape has no sill.

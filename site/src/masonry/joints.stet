@@ -1,19 +1,23 @@
 // Chooses where courses are cut into blocks.
+import math { tau }
 import ../design/design { Mark }
 import ../geometry/outline { Outline }
 import ../geometry/point { Bounds, Point, xy }
+import ../geometry/shape { Ring }
 import ../lists { is_among }
-import ./course { Course, Molding }
+import ./course { Course, Molding, roses }
 import ./stretches { Stretch, stretches_where }
 
 // A joint cuts straight across a course, at `distance` along it. `along` is the course's heading.
-// Only this file can make one.
+// It's shared if the same cut goes on through a course that runs together with this one. Only this
+// file can make one.
 pub type Joint {
   pub readonly course: Int,
   pub readonly distance: F64,
   pub readonly center: Point,
   pub readonly along: Point,
   pub readonly molding: Molding,
+  pub readonly is_shared: Bool = false,
 }
 
 // Whether the joint is drawn at the very place where its course is cut.
@@ -103,10 +107,67 @@ pub fn joints_of(courses: [Course], marks: [Mark]) -> List<Joint> {
   }
 
   tips = tips_in(courses, marks)
-  proposed(courses).filter(
-    joint => is_clear(joint.center, joint.molding, tips)
-      and not is_in_a_point(joint, courses[joint.course].outline)
-  )
+  own = proposed(courses).filter(joint => is_sound(joint, courses, tips))
+  shared = shared_joints(courses, roses(marks.map(mark => mark.shape)), own)
+    .filter(((outer, inner)) => is_sound(outer, courses, tips) and is_sound(inner, courses, tips))
+    .flat_map(((outer, inner)) => [outer, inner].list())
+  (own + shared).sorted_by(joint => (joint.course, joint.distance))
+}
+
+fn is_sound(joint: Joint, courses: [Course], tips: [Point]) -> Bool {
+  is_clear(joint.center, joint.molding, tips)
+    and not is_in_a_point(joint, courses[joint.course].outline)
+}
+
+// The rim of a rose may never run by itself for long enough to have a joint of its `own`. So where
+// it would go uncut for more than half the rose's width, it's cut along with each circle that it
+// holds and touches.
+fn shared_joints(courses: [Course], rims: [Ring], own: [Joint]) -> List<(Joint, Joint)> {
+  claim every (outer, inner) in result { outer.lies_on(courses) and inner.lies_on(courses) }
+
+  var pairs = List<(Joint, Joint)>()
+  for outer, course in courses {
+    rim = course.ring() else continue
+    if not rims.any(rose => rose.center == rim.center and rose.radius == rim.radius) { continue }
+    for inner, other in courses {
+      ring = other.ring() else continue
+      gap = rim.radius - ring.radius - ring.center.distance(rim.center)
+      if ring.radius >= rim.radius or gap.abs() >= course.molding.width { continue }
+      angle = (ring.center - rim.center).angle()
+      cut = shared_joint(outer, course, angle, own)
+      is_crowded = any i in 0..courses.size {
+        i != outer
+          and i != inner
+          and courses[i].molding == :bar
+          and courses[i].outline.distance(cut.center) <= course.molding.width
+      }
+
+      if not is_crowded and uncut_length(cut, course, own) > rim.radius {
+        pairs.push((cut, shared_joint(inner, other, angle, own)))
+      }
+    }
+  }
+
+  pairs
+}
+
+// The joint at an angle round a circle, in the lap that starts at the first joint of its own.
+fn shared_joint(index: Int, course: Course, angle: F64, own: [Joint]) -> Joint {
+  length = course.outline.length()
+  start = own.first_where(joint => joint.course == index)?.distance else 0.0
+  Joint {
+    ..joint_at(index, course, start + (length * angle / tau - start).floor_mod(length)),
+    is_shared: true,
+  }
+}
+
+// How long the block is that a new cut in a closed course would fall in.
+fn uncut_length(cut: Joint, course: Course, own: [Joint]) -> F64 {
+  length = course.outline.length()
+  ahead = own
+    .filter(joint => joint.course == cut.course)
+    .map(joint => (joint.distance - cut.distance).floor_mod(length))
+  (ahead.min() else 0.0) + length - (ahead.max() else 0.0)
 }
 
 fn is_in_a_point(joint: Joint, outline: Outline) -> Bool {

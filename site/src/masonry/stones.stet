@@ -2,8 +2,9 @@
 import ../design/design { Design }
 import ../geometry/outline { Outline }
 import ../geometry/point { Bounds, Point }
+import ../geometry/shape { Ring }
 import ../lists { is_among }
-import ./course { Course, Molding, courses_of }
+import ./course { Course, Molding, courses_of, roses }
 import ./joints { Joint, can_merge, joints_of }
 
 // A stone has a piece of each course that runs through it. Each end of a piece is either cut at one
@@ -74,7 +75,7 @@ pub fn stones_of(design: Design) -> List<Stone> {
 
   courses = courses_of(design)
   joints = joints_of(courses, design.marks)
-  in_setting_order(merged(blocks_of(courses, joints)))
+  in_setting_order(merged(blocks_of(courses, joints), roses(design.shapes())))
 }
 
 // Whether a piece is the whole of a course's outline, or a part with a joint or an end at each end.
@@ -136,7 +137,21 @@ fn cut(course: Course, joints: [Joint]) -> List<Stone> {
   blocks
 }
 
-data Block { course: Int, stone: Stone, bounds: Bounds }
+// `body` is the part of its line that could run into another block.
+data Block { course: Int, stone: Stone, bounds: Bounds, body: Outline }
+
+// The four blocks at a shared joint all meet there, but only those on one side of it are one stone.
+fn body_of(stone: Stone) -> Outline {
+  line = stone.pieces[0]
+  if not stone.joints.any(joint => joint.is_shared) { return line }
+  length = line.length()
+  [start, end] = [line.at(0.0), line.at(length)].map(point => {
+    is_shared = stone.joints.any(joint => joint.is_shared and joint.center.distance(point) < 0.01)
+    if is_shared { min(0.6 * stone.molding.width, length / 3.0) } else { 0.0 }
+  }) else never
+
+  line.part(start, length - end)
+}
 
 fn blocks_of(courses: [Course], joints: [Joint]) -> List<Block> {
   claim every block in result {
@@ -170,7 +185,7 @@ fn blocks_in(index: Int, course: Course, joints: [Joint]) -> List<Block> {
   }
 
   cut(course, joints.filter(joint => joint.course == index))
-    .map(stone => Block { course: index, stone, bounds: stone.bounds() })
+    .map(stone => Block { course: index, stone, bounds: stone.bounds(), body: body_of(stone) })
 }
 
 // Blocks of different courses that run into each other become one stone.
@@ -196,7 +211,43 @@ fn grouped(blocks: [Block]) -> List<List<Block>> {
   groups
 }
 
-fn merged(blocks: [Block]) -> List<Stone> {
+// Tracery so close that it leaves no room for joints would make one stone of half a rose. Then each
+// line that has no joint is set whole, against its neighbors. If that isn't enough, each block is.
+fn parted(group: [Block], rims: [Ring]) -> List<List<Block>> {
+  proved require group.size > 0
+
+  claim every part in result {
+    part.size > 0 and every block in part { is_among(block, group) }
+  }
+
+  claim every block in group {
+    any part in result { is_among(block, part) }
+  }
+
+  if not is_too_large(group, rims) { return [group] }
+  var parts = one_by_one(group.filter(block => block.stone.joints.is_empty()))
+  for rest in grouped(group.filter(block => not block.stone.joints.is_empty())) {
+    if is_too_large(rest, rims) { parts.append(one_by_one(rest)) } else { parts.push(rest) }
+  }
+
+  parts
+}
+
+fn one_by_one(blocks: [Block]) -> List<List<Block>> { blocks.map(block => [block].list()) }
+
+// Whether what lies in some rose spans over half of it. A block and a half is never too large.
+fn is_too_large(group: [Block], rims: [Ring]) -> Bool {
+  molding = group[0].stone.molding
+  molding == :bar and rims.any(rim => {
+    points = group
+      .flat_map(block => block.stone.pieces[0].points(20.0))
+      .filter(point => point.distance(rim.center) <= rim.radius + molding.width)
+    most = max(rim.radius - molding.width, 1.5 * molding.block_length)
+    points.any(one => points.any(other => one.distance(other) > most))
+  })
+}
+
+fn merged(blocks: [Block], rims: [Ring]) -> List<Stone> {
   claim every stone in result {
     (every joint in stone.joints {
       any block in blocks { is_among(joint, block.stone.joints) }
@@ -212,7 +263,7 @@ fn merged(blocks: [Block]) -> List<Stone> {
     }
   }
 
-  grouped(blocks).map(group => Stone {
+  grouped(blocks).flat_map(group => parted(group, rims)).map(group => Stone {
     molding: group[0].stone.molding,
     pieces: group.flat_map(block => block.stone.pieces),
     joints: group.flat_map(block => block.stone.joints),
@@ -225,5 +276,5 @@ fn overlap(a: Block, b: Block) -> Bool {
   a.course != b.course
     and can_merge(a.stone.molding, b.stone.molding)
     and a.bounds.is_within(width, b.bounds)
-    and a.stone.pieces[0].gap(b.stone.pieces[0]) < width
+    and a.body.gap(b.body) < width
 }

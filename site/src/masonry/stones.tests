@@ -1,6 +1,8 @@
 import math { pi }
 import ../design/design { Mark }
-import ../design/helpers as sketches { doodle }
+import ../design/helpers as sketches {
+  circle, doodle, repeated, rim, ringed_wheel, rose_center, steadily, wheel, with_petals_of,
+}
 import ../design/pen { add_mark }
 import ../geometry/foil { LobeCount }
 import ../geometry/helpers as ruler { span }
@@ -179,5 +181,65 @@ test "every line of a doodle is laid in stone" {
   for point in design.shapes().flat_map(shape => shape.outline().points(40.0)) {
     // The stub of a line that mostly runs along another may be up to a step short.
     expect pieces.any(piece => piece.distance(point) < 3.5)
+  }
+}
+
+fn widest_tracery(design: Design) -> F64 {
+  stones_of(design)
+      .filter(stone => stone.molding != :surround)
+      .map(stone => {
+        points = stone.pieces.flat_map(piece => piece.points(5.0))
+        points.map(one => points.map(other => span(one, other)).max() else 0.0).max() else 0.0
+      })
+      .max()
+    else 0.0
+}
+
+fn with_lobes(take design: Design, lobes: LobeCount) -> Design {
+  var cusped = design
+  cusped.correct(cusped.marks.size - 1, lobes)
+  cusped
+}
+
+test "no stone of a rose's tracery spans more than half of it" {
+  set_time_limit(3m)
+  lobes: LobeCount = each(0, 3, 4, 6)
+  design = match each(0..6) {
+    0 => with_petals_of(lobes, wheel(12))
+    1 => with_petals_of(lobes, wheel(each(8, 24)))
+    2 => with_lobes(ringed_wheel(), lobes)
+    3 => with_petals_of(lobes, with_lobes(ringed_wheel(), lobes))
+    4 => with_lobes(repeated(steadily([rim, circle(320.0, 190.0, 70.0)]), each(8, 12)), lobes)
+    else => repeated(steadily([rim, circle(320.0, 190.0, 70.0)]), 24)
+  }
+
+  expect widest_tracery(design) + 13.0 <= 280.0
+}
+
+test "one joint cuts through both the rim and a circle, where they run together" {
+  design = ringed_wheel()
+  shared = joints_of(courses_of(design), design.marks).filter(joint => joint.is_shared)
+  expect shared.size == 24
+    and shared.all(joint => span(joint.center, rose_center).is_near(280.0, 1.0))
+
+  // Between two of those is one stone, with a piece of the rim and of a spoke, and two of each
+  // circle.
+  outer = stones_of(design).filter(stone => stone.joints.any(joint => joint.is_shared))
+  expect outer.map(stone => stone.pieces.size) == List.filled(12, 6)
+}
+
+test "no joint falls on a petal's tip or a cusp, whichever way it points" {
+  set_time_limit(3m)
+  design = with_petals_of(each(0, 2, 3, 5), each(wheel(3), wheel(7), wheel(12), ringed_wheel()))
+  tips = design.marks
+    .filter(mark => mark.shape is :petal(_))
+    .flat_map(
+      mark => [mark.shape.outline().curves[0].at(1.0)]
+        + mark.foil().curves.map(lobe => lobe.at(1.0))
+    )
+  for stone in stones_of(design) {
+    expect stone.joints.all(
+      joint => tips.all(tip => span(tip, joint.center) > stone.molding.width + 13.99)
+    )
   }
 }
