@@ -17,13 +17,18 @@ pub fn Linkage.leaders(self, mark: Int) -> List<Int> {
 }
 
 // The share of its freedom that each of a leader's measures has, unless it's as for any mark.
-pub fn Linkage.freedoms(self, shapes: [Shape], leader: Int) -> List<F64>? {
+pub fn Linkage.freedoms(self, shapes: [Shape], leader: Int, is_newest: Bool) -> List<F64>? {
   if @alone is some(set) and leader != set.members[0] {
     return if @is_hub(shapes, leader) { [1.0, 1.0, 0.0] } else { [] }
   }
 
+  // A circle takes its whole set with it, so it's the last to give way.
+  own = set_with(@sets, leader) else {
+    if not is_newest and @sets.any(set => set.circle == leader) { return [0.01, 0.01, 0.01] }
+    return none
+  }
+
   // Spokes that have petals only go where their circle takes them.
-  own = try set_with(@sets, leader)
   if not own.petals.is_empty() { return some([]) }
   if shapes[leader] is :bar(_) { [1.0, 1.0, 1.0, 1.0] } else { none }
 }

@@ -64,7 +64,7 @@ fn equations_of(
   for mark in Set.of(linkage.leaders(first) + linkage.leaders(second)) {
     if pins_rings and mark != newest and shapes[mark] is :ring(_) { continue }
     free = if mark == newest { 1.0 } else { older_freedom }
-    own = linkage.freedoms(shapes, mark)?.map(share => share * free)
+    own = linkage.freedoms(shapes, mark, mark == newest)?.map(share => share * free)
     for measure, freedom in own else freedoms(shapes[mark], mark == newest) {
       if freedom == 0.0 { continue }
       trial[mark] = nudged(shapes[mark], measure, 1e-5)
