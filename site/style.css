@@ -34,9 +34,9 @@ body { background: var(--night) }
 .tools { display: flex; align-items: center; gap: 0.4rem; min-height: 2.4rem }
 .tools .end, .inspector .end { margin-inline-start: auto }
 .inspector { display: flex; flex-wrap: wrap; align-items: center; gap: 0.4rem; min-height: 2.25rem }
-.inspector select { flex: 0 1 12.5rem; width: 0; min-width: 7rem; text-overflow: ellipsis }
+.inspector > select { flex: 1 1 0; width: 0; min-width: 7rem; max-width: 12.5rem; text-overflow: ellipsis }
 .repeat { display: flex; align-items: center; gap: 0.4rem }
-.inspector .repeat select { flex: none; width: 4rem; min-width: 0 }
+.repeat select { width: 4rem }
 .stepper { display: flex; align-items: center }
 .stepper output { min-width: 4.6rem; text-align: center; font-variant-numeric: tabular-nums }
 .note { margin: 0; font: italic 1rem/1.3 var(--font-heading); color: var(--plaster) }
@@ -134,6 +134,6 @@ body { background: var(--night) }
   .tools { flex-wrap: wrap; gap: 0.25rem }
   .tools button:not(.icon) { padding-inline: 0.55rem }
   .crane-button { min-width: 6.2rem }
-  .inspector select { flex: 1 1 0; min-width: 5.5rem }
+  .inspector > select { min-width: 5.5rem; max-width: none }
   .note { min-height: 2.6em }
 }

@@ -1,5 +1,6 @@
 // What the page says about marks, in a mason's words.
 import ../fitting/contacts { touch_points }
+import ../fitting/tie { exact }
 import ../geometry/foil { max_lobes }
 import ../geometry/shape { Shape }
 import ./change { Change }
@@ -18,6 +19,18 @@ pub fn name(mark: Mark) -> Text {
     :bar(bar) if bar.is_level() => "Transom"
     :bar(bar) => if bar.bow == 0.0 { "Bar" } else { "Rib" }
     :petal(_) => if lobes == 0 { "Petal" } else { "Cusped petal" }
+  }
+}
+
+// A spoke has that name whichever way it points.
+pub fn name_at(design: Design, at: Int) -> Text {
+  mark = design.marks[at]
+  set = design.set_with(at) else return name(mark)
+  :bar(bar) = mark.shape else return name(mark)
+  if bar.curve().offset(design.marks[set.circle].shape.middle()).abs() < exact {
+    "Spoke"
+  } else {
+    "Bar"
   }
 }
 
@@ -55,12 +68,17 @@ fn size(shape: Shape) -> Text {
 
 fn meters(length: F64) -> Text { "{(length / 100.0).to_fixed(2)} m" }
 
-pub fn summary(mark: Mark) -> Text {
+pub fn summary(design: Design, at: Int) -> Text {
+  mark = design.marks[at]
   if mark.ornament.scallops.is_empty() {
-    "{name(mark)}, {size(mark.shape)}."
+    "{name_at(design, at)}, {size(mark.shape)}.{set_news(design, at)}"
   } else {
-    lobe_news(mark)
+    lobe_news(mark) + set_news(design, at)
   }
+}
+
+fn set_news(design: Design, at: Int) -> Text {
+  if design.is_in_set(at) { " It's one of a set of {design.fellows(at).size}." } else { "" }
 }
 
 fn lobe_news(mark: Mark) -> Text {
@@ -81,12 +99,32 @@ pub fn contents(design: Design) -> Text {
 
 pub fn news(change: Change) -> Text {
   mark = change.design.marks[change.at]
-  if change.is_ornament { return summary(mark) }
+  if change.is_ornament { return summary(change.design, change.at) }
 
   outline = mark.shape.outline()
   touches = touch_points(change.design.shapes()).count(point => outline.distance(point) < 0.1)
-  if touches == 0 { return summary(mark) }
-  "{name(mark)}, fitted to touch at {touches.with_noun("point", "points")}."
+  if touches == 0 { return summary(change.design, change.at) }
+  "{name_at(change.design, change.at)}, fitted to touch at {touches.with_noun("point", "points")}."
+    + set_news(change.design, change.at)
+}
+
+// Spokes that are counted again or dragged may lose their petals.
+pub fn news_since(before: Design, change: Change) -> Text {
+  if arched_count(change.design) < arched_count(before) {
+    "{news(change)} There's no room for the petals."
+  } else {
+    news(change)
+  }
+}
+
+fn arched_count(design: Design) -> Int { design.sets.count(set => not set.petals.is_empty()) }
+
+pub fn removal(design: Design, at: Int) -> Text {
+  if design.is_in_set(at) {
+    "The set of {design.fellows(at).size} was removed."
+  } else {
+    "{name_at(design, at)} removed."
+  }
 }
 
 pub fn excuse(refusal: Refusal) -> Text {

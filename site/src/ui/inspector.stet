@@ -16,8 +16,8 @@ pub view Inspector() {
         on.change={studio.choose(value.to_int())}
       >
         <option value="-1">"Tap a mark to change it"</option>
-        for i, mark in studio.design.marks key i {
-          <option value="{i}">"{i + 1}. {words.name(mark)}"</option>
+        for i in studio.design.positions() key i {
+          <option value="{i}">"{i + 1}. {words.name_at(studio.design, i)}"</option>
         }
       </select>
     }

@@ -68,9 +68,10 @@ pub fn draw(rough: [Point]) {
 
 pub fn choose(at: Int?) {
   forget()
-  mark = @design.marks.get(at else return) else return
+  position = at else return
+  if not (0 <= position < @design.marks.size) { return }
   @chosen = at
-  say(words.summary(mark))
+  say(words.summary(@design, position))
 }
 
 pub fn add_lobes(count: Int) {
@@ -109,13 +110,13 @@ pub fn arch_the_lights() {
 }
 
 pub fn remove() {
-  (some(at), some(mark)) = (@chosen, @chosen_mark) else return
-  name = words.name(mark)
+  (some(at), some(_)) = (@chosen, @chosen_mark) else return
+  news = words.removal(@design, at)
   var next = copy @design
   next.remove(at)
   keep(next)
   forget()
-  say("{name} removed.")
+  say(news)
 }
 
 pub fn sketch_pattern(pattern: Pattern) {
@@ -147,9 +148,9 @@ pub fn redo() {
 }
 
 fn accept(change: Change) {
+  say(words.news_since(@design, change))
   keep(change.design)
   @chosen = change.at
-  say(words.news(change))
 }
 
 // Puts another design on the floor, and the one that was there among the earlier windows.
