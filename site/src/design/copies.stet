@@ -37,7 +37,7 @@ pub fn set_out(design: Design, plan: Plan) -> Change {
   (drawn, placed) = with_copies(design, plan, old_marks)
   kept = drawn.positions().filter(i => placed.members.has(i) or not old_marks.has(i))
   set = placed.keeping(kept) else never
-  trial = plan.trial.map(begun => Trial { ..begun, at: set.members[0] })
+  trial = plan.trial.map(begun => Trial { ..begun, at: set.members[0], circle: set.circle })
   var change = Change.fitting_together(drawn.keeping(kept).on_trial(trial), set, plan.fit)
   if plan.petal is not none and with_petals(change.design, set, model: plan.petal) is some(arched) {
     change = Change.unfitted(arched.on_trial(trial), change.at)
@@ -45,7 +45,9 @@ pub fn set_out(design: Design, plan: Plan) -> Change {
 
   shapes = change.design.shapes()
   if shapes.size > max_marks { fail Refusal.too_many_copies(shapes.size) }
-  if hides_a_mark(shapes, kept.map(was => design.marks.get(was)?.shape)) {
+
+  // A set that goes back to how it stood hides only what it hid then.
+  if plan.fit != :as_it_is and hides_a_mark(shapes, kept.map(was => design.marks.get(was)?.shape)) {
     fail Refusal.copy_hidden
   }
 
@@ -57,7 +59,7 @@ pub fn set_out(design: Design, plan: Plan) -> Change {
 fn with_copies(design: Design, plan: Plan, old_marks: [Int]) -> (Design, MarkSet) {
   (count, fellows) = (plan.count, design.fellows(plan.at))
   center = design.marks[plan.circle].shape.middle()
-  first = sized(plan.first, center, count)
+  first = if plan.fit == :as_it_is { plan.first } else { sized(plan.first, center, count) }
   ornament = plan.marks[plan.at].ornament.without_chalk()
   var marks = copy plan.marks
   var set = MarkSet { circle: plan.circle, members: [], sketched: plan.sketched }

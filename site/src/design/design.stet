@@ -21,10 +21,17 @@ pub type SoundShape = Shape where it.is_sound()
 // `stroke` is the rough line that the shape was read from.
 pub data Mark { shape: SoundShape, stroke: List<Point> = [], ornament: Ornament = Ornament() }
 
-// How a set stood before other counts were tried, from the mark that's now at `at`. Any other
-// change to the lines ends the trial. The extent is in radii of the set's circle. `petal` is one
-// that the set had, which a count with no room for petals mustn't lose.
-pub data Trial { at: Int, count: Int, extent: Extent, petal: Mark? = none }
+// What a set remembers while its counts are tried, even at a count of 1, from the mark that's now
+// at `at`. Any other change to the lines ends the trial.
+pub data Trial {
+  at: Int,
+  circle: Int,
+  sketched: Extent,
+  // How it stood at each count that it has left, in radii of its circle.
+  stood: Map<Int, Extent> = Map(),
+  // One of the petals that it had, which a count with no room for them mustn't lose.
+  petal: Mark? = none,
+}
 
 // A design that was saved by an earlier version has nothing in `apart`.
 pub type Design {

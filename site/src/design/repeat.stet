@@ -16,6 +16,10 @@ pub fn circle_of(design: Design, at: Int) -> Int? {
   shapes = design.shapes()
   if not can_repeat(shapes[at]) { return none }
   if design.set_with(at) is some(set) { return set.circle }
+  if design.trial is some(trial) and trial.at == at and shapes.get(trial.circle) is some(:ring(_)) {
+    return trial.circle
+  }
+
   circle = try design.positions()
     .filter(i => shapes[i] is :ring(_) and shapes[i].encloses(shapes[at]))
     .min_by(i => shapes[i].area())
@@ -35,24 +39,24 @@ pub fn repeat_mark(design: Design, at: Int, count: Count) -> Change {
 
   track = Track.of(shape, ring.center)
   extent = track.extent(shape) / ring.radius
-  sketched = design.set_with(at)?.sketched else extent
-
-  // Fitting a set afresh needn't end just where it stood, so going back to its count isn't fitted.
-  var trial = Trial { at, count: design.fellows(at).size, extent }
+  var trial = Trial { at, circle, sketched: design.set_with(at)?.sketched else extent }
   if design.trial is some(begun) and design.are_fellows(begun.at, at) {
     trial = if begun.at == at { begun } else { Trial { ..trial, petal: begun.petal } }
   }
 
   trial.petal = model_petal(design, at) else trial.petal
-  is_back = count == trial.count and count > 1
+  if design.is_in_set(at) { trial.stood[design.fellows(at).size] = extent }
+
+  // Fitting a set afresh needn't end just where it stood, so going back to a count isn't fitted.
+  stood = trial.stood.get(count)
   set_out(design, Plan {
     at,
     circle,
-    first: track.laid(shape, (if is_back { trial.extent } else { sketched }) * ring.radius),
+    first: track.laid(shape, (stood else trial.sketched) * ring.radius),
     count,
-    sketched,
+    sketched: trial.sketched,
     marks: design.marks,
-    fit: if is_back { :as_it_is } else { :in_line },
+    fit: if stood is none { :in_line } else { :as_it_is },
     petal: trial.petal,
     trial,
   })

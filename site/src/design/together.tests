@@ -110,3 +110,25 @@ test "going back to a count gives the same set, even one that would now be fitte
   for count in [12, each(1, 5), 8] { design = repeated(design, count, at: 1) }
   expect_same_lines(design, stood)
 }
+
+test "a set that's tried at 1 comes back round the same circle, though a smaller one holds its mark" {
+  three = steadily(
+    [circle(345.0, 225.0, 112.0)],
+    on: repeated(steadily([rim, circle(320.0, 200.0, 40.0)]), 3),
+  )
+  expect_same_lines(repeated(repeated(three, 1, at: 1), 3, at: 1), three)
+}
+
+test "a count can be gone back to, though a later stroke was drawn along one of its copies" {
+  short = Shape.bar(Bar { from: xy(320.0, 260.0), to: xy(320.0, 180.0) })
+  long = Shape.bar(Bar { from: xy(320.0, 480.0), to: xy(320.0, 680.0) })
+  four = steadily([long], on: repeated(steadily([rim, short]), 4))
+  expect_same_lines(repeated(repeated(four, 3, at: 1), 4, at: 1), four)
+}
+
+test "a later mark is fitted among two dozen spokes that meet at the center" {
+  var star = repeated(steadily([rim, :bar(Bar { from: rose_center, to: xy(320.0, 120.0) })]), 24)
+  if each(false, true) { star.remove(0) }
+  shapes = steadily([circle(350.0, 165.0, 25.0)], on: star).shapes()
+  expect shapes.count(shape => shape is :bar(_) and shape.gap(shapes[shapes.size - 1]) < 0.01) == 2
+}

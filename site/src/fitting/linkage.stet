@@ -4,12 +4,23 @@ import ../geometry/point { turn_between }
 import ../geometry/shape { Shape }
 import ../geometry/track { Track }
 import ./sets { MarkSet, circles_round, in_step, is_centered, set_with }
+import ./tie { Tie }
 
 // `turning` is how readily a set turns round its center, from 0 to 1. If one set is being fitted
 // `alone`, the other marks stay as they are, so that trying a count leaves no trace on them.
 pub data Linkage { sets: List<MarkSet> = [], turning: F64 = 0.01, alone: MarkSet? = none }
 
 pub fn Linkage.links(self, mark: Int) -> Bool { @sets.any(set => set.has(mark)) }
+
+// Leaves out each tie within a set and its circle that only repeats one of its first marks' ties.
+pub fn Linkage.without_repeats(self, ties: [Tie]) -> List<Tie> {
+  ties.filter(tie => not @sets.any(set => {
+    both = [tie.marks().0, tie.marks().1]
+    both.any(at => set.has(at))
+      and both.all(at => set.has(at) or at == set.circle)
+      and not both.any(at => at == set.members[0] or at == set.petals.first())
+  }))
+}
 
 // The marks whose measures decide where this one is.
 pub fn Linkage.leaders(self, mark: Int) -> List<Int> {

@@ -122,14 +122,16 @@ fn close_gaps(
   sets: [MarkSet],
   rules: read Rules?,
 ) -> Fitting {
-  found = contacts(start[..present])
-  var held = symmetries(start[..present]) + found.filter(tie => tie.miss(start) < exact)
+  linkage = Linkage { sets }
+  found = linkage.without_repeats(contacts(start[..present]))
+  var held = linkage.without_repeats(symmetries(start[..present]))
+    + found.filter(tie => tie.miss(start) < exact)
   var shapes = start.list()
 
   wanted = found.filter(tie => tie.involves(newest) and tie.miss(start) >= exact)
   for attempt, tie in wanted.sorted_by(tie => tie.miss(start)) {
     if attempt == max_attempts { break }
-    solved = solution(start, copy held + [tie], newest, sets, rules) else continue
+    solved = solution(start, copy held + [tie], newest, linkage, rules) else continue
     if is_allowed(drawn, solved.shapes) {
       held = solved.ties
       shapes = solved.shapes
@@ -143,11 +145,11 @@ fn solution(
   start: [Shape],
   take ties: List<Tie>,
   newest: Int,
-  sets: [MarkSet],
+  linkage: Linkage,
   rules: read Rules?,
 ) -> Solution? {
   if rules is some(strict) { return strict.solve(start, ties, newest) }
-  Solution { shapes: try solve(start, ties, newest, linkage: Linkage { sets }), ties }
+  Solution { shapes: try solve(start, ties, newest, linkage: linkage), ties }
 }
 
 // The number of different places at which the new mark is tied to others.

@@ -12,9 +12,20 @@ const slack = 1e-8
 
 // How one miss changes with one measure of one mark, and how freely that measure moves.
 data Slope { mark: Int, measure: Int, slope: F64, freedom: F64 }
+data Equation { miss: F64, first: Int, second: Int, slopes: List<Slope> = [] }
 
-// It's linked if either of its marks is in a set, and then it has slopes for other marks too.
-data Equation { miss: F64, first: Int, second: Int, is_linked: Bool, slopes: List<Slope> = [] }
+// A tie, and the misses that it should end with.
+data Goal { tie: Tie, misses: List<F64> }
+
+fn Goal.errors(self, shapes: [Shape]) -> List<F64> {
+  var errors = @tie.misses(shapes)
+  for i, miss in @misses { errors[i] -= miss }
+  errors
+}
+
+fn Goal.is_met(self, shapes: [Shape]) -> Bool {
+  @errors(shapes).sum(error => error * error).sqrt() < exact / 100.0
+}
 
 // It's none if the ties can't all hold. The mark at `newest` gives way before the others do, and
 // with `pins_rings` the other rings don't give way at all.
@@ -25,15 +36,31 @@ pub fn solve(
   pins_rings: Bool = false,
   linkage: Linkage = Linkage {},
 ) -> List<Shape>? {
+  // A set has too little freedom to mend a touch that's a hair out, so that's kept as it is.
+  has_sets = not linkage.sets.is_empty()
+  goals = ties.map(tie => {
+    is_kept = has_sets and tie.miss(start) < exact
+    Goal { tie, misses: tie.misses(start).map(miss => if is_kept { miss } else { 0.0 }) }
+  })
+
   var shapes = start.list()
   for _ in 0..max_rounds {
-    if ties.all(tie => tie.miss(shapes) < exact / 100.0) { return shapes }
-    equations = ties.flat_map(tie => equations_of(tie, shapes, newest, pins_rings, linkage))
-    shapes = linkage.followed(shapes, stepped(shapes, equations))
+    if goals.all(goal => goal.is_met(shapes)) { return shapes }
+    equations = goals.flat_map(goal => equations_of(goal, shapes, newest, pins_rings, linkage))
+
+    // The spokes that meet at a rose's center give many more equations than they have measures.
+    is_rose = has_sets or equations.size > max(100, 5 * shapes.size)
+    moves = if is_rose {
+      moves_by_measure(shapes, equations)
+    } else {
+      moves_by_pull(shapes, equations)
+    }
+
+    shapes = linkage.followed(shapes, stepped(shapes, moves))
     if not shapes.all(shape => shape.is_sound()) { return none }
   }
 
-  none
+  if has_sets and ties.all(tie => tie.miss(shapes) < exact) { shapes } else { none }
 }
 
 // How freely each of a mark's measures moves. An arch can only rise or sink at its tip, and a whole
@@ -51,15 +78,15 @@ fn freedoms(shape: Shape, is_newest: Bool) -> List<F64> {
 }
 
 fn equations_of(
-  tie: Tie,
+  goal: Goal,
   shapes: [Shape],
   newest: Int,
   pins_rings: Bool,
   linkage: Linkage,
 ) -> List<Equation> {
-  (first, second) = tie.marks()
+  (first, second) = goal.tie.marks()
   is_linked = linkage.links(first) or linkage.links(second)
-  var equations = tie.misses(shapes).map(miss => Equation { miss, first, second, is_linked })
+  var equations = goal.errors(shapes).map(miss => Equation { miss, first, second })
   var trial = shapes.list()
   for mark in Set.of(linkage.leaders(first) + linkage.leaders(second)) {
     if pins_rings and mark != newest and shapes[mark] is :ring(_) { continue }
@@ -69,9 +96,9 @@ fn equations_of(
       if freedom == 0.0 { continue }
       trial[mark] = nudged(shapes[mark], measure, 1e-5)
       misses = if is_linked {
-        tie.misses(linkage.followed(shapes, copy trial))
+        goal.errors(linkage.followed(shapes, copy trial))
       } else {
-        tie.misses(trial)
+        goal.errors(trial)
       }
 
       for i, miss in misses {
@@ -93,7 +120,7 @@ fn nudged(shape: Shape, measure: Int, by: F64) -> Shape {
 }
 
 // Each equation pulls its marks along its slopes, and the pulls are chosen to cancel every miss.
-fn stepped(shapes: [Shape], equations: [Equation]) -> List<Shape> {
+fn moves_by_pull(shapes: [Shape], equations: [Equation]) -> List<List<F64>> {
   var rows = equations.map(row => equations.map(column => coupling(row, column)) + [-row.miss])
   for i in 0..rows.size { rows[i][i] += slack }
 
@@ -104,6 +131,37 @@ fn stepped(shapes: [Shape], equations: [Equation]) -> List<Shape> {
     }
   }
 
+  moves
+}
+
+// The same moves, found with a row for each measure that's free, and not for each equation.
+fn moves_by_measure(shapes: [Shape], equations: [Equation]) -> List<List<F64>> {
+  var row_of = Map<(Int, Int), Int>(), freedom_of = List<F64>()
+  for part in equations.flat_map(equation => equation.slopes) {
+    if row_of.get_or_insert((part.mark, part.measure), freedom_of.size) == freedom_of.size {
+      freedom_of.push(part.freedom)
+    }
+  }
+
+  size = freedom_of.size
+  var rows = List.filled(size, List.filled(size + 1, 0.0))
+  for i, freedom in freedom_of { rows[i][i] = slack / freedom }
+  for equation in equations {
+    parts =
+      equation.slopes.map(part => (row_of.get((part.mark, part.measure)) else never, part.slope))
+    for (row, slope) in parts {
+      for (column, other) in parts { rows[row][column] += slope * other }
+      rows[row][size] -= slope * equation.miss
+    }
+  }
+
+  found = solve_linear(rows)
+  var moves = shapes.map(shape => shape.measures().map(_ => 0.0))
+  for place, row in row_of { moves[place.0][place.1] = found[row] }
+  moves
+}
+
+fn stepped(shapes: [Shape], moves: [List<F64>]) -> List<Shape> {
   longest = moves.flat_map(move => move.map(by => by.abs())).max() else 0.0
   scale = longest_step / max(longest, longest_step)
   List.filled_by(shapes.size, mark => {
@@ -117,9 +175,9 @@ fn stepped(shapes: [Shape], equations: [Equation]) -> List<Shape> {
 // How much a pull on one equation changes another's miss.
 fn coupling(a: Equation, b: Equation) -> F64 {
   // On a crowded floor, most equations have no mark in common.
-  are_strangers =
-    a.first != b.first and a.first != b.second and a.second != b.first and a.second != b.second
-  if are_strangers and not a.is_linked and not b.is_linked { return 0.0 }
+  if a.first != b.first and a.first != b.second and a.second != b.first and a.second != b.second {
+    return 0.0
+  }
 
   var total = 0.0
   for mine in a.slopes {
