@@ -32,6 +32,7 @@ pub fn Change.fitting(
 
   claim result.at == first + count - 1 and result.design.marks.size == drawn.marks.size
   claim result.as_drawn.size == drawn.marks.size and result.kept == kept
+  claim identical(result.design.sets, drawn.sets)
   claim if proviso == :same_levels { has_same_levels(result.as_drawn, result.design.shapes()) }
   claim every i, mark in drawn.marks {
     identical(result.as_drawn[i], mark.shape)
@@ -93,6 +94,7 @@ pub spec fn Change.adds_to(self, before: Design) -> Bool {
     and @keeps_ornaments_of(before)
     and @loses_no_opening_of(before)
     and @keeps_record_of(before)
+    and @keeps_sets_of(before)
     and @judges_new_marks()
     and @keeps_to_floor(before)
 }
@@ -126,6 +128,13 @@ spec fn Change.keeps_record_of(self, before: Design) -> Bool {
     every j in 0..i {
       @design.were_apart(i, j) == before.were_apart(@kept[i], @kept[j])
     }
+  }
+}
+
+// Every set still has the same marks, petals and all, round the same circle.
+spec fn Change.keeps_sets_of(self, before: Design) -> Bool {
+  every was in before.sets {
+    was.petals.all(at => @kept.has(at)) and any set in @design.sets { set.is_left_of(was, @kept) }
   }
 }
 

@@ -6,6 +6,7 @@ import ../fitting/together { Fit }
 import ../geometry/point { Point }
 import ../geometry/shape { Bar, Ring, Shape }
 import ../geometry/track { Extent, Track }
+import ../lists { is_among }
 import ./change { Change }
 import ./design { Design, Mark, SoundShape, Trial, max_marks }
 import ./pen { Refusal }
@@ -30,6 +31,9 @@ pub data Plan {
 }
 
 pub fn set_out(design: Design, plan: Plan) -> Change {
+  claim if succeeds { result.design.marks.size <= 60 }
+  claim if succeeds and plan.count > 1 { heads_a_set(result.design, result.at, plan.count) }
+
   old_marks = design.fellows(plan.at) + (design.set_with(plan.at)?.petals else [])
   total = design.marks.size - old_marks.size + plan.count
   if total > max_marks { fail Refusal.too_many_copies(total) }
@@ -54,9 +58,18 @@ pub fn set_out(design: Design, plan: Plan) -> Change {
   change
 }
 
+// Whether a mark is the first of a set of exactly so many.
+pub spec fn heads_a_set(design: Design, at: Int, count: Int) -> Bool {
+  any set in design.sets { set.members.size == count and set.members[0] == at }
+}
+
 // The design with the copies as well as the `old_marks`, and the set that they make. A mark whose
 // direction is still wanted becomes the copy there, so it keeps its chalk and its number.
 fn with_copies(design: Design, plan: Plan, old_marks: [Int]) -> (Design, MarkSet) {
+  claim if succeeds {
+    result.1.members.size == plan.count and (plan.count == 1 or is_among(result.1, result.0.sets))
+  }
+
   (count, fellows) = (plan.count, design.fellows(plan.at))
   center = design.marks[plan.circle].shape.middle()
   first = if plan.fit == :as_it_is { plan.first } else { sized(plan.first, center, count) }
@@ -64,6 +77,8 @@ fn with_copies(design: Design, plan: Plan, old_marks: [Int]) -> (Design, MarkSet
   var marks = copy plan.marks
   var set = MarkSet { circle: plan.circle, members: [], sketched: plan.sketched }
   for place in 0..count {
+    invariant set.members.size == place
+
     wanted = copy_of(first, center, place, count)
     if not wanted.is_on_floor() { fail Refusal.copy_off_the_floor }
     shape = SoundShape.of(wanted) else fail Refusal.copy_too_small

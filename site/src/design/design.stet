@@ -4,7 +4,10 @@ import ../fitting/closeness {
   Apartness, are_close, come_within, keeps_apart, no_nearer_without_sills, were_apart,
 }
 import ../fitting/rules { Proviso, has_same_levels, is_fair_fitting }
-import ../fitting/sets { MarkSet, are_regular, are_separate, set_with }
+import ../fitting/sets {
+  MarkSet, all_stay_whole, are_regular, are_separate, is_renumbered, regular_without_sills,
+  set_with, sets_keeping,
+}
 import ../fitting/settle { settle }
 import ../fitting/together { Fit, settle_set }
 import ../geometry/foil { LobeCount, foil }
@@ -57,7 +60,8 @@ fn are_whole(sets: [MarkSet], marks: [Mark]) -> Bool {
 }
 
 fn have_one_count(fellows: [Int], marks: [Mark]) -> Bool {
-  fellows.all(at => marks[at].ornament.lobes == marks[fellows[0]].ornament.lobes)
+  fellows.all(at => 0 <= at < marks.size)
+    and fellows.all(at => marks[at].ornament.lobes == marks[fellows[0]].ornament.lobes)
 }
 
 // Whether it's just as it was, but that an arch may have lost its sill.
@@ -165,8 +169,25 @@ pub fn Design.redrawn(self, take marks: List<Mark>, carried: [Int] = []) -> Desi
   }
 
   proof no_nearer_without_sills(before, after)
+  prove if marks.size >= @marks.size and every i, mark in @marks { marks[i].is_still(mark) } {
+    are_whole(@sets, marks)
+  } by {
+    whole_without_sills(self, marks)
+  }
+
   if not (keeps_apart(apart, after) and are_whole(@sets, marks)) { return none }
   Design { marks, apart, sets: @sets, trial: none }
+}
+
+// No arch is in a set, so adding marks and taking away sills leaves the sets whole.
+proof fn whole_without_sills(design: Design, marks: [Mark]) {
+  require marks.size >= design.marks.size, every i, mark in design.marks { marks[i].is_still(mark) }
+
+  claim are_whole(design.sets, marks)
+
+  prove every set in design.sets { set.is_regular(marks.map(mark => mark.shape)) } by {
+    regular_without_sills(set, design.shapes(), marks.map(mark => mark.shape))
+  }
 }
 
 // The design with some copies just set out, before any fitting. Each mark has a `party`, and is
@@ -283,11 +304,41 @@ pub fn Design.keeping(self, kept: [Int]) -> Design {
       and every j in 0..i { result.were_apart(i, j) == @were_apart(was, kept[j]) }
   }
 
-  shapes = @shapes()
+  // A set is only broken up by losing a member or its circle.
+  claim every was in @sets {
+    not (kept.has(was.circle) and was.members.all(at => kept.has(at)))
+      or any left in result.sets { left.is_left_of(was, kept) }
+  }
+
+  (shapes, marks, sets) = (@shapes(), kept.map(was => @marks[was]), sets_keeping(@sets, kept))
+  proof all_stay_whole(@sets, sets, kept, shapes, marks.map(mark => mark.shape))
+  prove every was in @sets {
+    every left in sets {
+      if left.is_left_of(was, kept) {
+        have_one_count(left.members, marks) and have_one_count(left.petals, marks)
+      }
+    }
+  } by {
+    keep_one_count(left.members, was.members, kept, @marks, marks)
+    if not left.petals.is_empty() { keep_one_count(left.petals, was.petals, kept, @marks, marks) }
+  }
+
   Design {
-    marks: kept.map(was => @marks[was]),
+    marks,
     apart: for_each_pair(kept.size, (i, j) => were_apart(@apart, shapes, kept[i], kept[j])),
-    sets: @sets.filter_map(set => set.keeping(kept)),
+    sets,
+  }
+}
+
+proof fn keep_one_count(now: [Int], were: [Int], kept: [Int], before: [Mark], after: [Mark]) {
+  require is_renumbered(now, were, kept), after.size == kept.size
+  require every i, was in kept { 0 <= was < before.size and identical(after[i], before[was]) }
+  require have_one_count(were, before)
+
+  claim have_one_count(now, after)
+
+  prove every i in 0..now.size {
+    after[now[i]].ornament.lobes == before[were[i]].ornament.lobes
   }
 }
 
@@ -296,7 +347,6 @@ pub fn Design.remove(edit self, at: Int) {
   require 0 <= at < @marks.size
 
   spec kept = (old self).left_by_removing(at)
-  claim every i in 0..old @marks.size { kept.has(i) == not (old self).goes_with(at, i) }
   claim @marks.size == kept.size
   claim every i, was in kept {
     identical(@marks[i], old @marks[was]) and every j in 0..i {
@@ -308,6 +358,8 @@ pub fn Design.remove(edit self, at: Int) {
 }
 
 fn Design.left_by_removing(self, at: Int) -> List<Int> {
+  claim every i in 0..@marks.size { result.has(i) == not @goes_with(at, i) }
+
   @positions().filter(i => not @goes_with(at, i))
 }
 
@@ -330,6 +382,20 @@ pub spec fn Design.differs_only_in_ornament(self, was: Design, at: Int) -> Bool 
     }
 }
 
+// A mark's fellows have its count, and take in all of a set or none of it.
+proof fn fellows_are_whole_sets(design: Design, at: Int) {
+  require 0 <= at < design.marks.size
+
+  claim every i, mark in design.marks {
+    not design.are_fellows(at, i) or mark.ornament.lobes == design.marks[at].ornament.lobes
+  }
+
+  claim every set in design.sets {
+    (every i in set.members { design.are_fellows(at, i) == set.members.has(at) })
+      and every i in set.petals { design.are_fellows(at, i) == set.petals.has(at) }
+  }
+}
+
 // Counts scallops into a mark and the rest of its set. The chalk is only where it was drawn.
 pub fn Design.count_in(
   edit self,
@@ -349,6 +415,7 @@ pub fn Design.count_in(
 
   var counted = copy @marks[at].ornament
   if not counted.count_in(found, stroke, is_whole) { return false }
+  proof fellows_are_whole_sets(self, at)
   @marks = List.filled_by(@marks.size, i => {
     var mark = copy @marks[i]
     if i == at {
@@ -378,6 +445,7 @@ pub fn Design.correct(edit self, at: Int, lobes: LobeCount) {
   claim identical(@marks[at].ornament.scallops, old @marks[at].ornament.scallops)
   claim @differs_only_in_ornament(old self, at)
 
+  proof fellows_are_whole_sets(self, at)
   @marks = List.filled_by(@marks.size, i => {
     var mark = copy @marks[i]
     if @are_fellows(at, i) { mark.ornament.correct(lobes) }

@@ -149,6 +149,11 @@ fn is_leg(shape: Shape, arch: Arch) -> Bool {
 pub fn Layout.judged(self) -> Design {
   claim never panics
   claim identical(result.marks, @older.map(old_one => old_one.mark) + @new)
+  claim every was in @design.sets {
+    was.petals.all(at => @kept().has(at))
+      and any set in result.sets { set.is_left_of(was, @kept()) }
+  }
+
   claim every i in 0..result.marks.size {
     every j in 0..i {
       result.were_apart(i, j)
@@ -158,6 +163,17 @@ pub fn Layout.judged(self) -> Design {
           not come_within(32.0, result.marks[i].shape, result.marks[j].shape)
         }
     }
+  }
+
+  // Only a bar that's in no set is used up, and only an arch is joined to its legs.
+  prove every was, mark in @design.marks {
+    @kept().has(was)
+      or mark.shape is :arch(_)
+      or (mark.shape is :bar(_) and not @design.is_in_set(was))
+  }
+
+  prove every set in @design.sets {
+    @kept().has(set.circle) and set.members.all(at => @kept().has(at))
   }
 
   @design.keeping(@kept()).redrawn(@older.map(old_one => old_one.mark) + @new)

@@ -56,6 +56,12 @@ fn wheel_of(set: MarkSet, shapes: [Shape]) -> Wheel? {
 pub fn with_petals(design: Design, set: MarkSet, model: Mark? = none) -> Design? {
   claim if result is some(arched) { arched.marks.size == design.marks.size + set.members.size }
 
+  // Every set keeps its members.
+  claim if result is some(arched) {
+    arched.sets.size == design.sets.size
+      and every i, was in design.sets { arched.sets[i].members == was.members }
+  }
+
   if not set.petals.is_empty() { return none }
   shapes = design.shapes()
   wheel = try wheel_of(set, shapes)

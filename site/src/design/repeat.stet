@@ -6,7 +6,7 @@ import ../geometry/shape { Bar, Ring, Shape }
 import ../geometry/track { Extent, Track }
 import ./change { Change }
 import ./design { Design, Mark, Trial }
-import ./copies { Count, Plan, set_out }
+import ./copies { Count, Plan, heads_a_set, set_out }
 
 // A bar that points within this angle of the center was meant to be a spoke.
 const most_aside = 10.0 * pi / 180.0
@@ -28,6 +28,9 @@ pub fn circle_of(design: Design, at: Int) -> Int? {
 
 pub fn repeat_mark(design: Design, at: Int, count: Count) -> Change {
   require 0 <= at < design.marks.size
+
+  claim if succeeds { result.design.marks.size <= 60 }
+  claim if succeeds and count > 1 { heads_a_set(result.design, result.at, count) }
 
   circle = circle_of(design, at) else panic("that mark can't be repeated")
   :ring(ring) = design.marks[circle].shape else panic("it isn't a ring")

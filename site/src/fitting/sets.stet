@@ -99,6 +99,17 @@ fn are_alike(a: Shape, b: Shape) -> Bool {
   }
 }
 
+pub proof fn regular_without_sills(set: MarkSet, before: [Shape], after: [Shape]) {
+  require set.is_regular(before), after.size >= before.size
+  require every i, shape in before { after[i].is_still(shape) }
+
+  claim set.is_regular(after)
+
+  prove identical(after[set.circle], before[set.circle])
+  prove every at in set.members { identical(after[at], before[at]) }
+  prove every at in set.petals { identical(after[at], before[at]) }
+}
+
 // Whether no mark is in two sets.
 pub fn are_separate(sets: [MarkSet]) -> Bool {
   sets.all(one => sets.all(other => are_same_or_separate(one, other)))
@@ -112,6 +123,10 @@ fn are_same_or_separate(one: MarkSet, other: MarkSet) -> Bool {
 // The set as it's numbered when only some marks are kept. It's none if it loses a member or its
 // circle, and then what's left of it is ordinary marks.
 pub fn MarkSet.keeping(self, kept: [Int]) -> MarkSet? {
+  claim never panics
+  claim (result is not none) == (kept.has(@circle) and @members.all(at => kept.has(at)))
+  claim if result is some(left) { left.is_left_of(self, kept) }
+
   MarkSet {
     ..self,
     circle: try kept.find(@circle),
@@ -120,7 +135,105 @@ pub fn MarkSet.keeping(self, kept: [Int]) -> MarkSet? {
   }
 }
 
+pub spec fn MarkSet.is_left_of(self, was: MarkSet, kept: [Int]) -> Bool {
+  0 <= @circle < kept.size
+    and kept[@circle] == was.circle
+    and is_renumbered(@members, was.members, kept)
+    and if was.petals.all(at => kept.has(at)) {
+      is_renumbered(@petals, was.petals, kept)
+    } else {
+      @petals.is_empty()
+    }
+}
+
+pub spec fn is_renumbered(marks: [Int], were: [Int], kept: [Int]) -> Bool {
+  marks.size == were.size and every i, at in marks { 0 <= at < kept.size and kept[at] == were[i] }
+}
+
+proof fn stays_regular(was: MarkSet, left: MarkSet, kept: [Int], before: [Shape], after: [Shape]) {
+  require was.is_regular(before), left.is_left_of(was, kept), after.size == kept.size
+  require every i, at in kept { 0 <= at < before.size and identical(after[i], before[at]) }
+
+  claim left.is_regular(after)
+}
+
+proof fn stay_separate(
+  one: MarkSet,
+  other: MarkSet,
+  left: MarkSet,
+  other_left: MarkSet,
+  kept: [Int],
+) {
+  require are_same_or_separate(one, other),
+    left.is_left_of(one, kept),
+    other_left.is_left_of(other, kept)
+  require every i, at in kept {
+    every j in 0..i { kept[j] < at }
+  }
+
+  claim are_same_or_separate(left, other_left)
+}
+
+// The sets that are left when only some marks are kept.
+pub fn sets_keeping(sets: [MarkSet], kept: [Int]) -> List<MarkSet> {
+  claim never panics
+  claim every left in result {
+    any was in sets { left.is_left_of(was, kept) }
+  }
+
+  claim every was in sets {
+    not (kept.has(was.circle) and was.members.all(at => kept.has(at)))
+      or any left in result { left.is_left_of(was, kept) }
+  }
+
+  sets.filter_map(set => set.keeping(kept))
+}
+
+pub proof fn all_stay_whole(
+  sets: [MarkSet],
+  lefts: [MarkSet],
+  kept: [Int],
+  before: [Shape],
+  after: [Shape],
+) {
+  require are_regular(sets, before), are_separate(sets), after.size == kept.size
+  require every left in lefts {
+    any was in sets { left.is_left_of(was, kept) }
+  }
+
+  require every i, at in kept {
+    0 <= at < before.size and identical(after[i], before[at]) and every j in 0..i { kept[j] < at }
+  }
+
+  claim are_regular(lefts, after) and are_separate(lefts)
+
+  prove every was in sets {
+    every left in lefts {
+      if left.is_left_of(was, kept) { left.is_regular(after) }
+    }
+  } by {
+    stays_regular(was, left, kept, before, after)
+  }
+
+  prove every one in sets {
+    every other in sets {
+      every left in lefts {
+        every other_left in lefts {
+          if left.is_left_of(one, kept) and other_left.is_left_of(other, kept) {
+            are_same_or_separate(left, other_left)
+          }
+        }
+      }
+    }
+  } by {
+    stay_separate(one, other, left, other_left, kept)
+  }
+}
+
 fn renumbered(marks: [Int], kept: [Int]) -> List<Int>? {
+  claim (result is not none) == marks.all(at => kept.has(at))
+  claim if result is some(now) { is_renumbered(now, marks, kept) }
+
   if not marks.all(at => kept.has(at)) { return none }
   marks.map(at => kept.find(at) else never)
 }

@@ -107,14 +107,27 @@ pub fn joints_of(courses: [Course], marks: [Mark]) -> List<Joint> {
   }
 
   tips = tips_in(courses, marks)
-  own = proposed(courses).filter(joint => is_sound(joint, courses, tips))
+  with_shared(proposed(courses), courses, marks, tips)
+    .filter(joint => is_sound(joint, courses, tips))
+}
+
+// The joints that were proposed, and those that a rose needs as well, in order along each course.
+fn with_shared(offered: [Joint], courses: [Course], marks: [Mark], tips: [Point]) -> List<Joint> {
+  claim every joint in offered { is_among(joint, result) }
+  claim every joint in result { is_among(joint, offered) or joint.lies_on(courses) }
+
+  own = offered.filter(joint => is_sound(joint, courses, tips))
   shared = shared_joints(courses, roses(marks.map(mark => mark.shape)), own)
     .filter(((outer, inner)) => is_sound(outer, courses, tips) and is_sound(inner, courses, tips))
-    .flat_map(((outer, inner)) => [outer, inner].list())
-  (own + shared).sorted_by(joint => (joint.course, joint.distance))
+  (offered + shared.map(pair => pair.0) + shared.map(pair => pair.1)).sorted_by(
+    joint => (joint.course, joint.distance)
+  )
 }
 
 fn is_sound(joint: Joint, courses: [Course], tips: [Point]) -> Bool {
+  claim result
+    == (joint.avoids_all(tips) and not joint.cuts_a_point_of(courses[joint.course].outline))
+
   is_clear(joint.center, joint.molding, tips)
     and not is_in_a_point(joint, courses[joint.course].outline)
 }

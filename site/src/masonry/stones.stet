@@ -216,24 +216,89 @@ fn grouped(blocks: [Block]) -> List<List<Block>> {
 fn parted(group: [Block], rims: [Ring]) -> List<List<Block>> {
   proved require group.size > 0
 
-  claim every part in result {
-    part.size > 0 and every block in part { is_among(block, group) }
-  }
-
-  claim every block in group {
-    any part in result { is_among(block, part) }
-  }
+  claim are_parts_of(result, group)
 
   if not is_too_large(group, rims) { return [group] }
-  var parts = one_by_one(group.filter(block => block.stone.joints.is_empty()))
-  for rest in grouped(group.filter(block => not block.stone.joints.is_empty())) {
-    if is_too_large(rest, rims) { parts.append(one_by_one(rest)) } else { parts.push(rest) }
-  }
-
-  parts
+  whole = group.filter(block => block.stone.joints.is_empty())
+  jointed = group.filter(block => not block.stone.joints.is_empty())
+  (alone, rest) = (one_by_one(whole), regrouped(jointed, rims))
+  proof parts_add_up(alone, whole, rest, jointed, group)
+  alone + rest
 }
 
-fn one_by_one(blocks: [Block]) -> List<List<Block>> { blocks.map(block => [block].list()) }
+fn regrouped(blocks: [Block], rims: [Ring]) -> List<List<Block>> {
+  claim are_parts_of(result, blocks)
+
+  groups = grouped(blocks)
+  splits = groups.map(group => whole_or_one_by_one(group, rims))
+  proof parts_of_parts(splits, groups, blocks)
+  splits.flat_map(split => split)
+}
+
+fn whole_or_one_by_one(group: [Block], rims: [Ring]) -> List<List<Block>> {
+  proved require group.size > 0
+
+  claim are_parts_of(result, group)
+
+  if is_too_large(group, rims) { one_by_one(group) } else { [group] }
+}
+
+fn one_by_one(blocks: [Block]) -> List<List<Block>> {
+  claim are_parts_of(result, blocks)
+
+  blocks.map(block => [block].list())
+}
+
+// Whether some groups have all of the blocks between them, and no others.
+spec fn are_parts_of(parts: [List<Block>], blocks: [Block]) -> Bool {
+  (every part in parts {
+    part.size > 0 and every block in part { is_among(block, blocks) }
+  })
+    and every block in blocks {
+      any part in parts { is_among(block, part) }
+    }
+}
+
+fn stone_groups(blocks: [Block], rims: [Ring]) -> List<List<Block>> {
+  claim are_parts_of(result, blocks)
+
+  groups = grouped(blocks)
+  splits = groups.map(group => parted(group, rims))
+  proof parts_of_parts(splits, groups, blocks)
+  splits.flat_map(split => split)
+}
+
+// The parts of each of some groups are parts of all their blocks.
+proof fn parts_of_parts(splits: [List<List<Block>>], groups: [List<Block>], blocks: [Block]) {
+  require are_parts_of(groups, blocks), splits.size == groups.size
+  require every i, split in splits { are_parts_of(split, groups[i]) }
+
+  claim are_parts_of(splits.flat_map(split => split), blocks)
+
+  parts = splits.flat_map(split => split)
+  prove every i, group in groups {
+    every block in group {
+      any part in parts { is_among(block, part) }
+    }
+  } by {
+    prove any part in splits[i] { is_among(block, part) }
+  }
+}
+
+proof fn parts_add_up(
+  some_parts: [List<Block>],
+  some_blocks: [Block],
+  other_parts: [List<Block>],
+  others: [Block],
+  blocks: [Block],
+) {
+  require are_parts_of(some_parts, some_blocks), are_parts_of(other_parts, others)
+  require every block in some_blocks { is_among(block, blocks) }
+  require every block in others { is_among(block, blocks) }
+  require every block in blocks { is_among(block, some_blocks) or is_among(block, others) }
+
+  claim are_parts_of(some_parts + other_parts, blocks)
+}
 
 // Whether what lies in some rose spans over half of it. A block and a half is never too large.
 fn is_too_large(group: [Block], rims: [Ring]) -> Bool {
@@ -263,7 +328,7 @@ fn merged(blocks: [Block], rims: [Ring]) -> List<Stone> {
     }
   }
 
-  grouped(blocks).flat_map(group => parted(group, rims)).map(group => Stone {
+  stone_groups(blocks, rims).map(group => Stone {
     molding: group[0].stone.molding,
     pieces: group.flat_map(block => block.stone.pieces),
     joints: group.flat_map(block => block.stone.joints),
