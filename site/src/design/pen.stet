@@ -187,7 +187,7 @@ fn joined(design: Design, rough: [Point]) -> Change? {
   }
 
   shapes = design.shapes()
-  if host_of(rough, shapes) is some(host) and shapes[host] is :ring(_) { return none }
+  if host_of(rough, shapes) is some(host) and shapes[host] is :ring(_) | :petal(_) { return none }
   is_upright = fit_straight(stroke.steadied(rough))?.is_upright() else false
   for at, mark in reverse design.marks {
     :bar(bar) = mark.shape else continue

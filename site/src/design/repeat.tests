@@ -176,3 +176,12 @@ test "a spoke doesn't divide the window that it's in into lights" {
   lone = exactly([tall_window, circle(320.0, 600.0, 150.0), bar(320.0, 650.0, 320.0, 750.0)])
   expect missing_heads(lone).size == 2 and missing_heads(repeated(lone, 2)).is_empty()
 }
+
+test "a design that was saved before there were sets opens as it was, and can be given one" {
+  design = json.decode<Design>(
+    `{"marks":[{"shape":{"ring":{"center":{"x":320,"y":400},"radius":280}}},`
+      + `{"shape":{"ring":{"center":{"x":320,"y":190},"radius":70}}}],"apart":[[],[false]]}`
+  )
+  expect design.shapes() == [rim, circle(320.0, 190.0, 70.0)] and design.sets.is_empty()
+  expect repeated(design, 6).marks.size == 7
+}

@@ -132,3 +132,9 @@ test "a later mark is fitted among two dozen spokes that meet at the center" {
   shapes = steadily([circle(350.0, 165.0, 25.0)], on: star).shapes()
   expect shapes.count(shape => shape is :bar(_) and shape.gap(shapes[shapes.size - 1]) < 0.01) == 2
 }
+
+test "trying a count of 1 doesn't pull the hub off center" {
+  short = Shape.bar(Bar { from: xy(320.0, 315.0), to: xy(320.0, 130.0) })
+  twelve = repeated(steadily([rim, short, hub]), 12, at: 1)
+  expect_same_lines(repeated(repeated(twelve, 1, at: 1), 12, at: 1), twelve)
+}

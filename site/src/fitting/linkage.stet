@@ -45,10 +45,12 @@ pub fn Linkage.freedoms(self, shapes: [Shape], leader: Int, is_newest: Bool) -> 
 }
 
 // Earlier fittings may have left a hub a little off center, where its spokes couldn't all touch it.
-// So it's the one other mark that can shift while a set is fitted alone.
+// So it's the one other mark that can shift while a set is fitted alone. One spoke would only pull
+// it further off.
 pub fn Linkage.is_hub(self, shapes: [Shape], mark: Int) -> Bool {
   set = @alone else return false
-  shapes[mark] is :ring(_)
+  set.members.size > 1
+    and shapes[mark] is :ring(_)
     and not @links(mark)
     and not circles_round(@sets, set.members[0]).has(mark)
     and is_centered(shapes[mark], set.ring(shapes))
