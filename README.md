@@ -84,13 +84,14 @@ stored nothing new is saved, so a reload puts back the design that was saved las
 
 **An ornament gets exactly the lobes that were counted, and the count can be corrected.**
 - Proved: an opening has one lobe for each scallop that was counted unless it has been corrected, and
-  then it has the number that was chosen. Scallops change no other opening, and are refused just when
-  they would make more than 24 lobes. A count is never rounded down.
+  then it has the number that was chosen. Scallops change no opening outside its set, and are refused
+  just when they would make more than 24 lobes. A count is never rounded down.
 - Proved: fitting, moving, drawing or removing other marks, **Arch the lights** and joining a window to
   its legs all keep each opening's count, and lose no other opening. A mirror copy has its twin's count.
   The foil has an arc for each lobe, and is one of the lines of stone.
 - Only tested: finding the scallops in a stroke and the opening that they're in, that the lobes are even
-  and touch their opening, and that the page draws them.
+  and touch their opening, and that the page draws them. So is that a set keeps its lobes when it's
+  dragged or counted again, and that petals do.
 - Finding them has limits. A whole ring of shallow scallops, such as 12 cm deep and 70 cm wide, is read
   as a plain circle, and likewise in an arch. In an arch, a cusp right under the tip is often missed.
 - Lobes aren't refused for being too small to see. With 20 in a circle that's 90 cm across, the circle's
@@ -99,6 +100,20 @@ stored nothing new is saved, so a reload puts back the design that was saved las
 **A set stays a set.** It has exactly its count of marks, at equal angles round its circle's center, and
 alike in size, distance and lobes. Fitting a later mark changes all of it alike, or none of it. Every
 copy keeps the other rules here.
+- Proved: in every design, each set's marks are copies of its first, swung by equal angles round its
+  circle's center to within 0.01 cm, with one count of lobes. Arched spokes have one petal each, and
+  the same holds of those. No mark is in two sets. For the places and sizes that's checked on every
+  call, and when a saved design is read.
+- Proved: a count of 2 or more that's accepted gives a set of exactly that many, and at most 60 marks.
+  No stroke, mirror copy or window's heads breaks up a set, nor does moving a mark that's in none.
+  **Remove** takes a mark, the rest of its set and its spokes' petals, and nothing else.
+- Proved, by a check on every call: fitting the copies together keeps the rules below about touching,
+  crossing, hopping and the 48 cm, and takes no mark off the floor.
+- Only tested: the arithmetic of a swing, which circle a mark is repeated round, where the copies and
+  the petals are set out, which gaps are closed, going back to a count, and when a count or a drag is
+  refused. So is which pairs they record as close, and that no copy or petal is hidden or off the floor.
+- In the proofs of the other rules here, a move is that of a mark that's in no set, and a press is its
+  windows' heads. Petals are set out exactly, and aren't fitted.
 
 **Marks are made to touch only when they were already close.** That's settled when the later of two is
 drawn: its recognized shape, before any tidying or fitting, has to be within 32 cm of the other as that
@@ -148,7 +163,7 @@ or if the mark that's dragged is fitted onto one that it left behind.
 
 **Joints between blocks never fall on a pointed tip.**
 - Proved: the middle of every joint is at least its stone's width and 14 cm more from the top of every
-  arch, from every cusp, and from each end and corner of every line of stone. However sharp a corner of
+  arch or petal, from every cusp, and from each end and corner of every line of stone. However sharp a corner of
   its own line is, a joint is never where the two sides are still within a stone's width. That too is
   checked on every call, and a joint that fails is left out. No joint is left out for any other reason,
   and each bare stretch that's found is offered one, if it's 5 cm long (or 90 cm on a foil).
@@ -159,10 +174,18 @@ or if the mark that's dragged is fitted onto one that it left behind.
   ends are among their ends and corners. Also finding the bare stretches, and so that there are joints
   at all, that a piece ends at the distance that was asked for, that the pieces add up to the lines,
   and that the page draws the joints that it's given. So is keeping joints out of the point where two
-  separate lines cross or run together, from which they stay only a stone's width.
+  separate lines cross or run together, from which they stay only a stone's width, unless they cut both.
 
 **A rose goes up in blocks.** One joint may cut through two lines that run together. None falls on a
-petal's tip or a cusp, whichever way it points.
+petal's tip or a cusp, whichever way it points. A rose is any circle that holds three or more marks.
+Where its rim would go uncut for over half its width, it's cut along with each circle that touches it.
+If a stone would still span over half the rose, and over 195 cm, each line in it that's too short for a
+joint is set whole against its neighbors, with no joint drawn. So a hub and its spokes may come apart.
+- Proved: these joints keep from tips, cusps, ends and corners as all others do, and petals' tips are
+  among those tips.
+- Only tested: how large the stones are, in roses 5.6 m wide with 8 to 24 spokes, petals or circles.
+- A line that's near a tip all the way round has no place for a joint, and stays one stone. That's so
+  of the surround of a rose with 24 spokes, and can be of a rim whose circles have seven or more lobes.
 
 **Every mark has some of its line on the floor.** A stroke or a mirror copy that would have none is
 refused, and so is a move that would leave a mark with none. A light whose head would be off the floor
@@ -203,9 +226,33 @@ only tested, on generated doodles.
   window is given one, unless that would hide a mark, or touch one that it carries and wasn't close to.
 - If two marks that weren't close have drifted to a hair over 13 cm, rounding can bring them within it
   as they're carried. That move is refused.
-- Lines that run together are carved from one stone. So very crowded tracery has few joints, and
-  large stones.
+- Lines that run together are carved from one stone. So outside a rose, very crowded tracery has few
+  joints, and large stones.
 - The floor holds 60 marks.
+
+And about roses:
+
+- A mark is on a circle's center, and has no **Repeat**, if its middle is within 20 cm of it and within a
+  fifth of its own size. A bar's aim is judged from its middle.
+- Each count starts from the mark as it was before it was repeated, or as it was last dropped. A count
+  that has been left comes back just as it stood, unless the lines have been changed in some other way.
+- Counting or dragging a set changes no other mark, but that a hub which is a little off center is
+  centered. So a gap that only a larger or smaller hub could close is left.
+- A count is also refused if a copy would newly hide a shorter mark.
+- The first lobe of each circle in a set points outward.
+- What's in a circle or a petal goes with it when its set is dragged, unless it's another set of the
+  same rose. When a count resizes a circle, what's in it keeps its size, and a set in it stays centered.
+- A set is out of its circle if it's dropped mostly outside, or too far over the rim to be fitted back.
+  A mark that's drawn round part of a set doesn't carry it off.
+- A dragged spoke swings round the center and stays a spoke. Dragging a petal only turns its spokes.
+- If just some gaps have a circle, all the petals are as low as the lowest. They cross no circle, and
+  go under one whose center is in the outer half of the gap.
+- A petal has no room if it's under 30 cm wide, or leaves under 20 cm of its spoke. A count or a drag
+  that leaves no room takes the petals away, and the note says so. They come back, with their lobes, if
+  the next change is to a count that has room.
+- Removing spokes removes their petals. Removing the petals leaves the spokes cut down, until their
+  count is changed.
+- A bar in a set is never joined to another stroke, or taken for a window's leg or mullion.
 
 ## The code
 
@@ -213,15 +260,15 @@ Everything is in site/src. Only ui/ and app.stet have vars or views.
 
 | Folder | What it does |
 |-|-|
-| geometry | Lines, arcs, shapes and foils |
+| geometry | Lines, arcs, shapes, foils, and the tracks that copies slide along |
 | sketch | Recognizes a stroke, and counts scallops |
-| fitting | Tidies a mark, solves for the sizes at which neighbors touch, and checks the rules |
+| fitting | Tidies a mark, solves for the sizes at which neighbors touch, keeps sets in step, and checks the rules |
 | design | The marks, each way to change them, the pattern book, and which earlier windows are listed |
 | masonry | Courses, joints, stones, glass and the crane's movements |
 | ui | The page's state and pictures |
 
 The page uses Stet's look, icons, tooltips, shortcuts, undo and zoomable. It leaves out toasts, since
 what the mason says should stay beside the floor while you draw. It leaves out menus, since a plain
-`<select>` does for its two lists, and dialog, since everything can be undone. The floor doesn't use
+`<select>` does for its three lists, and dialog, since everything can be undone. The floor doesn't use
 gestures, which reports motions and not the points of a stroke. The earlier windows are a plain row of
 buttons. They have no columns for data_table, and the page sets their order, so sortable doesn't fit.
