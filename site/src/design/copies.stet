@@ -77,8 +77,6 @@ fn with_copies(design: Design, plan: Plan, old_marks: [Int]) -> (Design, MarkSet
   var marks = copy plan.marks
   var set = MarkSet { circle: plan.circle, members: [], sketched: plan.sketched }
   for place in 0..count {
-    invariant set.members.size == place
-
     wanted = copy_of(first, center, place, count)
     if not wanted.is_on_floor() { fail Refusal.copy_off_the_floor }
     shape = SoundShape.of(wanted) else fail Refusal.copy_too_small

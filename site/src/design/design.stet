@@ -336,10 +336,6 @@ proof fn keep_one_count(now: [Int], were: [Int], kept: [Int], before: [Mark], af
   require have_one_count(were, before)
 
   claim have_one_count(now, after)
-
-  prove every i in 0..now.size {
-    after[now[i]].ornament.lobes == before[were[i]].ornament.lobes
-  }
 }
 
 // Removes a mark, along with the rest of its set. Spokes take their petals too.

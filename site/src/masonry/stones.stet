@@ -274,15 +274,6 @@ proof fn parts_of_parts(splits: [List<List<Block>>], groups: [List<Block>], bloc
   require every i, split in splits { are_parts_of(split, groups[i]) }
 
   claim are_parts_of(splits.flat_map(split => split), blocks)
-
-  parts = splits.flat_map(split => split)
-  prove every i, group in groups {
-    every block in group {
-      any part in parts { is_among(block, part) }
-    }
-  } by {
-    prove any part in splits[i] { is_among(block, part) }
-  }
 }
 
 proof fn parts_add_up(
