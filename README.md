@@ -108,10 +108,13 @@ copy keeps the other rules here.
   No stroke, mirror copy or window's heads breaks up a set, nor does moving a mark that's in none.
   **Remove** takes a mark, the rest of its set and its spokes' petals, and nothing else.
 - Proved, by a check on every call: fitting the copies together keeps the rules below about touching,
-  crossing, hopping and the 48 cm, and takes no mark off the floor.
+  crossing, hopping and the 48 cm, and takes no mark off the floor. If no mark was off the floor, a count
+  or a set's drag leaves none off it. If none lay along another, none does afterward, which is only
+  tested for going back to a count.
 - Only tested: the arithmetic of a swing, which circle a mark is repeated round, where the copies and
   the petals are set out, which gaps are closed, going back to a count, and when a count or a drag is
-  refused. So is which pairs they record as close, and that no copy or petal is hidden or off the floor.
+  refused. So is which pairs they record as close, and that the petals from a press aren't hidden
+  or off the floor.
 - In the proofs of the other rules here, a move is that of a mark that's in no set, and a press is its
   windows' heads. Petals are set out exactly, and aren't fitted.
 

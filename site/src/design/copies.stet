@@ -33,6 +33,13 @@ pub data Plan {
 pub fn set_out(design: Design, plan: Plan) -> Change {
   claim if succeeds { result.design.marks.size <= 60 }
   claim if succeeds and plan.count > 1 { heads_a_set(result.design, result.at, plan.count) }
+  claim if succeeds and design.marks.all(mark => mark.shape.is_on_floor()) {
+    result.design.marks.all(mark => mark.shape.is_on_floor())
+  }
+
+  claim if succeeds and plan.fit != :as_it_is and has_none_hidden(design.shapes()) {
+    has_none_hidden(result.design.shapes())
+  }
 
   old_marks = design.fellows(plan.at) + (design.set_with(plan.at)?.petals else [])
   total = design.marks.size - old_marks.size + plan.count
@@ -50,12 +57,18 @@ pub fn set_out(design: Design, plan: Plan) -> Change {
   shapes = change.design.shapes()
   if shapes.size > max_marks { fail Refusal.too_many_copies(shapes.size) }
 
-  // A set that goes back to how it stood hides only what it hid then.
-  if plan.fit != :as_it_is and hides_a_mark(shapes, kept.map(was => design.marks.get(was)?.shape)) {
-    fail Refusal.copy_hidden
-  }
+  before = design.shapes()
+  if leaves_the_floor(shapes, before, kept) { fail Refusal.off_the_floor }
 
+  // A set that goes back to how it stood hides only what it hid then.
+  if plan.fit != :as_it_is and hides_a_mark(shapes, before, kept) { fail Refusal.copy_hidden }
   change
+}
+
+spec fn has_none_hidden(shapes: [Shape]) -> Bool {
+  every i, shape in shapes {
+    every j, other in shapes { i == j or not retraces(shape, other) }
+  }
 }
 
 // Whether a mark is the first of a set of exactly so many.
@@ -137,15 +150,50 @@ pub fn carrier_of(design: Design, copies: [Int], at: Int) -> Int? {
   copies.first_where(one => design.marks[one].shape.encloses(outermost))
 }
 
-// Whether a mark lies along another that it didn't lie along before. A new mark has no shape
-// `before`.
-fn hides_a_mark(shapes: [Shape], before: [Shape?]) -> Bool {
-  any i in 0..shapes.size {
-    any j in 0..shapes.size {
-      i != j
-        and retraces(shapes[i], shapes[j])
-        and not ((before.get(i), before.get(j)) is (some(some(one)), some(some(other)))
-          and retraces(one, other))
+// Whether a mark lies along another that it didn't lie along `before`. `kept` has the position that
+// each had then, unless it's new.
+fn hides_a_mark(shapes: [Shape], before: [Shape], kept: [Int]) -> Bool {
+  proved require every i, was in kept {
+    every j in 0..i { kept[j] < was }
+  }
+
+  claim if not result and has_none_hidden(before) { has_none_hidden(shapes) }
+
+  spec was_clear = has_none_hidden(before)
+  for i in 0..shapes.size {
+    invariant not was_clear or every done in 0..i {
+      every j in 0..shapes.size { done == j or not retraces(shapes[done], shapes[j]) }
+    }
+
+    for j in 0..shapes.size {
+      invariant not was_clear
+        or every done in 0..j { i == done or not retraces(shapes[i], shapes[done]) }
+
+      if i != j and retraces(shapes[i], shapes[j]) and not lay_along(i, j, before, kept) {
+        return true
+      }
     }
   }
+
+  false
 }
+
+fn lay_along(at: Int, other: Int, before: [Shape], kept: [Int]) -> Bool {
+  proved require at != other,
+    every i, was in kept {
+      every j in 0..i { kept[j] < was }
+    }
+
+  claim not (result and has_none_hidden(before))
+
+  (earlier(at, before, kept), earlier(other, before, kept)) is (some(one), some(under))
+    and retraces(one, under)
+}
+
+fn leaves_the_floor(shapes: [Shape], before: [Shape], kept: [Int]) -> Bool {
+  any i in 0..shapes.size {
+    not shapes[i].is_on_floor() and (earlier(i, before, kept)?.is_on_floor() else true)
+  }
+}
+
+fn earlier(at: Int, before: [Shape], kept: [Int]) -> Shape? { before.get(try kept.get(at)) }

@@ -1,6 +1,8 @@
 import math { pi }
 import ../fitting/contacts { touch_points }
 import ../geometry/point { polar, xy }
+import ./design { Mark }
+import ./pen { add_mark }
 import ./helpers {
   circle, expect_sets, hub, mark_near, repeated, rim, rings, rose_center, spoke, steadily,
   tall_window,
@@ -92,4 +94,17 @@ test "what's in one of a set goes along with it, even if that's another set" {
     pulled(steadily([circle(500.0, 400.0, 20.0)], on: inner), xy(260.0, 220.0), xy(260.0, 260.0))
   expect is_at(design, 5, xy(320.0, 280.0)) and is_at(design, 7, xy(460.0, 400.0))
   expect design.sets.size == 2
+}
+
+test "a set isn't dropped where what it carries would be off the floor" {
+  var design = Design()
+  for shape in [
+    circle(150.0, 400.0, 280.0), circle(150.0, 250.0, 70.0), circle(150.0, 250.0, 15.0),
+  ] {
+    design = add_mark(design, Mark { shape }).design
+  }
+
+  two = repeated(design, 2, at: 1)
+  expect pulled(two, xy(150.0, 180.0), xy(20.0, 330.0)) succeeds
+  expect pulled(two, xy(150.0, 180.0), xy(-40.0, 330.0)) fails Refusal.off_the_floor
 }
