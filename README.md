@@ -31,6 +31,20 @@ position ends on a circle above the heads' springing, that's cut down to the sam
 head if it's under 30 cm wide, or so wide that its head can't fit under the window's arch.
 Escape abandons a stroke, and Ctrl+Z undoes one.
 
+### Widths
+
+A chosen circle has a **Width** box, unless it's one of a set. That shows how far across it is, to the
+nearest centimeter. Type a whole number from 24 to 640, and press Enter or leave the box.
+
+- The circle grows or shrinks about its center, and so does all that **Move** would carry with it, in
+  proportion. Lobes, sets, petals and chalk go along, and what touched inside it still touches.
+- It's then fitted to what's outside it, as if it had been dropped there. It may shift, with all that's
+  in it, but it keeps that width.
+- It's one step to undo. The number that the box already shows changes nothing.
+- Any other entry is refused, and so is a width that can't be carved: if a mark would be too small, lie
+  along another or be off the floor, or two that were drawn apart would touch. The note says why, and the
+  box shows the true width again.
+
 ### Roses
 
 A circle or a straight bar that lies in a circle, off its center, has a **Repeat** count from 1 to 24.
@@ -117,6 +131,9 @@ copy keeps the other rules here.
   or off the floor.
 - In the proofs of the other rules here, a move is that of a mark that's in no set, and a press is its
   windows' heads. Petals are set out exactly, and aren't fitted.
+
+**A circle gets exactly the width that's given, or nothing changes and the note says why.** What's in it
+keeps its proportions and its lobes. In the rules below, a new width counts as a move.
 
 **Marks are made to touch only when they were already close.** That's settled when the later of two is
 drawn: its recognized shape, before any tidying or fitting, has to be within 32 cm of the other as that
