@@ -1,34 +1,58 @@
 // How sets give way in a fitting. Only a set's first member and its circle are solved for, and the
-// rest follow, so that they all change alike.
+// rest follow, so that they all change alike. A body follows its circle in the same way.
 import ../geometry/point { turn_between }
 import ../geometry/shape { Shape }
 import ../geometry/track { Track }
 import ./sets { MarkSet, circles_round, in_step, is_centered, set_with }
 import ./tie { Tie }
 
+// A circle and the marks that go with it, which can only be shifted, and all alike. The circle is
+// one of the `marks`.
+pub data Body { circle: Int, marks: List<Int> }
+
 // `turning` is how readily a set turns round its center, from 0 to 1. If one set is being fitted
 // `alone`, the other marks stay as they are, so that trying a count leaves no trace on them.
-pub data Linkage { sets: List<MarkSet> = [], turning: F64 = 0.01, alone: MarkSet? = none }
+pub data Linkage {
+  sets: List<MarkSet> = [],
+  turning: F64 = 0.01,
+  alone: MarkSet? = none,
+  body: Body? = none,
+}
 
-pub fn Linkage.links(self, mark: Int) -> Bool { @sets.any(set => set.has(mark)) }
+pub fn Linkage.links(self, mark: Int) -> Bool {
+  @is_in_body(mark) or @sets.any(set => set.has(mark))
+}
 
-// Leaves out each tie within a set and its circle that only repeats one of its first marks' ties.
-pub fn Linkage.without_repeats(self, ties: [Tie]) -> List<Tie> {
-  ties.filter(tie => not @sets.any(set => {
-    both = [tie.marks().0, tie.marks().1]
-    both.any(at => set.has(at))
-      and both.all(at => set.has(at) or at == set.circle)
-      and not both.any(at => at == set.members[0] or at == set.petals.first())
-  }))
+fn Linkage.is_in_body(self, mark: Int) -> Bool { @body is some(body) and body.marks.has(mark) }
+
+// No shift can make or break a tie within a body, but for its circle's being on an axis.
+fn Linkage.is_within_body(self, tie: Tie) -> Bool {
+  (a, b) = tie.marks()
+  @is_in_body(a) and @is_in_body(b) and not (a == b and a == @body?.circle)
+}
+
+// Leaves out each tie within a set and its circle that only repeats one of its first marks' ties,
+// and those within a body.
+pub fn Linkage.worth_solving(self, ties: [Tie]) -> List<Tie> {
+  ties.filter(
+    tie => not @is_within_body(tie) and not @sets.any(set => {
+      both = [tie.marks().0, tie.marks().1]
+      both.any(at => set.has(at))
+        and both.all(at => set.has(at) or at == set.circle)
+        and not both.any(at => at == set.members[0] or at == set.petals.first())
+    })
+  )
 }
 
 // The marks whose measures decide where this one is.
 pub fn Linkage.leaders(self, mark: Int) -> List<Int> {
+  if @body is some(body) and body.marks.has(mark) { return [body.circle] }
   ([mark] + circles_round(@sets, mark)).map(at => set_with(@sets, at)?.members[0] else at)
 }
 
 // The share of its freedom that each of a leader's measures has, unless it's as for any mark.
 pub fn Linkage.freedoms(self, shapes: [Shape], leader: Int, is_newest: Bool) -> List<F64>? {
+  if leader == @body?.circle { return [1.0, 1.0, 0.0] }
   if @alone is some(set) and leader != set.members[0] {
     return if @is_hub(shapes, leader) { [1.0, 1.0, 0.0] } else { [] }
   }
@@ -68,5 +92,11 @@ pub fn Linkage.followed(self, before: [Shape], take after: List<Shape>) -> List<
     shapes[first] = track.laid(was, track.extent(now)).swung(center, @turning * turn)
   }
 
-  in_step(@sets, before, shapes)
+  shapes = in_step(@sets, before, shapes)
+  if @body is some(body) {
+    by = shapes[body.circle].middle() - before[body.circle].middle()
+    for at in body.marks { shapes[at] = before[at].moved(by) }
+  }
+
+  shapes
 }

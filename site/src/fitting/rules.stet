@@ -65,8 +65,13 @@ pub fn Rules.allow(self, shapes: [Shape]) -> Bool {
 
 // A ring that would be pushed through a neighbor is tied to it too, and so stops where they touch.
 // If that isn't enough, the older rings stay where they are, and the new mark goes the whole way.
-pub fn Rules.solve(self, start: [Shape], wanted: [Tie], newest: Int) -> Solution? {
-  linkage = Linkage { sets: @sets }
+pub fn Rules.solve(
+  self,
+  start: [Shape],
+  wanted: [Tie],
+  newest: Int,
+  linkage: Linkage,
+) -> Solution? {
   for pins_rings in [false, true] {
     var ties = wanted.list()
     while solve(start, ties, newest, pins_rings: pins_rings, linkage: linkage) is some(shapes) {

@@ -3,7 +3,7 @@
 import ../geometry/shape { Shape }
 import ./closeness { Apartness, bar_width, is_allowed, keeps_apart, max_shift, reach }
 import ./contacts { contacts, symmetries }
-import ./linkage { Linkage }
+import ./linkage { Body, Linkage }
 import ./rules { Proviso, Rules, Solution, has_same_levels, is_fair_fitting }
 import ./sets { MarkSet, are_regular }
 import ./solver { solve }
@@ -17,13 +17,15 @@ data Fitting { shapes: List<Shape>, touch_count: Int }
 
 // `drawn` has the marks as they stand, with the one at `newest` as it was just drawn or dropped. If
 // `count` marks were drawn at once, they come last, and `newest` is the first of them. If it was
-// dropped, `carried` has its position and those of the marks that came with it.
+// dropped, `carried` has its position and those of the marks that came with it. If it
+// `is_rigid`, those are only shifted, and all alike.
 pub fn settle(
   drawn: [Shape],
   newest: Int,
   count: Int = 1,
   apart: Apartness = [],
   carried: [Int] = [],
+  is_rigid: Bool = false,
   proviso: Proviso? = none,
   sets: [MarkSet] = [],
 ) -> List<Shape> {
@@ -49,9 +51,11 @@ pub fn settle(
   // A fitting may break a rule on its way to a good end, so at first only its end is judged. If
   // that won't do, it's done again with each step held to the rules.
   rules = Rules { drawn, apart, proviso, sets }
-  free = fitted_in_turn(drawn, newest, count, carried, sets, none)
+  body = if is_rigid { some(Body { circle: newest, marks: carried }) } else { none }
+  linkage = Linkage { sets, body }
+  free = fitted_in_turn(drawn, newest, count, carried, linkage, none)
   if rules.allow(free) { return free }
-  careful = fitted_in_turn(drawn, newest, count, carried, sets, rules)
+  careful = fitted_in_turn(drawn, newest, count, carried, linkage, rules)
   if rules.allow(careful) { careful } else { drawn.list() }
 }
 
@@ -60,13 +64,13 @@ fn fitted_in_turn(
   newest: Int,
   count: Int,
   carried: [Int],
-  sets: [MarkSet],
+  linkage: Linkage,
   rules: read Rules?,
 ) -> List<Shape> {
   var shapes = drawn.list()
   for turn in 0..count {
     present = drawn.size - (count - 1 - turn)
-    best = best_fitting(shapes, present, newest + turn, carried, sets, rules) else continue
+    best = best_fitting(shapes, present, newest + turn, carried, linkage, rules) else continue
     for i, shape in best.shapes { shapes[i] = shape }
   }
 
@@ -81,13 +85,14 @@ fn best_fitting(
   present: Int,
   newest: Int,
   carried: [Int],
-  sets: [MarkSet],
+  linkage: Linkage,
   rules: read Rules?,
 ) -> Fitting? {
+  keeps_shape = carried.size > 1 or linkage.body is not none
   var best: Fitting? = none
-  for start in tidier_floors(drawn, present, newest, carried) + [drawn.list()] {
+  for start in tidier_floors(drawn, present, newest, carried, keeps_shape) + [drawn.list()] {
     if not is_allowed(drawn, start) { continue }
-    fitting = close_gaps(drawn, start, present, newest, sets, rules)
+    fitting = close_gaps(drawn, start, present, newest, linkage, rules)
     if rules is some(strict) and not strict.allow(fitting.shapes) { continue }
     if fitting.touch_count > (best?.touch_count else -1) { best = fitting }
   }
@@ -96,12 +101,18 @@ fn best_fitting(
 }
 
 // All of the marks, once for each way to tidy the new one. What it carries goes with it.
-fn tidier_floors(drawn: [Shape], present: Int, newest: Int, carried: [Int]) -> List<List<Shape>> {
+fn tidier_floors(
+  drawn: [Shape],
+  present: Int,
+  newest: Int,
+  carried: [Int],
+  keeps_shape: Bool,
+) -> List<List<Shape>> {
   others = List
     .filled_by(present, i => i)
     .filter(i => i != newest and not carried.has(i))
     .map(i => drawn[i])
-  if carried.size <= 1 {
+  if not keeps_shape {
     return tidied(drawn[newest], others).map(form => drawn[..newest] + [form] + drawn[newest + 1..])
   }
 
@@ -119,12 +130,11 @@ fn close_gaps(
   start: [Shape],
   present: Int,
   newest: Int,
-  sets: [MarkSet],
+  linkage: Linkage,
   rules: read Rules?,
 ) -> Fitting {
-  linkage = Linkage { sets }
-  found = linkage.without_repeats(contacts(start[..present]))
-  var held = linkage.without_repeats(symmetries(start[..present]))
+  found = linkage.worth_solving(contacts(start[..present]))
+  var held = linkage.worth_solving(symmetries(start[..present]))
     + found.filter(tie => tie.miss(start) < exact)
   var shapes = start.list()
 
@@ -148,7 +158,7 @@ fn solution(
   linkage: Linkage,
   rules: read Rules?,
 ) -> Solution? {
-  if rules is some(strict) { return strict.solve(start, ties, newest) }
+  if rules is some(strict) { return strict.solve(start, ties, newest, linkage) }
   Solution { shapes: try solve(start, ties, newest, linkage: linkage), ties }
 }
 

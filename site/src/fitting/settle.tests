@@ -146,3 +146,25 @@ test "a bar that's close to two uprights, and can end on only one, ends on the n
   bar = Shape.bar(Bar { from: xy(60.0, 300.0), to: xy(end, 300.0) })
   expect settle(uprights + [bar], newest: 2)[2].bounds().right.is_near(nearer, 0.01)
 }
+
+test "a rigid ring is shifted to touch a window, with what it carries, and neither is resized" {
+  drawn = [window, ring(200.0, 600.0, 60.0), ring(170.0, 580.0, 15.0)]
+  shapes = settle(drawn, newest: 1, carried: [1, 2], is_rigid: true)
+  expect shapes[0] == window
+  for i in 1..3 {
+    expect shapes[i].difference(drawn[i].moved(xy(-20.0, 0.0))) < 1e-3
+  }
+}
+
+test "a rigid ring doesn't grow to fill a window, or to match its twin" {
+  (others, drawn) = each(
+    ([window].list(), ring(320.0, 500.0, 180.0)),
+    ([ring(120.0, 400.0, 60.0)].list(), ring(520.0, 400.0, 50.0)),
+  )
+  expect settle(others + [drawn], newest: 1, carried: [1])[1].bounds().width()
+    > drawn.bounds().width() + 19.0
+  expect settle(others + [drawn], newest: 1, carried: [1], is_rigid: true)[1]
+    .bounds()
+    .width()
+    .is_near(drawn.bounds().width(), 1e-9)
+}

@@ -50,7 +50,7 @@ pub fn solve(
 
     // The spokes that meet at a rose's center give many more equations than they have measures.
     is_rose = has_sets or equations.size > max(100, 5 * shapes.size)
-    moves = if is_rose {
+    moves = if is_rose or linkage.body is not none {
       moves_by_measure(shapes, equations)
     } else {
       moves_by_pull(shapes, equations)
