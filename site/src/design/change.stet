@@ -26,6 +26,7 @@ pub fn Change.fitting(
   first: Int,
   count: Int = 1,
   carried: [Int] = [],
+  is_rigid: Bool = false,
   proviso: Proviso? = none,
 ) -> Change {
   require 0 <= first < first + count <= drawn.marks.size
@@ -44,7 +45,13 @@ pub fn Change.fitting(
   }
 
   Change {
-    design: drawn.fitted(first, count: count, carried: carried, proviso: proviso),
+    design: drawn.fitted(
+      first,
+      count: count,
+      carried: carried,
+      is_rigid: is_rigid,
+      proviso: proviso,
+    ),
     at: first + count - 1,
     as_drawn: drawn.shapes(),
     kept,

@@ -232,6 +232,7 @@ pub fn Design.fitted(
   newest: Int,
   count: Int = 1,
   carried: [Int] = [],
+  is_rigid: Bool = false,
   proviso: Proviso? = none,
 ) -> Design {
   require 0 <= newest < newest + count <= @marks.size
@@ -261,6 +262,7 @@ pub fn Design.fitted(
     count: count,
     apart: apart,
     carried: carried,
+    is_rigid: is_rigid,
     proviso: proviso,
     sets: @sets,
   )

@@ -24,9 +24,15 @@ pub fn dragged(design: Design, at: Int, by: Point) -> List<Shape> {
 }
 
 // A set goes wherever its circle does, and nowhere else.
-fn is_carried(design: Design, at: Int, other: Int) -> Bool {
+pub fn is_carried(design: Design, at: Int, other: Int) -> Bool {
   outermost = circles_round(design.sets, other).last() else other
   other == at or outermost == at or design.marks[at].shape.encloses(design.marks[outermost].shape)
+}
+
+pub fn carried_with(design: Design, at: Int) -> List<Int> {
+  claim every i in 0..design.marks.size { result.has(i) == is_carried(design, at, i) }
+
+  design.positions().filter(i => is_carried(design, at, i))
 }
 
 fn kept_on_floor(shape: Shape, by: Point) -> Point {
@@ -37,94 +43,88 @@ fn kept_on_floor(shape: Shape, by: Point) -> Point {
   )
 }
 
+// The README's rules for a change that drops the mark at `at`, with all that it carries, so that
+// the marks of the design `before` stand as `shown`.
+pub spec fn is_drop(change: Change, before: Design, at: Int, shown: [Shape]) -> Bool {
+  change.at == at
+    and change.design.marks.size == before.marks.size == shown.size
+    and identical(change.design.sets, before.sets)
+    and keeps_counts(change.design, before)
+    and keeps_in_sight(change.design, before, at)
+    and starts_as_shown(change, at, shown)
+    and judges_what_is_carried(change, before, at)
+}
+
+spec fn keeps_counts(after: Design, before: Design) -> Bool {
+  every i, mark in before.marks { after.marks[i].ornament.has_count_of(mark.ornament) }
+}
+
+// The mark doesn't end up under one that was left behind. Nor does any mark, carried or not, come
+// to lie along another, or leave the floor.
+spec fn keeps_in_sight(after: Design, before: Design, at: Int) -> Bool {
+  every i, mark in after.marks {
+    (is_carried(before, at, i) or not retraces(after.marks[at].shape, mark.shape))
+      and not mark.shape.has_left_floor(before.marks[i].shape)
+      and every j, other in after.marks {
+        i == j
+          or not retraces(mark.shape, other.shape)
+          or retraces(before.marks[i].shape, before.marks[j].shape)
+      }
+  }
+}
+
+// Each mark goes into the fitting where it was shown. Only sills come and go.
+spec fn starts_as_shown(change: Change, at: Int, shown: [Shape]) -> Bool {
+  every i, shape in shown {
+    identical(change.as_drawn[i].without_sill(), shape.without_sill())
+      and (i == at or change.as_drawn[i].is_still(shape))
+  }
+}
+
+// What's carried is judged afresh against what's left behind, and no other pair's record changes.
+spec fn judges_what_is_carried(change: Change, before: Design, at: Int) -> Bool {
+  every i in 0..before.marks.size {
+    every j in 0..i {
+      change.design.were_apart(i, j)
+        == if is_carried(before, at, i) == is_carried(before, at, j) {
+          before.were_apart(i, j)
+        } else {
+          not come_within(32.0, change.as_drawn[i], change.as_drawn[j])
+        }
+    }
+  }
+}
+
 // Moves a mark that isn't in a set.
 pub fn move_mark(design: Design, at: Int, by: Point) -> Change {
   require 0 <= at < design.marks.size, not design.is_in_set(at)
 
-  claim if succeeds {
-    result.at == at
-      and result.design.marks.size == design.marks.size
-      and identical(result.design.sets, design.sets)
-  }
+  claim if succeeds { is_drop(result, design, at, dragged(design, at, by)) }
 
-  // Moving changes no count.
-  claim if succeeds {
-    every i, mark in design.marks { result.design.marks[i].ornament.has_count_of(mark.ornament) }
-  }
+  offset = kept_on_floor(design.marks[at].shape, by)
+  marks = List.filled_by(design.marks.size, i => {
+    mark = design.marks[i]
+    if not is_carried(design, at, i) { return mark }
+    redrawn(mark, mark.shape.moved(offset), point => point + offset)
+  })
 
-  // It doesn't end up hidden under a mark that was left behind.
-  claim if succeeds {
-    every i in 0..design.marks.size {
-      is_carried(design, at, i)
-        or not retraces(result.design.marks[at].shape, result.design.marks[i].shape)
-    }
-  }
+  put_down(design, at, marks)
+}
 
-  // Nor does any mark, carried or not, come to lie along another.
-  claim if succeeds {
-    every i, mark in result.design.marks {
-      every j, other in result.design.marks {
-        i == j
-          or not retraces(mark.shape, other.shape)
-          or retraces(design.marks[i].shape, design.marks[j].shape)
-      }
-    }
-  }
+// Fits the mark at `at` in where it has been dropped, with all that it carries. `marks` are the
+// design's own, as they now stand.
+pub fn put_down(design: Design, at: Int, marks: [Mark], is_rigid: Bool = false) -> Change {
+  proved require 0 <= at < design.marks.size == marks.size
+  proved require every i, mark in design.marks { marks[i].ornament.has_count_of(mark.ornament) }
 
-  claim if succeeds {
-    every i, mark in design.marks { not result.design.marks[i].shape.has_left_floor(mark.shape) }
-  }
+  claim if succeeds { is_drop(result, design, at, marks.map(mark => mark.shape)) }
 
-  // Each mark is dropped where it was shown while it was dragged. Only sills come and go.
-  claim if succeeds {
-    every i, shown in dragged(design, at, by) {
-      identical(result.as_drawn[i].without_sill(), shown.without_sill())
-        and (i == at or result.as_drawn[i].is_still(shown))
-    }
-  }
-
-  // What's carried is judged afresh against what's left behind, and no other pair's record changes.
-  claim if succeeds {
-    every i in 0..design.marks.size {
-      every j in 0..i {
-        result.design.were_apart(i, j)
-          == if is_carried(design, at, i) == is_carried(design, at, j) {
-            design.were_apart(i, j)
-          } else {
-            not come_within(32.0, result.as_drawn[i], result.as_drawn[j])
-          }
-      }
-    }
-  }
-
-  shapes = design.shapes()
-  offset = kept_on_floor(shapes[at], by)
-  var marks = List<Mark>(), carried = List<Int>()
-  for i, mark in design.marks {
-    invariant marks.size == i
-    invariant every done in 0..i {
-      marks[done].ornament.has_count_of(design.marks[done].ornament)
-        and identical(
-          marks[done].shape,
-          if is_carried(design, at, done) { shapes[done].moved(offset) } else { shapes[done] },
-        )
-    }
-
-    invariant every k in 0..shapes.size { carried.has(k) == (k < i and is_carried(design, at, k)) }
-
-    if is_carried(design, at, i) {
-      marks.push(redrawn(mark, mark.shape.moved(offset), point => point + offset))
-      carried.push(i)
-    } else if retraces(shapes[at].moved(offset), mark.shape) {
-      fail Refusal.already_there
-    } else {
-      marks.push(mark)
-    }
-  }
+  (shapes, places) = (design.shapes(), marks.map(mark => mark.shape))
+  carried = carried_with(design, at)
+  if lies_on_one_left(marks, at, carried) { fail Refusal.already_there }
 
   // An arch that's taken out of its window goes without a sill if that would touch something that
   // it carries, and that it wasn't close to, or would hide a mark.
-  places = marks.map(mark => mark.shape)
   var put = List.filled_by(marks.size, i => silled(marks[i], places, is_newest: i == at))
   is_sill_in_the_way = design.redrawn(put, carried: carried) is none
     or places.any(other => retraces(other, put[at].shape) and not retraces(other, places[at]))
@@ -132,16 +132,23 @@ pub fn move_mark(design: Design, at: Int, by: Point) -> Change {
 
   // Two marks that are carried keep their gap only to within rounding, so they too could touch.
   dropped = design.redrawn(put, carried: carried) else fail Refusal.would_touch
-  var change = Change.fitting(dropped, design.positions(), at, carried: carried)
+  var change = Change.fitting(dropped, design.positions(), at, carried: carried, is_rigid: is_rigid)
 
   // Where closing a gap would hide a mark, the gap is left.
-  if not lies_on_one_left(change, carried) and not hides_no_mark(shapes, change.design.shapes()) {
-    change =
-      Change.fitting(dropped, design.positions(), at, carried: carried, proviso: :nothing_hidden)
+  if not lies_on_one_left(change.design.marks, at, carried)
+      and not hides_no_mark(shapes, change.design.shapes()) {
+    change = Change.fitting(
+      dropped,
+      design.positions(),
+      at,
+      carried: carried,
+      is_rigid: is_rigid,
+      proviso: :nothing_hidden,
+    )
   }
 
   fitted = change.design.shapes()
-  if lies_on_one_left(change, carried) or not hides_no_mark(shapes, fitted) {
+  if lies_on_one_left(change.design.marks, at, carried) or not hides_no_mark(shapes, fitted) {
     fail Refusal.already_there
   }
 
@@ -149,11 +156,11 @@ pub fn move_mark(design: Design, at: Int, by: Point) -> Change {
   change
 }
 
-// Tidying may put a line that was only near another right on top of it.
-fn lies_on_one_left(change: Change, carried: [Int]) -> Bool {
-  marks = change.design.marks
+// This is asked again after the fitting, since tidying may put a line that was only near another
+// right on top of it.
+fn lies_on_one_left(marks: [Mark], at: Int, carried: [Int]) -> Bool {
   any i in 0..marks.size {
-    not carried.has(i) and retraces(marks[change.at].shape, marks[i].shape)
+    not carried.has(i) and retraces(marks[at].shape, marks[i].shape)
   }
 }
 
