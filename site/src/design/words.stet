@@ -138,6 +138,7 @@ pub fn excuse(refusal: Refusal) -> Text {
     :too_many_copies(total) =>
       "That would make {total} marks, and the floor has room for {max_marks}."
     :out_of_its_circle => "A set stays in its circle. To take one out, set Repeat to 1."
+    :too_small => "At that width, a mark would be too small to carve."
     :copy_too_small => "The copies would be too small to carve."
     :copy_hidden => "A copy would lie along another mark."
     :copy_off_the_floor => "A copy would be off the floor, where you couldn't see it."

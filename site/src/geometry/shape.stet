@@ -276,6 +276,11 @@ pub fn Shape.moved(self, by: Point) -> Shape {
   }
 }
 
+// Grown or shrunk about a center, to a share of its size.
+pub fn Shape.scaled(self, center: Point, share: F64) -> Shape {
+  @with_measures(@moved(-center).measures().map(measure => measure * share)).moved(center)
+}
+
 // Swung clockwise round a center, lobes and all. An arch can only point up, so it's just carried.
 pub fn Shape.swung(self, center: Point, angle: F64) -> Shape {
   match self {
