@@ -2,9 +2,12 @@
 import json
 import math { tau }
 import random { Rng }
+import ../fitting/contacts { contacts }
 import ../fitting/hiding { retraces }
 import ../geometry/foil { LobeCount, foil }
-import ../geometry/helpers as ruler { distance_off_floor, overlap, ruler_error, span }
+import ../geometry/helpers as ruler {
+  distance_off_floor, overlap, ruled_distance, ruler_error, span,
+}
 import ../geometry/point { Point, polar, xy }
 import ../geometry/shape { Bar, Ring, Shape }
 import ../masonry/glass { panes_of }
@@ -14,11 +17,12 @@ import ./change { Change }
 import ./copies { Count }
 import ./design { Design }
 import ./drag { Drag }
-import ./edits { mirror_mark }
-import ./helpers { circle, expect_sets, hub, rim, rings, steadily, tall_window }
+import ./edits { carried_with, mirror_mark }
+import ./helpers { circle, doodle, expect_sets, hub, rim, rings, steadily, tall_window }
 import ./pen { draw }
 import ./petals { arch_windows_and_roses }
 import ./repeat { circle_of, repeat_mark }
+import ./width { Width, give_width, width_of }
 
 fn sitting(seed: Int, turns: Int = 14) -> Design {
   var dice = random.new(u64.wrap(seed))
@@ -150,5 +154,47 @@ test "whatever is done to a rose, its sets stay whole, and it can be saved, carv
   if design.marks.size <= 58 {
     shapes = steadily([circle(30.0, 25.0, 20.0), circle(80.0, 25.0, 20.0)], on: design).shapes()
     expect shapes[shapes.size - 1].gap(shapes[shapes.size - 2]) < 0.01
+  }
+}
+
+// Measures a new width by the ruler, from the ticket's words.
+fn expect_width(before: Design, after: Design, at: Int, width: Int) {
+  [was, now] =
+    rings([before.marks[at].shape, after.marks[at].shape]) else panic("they aren't rings")
+  expect 2.0 * now.radius == F64(width) and after.sets == before.sets
+  expect after.marks.map(mark => mark.ornament.lobes)
+    == before.marks.map(mark => mark.ornament.lobes)
+  expect_sets(after)
+
+  (carried, share) = (carried_with(before, at), now.radius / was.radius)
+  for i in carried {
+    // An arch that had drifted into the circle loses its sill, as it does when that's moved.
+    var shape = before.marks[i].shape
+    if edit shape is :arch(arch) { arch.has_sill = false }
+    for point in shape.outline().points(40.0) {
+      image = now.center + (point - was.center) * share
+      expect ruled_distance(after.marks[i].shape, image) < 0.3
+    }
+  }
+
+  for tie in contacts(before.shapes()).filter(tie => tie.miss(before.shapes()) < 0.01) {
+    (a, b) = tie.marks()
+    if carried.has(a) and carried.has(b) {
+      expect after.marks[a].shape.gap(after.marks[b].shape) < max(0.01 * share, 0.01)
+    }
+  }
+}
+
+test "any circle in a rose or a doodle gets the width that's given, with all that's in it" {
+  set_time_limit(3m)
+  seed = if each(false, true) { 953 } else { each(0..60) }
+  design = if seed % 2 == 0 { sitting(seed) } else { doodle(seed / 2) }
+  var dice = random.new(u64.wrap(seed))
+  for at in design.positions() {
+    was = width_of(design, at) else continue
+    width = Width.of(was / 2 + dice.below(was)) else continue
+    if width == was { continue }
+    change = give_width(design, at, width) catch _ { continue }
+    expect_width(design, checked(change), at, width)
   }
 }

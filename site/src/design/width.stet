@@ -1,13 +1,20 @@
 // Gives a circle a width. All that it would carry grows or shrinks with it.
+import ../fitting/contacts { contacts }
+import ../fitting/linkage { Body, Linkage }
+import ../fitting/solver { solve }
+import ../fitting/tie { exact }
 import ../geometry/shape { Ring, Shape }
 import ./change { Change }
 import ./design { Design }
-import ./edits { is_carried, put_down, redrawn }
+import ./edits { carried_with, is_carried, put_down, redrawn }
 import ./pen { Refusal }
 
 pub const least_width = 24
 pub const most_width = 640
 pub type Width = Int where least_width <= it <= most_width
+
+// Closing a hair never changes a position or a size by more than this.
+const most_mended = 0.2
 
 // How far across a circle is, to the nearest centimeter. One that's in a set has no width to give.
 pub fn width_of(design: Design, at: Int) -> Int? {
@@ -20,20 +27,41 @@ pub fn give_width(design: Design, at: Int, width: Width) -> Change {
 
   if width_of(design, at) == width { return Change.unfitted(design, at) }
   :ring(ring) = design.marks[at].shape else never
-  radius = F64(width) / 2.0
-  share = radius / ring.radius
+  (shapes, share) = (resized(design, at, width), F64(width) / 2.0 / ring.radius)
+  if share < 1.0 and not shapes.all(shape => shape.is_sound()) { fail Refusal.too_small }
   marks = List.filled_by(design.marks.size, i => {
     mark = design.marks[i]
     if not is_carried(design, at, i) { return mark }
-    shape = if i == at {
-      Shape.ring(Ring { ..ring, radius })
-    } else {
-      mark.shape.scaled(ring.center, share)
-    }
-
-    if share < 1.0 and not shape.is_sound() { fail Refusal.too_small }
-    redrawn(mark, shape, point => ring.center.toward(point, share))
+    redrawn(mark, shapes[i], point => ring.center.toward(point, share))
   })
 
   put_down(design, at, marks, is_rigid: true)
+}
+
+// Where each shape is once the circle has grown or shrunk, before any fitting.
+fn resized(design: Design, at: Int, width: Width) -> List<Shape> {
+  :ring(ring) = design.marks[at].shape else panic("only a circle has a width")
+  radius = F64(width) / 2.0
+  scaled = List.filled_by(design.marks.size, i => {
+    shape = design.marks[i].shape
+    if i == at { return Shape.ring(Ring { ..ring, radius }) }
+    if is_carried(design, at, i) { shape.scaled(ring.center, radius / ring.radius) } else { shape }
+  })
+
+  with_touches_kept(design, at, scaled)
+}
+
+// A touch may be a hair out, and growing widens the hair. This closes any that has become a gap,
+// unless the marks would have to go far for it.
+fn with_touches_kept(design: Design, at: Int, scaled: [Shape]) -> List<Shape> {
+  (before, carried) = (design.shapes(), carried_with(design, at))
+  touches = contacts(before).filter(tie => {
+    carried.has(tie.marks().0) and carried.has(tie.marks().1) and tie.miss(before) < exact
+  })
+
+  if touches.all(tie => tie.miss(scaled) < exact) { return scaled.list() }
+  linkage = Linkage { sets: design.sets, body: Body { circle: at, marks: [at] } }
+  mended = solve(scaled, touches, at, linkage: linkage) else return scaled.list()
+  is_slight = every i in 0..scaled.size { mended[i].difference(scaled[i]) <= most_mended }
+  if is_slight { mended } else { scaled.list() }
 }

@@ -118,3 +118,12 @@ test "a width is refused if it would take a mark off the floor" {
   expect give_width(design, 0, 440) succeeds
   expect give_width(design, 0, 640) fails Refusal.off_the_floor
 }
+
+test "a touch that's a hair out is still a touch once it has grown" {
+  hair = each(-0.009, 0.009)
+  var design = exactly([circle(320.0, 400.0, 60.0), circle(320.0, 355.0 + hair, 15.0)])
+  if each(false, true) { design = repeated(design, 5) }
+  touches = touch_points(design.shapes()).size
+  expect touches == design.marks.size - 1
+  expect touch_points(given(design, 0, 600).shapes()).size == touches
+}
