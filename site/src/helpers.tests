@@ -1,7 +1,9 @@
 // Ways to draw on the page, and to read back what it drew.
 import math { pi, tau }
 import test_tabs { BrowserTab, css, open_blank_tab, wait }
+import ./design/helpers as sketches { rose_center }
 import ./geometry/point { Point, polar, xy }
+import ./geometry/shape { Ring, Shape }
 
 pub fn open_empty_floor() -> BrowserTab {
   tab = open_blank_tab()
@@ -76,4 +78,94 @@ pub fn path_commands(tab: BrowserTab, target: Str) -> List<(Char, List<F64>)> {
 pub fn path_points(tab: BrowserTab, target: Str) -> List<Point> {
   path_commands(tab, target)
     .filter_map(((_, numbers)) => if numbers is [.., x, y] { xy(x, y) } else { none })
+}
+
+pub fn draw(tab: BrowserTab, shapes: [Shape]) {
+  for shape in shapes { sketch(tab, shape.outline().points(25.0)) }
+}
+
+pub fn open_with(shapes: [Shape]) -> BrowserTab {
+  tab = open_empty_floor()
+  draw(tab, shapes)
+  tab
+}
+
+pub fn repeat(tab: BrowserTab, count: Int) {
+  tab.type("Repeat", "{count}")
+  wait(2s)
+}
+
+pub fn press(tab: BrowserTab, label: Str) {
+  tab.click(label)
+  wait(2s)
+}
+
+pub fn tap(tab: BrowserTab, x: F64, y: F64) { sketch(tab, [xy(x, y)]) }
+
+pub fn line_of(at: Int, part: Str = "line") -> Text { ".mark:nth-child({at + 1} of .mark) .{part}" }
+
+// The marks from one on, each as the points at which the parts of its line end.
+pub fn lines(tab: BrowserTab, from: Int) -> List<List<Point>> {
+  List.filled_by(mark_count(tab) - from, i => path_points(tab, line_of(from + i)))
+}
+
+// A circle is drawn in four quarters.
+pub fn circles(tab: BrowserTab, from: Int) -> List<Ring> {
+  lines(tab, from).filter(points => points.size == 5).map(points => Ring {
+    center: points[0].toward(points[2], 0.5),
+    radius: points[0].distance(points[2]) / 2.0,
+  })
+}
+
+// What the stepper says of each mark in turn.
+pub fn lobe_counts(tab: BrowserTab) -> List<Int> {
+  List.filled_by(mark_count(tab), at => {
+    tab.type("Chosen mark", tab.texts(css(".inspector > select option"))[at + 1])
+    tab.texts(css(".stepper output")).join("").cut(' ').0.to_int() else 0
+  })
+}
+
+pub fn dots(tab: BrowserTab) -> Int { tab.count(css(".touch")) }
+
+fn expect_even(points: [Point], count: Int, center: Point, distance: F64) {
+  expect points.size == count and points.all(point => point.distance(center).is_near(distance, 2.0))
+  for point in points {
+    expect points.any(next => next.distance(point.swung(center, tau / F64(count))) < 0.2)
+  }
+}
+
+pub fn expect_circles(
+  found: [Ring],
+  count: Int,
+  radius: F64,
+  distance: F64,
+  center: Point = rose_center,
+) {
+  expect found.all(
+    ring => ring.radius.is_near(radius, 2.0) and ring.radius.is_near(found[0].radius, 0.02)
+  )
+  expect_even(found.map(ring => ring.center), count, center, distance)
+}
+
+// The spokes run from the hub to `springing`, and each petal's tip is midway between two of them.
+pub fn expect_petals(tab: BrowserTab, count: Int, springing: F64, span: F64, tip: F64, hub: F64 = 70.0) {
+  all = lines(tab, 2)
+  (spokes, petals) =
+    (all.filter(points => points.size == 2), all.filter(points => points.size == 3))
+  expect_even(spokes.map(ends => ends[0]), count, rose_center, hub)
+  expect_even(spokes.map(ends => ends[1]), count, rose_center, springing)
+  expect_even(petals.map(points => points[1]), count, rose_center, tip)
+  for points in petals {
+    expect points[0].distance(points[2]).is_near(span, 2.0)
+    expect points[1].distance(points[0]).is_near(points[1].distance(points[2]), 0.05)
+    expect [0, 2].all(foot => spokes.any(ends => ends[1].distance(points[foot]) < 0.05))
+  }
+}
+
+pub fn touch(tab: BrowserTab, points: [Point]) {
+  floor = css(".floor")
+  tab.finger_down(floor, points[0].x, points[0].y)
+  for point in points[1..] { tab.finger_move(floor, point.x, point.y) }
+  tab.finger_up()
+  wait(2s)
 }
