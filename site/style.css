@@ -35,8 +35,9 @@ body { background: var(--night) }
 .tools .end, .inspector .end { margin-inline-start: auto }
 .inspector { display: flex; flex-wrap: wrap; align-items: center; gap: 0.4rem; min-height: 2.25rem }
 .inspector > select { flex: 1 1 0; width: 0; min-width: 7rem; max-width: 12.5rem; text-overflow: ellipsis }
-.repeat { display: flex; align-items: center; gap: 0.4rem }
+.repeat, .width { display: flex; align-items: center; gap: 0.4rem }
 .repeat select { width: 4rem }
+.width input { width: 3.6rem; font-variant-numeric: tabular-nums }
 .stepper { display: flex; align-items: center }
 .stepper output { min-width: 4.6rem; text-align: center; font-variant-numeric: tabular-nums }
 .note { margin: 0; font: italic 1rem/1.3 var(--font-heading); color: var(--plaster) }

@@ -2,10 +2,11 @@ import widgets/shortcuts { Command }
 import widgets/tooltips { Tooltips }
 import ./design/copies { set_out }
 import ./design/design { Design }
-import ./design/edits { move_mark }
+import ./design/edits { move_mark, put_down }
 import ./design/lights { arch_the_lights }
 import ./design/pen { add_marks }
 import ./design/petals { with_petals }
+import ./design/width { give_width }
 import ./ui/bench { Bench }
 import ./ui/building_site { BuildingSite }
 import ./ui/earlier_windows { EarlierWindows }
@@ -14,8 +15,9 @@ import ./ui/pattern_book { PatternBook }
 import ./ui/studio
 
 // No handler puts down or shifts a mark but through these, which claim to keep the rules.
-claim never uses Design.redrawn except [add_marks, move_mark, arch_the_lights]
-claim never uses Design.fitted except [add_marks, move_mark]
+claim never uses Design.redrawn except [add_marks, put_down, arch_the_lights]
+claim never uses Design.fitted except [add_marks, put_down]
+claim never uses put_down except [move_mark, give_width]
 claim never uses Design.set_out except [set_out, with_petals]
 claim never uses Design.fitted_together except [set_out]
 

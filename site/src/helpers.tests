@@ -148,7 +148,14 @@ pub fn expect_circles(
 }
 
 // The spokes run from the hub to `springing`, and each petal's tip is midway between two of them.
-pub fn expect_petals(tab: BrowserTab, count: Int, springing: F64, span: F64, tip: F64, hub: F64 = 70.0) {
+pub fn expect_petals(
+  tab: BrowserTab,
+  count: Int,
+  springing: F64,
+  span: F64,
+  tip: F64,
+  hub: F64 = 70.0,
+) {
   all = lines(tab, 2)
   (spokes, petals) =
     (all.filter(points => points.size == 2), all.filter(points => points.size == 3))

@@ -24,6 +24,7 @@ pub type Refusal =
   | copy_hidden
   | copy_off_the_floor
   | out_of_its_circle
+  | not_a_width
   | too_small
 
 pub fn draw(design: Design, rough: [Point]) -> Change {

@@ -22,6 +22,11 @@ pub fn width_of(design: Design, at: Int) -> Int? {
   if design.is_in_set(at) { none } else { (2.0 * ring.radius).round().to_int() }
 }
 
+pub fn read_width(typed: Str) -> Width {
+  number = typed.trim().to_int() else fail Refusal.not_a_width
+  Width.of(number) else fail Refusal.not_a_width
+}
+
 pub fn give_width(design: Design, at: Int, width: Width) -> Change {
   require 0 <= at < design.marks.size, width_of(design, at) is not none
 

@@ -6,6 +6,7 @@ import ../geometry/shape { Shape }
 import ./change { Change }
 import ./design { Design, Mark, max_marks }
 import ./pen { Refusal }
+import ./width { least_width, most_width }
 
 pub fn name(mark: Mark) -> Text {
   lobes = mark.ornament.lobes
@@ -138,9 +139,20 @@ pub fn excuse(refusal: Refusal) -> Text {
     :too_many_copies(total) =>
       "That would make {total} marks, and the floor has room for {max_marks}."
     :out_of_its_circle => "A set stays in its circle. To take one out, set Repeat to 1."
+    :not_a_width => "A width is a whole number from {least_width} to {most_width}."
     :too_small => "At that width, a mark would be too small to carve."
     :copy_too_small => "The copies would be too small to carve."
     :copy_hidden => "A copy would lie along another mark."
     :copy_off_the_floor => "A copy would be off the floor, where you couldn't see it."
+  }
+}
+
+// A width is refused for some of the same reasons as a move, but nothing was drawn or dragged.
+pub fn width_excuse(refusal: Refusal) -> Text {
+  match refusal {
+    :already_there => "At that width, a mark would lie along another."
+    :off_the_floor => "At that width, a mark would be off the floor, where you couldn't see it."
+    :would_touch => "At that width, two marks that were drawn apart would touch."
+    else => excuse(refusal)
   }
 }

@@ -28,6 +28,7 @@ pub view Inspector() {
 view Controls(mark: Mark) {
   if mark.shape is not :bar(_) { <Lobes ornament={mark.ornament}/> }
   if studio.chosen_count is some(count) { <Repeat count={count}/> }
+  if studio.chosen_width is some(width) { <Width width={width} key={studio.chosen}/> }
   <button
     class="ghost icon end"
     aria-label="Mirror"
@@ -56,6 +57,19 @@ view Repeat(count: Int) {
     >
       for choice in 1..=max_count { <option value="{choice}">"{choice}"</option> }
     </select>
+  </label>
+}
+
+view Width(width: Int) {
+  <label class="width" data-tip="How far across it is, in centimeters">
+    "Width"
+    <input
+      inputmode="numeric"
+      enterkeyhint="done"
+      autocomplete="off"
+      value="{width}"
+      on.change={studio.set_width(value)}
+    />
   </label>
 }
 

@@ -10,6 +10,7 @@ import ../design/patterns { Pattern }
 import ../design/pen
 import ../design/petals
 import ../design/repeat
+import ../design/width { give_width, read_width, width_of }
 import ../design/words
 import ../geometry/foil { LobeCount }
 import ../geometry/point { Point }
@@ -42,6 +43,13 @@ pub live chosen_count = if @chosen is some(at)
     and @chosen_mark is not none
     and repeat.circle_of(@design, at) is not none {
   @design.fellows(at).size
+} else {
+  none
+}
+
+// How far across the chosen mark is. It's none if that can't be given a width.
+pub live chosen_width = if @chosen is some(at) and @chosen_mark is not none {
+  width_of(@design, at)
 } else {
   none
 }
@@ -93,6 +101,13 @@ pub fn repeat_chosen(count: Count) {
     return refuse(refusal)
   }
 
+  accept(change)
+  playback.show_fitting(change)
+}
+
+pub fn set_width(typed: Str) {
+  (some(at), some(_)) = (@chosen, @chosen_width) else return
+  change = give_width(@design, at, read_width(typed)) catch refusal { return refuse_width(refusal) }
   accept(change)
   playback.show_fitting(change)
 }
@@ -192,6 +207,11 @@ fn say(text: Text?) {
 
 fn refuse(refusal: pen.Refusal) {
   say(words.excuse(refusal))
+  @has_refused = true
+}
+
+fn refuse_width(refusal: pen.Refusal) {
+  say(words.width_excuse(refusal))
   @has_refused = true
 }
 

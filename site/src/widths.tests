@@ -1,0 +1,172 @@
+// Page tests of the Width box. The numbered ones are the ticket's cases.
+import test_tabs { BrowserTab, css, open_blank_tab, wait }
+import ./design/helpers as sketches { circle, hub, rim, rose_center, spoke, tall_window }
+import ./geometry/point { Point, xy }
+import ./geometry/shape { Ring, Shape }
+import ./helpers {
+  circles, dots, draw, expect_circles, expect_petals, lines, lobe_counts, mark_count, note,
+  open_empty_floor, open_with, path_points, press, repeat, rough_scallops, sketch, tap, touch,
+}
+
+with test_tabs
+
+// A stroke in long steps cuts its corners, and so makes a circle that's a centimeter narrower.
+fn open_steadily(shapes: [Shape]) -> BrowserTab {
+  tab = open_empty_floor()
+  for shape in shapes { sketch(tab, shape.outline().points(12.0)) }
+  tab
+}
+
+fn give(tab: BrowserTab, width: Str) {
+  tab.type("Width", width)
+  tab.press("enter")
+  wait(2s)
+}
+
+fn expect_circle(found: Ring, x: F64, y: F64, radius: F64) {
+  expect found.center.distance(xy(x, y)) < 2.0 and found.radius.is_near(radius, 2.0)
+}
+
+fn has_width(found: Ring, width: F64) -> Bool { (2.0 * found.radius).is_near(width, 0.02) }
+
+test "1: a circle grows with its lobes and chalk, as one step that outlasts a reload" {
+  set_time_limit(3m)
+  tab = open_steadily([circle(320.0, 400.0, 100.0)])
+  sketch(tab, rough_scallops(320.0, 400.0, 100.0, 5))
+  (before, chalk) = (circles(tab, 0)[0], path_points(tab, ".sketch"))
+  expect tab.value("Width") == "200"
+  give(tab, "300")
+  expect has_width(circles(tab, 0)[0], 300.0) and tab.texts(css(".stepper output")) == ["5 lobes"]
+  expect circles(tab, 0)[0].center.distance(before.center) < 0.02
+  grown = path_points(tab, ".sketch")
+  expect grown.size == chalk.size > 40
+  for i, point in chalk {
+    expect grown[i].distance(rose_center.toward(point, 1.5)) < 2.0
+  }
+
+  give(tab, " 300")
+  press(tab, "Undo")
+  expect circles(tab, 0) == [before]
+  press(tab, "Redo")
+  tab.reload()
+  tap(tab, 320.0, 400.0)
+  expect tab.value("Width") == "300"
+}
+
+test "2: a rose shrinks with its petals, and its spokes can be counted again" {
+  set_time_limit(3m)
+  tab = open_with([rim, hub, spoke])
+  repeat(tab, 12)
+  press(tab, "Arch the lights")
+  for _ in 0..3 { tab.click("More lobes") }
+  tab.type("Chosen mark", "1. Roundel")
+  give(tab, "420")
+  expect mark_count(tab) == 26 and has_width(circles(tab, 0)[0], 420.0)
+  expect_circle(circles(tab, 0)[1], 320.0, 400.0, 52.5)
+  expect_petals(tab, 12, springing: 148.0, span: 77.0, tip: 210.0, hub: 52.5)
+  expect lobe_counts(tab)[14..] == List.filled(12, 3) and dots(tab) == 36
+
+  tap(tab, 320.0, 300.0)
+  repeat(tab, 8)
+  expect_petals(tab, 8, springing: 132.0, span: 101.0, tip: 210.0, hub: 52.5)
+}
+
+test "3: a set shrinks with its circle, which then fits the head of a window" {
+  set_time_limit(3m)
+  tab = open_with([rim, circle(320.0, 190.0, 70.0)])
+  expect tab.is_visible("Width")
+  repeat(tab, 8)
+  expect not tab.is_visible("Width")
+  tab.type("Chosen mark", "1. Roundel")
+  give(tab, "248")
+  expect_circles(circles(tab, 1), 8, 34.0, 90.0)
+  expect dots(tab) == 16
+
+  draw(tab, [tall_window])
+  expect mark_count(tab) == 10 and not tab.is_visible("Width")
+  tab.click("Move")
+  sketch(tab, [rose_center, rose_center - xy(0.0, 184.0)])
+  expect_circles(circles(tab, 1)[..8], 8, 34.0, 90.0, center: circles(tab, 0)[0].center)
+
+  // Each side of an equilateral arch is struck from where the other springs.
+  [_, left, tip, right, ..] = lines(tab, 9)[0] else panic("it isn't an arch")
+  holder = circles(tab, 0)[0]
+  for side in [left, right] {
+    expect (side.distance(holder.center) + holder.radius).is_near(side.distance(tip), 0.05)
+  }
+
+  tab.type("Chosen mark", "2. Roundel")
+  expect tab.value("Repeat") == "8"
+}
+
+test "4: a circle that has shrunk is shifted to touch its neighbor, if that's still close" {
+  set_time_limit(3m)
+  tab = open_with([circle(200.0, 400.0, 60.0), circle(320.0, 400.0, 60.0)])
+  right = circles(tab, 0)[1]
+  tap(tab, 200.0, 400.0)
+  give(tab, "100")
+  [left, other] = circles(tab, 0) else panic("there aren't two")
+  expect has_width(left, 100.0) and dots(tab) == 1
+  expect left.center.distance(other.center).is_near(left.radius + other.radius, 0.05)
+
+  press(tab, "Undo")
+  tap(tab, 200.0, 400.0)
+  give(tab, "40")
+  expect_circle(circles(tab, 0)[0], 200.0, 400.0, 20.0)
+  expect circles(tab, 0)[1] == right and dots(tab) == 0
+}
+
+test "5: a width is refused with a reason, and the box shows the true one again" {
+  set_time_limit(3m)
+  tab = open_steadily([circle(320.0, 400.0, 200.0), circle(320.0, 400.0, 20.0)])
+  before = lines(tab, 0)
+  for typed in ["200", "23", "641", "300.5", "", "wide", "-300", "99999999999999999999"] {
+    tab.type("Chosen mark", "2. Roundel")
+    tab.type("Chosen mark", "1. Roundel")
+    give(tab, typed)
+    expect tab.texts(css(".note.refused")) == [
+      if typed == "200" {
+        "At that width, a mark would be too small to carve."
+      } else {
+        "A width is a whole number from 24 to 640."
+      },
+    ]
+    expect tab.value("Width") == "400" and lines(tab, 0) == before
+  }
+
+  give(tab, "600")
+  expect_circle(circles(tab, 0)[1], 320.0, 400.0, 30.0)
+  expect tab.texts(css(".note:not(.refused)")) == ["Roundel, 6.00 m across."]
+}
+
+fn open_on_phone(shapes: [Shape]) -> BrowserTab {
+  tab = open_blank_tab()
+  tab.add_touch_screen()
+  tab.resize(390, 800)
+  tab.set_frame_rate(4)
+  tab.visit("/")
+  press(tab, "New window")
+  for shape in shapes { touch(tab, shape.outline().points(25.0)) }
+  tab
+}
+
+test "6: on a phone, every control is in reach, and Delete and Backspace edit the number" {
+  set_time_limit(3m)
+  tab = open_on_phone([rim, circle(320.0, 200.0, 40.0)])
+  before = circles(tab, 0)
+  expect not tab.overflows_horizontally(css("html"))
+  for label in ["Fewer lobes", "More lobes", "Repeat", "Width", "Mirror", "Remove"] {
+    box = tab.bounding_box(label)
+    expect 0.0 <= box.x and box.x + box.width <= 390.0 and box.width >= 30.0
+  }
+
+  tab.tap("Width")
+  for key in ["end", "backspace", "home", "delete", "delete", "backspace"] { tab.press(key) }
+  expect tab.value("Width") == "" and mark_count(tab) == 2
+  for key in ["6", "0"] { tab.press(key) }
+  tab.tap(css("h1"))
+  wait(2s)
+  [outer, inner] = circles(tab, 0) else panic("there aren't two")
+  expect has_width(inner, 60.0) and inner.center.distance(before[1].center) < 0.02
+  expect outer == before[0]
+}
