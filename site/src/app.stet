@@ -44,11 +44,15 @@ fn run(shortcut: Shortcut) {
   }
 }
 
+// Once a width has been entered, Ctrl+Z in its box is for the design, and not for the typing.
+fn press_key(event: KeyEvent) {
+  is_for_design = (event.ctrl or event.meta) and studio.typed_width is none
+  key = KeyEvent { ..event, in_text_field: event.in_text_field and not is_for_design }
+  if @listener.press(key, commands) is some(shortcut) { run(shortcut) }
+}
+
 view Page() {
-  <div
-    class="page dark"
-    on.keydown={if @listener.press(event, commands) is some(shortcut) { run(shortcut) }}
-  >
+  <div class="page dark" on.keydown={press_key(event)}>
     <header class="masthead">
       <h1>"A Mason’s Window Pen"</h1>
       <p>"Sketch it roughly. The compass does the rest."</p>

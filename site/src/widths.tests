@@ -169,4 +169,60 @@ test "6: on a phone, every control is in reach, and Delete and Backspace edit th
   [outer, inner] = circles(tab, 0) else panic("there aren't two")
   expect has_width(inner, 60.0) and inner.center.distance(before[1].center) < 0.02
   expect outer == before[0]
+
+  give(tab, "700")
+  box = tab.bounding_box(css(".note.refused"))
+  expect box.y + box.height < 801.0
+}
+
+const two_circles = [circle(150.0, 200.0, 60.0), circle(450.0, 550.0, 60.0)]
+
+test "a finger on the floor leaves the box, and the width goes to the circle that it was typed for" {
+  set_time_limit(3m)
+  tab = open_on_phone(two_circles)
+  first = circles(tab, 0)[0]
+  for (width, points) in [
+    (200, [xy(150.0, 200.0)].list()),
+    (160, [xy(550.0, 100.0)].list()),
+    (80, [xy(80.0, 450.0), xy(80.0, 700.0)].list()),
+  ] {
+    touch(tab, [xy(450.0, 550.0)])
+    tab.tap("Width")
+    tab.type("Width", "{width}")
+    touch(tab, points)
+    expect circles(tab, 0)[0] == first and has_width(circles(tab, 0)[1], F64(width))
+  }
+
+  expect mark_count(tab) == 3
+}
+
+test "the reason for a refusal outlasts the click that left the box" {
+  set_time_limit(3m)
+  tab = open_with(two_circles)
+  excuse = "A width is a whole number from 24 to 640."
+  tab.type("Width", "700")
+  tab.click("More lobes")
+  wait(5s)
+  expect note(tab).starts_with(excuse) and tab.texts(css(".stepper output")) == ["1 lobe"]
+
+  tab.type("Width", "700")
+  tap(tab, 550.0, 100.0)
+  wait(5s)
+  expect tab.texts(css(".note.refused")) == [excuse] and not tab.is_visible("Width")
+  tap(tab, 150.0, 200.0)
+  expect note(tab).starts_with("Roundel") and tab.count(css(".note.refused")) == 0
+}
+
+test "Ctrl+Z undoes a width that has been entered, and leaves the design alone during typing" {
+  set_time_limit(3m)
+  tab = open_with(two_circles)
+  before = circles(tab, 0)
+  tab.type("Width", "30")
+  tab.press("ctrl+z")
+  expect circles(tab, 0) == before
+  give(tab, "200")
+  tab.press("delete")
+  expect has_width(circles(tab, 0)[1], 200.0)
+  tab.press("ctrl+z")
+  expect circles(tab, 0) == before
 }

@@ -27,7 +27,7 @@ pub view Bench() {
       </p>
     }
     <Inspector/>
-    <p class="note" class.refused={studio.has_refused} role="status">{studio.note}</p>
+    <p id="note" class="note" class.refused={studio.has_refused} role="status">{studio.note}</p>
   </section>
 }
 

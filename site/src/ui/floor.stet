@@ -41,6 +41,9 @@ fn place_of(event: PointerEvent) -> Point {
 
 fn press(event: PointerEvent) {
   if event.button != 0 or (@gesture is some(held) and held.pointer != event.id) { return }
+
+  // A finger doesn't take the focus from the Width box until it has lifted, if it does then.
+  studio.leave_width()
   playback.stop()
   @gesture = Gesture { pointer: event.id, tool: @tool, points: [place_of(event)] }
 }

@@ -28,7 +28,7 @@ pub view Inspector() {
 view Controls(mark: Mark) {
   if mark.shape is not :bar(_) { <Lobes ornament={mark.ornament}/> }
   if studio.chosen_count is some(count) { <Repeat count={count}/> }
-  if studio.chosen_width is some(width) { <Width width={width} key={studio.chosen}/> }
+  if studio.chosen_width is some(width) { <Width width={width}/> }
   <button
     class="ghost icon end"
     aria-label="Mirror"
@@ -60,6 +60,12 @@ view Repeat(count: Int) {
   </label>
 }
 
+// On a short screen, the note may be out of sight below the box.
+fn enter_width() {
+  studio.enter_width()
+  if studio.has_refused { Window.scroll_into_view("note") }
+}
+
 view Width(width: Int) {
   <label class="width" data-tip="How far across it is, in centimeters">
     "Width"
@@ -67,8 +73,10 @@ view Width(width: Int) {
       inputmode="numeric"
       enterkeyhint="done"
       autocomplete="off"
-      value="{width}"
-      on.change={studio.set_width(value)}
+      value={studio.typed_width else "{width}"}
+      on.input={studio.type_width(value)}
+      on.keydown.enter={enter_width()}
+      on.blur={studio.leave_width()}
     />
   </label>
 }

@@ -54,9 +54,15 @@ pub live chosen_width = if @chosen is some(at) and @chosen_mark is not none {
   none
 }
 
+// What has been typed in the Width box, until it's entered.
+pub var typed_width: Text? = none
+
 // What the mason last said, and whether it was a refusal.
 var said: Text? = none
 pub var has_refused = false
+
+// Why a width was refused a moment ago, as its box was left.
+var held_excuse: Text? = none
 
 pub live note = @said else @hint
 
@@ -105,11 +111,29 @@ pub fn repeat_chosen(count: Count) {
   playback.show_fitting(change)
 }
 
-pub fn set_width(typed: Str) {
-  (some(at), some(_)) = (@chosen, @chosen_width) else return
+pub fn type_width(typed: Str) { @typed_width = typed }
+
+pub fn enter_width() {
+  (some(typed), some(at), some(_)) = (@typed_width.take(), @chosen, @chosen_width) else return
+  @held_excuse = none
   change = give_width(@design, at, read_width(typed)) catch refusal { return refuse_width(refusal) }
   accept(change)
   playback.show_fitting(change)
+}
+
+// The press that leaves the box may do something else too, whose note mustn't hide a refusal.
+pub fn leave_width() {
+  if @typed_width is none { return }
+  enter_width()
+  if @has_refused { hold_excuse() }
+}
+
+action hold_excuse() {
+  restart if running
+
+  @held_excuse = @said
+  await sleep(2s)
+  @held_excuse = none
 }
 
 pub fn mirror() {
@@ -201,8 +225,8 @@ task save_when_archived {
 }
 
 fn say(text: Text?) {
-  @said = text
-  @has_refused = false
+  @said = if @held_excuse is some(excuse) { "{excuse} {text else ""}".trim() } else { text }
+  @has_refused = @held_excuse is not none
 }
 
 fn refuse(refusal: pen.Refusal) {
@@ -219,6 +243,7 @@ fn refuse_width(refusal: pen.Refusal) {
 fn forget() {
   playback.stop()
   @chosen = none
+  @typed_width = none
   say(none)
 }
 
