@@ -14,6 +14,11 @@ import ./pen { Refusal, add_mark }
 // Where each shape is while the one at `at` is dragged. It takes along whatever is inside it, and
 // stops at the edge of the floor.
 pub fn dragged(design: Design, at: Int, by: Point) -> List<Shape> {
+  claim result.size == design.marks.size
+  claim every i, mark in design.marks {
+    is_carried(design, at, i) or identical(result[i], mark.shape)
+  }
+
   shapes = design.shapes()
   offset = kept_on_floor(shapes[at], by)
   List.filled_by(shapes.size, i => if is_carried(design, at, i) {
@@ -46,13 +51,14 @@ fn kept_on_floor(shape: Shape, by: Point) -> Point {
 // The README's rules for a change that drops the mark at `at`, with all that it carries, so that
 // the marks of the design `before` stand as `shown`.
 pub spec fn is_drop(change: Change, before: Design, at: Int, shown: [Shape]) -> Bool {
+  carried = carried_with(before, at)
   change.at == at
     and change.design.marks.size == before.marks.size == shown.size
     and identical(change.design.sets, before.sets)
     and keeps_counts(change.design, before)
-    and keeps_in_sight(change.design, before, at)
+    and keeps_in_sight(change.design, before, at, carried)
     and starts_as_shown(change, at, shown)
-    and judges_what_is_carried(change, before, at)
+    and judges_what_is_carried(change, before, carried)
 }
 
 spec fn keeps_counts(after: Design, before: Design) -> Bool {
@@ -61,9 +67,9 @@ spec fn keeps_counts(after: Design, before: Design) -> Bool {
 
 // The mark doesn't end up under one that was left behind. Nor does any mark, carried or not, come
 // to lie along another, or leave the floor.
-spec fn keeps_in_sight(after: Design, before: Design, at: Int) -> Bool {
+spec fn keeps_in_sight(after: Design, before: Design, at: Int, carried: [Int]) -> Bool {
   every i, mark in after.marks {
-    (is_carried(before, at, i) or not retraces(after.marks[at].shape, mark.shape))
+    (carried.has(i) or not retraces(after.marks[at].shape, mark.shape))
       and not mark.shape.has_left_floor(before.marks[i].shape)
       and every j, other in after.marks {
         i == j
@@ -82,11 +88,11 @@ spec fn starts_as_shown(change: Change, at: Int, shown: [Shape]) -> Bool {
 }
 
 // What's carried is judged afresh against what's left behind, and no other pair's record changes.
-spec fn judges_what_is_carried(change: Change, before: Design, at: Int) -> Bool {
+spec fn judges_what_is_carried(change: Change, before: Design, carried: [Int]) -> Bool {
   every i in 0..before.marks.size {
     every j in 0..i {
       change.design.were_apart(i, j)
-        == if is_carried(before, at, i) == is_carried(before, at, j) {
+        == if carried.has(i) == carried.has(j) {
           before.were_apart(i, j)
         } else {
           not come_within(32.0, change.as_drawn[i], change.as_drawn[j])
@@ -101,13 +107,14 @@ pub fn move_mark(design: Design, at: Int, by: Point) -> Change {
 
   claim if succeeds { is_drop(result, design, at, dragged(design, at, by)) }
 
-  offset = kept_on_floor(design.marks[at].shape, by)
+  (shapes, offset) = (dragged(design, at, by), kept_on_floor(design.marks[at].shape, by))
   marks = List.filled_by(design.marks.size, i => {
     mark = design.marks[i]
     if not is_carried(design, at, i) { return mark }
-    redrawn(mark, mark.shape.moved(offset), point => point + offset)
+    redrawn(mark, shapes[i], point => point + offset)
   })
 
+  prove identical(marks.map(mark => mark.shape), shapes)
   put_down(design, at, marks)
 }
 
@@ -153,12 +160,19 @@ pub fn put_down(design: Design, at: Int, marks: [Mark], is_rigid: Bool = false) 
   }
 
   if not stays_on_floor(shapes, fitted) { fail Refusal.off_the_floor }
+  prove keeps_counts(change.design, design)
+  prove keeps_in_sight(change.design, design, at, carried)
+  prove starts_as_shown(change, at, places)
+  prove judges_what_is_carried(change, design, carried)
   change
 }
 
 // This is asked again after the fitting, since tidying may put a line that was only near another
 // right on top of it.
 fn lies_on_one_left(marks: [Mark], at: Int, carried: [Int]) -> Bool {
+  claim result
+    or every i, mark in marks { carried.has(i) or not retraces(marks[at].shape, mark.shape) }
+
   any i in 0..marks.size {
     not carried.has(i) and retraces(marks[at].shape, marks[i].shape)
   }

@@ -6,7 +6,7 @@ import ../fitting/tie { exact }
 import ../geometry/shape { Ring, Shape }
 import ./change { Change }
 import ./design { Design }
-import ./edits { carried_with, is_carried, put_down, redrawn }
+import ./edits { carried_with, is_carried, is_drop, put_down, redrawn }
 import ./pen { Refusal }
 
 pub const least_width = 24
@@ -30,6 +30,15 @@ pub fn read_width(typed: Str) -> Width {
 pub fn give_width(design: Design, at: Int, width: Width) -> Change {
   require 0 <= at < design.marks.size, width_of(design, at) is not none
 
+  spec is_same = width_of(design, at) == width
+  claim if is_same { succeeds and identical(result.design, design) }
+
+  // It's just as wide as was asked for, and all that it carries has kept its proportions.
+  claim if succeeds and not is_same { has_width(result.design, design, at, width) }
+
+  // Every rule for a move holds too, and so no count of lobes has changed.
+  claim if succeeds and not is_same { is_drop(result, design, at, resized(design, at, width)) }
+
   if width_of(design, at) == width { return Change.unfitted(design, at) }
   :ring(ring) = design.marks[at].shape else never
   (shapes, share) = (resized(design, at, width), F64(width) / 2.0 / ring.radius)
@@ -40,20 +49,40 @@ pub fn give_width(design: Design, at: Int, width: Width) -> Change {
     redrawn(mark, shapes[i], point => ring.center.toward(point, share))
   })
 
-  put_down(design, at, marks, is_rigid: true)
+  prove identical(marks.map(mark => mark.shape), shapes)
+  change = put_down(design, at, marks, is_rigid: true)
+  if not has_width(change.design, design, at, width) { panic("the fitting resized a rigid body") }
+  change
+}
+
+// This measures the marks from the circle's center, and doesn't scale them as the code above does.
+fn has_width(after: Design, before: Design, at: Int, width: Int) -> Bool {
+  (:ring(now), :ring(was)) = (after.marks[at].shape, before.marks[at].shape) else return false
+  2.0 * now.radius == F64(width) and carried_with(before, at).all(i => {
+    mine = after.marks[i].shape.moved(-now.center).measures()
+    theirs = before.marks[i].shape.moved(-was.center).measures()
+    mine.size == theirs.size
+      and every k in 0..mine.size { mine[k].is_near(theirs[k] * now.radius / was.radius, 0.5) }
+  })
 }
 
 // Where each shape is once the circle has grown or shrunk, before any fitting.
 fn resized(design: Design, at: Int, width: Width) -> List<Shape> {
+  claim result.size == design.marks.size
+  claim every i, mark in design.marks {
+    is_carried(design, at, i) or identical(result[i], mark.shape)
+  }
+
   :ring(ring) = design.marks[at].shape else panic("only a circle has a width")
   radius = F64(width) / 2.0
-  scaled = List.filled_by(design.marks.size, i => {
-    shape = design.marks[i].shape
+  (shapes, carried) = (design.shapes(), carried_with(design, at))
+  scaled = List.filled_by(shapes.size, i => {
     if i == at { return Shape.ring(Ring { ..ring, radius }) }
-    if is_carried(design, at, i) { shape.scaled(ring.center, radius / ring.radius) } else { shape }
+    if carried.has(i) { shapes[i].scaled(ring.center, radius / ring.radius) } else { shapes[i] }
   })
 
-  with_touches_kept(design, at, scaled)
+  mended = with_touches_kept(design, at, scaled)
+  List.filled_by(shapes.size, i => if carried.has(i) { mended[i] } else { shapes[i] })
 }
 
 // A touch may be a hair out, and growing widens the hair. This closes any that has become a gap,
