@@ -5,7 +5,7 @@ import ./design/design { Design }
 import ./design/edits { move_mark, put_down }
 import ./design/lights { arch_the_lights }
 import ./design/pen { add_marks }
-import ./design/petals { with_petals }
+import ./design/petals { arch_windows_and_roses, with_petals }
 import ./design/width { give_width }
 import ./ui/bench { Bench }
 import ./ui/building_site { BuildingSite }
@@ -20,6 +20,9 @@ claim never uses Design.fitted except [add_marks, put_down]
 claim never uses put_down except [move_mark, give_width]
 claim never uses Design.set_out except [set_out, with_petals]
 claim never uses Design.fitted_together except [set_out]
+
+// A press only reaches those by the function whose claims cover all that it does.
+claim never uses arch_the_lights except [arch_windows_and_roses]
 
 type Shortcut = undo | redo | remove | cancel
 

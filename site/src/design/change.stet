@@ -86,12 +86,12 @@ pub fn Change.fitting_together(drawn: Design, set: MarkSet, fit: Fit) -> Change 
 }
 
 // Marks that have been set out just where they belong.
-pub fn Change.unfitted(design: Design, at: Int) -> Change {
+pub fn Change.unfitted(design: Design, kept: [Int], at: Int) -> Change {
   require 0 <= at < design.marks.size
 
-  claim identical(result.design, design) and result.at == at
+  claim identical(result.design, design) and result.at == at and result.kept == kept
 
-  Change { design, at, as_drawn: design.shapes(), kept: design.positions() }
+  Change { design, at, as_drawn: design.shapes(), kept }
 }
 
 // The README's rules for any change that adds marks to the design `before`.
@@ -107,13 +107,13 @@ pub spec fn Change.adds_to(self, before: Design) -> Bool {
 }
 
 // A mark is only off the floor if it already was, as in a design that an earlier version saved.
-spec fn Change.keeps_to_floor(self, before: Design) -> Bool {
+pub spec fn Change.keeps_to_floor(self, before: Design) -> Bool {
   @keeps_ornaments_of(before) and every i, mark in @design.marks {
     mark.shape.is_on_floor() or (i < @kept.size and not before.marks[@kept[i]].shape.is_on_floor())
   }
 }
 
-spec fn Change.keeps_ornaments_of(self, before: Design) -> Bool {
+pub spec fn Change.keeps_ornaments_of(self, before: Design) -> Bool {
   @kept.size <= @design.marks.size and every i, was in @kept {
     0 <= was < before.marks.size
       and (every j in 0..i { @kept[j] < was })
@@ -130,7 +130,7 @@ spec fn Change.loses_no_opening_of(self, before: Design) -> Bool {
   }
 }
 
-spec fn Change.keeps_record_of(self, before: Design) -> Bool {
+pub spec fn Change.keeps_record_of(self, before: Design) -> Bool {
   @keeps_ornaments_of(before) and every i in 0..@kept.size {
     every j in 0..i {
       @design.were_apart(i, j) == before.were_apart(@kept[i], @kept[j])

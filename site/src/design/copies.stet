@@ -51,7 +51,7 @@ pub fn set_out(design: Design, plan: Plan) -> Change {
   trial = plan.trial.map(begun => Trial { ..begun, at: set.members[0], circle: set.circle })
   var change = Change.fitting_together(drawn.keeping(kept).on_trial(trial), set, plan.fit)
   if plan.petal is not none and with_petals(change.design, set, model: plan.petal) is some(arched) {
-    change = Change.unfitted(arched.on_trial(trial), change.at)
+    change = Change.unfitted(arched.on_trial(trial), change.kept, change.at)
   }
 
   shapes = change.design.shapes()

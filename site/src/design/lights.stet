@@ -1,4 +1,5 @@
 // Puts pointed heads over the lights of a window, which are the spaces between its uprights.
+import ../fitting/hiding { retraces }
 import ../fitting/rules { has_same_levels }
 import ../fitting/tidy { stray, uprights }
 import ../geometry/point { xy }
@@ -53,6 +54,15 @@ pub fn arch_the_lights(design: Design) -> Change {
   }
 
   claim if succeeds { has_level_heads(result, design) }
+
+  // No head ends up hidden under an earlier mark.
+  claim if succeeds {
+    every i in result.kept.size..result.design.marks.size {
+      every j in 0..i {
+        not retraces(result.design.marks[i].shape, result.design.marks[j].shape)
+      }
+    }
+  }
 
   (heads, shapes) = (missing_heads(design), design.shapes())
   stumps = uprights(without_spokes(design)).filter_map(bar => cut_from_midair(bar, heads, shapes))

@@ -1,5 +1,6 @@
 // Puts a petal in each gap between the spokes of a rose.
 import math { pi }
+import ../fitting/closeness { come_within }
 import ../fitting/hiding { retraces }
 import ../fitting/sets { MarkSet, angle_of, copy_of }
 import ../fitting/tie { exact }
@@ -19,23 +20,110 @@ pub fn has_bare_lights(design: Design) -> Bool {
     or design.sets.any(set => with_petals(design, set) is not none)
 }
 
-// The windows' heads come first, since fitting those may shift a rose.
+// What a press does. The windows' heads come first, since fitting those may shift a rose.
 pub fn arch_windows_and_roses(design: Design) -> Change {
+  // It adds any heads, with all that's claimed of that, and then nothing but petals.
+  spec heads = arch_the_lights(design)
+  claim if succeeds and heads succeeds {
+    result.kept == heads.kept and adds_petals(result.design, heads.design, lobes: 0)
+  }
+
+  claim if succeeds and heads fails _ {
+    result.kept == design.positions() and adds_petals(result.design, design, lobes: 0)
+  }
+
+  // So every opening keeps its lobes, every pair keeps its record, and no mark leaves the floor.
+  claim if succeeds {
+    result.keeps_ornaments_of(design)
+      and result.keeps_record_of(design)
+      and result.keeps_to_floor(design)
+  }
+
   claim if succeeds { result.design.marks.size <= 60 }
 
-  var change: Change? = some(arch_the_lights(design)) catch refusal {
+  headed: Change? = some(arch_the_lights(design)) catch refusal {
     if refusal != :already_there { fail refusal }
     none
   }
 
+  bare = headed?.design else design
+  arched = with_all_petals(bare)
+  if arched.marks.size == bare.marks.size { return headed else fail Refusal.already_there }
+  Change.unfitted(arched, headed?.kept else design.positions(), arched.marks.size - 1)
+}
+
+fn with_all_petals(design: Design) -> Design {
+  claim if succeeds { adds_petals(result, design, lobes: 0) }
+  claim if succeeds { result.marks.size <= max(design.marks.size, 60) }
+
+  var so_far = copy design
   for i in 0..design.sets.size {
-    so_far = copy change?.design else design
+    invariant adds_petals(so_far, design, lobes: 0)
+    invariant so_far.marks.size <= max(design.marks.size, 60)
+
     arched = with_petals(so_far, so_far.sets[i]) else continue
     if arched.marks.size > max_marks { fail Refusal.too_many_copies(arched.marks.size) }
-    change = Change.unfitted(arched, arched.marks.size - 1)
+    proof adds_petals_twice(design, so_far, arched)
+    so_far = arched
   }
 
-  change else fail Refusal.already_there
+  so_far
+}
+
+// The README's rules for adding any number of petals, each with so many lobes. They aren't fitted.
+pub spec fn adds_petals(after: Design, before: Design, lobes: Int) -> Bool {
+  before.marks.size <= after.marks.size
+    and keeps_sets(after, before)
+    and keeps_marks(after, before)
+    and every i in before.marks.size..after.marks.size { is_new_petal(after, i, lobes) }
+}
+
+spec fn keeps_sets(after: Design, before: Design) -> Bool {
+  after.sets.size == before.sets.size and every i, was in before.sets {
+    after.sets[i].circle == was.circle
+      and after.sets[i].members == was.members
+      and (was.petals.is_empty() or after.sets[i].petals == was.petals)
+  }
+}
+
+// Every mark keeps its lobes and its record. Only the spokes that are arched change their lines.
+spec fn keeps_marks(after: Design, before: Design) -> Bool {
+  every i, was in before.marks {
+    shape = after.marks[i].shape
+    identical(after.marks[i].ornament, was.ornament)
+      and (identical(shape, was.shape)
+        or (shape is :bar(_)
+          and shape.is_on_floor()
+          and is_arched_since(after, i, before.marks.size)))
+      and every j in 0..i { after.were_apart(i, j) == before.were_apart(i, j) }
+  }
+}
+
+// A petal is on the floor, lies along no earlier mark, and is judged by its gap from each. The
+// spokes of a rose that's arched after its own weren't yet cut when that was settled.
+spec fn is_new_petal(design: Design, at: Int, lobes: Int) -> Bool {
+  shape = design.marks[at].shape
+  shape is :petal(_)
+    and shape.is_on_floor()
+    and design.marks[at].ornament.lobes == lobes
+    and every j in 0..at {
+      is_arched_since(design, j, at + 1)
+        or (not retraces(shape, design.marks[j].shape)
+          and design.were_apart(at, j) == not come_within(32.0, shape, design.marks[j].shape))
+    }
+}
+
+// Whether a mark is a spoke whose set's petals start at the position `first`, or later.
+spec fn is_arched_since(design: Design, at: Int, first: Int) -> Bool {
+  any set in design.sets {
+    set.members.has(at) and set.petals.size > 0 and set.petals[0] >= first
+  }
+}
+
+proof fn adds_petals_twice(first: Design, second: Design, third: Design) {
+  require adds_petals(second, first, lobes: 0), adds_petals(third, second, lobes: 0)
+
+  claim adds_petals(third, first, lobes: 0)
 }
 
 // A set of three or more spokes, of which the first runs out along `track`.
@@ -55,14 +143,9 @@ fn wheel_of(set: MarkSet, shapes: [Shape]) -> Wheel? {
 // there's one. It's none unless they're spokes that lack petals, and every petal has room.
 pub fn with_petals(design: Design, set: MarkSet, model: Mark? = none) -> Design? {
   claim if result is some(arched) { arched.marks.size == design.marks.size + set.members.size }
+  claim if result is some(arched) { adds_petals(arched, design, model?.ornament.lobes else 0) }
 
-  // Every set keeps its members.
-  claim if result is some(arched) {
-    arched.sets.size == design.sets.size
-      and every i, was in design.sets { arched.sets[i].members == was.members }
-  }
-
-  if not set.petals.is_empty() { return none }
+  if not set.petals.is_empty() or not design.sets.has(set) { return none }
   shapes = design.shapes()
   wheel = try wheel_of(set, shapes)
   springing = try wheel.springing(shapes[..set.circle] + shapes[set.circle + 1..])
@@ -70,6 +153,22 @@ pub fn with_petals(design: Design, set: MarkSet, model: Mark? = none) -> Design?
 
   var marks = copy design.marks, arched = copy set
   for place, petal in wheel.petals(springing) {
+    invariant marks.size == design.marks.size + place and arched.petals.size == place
+    invariant arched.circle == set.circle and arched.members == set.members
+    invariant place == 0 or arched.petals[0] == design.marks.size
+    invariant every i, was in design.marks {
+      identical(marks[i].ornament, was.ornament)
+        and (identical(marks[i].shape, was.shape)
+          or (marks[i].shape is :bar(_) and marks[i].shape.is_on_floor() and set.members.has(i)))
+    }
+
+    invariant every i in design.marks.size..marks.size {
+      marks[i].shape is :petal(_)
+        and marks[i].shape.is_on_floor()
+        and marks[i].ornament.lobes == (model?.ornament.lobes else 0)
+        and arched.petals.has(i)
+    }
+
     cut = copy_of(spoke, wheel.circle.center, place, wheel.count)
     if not (cut.is_on_floor() and Shape.petal(petal).is_on_floor()) { return none }
     marks[set.members[place]].shape = try SoundShape.of(cut)
@@ -87,6 +186,10 @@ pub fn with_petals(design: Design, set: MarkSet, model: Mark? = none) -> Design?
 }
 
 fn lies_along_another(marks: [Mark], at: Int) -> Bool {
+  require 0 <= at < marks.size
+
+  claim result or every i, mark in marks { i == at or not retraces(marks[at].shape, mark.shape) }
+
   any other in 0..marks.size {
     other != at and retraces(marks[at].shape, marks[other].shape)
   }

@@ -103,6 +103,20 @@ test "one press arches both a window and the rose in it" {
   expect design.shapes().count(shape => shape is :arch(_)) == 3 and petals(design).size == 6
 }
 
+test "one press arches two roses, and every opening keeps its lobes" {
+  var design = Design()
+  for y in [200.0, 600.0] {
+    bar = Shape.bar(Bar { from: xy(320.0, y - 50.0), to: xy(320.0, y - 150.0) })
+    design =
+      repeated(steadily([circle(320.0, y, 150.0), circle(320.0, y, 50.0), bar], on: design), 5)
+  }
+
+  design.correct(1, 4)
+  design.correct(8, 6)
+  expect arched(design).marks.map(mark => Int(mark.ornament.lobes))
+    == [0, 4, 0, 0, 0, 0, 0, 0, 6] + List.filled(15, 0)
+}
+
 test "scallops in one petal give them all that count" {
   rose = arched(wheel(12))
   design = draw(rose, foil(rose.marks[each(14..26)].shape, 3).points(3.0)).design

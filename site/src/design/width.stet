@@ -39,7 +39,7 @@ pub fn give_width(design: Design, at: Int, width: Width) -> Change {
   // Every rule for a move holds too, and so no count of lobes has changed.
   claim if succeeds and not is_same { is_drop(result, design, at, resized(design, at, width)) }
 
-  if width_of(design, at) == width { return Change.unfitted(design, at) }
+  if width_of(design, at) == width { return Change.unfitted(design, design.positions(), at) }
   :ring(ring) = design.marks[at].shape else never
   (shapes, share) = (resized(design, at, width), F64(width) / 2.0 / ring.radius)
   if share < 1.0 and not shapes.all(shape => shape.is_sound()) { fail Refusal.too_small }
