@@ -67,10 +67,11 @@ pub fn Change.of_ornament(design: Design, at: Int) -> Change {
 }
 
 // Fits the copies in a set, of which the first is the one that was chosen.
-pub fn Change.fitting_together(drawn: Design, set: MarkSet, fit: Fit) -> Change {
+pub fn Change.fitting_together(drawn: Design, kept: [Int], set: MarkSet, fit: Fit) -> Change {
   require set.members.size > 0 and 0 <= set.members[0] < drawn.marks.size
 
   claim result.at == set.members[0] and result.design.marks.size == drawn.marks.size
+  claim result.kept == kept
   claim identical(result.design.sets, drawn.sets) and identical(result.as_drawn, drawn.shapes())
   claim every i in 0..drawn.marks.size {
     identical(result.design.marks[i].ornament, drawn.marks[i].ornament)
@@ -81,7 +82,7 @@ pub fn Change.fitting_together(drawn: Design, set: MarkSet, fit: Fit) -> Change 
     design: drawn.fitted_together(set, fit),
     at: set.members[0],
     as_drawn: drawn.shapes(),
-    kept: drawn.positions(),
+    kept,
   }
 }
 

@@ -1,5 +1,6 @@
 // Sets out the copies of a mark, when it's repeated or when its set is dropped.
 import math { pi }
+import ../fitting/closeness { come_within }
 import ../fitting/hiding { retraces }
 import ../fitting/sets { MarkSet, angle_of, circles_round, copy_of, in_step }
 import ../fitting/together { Fit }
@@ -10,7 +11,7 @@ import ../lists { is_among }
 import ./change { Change }
 import ./design { Design, Mark, SoundShape, Trial, max_marks }
 import ./pen { Refusal }
-import ./petals { with_petals }
+import ./petals { adds_petals, with_petals }
 
 pub const max_count = 24
 pub type Count = Int where 1 <= it <= max_count
@@ -41,7 +42,49 @@ pub fn set_out(design: Design, plan: Plan) -> Change {
     has_none_hidden(result.design.shapes())
   }
 
-  old_marks = design.fellows(plan.at) + (design.set_with(plan.at)?.petals else [])
+  // The copies are fitted together, and then nothing is added but petals like the plan's.
+  claim if succeeds {
+    fitted = fitted_copies(design, plan)
+    result.kept == fitted.kept
+      and result.at == fitted.at
+      and adds_petals(result.design, fitted.design, plan.petal?.ornament.lobes else 0)
+  }
+
+  claim if succeeds and plan.petal is none { identical(result, fitted_copies(design, plan)) }
+  claim if succeeds { stays_on_floor(result, design) }
+  claim if succeeds and plan.fit != :as_it_is { hides_none(result, design) }
+
+  var change = fitted_copies(design, plan)
+  if plan.petal is not none
+      and change.design.set_with(change.at) is some(set)
+      and with_petals(change.design, set, model: plan.petal) is some(arched) {
+    change = Change.unfitted(arched.on_trial(copy change.design.trial), change.kept, change.at)
+  }
+
+  (shapes, before) = (change.design.shapes(), design.shapes())
+  if shapes.size > max_marks { fail Refusal.too_many_copies(shapes.size) }
+  if leaves_the_floor(shapes, before, change.kept) { fail Refusal.off_the_floor }
+
+  // A set that goes back to how it stood hides only what it hid then.
+  if plan.fit != :as_it_is and hides_a_mark(shapes, before, change.kept) {
+    fail Refusal.copy_hidden
+  }
+
+  change
+}
+
+// The copies in their places, with no petals.
+pub fn fitted_copies(design: Design, plan: Plan) -> Change {
+  claim if succeeds and plan.count > 1 { heads_a_set(result.design, result.at, plan.count) }
+  claim if succeeds {
+    every i, was in result.kept {
+      0 <= was < design.marks.size and every j in 0..i { result.kept[j] < was }
+    }
+  }
+
+  claim if succeeds and plan.is_drop_of(design) { drops_a_set(result, design, plan) }
+
+  old_marks = old_marks_of(design, plan.at)
   total = design.marks.size - old_marks.size + plan.count
   if total > max_marks { fail Refusal.too_many_copies(total) }
 
@@ -49,20 +92,160 @@ pub fn set_out(design: Design, plan: Plan) -> Change {
   kept = drawn.positions().filter(i => placed.members.has(i) or not old_marks.has(i))
   set = placed.keeping(kept) else never
   trial = plan.trial.map(begun => Trial { ..begun, at: set.members[0], circle: set.circle })
-  var change = Change.fitting_together(drawn.keeping(kept).on_trial(trial), set, plan.fit)
-  if plan.petal is not none and with_petals(change.design, set, model: plan.petal) is some(arched) {
-    change = Change.unfitted(arched.on_trial(trial), change.kept, change.at)
+  older = kept.filter(i => i < design.marks.size)
+  prove if plan.is_drop_of(design) { older == kept }
+  prove if plan.is_drop_of(design) and design.set_with(plan.at) is some(dropped) {
+    every i in 0..design.marks.size { kept.has(i) or dropped.petals.has(i) }
   }
 
-  shapes = change.design.shapes()
-  if shapes.size > max_marks { fail Refusal.too_many_copies(shapes.size) }
+  prove if plan.is_drop_of(design) {
+    every i in 0..design.marks.size { kept.has(i) or design.marks[i].shape is :petal(_) }
+  }
 
-  before = design.shapes()
-  if leaves_the_floor(shapes, before, kept) { fail Refusal.off_the_floor }
+  prove if plan.is_drop_of(design) {
+    every was in design.sets { kept.has(was.circle) and was.members.all(at => kept.has(at)) }
+  } by {
+    sets_outlast_petals(design, kept)
+  }
 
-  // A set that goes back to how it stood hides only what it hid then.
-  if plan.fit != :as_it_is and hides_a_mark(shapes, before, kept) { fail Refusal.copy_hidden }
+  change = Change.fitting_together(drawn.keeping(kept).on_trial(trial), older, set, plan.fit)
+  prove every i, was in kept {
+    identical(change.as_drawn[i], drawn.marks[was].shape) and every j in 0..i {
+      kept[j] < was and change.design.were_apart(i, j) == drawn.were_apart(was, kept[j])
+    }
+  }
+
+  prove if plan.is_drop_of(design) { are_all_judged(change, design, old_marks) } by {
+    judged_when_renumbered(change, drawn, design, old_marks)
+  }
+
   change
+}
+
+proof fn sets_outlast_petals(design: Design, kept: [Int]) {
+  require every i, mark in design.marks { kept.has(i) or mark.shape is :petal(_) }
+
+  claim every set in design.sets { kept.has(set.circle) and set.members.all(at => kept.has(at)) }
+}
+
+proof fn judged_when_renumbered(change: Change, drawn: Design, before: Design, copies: [Int]) {
+  require drawn.marks.size == before.marks.size, change.design.marks.size == change.kept.size
+  require every i, was in change.kept {
+    0 <= was < drawn.marks.size
+      and identical(change.as_drawn[i], drawn.marks[was].shape)
+      and every j in 0..i {
+        change.kept[j] < was
+          and change.design.were_apart(i, j) == drawn.were_apart(was, change.kept[j])
+      }
+  }
+
+  require are_judged_in_place(drawn, before, copies)
+
+  claim are_all_judged(change, before, copies)
+}
+
+// A mark's set and its petals, or just that mark.
+fn old_marks_of(design: Design, at: Int) -> List<Int> {
+  require 0 <= at < design.marks.size
+
+  claim every was in result { was >= 0 }
+  claim every was in design.fellows(at) { result.has(was) }
+  claim if design.set_with(at) is some(set) and set.members.has(at) {
+    every i: Int { result.has(i) == set.has(i) }
+  }
+
+  design.fellows(at) + (design.set_with(at)?.petals else [])
+}
+
+// Whether it's for a set that has been dragged, and so has the marks and the count that it had.
+pub spec fn Plan.is_drop_of(self, design: Design) -> Bool {
+  design.set_with(@at) is some(set)
+    and set.members.has(@at)
+    and @count == set.members.size
+    and @marks.size == design.marks.size
+}
+
+// The README's rules for a set that has been dropped and fitted, but is yet to get its petals back.
+pub spec fn drops_a_set(change: Change, before: Design, plan: Plan) -> Bool {
+  set = before.set_with(plan.at) else return false
+  change.design.marks.size == change.kept.size
+    and are_all_judged(change, before, old_marks_of(before, plan.at))
+    and (every was in 0..before.marks.size { change.kept.has(was) or set.petals.has(was) })
+    and (every was in before.sets {
+      was.has(plan.at) or any left in change.design.sets { left.is_left_of(was, change.kept) }
+    })
+    and every i, was in change.kept {
+      identical(change.design.marks[i].ornament, plan.marks[was].ornament)
+        and (before.is_in_set(was) or identical(change.as_drawn[i], plan.marks[was].shape))
+    }
+}
+
+spec fn are_all_judged(change: Change, before: Design, copies: [Int]) -> Bool {
+  every i, was in change.kept {
+    every j in 0..i {
+      one = Dropped { was, shape: change.as_drawn[i] }
+      other = Dropped { was: change.kept[j], shape: change.as_drawn[j] }
+      is_judged(change.design.were_apart(i, j), one, other, before, copies)
+    }
+  }
+}
+
+// The same, while the old petals are still among the marks.
+spec fn are_judged_in_place(drawn: Design, before: Design, copies: [Int]) -> Bool {
+  every i, mark in drawn.marks {
+    every j in 0..i {
+      (one, other) =
+        (Dropped { was: i, shape: mark.shape }, Dropped { was: j, shape: drawn.marks[j].shape })
+      is_judged(drawn.were_apart(i, j), one, other, before, copies)
+    }
+  }
+}
+
+// A mark by its position in the design, and its shape as it was dropped.
+spec data Dropped { was: Int, shape: Shape }
+
+// Each of the `copies` is judged afresh against every mark, and so is whatever has gone along with
+// one against whatever hasn't. Two that have both stayed keep their record.
+spec fn is_judged(
+  are_apart: Bool,
+  one: Dropped,
+  other: Dropped,
+  before: Design,
+  copies: [Int],
+) -> Bool {
+  one_stays = one.shape == before.marks[one.was].shape
+  other_stays = other.shape == before.marks[other.was].shape
+  is_afresh = are_apart == not come_within(32.0, one.shape, other.shape)
+  if copies.has(one.was) or copies.has(other.was) or one_stays != other_stays {
+    is_afresh
+  } else {
+    are_apart == before.were_apart(one.was, other.was) or (is_afresh and not one_stays)
+  }
+}
+
+// A mark is only off the floor if it already was.
+pub spec fn stays_on_floor(change: Change, before: Design) -> Bool {
+  every i, mark in change.design.marks {
+    mark.shape.is_on_floor()
+      or (i < change.kept.size and not before.marks[change.kept[i]].shape.is_on_floor())
+  }
+}
+
+// A mark only lies along another if it already did.
+pub spec fn hides_none(change: Change, before: Design) -> Bool {
+  has_none_newly_hidden(change.design.shapes(), before.shapes(), change.kept)
+}
+
+spec fn has_none_newly_hidden(shapes: [Shape], before: [Shape], kept: [Int]) -> Bool {
+  every i in 0..shapes.size {
+    every j in 0..shapes.size { not is_newly_hidden(shapes, before, kept, i, j) }
+  }
+}
+
+spec fn is_newly_hidden(shapes: [Shape], before: [Shape], kept: [Int], i: Int, j: Int) -> Bool {
+  i != j
+    and retraces(shapes[i], shapes[j])
+    and not (i < kept.size and j < kept.size and retraces(before[kept[i]], before[kept[j]]))
 }
 
 spec fn has_none_hidden(shapes: [Shape]) -> Bool {
@@ -79,8 +262,19 @@ pub spec fn heads_a_set(design: Design, at: Int, count: Int) -> Bool {
 // The design with the copies as well as the `old_marks`, and the set that they make. A mark whose
 // direction is still wanted becomes the copy there, so it keeps its chalk and its number.
 fn with_copies(design: Design, plan: Plan, old_marks: [Int]) -> (Design, MarkSet) {
+  proved require every was in old_marks { was >= 0 }
+  proved require every was in design.fellows(plan.at) { old_marks.has(was) }
+
   claim if succeeds {
     result.1.members.size == plan.count and (plan.count == 1 or is_among(result.1, result.0.sets))
+  }
+
+  claim if succeeds and plan.is_drop_of(design) {
+    (drawn, placed) = result
+    placed.members == design.fellows(plan.at)
+      and (every was in design.sets { was.has(plan.at) or is_among(was, drawn.sets) })
+      and has_only_sets_shifted(drawn.marks, plan.marks, design)
+      and are_judged_in_place(drawn, design, old_marks)
   }
 
   (count, fellows) = (plan.count, design.fellows(plan.at))
@@ -89,7 +283,12 @@ fn with_copies(design: Design, plan: Plan, old_marks: [Int]) -> (Design, MarkSet
   ornament = plan.marks[plan.at].ornament.without_chalk()
   var marks = copy plan.marks
   var set = MarkSet { circle: plan.circle, members: [], sketched: plan.sketched }
+  spec is_drop = plan.is_drop_of(design)
   for place in 0..count {
+    invariant set.members.size == place
+    invariant not is_drop
+      or (set.members == fellows[..place] and has_only_sets_shifted(marks, plan.marks, design))
+
     wanted = copy_of(first, center, place, count)
     if not wanted.is_on_floor() { fail Refusal.copy_off_the_floor }
     shape = SoundShape.of(wanted) else fail Refusal.copy_too_small
@@ -108,18 +307,41 @@ fn with_copies(design: Design, plan: Plan, old_marks: [Int]) -> (Design, MarkSet
   others = design.sets.filter(other => not other.has(plan.at))
   (before, after) = (plan.marks.map(mark => mark.shape), marks.map(mark => mark.shape))
   for i, shape in in_step(others, before, after) {
+    invariant not is_drop or has_only_sets_shifted(marks, plan.marks, design)
+
     marks[i].shape = SoundShape.of(shape) else fail Refusal.copy_off_the_floor
   }
 
-  // Each copy counts as drawn now. What has gone along with one is judged afresh against the rest.
-  parties = List.filled_by(marks.size, i => {
-    if set.members.has(i) or old_marks.has(i) { return i }
+  parties = parties_of(design, marks, set.members, old_marks)
+  sets = if count > 1 { others + [set] } else { others }
+  (design.set_out(marks, sets, parties) else fail Refusal.would_touch, set)
+}
+
+spec fn has_only_sets_shifted(marks: [Mark], dropped: [Mark], design: Design) -> Bool {
+  marks.size == dropped.size and every i, mark in dropped {
+    identical(marks[i].ornament, mark.ornament)
+      and (design.is_in_set(i) or identical(marks[i].shape, mark.shape))
+  }
+}
+
+// Each copy counts as drawn now. What has gone along with one is judged afresh against the rest.
+fn parties_of(design: Design, marks: [Mark], members: [Int], old_marks: [Int]) -> List<Int> {
+  proved require every at in old_marks { at >= 0 }
+
+  claim result.size == marks.size
+  claim every i, party in result {
+    if members.has(i) or old_marks.has(i) {
+      party == i
+    } else {
+      party < 0 and (party == -1) == (marks[i].shape == design.marks[i].shape)
+    }
+  }
+
+  List.filled_by(marks.size, i => {
+    if members.has(i) or old_marks.has(i) { return i }
     if marks[i].shape == design.marks[i].shape { return -1 }
     -2 - (carrier_of(design, old_marks, i) else panic("it moved by itself"))
   })
-
-  sets = if count > 1 { others + [set] } else { others }
-  (design.set_out(marks, sets, parties) else fail Refusal.would_touch, set)
 }
 
 // The first of so many copies. Rings that would overlap are made to just touch, and reach as far.
@@ -144,6 +366,8 @@ fn as_if_drawn(shape: Shape) -> Shape {
 
 // Which of some copies another mark goes along with.
 pub fn carrier_of(design: Design, copies: [Int], at: Int) -> Int? {
+  claim if result is some(carrier) { copies.has(carrier) }
+
   circles = circles_round(design.sets, at)
   if circles.first_where(circle => copies.has(circle)) is some(circle) { return circle }
   outermost = design.marks[circles.last() else at].shape
@@ -151,23 +375,19 @@ pub fn carrier_of(design: Design, copies: [Int], at: Int) -> Int? {
 }
 
 // Whether a mark lies along another that it didn't lie along `before`. `kept` has the position that
-// each had then, unless it's new.
+// each of the older ones had then.
 fn hides_a_mark(shapes: [Shape], before: [Shape], kept: [Int]) -> Bool {
-  proved require every i, was in kept {
-    every j in 0..i { kept[j] < was }
-  }
+  proved require every was in kept { 0 <= was < before.size }
 
-  claim if not result and has_none_hidden(before) { has_none_hidden(shapes) }
+  claim result or has_none_newly_hidden(shapes, before, kept)
 
-  spec was_clear = has_none_hidden(before)
   for i in 0..shapes.size {
-    invariant not was_clear or every done in 0..i {
-      every j in 0..shapes.size { done == j or not retraces(shapes[done], shapes[j]) }
+    invariant every done in 0..i {
+      every j in 0..shapes.size { not is_newly_hidden(shapes, before, kept, done, j) }
     }
 
     for j in 0..shapes.size {
-      invariant not was_clear
-        or every done in 0..j { i == done or not retraces(shapes[i], shapes[done]) }
+      invariant every done in 0..j { not is_newly_hidden(shapes, before, kept, i, done) }
 
       if i != j and retraces(shapes[i], shapes[j]) and not lay_along(i, j, before, kept) {
         return true
@@ -179,13 +399,6 @@ fn hides_a_mark(shapes: [Shape], before: [Shape], kept: [Int]) -> Bool {
 }
 
 fn lay_along(at: Int, other: Int, before: [Shape], kept: [Int]) -> Bool {
-  proved require at != other,
-    every i, was in kept {
-      every j in 0..i { kept[j] < was }
-    }
-
-  claim not (result and has_none_hidden(before))
-
   (earlier(at, before, kept), earlier(other, before, kept)) is (some(one), some(under))
     and retraces(one, under)
 }

@@ -103,6 +103,12 @@ pub fn Design.are_fellows(self, one: Int, other: Int) -> Bool {
 
 // The marks of a set in clockwise order from this one, or just this one if it's in no set.
 pub fn Design.fellows(self, at: Int) -> List<Int> {
+  claim if @set_with(at) is some(set) and set.members.has(at) {
+    result.size == set.members.size
+      and result[0] == at
+      and every i: Int { result.has(i) == set.members.has(i) }
+  }
+
   set = @set_with(at) else return [at]
   members = if set.members.has(at) { set.members } else { set.petals }
   start = members.find(at) else never
@@ -361,7 +367,7 @@ fn Design.left_by_removing(self, at: Int) -> List<Int> {
   @positions().filter(i => not @goes_with(at, i))
 }
 
-fn Design.goes_with(self, at: Int, other: Int) -> Bool {
+pub fn Design.goes_with(self, at: Int, other: Int) -> Bool {
   @are_fellows(at, other) or @sets.any(set => set.members.has(at) and set.petals.has(other))
 }
 

@@ -41,6 +41,11 @@ pub fn circles_round(sets: [MarkSet], mark: Int) -> List<Int> {
 
 // Each set follows its first member and its circle, wherever those have gone since `before`.
 pub fn in_step(sets: [MarkSet], before: [Shape], take after: List<Shape>) -> List<Shape> {
+  claim result.size == after.size
+  claim every i, shape in after {
+    identical(result[i], shape) or any set in sets { set.has(i) }
+  }
+
   var shapes = after
   for set in sets.sorted_by(set => circles_round(sets, set.circle).size) {
     (was, center, first) = (set.ring(before).center, set.ring(shapes).center, set.members[0])
