@@ -2,10 +2,12 @@ import widgets/shortcuts { Command }
 import widgets/tooltips { Tooltips }
 import ./design/copies { set_out }
 import ./design/design { Design }
+import ./design/drag { Drag }
 import ./design/edits { move_mark, put_down }
 import ./design/lights { arch_the_lights }
 import ./design/pen { add_marks }
-import ./design/petals { arch_windows_and_roses, with_petals }
+import ./design/petals { arch_windows_and_roses, has_bare_lights, with_petals }
+import ./design/repeat { repeat_mark }
 import ./design/width { give_width }
 import ./ui/bench { Bench }
 import ./ui/building_site { BuildingSite }
@@ -21,7 +23,10 @@ claim never uses put_down except [move_mark, give_width]
 claim never uses Design.set_out except [set_out, with_petals]
 claim never uses Design.fitted_together except [set_out]
 
-// A press only reaches those by the function whose claims cover all that it does.
+// A drag or a press only reaches those by the function whose claims cover all that it does.
+claim never uses move_mark except [Drag.dropped]
+claim never uses set_out except [Drag.dropped, repeat_mark]
+claim never uses with_petals except [arch_windows_and_roses, has_bare_lights, set_out]
 claim never uses arch_the_lights except [arch_windows_and_roses]
 
 type Shortcut = undo | redo | remove | cancel

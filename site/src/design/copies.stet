@@ -44,9 +44,10 @@ pub fn set_out(design: Design, plan: Plan) -> Change {
 
   // The copies are fitted together, and then nothing is added but petals like the plan's.
   claim if succeeds {
-    fitted = fitted_copies(design, plan)
-    result.kept == fitted.kept
+    fitted_copies(design, plan) returns fitted
+      and result.kept == fitted.kept
       and result.at == fitted.at
+      and (not plan.is_drop_of(design) or drops_a_set(fitted, design, plan))
       and adds_petals(result.design, fitted.design, plan.petal?.ornament.lobes else 0)
   }
 
@@ -169,6 +170,7 @@ pub spec fn Plan.is_drop_of(self, design: Design) -> Bool {
 pub spec fn drops_a_set(change: Change, before: Design, plan: Plan) -> Bool {
   set = before.set_with(plan.at) else return false
   change.design.marks.size == change.kept.size
+    and (every was in change.kept { 0 <= was < before.marks.size })
     and are_all_judged(change, before, old_marks_of(before, plan.at))
     and (every was in 0..before.marks.size { change.kept.has(was) or set.petals.has(was) })
     and (every was in before.sets {

@@ -4,11 +4,16 @@ import ../fitting/tidy { stray }
 import ../geometry/point { Point, turn_between }
 import ../geometry/shape { Ring, Shape }
 import ../geometry/track { Track }
+import ../lists { is_among }
 import ./change { Change }
-import ./copies { Count, Plan, carrier_of, set_out }
+import ./copies {
+  Count, Plan, carrier_of, drops_a_set, fitted_copies, heads_a_set, hides_none, set_out,
+  stays_on_floor,
+}
 import ./design { Design }
-import ./edits { dragged, move_mark, redrawn }
+import ./edits { dragged, is_drop, move_mark, redrawn }
 import ./pen { Refusal }
+import ./petals { adds_petals }
 import ./repeat { aimed, model_petal, uncut }
 
 // The mark at `at` was taken hold of at `grip`, and has been pulled `by` this much.
@@ -23,25 +28,119 @@ fn Motion.of_shape(self, shape: Shape) -> Shape { shape.swung(@center, @angle).m
 // Where each shape is shown during a drag.
 pub fn Drag.shapes(self, design: Design) -> List<Shape> {
   set = design.set_with(@at) else return dragged(design, @at, @by)
+  @swung(design, set)
+}
+
+fn Drag.swung(self, design: Design, set: MarkSet) -> List<Shape> {
+  claim result.size == design.marks.size
+
   motions = @motions(design, set)
   design.positions()
     .map(i => motions[i]?.of_shape(design.marks[i].shape) else design.marks[i].shape)
 }
 
+// What the page does when any drag ends.
 pub fn Drag.dropped(self, design: Design) -> Change {
+  require 0 <= @at < design.marks.size
+
+  spec is_of_a_set = design.is_in_set(@at)
+  claim if succeeds and not is_of_a_set { is_drop(result, design, @at, @shapes(design)) }
+
+  claim if succeeds and is_of_a_set { keeps_lobes(result, design) }
+  claim if succeeds and is_of_a_set {
+    stays_on_floor(result, design) and hides_none(result, design)
+  }
+
+  claim if succeeds and design.set_with(@at) is some(set) {
+    heads_a_set(result.design, result.at, set.members.size)
+  }
+
+  // A set is dropped and fitted by the rules, and then nothing is added but its petals.
+  claim if succeeds and design.set_with(@at) is some(set) {
+    plan = @plan(design, set)
+    set.members.has(plan.at)
+      and is_as_shown(plan, design, @shapes(design))
+      and fitted_copies(design, plan) returns fitted
+      and drops_a_set(fitted, design, plan)
+      and result.kept == fitted.kept
+      and adds_petals(result.design, fitted.design, plan.petal?.ornament.lobes else 0)
+  }
+
   set = design.set_with(@at) else return move_mark(design, @at, @by)
+  plan = @plan(design, set)
+  prove set.members.size >= 2
+  change = set_out(design, plan)
+  spec fitted = fitted_copies(design, plan)
+  prove drops_a_set(fitted, design, plan)
+  proof lobes_outlast_a_drop(change, fitted, design, plan)
+
+  // One that's dropped a little over the rim is brought back by the fitting.
+  ring = set.ring(design.shapes())
+  if overhang(change.design.marks[change.at].shape, ring)
+      > overhang(design.marks[plan.at].shape, ring) + 1.0 {
+    fail Refusal.out_of_its_circle
+  }
+
+  change
+}
+
+// Each mark has its count, and is where it was shown while it was dragged.
+spec fn is_as_shown(plan: Plan, design: Design, shown: [Shape]) -> Bool {
+  plan.marks.size == shown.size == design.marks.size and every i, mark in plan.marks {
+    identical(mark.shape, shown[i]) and mark.ornament.has_count_of(design.marks[i].ornament)
+  }
+}
+
+// Every mark that stays has its count. Only petals go, and only petals with their lobes come back.
+spec fn keeps_lobes(change: Change, before: Design) -> Bool {
+  (marks, kept) = (change.design.marks, change.kept)
+  kept.size <= marks.size
+    and (every i, was in kept {
+      0 <= was < before.marks.size and marks[i].ornament.has_count_of(before.marks[was].ornament)
+    })
+    and (every i in kept.size..marks.size { marks[i].shape is :petal(_) })
+    and every was, mark in before.marks {
+      kept.has(was)
+        or (mark.shape is :petal(_)
+          and every i in kept.size..marks.size { marks[i].ornament.lobes == mark.ornament.lobes })
+    }
+}
+
+proof fn lobes_outlast_a_drop(change: Change, fitted: Change, before: Design, plan: Plan) {
+  require plan.is_drop_of(before), drops_a_set(fitted, before, plan), change.kept == fitted.kept
+  require every i, mark in plan.marks { mark.ornament.has_count_of(before.marks[i].ornament) }
+  require adds_petals(change.design, fitted.design, plan.petal?.ornament.lobes else 0)
+  require before.set_with(plan.at) is some(set) and every petal in set.petals {
+    plan.petal?.ornament.lobes == before.marks[petal].ornament.lobes
+  }
+
+  claim keeps_lobes(change, before)
+}
+
+// How to set out a set where it has been dropped.
+fn Drag.plan(self, design: Design, set: MarkSet) -> Plan {
+  proved require is_among(set, design.sets), set.has(@at)
+
+  claim if succeeds {
+    result.is_drop_of(design)
+      and set.members.has(result.at)
+      and result.count == set.members.size
+      and result.fit == :turning
+      and identical(result.petal, model_petal(design, result.at))
+  }
+
+  claim if succeeds { is_as_shown(result, design, @swung(design, set)) }
+
   ring = set.ring(design.shapes())
   held = design.marks[@at].shape
   if not Shape.ring(ring).encloses(@swing(held, ring.center).of_shape(held)) {
     fail Refusal.out_of_its_circle
   }
 
-  motions = @motions(design, set)
-  var marks = copy design.marks
-  for i, found in motions {
-    motion = found else continue
-    marks[i] = redrawn(marks[i], motion.of_shape(marks[i].shape), point => motion.of_point(point))
-  }
+  (motions, shown) = (@motions(design, set), @swung(design, set))
+  marks = List.filled_by(design.marks.size, i => {
+    redrawn(design.marks[i], shown[i], point => motions[i]?.of_point(point) else point)
+  })
 
   at = set.members[@place(set)]
   var first = aimed((motions[at] else never).of_shape(uncut(design, at)), ring.center)
@@ -55,7 +154,7 @@ pub fn Drag.dropped(self, design: Design) -> Change {
     first = track.laid(first, extent)
   }
 
-  change = set_out(design, Plan {
+  Plan {
     at,
     circle: set.circle,
     first,
@@ -64,15 +163,7 @@ pub fn Drag.dropped(self, design: Design) -> Change {
     marks,
     fit: :turning,
     petal: model_petal(design, at),
-  })
-
-  // One that's dropped a little over the rim is brought back by the fitting.
-  if overhang(change.design.marks[change.at].shape, ring)
-      > overhang(design.marks[at].shape, ring) + 1.0 {
-    fail Refusal.out_of_its_circle
   }
-
-  change
 }
 
 fn overhang(shape: Shape, circle: Ring) -> F64 {

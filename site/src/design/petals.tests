@@ -190,6 +190,21 @@ test "dragging a spoke or a petal turns the whole rose" {
   expect Drag { at, grip, by: xy(0.0, -150.0) }.dropped(design) fails Refusal.out_of_its_circle
 }
 
+test "dragging a rose's spokes keeps the lobes of its petals, and of the marks drawn after them" {
+  var design = steadily(
+    [circle(395.0, 219.0, 30.0), circle(50.0, 50.0, 30.0)],
+    on: with_petals_of(3, wheel(8)),
+  )
+  design.correct(1, 6)
+  design.correct(18, 4)
+  design.correct(19, 5)
+  grip = xy(320.0, 260.0)
+  change = Drag { at: 2, grip, by: grip.swung(rose_center, 0.3) - grip }.dropped(design)
+  expect change.kept == design.positions()[..10] + [18, 19]
+  expect change.design.marks.map(mark => Int(mark.ornament.lobes))
+    == [0, 6] + List.filled(8, 0) + [4, 5] + List.filled(8, 3)
+}
+
 test "a circle in a petal turns with it" {
   design = steadily([circle(395.0, 219.0, 30.0)], on: arched(wheel(8)))
   grip = xy(410.0, 160.0)

@@ -78,6 +78,10 @@ pub fn uncut(design: Design, at: Int) -> Shape {
 
 // Of the petals that a spoke's set has, the one that was sketched in most.
 pub fn model_petal(design: Design, at: Int) -> Mark? {
+  claim if design.set_with(at) is some(set) {
+    every petal in set.petals { result?.ornament.lobes == design.marks[petal].ornament.lobes }
+  }
+
   (try design.set_with(at)).petals
     .map(petal => design.marks[petal])
     .max_by(mark => mark.ornament.strokes.size)
