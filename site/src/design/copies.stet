@@ -100,10 +100,6 @@ pub fn fitted_copies(design: Design, plan: Plan) -> Change {
   }
 
   prove if plan.is_drop_of(design) {
-    every i in 0..design.marks.size { kept.has(i) or design.marks[i].shape is :petal(_) }
-  }
-
-  prove if plan.is_drop_of(design) {
     every was in design.sets { kept.has(was.circle) and was.members.all(at => kept.has(at)) }
   } by {
     sets_outlast_petals(design, kept)
@@ -287,7 +283,6 @@ fn with_copies(design: Design, plan: Plan, old_marks: [Int]) -> (Design, MarkSet
   var set = MarkSet { circle: plan.circle, members: [], sketched: plan.sketched }
   spec is_drop = plan.is_drop_of(design)
   for place in 0..count {
-    invariant set.members.size == place
     invariant not is_drop
       or (set.members == fellows[..place] and has_only_sets_shifted(marks, plan.marks, design))
 

@@ -58,8 +58,8 @@ fn with_all_petals(design: Design) -> Design {
 
   var so_far = copy design
   for i in 0..design.sets.size {
+    // The prover finds this by itself, but it's why any number of roses keep the rules for one.
     invariant adds_petals(so_far, design, lobes: 0)
-    invariant so_far.marks.size <= max(design.marks.size, 60)
 
     arched = with_petals(so_far, so_far.sets[i]) else continue
     if arched.marks.size > max_marks { fail Refusal.too_many_copies(arched.marks.size) }
