@@ -367,7 +367,7 @@ fn Design.left_by_removing(self, at: Int) -> List<Int> {
   @positions().filter(i => not @goes_with(at, i))
 }
 
-pub fn Design.goes_with(self, at: Int, other: Int) -> Bool {
+fn Design.goes_with(self, at: Int, other: Int) -> Bool {
   @are_fellows(at, other) or @sets.any(set => set.members.has(at) and set.petals.has(other))
 }
 

@@ -95,6 +95,14 @@ test "spokes follow a hub that's given a slightly different width" {
   expect shapes[1].middle().distance(rose_center) < 0.5 and touch_points(shapes).size == 24
 }
 
+test "a hub stays on its rose's center when the marks round it can't follow" {
+  ringed = repeated(steadily([rim, circle(320.0, 400.0, 125.0), circle(320.0, 197.0, 77.0)]), 8)
+  (rose, was) = each((with_petals_of(3, wheel(12)), 140), (ringed, 250))
+  shapes = given(rose, 1, Width.of(was + each(-20, 10, 60)) else never).shapes()
+  expect shapes[1].middle().distance(shapes[0].middle()) < 0.1
+  expect shapes[0].difference(rose.marks[0].shape) < 1e-6
+}
+
 test "a width is refused if a mark would be too small to carve" {
   design = exactly([circle(320.0, 400.0, 200.0), circle(320.0, 400.0, 20.0)])
   expect rings(given(design, 0, 240).shapes())[1].radius == 12.0

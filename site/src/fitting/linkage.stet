@@ -52,7 +52,12 @@ pub fn Linkage.leaders(self, mark: Int) -> List<Int> {
 
 // The share of its freedom that each of a leader's measures has, unless it's as for any mark.
 pub fn Linkage.freedoms(self, shapes: [Shape], leader: Int, is_newest: Bool) -> List<F64>? {
-  if leader == @body?.circle { return [1.0, 1.0, 0.0] }
+  // A hub that can't be resized would only go off center to touch a few of the marks round it.
+  if @body is some(body) and (leader == body.circle or @sets.any(set => set.circle == leader)) {
+    if @is_body_a_hub(body, shapes) { return some([]) }
+    if leader == body.circle { return [1.0, 1.0, 0.0] }
+  }
+
   if @alone is some(set) and leader != set.members[0] {
     return if @is_hub(shapes, leader) { [1.0, 1.0, 0.0] } else { [] }
   }
@@ -66,6 +71,10 @@ pub fn Linkage.freedoms(self, shapes: [Shape], leader: Int, is_newest: Bool) -> 
   // Spokes that have petals only go where their circle takes them.
   if not own.petals.is_empty() { return some([]) }
   if shapes[leader] is :bar(_) { [1.0, 1.0, 1.0, 1.0] } else { none }
+}
+
+fn Linkage.is_body_a_hub(self, body: Body, shapes: [Shape]) -> Bool {
+  @sets.any(set => not body.marks.has(set.circle) and is_centered(shapes[body.circle], set.ring(shapes)))
 }
 
 // Earlier fittings may have left a hub a little off center, where its spokes couldn't all touch it.
