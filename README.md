@@ -100,12 +100,14 @@ stored nothing new is saved, so a reload puts back the design that was saved las
 - Proved: an opening has one lobe for each scallop that was counted unless it has been corrected, and
   then it has the number that was chosen. Scallops change no opening outside its set, and are refused
   just when they would make more than 24 lobes. A count is never rounded down.
-- Proved: fitting, moving, drawing or removing other marks, **Arch the lights** and joining a window to
-  its legs all keep each opening's count, and lose no other opening. A mirror copy has its twin's count.
-  The foil has an arc for each lobe, and is one of the lines of stone.
+- Proved: fitting, moving a mark that's in no set, drawing or removing other marks, **Arch the lights**
+  and joining a window to its legs all keep each opening's count, and lose no other opening. A mirror copy
+  has its twin's count. The foil has an arc for each lobe, and is one of the lines of stone.
+- Proved: dragging a set, and adding petals, keep the count of every opening that stays. A set's drag
+  takes away only its petals, and any that it sets out afresh have the lobes that those had.
 - Only tested: finding the scallops in a stroke and the opening that they're in, that the lobes are even
-  and touch their opening, and that the page draws them. So is that a set keeps its lobes when it's
-  dragged or counted again, and that petals do.
+  and touch their opening, and that the page draws them. So is that a set and its petals keep their
+  lobes when they're counted again, and that petals do come back after a drag if they have room.
 - Finding them has limits. A whole ring of shallow scallops, such as 12 cm deep and 70 cm wide, is read
   as a plain circle, and likewise in an arch. In an arch, a cusp right under the tip is often missed.
 - Lobes aren't refused for being too small to see. With 20 in a circle that's 90 cm across, the circle's
@@ -119,21 +121,29 @@ copy keeps the other rules here.
   the same holds of those. No mark is in two sets. For the places and sizes that's checked on every
   call, and when a saved design is read.
 - Proved: a count of 2 or more that's accepted gives a set of exactly that many, and at most 60 marks.
-  No stroke, mirror copy or window's heads breaks up a set, nor does moving a mark that's in none.
+  No stroke, mirror copy, press or drag breaks up a set, though dragged spokes may lose their petals.
   **Remove** takes a mark, the rest of its set and its spokes' petals, and nothing else.
 - Proved, by a check on every call: fitting the copies together keeps the rules below about touching,
-  crossing, hopping and the 48 cm, and takes no mark off the floor. If no mark was off the floor, a count
-  or a set's drag leaves none off it. If none lay along another, none does afterward, which is only
-  tested for going back to a count.
+  crossing, hopping and the 48 cm. After a count or a set's drag, a mark is only off the floor, or only
+  lies along another, if it did before. That it hides none is only tested for going back to a count.
 - Only tested: the arithmetic of a swing, which circle a mark is repeated round, where the copies and
   the petals are set out, which gaps are closed, going back to a count, and when a count or a drag is
-  refused. So is which pairs they record as close, and that the petals from a press aren't hidden
-  or off the floor.
-- In the proofs of the other rules here, a move is that of a mark that's in no set, and a press is its
-  windows' heads. Petals are set out exactly, and aren't fitted.
+  refused. So is which pairs a count records as close.
+- The proofs here about a move or a press are of the functions that the page calls, for any mark that's
+  dragged and for all that a press adds. Each is one fitting, after which any petals are set out.
+- Proved: petals aren't fitted. Adding them changes no other line, but for the spokes that they stand
+  on, and no other pair's record. Each is on the floor, lies along no earlier mark, and is recorded by
+  its gap from each. If one press arches two roses, the last two are only proved of the first one's
+  petals against marks other than the second one's spokes. That a petal crosses no circle is only tested.
 
 **A circle gets exactly the width that's given, or nothing changes and the note says why.** What's in it
 keeps its proportions and its lobes. In the rules below, a new width counts as a move.
+- Proved, by a check on every call: after the fitting, the circle is exactly that wide, and each position
+  and size of what it carries is in proportion, measured from its center, to within 0.5 cm.
+- Proved: every opening keeps its count of lobes, every set keeps its marks, and nothing else is shifted
+  before the fitting. The width that's shown changes nothing.
+- Only tested: reading the number, which marks are carried, that the center stays unless it's fitted, that
+  the chalk goes along, that touches inside are kept, which widths are refused, and what the note says.
 
 **Marks are made to touch only when they were already close.** That's settled when the later of two is
 drawn: its recognized shape, before any tidying or fitting, has to be within 32 cm of the other as that
@@ -146,6 +156,10 @@ a record is judged as it stands.
   and press of **Arch the lights** records its new marks by their gaps as drawn, and **Move** records
   what it carries against what it leaves. None of them changes another pair's record, nor does removing
   a mark. They shift no other mark before the fitting, though a sill may go or an upright be cut.
+- Proved in place of that, for a set's drag: each of the set is recorded afresh against every mark, and so
+  is whatever went along with it against whatever didn't. Two that stayed keep their record, and two that
+  went along either keep it or are recorded afresh. A mark that's in no set goes into the fitting where it
+  was shown. Where the marks of sets go into it is only tested.
 - Proved for each of those: two marks that are within 13 cm after the fitting were within 32 cm just
   before it, and the fitting changes no position or size by more than 48 cm, nor adds or removes a
   sill. The limits hold because they're checked on every call: the solver only proposes, and if nothing
@@ -177,7 +191,8 @@ already there, or off the floor, or the floor would be overfull.
 closing a gap would hide a mark, the gap is left. A move is refused if it drops one mark along another,
 or if the mark that's dragged is fitted onto one that it left behind.
 - Proved, by a check on every call: after a move, a mark only lies along another if it did before, and
-  the dragged mark lies along none that it left behind. Nor does a new mark lie along an older one.
+  a dragged mark that's in no set lies along none that it left behind. Nor does a new mark lie along an
+  older one.
 - Only tested: telling that one mark lies along another, and that such a gap is left and the move goes
   ahead.
 
@@ -274,6 +289,19 @@ And about roses:
   count is changed.
 - A bar in a set is never joined to another stroke, or taken for a window's leg or mullion.
 
+And about widths:
+
+- Marks in a circle keep their record, so a width is refused if it would bring two that were drawn apart
+  within 13 cm. A rose of twelve spokes, with a hub a quarter of its width, goes down to about 202 cm.
+- A hub stays on its rose's center. The set comes to it if it can, and otherwise the gap or the overlap is
+  left, as it is with spokes that have petals.
+- A circle that grows may cross its neighbors, or the edge of the floor, as one that's drawn may.
+- A width isn't a lock. A later stroke or move may resize the circle, as it may any other.
+- A touch may be up to 0.01 cm out, and growing widens that. It's closed again unless a mark would have to
+  go over 0.2 cm. Then the two are still within a hair, but lose their gold dot.
+- If the box is left by pressing something else, that press counts too, and the note gives both.
+  Once a width has been entered, Ctrl+Z in the box undoes it.
+
 ## The code
 
 Everything is in site/src. Only ui/ and app.stet have vars or views.
@@ -282,7 +310,7 @@ Everything is in site/src. Only ui/ and app.stet have vars or views.
 |-|-|
 | geometry | Lines, arcs, shapes, foils, and the tracks that copies slide along |
 | sketch | Recognizes a stroke, and counts scallops |
-| fitting | Tidies a mark, solves for the sizes at which neighbors touch, keeps sets in step, and checks the rules |
+| fitting | Tidies a mark, solves for the sizes at which neighbors touch, keeps sets and rigid bodies in step, and checks the rules |
 | design | The marks, each way to change them, the pattern book, and which earlier windows are listed |
 | masonry | Courses, joints, stones, glass and the crane's movements |
 | ui | The page's state and pictures |

@@ -77,6 +77,12 @@ test "a rose keeps its sets, petals and touches, and comes back to how it was" {
   }
 }
 
+test "a rose can shrink until its spokes would touch at the hub" {
+  rose = with_petals_of(3, wheel(12))
+  expect give_width(rose, 0, 202) succeeds
+  expect give_width(rose, 0, 200) fails Refusal.would_touch
+}
+
 test "a gap inside the circle isn't closed, though it has become a small one" {
   shapes = given(exactly([rim, circle(320.0, 260.0, 100.0)]), 0, 280).shapes()
   expect shapes[1] == circle(320.0, 330.0, 50.0)
