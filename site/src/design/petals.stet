@@ -92,7 +92,7 @@ spec fn keeps_marks(after: Design, before: Design) -> Bool {
     shape = after.marks[i].shape
     identical(after.marks[i].ornament, was.ornament)
       and (identical(shape, was.shape)
-        or (shape is :bar(_)
+        or ((was.shape, shape) is (:bar(_), :bar(_))
           and shape.is_on_floor()
           and is_arched_since(after, i, before.marks.size)))
       and every j in 0..i { after.were_apart(i, j) == before.were_apart(i, j) }
@@ -149,6 +149,7 @@ pub fn with_petals(design: Design, set: MarkSet, model: Mark? = none) -> Design?
   shapes = design.shapes()
   wheel = try wheel_of(set, shapes)
   springing = try wheel.springing(shapes[..set.circle] + shapes[set.circle + 1..])
+  prove every at in set.members { design.marks[at].shape is :bar(_) }
   spoke = Shape.bar(Bar { from: wheel.track.at(wheel.spoke.from), to: wheel.track.at(springing) })
 
   var marks = copy design.marks, arched = copy set

@@ -74,7 +74,9 @@ pub fn Linkage.freedoms(self, shapes: [Shape], leader: Int, is_newest: Bool) -> 
 }
 
 fn Linkage.is_body_a_hub(self, body: Body, shapes: [Shape]) -> Bool {
-  @sets.any(set => not body.marks.has(set.circle) and is_centered(shapes[body.circle], set.ring(shapes)))
+  @sets.any(
+    set => not body.marks.has(set.circle) and is_centered(shapes[body.circle], set.ring(shapes))
+  )
 }
 
 // Earlier fittings may have left a hub a little off center, where its spokes couldn't all touch it.
