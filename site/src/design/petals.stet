@@ -149,7 +149,7 @@ pub fn with_petals(design: Design, set: MarkSet, model: Mark? = none) -> Design?
   shapes = design.shapes()
   wheel = try wheel_of(set, shapes)
   springing = try wheel.springing(shapes[..set.circle] + shapes[set.circle + 1..])
-  prove every at in set.members { design.marks[at].shape is :bar(_) }
+  proof spokes_are_bars(design, set)
   spoke = Shape.bar(Bar { from: wheel.track.at(wheel.spoke.from), to: wheel.track.at(springing) })
 
   var marks = copy design.marks, arched = copy set
@@ -184,6 +184,13 @@ pub fn with_petals(design: Design, set: MarkSet, model: Mark? = none) -> Design?
   if (set.members + arched.petals).any(at => lies_along_another(marks, at)) { return none }
   sets = design.sets.map(other => if other == set { copy arched } else { other })
   design.set_out(marks, sets, List.filled(marks.size, 0))
+}
+
+proof fn spokes_are_bars(design: Design, set: MarkSet) {
+  require design.sets.has(set),
+    design.marks.get(set.members.first() else -1)?.shape is some(:bar(_))
+
+  claim every at in set.members { design.marks[at].shape is :bar(_) }
 }
 
 fn lies_along_another(marks: [Mark], at: Int) -> Bool {
