@@ -83,7 +83,20 @@ list, which all tabs share.
 
 ## The rules that it keeps
 
-One unit of the floor stands for a centimeter, and the floor is 6.4 m wide.
+One unit of the floor stands for a centimeter, and the floor is 6.4 m wide. *Fitting* is the shifting and
+resizing that makes neighbors touch. A *move* is a drag or a new width, and a *press* is a press of
+**Arch the lights**. A set's *count* is its **Repeat**.
+
+Each rule says which part of it is proved. "By a check on every call" means that the program tests its own
+answer, and doesn't use one that fails. These gaps are shared by all the rules:
+- The proofs say what's true of a change that's accepted. Unless a rule says otherwise, it's only tested
+  that a change which should work isn't refused, and that the reason which is given is the true one.
+- They take the arithmetic of lines and arcs as it is. Gaps and crossings are tested against a ruler that
+  shares no code with the program (geometry/helpers.tests).
+- Recognizing a stroke, and telling which marks are in a circle or go with a move, are only tested. So are
+  the page's controls, notes, saving and undo, and that it draws what it's given.
+- The proofs don't rule out a crash, but for the step that records which marks are close. That reading a
+  stroke, fitting and cutting stones don't crash is only tested, on generated doodles.
 
 **A window is never lost by being replaced.** It comes back exactly as it was left, until 20 newer ones
 are listed. So if you press the oldest of 20, and what it replaces is new to the list, the oldest makes
@@ -99,51 +112,52 @@ stored nothing new is saved, so a reload puts back the design that was saved las
 **An ornament gets exactly the lobes that were counted, and the count can be corrected.**
 - Proved: an opening has one lobe for each scallop that was counted unless it has been corrected, and
   then it has the number that was chosen. Scallops change no opening outside its set, and are refused
-  just when they would make more than 24 lobes. A count is never rounded down.
-- Proved: fitting, moving a mark that's in no set, drawing or removing other marks, **Arch the lights**
-  and joining a window to its legs all keep each opening's count, and lose no other opening. A mirror copy
-  has its twin's count. The foil has an arc for each lobe, and is one of the lines of stone.
-- Proved: dragging a set, and adding petals, keep the count of every opening that stays. A set's drag
-  takes away only its petals, and any that it sets out afresh have the lobes that those had.
-- Only tested: finding the scallops in a stroke and the opening that they're in, that the lobes are even
-  and touch their opening, and that the page draws them. So is that a set and its petals keep their
-  lobes when they're counted again, and that petals do come back after a drag if they have room.
-- Finding them has limits. A whole ring of shallow scallops, such as 12 cm deep and 70 cm wide, is read
-  as a plain circle, and likewise in an arch. In an arch, a cusp right under the tip is often missed.
+  just when they would make more than 24 lobes. The number is never rounded down.
+- Proved: an opening keeps its lobes through any fitting, move or press, when other marks are drawn or
+  removed, and when a window is joined to its legs. A mirror copy has its twin's lobes. The ornament has an
+  arc for each lobe, and is one of the lines of stone.
+- Proved: no stroke, press or move takes an opening away, but that dragged spokes may lose their petals.
+  If they get new ones, those have the same lobes.
+- Only tested: finding the scallops in a stroke and the opening that they're in, and that the lobes are
+  even and touch their opening. So is that changing **Repeat** keeps the lobes of the set, its petals and
+  the other marks, and that petals do come back after a drag if they have room.
+- Finding scallops has limits. A whole ring of shallow ones, such as 12 cm deep and 70 cm wide, is read
+  as a plain circle, and likewise in an arch. In an arch or a petal, a cusp right under the tip is often
+  missed.
 - Lobes aren't refused for being too small to see. With 20 in a circle that's 90 cm across, the circle's
   own stone hides them, and only the glass shows the count.
 
 **A set stays a set.** It has exactly its count of marks, at equal angles round its circle's center, and
 alike in size, distance and lobes. Fitting a later mark changes all of it alike, or none of it. Every
 copy keeps the other rules here.
-- Proved: in every design, each set's marks are copies of its first, swung by equal angles round its
-  circle's center to within 0.01 cm, with one count of lobes. Arched spokes have one petal each, and
-  the same holds of those. No mark is in two sets. For the places and sizes that's checked on every
-  call, and when a saved design is read.
-- Proved: a count of 2 or more that's accepted gives a set of exactly that many, and at most 60 marks.
-  No stroke, mirror copy, press or drag breaks up a set, though dragged spokes may lose their petals.
-  **Remove** takes a mark, the rest of its set and its spokes' petals, and nothing else.
-- Proved, by a check on every call: fitting the copies together keeps the rules below about touching,
-  crossing, hopping and the 48 cm. After a count or a set's drag, a mark is only off the floor, or only
-  lies along another, if it did before. That it hides none is only tested for going back to a count.
-- Only tested: the arithmetic of a swing, which circle a mark is repeated round, where the copies and
-  the petals are set out, which gaps are closed, going back to a count, and when a count or a drag is
-  refused. So is which pairs a count records as close.
-- The proofs here about a move or a press are of the functions that the page calls, for any mark that's
-  dragged and for all that a press adds. Each is one fitting, after which any petals are set out.
-- Proved: petals aren't fitted. Adding them changes no other line, but for the spokes that they stand
-  on, and no other pair's record. Each is on the floor, lies along no earlier mark, and is recorded by
-  its gap from each. If one press arches two roses, the last two are only proved of the first one's
-  petals against marks other than the second one's spokes. That a petal crosses no circle is only tested.
+- Proved: in every design, a set's marks are copies of its first, at equal angles round its circle's
+  center to within 0.01 cm, and have the same lobes. Arched spokes have one petal each, and the same holds
+  of those. No mark is in two sets. The places and sizes are checked on every call, and when a saved
+  design is read.
+- Proved: a count of 2 or more gives a set of exactly that many, and at most 60 marks in all. No stroke,
+  mirror copy, press or move breaks up a set. **Remove** takes a mark, the rest of its set and its spokes'
+  petals, and nothing else.
+- Proved, by a check on every call: fitting the copies keeps the rules below about touching, crossing,
+  hopping and the 48 cm. A count or a set's drag takes no mark off the floor, and lays none along another.
+  The last is only tested for going back to an earlier count.
+- Proved: adding petals changes no other line but their spokes, and nothing is fitted afterward. Each petal
+  is on the floor, lies along no earlier mark, and goes on record as close to a mark only if it is. If one
+  press arches two roses, the proof doesn't compare the first one's petals with the second one's spokes.
+- Only tested: which circle a mark is repeated round, where the copies and the petals go, that a petal
+  crosses no circle, which gaps are closed, and that going back to a count gives the same set. So is which
+  marks a count records as close.
 
 **A circle gets exactly the width that's given, or nothing changes and the note says why.** What's in it
-keeps its proportions and its lobes. In the rules below, a new width counts as a move.
-- Proved, by a check on every call: after the fitting, the circle is exactly that wide, and each position
-  and size of what it carries is in proportion, measured from its center, to within 0.5 cm.
-- Proved: every opening keeps its count of lobes, every set keeps its marks, and nothing else is shifted
-  before the fitting. The width that's shown changes nothing.
-- Only tested: reading the number, which marks are carried, that the center stays unless it's fitted, that
-  the chalk goes along, that touches inside are kept, which widths are refused, and what the note says.
+keeps its proportions and its lobes.
+- Proved, by a check on every call: after the fitting, the circle is exactly that wide, and all that it
+  carries is in proportion to within 0.5 cm. If that check ever failed, nothing would change, but the page
+  would show an error in place of a reason.
+- Proved: every opening keeps its lobes, and every set keeps its marks. Entering the width that's shown
+  changes nothing.
+- Only tested: reading the number, that the circle grows about its center, that a hub stays on its rose's
+  center, that the chalk goes along, and that what touched inside still touches.
+- Marks outside the circle aren't held still. The fitting may shift and resize them, even one that was
+  given a width before.
 
 **Marks are made to touch only when they were already close.** That's settled when the later of two is
 drawn: its recognized shape, before any tidying or fitting, has to be within 32 cm of the other as that
@@ -152,40 +166,34 @@ A mirror copy, a mark that's joined from several strokes and the heads from **Ar
 drawn at that moment. **Move** judges a mark, and whatever it carries, afresh against the marks left
 behind. The design keeps a record of this, through undo, redo and a reload. One that was saved without
 a record is judged as it stands.
-- Proved: no design has two marks within 13 cm that are on record as not close. Each stroke, mirror copy
-  and press of **Arch the lights** records its new marks by their gaps as drawn, and **Move** records
-  what it carries against what it leaves. None of them changes another pair's record, nor does removing
-  a mark. They shift no other mark before the fitting, though a sill may go or an upright be cut.
-- Proved in place of that, for a set's drag: each of the set is recorded afresh against every mark, and so
-  is whatever went along with it against whatever didn't. Two that stayed keep their record, and two that
-  went along either keep it or are recorded afresh. A mark that's in no set goes into the fitting where it
-  was shown. Where the marks of sets go into it is only tested.
-- Proved for each of those: two marks that are within 13 cm after the fitting were within 32 cm just
-  before it, and the fitting changes no position or size by more than 48 cm, nor adds or removes a
-  sill. The limits hold because they're checked on every call: the solver only proposes, and if nothing
-  that it proposes passes, the marks stay as they were drawn.
-- Proved: a gap is the least between any line or arc of one mark and any of the other, with legs and
-  sills included.
-- Only tested: where a mark's arcs lie and how far apart two lines or arcs are, which marks lie inside
-  one that's moved and that they keep their places in it, that the record outlasts undo and a reload,
-  recognizing a stroke, and that close marks do come to touch.
+- Proved: no design has two marks within 13 cm that are on record as not close. A gap is the least
+  between any line or arc of one mark and any of the other, with legs and sills included.
+- Proved: each stroke, mirror copy and press records its new marks by their gaps as drawn, and a move
+  records what it carries against what it leaves. None of them changes another pair's record, nor does
+  removing a mark. Until the fitting they shift no other mark, though a sill may go or an upright be cut.
+- Proved of a set's drag, in place of that: the set's marks are recorded afresh against every mark, and so
+  is whatever went along with them against whatever didn't. Two marks that stayed keep their record.
+  Until the fitting, each mark is where the drag showed it, though that's only tested of marks in sets.
+- Proved, by a check on every call: two marks that are within 13 cm after a fitting were within 32 cm just
+  before it. A fitting neither adds nor removes a sill. It shifts no center or end by more than 48 cm
+  across or 48 cm up or down, and changes no radius by more than 48 cm, so a circle's **Width** may change
+  by 96. If no fitting that's tried passes the check, the marks stay as they were drawn.
+- Only tested: that close marks do come to touch. When they can't all touch within these rules, the
+  nearest win, the other gaps are left, and no new mark is refused for it.
+- Only tested: that marks which are carried keep their places in the one that's dragged. No check stops the
+  fitting from shifting a circle without its hub.
 
 **Fitting never pushes a circle through another mark, or hops a line over it.** A circle and another mark
 cross if either line cuts more than 1 cm through the other. Where you draw them crossing, a slight overlap
 becomes a touch if it can. A large one stays, and may get deeper or shallower. A line that didn't cross
 a circle hops if it goes from outside it to inside, or the other way. One that's outside also hops if it
 cuts in by over a quarter of the radius, as both go straight from where they were drawn to their places.
-- Proved for each stroke, move, mirror copy and press: two marks that cross after the fitting crossed
-  before it, with a new mark taken as it was drawn or dropped. An overlap of up to 13 cm, which their
-  stones hide, doesn't grow past 13 cm. That's checked on every call too. All the heads from one press
-  are one fitting. Every line and arc of a mark is tried against both depths.
-- Proved for each of those, by a check on every call: no line is found to have hopped over a circle.
-- Only tested: finding a hop, how near to a circle's center a line or arc comes, and how far from it it
-  goes.
-
-When close marks can't all touch within these rules, the nearest win, and the other gaps are left.
-That's only tested. It's proved that adding marks is never refused for it, but only because they're
-already there, or off the floor, or the floor would be overfull.
+- Proved, by a check on every call: a circle only crosses a mark after a fitting if it did just before.
+  An overlap of up to 13 cm, which their stones hide, doesn't grow past 13 cm. No line is found to have
+  hopped over a circle. All the heads from one press are one fitting.
+- "Just before" is with the mark as it was drawn, dropped or given its width. So a circle that grows into
+  its neighbor counts as drawn crossing it, and nothing but the 48 cm limits an overlap of over 13 cm.
+- Only tested: finding a hop, and that a slight overlap becomes a touch.
 
 **Move never leaves a mark lying along another that it didn't lie along before.** Where tidying or
 closing a gap would hide a mark, the gap is left. A move is refused if it drops one mark along another,
@@ -198,18 +206,18 @@ or if the mark that's dragged is fitted onto one that it left behind.
 
 **Joints between blocks never fall on a pointed tip.**
 - Proved: the middle of every joint is at least its stone's width and 14 cm more from the top of every
-  arch or petal, from every cusp, and from each end and corner of every line of stone. However sharp a corner of
-  its own line is, a joint is never where the two sides are still within a stone's width. That too is
-  checked on every call, and a joint that fails is left out. No joint is left out for any other reason,
-  and each bare stretch that's found is offered one, if it's 5 cm long (or 90 cm on a foil).
-- Proved: the stones have those joints and no others. A line of stone is cut only at their distances
-  along it, which is where their middles are, and the lines for the page to draw go through those
-  middles.
-- Only tested: laying out the lines of stone, and so that a surround's top, a sill's corners and a bar's
-  ends are among their ends and corners. Also finding the bare stretches, and so that there are joints
-  at all, that a piece ends at the distance that was asked for, that the pieces add up to the lines,
-  and that the page draws the joints that it's given. So is keeping joints out of the point where two
-  separate lines cross or run together, from which they stay only a stone's width, unless they cut both.
+  arch or petal, from every cusp, and from each end and corner of every line of stone. Nor is it where the
+  two sides of a sharp corner of its own line are still within a stone's width. That's checked on every
+  call, and a joint that fails is left out.
+- Proved: each bare stretch of stone that's found gets a joint, unless that fails the check or the stretch
+  is under 5 cm long (90 cm on an ornament).
+- Proved: the stones have those joints and no others. A line of stone is cut only at them, and the lines
+  for the page to draw go through their middles.
+- Only tested: that the lines of stone have an end or a corner at a surround's top, a sill's corners and a
+  bar's ends. So is that bare stretches are found, and so that there are joints at all, and that the pieces
+  end just at their joints and add up to the whole line.
+- Only tested: that joints keep out of the point where two separate lines cross or run together. They stay
+  only a stone's width from it, unless they cut both.
 
 **A rose goes up in blocks.** One joint may cut through two lines that run together. None falls on a
 petal's tip or a cusp, whichever way it points. A rose is any circle that holds three or more marks.
@@ -218,6 +226,8 @@ If a stone would still span over half the rose, and over 195 cm, each line in it
 joint is set whole against its neighbors, with no joint drawn. So a hub and its spokes may come apart.
 - Proved: these joints keep from tips, cusps, ends and corners as all others do, and petals' tips are
   among those tips.
+- The seam where a line is set whole against its neighbor isn't counted as a joint, and no proof keeps it
+  from a tip. In a small or crowded rose, a petal and the rim can be two stones that meet at its tip.
 - Only tested: how large the stones are, in roses 5.6 m wide with 8 to 24 spokes, petals or circles.
 - A line that's near a tip all the way round has no place for a joint, and stays one stone. That's so
   of the surround of a rose with 24 spokes, and can be of a rim whose circles have seven or more lobes.
@@ -227,7 +237,7 @@ refused, and so is a move that would leave a mark with none. A light whose head 
 gets no head. A design that was saved with such a mark opens as it was, and can be worked on.
 - Proved, by a check on every call: after a stroke, a mirror copy, a press or a move, a mark is only off
   the floor if it already was.
-- Only tested: telling that a line is on the floor, and that a mark that's on it isn't refused.
+- Only tested: telling that a line is on the floor.
 
 **The heads that one press adds to one window spring from one level.** If tidying would put them out of
 line, all the heads of that press stay on the levels that they were set out on, and any gap that this
@@ -235,13 +245,7 @@ leaves stays open.
 - Proved, by a check on every call: the heads that are set out for one window end on one level.
 - Only tested: finding the windows and their lights, which level that is, and which uprights are cut down.
 
-It's also proved that the stone on the crane's hook is always the first one that isn't yet set. The
-page's controls, saving and undo are only tested.
-
-The proofs are about calls that return, and take the arithmetic of lines and arcs as it is. Gaps and
-crossings are tested against a ruler that shares no code with the program (geometry/helpers.tests).
-Judging new marks is proved never to panic. That reading a stroke, fitting and cutting stones don't is
-only tested, on generated doodles.
+It's also proved that the stone on the crane's hook is always the first one that isn't yet set.
 
 ## What the brief left open
 
