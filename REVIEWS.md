@@ -67,3 +67,65 @@ README.md allows each of these, but they could hurt a user.
 - On the page: odd text in the Width box, Ctrl+Backspace and the like in it, undoing twice from it, leaving it
   by **New window** and bringing that window back, a second tab, a reload, and full storage.
 - In Chromium, a width on a rose of 59 marks takes about 0.3 s.
+
+## 2027-01-09, a second look
+
+The review above was of widths and roses, so this one is of the rest: strokes that are joined, lobes in
+arches, scallops in several strokes, Mirror, the crane and the saved picture. Points and "the window" are as
+above. Each bug was seen on the page, in Chromium.
+
+### Bugs, worst first
+
+**1. A stroke that starts at the end of a transom can erase it, and leave an arch that nobody drew.**
+- Input: draw the window, and a transom from (110, 560) to (530, 560). Then draw a pointed head on it in two
+  halves: a curve from (110, 560) up to (215, 378), and one from there down to (320, 560).
+- Right: the transom stays, with an arch 210 cm wide standing on it. README.md says that an arch may be drawn
+  "in one stroke or several", and that a line gives a bar. With no transom, the two strokes give that arch.
+- Seen: the first half makes the transom vanish. In its place is a "Drop arch, 4.20 m wide", with its tip at
+  (320, 316), over 100 cm from either stroke. The second half is left as a rib. The note doesn't say that a mark
+  has gone, though Undo is there.
+- Also: with a transom at y = 420, a straight line from (110, 420) to (320, 200) replaces it with an arch
+  375 cm wide. An upright can go the same way. One at x = 320, from y = 420 to the sill, and a rib from its top
+  through (162, 515) to (110, 690), become one circle 258 cm across.
+
+**2. A lancet with an even count of lobes shows one too few.**
+- Input: draw an arch with legs at x = 240 and 400, its foot at y = 700, its springing at 520 and its tip at
+  (320, 200). Press + four times.
+- Right: four lobes. SPEC.md says that an ornament gets exactly its count, and README.md that the lobes are
+  even. Its one exception is for lobes that are too small to see, and these are over a meter across.
+- Seen: the stepper says "4 lobes", but the floor, the stone and the glass show three. The top two lie almost
+  on one circle. The cusp between them is about 1 cm deep, in stone that's 8 cm wide, and the other two cusps
+  are 34 cm deep.
+- Also: it's worse the steeper the arch is. If the head is 1.2 times as high as it's wide, the cusps are 27, 4
+  and 27 cm deep, and even in an equilateral arch they're 22, 8 and 22. Six lobes go the same way.
+
+**3. A scallop is dropped from the count if the rest of the ring is drawn in one stroke.**
+- Input: draw a circle of radius 200 at (320, 400). Of a ring of 14 even scallops, draw one, lift the pen, and
+  draw the other 13, stopping where the first began.
+- Right: 14 lobes. README.md says that scallops may be drawn "a few at a time", and that only a whole ring
+  starts the count again. Drawing the 13 first, and then the one, does give 14.
+- Seen: "13 scallops counted", and 13 lobes. It's one short for every ring of 13 to 24 that's drawn so, in
+  circles of radius 100, 200 and 280.
+
+### For the owner to decide
+
+- **A double rim becomes a crescent.** Draw circles of radius 280 and 250, both at (320, 400). The inner one
+  grows to 265 and drops 15 cm, to touch at the bottom. README.md says both that close marks touch and that a
+  nearly centered mark is centered. Which should win? With radii of 200 and 160, they stay concentric.
+- **Repeat leaves behind what's in the chosen circle.** In a circle of radius 280 at (320, 400), draw circles of
+  radius 70 and 30, both at (320, 190), and repeat the larger 16 times. The smaller stays put, so it's 24 cm off
+  center and cuts 7 cm through the larger. README.md says only that it keeps its size.
+- **Two scallops in an arch are often read as a rib.** Trace the two lobes that + would give it, in an
+  equilateral arch or a lancet from 100 to 400 cm wide. That adds a rib across the arch, and no lobes.
+
+### Tried, and sound
+
+- Every run of scallops from rings of 2 to 12, steady and shaky, in circles 100 to 400 cm wide. Every other
+  way to split a ring of 2 to 24 into two strokes, and 3, 5, 7 or 9 scallops in flat and steep arches.
+- **Arch the lights** on 1,500 generated windows. It was never offered and then refused, one press was always
+  enough, and no head left its window.
+- A circle drawn near an arch, a circle, a bar or a rib, in either order. They came to touch, unless the first
+  had been centered out of reach.
+- In each pattern, dragging every mark four ways, and removing each mark and mirroring its twin back.
+- On the page: lifting the pen off the floor, changing or replacing the design while the crane works, and
+  saving the picture while it's zoomed, half built, being sketched or empty. Nothing panicked.
