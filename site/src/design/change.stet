@@ -131,6 +131,15 @@ spec fn Change.loses_no_opening_of(self, before: Design) -> Bool {
   }
 }
 
+// A bar only goes if a new mark runs along it.
+pub spec fn Change.loses_no_bar_of(self, before: Design) -> Bool {
+  every was, mark in before.marks {
+    mark.shape is not :bar(_)
+      or @kept.has(was)
+      or any i in @kept.size..@as_drawn.size { mark.is_followed_by(@as_drawn[i]) }
+  }
+}
+
 pub spec fn Change.keeps_record_of(self, before: Design) -> Bool {
   @keeps_ornaments_of(before) and every i in 0..@kept.size {
     every j in 0..i {

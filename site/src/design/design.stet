@@ -74,6 +74,16 @@ pub spec fn Mark.is_made_from(self, was: Mark) -> Bool {
   identical(@shape.without_legs(), was.shape.without_legs()) and identical(@ornament, was.ornament)
 }
 
+// Whether a shape could take a bar's place. It follows the stroke that the bar was read from, or
+// else the bar is its leg. These are the loosest that the README's limits get.
+pub spec fn Mark.is_followed_by(self, shape: Shape) -> Bool {
+  (@stroke.size > 0 and shape.runs_along(@stroke, 48.0)) or @is_leg_of(shape.without_sill())
+}
+
+pub spec fn Mark.is_leg_of(self, window: Shape) -> Bool {
+  @shape is :bar(bar) and bar.is_upright() and window.runs_along([bar.from, bar.to], 32.0)
+}
+
 // The lobes that are carved in stone, with one arc for each.
 pub fn Mark.foil(self) -> Outline {
   claim @shape is :bar(_) or result.curves.size == @ornament.lobes

@@ -1,7 +1,13 @@
 // Which strokes are joined into one mark, and what becomes of the marks that they start from.
+import math { tau }
+import random { Rng }
+import ../geometry/helpers as ruler { ruled_distance }
 import ../geometry/outline { Outline }
-import ../geometry/point { Point, xy }
+import ../geometry/point { Point, polar, xy }
 import ../geometry/shape { Arch, Bar, Shape }
+import ../sketch/hand { trace_by_hand }
+import ../sketch/stroke
+import ./change { Change }
 import ./design { Design }
 import ./helpers { circle, mullion, steadily, tall_window }
 import ./pen { draw }
@@ -77,4 +83,76 @@ test "a window or a circle that's drawn in several strokes is one mark" {
   quarter = round.outline().length() / 4.0
   halves = [1.0, 3.0].map(start => round.outline().part(start * quarter, (start + 2.0) * quarter))
   expect traced(halves).shapes() is [ring] and is_near(ring, round)
+}
+
+// A level, an upright, a slanted or a curved line, or a whole head, which starts near a point.
+fn line_from(near: Point, edit dice: Rng) -> Outline {
+  from = near + polar(tau * dice.float(), 30.0 * dice.float() * dice.float())
+  size = 40.0 + 380.0 * dice.float() * dice.float()
+  shape: Shape = match dice.below(6) {
+    0 | 1 => line(from, from + polar(tau * F64(dice.below(4)) / 4.0, size))
+    2 => line(from, from + polar(tau * dice.float(), size))
+    3 | 4 => {
+      bow = size * (0.1 + 0.8 * dice.float() * dice.float()) * [-1.0, 1.0][dice.below(2)]
+      line(from, from + polar(tau * dice.float(), size), bow: bow)
+    }
+    else => {
+      (left, spring) = (from.x - size * F64(dice.below(2)), from.y + 60.0 * dice.float())
+      :arch(Arch { left, right: left + size, apex: spring - 0.87 * size, spring, foot: spring })
+    }
+  }
+
+  shape.outline()
+}
+
+fn furthest(points: [Point], shape: Shape) -> F64 {
+  points.map(point => ruled_distance(shape, point)).max() else panic("there's no line")
+}
+
+// Measures by the ruler, with the README's limits. Chalk is rounded to a millimeter.
+fn expect_no_line_lost(before: Design, rough: [Point], change: Change) {
+  made = change.as_drawn[change.at]
+  for was, mark in before.marks {
+    if change.kept.has(was) or mark.shape is not :bar(_) { continue }
+    is_leg = mark.shape is :bar(bar)
+      and bar.is_upright()
+      and made is :arch(arch)
+      and furthest([bar.from, bar.to], made) <= min(32.0, arch.span() / 5.0) + 1e-6
+    if is_leg { continue }
+
+    for drawn in [mark.stroke, rough.list()] {
+      expect furthest(drawn, made) <= (stroke.length(drawn) / 8.0).clamp(13.0, 48.0) + 0.5
+    }
+  }
+}
+
+test "whatever is drawn from the end of a line, a mark that takes its place runs along it" {
+  set_time_limit(3m)
+  var dice = random.new(u64.wrap(each(0..20)))
+  for _ in 0..40 {
+    var design = steadily(if dice.below(2) == 0 { [tall_window].list() } else { [] })
+    var pen = xy(200.0 + 240.0 * dice.float(), 350.0 + 300.0 * dice.float())
+    for _ in 0..4 {
+      rough = trace_by_hand(line_from(pen, edit dice), 3.0 * dice.float(), dice.below(100))
+      pen = rough[(rough.size - 1) * dice.below(2)]
+      change = draw(design, rough) catch _ { continue }
+      expect_no_line_lost(design, rough, change)
+      design = change.design
+    }
+  }
+}
+
+test "a transom and half of a head that spans it don't make an arch, whatever their size" {
+  (span, rise) = (each(40.0, 60.0, 100.0, 210.0, 400.0), each(0.6, 0.87, 1.5))
+  head = Arch {
+    left: 120.0,
+    right: 120.0 + span,
+    apex: 700.0 - rise * span,
+    spring: 700.0,
+    foot: 700.0,
+  }
+
+  sill = line(xy(head.left, 700.0), xy(head.right, 700.0)).outline()
+  half = head.sides()[each(0, 1)]
+  expect traced(each([sill, half], [half, sill])).shapes() is [:bar(_), :bar(_)]
 }

@@ -45,6 +45,9 @@ pub fn draw(design: Design, rough: [Point]) -> Change {
     result.adds_to(design) and result.starts_from(design)
   }
 
+  // No stroke takes away a line that was drawn, unless the mark that replaces it runs along it.
+  claim if succeeds { result.loses_no_bar_of(design) }
+
   // A new opening has a lobe for each scallop that it was drawn with.
   claim if succeeds
       and reading is :figures(figures)

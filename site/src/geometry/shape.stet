@@ -227,6 +227,12 @@ pub fn Shape.gap(self, other: Shape) -> F64 {
   @outline().gap(other.outline())
 }
 
+// Whether its line comes this near to every one of some points.
+pub fn Shape.runs_along(self, points: [Point], within: F64) -> Bool {
+  outline = @outline()
+  points.all(point => outline.distance(point) <= within)
+}
+
 // Whether a point is in the opening, or less than `margin` outside it. A bar has no opening.
 pub fn Shape.holds(self, point: Point, margin: F64 = 0.0) -> Bool {
   match self {
