@@ -109,6 +109,21 @@ stored nothing new is saved, so a reload puts back the design that was saved las
   what isn't listed. So is telling an unchanged pattern, that a window comes back exactly, that one that
   can't be read doesn't cost the others, and what happens when storage is full.
 
+**A stroke never takes away a line that you drew, unless the mark that replaces it runs along that line.**
+Strokes that can't be joined within these limits each stay a mark of their own, if they can be read alone.
+- A stroke is joined to a bar or a rib if they have ends within 48 cm, and together make an arch or a circle.
+  That has to follow every point of both: to within an eighth of a straight stroke's length, or a sixth of
+  a curved one's. It may always stray by 13 cm, and never by over 48. The two also have to cover 55% of its
+  line, apart from its sill. So a line and half of an arch aren't joined, and the line stays a bar.
+- An upright is joined to a head as its leg if both of its ends are within 32 cm of the whole window, and
+  within a fifth of its span. One leg is enough, and the window is given the other.
+- The limits are for the mark as it's recognized. It's then tidied and fitted, as any other is.
+- Proved: a stroke only takes a bar away if a new mark comes within 48 cm of every point of its chalk, or
+  it's an upright with both ends within 32 cm of one. No opening is taken away, as the next rule says.
+- Only tested: the tighter limits above, and that strokes which should be joined are.
+- A sill isn't a mark, even if you drew over it. It goes when a window is drawn round its arch, and moves
+  down when the legs are made longer.
+
 **An ornament gets exactly the lobes that were counted, and the count can be corrected.**
 - Proved: an opening has one lobe for each scallop that was counted unless it has been corrected, and
   then it has the number that was chosen. Scallops change no opening outside its set, and are refused
@@ -313,7 +328,7 @@ Everything is in site/src. Only ui/ and app.stet have vars or views.
 | Folder | What it does |
 |-|-|
 | geometry | Lines, arcs, shapes, foils, and the tracks that copies slide along |
-| sketch | Recognizes a stroke, and counts scallops |
+| sketch | Recognizes a stroke, counts scallops, and tells whether two strokes drew one shape |
 | fitting | Tidies a mark, solves for the sizes at which neighbors touch, keeps sets and rigid bodies in step, and checks the rules |
 | design | The marks, each way to change them, the pattern book, and which earlier windows are listed |
 | masonry | Courses, joints, stones, glass and the crane's movements |

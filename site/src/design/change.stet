@@ -132,9 +132,12 @@ spec fn Change.loses_no_opening_of(self, before: Design) -> Bool {
 }
 
 // A bar only goes if a new mark runs along it.
-pub spec fn Change.loses_no_bar_of(self, before: Design) -> Bool {
+pub spec fn Change.loses_no_bar_of(self, before: Design) -> Bool { @loses_no_bar_but(none, before) }
+
+pub spec fn Change.loses_no_bar_but(self, replaced: Int?, before: Design) -> Bool {
   every was, mark in before.marks {
     mark.shape is not :bar(_)
+      or was == replaced
       or @kept.has(was)
       or any i in @kept.size..@as_drawn.size { mark.is_followed_by(@as_drawn[i]) }
   }

@@ -5,6 +5,7 @@ import ../geometry/helpers as ruler { ruled_distance }
 import ../geometry/outline { Outline }
 import ../geometry/point { Point, polar, xy }
 import ../geometry/shape { Arch, Bar, Shape }
+import ../sketch/fit { fit_straight }
 import ../sketch/hand { trace_by_hand }
 import ../sketch/stroke
 import ./change { Change }
@@ -40,8 +41,9 @@ test "a transom and a slanted bar don't make an arch" {
 test "an upright and a rib don't make a circle" {
   rib = line(xy(320.0, 420.0), xy(110.0, 690.0), bow: -66.4)
   expect rib.outline().distance(xy(162.0, 515.0)) < 1.0
-  design = steadily([tall_window, mullion(320.0, 420.0), rib])
-  expect design.shapes() is [:arch(_), bar, :bar(_)] and is_near(bar, mullion(320.0, 420.0))
+  before = steadily([tall_window, mullion(320.0, 420.0)])
+  expect steadily([rib], on: before).shapes() is [:arch(_), bar, :bar(_)]
+    and is_near(bar, before.marks[1].shape)
 }
 
 test "a window that's drawn in halves on a sill has no stray rib" {
@@ -121,7 +123,8 @@ fn expect_no_line_lost(before: Design, rough: [Point], change: Change) {
     if is_leg { continue }
 
     for drawn in [mark.stroke, rough.list()] {
-      expect furthest(drawn, made) <= (stroke.length(drawn) / 8.0).clamp(13.0, 48.0) + 0.5
+      parts = if fit_straight(drawn) is none { 6.0 } else { 8.0 }
+      expect furthest(drawn, made) <= (stroke.length(drawn) / parts).clamp(13.0, 48.0) + 0.5
     }
   }
 }
@@ -154,5 +157,47 @@ test "a transom and half of a head that spans it don't make an arch, whatever th
 
   sill = line(xy(head.left, 700.0), xy(head.right, 700.0)).outline()
   half = head.sides()[each(0, 1)]
-  expect traced(each([sill, half], [half, sill])).shapes() is [:bar(_), :bar(_)]
+
+  // The smallest half is close to the transom at both ends, so it's fitted onto that and refused.
+  design = traced(each([sill, half], [half, sill])) catch :already_there {
+    expect rise * span < 32.0
+    return
+  }
+
+  expect design.shapes() is [:bar(_), :bar(_)]
+}
+
+test "a chord doesn't close a circle, however much of that is drawn" {
+  (radius, share) = (each(80.0, 200.0), each(0.55, 0.6, 0.65, 0.7))
+  round = circle(320.0, 400.0, radius).outline()
+  arc = round.part((1.0 - share) * round.length() / 2.0, (1.0 + share) * round.length() / 2.0)
+  chord = traced([line(arc.at(0.0), arc.at(arc.length())).outline()])
+  expect (traced([arc], on: chord) catch :unreadable { chord }).shapes()[0] is :bar(_)
+}
+
+test "a head that's drawn roughly in halves is one arch, even if it's round" {
+  (span, rise, seed) = (each(100.0, 210.0, 420.0), each(0.5, 0.87, 1.2), each(0..12))
+  head = Arch {
+    left: 110.0,
+    right: 110.0 + span,
+    apex: 700.0 - rise * span,
+    spring: 700.0,
+    foot: 700.0,
+  }
+
+  var design = Design()
+  for i, half in head.sides() {
+    design = draw(design, trace_by_hand(half, min(7.0, 0.03 * span), 2 * seed + i)).design
+  }
+
+  expect design.shapes() is [:arch(_)]
+}
+
+test "a transom isn't lost as the sill of a head that goes on down its legs" {
+  head = Arch { left: 220.0, right: 420.0, apex: 227.0, spring: 400.0, foot: 440.0 }
+  (bar, over) = (line(xy(220.0, 440.0), xy(420.0, 440.0)), Shape.arch(head).outline())
+  before =
+    steadily(each([bar].list(), [mullion(420.0, 440.0), bar].list(), [tall_window, bar].list()))
+  after = traced([over.part(0.0, 0.7 * over.length())], on: before) catch :unreadable { before }
+  expect after.shapes().any(shape => furthest(bar.outline().points(20.0), shape) < 13.0)
 }

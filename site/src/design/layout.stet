@@ -1,15 +1,17 @@
 // The marks on the floor while new ones are put down, before any is judged or fitted. This is where
 // sills come and go, and where a window is joined to its legs.
 import ../fitting/closeness { come_within, reach }
-import ../geometry/shape { Arch, Shape }
+import ../geometry/shape { Arch, Bar, Shape }
 import ./design { Design, Mark, SoundShape }
 
 // `was` is the mark's position in the design.
 pub data Older { was: Int, mark: Mark }
 
-// `new` has a mark for each of those that were `drawn` on the design.
+// `new` has a mark for each of those that were `drawn` on the design, in place of the bar at
+// `replaced` if there's one.
 pub type Layout {
   pub readonly design: Design,
+  pub readonly replaced: Int?,
   pub readonly older: List<Older>,
   pub readonly drawn: List<Mark> = [],
   pub readonly new: List<Mark> = [],
@@ -29,6 +31,17 @@ pub type Layout {
       or (any old_one in @older { old_one.was == was })
       or (mark.shape is :arch(_) and any window in @new { window.is_made_from(mark) })
   }
+  claim are_bars_kept(@design, @replaced, @older, @new)
+
+// Any other bar that's used up is a leg of one of the `new` marks.
+spec fn are_bars_kept(design: Design, replaced: Int?, older: [Older], new: [Mark]) -> Bool {
+  every was, mark in design.marks {
+    mark.shape is not :bar(_)
+      or was == replaced
+      or (any old_one in older { old_one.was == was })
+      or any window in new { mark.is_leg_of(window.shape.without_sill()) }
+  }
+}
 
 // A new mark is the one that was drawn, or else that was a leg, and this is its window.
 spec fn comes_from(new: Mark, drawn: Mark, design: Design) -> Bool {
@@ -42,10 +55,10 @@ pub fn Layout.of(design: Design, replaced: Int?) -> Layout {
   require design.marks.get(replaced else -1)?.shape is none | some(:bar(_))
   require not design.is_in_set(replaced else -1)
 
-  claim identical(result.design, design) and result.drawn.is_empty()
+  claim identical(result.design, design) and result.replaced == replaced and result.drawn.is_empty()
 
   all = List.filled_by(design.marks.size, was => Older { was, mark: design.marks[was] })
-  Layout { design, older: all.filter(old_one => old_one.was != replaced) }
+  Layout { design, replaced, older: all.filter(old_one => old_one.was != replaced) }
 }
 
 pub fn Layout.shapes(self) -> List<Shape> {
@@ -64,7 +77,7 @@ pub fn Layout.is_on_floor(self) -> Bool {
 
 pub fn Layout.add(edit self, mark: Mark) {
   claim identical(@design, old @design) and identical(@drawn, old @drawn + [mark])
-  claim @older.size <= old @older.size
+  claim @older.size <= old @older.size and @replaced == old @replaced
 
   @drawn.push(mark)
   @new.push(mark)
@@ -74,6 +87,10 @@ pub fn Layout.add(edit self, mark: Mark) {
 
 fn Layout.set_sills(edit self) {
   claim identical(@design, old @design) and identical(@drawn, old @drawn)
+  claim @replaced == old @replaced and @kept() == old @kept()
+  claim every i, mark in old @new {
+    identical(@new[i].shape.without_sill(), mark.shape.without_sill())
+  }
 
   shapes = @shapes()
   @older = @older.map(old_one => Older { ..old_one, mark: silled(old_one.mark, shapes) })
@@ -98,32 +115,39 @@ fn is_framed(shape: Shape, shapes: [Shape]) -> Bool { shapes.any(other => other.
 // Some people draw a window's head and its legs separately, in either order. If the newest mark is
 // one of those, the whole window takes its place, and this returns true.
 fn Layout.join_legs(edit self) -> Bool {
+  proved require @new.size > 0 and are_bars_kept(@design, @replaced, @older, @new[..@new.size - 1])
+
   claim identical(@design, old @design) and identical(@drawn, old @drawn)
+  claim @replaced == old @replaced
 
   newest = @new.last() else return false
   shapes = @shapes()
   loose =
     @older.filter(old_one => not @design.is_in_set(old_one.was)).map(old_one => old_one.mark.shape)
   if newest.shape is :arch(arch) {
-    @new[@new.size - 1] = on_legs(newest, loose, shapes) else return false
-    @older = @older.filter(old_one => not is_used_up(old_one, arch, @design))
+    window = on_legs(newest, loose, shapes) else return false
+    @older = @older.filter(old_one => not is_used_up(old_one, arch, window.shape, @design))
+    @new[@new.size - 1] = window
     return true
   }
 
   for head in copy @older {
     :arch(arch) = head.mark.shape else continue
     if not is_leg(newest.shape, arch) { continue }
-    @new[@new.size - 1] = on_legs(head.mark, loose + [newest.shape], shapes) else continue
-    @older =
-      @older.filter(old_one => old_one.was != head.was and not is_used_up(old_one, arch, @design))
+    window = on_legs(head.mark, loose + [newest.shape], shapes) else continue
+    @older = @older.filter(old_one => old_one.was != head.was and not is_used_up(old_one, arch, window.shape, @design))
+    @new[@new.size - 1] = window
     return true
   }
 
   false
 }
 
-fn is_used_up(old_one: Older, arch: Arch, design: Design) -> Bool {
-  is_leg(old_one.mark.shape, arch) and not design.is_in_set(old_one.was)
+fn is_used_up(old_one: Older, head: Arch, window: Shape, design: Design) -> Bool {
+  claim if result { old_one.mark.is_leg_of(window.without_sill()) }
+
+  (:bar(bar), :arch(arch)) = (old_one.mark.shape, window) else return false
+  hangs_from(bar, head) and is_along(bar, arch) and not design.is_in_set(old_one.was)
 }
 
 // The arch, carried down to the foot of its legs among `bars`, unless it has none or is framed.
@@ -137,12 +161,18 @@ fn on_legs(head: Mark, bars: [Shape], shapes: [Shape]) -> Mark? {
 }
 
 fn is_leg(shape: Shape, arch: Arch) -> Bool {
-  :bar(bar) = shape else return false
-  aside = min((bar.from.x - arch.left).abs(), (bar.from.x - arch.right).abs())
+  shape is :bar(bar) and hangs_from(bar, arch) and is_along(bar, Arch { ..arch, foot: bar.to.y })
+}
+
+fn hangs_from(bar: Bar, arch: Arch) -> Bool {
   bar.is_upright()
-    and aside <= min(reach, 0.2 * arch.span())
     and bar.to.y > arch.foot + reach
     and arch.spring - 2.0 * reach <= bar.from.y <= arch.foot + reach
+}
+
+// Its top counts too, since a small head curves away from an upright that stands above it.
+fn is_along(bar: Bar, window: Arch) -> Bool {
+  Shape.arch(Arch { ..window, has_sill: false }).runs_along([bar.from, bar.to], min(reach, 0.2 * window.span()))
 }
 
 // The design with these marks, of which the new ones are judged as they stand.

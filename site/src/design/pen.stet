@@ -5,11 +5,12 @@ import ../fitting/rules { Proviso, has_same_levels }
 import ../geometry/point { Point, xy }
 import ../geometry/shape { Arch, Bar, Shape }
 import ../sketch/fit { fit_shape, fit_straight }
+import ../sketch/joining { follows, is_mostly_drawn }
 import ../sketch/reading { Figure, host_of, read_stroke }
 import ../sketch/stroke
 import ./change { Change }
 import ./design { Design, Mark, max_marks }
-import ./layout { Layout }
+import ./layout { Layout, silled }
 import ./ornament { Ornament }
 
 pub type Refusal =
@@ -119,6 +120,7 @@ pub fn add_marks(
 ) -> Change {
   claim if succeeds { result.adds_to(design) and result.starts_from(design) }
   claim if succeeds { result.design.marks.size <= result.kept.size + marks.size }
+  claim if succeeds { result.loses_no_bar_but(replaced, design) }
   claim if succeeds and proviso == :same_levels {
     has_same_levels(result.as_drawn, result.design.shapes())
   }
@@ -150,7 +152,7 @@ pub fn add_marks(
   var layout = Layout.of(design, replaced)
   for i, mark in marks {
     invariant identical(layout.design, design) and layout.drawn.size <= i
-    invariant layout.older.size <= design.marks.size
+    invariant layout.older.size <= design.marks.size and layout.replaced == replaced
     invariant layout.new.is_empty() or layout.older.size + layout.new.size <= 60
     invariant every drawn in layout.drawn {
       any given in marks { identical(drawn, given) }
@@ -181,11 +183,12 @@ pub fn add_marks(
 }
 
 // Many people draw an arch or a circle in two halves. If this stroke carries on from one that was
-// read as a bar, and the two make such a shape, that takes the bar's place.
+// read as a bar, and the two drew such a shape, that takes the bar's place.
 fn joined(design: Design, rough: [Point]) -> Change? {
   claim if succeeds and result is some(change) {
     change.adds_to(design)
       and change.starts_from(design)
+      and change.loses_no_bar_of(design)
       and every i in change.kept.size..change.design.marks.size {
         change.design.marks[i].ornament.lobes == 0
       }
@@ -200,7 +203,13 @@ fn joined(design: Design, rough: [Point]) -> Change? {
     whole = end_to_end(mark.stroke, rough) else continue
     shape = fit_shape(stroke.steadied(whole)) else continue
     if shape is :bar(_) { continue }
-    return add_marks(design, [Mark { shape, stroke: kept(whole) }], replaced: at)
+    (made, strokes) = (Mark { shape, stroke: kept(whole) }, [mark.stroke, rough.list()])
+    laid = silled(made, shapes, is_newest: true).shape
+    if not (strokes.all(one => follows(laid, one)) and is_mostly_drawn(shape, strokes)) { continue }
+
+    // If it's given legs too, its sill goes down with them, and may leave the bar behind.
+    change = add_marks(design, [made], replaced: at)
+    if follows(change.as_drawn[change.at], mark.stroke) { return change }
   }
 
   none
