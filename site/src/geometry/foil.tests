@@ -51,3 +51,36 @@ test "a petal's lobes touch it from inside, whichever way it points" {
   expect_lobes_touch(petal, count)
   expect foil(petal, count).corners().size == count - 1
 }
+
+// How far each cusp is from the line that touches the lobes on both sides of it. They're of one
+// size, so that runs the way that their centers do.
+fn cusp_depths(lobes: Outline) -> List<F64> {
+  List.filled_by(lobes.curves.size - 1, i => {
+    [:arc(one), :arc(next)] = lobes.curves[i..i + 2] else panic("a lobe isn't an arc")
+    expect one.radius.is_near(next.radius, 1e-3)
+    outward = (one.center - next.center).unit().turned()
+    heights = [one, next].map(lobe => {
+      points = Outline { curves: [:arc(lobe)] }.points(lobe.radius / 50.0)
+      points.map(point => (point - one.at(1.0)).dot(outward)).max() else never
+    })
+
+    min(heights[0], heights[1])
+  })
+}
+
+fn expect_cusps_show(lobes: Outline) {
+  depths = cusp_depths(lobes)
+  expect depths.all(depth => depth > 0.0 and depths.all(other => 2.0 * depth >= other))
+}
+
+const lancet =
+  Shape.arch(Arch { left: 240.0, right: 400.0, apex: 200.0, spring: 520.0, foot: 700.0 })
+
+test "a lancet with an even count of lobes has a cusp under its tip" {
+  expect_cusps_show(foil(lancet, each(4, 6, 8)))
+}
+
+test "a lancet's three lobes are 39 cm deep, and its five are 30" {
+  (count, deep) = each((3, 39.0), (5, 30.0))
+  expect cusp_depths(foil(lancet, count)).all(depth => depth.is_near(deep, 1.0))
+}
