@@ -84,3 +84,16 @@ test "a lancet's three lobes are 39 cm deep, and its five are 30" {
   (count, deep) = each((3, 39.0), (5, 30.0))
   expect cusp_depths(foil(lancet, count)).all(depth => depth.is_near(deep, 1.0))
 }
+
+test "in any arch or petal, every count of lobes has cusps at least half as deep as the deepest" {
+  set_time_limit(2m)
+  (span, rise) = (each(30.0, 160.0, 640.0), each(0.58, 0.7, 0.866, 1.2, 2.0, 4.0, 8.0, 20.0))
+  arch = Arch { left: 0.0, right: span, apex: 700.0 - rise * span, spring: 700.0, foot: 750.0 }
+  petal = Petal { from: xy(300.0, 300.0), to: xy(300.0, 300.0) + polar(rise, span) }
+  for shape in [Shape.arch(arch), :petal(petal)] {
+    for count in 2..=max_lobes {
+      expect_cusps_show(foil(shape, count))
+      expect_lobes_touch(shape, count)
+    }
+  }
+}
