@@ -142,6 +142,12 @@ Strokes that can't be joined within these limits each stay a mark of their own, 
 - Lobes aren't refused for being too small to see. With 20 in a circle that's 90 cm across, the circle's
   own stone hides them, and only the glass shows the count.
 
+**Every lobe of an arch or a petal is parted from the next by a cusp that's at least half as deep as the
+deepest.** A cusp's depth is from the line that touches the lobes on both sides of it. The lobes are of one
+size and touch their opening. With an even count, the top two face each other under the tip, so in a steep
+lancet they leave its point bare.
+- Only tested: all of this, for 2 to 24 lobes, in arches from the flattest to 20 times as high as wide.
+
 **A set stays a set.** It has exactly its count of marks, at equal angles round its circle's center, and
 alike in size, distance and lobes. Fitting a later mark changes all of it alike, or none of it. Every
 copy keeps the other rules here.

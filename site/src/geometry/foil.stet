@@ -75,7 +75,16 @@ fn lobe_in_arch(arch: Arch, radius: F64, index: Int, count: Int) -> Arc {
 fn center_in_arch(arch: Arch, radius: F64, index: Int, count: Int) -> Point {
   if count == 1 { return xy(arch.axis(), arch.spring) }
   track = arch.grown(-radius).head()
-  track.at(track.length() * F64(index) / F64(count - 1))
+  if count == 2 or count % 2 == 1 {
+    return track.at(track.length() * F64(index) / F64(count - 1))
+  }
+
+  // With no lobe in the tip, the top two face each other across it. They stop as far apart as any
+  // other neighbors, or they'd run into one lobe.
+  (compass, to_axis) = (arch.radius() - radius, arch.radius() - arch.span() / 2.0)
+  climb = compass * min((to_axis + spacing * radius / 2.0) / compass, 1.0).acos()
+  along = climb * F64(min(index, count - 1 - index)) / F64(count / 2 - 1)
+  track.at(if index < count / 2 { along } else { track.length() - along })
 }
 
 // Larger lobes have their centers closer together, so halving finds the size at which they fit.

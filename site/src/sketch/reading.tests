@@ -218,8 +218,8 @@ test "scallops across a petal are counted as an arch's are, whichever way it poi
   found = counted(rough.map(point => point.swung(middle, angle)), up.swung(middle, angle))
   expect found == counted(rough, arch)
 
-  // An even count has a cusp right under the tip, which is often missed in an arch too.
-  if count % 2 == 1 { expect found == (count, true) }
+  // Two lobes stay low in the head, where scallops aren't counted in an arch either.
+  if count > 2 { expect found == (count, true) }
 }
 
 test "any other curve in a petal is a scallop of the circle that it's in" {
