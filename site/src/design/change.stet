@@ -1,4 +1,5 @@
 // What the page is given when a mark is drawn, moved or mirrored. Only this file can make one.
+import ../fitting/centers { keeps_centers }
 import ../fitting/closeness { come_within }
 import ../fitting/rules { Proviso, has_same_levels, is_fair_fitting }
 import ../fitting/sets { MarkSet }
@@ -18,6 +19,7 @@ pub type Change {
   claim 0 <= @at < @design.marks.size
   // Whatever made the change, its marks were fitted by the rules.
   claim is_fair_fitting(@as_drawn, @design.shapes())
+  claim keeps_centers(@as_drawn, @design.shapes(), @kept.size)
 
 // Fits the mark at `first`, or the last `count` marks, which start there.
 pub fn Change.fitting(

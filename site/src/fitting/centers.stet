@@ -1,0 +1,27 @@
+// A rule that limits all fitting: it never parts two circles that share a center.
+import ../geometry/shape { Shape }
+import ./closeness { are_close }
+
+pub fn share_a_center(a: Shape, b: Shape) -> Bool {
+  (a, b) is (:ring(one), :ring(other)) and one.center.distance(other.center) <= 1.0
+}
+
+// Whether the circles that shared a center still do. The marks from `first_new` on were just drawn.
+pub fn keeps_centers(drawn: [Shape], fitted: [Shape], first_new: Int) -> Bool {
+  every i in 0..drawn.size {
+    every j in 0..i {
+      not share_a_center(drawn[i], drawn[j])
+        or share_a_center(fitted[i], fitted[j])
+        or (i >= first_new and is_close_inside_one(drawn, i))
+    }
+  }
+}
+
+// A new circle comes to touch one that it's drawn close inside, so it can't stay on that center.
+fn is_close_inside_one(shapes: [Shape], at: Int) -> Bool {
+  any i in 0..at {
+    share_a_center(shapes[at], shapes[i])
+      and shapes[at].area() < shapes[i].area()
+      and are_close(shapes[at], shapes[i])
+  }
+}
