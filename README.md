@@ -201,8 +201,18 @@ a record is judged as it stands.
   by 96. If no fitting that's tried passes the check, the marks stay as they were drawn.
 - Only tested: that close marks do come to touch. When they can't all touch within these rules, the
   nearest win, the other gaps are left, and no new mark is refused for it.
-- Only tested: that marks which are carried keep their places in the one that's dragged. No check stops the
-  fitting from shifting a circle without its hub.
+- Only tested: that marks which are carried keep their places in the one that's dragged. The fitting may
+  then shift it without those that it doesn't touch, unless they're in its sets or share its center.
+
+**Fitting never parts two circles that share a center,** to within 1 cm. They shift together, or the gap is
+left. So a rose is fitted to a window just as it would be without its hub. You can still drag the inner one
+away. The one exception is a new circle that's drawn within 32 cm inside another on the same center. That
+comes to touch it, so a double rim becomes a crescent, unless the inner circle is drawn first.
+- Proved, by a check on every call: two circles that go into a fitting with their centers within 1 cm come
+  out so, but for that exception. That's for every stroke, mirror copy, press, move and count.
+- Only tested: that they do shift together to close a gap, and that a rose with a hub comes to touch.
+- A count or a set's drag doesn't shift what's in one of its circles to close a gap, so that gap is left.
+  Setting the copies out smaller isn't a fitting, and does leave such a circle off center.
 
 **Fitting never pushes a circle through another mark, or hops a line over it.** A circle and another mark
 cross if either line cuts more than 1 cm through the other. Where you draw them crossing, a slight overlap

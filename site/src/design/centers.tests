@@ -110,7 +110,7 @@ test "any rose with a hub comes to touch both sides of a window's head, wherever
   set_time_limit(3m)
   ringed = repeated(steadily([rim, hub, circle(320.0, 190.0, 70.0)]), 8)
   large = each(ringed, wheel(12), with_petals_of(3, wheel(8)), Pattern.rose.design())
-  rose = steadily([tall_window], on: give_width(large, 0, each(200, 248)).design)
+  rose = steadily([tall_window], on: give_width(large, 0, each(210, 248)).design)
   (window, start) = (rose.marks[rose.marks.size - 1].shape, rose.marks[0].shape)
 
   // This is how far up it would just fit.

@@ -32,6 +32,7 @@ pub fn Change.fitting(
   proviso: Proviso? = none,
 ) -> Change {
   require 0 <= first < first + count <= drawn.marks.size
+  proved require kept.size == (if carried.is_empty() { first } else { drawn.marks.size })
 
   claim result.at == first + count - 1 and result.design.marks.size == drawn.marks.size
   claim result.as_drawn.size == drawn.marks.size and result.kept == kept

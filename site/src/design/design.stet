@@ -1,5 +1,6 @@
 // A design is the marks on the floor. Only this file can change one.
 import json { Json }
+import ../fitting/centers { keeps_centers }
 import ../fitting/closeness {
   Apartness, are_close, come_within, keeps_apart, no_nearer_without_sills, were_apart,
 }
@@ -8,7 +9,7 @@ import ../fitting/sets {
   MarkSet, all_stay_whole, are_regular, are_separate, is_renumbered, regular_without_sills,
   set_with, sets_keeping,
 }
-import ../fitting/settle { settle }
+import ../fitting/settle { first_new, settle }
 import ../fitting/together { Fit, settle_set }
 import ../geometry/foil { LobeCount, foil }
 import ../geometry/outline { Outline }
@@ -255,6 +256,7 @@ pub fn Design.fitted(
 
   claim result.marks.size == @marks.size and identical(result.sets, @sets)
   claim is_fair_fitting(@shapes(), result.shapes())
+  claim keeps_centers(@shapes(), result.shapes(), first_new(@marks.size, newest, carried))
   claim if proviso == :same_levels { has_same_levels(@shapes(), result.shapes()) }
   claim every i in 0..@marks.size { identical(result.marks[i].ornament, @marks[i].ornament) }
   claim every i in 0..@marks.size {
@@ -290,6 +292,7 @@ pub fn Design.fitted(
 pub fn Design.fitted_together(self, set: MarkSet, fit: Fit) -> Design {
   claim result.marks.size == @marks.size and identical(result.sets, @sets)
   claim is_fair_fitting(@shapes(), result.shapes())
+  claim keeps_centers(@shapes(), result.shapes(), @marks.size)
   claim every i in 0..@marks.size { identical(result.marks[i].ornament, @marks[i].ornament) }
   claim every i in 0..@marks.size {
     every j in 0..i { result.were_apart(i, j) == @were_apart(i, j) }

@@ -8,7 +8,7 @@ import ../geometry/point { Point, xy }
 import ../geometry/shape { Arch, Bar, Ring, Shape }
 import ../sketch/hand { trace_by_hand }
 import ./copies { Count }
-import ./design { Design }
+import ./design { Design, Mark }
 import ./edits { mirror_mark, move_mark }
 import ./lights { arch_the_lights }
 import ./pen { draw }
@@ -116,6 +116,11 @@ pub fn steadily(shapes: [Shape], on: Design = Design()) -> Design {
   var design = on
   for shape in shapes { design = draw(design, shape.outline().points(6.0)).design }
   design
+}
+
+// The shapes just as they are, with no stroke to read and no fitting.
+pub fn exactly(shapes: [Shape]) -> Design {
+  Design().redrawn(shapes.map(shape => Mark { shape })) else panic("they're all new")
 }
 
 pub fn deepest_overlap(shapes: [Shape]) -> F64 {

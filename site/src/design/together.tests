@@ -4,7 +4,7 @@ import ../geometry/point { xy }
 import ../geometry/shape { Arch, Bar, Shape }
 import ./design { Design }
 import ./helpers {
-  circle, deepest_overlap, expect_sets, hub, repeated, rim, rings, rose_center, spoke, steadily,
+  circle, deepest_overlap, exactly, expect_sets, hub, repeated, rim, rose_center, spoke, steadily,
 }
 
 fn dots(design: Design) -> Int { touch_points(design.shapes()).size }
@@ -34,10 +34,14 @@ test "if growing would push one copy through another mark, they all leave the ga
   expect radius(eight, 2).is_near(70.0, 0.5) and deepest_overlap(eight.shapes()) < 1.0
 }
 
-test "every spoke touches a hub that an earlier fitting left off center" {
+test "every spoke touches its hub, even one that was saved a little off center" {
   short = Shape.bar(Bar { from: xy(320.0, 315.0), to: xy(320.0, 130.0) })
-  wheel = steadily(each([rim, short, hub], [rim, hub, short]))
-  expect rings(wheel.shapes())[1].center.distance(wheel.marks[0].shape.middle()) > 0.1
+  wheel = each(
+    steadily([rim, short, hub]),
+    steadily([rim, hub, short]),
+    exactly([rim, circle(320.0, 399.5, 84.5), short]),
+    exactly([rim, circle(320.0, 392.5, 77.5), short]),
+  )
   count = each(3, 12, 24)
   design = repeated(wheel, count, at: wheel.shapes().find_where(shape => shape is :bar(_)))
   expect dots(design) == 2 * count

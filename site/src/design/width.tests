@@ -4,8 +4,8 @@ import ../geometry/point { Point, xy }
 import ../geometry/shape { Arch, Bar }
 import ./design { Mark }
 import ./helpers {
-  circle, expect_sets, hub, repeated, rim, rings, rose_center, spoke, steadily, tall_window, wheel,
-  with_petals_of,
+  circle, exactly, expect_sets, hub, repeated, rim, rings, rose_center, spoke, steadily,
+  tall_window, wheel, with_petals_of,
 }
 import ./pen { draw }
 
@@ -14,11 +14,6 @@ fn given(design: Design, at: Int, width: Width) -> Design {
   expect after.marks[at].shape is :ring(ring) and 2.0 * ring.radius == F64(width)
   expect_sets(after)
   after
-}
-
-// The shapes just as they are, with no stroke to read and no fitting.
-fn exactly(shapes: [Shape]) -> Design {
-  Design().redrawn(shapes.map(shape => Mark { shape })) else panic("they're all new")
 }
 
 test "only a circle that's in no set has a width" {

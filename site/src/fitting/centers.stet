@@ -1,6 +1,7 @@
 // A rule that limits all fitting: it never parts two circles that share a center.
 import ../geometry/shape { Shape }
 import ./closeness { are_close }
+import ./tie { Tie }
 
 pub fn share_a_center(a: Shape, b: Shape) -> Bool {
   (a, b) is (:ring(one), :ring(other)) and one.center.distance(other.center) <= 1.0
@@ -15,6 +16,21 @@ pub fn keeps_centers(drawn: [Shape], fitted: [Shape], first_new: Int) -> Bool {
         or (i >= first_new and is_close_inside_one(drawn, i))
     }
   }
+}
+
+// The ties that keep them so.
+pub fn shared_centers(shapes: [Shape], first_new: Int) -> List<Tie> {
+  var found = List<Tie>()
+  for i, shape in shapes {
+    if i >= first_new and is_close_inside_one(shapes, i) { continue }
+    for j in 0..i {
+      if not share_a_center(shape, shapes[j]) { continue }
+      (hub, rim) = if shape.area() < shapes[j].area() { (i, j) } else { (j, i) }
+      found.push(:centered(hub, rim, shapes[hub].middle() - shapes[rim].middle()))
+    }
+  }
+
+  found
 }
 
 // A new circle comes to touch one that it's drawn close inside, so it can't stay on that center.

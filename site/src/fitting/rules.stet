@@ -1,5 +1,6 @@
 // All that a fitting has to keep to, and a way to solve ties that does.
 import ../geometry/shape { Shape }
+import ./centers { keeps_centers }
 import ./closeness { Apartness, come_within, is_allowed, keeps_apart }
 import ./contacts { contacts }
 import ./crossing { adds_no_crossing, are_pushed_through, cross_no_further, have_hopped }
@@ -12,8 +13,8 @@ import ./tie { Tie }
 // One more rule, for a second try at a change whose first fitting broke it.
 pub type Proviso = same_levels | nothing_hidden
 
-// `drawn` has the marks as they were before the fitting.
-pub data Rules { drawn: List<Shape>, apart: Apartness, proviso: Proviso?, sets: List<MarkSet> }
+// `drawn` has the marks as they were before the fitting, and those from `first_new` on are new.
+pub data Rules { drawn: List<Shape>, first_new: Int, apart: Apartness, proviso: Proviso?, sets: List<MarkSet> }
 
 pub data Solution { ties: List<Tie>, shapes: List<Shape> }
 
@@ -48,12 +49,13 @@ pub fn stays_on_floor(before: [Shape], after: [Shape]) -> Bool {
 
 pub fn Rules.allow(self, shapes: [Shape]) -> Bool {
   claim if result {
-    is_fair_fitting(@drawn, shapes) and are_regular(@sets, shapes)
+    is_fair_fitting(@drawn, shapes) and are_regular(@sets, shapes) and keeps_centers(@drawn, shapes, @first_new)
   }
 
   is_allowed(@drawn, shapes)
     and keeps_apart(@apart, shapes)
     and adds_no_crossing(@drawn, shapes)
+    and keeps_centers(@drawn, shapes, @first_new)
     and stays_on_floor(@drawn, shapes)
     and are_regular(@sets, shapes)
     and match @proviso {

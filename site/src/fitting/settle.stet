@@ -1,6 +1,7 @@
 // Fits new marks in among their neighbors. The tidier and the solver only propose, and nothing that
 // they propose is used unless the rules allow it.
 import ../geometry/shape { Shape }
+import ./centers { keeps_centers, shared_centers }
 import ./closeness { Apartness, bar_width, is_allowed, keeps_apart, max_shift, reach }
 import ./contacts { contacts, symmetries }
 import ./linkage { Body, Linkage }
@@ -39,6 +40,7 @@ pub fn settle(
   // Nor were they apart when they were drawn, however they've drifted since.
   claim if keeps_apart(apart, drawn) { keeps_apart(apart, result) }
 
+  claim keeps_centers(drawn, result, first_new(drawn.size, newest, carried))
   claim if are_regular(sets, drawn) { are_regular(sets, result) }
   claim if proviso == :same_levels { has_same_levels(drawn, result) }
 
@@ -50,13 +52,18 @@ pub fn settle(
 
   // A fitting may break a rule on its way to a good end, so at first only its end is judged. If
   // that won't do, it's done again with each step held to the rules.
-  rules = Rules { drawn, apart, proviso, sets }
+  rules = Rules { drawn, first_new: first_new(drawn.size, newest, carried), apart, proviso, sets }
   body = if is_rigid { some(Body { circle: newest, marks: carried }) } else { none }
   linkage = Linkage { sets, body }
   free = fitted_in_turn(drawn, newest, count, carried, linkage, none)
   if rules.allow(free) { return free }
   careful = fitted_in_turn(drawn, newest, count, carried, linkage, rules)
   if rules.allow(careful) { careful } else { drawn.list() }
+}
+
+// Where the marks that were just drawn begin. One that's dropped isn't new.
+pub fn first_new(size: Int, newest: Int, carried: [Int]) -> Int {
+  if carried.is_empty() { newest } else { size }
 }
 
 fn fitted_in_turn(
@@ -92,7 +99,8 @@ fn best_fitting(
   var best: Fitting? = none
   for start in tidier_floors(drawn, present, newest, carried, keeps_shape) + [drawn.list()] {
     if not is_allowed(drawn, start) { continue }
-    fitting = close_gaps(drawn, start, present, newest, linkage, rules)
+    centers = shared_centers(start[..present], first_new(drawn.size, newest, carried))
+    fitting = close_gaps(drawn, start, present, newest, centers, linkage, rules)
     if rules is some(strict) and not strict.allow(fitting.shapes) { continue }
     if fitting.touch_count > (best?.touch_count else -1) { best = fitting }
   }
@@ -130,11 +138,14 @@ fn close_gaps(
   start: [Shape],
   present: Int,
   newest: Int,
+  centers: [Tie],
   linkage: Linkage,
   rules: read Rules?,
 ) -> Fitting {
+  // Two rings that stay on one center could only touch by becoming one.
   found = linkage.worth_solving(contacts(start[..present]))
-  var held = linkage.worth_solving(symmetries(start[..present]))
+    .filter(tie => not centers.any(pair => pair.marks() == tie.marks()))
+  var held = linkage.worth_solving(symmetries(start[..present]) + centers)
     + found.filter(tie => tie.miss(start) < exact)
   var shapes = start.list()
 

@@ -7,6 +7,9 @@ const max_rounds = 16
 const longest_step = 20.0
 const older_freedom = 0.03
 
+// A hub goes wherever its rim does, and doesn't hold that back.
+const hub_freedom = 100.0
+
 // Ties often repeat each other, and without a little slack their equations couldn't be solved.
 const slack = 1e-8
 
@@ -43,10 +46,12 @@ pub fn solve(
     Goal { tie, misses: tie.misses(start).map(miss => if is_kept { miss } else { 0.0 }) }
   })
 
+  hubs = ties.filter_map(tie => if tie is :centered(hub, _, _) { hub } else { none })
   var shapes = start.list()
   for _ in 0..max_rounds {
     if goals.all(goal => goal.is_met(shapes)) { return shapes }
-    equations = goals.flat_map(goal => equations_of(goal, shapes, newest, pins_rings, linkage))
+    equations =
+      goals.flat_map(goal => equations_of(goal, shapes, newest, hubs, pins_rings, linkage))
 
     // The spokes that meet at a rose's center give many more equations than they have measures.
     is_rose = has_sets or equations.size > max(100, 5 * shapes.size)
@@ -81,6 +86,7 @@ fn equations_of(
   goal: Goal,
   shapes: [Shape],
   newest: Int,
+  hubs: [Int],
   pins_rings: Bool,
   linkage: Linkage,
 ) -> List<Equation> {
@@ -89,11 +95,13 @@ fn equations_of(
   var equations = goal.errors(shapes).map(miss => Equation { miss, first, second })
   var trial = shapes.list()
   for mark in Set.of(linkage.leaders(first) + linkage.leaders(second)) {
-    if pins_rings and mark != newest and shapes[mark] is :ring(_) { continue }
+    is_pinned = pins_rings and mark != newest and shapes[mark] is :ring(_)
     free = if mark == newest { 1.0 } else { older_freedom }
     own = linkage.freedoms(shapes, mark, mark == newest)?.map(share => share * free)
-    for measure, freedom in own else freedoms(shapes[mark], mark == newest) {
-      if freedom == 0.0 { continue }
+    for measure, usual in own else freedoms(shapes[mark], mark == newest) {
+      is_hub_center = measure < 2 and hubs.has(mark)
+      if usual == 0.0 or (is_pinned and not is_hub_center) { continue }
+      freedom = if is_hub_center { hub_freedom } else { usual }
       trial[mark] = nudged(shapes[mark], measure, 1e-5)
       misses = if is_linked {
         goal.errors(linkage.followed(shapes, copy trial))

@@ -14,6 +14,8 @@ pub type Tie =
   | springs(rib: Int, upright: Int)
   // Each is the other's mirror image. A mark that's on the axis is its own.
   | mirrors(mark: Int, other: Int, axis: F64)
+  // A ring keeps its place on a larger one's center, which may be a hair off.
+  | centered(hub: Int, rim: Int, offset: Point)
 
 // A tie holds if it misses by less than this, which is far too little to see.
 pub const exact = 0.01
@@ -22,6 +24,7 @@ pub fn Tie.marks(self) -> (Int, Int) {
   match self {
     :tangent(a, b, _) | :lands(a, b, _) | :meets(a, b, _, _) | :mirrors(a, b, _) => (a, b)
     :springs(rib, upright) => (rib, upright)
+    :centered(hub, rim, _) => (hub, rim)
   }
 }
 
@@ -48,6 +51,10 @@ pub fn Tie.misses(self, shapes: [Shape]) -> List<F64> {
       (mine, theirs) = (mark.mirrored(axis).measures(), other.measures())
       List.filled_by(mine.size, i => mine[i] - theirs[i])
     }
+    :centered(_, _, offset) => {
+      drift = mark.middle() - other.middle() - offset
+      [drift.x, drift.y]
+    }
   }
 }
 
@@ -59,7 +66,7 @@ pub fn Tie.place(self, shapes: [Shape]) -> Point? {
     :tangent(ring, other, side) =>
       shapes[other].sides()[side].nearest(shapes[ring].bounds().middle())
     :lands(mark, _, end) | :meets(mark, _, end, _) => ends(shapes[mark])[end]
-    :springs(_, _) | :mirrors(_, _, _) => none
+    :springs(_, _) | :mirrors(_, _, _) | :centered(_, _, _) => none
   }
 }
 

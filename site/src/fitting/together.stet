@@ -1,5 +1,6 @@
 // Fits the copies in a set together, so that they all make a touch alike or all leave the gap.
 import ../geometry/shape { Shape }
+import ./centers { keeps_centers, shared_centers }
 import ./closeness { Apartness, keeps_apart }
 import ./contacts { contacts }
 import ./linkage { Linkage }
@@ -24,12 +25,13 @@ pub fn settle_set(
   fit: Fit,
 ) -> List<Shape> {
   claim is_fair_fitting(drawn, result)
+  claim keeps_centers(drawn, result, drawn.size)
   claim if keeps_apart(apart, drawn) { keeps_apart(apart, result) }
   claim if are_regular(sets, drawn) { are_regular(sets, result) }
   claim every i in 0..drawn.size { identical(result[i], drawn[i]) or result[i].is_sound() }
 
   if fit == :as_it_is { return drawn.list() }
-  rules = Rules { drawn, apart, proviso: :nothing_hidden, sets }
+  rules = Rules { drawn, first_new: drawn.size, apart, proviso: :nothing_hidden, sets }
   linkage = Linkage {
     sets: if sets.has(set) { sets } else { sets + [set] },
     turning: if fit == :turning { 1.0 } else { 0.0 },
@@ -51,6 +53,10 @@ fn with_gaps_closed(set: MarkSet, rules: Rules, linkage: Linkage) -> List<Shape>
       and (linkage.is_hub(drawn, a) or linkage.is_hub(drawn, b))
       and not set.members.any(at => tie.involves(at))
   })
+
+  // A hub that's a hair off its rim's center is left free to come onto it.
+  centers = shared_centers(drawn, rules.first_new)
+  held.append(centers.filter(tie => not linkage.is_hub(drawn, tie.marks().0) or linkage.is_hub(drawn, tie.marks().1)))
 
   for tie in found.filter(tie => tie.involves(first)).sorted_by(tie => tie.miss(drawn)) {
     ties = held + (for_every_copy(tie, found, set, drawn) else continue)
