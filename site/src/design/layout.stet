@@ -135,7 +135,9 @@ fn Layout.join_legs(edit self) -> Bool {
     :arch(arch) = head.mark.shape else continue
     if not is_leg(newest.shape, arch) { continue }
     window = on_legs(head.mark, loose + [newest.shape], shapes) else continue
-    @older = @older.filter(old_one => old_one.was != head.was and not is_used_up(old_one, arch, window.shape, @design))
+    @older = @older.filter(
+      old_one => old_one.was != head.was and not is_used_up(old_one, arch, window.shape, @design)
+    )
     @new[@new.size - 1] = window
     return true
   }
@@ -172,7 +174,8 @@ fn hangs_from(bar: Bar, arch: Arch) -> Bool {
 
 // Its top counts too, since a small head curves away from an upright that stands above it.
 fn is_along(bar: Bar, window: Arch) -> Bool {
-  Shape.arch(Arch { ..window, has_sill: false }).runs_along([bar.from, bar.to], min(reach, 0.2 * window.span()))
+  Shape.arch(Arch { ..window, has_sill: false })
+    .runs_along([bar.from, bar.to], min(reach, 0.2 * window.span()))
 }
 
 // The design with these marks, of which the new ones are judged as they stand.

@@ -1,4 +1,5 @@
 // Gives a circle a width. All that it would carry grows or shrinks with it.
+import ../fitting/alike { keeps_alike }
 import ../fitting/contacts { contacts }
 import ../fitting/linkage { Body, Linkage }
 import ../fitting/solver { solve }
@@ -38,6 +39,9 @@ pub fn give_width(design: Design, at: Int, width: Width) -> Change {
 
   // Every rule for a move holds too, and so no count of lobes has changed.
   claim if succeeds and not is_same { is_drop(result, design, at, resized(design, at, width)) }
+
+  // If it's a hub, the circles that stood alike round it still do.
+  claim if succeeds and not is_same { keeps_alike(result.as_drawn, result.design.shapes(), at) }
 
   if width_of(design, at) == width { return Change.unfitted(design, design.positions(), at) }
   :ring(ring) = design.marks[at].shape else never

@@ -14,7 +14,13 @@ import ./tie { Tie }
 pub type Proviso = same_levels | nothing_hidden
 
 // `drawn` has the marks as they were before the fitting, and those from `first_new` on are new.
-pub data Rules { drawn: List<Shape>, first_new: Int, apart: Apartness, proviso: Proviso?, sets: List<MarkSet> }
+pub data Rules {
+  drawn: List<Shape>,
+  first_new: Int,
+  apart: Apartness,
+  proviso: Proviso?,
+  sets: List<MarkSet>,
+}
 
 pub data Solution { ties: List<Tie>, shapes: List<Shape> }
 
@@ -49,7 +55,9 @@ pub fn stays_on_floor(before: [Shape], after: [Shape]) -> Bool {
 
 pub fn Rules.allow(self, shapes: [Shape]) -> Bool {
   claim if result {
-    is_fair_fitting(@drawn, shapes) and are_regular(@sets, shapes) and keeps_centers(@drawn, shapes, @first_new)
+    is_fair_fitting(@drawn, shapes)
+      and are_regular(@sets, shapes)
+      and keeps_centers(@drawn, shapes, @first_new)
   }
 
   is_allowed(@drawn, shapes)

@@ -56,7 +56,11 @@ fn with_gaps_closed(set: MarkSet, rules: Rules, linkage: Linkage) -> List<Shape>
 
   // A hub that's a hair off its rim's center is left free to come onto it.
   centers = shared_centers(drawn, rules.first_new)
-  held.append(centers.filter(tie => not linkage.is_hub(drawn, tie.marks().0) or linkage.is_hub(drawn, tie.marks().1)))
+  held.append(
+    centers.filter(
+      tie => not linkage.is_hub(drawn, tie.marks().0) or linkage.is_hub(drawn, tie.marks().1)
+    )
+  )
 
   for tie in found.filter(tie => tie.involves(first)).sorted_by(tie => tie.miss(drawn)) {
     ties = held + (for_every_copy(tie, found, set, drawn) else continue)
