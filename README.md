@@ -42,8 +42,8 @@ nearest centimeter. Type a whole number from 24 to 640, and press Enter or leave
   in it, but it keeps that width.
 - It's one step to undo. The number that the box already shows changes nothing.
 - Any other entry is refused, and so is a width that can't be carved: if a mark would be too small, lie
-  along another or be off the floor, or two that were drawn apart would touch. The note says why, and the
-  box shows the true width again.
+  along another or be off the floor, if two that were drawn apart would touch, or if a hub would leave its
+  petals no room. The note says why, and the box shows the true width again.
 
 ### Roses
 
@@ -175,8 +175,12 @@ keeps its proportions and its lobes.
   would show an error in place of a reason.
 - Proved: every opening keeps its lobes, and every set keeps its marks. Entering the width that's shown
   changes nothing.
-- Only tested: reading the number, that the circle grows about its center, that a hub stays on its rose's
-  center, that the chalk goes along, and that what touched inside still touches.
+- Proved, by a check on every call: if it's a hub, two circles in its rim that went into the fitting as wide
+  as each other, and as far from the rim's center, come out so, each to within 2 cm. They needn't be a set.
+  A hub that's within 1 cm of that center stays so, by the rule for shared centers below.
+- Only tested: reading the number, that the circle grows about its center, that the chalk goes along, and
+  that what touched inside still touches. So is telling that a circle is a hub, that circles and spokes
+  come to it when they can, and that a width which leaves petals no room is refused.
 - Marks outside the circle aren't held still. The fitting may shift and resize them, even one that was
   given a width before.
 
@@ -328,8 +332,11 @@ And about widths:
 
 - Marks in a circle keep their record, so a width is refused if it would bring two that were drawn apart
   within 13 cm. A rose of twelve spokes, with a hub a quarter of its width, goes down to about 202 cm.
-- A hub stays on its rose's center. The set comes to it if it can, and otherwise the gap or the overlap is
-  left, as it is with spokes that have petals.
+- A hub is a circle on a larger one's center, and it stays there. A set, or circles that stand alike round
+  it, all come to it if they can, and otherwise the gap or the overlap is left.
+- Spokes follow a hub whose line ends within 32 cm of their inner ends, and within three fifths of its radius.
+  Those with petals do the same, and the petals stay where they are. A hub is refused a width that would
+  bring it within 20 cm of their springing, or past it.
 - A circle that grows may cross its neighbors, or the edge of the floor, as one that's drawn may.
 - A width isn't a lock. A later stroke or move may resize the circle, as it may any other.
 - A touch may be up to 0.01 cm out, and growing widens that. It's closed again unless a mark would have to

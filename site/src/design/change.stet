@@ -1,4 +1,5 @@
 // What the page is given when a mark is drawn, moved or mirrored. Only this file can make one.
+import ../fitting/alike { keeps_alike }
 import ../fitting/centers { keeps_centers }
 import ../fitting/closeness { come_within }
 import ../fitting/rules { Proviso, has_same_levels, is_fair_fitting }
@@ -37,6 +38,7 @@ pub fn Change.fitting(
   claim result.at == first + count - 1 and result.design.marks.size == drawn.marks.size
   claim result.as_drawn.size == drawn.marks.size and result.kept == kept
   claim identical(result.design.sets, drawn.sets)
+  claim if is_rigid { keeps_alike(result.as_drawn, result.design.shapes(), first) }
   claim if proviso == :same_levels { has_same_levels(result.as_drawn, result.design.shapes()) }
   claim every i, mark in drawn.marks {
     identical(result.as_drawn[i], mark.shape)

@@ -1,5 +1,6 @@
 // A design is the marks on the floor. Only this file can change one.
 import json { Json }
+import ../fitting/alike { keeps_alike }
 import ../fitting/centers { keeps_centers }
 import ../fitting/closeness {
   Apartness, are_close, come_within, keeps_apart, no_nearer_without_sills, were_apart,
@@ -257,6 +258,7 @@ pub fn Design.fitted(
   claim result.marks.size == @marks.size and identical(result.sets, @sets)
   claim is_fair_fitting(@shapes(), result.shapes())
   claim keeps_centers(@shapes(), result.shapes(), first_new(@marks.size, newest, carried))
+  claim if is_rigid { keeps_alike(@shapes(), result.shapes(), newest) }
   claim if proviso == :same_levels { has_same_levels(@shapes(), result.shapes()) }
   claim every i in 0..@marks.size { identical(result.marks[i].ornament, @marks[i].ornament) }
   claim every i in 0..@marks.size {

@@ -1,4 +1,5 @@
 // Changes to a design that aren't strokes of the pen. They're fitted just as strokes are.
+import ../fitting/alike { keeps_alike }
 import ../fitting/closeness { come_within }
 import ../fitting/contacts { axis_of }
 import ../fitting/hiding { hides_no_mark, retraces }
@@ -125,6 +126,7 @@ pub fn put_down(design: Design, at: Int, marks: [Mark], is_rigid: Bool = false) 
   proved require every i, mark in design.marks { marks[i].ornament.has_count_of(mark.ornament) }
 
   claim if succeeds { is_drop(result, design, at, marks.map(mark => mark.shape)) }
+  claim if succeeds and is_rigid { keeps_alike(result.as_drawn, result.design.shapes(), at) }
 
   (shapes, places) = (design.shapes(), marks.map(mark => mark.shape))
   carried = carried_with(design, at)

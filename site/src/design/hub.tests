@@ -10,6 +10,7 @@ import ./helpers {
   circle, deepest_overlap, exactly, expect_sets, rim, rings, rose_center, wheel, with_petals_of,
 }
 import ./patterns { Pattern }
+import ./pen { Refusal }
 import ./width { Width, give_width }
 
 // The rim and the hub come first, and then the circles round it.
@@ -48,7 +49,11 @@ test "spokes with petals follow their hub, and keep their petals and lobes" {
 }
 
 test "a hub is refused a width that would leave its petals no room" {
-  expect give_width(with_petals_of(3, wheel(12)), 1, each(360, 400, 500)) fails _
+  expect give_width(
+    with_petals_of(3, wheel(12)),
+    1,
+    each(360, 400, 500),
+  ) fails Refusal.no_room_for_petals
 }
 
 // So many circles that are no set, between a rim and a hub. If they're `snug`, they touch each
@@ -94,7 +99,7 @@ test "as a hub grows or shrinks, spokes with petals do as plain ones do, until t
   for steps in 1..=20 {
     width = Width.of(140 + step * steps) else return
     if F64(width) / 2.0 > span(first.from, rose_center) - 20.0 {
-      expect give_width(arched, 1, width) fails _
+      expect give_width(arched, 1, width) fails Refusal.no_room_for_petals
       return
     }
 

@@ -27,6 +27,7 @@ pub type Refusal =
   | out_of_its_circle
   | not_a_width
   | too_small
+  | no_room_for_petals
 
 pub fn draw(design: Design, rough: [Point]) -> Change {
   spec reading = read_stroke(rough, design.shapes())

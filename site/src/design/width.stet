@@ -2,9 +2,10 @@
 import ../fitting/alike { keeps_alike }
 import ../fitting/contacts { contacts }
 import ../fitting/linkage { Body, Linkage }
+import ../fitting/sets { is_centered }
 import ../fitting/solver { solve }
 import ../fitting/tie { exact }
-import ../geometry/shape { Ring, Shape }
+import ../geometry/shape { Ring, Shape, least_length }
 import ./change { Change }
 import ./design { Design }
 import ./edits { carried_with, is_carried, is_drop, put_down, redrawn }
@@ -47,6 +48,7 @@ pub fn give_width(design: Design, at: Int, width: Width) -> Change {
   :ring(ring) = design.marks[at].shape else never
   (shapes, share) = (resized(design, at, width), F64(width) / 2.0 / ring.radius)
   if share < 1.0 and not shapes.all(shape => shape.is_sound()) { fail Refusal.too_small }
+  if crowds_petals(design, at, F64(width) / 2.0) { fail Refusal.no_room_for_petals }
   marks = List.filled_by(design.marks.size, i => {
     mark = design.marks[i]
     if not is_carried(design, at, i) { return mark }
@@ -57,6 +59,18 @@ pub fn give_width(design: Design, at: Int, width: Width) -> Change {
   change = put_down(design, at, marks, is_rigid: true)
   if not has_width(change.design, design, at, width) { panic("the fitting resized a rigid body") }
   change
+}
+
+// Whether a circle is a hub that would grow to leave too little of the spokes under some petals.
+fn crowds_petals(design: Design, at: Int, radius: F64) -> Bool {
+  shapes = design.shapes()
+  :ring(hub) = shapes[at] else panic("only a circle has a width")
+  radius > hub.radius and design.sets.any(set => {
+    some(:petal(petal)) = set.petals.first().map(first => shapes[first]) else return false
+    rim = set.ring(shapes)
+    springing = petal.from.distance(rim.center)
+    is_centered(shapes[at], rim) and hub.radius < springing < radius + least_length
+  })
 }
 
 // This measures the marks from the circle's center, and doesn't scale them as the code above does.

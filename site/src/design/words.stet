@@ -141,6 +141,7 @@ pub fn excuse(refusal: Refusal) -> Text {
     :out_of_its_circle => "A set stays in its circle. To take one out, set Repeat to 1."
     :not_a_width => "A width is a whole number from {least_width} to {most_width}."
     :too_small => "At that width, a mark would be too small to carve."
+    :no_room_for_petals => "At that width, the petals would have no room."
     :copy_too_small => "The copies would be too small to carve."
     :copy_hidden => "A copy would lie along another mark."
     :copy_off_the_floor => "A copy would be off the floor, where you couldn't see it."

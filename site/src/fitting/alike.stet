@@ -1,25 +1,36 @@
 // A rule that limits the fitting of a hub that has been given a width: the circles that stood alike
 // round it stay alike, even if they're no set.
-import ../geometry/shape { Ring, Shape }
+import ../geometry/shape { Shape }
 import ./sets { is_centered }
+import ./tie { Tie }
 
 pub fn keeps_alike(drawn: [Shape], fitted: [Shape], hub: Int) -> Bool {
-  rims_round(drawn, hub).all(rim => every i in 0..drawn.size {
-    every j in 0..i {
-      not stand_alike(drawn, i, j, rim) or are_alike(fitted, i, j, rim)
+  every rim in 0..drawn.size {
+    not is_hub_of(drawn[hub], drawn[rim]) or every i in 0..drawn.size {
+      every j in 0..i {
+        not stand_alike(drawn, i, j, rim) or are_alike(fitted, i, j, rim)
+      }
     }
-  })
+  }
 }
 
-// The larger circles that it's the hub of.
-fn rims_round(shapes: [Shape], hub: Int) -> List<Int> {
-  List
-    .filled_by(shapes.size, i => i)
-    .filter(
-      i => shapes[i] is :ring(rim)
-        and shapes[i].area() > shapes[hub].area()
-        and is_centered(shapes[hub], rim)
+// A hub's near misses, in the groups that are closed at once or not at all.
+pub fn alike_gaps(wanted: [Tie], shapes: [Shape], hub: Int) -> List<List<Tie>> {
+  rims = List.filled_by(shapes.size, i => i).filter(i => is_hub_of(shapes[hub], shapes[i]))
+  var groups = List<List<Tie>>()
+  for tie in wanted {
+    other = tie.other_than(hub)
+    alike = groups.find_where(
+      group => rims.any(rim => stand_alike(shapes, group[0].other_than(hub), other, rim))
     )
+    if alike is some(at) { groups[at].push(tie) } else { groups.push([tie]) }
+  }
+
+  groups
+}
+
+fn is_hub_of(hub: Shape, rim: Shape) -> Bool {
+  rim is :ring(ring) and rim.area() > hub.area() and is_centered(hub, ring)
 }
 
 fn stand_alike(shapes: [Shape], i: Int, j: Int, rim: Int) -> Bool {

@@ -31,14 +31,15 @@ fn Linkage.is_within_body(self, tie: Tie) -> Bool {
   @is_in_body(a) and @is_in_body(b) and not (a == b and a == @body?.circle)
 }
 
-// Leaves out each tie within a set and its circle that only repeats one of its first marks' ties,
-// and those within a body.
-pub fn Linkage.worth_solving(self, ties: [Tie]) -> List<Tie> {
+// Leaves out those within a body, and each tie that only repeats one of a set's first marks' ties,
+// within the set, to its circle or to a body that's its hub.
+pub fn Linkage.worth_solving(self, ties: [Tie], shapes: [Shape]) -> List<Tie> {
   ties.filter(
     tie => not @is_within_body(tie) and not @sets.any(set => {
       both = [tie.marks().0, tie.marks().1]
+      hub = if @is_body_hub_of(set, shapes) { @body?.circle } else { none }
       both.any(at => set.has(at))
-        and both.all(at => set.has(at) or at == set.circle)
+        and both.all(at => set.has(at) or at == set.circle or at == hub)
         and not both.any(at => at == set.members[0] or at == set.petals.first())
     })
   )
@@ -54,7 +55,7 @@ pub fn Linkage.leaders(self, mark: Int) -> List<Int> {
 pub fn Linkage.freedoms(self, shapes: [Shape], leader: Int, is_newest: Bool) -> List<F64>? {
   // A hub that can't be resized would only go off center to touch a few of the marks round it.
   if @body is some(body) and (leader == body.circle or @sets.any(set => set.circle == leader)) {
-    if @is_body_a_hub(body, shapes) { return some([]) }
+    if @sets.any(set => @is_body_hub_of(set, shapes)) { return some([]) }
     if leader == body.circle { return [1.0, 1.0, 0.0] }
   }
 
@@ -68,15 +69,19 @@ pub fn Linkage.freedoms(self, shapes: [Shape], leader: Int, is_newest: Bool) -> 
     return none
   }
 
-  // Spokes that have petals only go where their circle takes them.
-  if not own.petals.is_empty() { return some([]) }
+  // Spokes that have petals only go where their circle takes them, but that their inner ends follow
+  // a hub that's given a width.
+  if not own.petals.is_empty() {
+    return if @is_body_hub_of(own, shapes) { [1.0, 1.0] } else { [] }
+  }
+
   if shapes[leader] is :bar(_) { [1.0, 1.0, 1.0, 1.0] } else { none }
 }
 
-fn Linkage.is_body_a_hub(self, body: Body, shapes: [Shape]) -> Bool {
-  @sets.any(
-    set => not body.marks.has(set.circle) and is_centered(shapes[body.circle], set.ring(shapes))
-  )
+fn Linkage.is_body_hub_of(self, set: MarkSet, shapes: [Shape]) -> Bool {
+  @body is some(body)
+    and not body.marks.has(set.circle)
+    and is_centered(shapes[body.circle], set.ring(shapes))
 }
 
 // Earlier fittings may have left a hub a little off center, where its spokes couldn't all touch it.
@@ -100,7 +105,8 @@ pub fn Linkage.followed(self, before: [Shape], take after: List<Shape>) -> List<
     if now == was { continue }
     track = Track.of(was, center)
     turn = turn_between((was.middle() - center).angle(), (now.middle() - center).angle())
-    shapes[first] = track.laid(was, track.extent(now)).swung(center, @turning * turn)
+    turning = if set.petals.is_empty() { @turning } else { 0.0 }
+    shapes[first] = track.laid(was, track.extent(now)).swung(center, turning * turn)
   }
 
   shapes = in_step(@sets, before, shapes)

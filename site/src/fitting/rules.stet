@@ -1,5 +1,6 @@
 // All that a fitting has to keep to, and a way to solve ties that does.
 import ../geometry/shape { Shape }
+import ./alike { keeps_alike }
 import ./centers { keeps_centers }
 import ./closeness { Apartness, come_within, is_allowed, keeps_apart }
 import ./contacts { contacts }
@@ -14,12 +15,14 @@ import ./tie { Tie }
 pub type Proviso = same_levels | nothing_hidden
 
 // `drawn` has the marks as they were before the fitting, and those from `first_new` on are new.
+// The circle at `given_a_width` has just been given one.
 pub data Rules {
   drawn: List<Shape>,
   first_new: Int,
   apart: Apartness,
   proviso: Proviso?,
   sets: List<MarkSet>,
+  given_a_width: Int? = none,
 }
 
 pub data Solution { ties: List<Tie>, shapes: List<Shape> }
@@ -60,12 +63,15 @@ pub fn Rules.allow(self, shapes: [Shape]) -> Bool {
       and keeps_centers(@drawn, shapes, @first_new)
   }
 
+  claim if result and @given_a_width is some(hub) { keeps_alike(@drawn, shapes, hub) }
+
   is_allowed(@drawn, shapes)
     and keeps_apart(@apart, shapes)
     and adds_no_crossing(@drawn, shapes)
     and keeps_centers(@drawn, shapes, @first_new)
     and stays_on_floor(@drawn, shapes)
     and are_regular(@sets, shapes)
+    and (@given_a_width is not some(hub) or keeps_alike(@drawn, shapes, hub))
     and match @proviso {
       some(:same_levels) => has_same_levels(@drawn, shapes)
       some(:nothing_hidden) => hides_no_mark(@drawn, shapes)

@@ -1,6 +1,7 @@
 // Fits new marks in among their neighbors. The tidier and the solver only propose, and nothing that
 // they propose is used unless the rules allow it.
 import ../geometry/shape { Shape }
+import ./alike { alike_gaps, keeps_alike }
 import ./centers { keeps_centers, shared_centers }
 import ./closeness { Apartness, bar_width, is_allowed, keeps_apart, max_shift, reach }
 import ./contacts { contacts, symmetries }
@@ -41,6 +42,7 @@ pub fn settle(
   claim if keeps_apart(apart, drawn) { keeps_apart(apart, result) }
 
   claim keeps_centers(drawn, result, first_new(drawn.size, newest, carried))
+  claim if is_rigid { keeps_alike(drawn, result, newest) }
   claim if are_regular(sets, drawn) { are_regular(sets, result) }
   claim if proviso == :same_levels { has_same_levels(drawn, result) }
 
@@ -52,7 +54,15 @@ pub fn settle(
 
   // A fitting may break a rule on its way to a good end, so at first only its end is judged. If
   // that won't do, it's done again with each step held to the rules.
-  rules = Rules { drawn, first_new: first_new(drawn.size, newest, carried), apart, proviso, sets }
+  rules = Rules {
+    drawn,
+    first_new: first_new(drawn.size, newest, carried),
+    apart,
+    proviso,
+    sets,
+    given_a_width: if is_rigid { newest } else { none },
+  }
+
   body = if is_rigid { some(Body { circle: newest, marks: carried }) } else { none }
   linkage = Linkage { sets, body }
   free = fitted_in_turn(drawn, newest, count, carried, linkage, none)
@@ -143,16 +153,24 @@ fn close_gaps(
   rules: read Rules?,
 ) -> Fitting {
   // Two rings that stay on one center could only touch by becoming one.
-  found = linkage.worth_solving(contacts(start[..present]))
+  found = linkage.worth_solving(contacts(start[..present]), start)
     .filter(tie => not centers.any(pair => pair.marks() == tie.marks()))
-  var held = linkage.worth_solving(symmetries(start[..present]) + centers)
+  var held = linkage.worth_solving(symmetries(start[..present]) + centers, start)
     + found.filter(tie => tie.miss(start) < exact)
   var shapes = start.list()
 
-  wanted = found.filter(tie => tie.involves(newest) and tie.miss(start) >= exact)
-  for attempt, tie in wanted.sorted_by(tie => tie.miss(start)) {
+  wanted = found
+    .filter(tie => tie.involves(newest) and tie.miss(start) >= exact)
+    .sorted_by(tie => tie.miss(start))
+  gaps = if linkage.body is none {
+    wanted.map(tie => [tie].list())
+  } else {
+    alike_gaps(wanted, start, newest)
+  }
+
+  for attempt, ties in gaps {
     if attempt == max_attempts { break }
-    solved = solution(start, copy held + [tie], newest, linkage, rules) else continue
+    solved = solution(start, copy held + ties, newest, linkage, rules) else continue
     if is_allowed(drawn, solved.shapes) {
       held = solved.ties
       shapes = solved.shapes

@@ -30,6 +30,10 @@ pub fn Tie.marks(self) -> (Int, Int) {
 
 pub fn Tie.involves(self, mark: Int) -> Bool { @marks().0 == mark or @marks().1 == mark }
 
+pub fn Tie.other_than(self, mark: Int) -> Int {
+  if @marks().0 == mark { @marks().1 } else { @marks().0 }
+}
+
 // Distances that are all zero when the tie holds.
 pub fn Tie.misses(self, shapes: [Shape]) -> List<F64> {
   (mark, other) = (shapes[@marks().0], shapes[@marks().1])
