@@ -3,19 +3,13 @@ import test_tabs { BrowserTab, css, open_tab, wait }
 import ./design/patterns { Pattern }
 import ./geometry/point { Point, xy }
 import ./helpers {
-  mark_count, open_empty_floor, open_lone_ring, path_commands, path_points, rough_circle,
+  joints, mark_count, open_empty_floor, open_lone_ring, path_commands, path_points, rough_circle,
   rough_scallops, rough_window, sketch,
 }
 import ./masonry/course { Molding, courses_of }
 import ./masonry/joints { joints_of }
 
 with test_tabs
-
-// The middle of each joint that's drawn in the stone.
-fn joints(tab: BrowserTab, molding: Str) -> List<Point> {
-  ends = path_points(tab, ".window .carving-{molding} .joints")
-  List.filled_by(ends.size / 2, i => ends[2 * i].toward(ends[2 * i + 1], 0.5))
-}
 
 test "the stone follows the lines, and has no joint at the tip of the arch or of a cusp" {
   tab = open_empty_floor()

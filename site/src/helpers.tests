@@ -90,6 +90,19 @@ pub fn open_with(shapes: [Shape]) -> BrowserTab {
   tab
 }
 
+// A stroke in long steps cuts its corners, and so makes a circle that's a centimeter narrower.
+pub fn open_steadily(shapes: [Shape]) -> BrowserTab {
+  tab = open_empty_floor()
+  for shape in shapes { sketch(tab, shape.outline().points(12.0)) }
+  tab
+}
+
+pub fn give(tab: BrowserTab, width: Str) {
+  tab.type("Width", width)
+  tab.press("enter")
+  wait(2s)
+}
+
 pub fn repeat(tab: BrowserTab, count: Int) {
   tab.type("Repeat", "{count}")
   wait(2s)
@@ -123,6 +136,12 @@ pub fn lobe_counts(tab: BrowserTab) -> List<Int> {
     tab.type("Chosen mark", tab.texts(css(".inspector > select option"))[at + 1])
     tab.texts(css(".stepper output")).join("").cut(' ').0.to_int() else 0
   })
+}
+
+// The middle of each joint that's drawn in the stone.
+pub fn joints(tab: BrowserTab, molding: Str) -> List<Point> {
+  ends = path_points(tab, ".window .carving-{molding} .joints")
+  List.filled_by(ends.size / 2, i => ends[2 * i].toward(ends[2 * i + 1], 0.5))
 }
 
 pub fn dots(tab: BrowserTab) -> Int { tab.count(css(".touch")) }

@@ -4,24 +4,11 @@ import ./design/helpers as sketches { circle, hub, rim, rose_center, spoke, tall
 import ./geometry/point { Point, xy }
 import ./geometry/shape { Ring, Shape }
 import ./helpers {
-  circles, dots, draw, expect_circles, expect_petals, lines, lobe_counts, mark_count, note,
-  open_empty_floor, open_with, path_points, press, repeat, rough_scallops, sketch, tap, touch,
+  circles, dots, draw, expect_circles, expect_petals, give, lines, lobe_counts, mark_count, note,
+  open_steadily, open_with, path_points, press, repeat, rough_scallops, sketch, tap, touch,
 }
 
 with test_tabs
-
-// A stroke in long steps cuts its corners, and so makes a circle that's a centimeter narrower.
-fn open_steadily(shapes: [Shape]) -> BrowserTab {
-  tab = open_empty_floor()
-  for shape in shapes { sketch(tab, shape.outline().points(12.0)) }
-  tab
-}
-
-fn give(tab: BrowserTab, width: Str) {
-  tab.type("Width", width)
-  tab.press("enter")
-  wait(2s)
-}
 
 fn expect_circle(found: Ring, x: F64, y: F64, radius: F64) {
   expect found.center.distance(xy(x, y)) < 2.0 and found.radius.is_near(radius, 2.0)
