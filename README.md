@@ -136,11 +136,14 @@ Strokes that can't be joined within these limits each stay a mark of their own, 
 - Only tested: finding the scallops in a stroke and the opening that they're in, and that the lobes are
   even and touch their opening. So is that changing **Repeat** keeps the lobes of the set, its petals and
   the other marks, and that petals do come back after a drag if they have room.
-- Finding scallops has limits. A whole ring of shallow ones, such as 12 cm deep and 70 cm wide, is read
-  as a plain circle, and likewise in an arch. In an arch or a petal, a cusp right under the tip is often
-  missed.
-- Lobes aren't refused for being too small to see. With 20 in a circle that's 90 cm across, the circle's
-  own stone hides them, and only the glass shows the count.
+- Finding scallops has limits, so check the count. A whole ring of shallow ones, such as 12 cm deep and 70 cm
+  wide, adds a plain circle and no lobes, and likewise in an arch. If you draw one of a ring of 13 to 24, and
+  then all the rest in one stroke, that starts the count again, and it comes out one short.
+- In an arch or a petal, a shallow cusp right under the tip is often missed. Scallops that stay in the lowest
+  two fifths of the head aren't counted for it. That's where two lobes lie, and four in a steep lancet, so
+  use + for those. Two in an arch are often read as a rib, and two in a petal become lobes of the rose's rim.
+- Lobes aren't refused for being too small to see, and nor is a width that makes them so. With 20 in a circle
+  that's 90 cm across, the circle's own stone hides them, and only the glass shows the count.
 
 **Every lobe of an arch or a petal is parted from the next by a cusp that's at least half as deep as the
 deepest.** A cusp's depth is from the line that touches the lobes on both sides of it. The lobes are of one
@@ -181,8 +184,9 @@ keeps its proportions and its lobes.
 - Only tested: reading the number, that the circle grows about its center, that the chalk goes along, and
   that what touched inside still touches. So is telling that a circle is a hub, that circles and spokes
   come to it when they can, and that a width which leaves petals no room is refused.
-- Marks outside the circle aren't held still. The fitting may shift and resize them, even one that was
-  given a width before.
+- Marks outside the circle aren't held still. The fitting may shift them, and resize them by up to 96 cm
+  across, even one that was given a width before. The note doesn't say so. In **Rose**, giving the hub 210
+  takes the rim from 556 to 470.
 
 **Marks are made to touch only when they were already close.** That's settled when the later of two is
 drawn: its recognized shape, before any tidying or fitting, has to be within 32 cm of the other as that
@@ -261,8 +265,8 @@ If a stone would still span over half the rose, and over 195 cm, each line in it
 joint is set whole against its neighbors, with no joint drawn. So a hub and its spokes may come apart.
 - Proved: these joints keep from tips, cusps, ends and corners as all others do, and petals' tips are
   among those tips.
-- The seam where a line is set whole against its neighbor isn't counted as a joint, and no proof keeps it
-  from a tip. In a small or crowded rose, a petal and the rim can be two stones that meet at its tip.
+- The seam where a line is set whole against its neighbor isn't a joint, and may be on a tip. In a small
+  or crowded rose, a petal and the rim can be two stones that meet at its tip.
 - Only tested: how large the stones are, in roses 5.6 m wide with 8 to 24 spokes, petals or circles.
 - A line that's near a tip all the way round has no place for a joint, and stays one stone. That's so
   of the surround of a rose with 24 spokes, and can be of a rim whose circles have seven or more lobes.
@@ -315,7 +319,8 @@ And about roses:
 - A count is also refused if a copy would newly hide a shorter mark.
 - The first lobe of each circle in a set points outward.
 - What's in a circle or a petal goes with it when its set is dragged, unless it's another set of the
-  same rose. When a count resizes a circle, what's in it keeps its size, and a set in it stays centered.
+  same rose. When a count resizes a circle, what's in it keeps its size and its place, so it may end off
+  center or cut through that circle. Only a set in it stays centered.
 - A set is out of its circle if it's dropped mostly outside, or too far over the rim to be fitted back.
   A mark that's drawn round part of a set doesn't carry it off.
 - A dragged spoke swings round the center and stays a spoke. Dragging a petal only turns its spokes.
@@ -332,12 +337,15 @@ And about widths:
 
 - Marks in a circle keep their record, so a width is refused if it would bring two that were drawn apart
   within 13 cm. A rose of twelve spokes, with a hub a quarter of its width, goes down to about 202 cm.
+  Some can't be made small enough for a window's head, which takes about 250. With 24 arched spokes the
+  least is 280, and twelve with a circle in each gap are refused 248.
 - A hub is a circle on a larger one's center, and it stays there. A set, or circles that stand alike round
   it, all come to it if they can, and otherwise the gap or the overlap is left.
 - Spokes follow a hub whose line ends within 32 cm of their inner ends, and within three fifths of its radius.
   Those with petals do the same, and the petals stay where they are. A hub is refused a width that would
   bring it within 20 cm of their springing, or past it.
-- A circle that grows may cross its neighbors, or the edge of the floor, as one that's drawn may.
+- A circle that grows may cross its neighbors, or the edge of the floor, as one that's drawn may. The fitting
+  may then deepen the overlap, by growing its mirror twin to match, or by lifting it through a window's tip.
 - A width isn't a lock. A later stroke or move may resize the circle, as it may any other.
 - A touch may be up to 0.01 cm out, and growing widens that. It's closed again unless a mark would have to
   go over 0.2 cm. Then the two are still within a hair, but lose their gold dot.
