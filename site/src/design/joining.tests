@@ -201,3 +201,10 @@ test "a transom isn't lost as the sill of a head that goes on down its legs" {
   after = traced([over.part(0.0, 0.7 * over.length())], on: before) catch :unreadable { before }
   expect after.shapes().any(shape => furthest(bar.outline().points(20.0), shape) < 13.0)
 }
+
+test "a transom that's drawn last isn't lost as such a sill either" {
+  rib = line(xy(283.0, 464.0), xy(113.0, 415.0), bow: -67.0)
+  bar = line(xy(284.0, 459.0), xy(78.0, 460.0))
+  shapes = steadily([rib, line(xy(283.0, 464.0), xy(283.0, 526.0)), bar]).shapes()
+  expect shapes is [:bar(_), :bar(_), last] and furthest(bar.outline().points(20.0), last) < 13.0
+}

@@ -208,9 +208,10 @@ fn joined(design: Design, rough: [Point]) -> Change? {
     laid = silled(made, shapes, is_newest: true).shape
     if not (strokes.all(one => follows(laid, one)) and is_mostly_drawn(shape, strokes)) { continue }
 
-    // If it's given legs too, its sill goes down with them, and may leave the bar behind.
+    // If it's given legs too, its sill goes down with them, and may leave a stroke behind.
     change = add_marks(design, [made], replaced: at)
-    if follows(change.as_drawn[change.at], mark.stroke) { return change }
+    on_legs = change.as_drawn[change.at]
+    if follows(on_legs, mark.stroke) and follows(on_legs, rough) { return change }
   }
 
   none
