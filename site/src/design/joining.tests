@@ -208,3 +208,10 @@ test "a transom that's drawn last isn't lost as such a sill either" {
   shapes = steadily([rib, line(xy(283.0, 464.0), xy(283.0, 526.0)), bar]).shapes()
   expect shapes is [:bar(_), :bar(_), last] and furthest(bar.outline().points(20.0), last) < 13.0
 }
+
+test "a quick stroke is followed all along, and not only where the pen was seen" {
+  round = circle(320.0, 400.0, 200.0).outline()
+  arc = round.part(0.18 * round.length(), 0.82 * round.length())
+  chord = [arc.at(0.0), arc.at(arc.length())]
+  expect draw(traced([arc]), chord).design.shapes() is [:bar(_), :bar(_)]
+}

@@ -198,20 +198,21 @@ fn joined(design: Design, rough: [Point]) -> Change? {
   shapes = design.shapes()
   if host_of(rough, shapes) is some(host) and shapes[host] is :ring(_) | :petal(_) { return none }
   is_upright = fit_straight(stroke.steadied(rough))?.is_upright() else false
+  chalk = kept(rough)
   for at, mark in reverse design.marks {
     :bar(bar) = mark.shape else continue
     if design.is_in_set(at) or (is_upright and bar.is_upright()) { continue }
     whole = end_to_end(mark.stroke, rough) else continue
     shape = fit_shape(stroke.steadied(whole)) else continue
     if shape is :bar(_) { continue }
-    (made, strokes) = (Mark { shape, stroke: kept(whole) }, [mark.stroke, rough.list()])
+    (made, strokes) = (Mark { shape, stroke: kept(whole) }, [mark.stroke, chalk])
     laid = silled(made, shapes, is_newest: true).shape
     if not (strokes.all(one => follows(laid, one)) and is_mostly_drawn(shape, strokes)) { continue }
 
     // If it's given legs too, its sill goes down with them, and may leave a stroke behind.
     change = add_marks(design, [made], replaced: at)
     on_legs = change.as_drawn[change.at]
-    if follows(on_legs, mark.stroke) and follows(on_legs, rough) { return change }
+    if follows(on_legs, mark.stroke) and follows(on_legs, chalk) { return change }
   }
 
   none
