@@ -7,7 +7,8 @@ import ./geometry/outline { Outline }
 import ./geometry/point { Point, xy }
 import ./geometry/shape { Arch, Bar, Shape }
 import ./helpers {
-  circles, joints, lines, mark_count, open_steadily, path_commands, path_points, press, sketch,
+  circles, joint_middles, lines, mark_count, open_steadily, path_commands, path_points, press,
+  sketch,
 }
 
 with test_tabs
@@ -129,7 +130,7 @@ test "4: a lancet shows an even count of lobes on the floor, in stone and in gla
     for cusp in cusps {
       expect [stone, glass].all(line => line.any(point => point.distance(cusp) < 0.05))
       expect ["cusp", "bar"]
-        .flat_map(molding => joints(tab, molding))
+        .flat_map(molding => joint_middles(tab, molding))
         .all(joint => joint.distance(cusp) > 21.9)
     }
   }

@@ -3,8 +3,8 @@ import test_tabs { BrowserTab, css, open_tab, wait }
 import ./design/patterns { Pattern }
 import ./geometry/point { Point, xy }
 import ./helpers {
-  joints, mark_count, open_empty_floor, open_lone_ring, path_commands, path_points, rough_circle,
-  rough_scallops, rough_window, sketch,
+  joint_middles, mark_count, open_empty_floor, open_lone_ring, path_commands, path_points,
+  rough_circle, rough_scallops, rough_window, sketch,
 }
 import ./masonry/course { Molding, courses_of }
 import ./masonry/joints { joints_of }
@@ -19,15 +19,15 @@ test "the stone follows the lines, and has no joint at the tip of the arch or of
 
   tip = path_points(tab, ".mark:not(.chosen) .line")[2]
   expect path_points(tab, ".window .carving-bar .stones").has(tip)
-  expect joints(tab, "bar").size > 10
-    and joints(tab, "bar").all(joint => joint.distance(tip) > 26.9)
-  expect joints(tab, "surround").all(joint => joint.distance(tip) > 41.9)
+  expect joint_middles(tab, "bar").size > 10
+    and joint_middles(tab, "bar").all(joint => joint.distance(tip) > 26.9)
+  expect joint_middles(tab, "surround").all(joint => joint.distance(tip) > 41.9)
 
   // A quatrefoil's cusps are on its diagonals, so its joints should be straight up, down and
   // across.
   // Each is drawn twice, once for the stone on either side.
-  expect joints(tab, "cusp").size == 8
-  for joint in joints(tab, "cusp") {
+  expect joint_middles(tab, "cusp").size == 8
+  for joint in joint_middles(tab, "cusp") {
     out = joint - xy(320.0, 520.0)
     expect min(out.x.abs(), out.y.abs()) < 3.0
   }
@@ -45,7 +45,7 @@ test "the joints that are drawn are the ones that were chosen, each once for eit
   for molding in Molding.all {
     centers = chosen.filter(joint => joint.molding == molding).map(joint => joint.center)
     is_carved = tab.count(css(".window .carving-{molding.name}")) > 0
-    drawn = if is_carved { joints(tab, molding.name) } else { [] }
+    drawn = if is_carved { joint_middles(tab, molding.name) } else { [] }
     expect drawn.size == 2 * centers.size
     expect centers.all(center => drawn.count(middle => middle.distance(center) < 0.02) == 2)
   }

@@ -139,7 +139,7 @@ pub fn lobe_counts(tab: BrowserTab) -> List<Int> {
 }
 
 // The middle of each joint that's drawn in the stone.
-pub fn joints(tab: BrowserTab, molding: Str) -> List<Point> {
+pub fn joint_middles(tab: BrowserTab, molding: Str) -> List<Point> {
   ends = path_points(tab, ".window .carving-{molding} .joints")
   List.filled_by(ends.size / 2, i => ends[2 * i].toward(ends[2 * i + 1], 0.5))
 }
