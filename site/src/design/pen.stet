@@ -205,9 +205,10 @@ fn joined(design: Design, rough: [Point]) -> Change? {
     whole = end_to_end(mark.stroke, rough) else continue
     shape = fit_shape(stroke.steadied(whole)) else continue
     if shape is :bar(_) { continue }
-    (made, strokes) = (Mark { shape, stroke: kept(whole) }, [mark.stroke, chalk])
+    made = Mark { shape, stroke: kept(whole) }
     laid = silled(made, shapes, is_newest: true).shape
-    if not (strokes.all(one => follows(laid, one)) and is_mostly_drawn(shape, strokes)) { continue }
+    if not (follows(laid, mark.stroke) and follows(laid, chalk)) { continue }
+    if not is_mostly_drawn(shape, mark.stroke, chalk) { continue }
 
     // If it's given legs too, its sill goes down with them, and may leave a stroke behind.
     change = add_marks(design, [made], replaced: at)

@@ -1,4 +1,4 @@
-// Whether some strokes together drew a shape. A shape can be fitted to almost any two strokes that
+// Whether two strokes together drew a shape. A shape can be fitted to almost any two strokes that
 // meet, so this is asked before they're joined into one mark.
 import ../geometry/point { Point }
 import ../geometry/shape { Arch, Shape }
@@ -18,7 +18,7 @@ pub fn follows(shape: Shape, drawn: [Point]) -> Bool {
 }
 
 // Each point of a stroke only draws the place that it's nearest to, so a sill draws none of a leg.
-pub fn is_mostly_drawn(shape: Shape, strokes: [List<Point>]) -> Bool {
+pub fn is_mostly_drawn(shape: Shape, first: [Point], second: [Point]) -> Bool {
   (line, whole) = match shape {
     :arch(arch) => (
       Shape.arch(Arch { ..arch, has_sill: false }).outline(),
@@ -29,7 +29,7 @@ pub fn is_mostly_drawn(shape: Shape, strokes: [List<Point>]) -> Bool {
 
   step = line.length() / 100.0
   drawn =
-    strokes.flat_map(one => stroke.resampled(one, step / 3.0)).map(point => whole.nearest(point))
+    [first, second].flat_map(one => stroke.resampled(one, step / 3.0)).map(point => whole.nearest(point))
   places = List.filled_by(100, i => line.at(step * (F64(i) + 0.5)))
   places.count(place => drawn.any(point => point.distance(place) <= step / 2.0)) >= least_percent
 }
