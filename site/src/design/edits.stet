@@ -162,8 +162,10 @@ pub fn put_down(design: Design, at: Int, marks: [Mark], is_rigid: Bool = false) 
   }
 
   if not stays_on_floor(shapes, fitted) { fail Refusal.off_the_floor }
-  prove keeps_counts(change.design, design)
+
+  // These four are the parts of `is_drop`.
   prove keeps_in_sight(change.design, design, at, carried)
+  prove keeps_counts(change.design, design)
   prove starts_as_shown(change, at, places)
   prove judges_what_is_carried(change, design, carried)
   change
