@@ -28,8 +28,9 @@ pub fn is_mostly_drawn(shape: Shape, first: [Point], second: [Point]) -> Bool {
   }
 
   step = line.length() / 100.0
-  drawn =
-    [first, second].flat_map(one => stroke.resampled(one, step / 3.0)).map(point => whole.nearest(point))
+  drawn = [first, second]
+    .flat_map(one => stroke.resampled(one, step / 3.0))
+    .map(point => whole.nearest(point))
   places = List.filled_by(100, i => line.at(step * (F64(i) + 0.5)))
   places.count(place => drawn.any(point => point.distance(place) <= step / 2.0)) >= least_percent
 }
