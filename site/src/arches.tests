@@ -1,10 +1,10 @@
 // Page tests of arches that are drawn in several strokes, and of their lobes. They're numbered as
 // the ticket's cases are.
 import test_tabs { BrowserTab, css }
-import ./design/helpers as sketches { circle, mullion, tall_window }
 import ./geometry/gap { other_side }
 import ./geometry/outline { Outline }
 import ./geometry/point { Point, xy }
+import ./geometry/samples { circle, mullion, tall_window, transom }
 import ./geometry/shape { Arch, Bar, Shape }
 import ./helpers {
   circles, joint_middles, lines, mark_count, open_steadily, path_commands, path_points, press,
@@ -12,8 +12,6 @@ import ./helpers {
 }
 
 with test_tabs
-
-fn transom(y: F64) -> Shape { :bar(Bar { from: xy(110.0, y), to: xy(530.0, y) }) }
 
 fn trace_each(tab: BrowserTab, strokes: [Outline]) {
   for line in strokes { sketch(tab, line.points(12.0)) }

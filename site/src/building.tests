@@ -1,7 +1,7 @@
 // Page tests of the stone, the glass and the crane.
 import test_tabs { BrowserTab, css, open_tab, wait }
 import ./design/patterns { Pattern }
-import ./geometry/point { Point, xy }
+import ./geometry/point { xy }
 import ./helpers {
   joint_middles, mark_count, open_empty_floor, open_lone_ring, path_commands, path_points,
   rough_circle, rough_scallops, rough_window, sketch,

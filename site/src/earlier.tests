@@ -3,8 +3,9 @@ import json
 import random
 import test_tabs { BrowserTab, css, open_tab, role, wait }
 import ./design/design { Design }
-import ./design/helpers as sketches { circle, steadily, tall_window, three_circles }
+import ./design/helpers as sketches { steadily, three_circles }
 import ./geometry/point { xy }
+import ./geometry/samples { circle, tall_window }
 import ./helpers { mark_count, note, open_empty_floor, sketch }
 
 with test_tabs

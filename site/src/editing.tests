@@ -1,8 +1,9 @@
 // Page tests of lobes, and of changing marks that are already drawn.
 import json
 import test_tabs { BrowserTab, css, wait }
-import ./design/helpers as sketches { circle, steadily, three_circles }
+import ./design/helpers as sketches { steadily, three_circles }
 import ./geometry/point { Point, xy }
+import ./geometry/samples { circle }
 import ./helpers {
   mark_count, note, open_empty_floor, open_lone_ring, path_points, rough_circle, rough_scallops,
   rough_window, sketch, start_stroke,

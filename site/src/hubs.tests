@@ -1,7 +1,8 @@
 // Page tests of a circle and its hub. They're numbered as the ticket's cases are.
 import test_tabs { BrowserTab, css, wait }
-import ./design/helpers as sketches { circle, hub, rim, rose_center, spoke, tall_window }
+import ./design/helpers as sketches { hub, rim, rose_center, spoke }
 import ./geometry/point { xy }
+import ./geometry/samples { circle, tall_window }
 import ./geometry/shape { Ring }
 import ./helpers {
   circles, dots, draw, expect_circles, expect_petals, give, lines, lobe_counts, open_empty_floor,

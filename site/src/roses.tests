@@ -1,8 +1,9 @@
 // Page tests of sets and petals. The numbered ones are the ticket's cases.
 import math { pi }
 import test_tabs { BrowserTab, css, open_blank_tab, wait }
-import ./design/helpers as sketches { circle, hub, rim, rose_center, spoke, tall_window }
+import ./design/helpers as sketches { hub, rim, rose_center, spoke }
 import ./geometry/point { Bounds, xy }
+import ./geometry/samples { circle, tall_window }
 import ./helpers {
   circles, dots, draw, expect_circles, expect_petals, line_of, lines, lobe_counts, mark_count, note,
   open_with, path_points, press, repeat, rough_scallops, sketch, tap, touch,

@@ -1,7 +1,8 @@
 // Page tests of the Width box. The numbered ones are the ticket's cases.
 import test_tabs { BrowserTab, css, open_blank_tab, wait }
-import ./design/helpers as sketches { circle, hub, rim, rose_center, spoke, tall_window }
-import ./geometry/point { Point, xy }
+import ./design/helpers as sketches { hub, rim, rose_center, spoke }
+import ./geometry/point { xy }
+import ./geometry/samples { circle, tall_window }
 import ./geometry/shape { Ring, Shape }
 import ./helpers {
   circles, dots, draw, expect_circles, expect_petals, give, lines, lobe_counts, mark_count, note,

@@ -3,15 +3,14 @@ import math { tau }
 import random { Rng }
 import ../geometry/helpers as ruler { ruled_distance, span }
 import ../geometry/point { polar, xy }
+import ../geometry/samples { circle, tall_window }
 import ../geometry/shape { Bar, Shape }
 import ./change { Change }
 import ./copies { Count }
 import ./design { Design }
 import ./drag { Drag }
 import ./edits { mirror_mark, move_mark }
-import ./helpers {
-  circle, expect_sets, hub, repeated, rim, rings, steadily, tall_window, wheel, with_petals_of,
-}
+import ./helpers { expect_sets, hub, repeated, rim, rings, steadily, wheel, with_petals_of }
 import ./patterns { Pattern }
 import ./pen { draw }
 import ./repeat { circle_of, repeat_mark }

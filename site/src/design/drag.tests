@@ -1,12 +1,10 @@
 import math { pi }
 import ../fitting/contacts { touch_points }
 import ../geometry/point { polar, xy }
+import ../geometry/samples { circle, tall_window }
 import ./design { Mark }
 import ./pen { add_mark }
-import ./helpers {
-  circle, expect_sets, hub, mark_near, repeated, rim, rings, rose_center, spoke, steadily,
-  tall_window,
-}
+import ./helpers { expect_sets, hub, mark_near, repeated, rim, rings, rose_center, spoke, steadily }
 
 fn pulled(design: Design, grip: Point, to: Point) -> Design {
   after = Drag { at: mark_near(design, grip.x, grip.y), grip, by: to - grip }.dropped(design).design

@@ -1,6 +1,7 @@
 import ../geometry/point { xy }
+import ../geometry/samples { circle }
 import ./edits { move_mark }
-import ./helpers { circle, steadily }
+import ./helpers { steadily }
 import ./patterns { Pattern }
 
 fn roundel(radius: Int) -> Design { steadily([circle(320.0, 400.0, F64(radius))]) }

@@ -1,12 +1,6 @@
-import ../geometry/shape { Arch, Bar, Ring }
+import ../geometry/samples { circle, textbook_window, upright }
 import ./lights { arch_the_lights, missing_heads }
 import ./pen { add_marks }
-
-const window =
-  Shape.arch(Arch { left: 120.0, right: 520.0, apex: 53.59, spring: 400.0, foot: 740.0 })
-
-fn ring(x: F64, y: F64, radius: F64) -> Shape { :ring(Ring { center: xy(x, y), radius }) }
-fn upright(x: F64, top: F64) -> Shape { :bar(Bar { from: xy(x, top), to: xy(x, 740.0) }) }
 
 fn design_of(shapes: [Shape]) -> Design {
   add_marks(
@@ -16,15 +10,15 @@ fn design_of(shapes: [Shape]) -> Design {
 }
 
 test "a ring that's dropped near a leg is fitted to it, and keeps its lobes" {
-  var design = design_of([window, ring(320.0, 550.0, 60.0)])
+  var design = design_of([textbook_window, circle(320.0, 550.0, 60.0)])
   design.correct(1, 5)
   moved = move_mark(design, 1, xy(-125.0, 0.0)).design
-  expect moved.marks[1].shape.difference(ring(187.5, 550.0, 67.5)) < 0.01
+  expect moved.marks[1].shape.difference(circle(187.5, 550.0, 67.5)) < 0.01
   expect moved.marks[1].ornament.lobes == 5
 }
 
 test "a window takes its tracery with it, and stops at the edge of the floor" {
-  design = design_of([window, upright(320.0, 400.0), ring(580.0, 60.0, 30.0)])
+  design = design_of([textbook_window, upright(320.0, 400.0, 740.0), circle(580.0, 60.0, 30.0)])
   [frame, mullion, outside] =
     move_mark(design, 0, xy(-500.0, 0.0)).design.shapes() else panic("a mark was lost")
   expect (frame.bounds().left, mullion.bounds().left) == (0.0, 200.0)
@@ -32,15 +26,16 @@ test "a window takes its tracery with it, and stops at the edge of the floor" {
 }
 
 test "a mirror image has its twin's lobes, and a mark on the axis has no other image" {
-  var design = design_of([window, ring(220.0, 550.0, 50.0), upright(320.0, 400.0)])
+  var design =
+    design_of([textbook_window, circle(220.0, 550.0, 50.0), upright(320.0, 400.0, 740.0)])
   design.correct(1, 7)
   image = mirror_mark(design, 1).design.marks[3]
-  expect image.shape == ring(420.0, 550.0, 50.0) and image.ornament.lobes == 7
+  expect image.shape == circle(420.0, 550.0, 50.0) and image.ornament.lobes == 7
   expect mirror_mark(design, 2) fails Refusal.already_there
 }
 
 test "each light gets one head, which comes to touch the ring above it" {
-  design = design_of([window, upright(320.0, 400.0), ring(320.0, 230.0, 125.0)])
+  design = design_of([textbook_window, upright(320.0, 400.0, 740.0), circle(320.0, 230.0, 125.0)])
   arched = arch_the_lights(design).design
   [_, mullion, roundel, left, right] = arched.shapes() else panic("there aren't two heads")
   expect (left.bounds().left, left.bounds().right, right.bounds().right) == (120.0, 320.0, 520.0)
@@ -50,10 +45,10 @@ test "each light gets one head, which comes to touch the ring above it" {
   expect missing_heads(arched).is_empty()
 }
 
-expect missing_heads(design_of([window])).is_empty()
+expect missing_heads(design_of([textbook_window])).is_empty()
 
 fn with_two_scallops() -> Design {
-  var design = design_of([window, ring(220.0, 550.0, 50.0)])
+  var design = design_of([textbook_window, circle(220.0, 550.0, 50.0)])
   scallops = [xy(200.0, 520.0), xy(250.0, 560.0)]
   expect design.count_in(1, scallops, scallops, is_whole: true)
   design
@@ -72,17 +67,17 @@ test "the scallops that were counted go with their mark when it's moved, carried
 }
 
 test "a mark can't be dropped right on top of another" {
-  design = design_of([ring(200.0, 400.0, 50.0), ring(400.0, 400.0, 50.0)])
+  design = design_of([circle(200.0, 400.0, 50.0), circle(400.0, 400.0, 50.0)])
   expect move_mark(design, 1, xy(-197.0, 0.0)) fails Refusal.already_there
 }
 
 test "a window that's dropped a little off center keeps its upright in the middle" {
-  design = design_of([window, upright(320.0, 400.0)])
+  design = design_of([textbook_window, upright(320.0, 400.0, 740.0)])
   [frame, mullion] = move_mark(design, 0, xy(15.0, 0.0)).design.shapes() else panic("one was lost")
   expect mullion.bounds().left == frame.bounds().middle().x
 }
 
 test "a short upright that's dropped beside another isn't tidied onto it" {
-  design = design_of([window, upright(320.0, 640.0), upright(420.0, 640.0)])
+  design = design_of([textbook_window, upright(320.0, 640.0, 740.0), upright(420.0, 640.0, 740.0)])
   expect move_mark(design, 2, xy(-82.0, 0.0)) fails Refusal.already_there
 }

@@ -3,10 +3,11 @@ import json
 import random
 import ../geometry/helpers as ruler { any_shape, distance_off_floor, ruler_error }
 import ../geometry/point { polar, xy }
+import ../geometry/samples { circle, mullion, tall_window }
 import ../geometry/shape { Arch, Bar, Shape }
 import ./design { Design, Mark, SoundShape }
 import ./edits { mirror_mark, move_mark }
-import ./helpers { circle, doodle, mullion, steadily, tall_window }
+import ./helpers { doodle, steadily }
 import ./lights { arch_the_lights, missing_heads }
 import ./pen { Refusal, draw }
 

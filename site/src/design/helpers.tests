@@ -5,6 +5,7 @@ import ../geometry/foil { LobeCount, foil }
 import ../geometry/helpers as ruler { bearing, overlap, span }
 import ../geometry/outline { Outline }
 import ../geometry/point { Point, xy }
+import ../geometry/samples { circle, mullion, tall_window }
 import ../geometry/shape { Arch, Bar, Ring, Shape }
 import ../sketch/hand { trace_by_hand }
 import ./copies { Count }
@@ -14,12 +15,6 @@ import ./lights { arch_the_lights }
 import ./pen { draw }
 import ./petals { arch_windows_and_roses }
 import ./repeat { repeat_mark }
-
-pub const tall_window =
-  Shape.arch(Arch { left: 110.0, right: 530.0, apex: 56.0, spring: 420.0, foot: 750.0 })
-
-pub fn circle(x: F64, y: F64, radius: F64) -> Shape { :ring(Ring { center: xy(x, y), radius }) }
-pub fn mullion(x: F64, top: F64) -> Shape { :bar(Bar { from: xy(x, top), to: xy(x, 750.0) }) }
 
 // The parts of a rose.
 pub const rose_center = xy(320.0, 400.0)

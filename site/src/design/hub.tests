@@ -3,11 +3,11 @@ import math { pi, tau }
 import ../fitting/contacts { touch_points }
 import ../geometry/helpers as ruler { overlap, span }
 import ../geometry/point { polar }
-import ../geometry/shape { Shape }
+import ../geometry/samples { circle }
 import ./copies { Count }
 import ./design { Design }
 import ./helpers {
-  circle, deepest_overlap, exactly, expect_sets, rim, rings, rose_center, wheel, with_petals_of,
+  deepest_overlap, exactly, expect_sets, rim, rings, rose_center, wheel, with_petals_of,
 }
 import ./patterns { Pattern }
 import ./pen { Refusal }

@@ -4,17 +4,17 @@ import random { Rng }
 import ../geometry/helpers as ruler { ruled_distance }
 import ../geometry/outline { Outline }
 import ../geometry/point { Point, polar, xy }
+import ../geometry/samples { circle, mullion, tall_window, transom }
 import ../geometry/shape { Arch, Bar, Shape }
 import ../sketch/fit { fit_straight }
 import ../sketch/hand { trace_by_hand }
 import ../sketch/stroke
 import ./change { Change }
 import ./design { Design }
-import ./helpers { circle, mullion, steadily, tall_window }
+import ./helpers { steadily }
 import ./pen { draw }
 
 fn line(from: Point, to: Point, bow: F64 = 0.0) -> Shape { :bar(Bar { from, to, bow }) }
-fn transom(y: F64) -> Shape { line(xy(110.0, y), xy(530.0, y)) }
 
 fn traced(lines: [Outline], on: Design = Design()) -> Design {
   var design = on

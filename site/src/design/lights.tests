@@ -1,6 +1,7 @@
 import random
 import ../geometry/helpers as ruler { ruled_distance }
-import ./helpers { circle, mullion, steadily, tall_window, three_circles }
+import ../geometry/samples { circle, mullion, tall_window }
+import ./helpers { steadily, three_circles }
 
 fn top_of(shape: Shape) -> F64 { shape.bounds().top }
 

@@ -2,10 +2,11 @@
 import random
 import ../geometry/helpers as ruler { ruled_distance }
 import ../geometry/point { xy }
+import ../geometry/samples { circle, mullion, tall_window }
 import ../geometry/shape { Arch, Bar, Shape }
 import ./design { Design, Mark, SoundShape }
 import ./edits { move_mark }
-import ./helpers { circle, doodle, mullion, steadily, tall_window }
+import ./helpers { doodle, steadily }
 import ./patterns { Pattern }
 import ./pen { Refusal }
 

@@ -1,13 +1,12 @@
 // What becomes of neighboring marks as more is drawn round them.
 import json
 import ../geometry/helpers as ruler { overlap }
-import ../geometry/point { Point, xy }
+import ../geometry/point { xy }
+import ../geometry/samples { circle, mullion, tall_window }
 import ../geometry/shape { Arch, Bar, Shape }
 import ./design { Design, Mark, SoundShape }
 import ./edits { move_mark }
-import ./helpers {
-  circle, deepest_overlap, mullion, steadily, tall_window, three_circles, three_heads,
-}
+import ./helpers { deepest_overlap, steadily, three_circles, three_heads }
 import ./lights { arch_the_lights }
 import ./pen { Refusal, add_marks }
 

@@ -3,7 +3,6 @@ import ../fitting/closeness { reach }
 import ../fitting/hiding { retraces }
 import ../fitting/rules { Proviso, has_same_levels }
 import ../geometry/point { Point, xy }
-import ../geometry/shape { Arch, Bar, Shape }
 import ../sketch/fit { fit_shape, fit_straight }
 import ../sketch/joining { follows, is_mostly_drawn }
 import ../sketch/reading { Figure, host_of, read_stroke }

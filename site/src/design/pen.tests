@@ -1,11 +1,12 @@
 import json
 import ../geometry/foil { foil }
 import ../geometry/outline { Outline }
-import ../geometry/shape { Ring }
+import ../geometry/samples { circle }
+import ../geometry/shape { Arch, Bar, Ring, Shape }
 import ../sketch/hand { trace_by_hand }
 
 const frame = Arch { left: 120.0, right: 520.0, apex: 60.0, spring: 400.0, foot: 740.0 }
-const roundel = Shape.ring(Ring { center: xy(320.0, 250.0), radius: 80.0 })
+const roundel = circle(320.0, 250.0, 80.0)
 
 fn sketched(outlines: [Outline]) -> Design {
   var design = Design()
@@ -43,10 +44,9 @@ test "a window is the same whether it's drawn in one stroke or in several, in an
 }
 
 test "a circle can be drawn in two halves" {
-  circle = roundel.outline()
-  quarter = circle.length() / 4.0
-  design =
-    sketched([circle.part(quarter, 3.0 * quarter), circle.part(3.0 * quarter, 5.0 * quarter)])
+  round = roundel.outline()
+  quarter = round.length() / 4.0
+  design = sketched([round.part(quarter, 3.0 * quarter), round.part(3.0 * quarter, 5.0 * quarter)])
   expect design.marks.size == 1 and design.marks[0].shape.difference(roundel) < 8.0
 }
 
@@ -57,14 +57,14 @@ test "a line that's drawn over again isn't added twice" {
 }
 
 test "closing the gap in a circle doesn't give it a lobe" {
-  circle = roundel.outline()
-  design = sketched([circle.part(0.0, 0.8 * circle.length())])
-  rest = circle.part(0.8 * circle.length(), circle.length())
+  round = roundel.outline()
+  design = sketched([round.part(0.0, 0.8 * round.length())])
+  rest = round.part(0.8 * round.length(), round.length())
   expect draw(design, rest.points(5.0)) fails Refusal.already_there
 }
 
 test "a circle in a circle that's too small to carve isn't a lobe" {
-  dot = Shape.ring(Ring { center: xy(320.0, 230.0), radius: 11.0 })
+  dot = circle(320.0, 230.0, 11.0)
   expect draw(sketched([roundel.outline()]), dot.outline().points(3.0)) fails Refusal.unreadable
 }
 
@@ -100,7 +100,7 @@ test "an arch that stands alone has a sill, though it mirrors a light that has n
 }
 
 test "scallops that are drawn one at a time give the ring a lobe each" {
-  lobes = foil(:ring(Ring { center: xy(320.0, 250.0), radius: 70.0 }), 5).curves
+  lobes = foil(circle(320.0, 250.0, 70.0), 5).curves
   drawn = each(1..=5)
   design = sketched([roundel.outline()] + lobes[..drawn].map(lobe => Outline { curves: [lobe] }))
   expect design.marks.size == 1 and design.marks[0].foil().curves.size == drawn
@@ -159,7 +159,7 @@ test "a head that's drawn on two legs goes down as far as the longer" {
 }
 
 test "a head that's given a leg keeps its lobes, and so do the marks that come after it" {
-  aside = Shape.ring(Ring { center: xy(570.0, 60.0), radius: 40.0 })
+  aside = circle(570.0, 60.0, 40.0)
   var design = sketched([frame.head(), aside.outline()])
   design.correct(0, 5)
   design.correct(1, 3)

@@ -1,11 +1,11 @@
 import ../fitting/contacts { touch_points }
 import ../geometry/foil { foil }
 import ../geometry/point { xy }
+import ../geometry/samples { circle, mullion, tall_window }
 import ./drag { Drag }
 import ./edits { mirror_mark, move_mark }
 import ./helpers {
-  circle, deepest_overlap, expect_sets, hub, mullion, repeated, rim, rose_center, spoke, steadily,
-  tall_window, wheel, with_petals_of,
+  deepest_overlap, expect_sets, hub, repeated, rim, rose_center, steadily, wheel, with_petals_of,
 }
 import ./pen { draw }
 import ./repeat { circle_of }

@@ -1,19 +1,13 @@
 import json
 import ../geometry/foil { foil }
 import ../geometry/point { polar, xy }
+import ../geometry/samples { bar, circle, tall_window }
 import ../geometry/shape { Arch }
 import ./copies { max_count }
 import ./edits { mirror_mark }
-import ./helpers {
-  circle, expect_set, hub, mark_near, repeated, rim, rings, rose_center, spoke, steadily,
-  tall_window,
-}
+import ./helpers { expect_set, hub, mark_near, repeated, rim, rings, rose_center, spoke, steadily }
 import ./lights { missing_heads }
 import ./pen { Refusal, add_mark, draw }
-
-fn bar(x: F64, y: F64, to_x: F64, to_y: F64) -> Shape {
-  :bar(Bar { from: xy(x, y), to: xy(to_x, to_y) })
-}
 
 // Puts shapes down as they are, since a stroke that's nearly upright is read as quite so.
 fn exactly(shapes: [Shape]) -> Design {

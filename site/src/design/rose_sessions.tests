@@ -3,13 +3,11 @@ import json
 import math { tau }
 import random { Rng }
 import ../fitting/contacts { contacts }
-import ../fitting/hiding { retraces }
 import ../geometry/foil { LobeCount, foil }
-import ../geometry/helpers as ruler {
-  distance_off_floor, overlap, ruled_distance, ruler_error, span,
-}
+import ../geometry/helpers as ruler { distance_off_floor, overlap, ruled_distance, ruler_error }
 import ../geometry/point { Point, polar, xy }
-import ../geometry/shape { Bar, Ring, Shape }
+import ../geometry/samples { circle, tall_window }
+import ../geometry/shape { Bar, Ring }
 import ../masonry/glass { panes_of }
 import ../masonry/stones { stones_of }
 import ../sketch/hand { trace_by_hand }
@@ -18,7 +16,7 @@ import ./copies { Count }
 import ./design { Design }
 import ./drag { Drag }
 import ./edits { carried_with, mirror_mark }
-import ./helpers { circle, doodle, expect_sets, hub, rim, rings, steadily, tall_window }
+import ./helpers { doodle, expect_sets, hub, rim, rings, steadily }
 import ./pen { draw }
 import ./petals { arch_windows_and_roses }
 import ./repeat { circle_of, repeat_mark }

@@ -3,12 +3,13 @@ import json
 import random
 import ../geometry/helpers as ruler { overlap, ruled_gap, ruler_error }
 import ../geometry/point { xy }
+import ../geometry/samples { circle, mullion, tall_window }
 import ../geometry/shape { Shape }
 import ../sketch/hand { trace_by_hand }
 import ./change { Change }
 import ./design { Design }
 import ./edits { mirror_mark, move_mark }
-import ./helpers { circle, doodle, mullion, tall_window }
+import ./helpers { doodle }
 import ./lights { arch_the_lights, missing_heads }
 import ./pen { draw }
 

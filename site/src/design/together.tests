@@ -1,10 +1,11 @@
 // How sets are fitted, both when they're set out and when a later mark is drawn.
 import ../fitting/contacts { touch_points }
 import ../geometry/point { xy }
+import ../geometry/samples { circle }
 import ../geometry/shape { Arch, Bar, Shape }
 import ./design { Design }
 import ./helpers {
-  circle, deepest_overlap, exactly, expect_sets, hub, repeated, rim, rose_center, spoke, steadily,
+  deepest_overlap, exactly, expect_sets, hub, repeated, rim, rose_center, spoke, steadily,
 }
 
 fn dots(design: Design) -> Int { touch_points(design.shapes()).size }

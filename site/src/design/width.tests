@@ -1,11 +1,12 @@
 import ../fitting/contacts { touch_points }
 import ../geometry/foil { foil }
 import ../geometry/point { Point, xy }
+import ../geometry/samples { circle, tall_window }
 import ../geometry/shape { Arch, Bar }
 import ./design { Mark }
 import ./helpers {
-  circle, exactly, expect_sets, hub, repeated, rim, rings, rose_center, spoke, steadily,
-  tall_window, wheel, with_petals_of,
+  exactly, expect_sets, hub, repeated, rim, rings, rose_center, spoke, steadily, wheel,
+  with_petals_of,
 }
 import ./pen { draw }
 

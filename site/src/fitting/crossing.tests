@@ -1,15 +1,10 @@
 import random
 import ../geometry/helpers { AnyShape, any_shape, overlap, ruler_error }
 import ../geometry/point { xy }
+import ../geometry/samples { circle, upright }
 import ../geometry/shape { Arch, Bar }
 
-const roundel = Shape.ring(Ring { center: xy(300.0, 300.0), radius: 100.0 })
-
-fn ring(x: F64, radius: F64) -> Shape { :ring(Ring { center: xy(x, 300.0), radius }) }
-
-fn upright(x: F64, top: F64, bottom: F64) -> Shape {
-  :bar(Bar { from: xy(x, top), to: xy(x, bottom) })
-}
+const roundel = circle(300.0, 300.0, 100.0)
 
 fn head(apex: F64) -> Shape {
   :arch(Arch { left: 270.0, right: 330.0, apex, spring: apex + 52.0, foot: apex + 52.0 })
@@ -18,9 +13,9 @@ fn head(apex: F64) -> Shape {
 test "a line crosses a ring once it cuts more than 1 cm through, from outside or from inside" {
   depth = each(-5.0, 0.0, 0.9, 1.1, 20.0)
   others = [
-    ring(450.0 - depth, 50.0),
-    ring(350.0 + depth, 50.0),
-    ring(400.0 + depth, 200.0),
+    circle(450.0 - depth, 300.0, 50.0),
+    circle(350.0 + depth, 300.0, 50.0),
+    circle(400.0 + depth, 300.0, 200.0),
     upright(400.0 - depth, 100.0, 500.0),
     upright(300.0, 400.0 - depth, 600.0),
     upright(300.0, 300.0, 400.0 + depth),
@@ -58,19 +53,19 @@ test "a ring that grows crosses each kind of mark just when a ruler finds that i
   }
 }
 
-fn hops(line: Shape, new_line: Shape, circle: Shape, new_circle: Shape) -> Bool {
-  (before, after) = ([line, circle], [new_line, new_circle])
+fn hops(line: Shape, new_line: Shape, ring: Shape, new_ring: Shape) -> Bool {
+  (before, after) = ([line, ring], [new_line, new_ring])
   expect have_hopped(before, after, 0, 1) == have_hopped(before, after, 1, 0)
   have_hopped(before, after, 0, 1)
 }
 
 test "a line hops if it gets from one side of a ring to the other, whichever of them moves" {
-  (small, left) = (ring(300.0, 12.0), upright(285.0, 100.0, 500.0))
+  (small, left) = (circle(300.0, 300.0, 12.0), upright(285.0, 100.0, 500.0))
   expect hops(left, upright(315.0, 100.0, 500.0), small, small)
-  expect hops(left, left, small, ring(270.0, 12.0))
+  expect hops(left, left, small, circle(270.0, 300.0, 12.0))
   expect hops(head(315.0), head(275.0).moved(xy(0.0, -8.0)), small, small)
-  expect hops(ring(275.0, 12.0), ring(325.0, 12.0), small, small)
-  expect hops(roundel, roundel, ring(385.0, 12.0), ring(415.0, 12.0))
+  expect hops(circle(275.0, 300.0, 12.0), circle(325.0, 300.0, 12.0), small, small)
+  expect hops(roundel, roundel, circle(385.0, 300.0, 12.0), circle(415.0, 300.0, 12.0))
   expect hops(upright(410.0, 290.0, 310.0), upright(390.0, 290.0, 310.0), roundel, roundel)
   expect hops(upright(390.0, 290.0, 310.0), upright(410.0, 290.0, 310.0), roundel, roundel)
 
@@ -79,8 +74,8 @@ test "a line hops if it gets from one side of a ring to the other, whichever of 
 }
 
 test "a line doesn't hop if it stays on its side, goes by, stays inside or already crossed" {
-  (small, left) = (ring(300.0, 12.0), upright(285.0, 100.0, 500.0))
-  expect not hops(left, upright(315.0, 100.0, 500.0), small, ring(330.0, 12.0))
+  (small, left) = (circle(300.0, 300.0, 12.0), upright(285.0, 100.0, 500.0))
+  expect not hops(left, upright(315.0, 100.0, 500.0), small, circle(330.0, 300.0, 12.0))
   expect not hops(upright(285.0, 315.0, 500.0), upright(315.0, 315.0, 500.0), small, small)
   expect not hops(upright(290.0, 250.0, 350.0), upright(310.0, 250.0, 350.0), roundel, roundel)
   expect not hops(upright(295.0, 100.0, 500.0), upright(315.0, 100.0, 500.0), small, small)
@@ -89,6 +84,6 @@ test "a line doesn't hop if it stays on its side, goes by, stays inside or alrea
   expect not hops(upright(390.0, 290.0, 310.0), upright(399.5, 290.0, 310.0), roundel, roundel)
 
   // It rolls 40 cm round the larger ring.
-  above = ring(404.62, 12.0).moved(xy(0.0, -40.0))
-  expect not hops(roundel, roundel, ring(412.0, 12.0), above)
+  above = circle(404.62, 300.0, 12.0).moved(xy(0.0, -40.0))
+  expect not hops(roundel, roundel, circle(412.0, 300.0, 12.0), above)
 }

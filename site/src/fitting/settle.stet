@@ -3,7 +3,7 @@
 import ../geometry/shape { Shape }
 import ./alike { alike_gaps, keeps_alike }
 import ./centers { keeps_centers, shared_centers }
-import ./closeness { Apartness, bar_width, is_allowed, keeps_apart, max_shift, reach }
+import ./closeness { Apartness, is_allowed, keeps_apart, max_shift }
 import ./contacts { contacts, symmetries }
 import ./linkage { Body, Linkage }
 import ./rules { Proviso, Rules, Solution, has_same_levels, is_fair_fitting }

@@ -1,11 +1,7 @@
 import ../geometry/point { xy }
-import ../geometry/shape { Arch, Bar, Ring }
-
-fn ring(x: F64, y: F64, radius: F64) -> Shape { :ring(Ring { center: xy(x, y), radius }) }
-
-fn upright(x: F64, top: F64, bottom: F64) -> Shape {
-  :bar(Bar { from: xy(x, top), to: xy(x, bottom) })
-}
+import ../geometry/samples { circle, upright }
+import ../geometry/shape { Arch, Bar }
+import ./closeness { bar_width, reach }
 
 fn head(left: F64, right: F64, apex: F64, spring: F64) -> Shape {
   :arch(Arch { left, right, apex, spring, foot: spring })
@@ -37,25 +33,25 @@ fn two_lights() -> List<Shape> {
 }
 
 test "a rough two-light window becomes the one in the textbooks" {
-  shapes = drawn_in_turn(two_lights() + [ring(326.0, 182.0, 88.0)])
+  shapes = drawn_in_turn(two_lights() + [circle(326.0, 182.0, 88.0)])
   expect shapes[1].outline().svg() == "M320 400L320 740"
   expect shapes[2].difference(head(120.0, 320.0, 226.795, 400.0)) < 0.1
   expect shapes[3].difference(head(320.0, 520.0, 226.795, 400.0)) < 0.1
 
   // Its ring's radius is a quarter of the span, and its center is 300 from each springing point.
-  expect shapes[4].difference(ring(320.0, 400.0 - 50000.0.sqrt(), 100.0)) < 0.1
+  expect shapes[4].difference(circle(320.0, 400.0 - 50000.0.sqrt(), 100.0)) < 0.1
 }
 
 test "a ring that's close to another is made to touch it, and one that isn't is left alone" {
-  near = drawn_in_turn([ring(100.0, 200.0, 60.0), ring(100.0, 351.0, 60.0)])
+  near = drawn_in_turn([circle(100.0, 200.0, 60.0), circle(100.0, 351.0, 60.0)])
   expect near[0].gap(near[1]) < 1e-3
 
-  apart = [ring(100.0, 200.0, 60.0), ring(100.0, 353.0, 60.0)]
+  apart = [circle(100.0, 200.0, 60.0), circle(100.0, 353.0, 60.0)]
   expect drawn_in_turn(apart) == apart
 }
 
 test "rings that overlap a little are eased apart until they just touch" {
-  [:ring(a), :ring(b)] = drawn_in_turn([ring(100.0, 200.0, 60.0), ring(100.0, 300.0, 60.0)])
+  [:ring(a), :ring(b)] = drawn_in_turn([circle(100.0, 200.0, 60.0), circle(100.0, 300.0, 60.0)])
     else panic("they aren't rings")
   expect a.center.distance(b.center).is_near(a.radius + b.radius, 1e-3)
 }
@@ -64,14 +60,14 @@ test "a ring isn't grown to touch one side if that would bring it against anothe
   // The ring is 30 from the left upright, the top and the bottom, and 34 from the right upright.
   rails = [80.0, 240.0].map(y => Shape.bar(Bar { from: xy(0.0, y), to: xy(230.0, y) }))
   drawn =
-    [upright(40.0, 0.0, 400.0), upright(204.0, 0.0, 400.0)] + rails + [ring(120.0, 160.0, 50.0)]
+    [upright(40.0, 0.0, 400.0), upright(204.0, 0.0, 400.0)] + rails + [circle(120.0, 160.0, 50.0)]
   shapes = settle(drawn, newest: 4)
   expect shapes[4].gap(shapes[0]) < 1e-3
   expect shapes[4].gap(shapes[1]) > bar_width
 }
 
 test "a ring that's grown to reach an upright stops where it touches its neighbor" {
-  drawn = [ring(200.0, 200.0, 50.0), ring(200.0, 305.0, 50.0), upright(270.0, 280.0, 500.0)]
+  drawn = [circle(200.0, 200.0, 50.0), circle(200.0, 305.0, 50.0), upright(270.0, 280.0, 500.0)]
   [:ring(above), :ring(grown), _] = settle(drawn, newest: 2) else panic("they aren't rings")
   expect (grown.center.x + grown.radius).is_near(270.0, 1e-3)
   expect above.center.distance(grown.center).is_near(above.radius + grown.radius, 1e-3)
@@ -80,9 +76,9 @@ test "a ring that's grown to reach an upright stops where it touches its neighbo
 test "three rough rings in a window's head all come to touch, and stay symmetrical" {
   shapes = drawn_in_turn([
     window,
-    ring(316.0, 175.0, 78.0),
-    ring(226.0, 322.0, 82.0),
-    ring(408.0, 330.0, 88.0),
+    circle(316.0, 175.0, 78.0),
+    circle(226.0, 322.0, 82.0),
+    circle(408.0, 330.0, 88.0),
   ])
   for i in 0..4 {
     for j in 0..i { expect shapes[i].gap(shapes[j]) < 1e-3 }
@@ -103,7 +99,7 @@ type Sample = ring(Step, Step, Step) | upright(Step, Step) | head(Step, Step, St
 
 fn Sample.shape(self) -> Shape {
   match self {
-    :ring(x, y, size) => ring(130.0 + 19.0 * F64(x), 90.0 + 21.0 * F64(y), 20.0 + 4.0 * F64(size))
+    :ring(x, y, size) => circle(130.0 + 19.0 * F64(x), 90.0 + 21.0 * F64(y), 20.0 + 4.0 * F64(size))
     :upright(x, top) => upright(130.0 + 19.0 * F64(x), 90.0 + 21.0 * F64(top), 730.0)
     :head(x, y, size) => {
       (left, spring, span) = (110.0 + 15.0 * F64(x), 300.0 + 9.0 * F64(y), 60.0 + 7.0 * F64(size))
@@ -121,7 +117,7 @@ test "whatever is added, rings that touched still do" (samples: [Sample; 5]) {
 }
 
 test "an upright that's drawn through a ring's edge doesn't pull the ring off what it touched" {
-  before = drawn_in_turn([window, ring(130.0, 111.0, 56.0)])
+  before = drawn_in_turn([window, circle(130.0, 111.0, 56.0)])
   after = settle(before + [upright(168.0, 90.0, 730.0)], newest: 2)
   expect before[0].gap(before[1]) < exact and after[0].gap(after[1]) < exact
 }
@@ -148,7 +144,7 @@ test "a bar that's close to two uprights, and can end on only one, ends on the n
 }
 
 test "a rigid ring is shifted to touch a window, with what it carries, and neither is resized" {
-  drawn = [window, ring(200.0, 600.0, 60.0), ring(170.0, 580.0, 15.0)]
+  drawn = [window, circle(200.0, 600.0, 60.0), circle(170.0, 580.0, 15.0)]
   shapes = settle(drawn, newest: 1, carried: [1, 2], is_rigid: true)
   expect shapes[0] == window
   for i in 1..3 {
@@ -158,8 +154,8 @@ test "a rigid ring is shifted to touch a window, with what it carries, and neith
 
 test "a rigid ring doesn't grow to fill a window, or to match its twin" {
   (others, drawn) = each(
-    ([window].list(), ring(320.0, 500.0, 180.0)),
-    ([ring(120.0, 400.0, 60.0)].list(), ring(520.0, 400.0, 50.0)),
+    ([window].list(), circle(320.0, 500.0, 180.0)),
+    ([circle(120.0, 400.0, 60.0)].list(), circle(520.0, 400.0, 50.0)),
   )
   expect settle(others + [drawn], newest: 1, carried: [1])[1].bounds().width()
     > drawn.bounds().width() + 19.0

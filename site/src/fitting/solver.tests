@@ -1,12 +1,9 @@
 import ../geometry/point { xy }
-import ../geometry/shape { Arch, Bar, Ring }
+import ../geometry/samples { bar }
+import ../geometry/shape { Arch, Ring }
 import ./contacts { contacts, touch_points }
 
 expect solve_linear([[2.0, 1.0, 5.0], [1.0, 3.0, 10.0]]) == [1.0, 3.0]
-
-fn bar(x: F64, y: F64, to_x: F64, to_y: F64) -> Shape {
-  :bar(Bar { from: xy(x, y), to: xy(to_x, to_y) })
-}
 
 const window = Shape.arch(Arch {
   left: 100.0,

@@ -1,16 +1,14 @@
 import math { pi }
 import ../design/design { Mark }
 import ../design/helpers as sketches {
-  circle, doodle, repeated, rim, ringed_wheel, rose_center, steadily, wheel, with_petals_of,
+  doodle, repeated, rim, ringed_wheel, rose_center, steadily, wheel, with_petals_of,
 }
 import ../design/pen { add_mark }
 import ../geometry/foil { LobeCount }
 import ../geometry/helpers as ruler { span }
 import ../geometry/point { xy }
-import ../geometry/shape { Arch, Bar, Ring, Shape }
-
-const window =
-  Shape.arch(Arch { left: 120.0, right: 520.0, apex: 53.59, spring: 400.0, foot: 740.0 })
+import ../geometry/samples { circle, textbook_window, upright }
+import ../geometry/shape { Arch, Ring, Shape }
 
 fn design_of(shapes: [Shape]) -> Design {
   var design = Design()
@@ -25,8 +23,6 @@ fn light(left: F64, right: F64) -> Shape {
   :arch(Arch { left, right, apex: 400.0 - 0.87 * (right - left), spring: 400.0, foot: 740.0 })
 }
 
-fn upright(x: F64, top: F64) -> Shape { :bar(Bar { from: xy(x, top), to: xy(x, 740.0) }) }
-
 fn length_of(stones: [Stone], molding: Molding) -> F64 {
   stones
     .filter(stone => stone.molding == molding)
@@ -36,20 +32,24 @@ fn length_of(stones: [Stone], molding: Molding) -> F64 {
 expect stones_of(Design()).is_empty()
 
 test "the stones add up to the lines, and an upright that's also two legs is laid once" {
-  stones =
-    stones_of(design_of([window, upright(320.0, 400.0), light(120.0, 320.0), light(320.0, 520.0)]))
+  stones = stones_of(design_of([
+    textbook_window,
+    upright(320.0, 400.0, 740.0),
+    light(120.0, 320.0),
+    light(320.0, 520.0),
+  ]))
   heads = 2.0 * (400.0 + 200.0 + 200.0) * pi / 3.0
   expect length_of(stones, :bar).is_near(heads + 3.0 * 340.0 + 400.0, 1.0)
 }
 
 test "an upright that runs up to the tip is one stone with the top of the arch" {
-  stones = stones_of(design_of([window, upright(320.0, 60.0)]))
+  stones = stones_of(design_of([textbook_window, upright(320.0, 60.0, 740.0)]))
   at_tip = stones.filter(stone => stone.pieces.any(piece => piece.distance(xy(320.0, 54.0)) < 6.0))
   expect at_tip.map(stone => stone.joints.size) == [3]
 }
 
 test "the sill is set first, and the keystone last" {
-  stones = stones_of(design_of([window, upright(320.0, 400.0)]))
+  stones = stones_of(design_of([textbook_window, upright(320.0, 400.0, 740.0)]))
   expect stones[0].bounds().bottom > 740.0
   keystone = stones[stones.size - 1]
   expect keystone.molding == :surround and keystone.pieces[0].corners().size == 1
@@ -69,7 +69,7 @@ type Step = Int where 0 <= it <= 20
 type Sample = ring(Step, Step, Step, LobeCount) | upright(Step, Step) | light(Step, Step, LobeCount)
 
 fn sampled(samples: [Sample]) -> Design {
-  var design = design_of([window])
+  var design = design_of([textbook_window])
   for sample in samples {
     (shape, lobes): (Shape, LobeCount) = match sample {
       :ring(x, y, size, lobes) => (
@@ -79,7 +79,7 @@ fn sampled(samples: [Sample]) -> Design {
         }),
         lobes,
       )
-      :upright(x, top) => (upright(130.0 + 19.0 * F64(x), 54.0 + 21.0 * F64(top)), 0)
+      :upright(x, top) => (upright(130.0 + 19.0 * F64(x), 54.0 + 21.0 * F64(top), 740.0), 0)
       :light(x, span, lobes) => (light(120.0 + 10.0 * F64(x), 170.0 + 10.0 * F64(x + span)), lobes)
     }
 
@@ -134,7 +134,7 @@ test "a symmetrical window is cut symmetrically" {
     foot: 740.0,
   }
 
-  design = design_of([:arch(frame), upright(248.0, 450.0), upright(392.0, 450.0)])
+  design = design_of([:arch(frame), upright(248.0, 450.0, 740.0), upright(392.0, 450.0, 740.0)])
   centers = joints_of(courses_of(design), design.marks).map(joint => joint.center)
   expect centers.all(center => centers.any(twin => twin.distance(center.mirrored(320.0)) < 0.1))
 }

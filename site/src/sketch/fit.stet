@@ -1,6 +1,5 @@
 // Finds the arch, ring or bar that a rough stroke was meant to be.
 import math { pi, tau }
-import ../geometry/outline { Outline }
 import ../geometry/point { Bounds, Point, xy }
 import ../geometry/shape { Arch, Bar, Ring, Shape, least_rise }
 import ./stroke

@@ -1,3 +1,4 @@
+import ../geometry/outline { Outline }
 import ../geometry/point { polar }
 import ./hand { trace_by_hand }
 

@@ -3,11 +3,12 @@ import random
 import ../geometry/foil { foil }
 import ../geometry/outline { Outline }
 import ../geometry/point { polar, xy }
+import ../geometry/samples { circle }
 import ../geometry/shape { Petal }
 import ./hand { trace_by_hand }
 
 const middle = xy(300.0, 300.0)
-const roundel = Shape.ring(Ring { center: middle, radius: 90.0 })
+const roundel = circle(middle.x, middle.y, 90.0)
 const light = Arch { left: 200.0, right: 400.0, apex: 130.0, spring: 300.0, foot: 600.0 }
 
 // `count` bumps that would fill a circle, of which the stroke has those from `from` to `to`. They
