@@ -3,7 +3,7 @@ import json
 import random
 import test_tabs { BrowserTab, css, open_tab, role, wait }
 import ./design/design { Design }
-import ./design/helpers as sketches { steadily, three_circles }
+import ./design/helpers as sketches { lone_circle, steadily, three_circles }
 import ./geometry/point { xy }
 import ./geometry/samples { circle, tall_window }
 import ./helpers { mark_count, note, open_empty_floor, sketch }
@@ -127,8 +127,6 @@ test "a window that's replaced again moves to the front, and a changed one is li
     == "Earlier window 1: Trefoil, 1.20 m across"
 }
 
-fn roundel(radius: Int) -> Design { steadily([circle(320.0, 400.0, F64(radius))]) }
-
 // It's quicker than drawing, and looks to the page like another tab's work.
 fn put_on_floor(tab: BrowserTab, design: Design) {
   tab.store(:local, "design", json.encode(design))
@@ -138,7 +136,7 @@ fn put_on_floor(tab: BrowserTab, design: Design) {
 fn open_with_circles(count: Int) -> BrowserTab {
   tab = open_empty_floor()
   for i in 0..count {
-    put_on_floor(tab, roundel(50 + 10 * i))
+    put_on_floor(tab, lone_circle(50 + 10 * i))
     tab.click("New window")
   }
 
@@ -148,7 +146,7 @@ fn open_with_circles(count: Int) -> BrowserTab {
 test "the list has the newest twenty, also after a reload and in a second tab" {
   set_time_limit(2m)
   tab = open_with_circles(21)
-  newest = List.filled_by(20, i => lines_of(roundel(250 - 10 * i)))
+  newest = List.filled_by(20, i => lines_of(lone_circle(250 - 10 * i)))
   expect pictures(tab) == newest
   tab.reload()
   expect pictures(tab) == newest and pictures(open_tab("/")) == newest
@@ -157,12 +155,12 @@ test "the list has the newest twenty, also after a reload and in a second tab" {
 test "the oldest of twenty can be brought back, though what it replaces takes its place" {
   set_time_limit(2m)
   tab = open_with_circles(20)
-  put_on_floor(tab, roundel(250))
+  put_on_floor(tab, lone_circle(250))
   press_picture(tab, 19)
-  expect saved_design(tab) == roundel(50)
-  expect pictures(tab) == List.filled_by(20, i => lines_of(roundel(250 - 10 * i)))
+  expect saved_design(tab) == lone_circle(50)
+  expect pictures(tab) == List.filled_by(20, i => lines_of(lone_circle(250 - 10 * i)))
   tab.click("New window")
-  expect pictures(tab)[0] == lines_of(roundel(50)) and picture_count(tab) == 20
+  expect pictures(tab)[0] == lines_of(lone_circle(50)) and picture_count(tab) == 20
 }
 
 test "an earlier window that can't be read doesn't cost the others" {
@@ -170,10 +168,10 @@ test "an earlier window that can't be read doesn't cost the others" {
   damaged = `{"id":"a","replaced_at":1,"design":{"marks":[{"shape":{"ring":{"radius":-5}}}]}}`
   tab.store_file("earlier/a", each("nonsense", damaged).bytes)
   tab.reload()
-  put_on_floor(tab, roundel(70))
+  put_on_floor(tab, lone_circle(70))
   tab.click("New window")
   tab.reload()
-  expect pictures(tab) == [70, 60, 50].map(radius => lines_of(roundel(radius)))
+  expect pictures(tab) == [70, 60, 50].map(radius => lines_of(lone_circle(radius)))
 }
 
 test "in a window that's brought back, circles that were drawn apart still stay apart" {
@@ -193,7 +191,7 @@ test "a full list works by keyboard, and fits a laptop and a phone" {
   expect tab.bounding_box(css(".page")).height <= 800.0
   tab.focus(css(".earlier li:first-child button"))
   for key in ["tab", "enter"] { tab.press(key) }
-  expect saved_design(tab) == roundel(230)
+  expect saved_design(tab) == lone_circle(230)
   expect tab.is_focused(css(".earlier li:nth-child(2) button"))
 
   tab.resize(360, 740)
@@ -201,19 +199,19 @@ test "a full list works by keyboard, and fits a laptop and a phone" {
   last = css(".earlier li:last-child button")
   expect tab.bounding_box(last).width >= 44.0
   tab.tap(last)
-  expect saved_design(tab) == roundel(50)
+  expect saved_design(tab) == lone_circle(50)
 }
 
 const unstored = "The browser won't store the window that was replaced"
 
 test "a window that the browser won't list isn't overwritten, and the page says so" {
   tab = open_with_circles(1)
-  put_on_floor(tab, roundel(60))
+  put_on_floor(tab, lone_circle(60))
   tab.set_storage_full(true)
   tab.click(each("New window", "Rose", css(".earlier button")))
   expect tab.has_text(role(:alert), unstored) and picture_count(tab) == 2
   sketch(tab, [xy(20.0, 30.0), xy(20.0, 200.0)])
-  expect saved_design(tab) == roundel(60)
+  expect saved_design(tab) == lone_circle(60)
 
   // Once there's room, the next change saves both.
   tab.set_storage_full(false)
@@ -221,18 +219,18 @@ test "a window that the browser won't list isn't overwritten, and the page says 
   expect not tab.has_text(css("body"), unstored)
   floor = floor_lines(tab)
   tab.reload()
-  expect floor_lines(tab) == floor and pictures(tab) == [60, 50].map(r => lines_of(roundel(r)))
+  expect floor_lines(tab) == floor and pictures(tab) == [60, 50].map(r => lines_of(lone_circle(r)))
 }
 
 test "a window that was replaced while storage was full isn't lost to the next stroke" {
   tab = open_empty_floor()
-  put_on_floor(tab, roundel(60))
+  put_on_floor(tab, lone_circle(60))
   tab.set_storage_full(true)
   tab.click("New window")
   tab.set_storage_full(false)
   sketch(tab, [xy(20.0, 30.0), xy(20.0, 200.0)])
   tab.reload()
-  expect mark_count(tab) == 1 and pictures(tab) == [lines_of(roundel(60))]
+  expect mark_count(tab) == 1 and pictures(tab) == [lines_of(lone_circle(60))]
 }
 
 test "if the saved design can't be read, the note says so, and an earlier window still opens" {

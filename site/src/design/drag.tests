@@ -2,17 +2,16 @@ import math { pi }
 import ../fitting/contacts { touch_points }
 import ../geometry/point { polar, xy }
 import ../geometry/samples { circle, tall_window }
-import ./design { Mark }
-import ./pen { add_mark }
-import ./helpers { expect_sets, hub, mark_near, repeated, rim, rings, rose_center, spoke, steadily }
+import ./helpers {
+  expect_sets, fitted_in_turn, five_circles, hub, mark_near, repeated, rim, rings, rose_center,
+  spoke, steadily,
+}
 
 fn pulled(design: Design, grip: Point, to: Point) -> Design {
   after = Drag { at: mark_near(design, grip.x, grip.y), grip, by: to - grip }.dropped(design).design
   expect_sets(after)
   after
 }
-
-fn five_circles() -> Design { repeated(steadily([rim, circle(320.0, 200.0, 40.0)]), 5) }
 
 fn is_at(design: Design, at: Int, point: Point) -> Bool {
   design.marks[at].shape.middle().distance(point) < 0.5
@@ -95,14 +94,8 @@ test "what's in one of a set goes along with it, even if that's another set" {
 }
 
 test "a set isn't dropped where what it carries would be off the floor" {
-  var design = Design()
-  for shape in [
-    circle(150.0, 400.0, 280.0), circle(150.0, 250.0, 70.0), circle(150.0, 250.0, 15.0),
-  ] {
-    design = add_mark(design, Mark { shape }).design
-  }
-
-  two = repeated(design, 2, at: 1)
+  shapes = [circle(150.0, 400.0, 280.0), circle(150.0, 250.0, 70.0), circle(150.0, 250.0, 15.0)]
+  two = repeated(fitted_in_turn(shapes), 2, at: 1)
   expect pulled(two, xy(150.0, 180.0), xy(20.0, 330.0)) succeeds
   expect pulled(two, xy(150.0, 180.0), xy(-40.0, 330.0)) fails Refusal.off_the_floor
 }

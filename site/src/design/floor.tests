@@ -1,13 +1,12 @@
 // Marks at the edges of the floor.
-import json
 import random
 import ../geometry/helpers as ruler { any_shape, distance_off_floor, ruler_error }
 import ../geometry/point { polar, xy }
 import ../geometry/samples { circle, mullion, tall_window }
 import ../geometry/shape { Arch, Bar, Shape }
-import ./design { Design, Mark, SoundShape }
+import ./design { Design }
 import ./edits { mirror_mark, move_mark }
-import ./helpers { doodle, steadily }
+import ./helpers { doodle, marks_of, saved_earlier, steadily }
 import ./lights { arch_the_lights, missing_heads }
 import ./pen { Refusal, draw }
 
@@ -51,26 +50,24 @@ test "a stroke that's off the floor is refused, and one along its edge isn't" {
   expect draw(Design(), [xy(x, 100.0), xy(x, 500.0)]).design.marks.size == 1
 }
 
-// The shapes just as they are, as an earlier version may have saved them.
-fn saved_with(shapes: [Shape]) -> Design {
-  marks = shapes.filter_map(shape => SoundShape.of(shape)).map(shape => Mark { shape })
-  json.decode<Design>("\{\"marks\":{json.encode(marks)}}")
-}
-
 test "an upright by the edge isn't tidied off the floor" {
   window = Shape.arch(Arch { left: -10.0, right: 290.0, apex: 200.0, spring: 460.0, foot: 750.0 })
   bar = Shape.bar(Bar { from: xy(5.0, 100.0), to: xy(5.0, 600.0) })
-  expect steadily([bar], on: saved_with([window])).marks[1].shape.bounds().left >= 0.0
+  expect steadily([bar], on: saved_earlier(marks_of([window]))).marks[1].shape.bounds().left >= 0.0
 }
 
 test "a window can't be moved so that a mark that it carries is off the floor" {
   step = Shape.bar(Bar { from: xy(300.0, 755.0), to: xy(340.0, 755.0) })
-  expect move_mark(saved_with([tall_window, step]), 0, xy(0.0, 60.0)) fails Refusal.off_the_floor
+  expect move_mark(
+    saved_earlier(marks_of([tall_window, step])),
+    0,
+    xy(0.0, 60.0),
+  ) fails Refusal.off_the_floor
 }
 
 test "a design that was saved with a mark off the floor opens as it was, and can be worked on" {
   shapes = circles_at_the_edge().shapes() + [circle(-23.0, 400.0, 22.0)]
-  design = saved_with(shapes)
+  design = saved_earlier(marks_of(shapes))
   expect design.shapes() == shapes
   expect steadily([circle(500.0, 100.0, 50.0)], on: design).shapes()[..3] == shapes
   expect move_mark(design, 0, xy(0.0, 50.0)).design.marks[2].shape.bounds().right < 0.0
@@ -79,7 +76,7 @@ test "a design that was saved with a mark off the floor opens as it was, and can
 
 test "a light that's off the floor gets no head, and the others still do" {
   window = tall_window.moved(xy(-270.0, 0.0))
-  design = saved_with([window, mullion(-20.0, 450.0), mullion(120.0, 450.0)])
+  design = saved_earlier(marks_of([window, mullion(-20.0, 450.0), mullion(120.0, 450.0)]))
   arched = arch_the_lights(design).design
   expect arched.shapes()[3..].map(head => head.bounds().left) == [-20.0, 120.0]
   expect missing_heads(arched).is_empty()

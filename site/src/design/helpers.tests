@@ -1,4 +1,5 @@
 // Marks to draw, and ways to draw them.
+import json
 import math { tau }
 import random { Rng }
 import ../geometry/foil { LobeCount, foil }
@@ -12,7 +13,7 @@ import ./copies { Count }
 import ./design { Design, Mark }
 import ./edits { mirror_mark, move_mark }
 import ./lights { arch_the_lights }
-import ./pen { draw }
+import ./pen { add_mark, draw }
 import ./petals { arch_windows_and_roses }
 import ./repeat { repeat_mark }
 
@@ -26,6 +27,10 @@ pub const spoke = Shape.bar(Bar { from: xy(320.0, 330.0), to: xy(320.0, 120.0) }
 pub fn repeated(design: Design, count: Count, at: Int? = none) -> Design {
   repeat_mark(design, at else (design.marks.size - 1), count).design
 }
+
+pub fn lone_circle(radius: Int) -> Design { steadily([circle(320.0, 400.0, F64(radius))]) }
+
+pub fn five_circles() -> Design { repeated(steadily([rim, circle(320.0, 200.0, 40.0)]), 5) }
 
 pub fn wheel(count: Count) -> Design { repeated(steadily([rim, hub, spoke]), count) }
 
@@ -113,9 +118,23 @@ pub fn steadily(shapes: [Shape], on: Design = Design()) -> Design {
   design
 }
 
+pub fn marks_of(shapes: [Shape]) -> List<Mark> { shapes.map(shape => Mark { shape }) }
+
+// Adds the shapes in turn, with no stroke to read. Each is fitted as a stroke's would be.
+pub fn fitted_in_turn(shapes: [Shape]) -> Design {
+  var design = Design()
+  for mark in marks_of(shapes) { design = add_mark(design, mark).design }
+  design
+}
+
 // The shapes just as they are, with no stroke to read and no fitting.
 pub fn exactly(shapes: [Shape]) -> Design {
-  Design().redrawn(shapes.map(shape => Mark { shape })) else panic("they're all new")
+  Design().redrawn(marks_of(shapes)) else panic("they're all new")
+}
+
+// The marks as an early version saved them, with no record of which were close.
+pub fn saved_earlier(marks: [Mark]) -> Design {
+  json.decode<Design>("\{\"marks\":{json.encode(marks.list())}}")
 }
 
 pub fn deepest_overlap(shapes: [Shape]) -> F64 {

@@ -1,7 +1,7 @@
 import random
 import ../geometry/helpers as ruler { ruled_distance }
 import ../geometry/samples { circle, mullion, tall_window }
-import ./helpers { steadily, three_circles }
+import ./helpers { exactly, steadily, three_circles }
 
 fn top_of(shape: Shape) -> F64 { shape.bounds().top }
 
@@ -36,9 +36,7 @@ test "an upright is cut if it ends in midair, or on a circle while its twin is c
   // The third upright is on the window's axis, and is short so that the heads spring from its top.
   places = [215.0, if are_twins { 425.0 } else { 460.0 }]
   shapes = [tall_window, mullion(320.0, 560.0)] + ending(left, places[0]) + ending(right, places[1])
-  marks =
-    shapes.filter_map(shape => SoundShape.of(shape.moved(offset))).map(shape => Mark { shape })
-  design = Design().redrawn(marks) else panic("they're all new")
+  design = exactly(shapes.map(shape => shape.moved(offset)))
 
   arched = uprights(arch_the_lights(design).design.shapes())
   for i, (end, other) in [(left, right), (right, left)] {
@@ -52,8 +50,7 @@ test "an upright counts as a twin if it's within 20 cm of the mirror position" {
   shapes = [tall_window, mullion(320.0, 560.0)]
     + ending(:midair, 215.0)
     + ending(:on_circle, 425.0 + aside)
-  marks = shapes.filter_map(shape => SoundShape.of(shape)).map(shape => Mark { shape })
-  design = Design().redrawn(marks) else panic("they're all new")
+  design = exactly(shapes)
   twin = uprights(arch_the_lights(design).design.shapes())[2]
   expect twin.from.y.is_near(if aside.abs() < 20.0 { 560.0 } else { 440.0 }, 0.01)
 }
@@ -200,7 +197,6 @@ test "heads are still brought level with one that was drawn by hand, if they all
   drawn = Shape.arch(Arch { left: 110.0, right: 250.0, apex: 349.0, spring: 470.0, foot: 470.0 })
   bars = [250.0, 390.0].map(x => mullion(x, 445.0))
   shapes = [tall_window, drawn] + bars
-  marks = shapes.filter_map(shape => SoundShape.of(shape)).map(shape => Mark { shape })
-  design = Design().redrawn(marks) else panic("they're all new")
+  design = exactly(shapes)
   expect arch_the_lights(design).design.shapes()[4..].map(spring_of) == [470.0, 470.0]
 }

@@ -4,9 +4,9 @@ import ../geometry/helpers as ruler { ruled_distance }
 import ../geometry/point { xy }
 import ../geometry/samples { circle, mullion, tall_window }
 import ../geometry/shape { Arch, Bar, Shape }
-import ./design { Design, Mark, SoundShape }
+import ./design { Design }
 import ./edits { move_mark }
-import ./helpers { doodle, steadily }
+import ./helpers { doodle, exactly, steadily }
 import ./patterns { Pattern }
 import ./pen { Refusal }
 
@@ -109,8 +109,6 @@ test "an arch that's taken out of its window gets no sill that would hide a bar 
 test "a window that's dropped near an upright isn't centered if its leg would then hide that" {
   window = steadily([tall_window, mullion(320.0, 450.0)]).shapes()
   shapes = window.map(shape => shape.moved(xy(60.0, 0.0))) + [mullion(95.0, 550.0)]
-  marks = shapes.filter_map(shape => SoundShape.of(shape)).map(shape => Mark { shape })
-  placed = Design().redrawn(marks) else panic("they're all new")
-  moved = move_mark(placed, 0, xy(-45.0, 0.0)).design.shapes()
+  moved = move_mark(exactly(shapes), 0, xy(-45.0, 0.0)).design.shapes()
   expect moved.map(shape => shape.bounds().left.round()) == [125.0, 335.0, 95.0]
 }

@@ -1,12 +1,13 @@
 // What becomes of neighboring marks as more is drawn round them.
-import json
 import ../geometry/helpers as ruler { overlap }
 import ../geometry/point { xy }
 import ../geometry/samples { circle, mullion, tall_window }
 import ../geometry/shape { Arch, Bar, Shape }
-import ./design { Design, Mark, SoundShape }
+import ./design { Design, Mark }
 import ./edits { move_mark }
-import ./helpers { deepest_overlap, steadily, three_circles, three_heads }
+import ./helpers {
+  deepest_overlap, exactly, marks_of, saved_earlier, steadily, three_circles, three_heads,
+}
 import ./lights { arch_the_lights }
 import ./pen { Refusal, add_marks }
 
@@ -121,10 +122,6 @@ test "a window that's joined from several strokes is judged when it's joined" {
   expect shapes.size == 2 and shapes[0].gap(shapes[1]) < 0.01
 }
 
-fn saved_earlier(marks: [Mark]) -> Design {
-  json.decode<Design>("\{\"marks\":{json.encode(marks.list())}}")
-}
-
 test "a design that an earlier version saved opens as it was, and what's close in it may touch" {
   opened = saved_earlier(drifted().marks)
   expect opened.marks == drifted().marks
@@ -137,14 +134,10 @@ test "in a design that an earlier version saved, marks that stand apart stay apa
   expect (gap_once_squeezed(opened) > 13.0) == (gap > 32.0)
 }
 
-fn marks_of(shapes: [Shape]) -> List<Mark> {
-  shapes.filter_map(shape => SoundShape.of(shape)).map(shape => Mark { shape })
-}
-
 // The last mark is drawn apart from the rest, and drifts left until it's as near as the rule
 // allows. Then it takes only a rounding error to bring it within 13 cm.
 fn barely_apart(others: [Shape], last: Shape) -> Design {
-  drawn = Design().redrawn(marks_of(others + [last])) else panic("they're all new")
+  drawn = exactly(others + [last])
   var nearest = copy drawn, allowed = 0.0, refused = 40.0
   for _ in 0..60 {
     drift = (allowed + refused) / 2.0
@@ -197,11 +190,10 @@ test "whether a light is drawn or dropped beside a small circle, no leg changes 
   ring = circle(x, 600.0, radius)
   pair = each([light, ring], [light.mirrored(320.0), ring.mirrored(320.0)])
   change = if each(true, false) {
-    add_marks(Design().redrawn(marks_of([tall_window, pair[1]])) else never, marks_of([pair[0]]))
+    add_marks(exactly([tall_window, pair[1]]), marks_of([pair[0]]))
   } else {
     far = pair[0].moved(xy(0.0, -200.0))
-    design = Design().redrawn(marks_of([tall_window, pair[1], far])) else never
-    move_mark(design, 2, xy(0.0, 200.0))
+    move_mark(exactly([tall_window, pair[1], far]), 2, xy(0.0, 200.0))
   }
 
   for other in [0, 2] {

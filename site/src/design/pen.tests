@@ -2,8 +2,9 @@ import json
 import ../geometry/foil { foil }
 import ../geometry/outline { Outline }
 import ../geometry/samples { circle }
-import ../geometry/shape { Arch, Bar, Ring, Shape }
+import ../geometry/shape { Arch, Bar, Shape }
 import ../sketch/hand { trace_by_hand }
+import ./helpers { exactly }
 
 const frame = Arch { left: 120.0, right: 520.0, apex: 60.0, spring: 400.0, foot: 740.0 }
 const roundel = circle(320.0, 250.0, 80.0)
@@ -117,16 +118,10 @@ test "a scallop too many is refused" {
 }
 
 test "the floor holds sixty marks" {
-  rings = List.filled_by(61, i => Mark {
-    shape: :ring(Ring {
-      center: xy(40.0 + 75.0 * F64(i % 8), 40.0 + 75.0 * F64(i / 8)),
-      radius: 15.0,
-    }),
-  })
-
-  full = add_mark(Design().redrawn(rings[..59]) else panic("they're all new"), rings[59]).design
+  rings = List.filled_by(61, i => circle(40.0 + 75.0 * F64(i % 8), 40.0 + 75.0 * F64(i / 8), 15.0))
+  full = add_mark(exactly(rings[..59]), Mark { shape: rings[59] }).design
   expect full.marks.size == 60
-  expect add_mark(full, rings[60]) fails Refusal.too_many_marks
+  expect add_mark(full, Mark { shape: rings[60] }) fails Refusal.too_many_marks
 }
 
 type Scribble = List<(u8, u8)> where it.size <= 12

@@ -5,25 +5,27 @@ import ../geometry/samples { bar, circle, tall_window }
 import ../geometry/shape { Arch }
 import ./copies { max_count }
 import ./edits { mirror_mark }
-import ./helpers { expect_set, hub, mark_near, repeated, rim, rings, rose_center, spoke, steadily }
+import ./helpers {
+  expect_set, fitted_in_turn, five_circles, hub, mark_near, repeated, rim, rings, rose_center,
+  spoke, steadily,
+}
 import ./lights { missing_heads }
 import ./pen { Refusal, add_mark, draw }
 
-// Puts shapes down as they are, since a stroke that's nearly upright is read as quite so.
-fn exactly(shapes: [Shape]) -> Design {
-  var design = Design()
-  for shape in shapes { design = add_mark(design, Mark { shape }).design }
-  design
-}
-
-fn five_circles() -> Design { repeated(steadily([rim, circle(320.0, 200.0, 40.0)]), 5) }
 fn lobes(design: Design) -> List<Int> { design.marks.map(mark => Int(mark.ornament.lobes)) }
 
 test "only a circle or a straight bar that's in a circle, off its center, can be repeated" {
   rib = Shape.bar(Bar { from: xy(150.0, 450.0), to: xy(200.0, 300.0), bow: 20.0 })
   across = bar(250.0, 400.0, 390.0, 400.0)
-  design =
-    exactly([rim, hub, spoke, rib, across, circle(320.0, 355.0, 22.0), circle(60.0, 60.0, 40.0)])
+  design = fitted_in_turn([
+    rim,
+    hub,
+    spoke,
+    rib,
+    across,
+    circle(320.0, 355.0, 22.0),
+    circle(60.0, 60.0, 40.0),
+  ])
   expect design.positions().map(at => circle_of(design, at)) == [none, none, 0, none, none, 1, none]
   expect circle_of(steadily([tall_window, circle(320.0, 216.0, 124.0)]), 1) is none
 }
@@ -46,7 +48,7 @@ test "a bar becomes a spoke just if it points within ten degrees of the center" 
   degrees = each(-11.0, -9.0, 9.0, 11.0)
   (middle, half) = (rose_center + polar(1.0, 160.0), polar(1.0 + degrees * pi / 180.0, 60.0))
   drawn = Shape.bar(Bar { from: middle + half, to: middle - half })
-  for shape in repeated(exactly([rim, drawn]), 6).shapes()[1..] {
+  for shape in repeated(fitted_in_turn([rim, drawn]), 6).shapes()[1..] {
     aside = shape.outline().curves[0].offset(rose_center).abs()
     expect if degrees.abs() < 10.0 { aside < 1e-6 } else { aside > 30.0 }
   }
@@ -54,7 +56,7 @@ test "a bar becomes a spoke just if it points within ten degrees of the center" 
 
 test "circles that would overlap just touch, and reach as far out as before" {
   count = each(4, 5, 12)
-  shapes = repeated(exactly([rim, circle(320.0, 270.0, 100.0)]), count).shapes()
+  shapes = repeated(fitted_in_turn([rim, circle(320.0, 270.0, 100.0)]), count).shapes()
   expect shapes[1].gap(shapes[2]) < 1e-6 and rings(shapes)[1].radius < 100.0
   expect rings(shapes)[1..]
     .all(ring => (ring.center.distance(rose_center) + ring.radius).is_near(230.0, 1e-6))
@@ -81,7 +83,7 @@ test "a count is refused if a copy would be too small, hidden or off the floor" 
   expect repeated(pair, 3).marks.size == 5
   expect repeated(pair, 4) fails Refusal.copy_hidden
 
-  at_edge = exactly([circle(100.0, 400.0, 280.0), circle(300.0, 400.0, 30.0)])
+  at_edge = fitted_in_turn([circle(100.0, 400.0, 280.0), circle(300.0, 400.0, 30.0)])
   expect repeated(at_edge, 3).marks.size == 4
   expect repeated(at_edge, 2) fails Refusal.copy_off_the_floor
 }
@@ -147,7 +149,9 @@ test "Mirror copies only the chosen mark, as an ordinary one" {
 }
 
 // A set of two upright bars, of which the right one runs from (420, 300) down to (420, 500).
-fn two_uprights() -> Design { repeated(exactly([rim, bar(420.0, 300.0, 420.0, 500.0)]), 2) }
+fn two_uprights() -> Design {
+  repeated(fitted_in_turn([rim, bar(420.0, 300.0, 420.0, 500.0)]), 2)
+}
 
 test "a bar in a set isn't taken for a window's leg" {
   head = Shape.arch(Arch { left: 420.0, right: 630.0, apex: 60.0, spring: 290.0, foot: 290.0 })
@@ -167,7 +171,7 @@ test "a bar in a set isn't joined to a later stroke" {
 }
 
 test "a spoke doesn't divide the window that it's in into lights" {
-  lone = exactly([tall_window, circle(320.0, 600.0, 150.0), bar(320.0, 650.0, 320.0, 750.0)])
+  lone = fitted_in_turn([tall_window, circle(320.0, 600.0, 150.0), bar(320.0, 650.0, 320.0, 750.0)])
   expect missing_heads(lone).size == 2 and missing_heads(repeated(lone, 2)).is_empty()
 }
 

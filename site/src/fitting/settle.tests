@@ -1,7 +1,7 @@
 import ../geometry/point { xy }
 import ../geometry/samples { circle, upright }
 import ../geometry/shape { Arch, Bar }
-import ./closeness { bar_width, reach }
+import ./closeness { bar_width }
 
 fn head(left: F64, right: F64, apex: F64, spring: F64) -> Shape {
   :arch(Arch { left, right, apex, spring, foot: spring })

@@ -1,4 +1,4 @@
-import ../design/helpers as sketches { doodle, steadily }
+import ../design/helpers as sketches { doodle, exactly, steadily }
 import ../design/design { Design }
 import ../design/patterns { Pattern }
 import ../geometry/helpers as ruler { ruled_distance, span }
@@ -130,10 +130,10 @@ test "no joint is in the point that two ribs make, however sharp it is" {
     bow: 0.1 * aside,
   })
 
-  marks = [rib, rib.mirrored(320.0)].map(shape => Mark { shape })
-  joints = joints_of(courses_of(Design().redrawn(marks) else panic("they're all new")), marks)
+  design = exactly([rib, rib.mirrored(320.0)])
+  joints = joints_of(courses_of(design), design.marks)
   expect joints.size >= 2
   for joint in joints {
-    expect ruled_distance(marks[1 - joint.course].shape, joint.center) > 13.0
+    expect ruled_distance(design.marks[1 - joint.course].shape, joint.center) > 13.0
   }
 }

@@ -1,4 +1,4 @@
-import ../design/design { Mark }
+import ../design/helpers as sketches { exactly }
 import ../geometry/shape { Arch }
 import ./course { courses_of }
 
@@ -12,7 +12,7 @@ fn top_of_stone(span: F64, rise: F64, leg: F64) -> F64 {
     foot: 20.0 + rise + leg,
   }
 
-  design = Design().redrawn([Mark { shape: :arch(arch) }]) else panic("it's new")
+  design = exactly([:arch(arch)])
   points = courses_of(design).flat_map(course => course.outline.points(20.0))
   placement_of(design).apply_to(Bounds.around(points)).top
 }

@@ -1,7 +1,7 @@
 import math { pi }
 import ../design/design { Mark }
 import ../design/helpers as sketches {
-  doodle, repeated, rim, ringed_wheel, rose_center, steadily, wheel, with_petals_of,
+  doodle, fitted_in_turn, repeated, rim, ringed_wheel, rose_center, steadily, wheel, with_petals_of,
 }
 import ../design/pen { add_mark }
 import ../geometry/foil { LobeCount }
@@ -9,15 +9,6 @@ import ../geometry/helpers as ruler { span }
 import ../geometry/point { xy }
 import ../geometry/samples { circle, textbook_window, upright }
 import ../geometry/shape { Arch, Ring, Shape }
-
-fn design_of(shapes: [Shape]) -> Design {
-  var design = Design()
-  for shape in shapes {
-    design = add_mark(design, Mark { shape }).design catch _ { continue }
-  }
-
-  design
-}
 
 fn light(left: F64, right: F64) -> Shape {
   :arch(Arch { left, right, apex: 400.0 - 0.87 * (right - left), spring: 400.0, foot: 740.0 })
@@ -32,7 +23,7 @@ fn length_of(stones: [Stone], molding: Molding) -> F64 {
 expect stones_of(Design()).is_empty()
 
 test "the stones add up to the lines, and an upright that's also two legs is laid once" {
-  stones = stones_of(design_of([
+  stones = stones_of(fitted_in_turn([
     textbook_window,
     upright(320.0, 400.0, 740.0),
     light(120.0, 320.0),
@@ -43,13 +34,13 @@ test "the stones add up to the lines, and an upright that's also two legs is lai
 }
 
 test "an upright that runs up to the tip is one stone with the top of the arch" {
-  stones = stones_of(design_of([textbook_window, upright(320.0, 60.0, 740.0)]))
+  stones = stones_of(fitted_in_turn([textbook_window, upright(320.0, 60.0, 740.0)]))
   at_tip = stones.filter(stone => stone.pieces.any(piece => piece.distance(xy(320.0, 54.0)) < 6.0))
   expect at_tip.map(stone => stone.joints.size) == [3]
 }
 
 test "the sill is set first, and the keystone last" {
-  stones = stones_of(design_of([textbook_window, upright(320.0, 400.0, 740.0)]))
+  stones = stones_of(fitted_in_turn([textbook_window, upright(320.0, 400.0, 740.0)]))
   expect stones[0].bounds().bottom > 740.0
   keystone = stones[stones.size - 1]
   expect keystone.molding == :surround and keystone.pieces[0].corners().size == 1
@@ -57,7 +48,8 @@ test "the sill is set first, and the keystone last" {
 
 test "two windows that share a leg have one surround, which crosses neither" {
   (left, right) = (light(120.0, 320.0), light(320.0, 520.0))
-  for stone in stones_of(design_of([left, right])).filter(stone => stone.molding == :surround) {
+  for stone in stones_of(fitted_in_turn([left, right]))
+      .filter(stone => stone.molding == :surround) {
     points = stone.pieces.flat_map(piece => piece.points(5.0))
     expect not points.any(
       point => left.holds(point, margin: 10.0) or right.holds(point, margin: 10.0)
@@ -69,7 +61,7 @@ type Step = Int where 0 <= it <= 20
 type Sample = ring(Step, Step, Step, LobeCount) | upright(Step, Step) | light(Step, Step, LobeCount)
 
 fn sampled(samples: [Sample]) -> Design {
-  var design = design_of([textbook_window])
+  var design = fitted_in_turn([textbook_window])
   for sample in samples {
     (shape, lobes): (Shape, LobeCount) = match sample {
       :ring(x, y, size, lobes) => (
@@ -134,7 +126,8 @@ test "a symmetrical window is cut symmetrically" {
     foot: 740.0,
   }
 
-  design = design_of([:arch(frame), upright(248.0, 450.0, 740.0), upright(392.0, 450.0, 740.0)])
+  design =
+    fitted_in_turn([:arch(frame), upright(248.0, 450.0, 740.0), upright(392.0, 450.0, 740.0)])
   centers = joints_of(courses_of(design), design.marks).map(joint => joint.center)
   expect centers.all(center => centers.any(twin => twin.distance(center.mirrored(320.0)) < 0.1))
 }
