@@ -1,13 +1,12 @@
-// Page tests of arches that are drawn in several strokes, and of their lobes. They're numbered as
-// the ticket's cases are.
-import test_tabs { BrowserTab, css }
+// Page tests of arches that are drawn in several strokes, and of their lobes.
+import test_tabs { BrowserTab }
 import ./geometry/gap { other_side }
 import ./geometry/outline { Outline }
 import ./geometry/point { Point, xy }
 import ./geometry/samples { circle, mullion, tall_window, transom }
 import ./geometry/shape { Arch, Bar, Shape }
 import ./helpers {
-  circles, joint_middles, lines, mark_count, open_steadily, path_commands, path_points, press,
+  circles, joint_middles, lines, mark_count, names, open_with, path_commands, path_points, press,
   sketch,
 }
 
@@ -17,19 +16,14 @@ fn trace_each(tab: BrowserTab, strokes: [Outline]) {
   for line in strokes { sketch(tab, line.points(12.0)) }
 }
 
-// What each mark is called, without its number.
-fn names(tab: BrowserTab) -> List<Text> {
-  tab.texts(css(".inspector > select option"))[1..].map(name => name.cut(' ').1 else "")
-}
-
 fn expect_through(found: [Point], meant: [Point]) {
   expect found.size == meant.size
   for i, point in meant { expect found[i].distance(point) < 2.0 }
 }
 
-test "1: a head that's drawn in halves stands on its transom" {
+test "a head that's drawn in halves stands on its transom" {
   set_time_limit(3m)
-  tab = open_steadily([tall_window, transom(560.0)])
+  tab = open_with([tall_window, transom(560.0)], hand: :steady)
   for half in (Arch {
     left: 110.0,
     right: 320.0,
@@ -45,10 +39,10 @@ test "1: a head that's drawn in halves stands on its transom" {
   expect_through(lines(tab, 2)[0], [xy(110.0, 560.0), xy(215.0, 378.0), xy(320.0, 560.0)])
 }
 
-test "2: a transom and a slanted bar, or an upright and a rib, stay two marks" {
+test "a transom and a slanted bar, or an upright and a rib, stay two marks" {
   set_time_limit(3m)
   slant = Shape.bar(Bar { from: xy(110.0, 420.0), to: xy(320.0, 200.0) })
-  tab = open_steadily([tall_window, transom(420.0), slant])
+  tab = open_with([tall_window, transom(420.0), slant], hand: :steady)
   expect names(tab) == ["Equilateral arch", "Transom", "Bar"]
 
   press(tab, "New window")
@@ -57,9 +51,9 @@ test "2: a transom and a slanted bar, or an upright and a rib, stay two marks" {
   expect names(tab) == ["Equilateral arch", "Mullion", "Rib"]
 }
 
-test "3: a window in halves has no stray rib, and strokes that were joined still are" {
+test "a window in halves has no stray rib, and strokes that were joined still are" {
   set_time_limit(3m)
-  tab = open_steadily([transom(750.0)])
+  tab = open_with([transom(750.0)], hand: :steady)
   trace_each(tab, tall_window.sides())
   expect names(tab) == ["Transom", "Equilateral arch"]
   expect_through([lines(tab, 1)[0][0], lines(tab, 1)[0][4]], [xy(110.0, 750.0), xy(530.0, 750.0)])
@@ -101,10 +95,10 @@ fn lobe_arcs(tab: BrowserTab) -> List<DrawnArc> {
   })
 }
 
-test "4: a lancet shows an even count of lobes on the floor, in stone and in glass" {
+test "a lancet shows an even count of lobes on the floor, in stone and in glass" {
   set_time_limit(3m)
   lancet = Arch { left: 240.0, right: 400.0, apex: 200.0, spring: 520.0, foot: 700.0 }
-  tab = open_steadily([:arch(lancet)])
+  tab = open_with([:arch(lancet)], hand: :steady)
   for count in 1..=8 {
     tab.click("More lobes")
     if count is not 4 | 6 | 8 { continue }

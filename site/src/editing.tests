@@ -5,8 +5,8 @@ import ./design/helpers as sketches { steadily, three_circles }
 import ./geometry/point { Point, xy }
 import ./geometry/samples { circle }
 import ./helpers {
-  mark_count, note, open_empty_floor, open_lone_ring, path_points, rough_circle, rough_scallops,
-  rough_window, sketch, start_stroke,
+  lines, mark_count, note, open_empty_floor, open_lone_ring, path_points, rough_circle,
+  rough_scallops, rough_window, sketch, start_stroke,
 }
 
 with test_tabs
@@ -118,14 +118,10 @@ test "the lights between uprights can be arched in one step" {
   expect mark_count(tab) == 3
 }
 
-fn lines(tab: BrowserTab) -> List<List<Point>> {
-  List.filled_by(mark_count(tab), i => path_points(tab, ".mark:nth-child({i + 1} of .mark) .line"))
-}
-
 fn arched(tab: BrowserTab) -> List<List<Point>> {
   tab.click("Arch the lights")
   wait(2s)
-  lines(tab)
+  lines(tab, 0)
 }
 
 test "circles that were drawn apart stay apart, after undo, redo and a reload too" {

@@ -80,20 +80,31 @@ pub fn path_points(tab: BrowserTab, target: Str) -> List<Point> {
     .filter_map(((_, numbers)) => if numbers is [.., x, y] { xy(x, y) } else { none })
 }
 
-pub fn draw(tab: BrowserTab, shapes: [Shape]) {
-  for shape in shapes { sketch(tab, shape.outline().points(25.0)) }
+// The pen is seen every so many centimeters. A quick stroke cuts its corners, and so makes a circle
+// that's a centimeter narrower.
+pub table Hand | step: F64 {
+  quick  | 25.0
+  steady | 12.0
 }
 
-pub fn open_with(shapes: [Shape]) -> BrowserTab {
+pub fn draw(tab: BrowserTab, shapes: [Shape], hand: Hand = :quick) {
+  for shape in shapes { sketch(tab, shape.outline().points(hand.step)) }
+}
+
+pub fn open_with(shapes: [Shape], hand: Hand = :quick) -> BrowserTab {
   tab = open_empty_floor()
-  draw(tab, shapes)
+  draw(tab, shapes, hand: hand)
   tab
 }
 
-// A stroke in long steps cuts its corners, and so makes a circle that's a centimeter narrower.
-pub fn open_steadily(shapes: [Shape]) -> BrowserTab {
-  tab = open_empty_floor()
-  for shape in shapes { sketch(tab, shape.outline().points(12.0)) }
+pub fn open_on_phone(shapes: [Shape]) -> BrowserTab {
+  tab = open_blank_tab()
+  tab.add_touch_screen()
+  tab.resize(390, 800)
+  tab.set_frame_rate(4)
+  tab.visit("/")
+  press(tab, "New window")
+  for shape in shapes { touch(tab, shape.outline().points(Hand.quick.step)) }
   tab
 }
 
@@ -130,6 +141,11 @@ pub fn circles(tab: BrowserTab, from: Int) -> List<Ring> {
   })
 }
 
+// What each mark is called, without its number.
+pub fn names(tab: BrowserTab) -> List<Text> {
+  tab.texts(css(".inspector > select option"))[1..].map(name => name.cut(' ').1 else "")
+}
+
 // What the stepper says of each mark in turn.
 pub fn lobe_counts(tab: BrowserTab) -> List<Int> {
   List.filled_by(mark_count(tab), at => {
@@ -164,6 +180,14 @@ pub fn expect_circles(
     ring => ring.radius.is_near(radius, 2.0) and ring.radius.is_near(found[0].radius, 0.02)
   )
   expect_even(found.map(ring => ring.center), count, center, distance)
+}
+
+// Each side of an equilateral arch is struck from where the other springs.
+pub fn expect_in_head(tab: BrowserTab, ring: Ring, window: Int) {
+  [_, left, tip, right, ..] = lines(tab, window)[0] else panic("it isn't an arch")
+  for side in [left, right] {
+    expect (side.distance(ring.center) + ring.radius).is_near(side.distance(tip), 0.05)
+  }
 }
 
 // The spokes run from the hub to `springing`, and each petal's tip is midway between two of them.

@@ -1,30 +1,22 @@
-// Page tests of a circle and its hub. They're numbered as the ticket's cases are.
-import test_tabs { BrowserTab, css, wait }
+// Page tests of a circle and its hub.
+import test_tabs { css, wait }
 import ./design/helpers as sketches { hub, rim, rose_center, spoke }
 import ./geometry/point { xy }
 import ./geometry/samples { circle, tall_window }
 import ./geometry/shape { Ring }
 import ./helpers {
-  circles, dots, draw, expect_circles, expect_petals, give, lines, lobe_counts, open_empty_floor,
-  open_steadily, press, repeat, sketch,
+  circles, dots, draw, expect_circles, expect_in_head, expect_petals, give, lines, lobe_counts,
+  open_empty_floor, open_with, press, repeat, sketch,
 }
 
 with test_tabs
 
-// Each side of an equilateral arch is struck from where the other springs.
-fn expect_in_head(tab: BrowserTab, ring: Ring, window: Int) {
-  [_, left, tip, right, ..] = lines(tab, window)[0] else panic("it isn't an arch")
-  for side in [left, right] {
-    expect (side.distance(ring.center) + ring.radius).is_near(side.distance(tip), 0.05)
-  }
-}
-
 fn are_centered(rings: [Ring]) -> Bool { rings[0].center.distance(rings[1].center) < 1.0 }
 
-test "5: two circles keep one center as they're fitted, until the inner one is dragged away" {
+test "two circles keep one center as they're fitted, until the inner one is dragged away" {
   set_time_limit(3m)
   pair = [circle(320.0, 400.0, 124.0), circle(320.0, 400.0, 31.0)]
-  tab = open_steadily([tall_window] + pair)
+  tab = open_with([tall_window] + pair, hand: :steady)
   tab.click("Move")
   sketch(tab, [xy(320.0, 276.0), xy(345.0, 106.0)])
   expect_in_head(tab, circles(tab, 1)[0], window: 0)
@@ -40,7 +32,7 @@ test "5: two circles keep one center as they're fitted, until the inner one is d
   expect circles(tab, 0)[1].center.distance(inner.center + xy(0.0, 50.0)) < 2.0
 }
 
-test "6: the Rose pattern stays even, whatever width its hub is given" {
+test "the Rose pattern stays even, whatever width its hub is given" {
   set_time_limit(3m)
   tab = open_empty_floor()
   for width in [200, 190, 300, 210] {
@@ -57,9 +49,9 @@ test "6: the Rose pattern stays even, whatever width its hub is given" {
   }
 }
 
-test "7: spokes with petals follow their hub, unless that would leave the petals no room" {
+test "spokes with petals follow their hub, unless that would leave the petals no room" {
   set_time_limit(3m)
-  tab = open_steadily([rim, hub, spoke])
+  tab = open_with([rim, hub, spoke], hand: :steady)
   repeat(tab, 12)
   press(tab, "Arch the lights")
   for _ in 0..3 { tab.click("More lobes") }
@@ -79,9 +71,9 @@ test "7: spokes with petals follow their hub, unless that would leave the petals
   expect tab.value("Width") == "140" and lines(tab, 0) == before
 }
 
-test "8: a rose with a hub is fitted to a window's head" {
+test "a rose with a hub is fitted to a window's head" {
   set_time_limit(3m)
-  tab = open_steadily([rim, hub, circle(320.0, 190.0, 70.0)])
+  tab = open_with([rim, hub, circle(320.0, 190.0, 70.0)], hand: :steady)
   repeat(tab, 8)
   tab.type("Chosen mark", "1. Roundel")
   give(tab, "248")

@@ -1,12 +1,12 @@
-// Page tests of sets and petals. The numbered ones are the ticket's cases.
+// Page tests of sets and petals.
 import math { pi }
-import test_tabs { BrowserTab, css, open_blank_tab, wait }
+import test_tabs { BrowserTab, css, wait }
 import ./design/helpers as sketches { hub, rim, rose_center, spoke }
 import ./geometry/point { Bounds, xy }
 import ./geometry/samples { circle, tall_window }
 import ./helpers {
   circles, dots, draw, expect_circles, expect_petals, line_of, lines, lobe_counts, mark_count, note,
-  open_with, path_points, press, repeat, rough_scallops, sketch, tap, touch,
+  open_on_phone, open_with, path_points, press, repeat, rough_scallops, sketch, tap, touch,
 }
 
 with test_tabs
@@ -25,7 +25,7 @@ fn widest_tracery(tab: BrowserTab) -> F64 {
     else never
 }
 
-test "1: a circle is repeated, and each count is fitted from the one that was drawn" {
+test "a circle is repeated, and each count is fitted from the one that was drawn" {
   set_time_limit(3m)
   tab = open_with([rim, circle(320.0, 190.0, 70.0)])
   for (count, radius, touches) in [
@@ -40,7 +40,7 @@ test "1: a circle is repeated, and each count is fitted from the one that was dr
   expect_circles(circles(tab, 1), 8, 77.5, 202.5)
 }
 
-test "2: a set shares its lobes, and outlasts a reload and being replaced" {
+test "a set shares its lobes, and outlasts a reload and being replaced" {
   set_time_limit(3m)
   tab = open_with([rim, circle(320.0, 190.0, 70.0)])
   repeat(tab, 8)
@@ -65,7 +65,7 @@ test "2: a set shares its lobes, and outlasts a reload and being replaced" {
     .all(label => label.ends_with("Quatrefoil"))
 }
 
-test "3: spokes are arched, and their petals go with them" {
+test "spokes are arched, and their petals go with them" {
   set_time_limit(3m)
   tab = open_with([rim, hub, spoke])
   repeat(tab, 12)
@@ -93,7 +93,7 @@ test "3: spokes are arched, and their petals go with them" {
   expect note(tab).ends_with("There's no room for the petals.")
 }
 
-test "4: circles go between the spokes, and the petals stop at them" {
+test "circles go between the spokes, and the petals stop at them" {
   set_time_limit(3m)
   tab = open_with([rim, hub, spoke])
   repeat(tab, 12)
@@ -106,7 +106,7 @@ test "4: circles go between the spokes, and the petals stop at them" {
   expect_petals(tab, 12, springing: 117.0, span: 60.4, tip: 165.0)
 }
 
-test "5: a set is dragged round its center, and is ordinary marks once its circle has gone" {
+test "a set is dragged round its center, and is ordinary marks once its circle has gone" {
   set_time_limit(3m)
   tab = open_with([rim, circle(320.0, 200.0, 40.0)])
   repeat(tab, 5)
@@ -127,7 +127,7 @@ test "5: a set is dragged round its center, and is ordinary marks once its circl
   expect lobe_counts(tab) == [3] + List.filled(4, 0)
 }
 
-test "6: a later mark changes a set alike, and Remove takes all of it" {
+test "a later mark changes a set alike, and Remove takes all of it" {
   set_time_limit(3m)
   tab = open_with([rim, circle(320.0, 200.0, 40.0)])
   repeat(tab, 4)
@@ -142,7 +142,7 @@ test "6: a later mark changes a set alike, and Remove takes all of it" {
   expect circles(tab, 1) == found
 }
 
-test "7: each copy is one of the floor's marks" {
+test "each copy is one of the floor's marks" {
   set_time_limit(3m)
   tab = open_with([rim, hub, spoke])
   repeat(tab, 24)
@@ -158,14 +158,9 @@ test "7: each copy is one of the floor's marks" {
   expect_circles(circles(tab, 50), 8, 19.4, 50.6)
 }
 
-test "8: on a phone, a rose is set in a window and carried with it" {
+test "on a phone, a rose is set in a window and carried with it" {
   set_time_limit(3m)
-  tab = open_blank_tab()
-  tab.add_touch_screen()
-  tab.resize(390, 800)
-  tab.set_frame_rate(4)
-  tab.visit("/")
-  press(tab, "New window")
+  tab = open_on_phone([])
   for shape in [tall_window, circle(320.0, 216.0, 124.0), circle(320.0, 130.0, 38.0)] {
     expect not tab.is_visible("Repeat")
     touch(tab, shape.outline().points(25.0))

@@ -1,12 +1,13 @@
-// Page tests of the Width box. The numbered ones are the ticket's cases.
-import test_tabs { BrowserTab, css, open_blank_tab, wait }
+// Page tests of the Width box.
+import test_tabs { css, wait }
 import ./design/helpers as sketches { hub, rim, rose_center, spoke }
 import ./geometry/point { xy }
 import ./geometry/samples { circle, tall_window }
-import ./geometry/shape { Ring, Shape }
+import ./geometry/shape { Ring }
 import ./helpers {
-  circles, dots, draw, expect_circles, expect_petals, give, lines, lobe_counts, mark_count, note,
-  open_steadily, open_with, path_points, press, repeat, rough_scallops, sketch, tap, touch,
+  circles, dots, draw, expect_circles, expect_in_head, expect_petals, give, lines, lobe_counts,
+  mark_count, note, open_on_phone, open_with, path_points, press, repeat, rough_scallops, sketch,
+  tap, touch,
 }
 
 with test_tabs
@@ -17,9 +18,9 @@ fn expect_circle(found: Ring, x: F64, y: F64, radius: F64) {
 
 fn has_width(found: Ring, width: F64) -> Bool { (2.0 * found.radius).is_near(width, 0.02) }
 
-test "1: a circle grows with its lobes and chalk, as one step that outlasts a reload" {
+test "a circle grows with its lobes and chalk, as one step that outlasts a reload" {
   set_time_limit(3m)
-  tab = open_steadily([circle(320.0, 400.0, 100.0)])
+  tab = open_with([circle(320.0, 400.0, 100.0)], hand: :steady)
   sketch(tab, rough_scallops(320.0, 400.0, 100.0, 5))
   (before, chalk) = (circles(tab, 0)[0], path_points(tab, ".sketch"))
   expect tab.value("Width") == "200"
@@ -41,7 +42,7 @@ test "1: a circle grows with its lobes and chalk, as one step that outlasts a re
   expect tab.value("Width") == "300"
 }
 
-test "2: a rose shrinks with its petals, and its spokes can be counted again" {
+test "a rose shrinks with its petals, and its spokes can be counted again" {
   set_time_limit(3m)
   tab = open_with([rim, hub, spoke])
   repeat(tab, 12)
@@ -59,7 +60,7 @@ test "2: a rose shrinks with its petals, and its spokes can be counted again" {
   expect_petals(tab, 8, springing: 132.0, span: 101.0, tip: 210.0, hub: 52.5)
 }
 
-test "3: a set shrinks with its circle, which then fits the head of a window" {
+test "a set shrinks with its circle, which then fits the head of a window" {
   set_time_limit(3m)
   tab = open_with([rim, circle(320.0, 190.0, 70.0)])
   expect tab.is_visible("Width")
@@ -75,19 +76,12 @@ test "3: a set shrinks with its circle, which then fits the head of a window" {
   tab.click("Move")
   sketch(tab, [rose_center, rose_center - xy(0.0, 184.0)])
   expect_circles(circles(tab, 1)[..8], 8, 34.0, 90.0, center: circles(tab, 0)[0].center)
-
-  // Each side of an equilateral arch is struck from where the other springs.
-  [_, left, tip, right, ..] = lines(tab, 9)[0] else panic("it isn't an arch")
-  holder = circles(tab, 0)[0]
-  for side in [left, right] {
-    expect (side.distance(holder.center) + holder.radius).is_near(side.distance(tip), 0.05)
-  }
-
+  expect_in_head(tab, circles(tab, 0)[0], window: 9)
   tab.type("Chosen mark", "2. Roundel")
   expect tab.value("Repeat") == "8"
 }
 
-test "4: a circle that has shrunk is shifted to touch its neighbor, if that's still close" {
+test "a circle that has shrunk is shifted to touch its neighbor, if that's still close" {
   set_time_limit(3m)
   tab = open_with([circle(200.0, 400.0, 60.0), circle(320.0, 400.0, 60.0)])
   right = circles(tab, 0)[1]
@@ -104,9 +98,9 @@ test "4: a circle that has shrunk is shifted to touch its neighbor, if that's st
   expect circles(tab, 0)[1] == right and dots(tab) == 0
 }
 
-test "5: a width is refused with a reason, and the box shows the true one again" {
+test "a width is refused with a reason, and the box shows the true one again" {
   set_time_limit(3m)
-  tab = open_steadily([circle(320.0, 400.0, 200.0), circle(320.0, 400.0, 20.0)])
+  tab = open_with([circle(320.0, 400.0, 200.0), circle(320.0, 400.0, 20.0)], hand: :steady)
   before = lines(tab, 0)
   for typed in ["200", "23", "641", "300.5", "", "wide", "-300", "99999999999999999999"] {
     tab.type("Chosen mark", "2. Roundel")
@@ -127,18 +121,7 @@ test "5: a width is refused with a reason, and the box shows the true one again"
   expect tab.texts(css(".note:not(.refused)")) == ["Roundel, 6.00 m across."]
 }
 
-fn open_on_phone(shapes: [Shape]) -> BrowserTab {
-  tab = open_blank_tab()
-  tab.add_touch_screen()
-  tab.resize(390, 800)
-  tab.set_frame_rate(4)
-  tab.visit("/")
-  press(tab, "New window")
-  for shape in shapes { touch(tab, shape.outline().points(25.0)) }
-  tab
-}
-
-test "6: on a phone, every control is in reach, and Delete and Backspace edit the number" {
+test "on a phone, every control is in reach, and Delete and Backspace edit the number" {
   set_time_limit(3m)
   tab = open_on_phone([rim, circle(320.0, 200.0, 40.0)])
   before = circles(tab, 0)

@@ -77,7 +77,7 @@ test "circles that were drawn apart touch once one is dropped near the other" {
   expect moved[0].gap(moved[1]) < 0.01 and deepest_overlap(moved) < 0.01
 }
 
-// The ticket's first window, whose lower circles weren't close, but have drifted to 20 cm apart.
+// A window whose lower circles weren't close, but have drifted to 20 cm apart.
 fn drifted() -> Design { steadily(three_circles(225.0, 335.0)) }
 
 fn gap_once_arched(design: Design, first: Int) -> F64 {

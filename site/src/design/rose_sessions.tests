@@ -155,7 +155,7 @@ test "whatever is done to a rose, its sets stay whole, and it can be saved, carv
   }
 }
 
-// Measures a new width by the ruler, from the ticket's words.
+// Measures a new width by the ruler, from the README's words.
 fn expect_width(before: Design, after: Design, at: Int, width: Int) {
   [was, now] =
     rings([before.marks[at].shape, after.marks[at].shape]) else panic("they aren't rings")
