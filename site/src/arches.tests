@@ -1,4 +1,4 @@
-// Page tests of arches that are drawn in several strokes, and of their lobes.
+// Page tests of arches: their names, the strokes that they're drawn in, and their lobes.
 import test_tabs { BrowserTab }
 import ./geometry/gap { other_side }
 import ./geometry/outline { Outline }
@@ -6,19 +6,46 @@ import ./geometry/point { Point, xy }
 import ./geometry/samples { circle, mullion, tall_window, transom }
 import ./geometry/shape { Arch, Bar, Shape }
 import ./helpers {
-  circles, joint_middles, lines, mark_count, names, open_with, path_commands, path_points, press,
-  sketch,
+  Hand, circles, draw, joint_middles, lines, mark_count, names, open_empty_floor, open_with,
+  path_commands, path_points, press, sketch,
 }
 
 with test_tabs
 
 fn trace_each(tab: BrowserTab, strokes: [Outline]) {
-  for line in strokes { sketch(tab, line.points(12.0)) }
+  for line in strokes { sketch(tab, line.points(Hand.steady.step)) }
 }
 
 fn expect_through(found: [Point], meant: [Point]) {
   expect found.size == meant.size
   for i, point in meant { expect found[i].distance(point) < 2.0 }
+}
+
+test "an arch is named by how steep it is, and by whether it has lobes" {
+  set_time_limit(3m)
+  tab = open_empty_floor()
+  for (apex, name) in [(390.0, "Drop arch"), (347.0, "Equilateral arch"), (250.0, "Lancet arch")] {
+    if mark_count(tab) > 0 { press(tab, "New window") }
+    arch = Arch { left: 220.0, right: 420.0, apex, spring: 520.0, foot: 700.0 }
+    draw(tab, [:arch(arch)], hand: :steady)
+    expect names(tab) == [name]
+  }
+
+  tab.click("More lobes")
+  expect names(tab) == ["Cusped lancet arch"]
+}
+
+test "one stroke like the letter m makes two heads, and is one step to undo" {
+  set_time_limit(3m)
+  tab = open_with([tall_window], hand: :steady)
+  left = Shape.arch(Arch { left: 110.0, right: 320.0, apex: 378.0, spring: 560.0, foot: 560.0 })
+  both = Outline { curves: left.outline().curves + left.moved(xy(210.0, 0.0)).outline().curves }
+  trace_each(tab, [both])
+  expect names(tab) == List.filled(3, "Equilateral arch")
+  expect_through(lines(tab, 1)[0], [xy(110.0, 560.0), xy(215.0, 378.0), xy(320.0, 560.0)])
+  expect_through(lines(tab, 1)[1], [xy(320.0, 560.0), xy(425.0, 378.0), xy(530.0, 560.0)])
+  press(tab, "Undo")
+  expect mark_count(tab) == 1
 }
 
 test "a head that's drawn in halves stands on its transom" {

@@ -2,14 +2,32 @@
 import test_tabs { BrowserTab, css, open_tab, wait }
 import ./design/patterns { Pattern }
 import ./geometry/point { xy }
+import ./geometry/samples { circle, mullion, tall_window }
 import ./helpers {
-  joint_middles, mark_count, open_empty_floor, open_lone_ring, path_commands, path_points,
-  rough_circle, rough_scallops, rough_window, sketch,
+  circles, dots, joint_middles, mark_count, names, note, open_empty_floor, open_lone_ring,
+  open_with, path_commands, path_points, press, rough_circle, rough_scallops, rough_window, sketch,
 }
 import ./masonry/course { Molding, courses_of }
 import ./masonry/joints { joints_of }
 
 with test_tabs
+
+test "the README's first window is drawn and built just as it says" {
+  set_time_limit(3m)
+  tab = open_with([tall_window, mullion(320.0, 470.0), circle(320.0, 210.0, 115.0)], hand: :steady)
+  ring = circles(tab, 2)[0]
+  sketch(tab, rough_scallops(ring.center.x, ring.center.y, ring.radius, 6))
+  expect note(tab) == "Sexfoil: 6 scallops counted. If that's wrong, press − or +."
+  press(tab, "Arch the lights")
+  expect names(tab)
+    == ["Equilateral arch", "Mullion", "Sexfoil", "Equilateral arch", "Equilateral arch"]
+  expect dots(tab) == 6
+
+  tab.click("Build it")
+  expect tally(tab).starts_with("0 of ") and tab.count(css(".glass")) == 0
+  tab.press_in("Stones set", "end")
+  expect tab.count(css(".glass")) == 1
+}
 
 test "the stone follows the lines, and has no joint at the tip of the arch or of a cusp" {
   tab = open_empty_floor()

@@ -2,11 +2,12 @@
 import json
 import test_tabs { BrowserTab, css, wait }
 import ./design/helpers as sketches { steadily, three_circles }
+import ./geometry/foil { foil }
 import ./geometry/point { Point, xy }
-import ./geometry/samples { circle }
+import ./geometry/samples { circle, mullion, tall_window, transom }
 import ./helpers {
-  lines, mark_count, note, open_empty_floor, open_lone_ring, path_points, rough_circle,
-  rough_scallops, rough_window, sketch, start_stroke,
+  lines, mark_count, names, note, open_empty_floor, open_lone_ring, open_with, path_points,
+  rough_circle, rough_scallops, rough_window, sketch, start_stroke, tap,
 }
 
 with test_tabs
@@ -48,6 +49,39 @@ test "the count can be corrected, and the correction undone" {
   tab.click("Fewer lobes")
   tab.click("Undo")
   expect cusp_count(tab, ".foil", xy(320.0, 300.0)) == 4
+}
+
+test "a circle is named by its lobes, and has room for 24" {
+  set_time_limit(3m)
+  round = circle(320.0, 400.0, 100.0)
+  tab = open_with([round], hand: :steady)
+  expect names(tab) == ["Roundel"]
+  few: List<Text> = [
+    "Lobed roundel", "Lobed roundel", "Trefoil", "Quatrefoil", "Cinquefoil", "Sexfoil", "Septfoil",
+    "Octofoil",
+  ]
+  for name in few + List.filled(16, Text("Multifoil")) {
+    tab.click("More lobes")
+    expect names(tab) == [name]
+  }
+
+  expect tab.is_disabled("More lobes")
+  scallop = foil(round, 6).curves[0]
+  sketch(tab, List.filled_by(13, i => scallop.at(F64(i) / 12.0)))
+  expect note(tab) == "An opening has room for 24 lobes, and that would make more."
+  expect tab.texts(css(".stepper output")) == ["24 lobes"]
+}
+
+test "Backspace removes the chosen mark, and the keys undo and redo that" {
+  set_time_limit(3m)
+  tab = open_with([tall_window, mullion(320.0, 420.0), transom(560.0)], hand: :steady)
+  tap(tab, 320.0, 660.0)
+  tab.press("backspace")
+  expect note(tab) == "Mullion removed." and names(tab) == ["Equilateral arch", "Transom"]
+  tab.press("ctrl+z")
+  expect names(tab) == ["Equilateral arch", "Mullion", "Transom"]
+  tab.press("ctrl+shift+z")
+  expect names(tab) == ["Equilateral arch", "Transom"]
 }
 
 test "a tap chooses the mark that's under it, and only that one is removed" {

@@ -83,8 +83,8 @@ pub fn path_points(tab: BrowserTab, target: Str) -> List<Point> {
 // The pen is seen every so many centimeters. A quick stroke cuts its corners, and so makes a circle
 // that's a centimeter narrower.
 pub table Hand | step: F64 {
-  quick  | 25.0
-  steady | 12.0
+  quick        | 25.0
+  steady       | 12.0
 }
 
 pub fn draw(tab: BrowserTab, shapes: [Shape], hand: Hand = :quick) {

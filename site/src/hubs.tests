@@ -6,7 +6,7 @@ import ./geometry/samples { circle, tall_window }
 import ./geometry/shape { Ring }
 import ./helpers {
   circles, dots, draw, expect_circles, expect_in_head, expect_petals, give, lines, lobe_counts,
-  open_empty_floor, open_with, press, repeat, sketch,
+  mark_count, open_empty_floor, open_with, press, repeat, sketch,
 }
 
 with test_tabs
@@ -30,6 +30,29 @@ test "two circles keep one center as they're fitted, until the inner one is drag
   sketch(tab, [inner.center, inner.center + xy(0.0, 50.0)])
   expect circles(tab, 0)[0] == outer
   expect circles(tab, 0)[1].center.distance(inner.center + xy(0.0, 50.0)) < 2.0
+}
+
+test "a double rim keeps its center if the inner circle is drawn first, and else is a crescent" {
+  set_time_limit(3m)
+  inner = circle(320.0, 400.0, 250.0)
+  tab = open_with([inner, rim], hand: :steady)
+  expect circles(tab, 0)[0].radius.is_near(250.0, 2.0)
+    and circles(tab, 0)[1].radius.is_near(280.0, 2.0)
+  expect are_centered(circles(tab, 0)) and dots(tab) == 0
+
+  press(tab, "New window")
+  draw(tab, [rim, inner], hand: :steady)
+  expect circles(tab, 0)[1].radius.is_near(265.0, 2.0) and dots(tab) == 1
+}
+
+test "a circle that's repeated keeps its hub on its center, and leaves the gaps between copies" {
+  set_time_limit(3m)
+  tab = open_with([rim, circle(320.0, 190.0, 70.0), circle(320.0, 190.0, 30.0)], hand: :steady)
+  tab.type("Chosen mark", "2. Roundel")
+  repeat(tab, 8)
+  all = circles(tab, 0)
+  expect mark_count(tab) == 10 and dots(tab) == 8 and are_centered(all[1..3])
+  expect_circles([all[1]] + all[3..], 8, 70.0, 210.0)
 }
 
 test "the Rose pattern stays even, whatever width its hub is given" {

@@ -121,6 +121,36 @@ test "a width is refused with a reason, and the box shows the true one again" {
   expect tab.texts(css(".note:not(.refused)")) == ["Roundel, 6.00 m across."]
 }
 
+test "a width is refused if marks would lie along each other, touch or leave the floor" {
+  set_time_limit(3m)
+  (shapes, chosen, width, excuse) = each(
+    (
+      [rim, circle(320.0, 400.0, 240.0)].list(),
+      "2. Roundel",
+      "530",
+      "At that width, a mark would lie along another.",
+    ),
+    (
+      [rim, circle(220.0, 400.0, 80.0), circle(420.0, 400.0, 80.0)].list(),
+      "1. Roundel",
+      "170",
+      "At that width, two marks that were drawn apart would touch.",
+    ),
+    (
+      [circle(120.0, 400.0, 110.0), circle(60.0, 400.0, 15.0)].list(),
+      "1. Roundel",
+      "640",
+      "At that width, a mark would be off the floor, where you couldn't see it.",
+    ),
+  )
+  tab = open_with(shapes, hand: :steady)
+  tab.type("Chosen mark", chosen)
+  (before, shown) = (lines(tab, 0), tab.value("Width"))
+  give(tab, width)
+  expect tab.texts(css(".note.refused")) == [excuse]
+  expect before.size == shapes.size and lines(tab, 0) == before and tab.value("Width") == shown
+}
+
 test "on a phone, every control is in reach, and Delete and Backspace edit the number" {
   set_time_limit(3m)
   tab = open_on_phone([rim, circle(320.0, 200.0, 40.0)])
@@ -182,6 +212,16 @@ test "the reason for a refusal outlasts the click that left the box" {
   expect tab.texts(css(".note.refused")) == [excuse] and not tab.is_visible("Width")
   tap(tab, 150.0, 200.0)
   expect note(tab).starts_with("Roundel") and tab.count(css(".note.refused")) == 0
+}
+
+test "a refusal isn't held over a width that's entered straight after it" {
+  set_time_limit(3m)
+  tab = open_with(two_circles)
+  tab.type("Width", "700")
+  tab.press("tab")
+  expect tab.count(css(".note.refused")) == 1
+  give(tab, "100")
+  expect tab.texts(css(".note:not(.refused)")) == ["Roundel, 1.00 m across."]
 }
 
 test "Ctrl+Z undoes a width that has been entered, and leaves the design alone during typing" {
