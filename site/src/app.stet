@@ -1,12 +1,13 @@
 import widgets/shortcuts { Command }
 import widgets/tooltips { Tooltips }
+import ./design/arching { arch_the_lights, has_bare_lights }
 import ./design/copies { set_out }
 import ./design/design { Design }
 import ./design/drag { Drag }
 import ./design/edits { move_mark, put_down }
-import ./design/lights { arch_the_lights }
+import ./design/lights { add_heads }
 import ./design/pen { add_marks }
-import ./design/petals { arch_windows_and_roses, has_bare_lights, with_petals }
+import ./design/petals { with_petals }
 import ./design/repeat { repeat_mark }
 import ./design/width { give_width }
 import ./ui/bench { Bench }
@@ -17,7 +18,7 @@ import ./ui/pattern_book { PatternBook }
 import ./ui/studio
 
 // No handler puts down or shifts a mark but through these, which claim to keep the rules.
-claim never uses Design.redrawn except [add_marks, put_down, arch_the_lights]
+claim never uses Design.redrawn except [add_marks, put_down, add_heads]
 claim never uses Design.fitted except [add_marks, put_down]
 claim never uses put_down except [move_mark, give_width]
 claim never uses Design.set_out except [set_out, with_petals]
@@ -26,8 +27,8 @@ claim never uses Design.fitted_together except [set_out]
 // A drag or a press only reaches those by the function whose claims cover all that it does.
 claim never uses move_mark except [Drag.dropped]
 claim never uses set_out except [Drag.dropped, repeat_mark]
-claim never uses with_petals except [arch_windows_and_roses, has_bare_lights, set_out]
-claim never uses arch_the_lights except [arch_windows_and_roses]
+claim never uses with_petals except [arch_the_lights, has_bare_lights, set_out]
+claim never uses add_heads except [arch_the_lights]
 
 type Shortcut = undo | redo | remove | cancel
 

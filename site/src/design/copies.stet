@@ -10,8 +10,8 @@ import ../geometry/track { Extent, Track }
 import ../lists { is_among }
 import ./change { Change }
 import ./design { Design, Mark, SoundShape, Trial, max_marks }
-import ./pen { Refusal }
 import ./petals { adds_petals, with_petals }
+import ./refusal { Refusal }
 
 pub const max_count = 24
 pub type Count = Int where 1 <= it <= max_count

@@ -12,8 +12,8 @@ import ./copies {
 }
 import ./design { Design }
 import ./edits { dragged, is_drop, move_mark, redrawn }
-import ./pen { Refusal }
 import ./petals { adds_petals }
+import ./refusal { Refusal }
 import ./repeat { aimed, model_petal, uncut }
 
 // The mark at `at` was taken hold of at `grip`, and has been pulled `by` this much.

@@ -10,7 +10,8 @@ import ../geometry/shape { Shape, floor_height, floor_width }
 import ./change { Change }
 import ./design { Design, Mark, SoundShape }
 import ./layout { silled }
-import ./pen { Refusal, add_mark }
+import ./pen { add_mark }
+import ./refusal { Refusal }
 
 // Where each shape is while the one at `at` is dragged. It takes along whatever is inside it, and
 // stops at the edge of the floor.

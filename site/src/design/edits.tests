@@ -1,6 +1,6 @@
 import ../geometry/samples { circle, textbook_window, upright }
 import ./helpers { fitted_in_turn }
-import ./lights { arch_the_lights, missing_heads }
+import ./lights { add_heads, missing_heads }
 
 test "a ring that's dropped near a leg is fitted to it, and keeps its lobes" {
   var design = fitted_in_turn([textbook_window, circle(320.0, 550.0, 60.0)])
@@ -31,7 +31,7 @@ test "a mirror image has its twin's lobes, and a mark on the axis has no other i
 test "each light gets one head, which comes to touch the ring above it" {
   design =
     fitted_in_turn([textbook_window, upright(320.0, 400.0, 740.0), circle(320.0, 230.0, 125.0)])
-  arched = arch_the_lights(design).design
+  arched = add_heads(design).design
   [_, mullion, roundel, left, right] = arched.shapes() else panic("there aren't two heads")
   expect (left.bounds().left, left.bounds().right, right.bounds().right) == (120.0, 320.0, 520.0)
   expect left.gap(roundel) < 1e-3 and right.gap(roundel) < 1e-3

@@ -7,8 +7,9 @@ import ../geometry/shape { Arch, Bar, Shape }
 import ./design { Design }
 import ./edits { mirror_mark, move_mark }
 import ./helpers { doodle, marks_of, saved_earlier, steadily }
-import ./lights { arch_the_lights, missing_heads }
-import ./pen { Refusal, draw }
+import ./lights { add_heads, missing_heads }
+import ./pen { draw }
+import ./refusal { Refusal }
 
 // A large circle that runs off the floor's left edge, with a small one in it at its right.
 fn circles_at_the_edge() -> Design {
@@ -58,11 +59,8 @@ test "an upright by the edge isn't tidied off the floor" {
 
 test "a window can't be moved so that a mark that it carries is off the floor" {
   step = Shape.bar(Bar { from: xy(300.0, 755.0), to: xy(340.0, 755.0) })
-  expect move_mark(
-    saved_earlier(marks_of([tall_window, step])),
-    0,
-    xy(0.0, 60.0),
-  ) fails Refusal.off_the_floor
+  design = saved_earlier(marks_of([tall_window, step]))
+  expect move_mark(design, 0, xy(0.0, 60.0)) fails Refusal.off_the_floor
 }
 
 test "a design that was saved with a mark off the floor opens as it was, and can be worked on" {
@@ -77,7 +75,7 @@ test "a design that was saved with a mark off the floor opens as it was, and can
 test "a light that's off the floor gets no head, and the others still do" {
   window = tall_window.moved(xy(-270.0, 0.0))
   design = saved_earlier(marks_of([window, mullion(-20.0, 450.0), mullion(120.0, 450.0)]))
-  arched = arch_the_lights(design).design
+  arched = add_heads(design).design
   expect arched.shapes()[3..].map(head => head.bounds().left) == [-20.0, 120.0]
   expect missing_heads(arched).is_empty()
 }

@@ -9,12 +9,12 @@ import ../geometry/point { Point, xy }
 import ../geometry/samples { circle, mullion, tall_window }
 import ../geometry/shape { Arch, Bar, Ring, Shape }
 import ../sketch/hand { trace_by_hand }
+import ./arching { arch_the_lights }
 import ./copies { Count }
 import ./design { Design, Mark }
 import ./edits { mirror_mark, move_mark }
-import ./lights { arch_the_lights }
+import ./lights { add_heads }
 import ./pen { add_mark, draw }
-import ./petals { arch_windows_and_roses }
 import ./repeat { repeat_mark }
 
 // The parts of a rose.
@@ -40,7 +40,7 @@ pub fn ringed_wheel() -> Design {
 }
 
 pub fn with_petals_of(lobes: LobeCount, bare: Design) -> Design {
-  var design = arch_windows_and_roses(bare).design
+  var design = arch_the_lights(bare).design
   design.correct(design.marks.size - 1, lobes)
   design
 }
@@ -158,7 +158,7 @@ pub fn doodle(seed: Int, turns: Int = 16) -> Design {
     design = match deed {
       0 | 1 => move_mark(design, at, by).design
       2 => mirror_mark(design, at).design
-      3 => arch_the_lights(design).design
+      3 => add_heads(design).design
       else => sketched_on(design, lines, wobble: 2.0 * F64(seed % 2))
     } catch _ {
       continue

@@ -10,7 +10,7 @@ import ./helpers {
   deepest_overlap, exactly, expect_sets, rim, rings, rose_center, wheel, with_petals_of,
 }
 import ./patterns { Pattern }
-import ./pen { Refusal }
+import ./refusal { Refusal }
 import ./width { Width, give_width }
 
 // The rim and the hub come first, and then the circles round it.

@@ -36,7 +36,7 @@ fn rows_of_heads(shapes: [Shape]) -> List<List<Arch>> {
 
 // Adds the missing heads. An upright that stopped in midair above them is cut down to meet them,
 // and so is its twin if that ends on a ring.
-pub fn arch_the_lights(design: Design) -> Change {
+pub fn add_heads(design: Design) -> Change {
   claim if succeeds { result.adds_to(design) }
 
   // The older marks go into the fitting where they stood, but that an upright may be shorter.

@@ -9,7 +9,7 @@ test "an upright that ends on a circle is cut down along with its twin" {
   design = steadily(three_circles(240.0, 340.0))
   expect design.marks[1].shape.gap(design.marks[4].shape) < 0.01
 
-  shapes = arch_the_lights(design).design.shapes()
+  shapes = add_heads(design).design.shapes()
   for head in shapes[6..] {
     expect shapes[1..3].all(upright => top_of(upright).is_near(head.bounds().bottom, 0.01))
   }
@@ -38,7 +38,7 @@ test "an upright is cut if it ends in midair, or on a circle while its twin is c
   shapes = [tall_window, mullion(320.0, 560.0)] + ending(left, places[0]) + ending(right, places[1])
   design = exactly(shapes.map(shape => shape.moved(offset)))
 
-  arched = uprights(arch_the_lights(design).design.shapes())
+  arched = uprights(add_heads(design).design.shapes())
   for i, (end, other) in [(left, right), (right, left)] {
     is_cut = end == :midair or (end == :on_circle and other == :midair and are_twins)
     expect arched[i + 1].from.y.is_near(if is_cut { 560.0 } else { 440.0 }, 0.01)
@@ -51,7 +51,7 @@ test "an upright counts as a twin if it's within 20 cm of the mirror position" {
     + ending(:midair, 215.0)
     + ending(:on_circle, 425.0 + aside)
   design = exactly(shapes)
-  twin = uprights(arch_the_lights(design).design.shapes())[2]
+  twin = uprights(add_heads(design).design.shapes())[2]
   expect twin.from.y.is_near(if aside.abs() < 20.0 { 560.0 } else { 440.0 }, 0.01)
 }
 
@@ -60,7 +60,7 @@ const drop_window =
 
 test "the head of a wide light stays under a low window's arch" {
   design = steadily([drop_window, mullion(each(425.0, 499.0), 415.0)])
-  shapes = arch_the_lights(design).design.shapes()
+  shapes = add_heads(design).design.shapes()
   expect shapes is [:arch(_), :bar(_), :arch(_), :arch(_)] and shapes[0] == design.marks[0].shape
   expect top_of(shapes[2]) > top_of(shapes[0])
 }
@@ -92,7 +92,7 @@ test "in any window, a press only adds heads, and they're inside it" {
   set_time_limit(3m)
   design = bare_window(each(0..300))
   if missing_heads(design).is_empty() { return }
-  change = arch_the_lights(design)
+  change = add_heads(design)
   shapes = change.design.shapes()
   expect change.kept == design.positions()
   for head in shapes[design.marks.size..] {
@@ -104,14 +104,14 @@ test "in any window, a press only adds heads, and they're inside it" {
 
 test "a head isn't taken off the window's leg to mirror a narrower one" {
   design = steadily([tall_window, mullion(134.0, 424.0), mullion(320.0, 424.0)])
-  arched = arch_the_lights(design).design
+  arched = add_heads(design).design
   expect arched.marks[4].shape.bounds().right.is_near(530.0, 0.01)
   expect missing_heads(arched).is_empty()
 }
 
 test "a head isn't stretched past its upright to mirror a wider one" {
   design = steadily([tall_window, mullion(320.0, 530.0), mullion(each(345.0, 351.0), 470.0)])
-  shapes = arch_the_lights(design).design.shapes()
+  shapes = add_heads(design).design.shapes()
   expect shapes[shapes.size - 1].bounds().left == shapes[2].bounds().left
 }
 
@@ -119,7 +119,7 @@ test "in any window, each head stands on two lines, and one press is enough" {
   set_time_limit(3m)
   design = bare_window(each(0..300))
   if missing_heads(design).is_empty() { return }
-  arched = arch_the_lights(design).design
+  arched = add_heads(design).design
   expect missing_heads(arched).is_empty()
 
   (older, heads) = (arched.shapes()[..design.marks.size], arched.shapes()[design.marks.size..])
@@ -139,7 +139,7 @@ fn small_window(x: F64, y: F64) -> List<Shape> {
 }
 
 test "a window under one that has its heads can still have its own" {
-  upper = arch_the_lights(steadily(small_window(40.0, 20.0))).design
+  upper = add_heads(steadily(small_window(40.0, 20.0))).design
   expect missing_heads(steadily(small_window(40.0, 430.0), on: upper)).size == 2
 }
 
@@ -150,11 +150,11 @@ test "a window is arched the same wherever another stands, and whichever is arch
     (small_window(x, y), small_window(40.0, 20.0)),
   )
   var design = steadily(first)
-  if each(true, false) { design = arch_the_lights(design).design }
-  together = arch_the_lights(steadily(second, on: design)).design.shapes()
+  if each(true, false) { design = add_heads(design).design }
+  together = add_heads(steadily(second, on: design)).design.shapes()
   expect together.size == 8
   for window in [first, second] {
-    for alone in arch_the_lights(steadily(window)).design.shapes() {
+    for alone in add_heads(steadily(window)).design.shapes() {
       expect together.any(shape => shape.difference(alone) < 1.0)
     }
   }
@@ -168,7 +168,7 @@ fn spring_of(shape: Shape) -> F64 {
 test "the four heads of a symmetrical window spring from one level" {
   bars = [215.0, 320.0, 425.0].map(x => mullion(x, 150.0))
   design = steadily([tall_window, circle(320.0, 265.0, 95.0)] + bars)
-  heads = arch_the_lights(design).design.shapes()[5..]
+  heads = add_heads(design).design.shapes()[5..]
   expect heads.size == 4 and heads.all(head => spring_of(head) == spring_of(heads[0]))
   expect heads[0].mirrored(320.0).difference(heads[3]) < 0.01
 }
@@ -188,7 +188,7 @@ test "in any window, the heads from one press spring from one level" {
   seed = each(0..150)
   for design in [window_with_tall_uprights(seed), bare_window(seed)] {
     if missing_heads(design).is_empty() { continue }
-    heads = arch_the_lights(design).design.shapes()[design.marks.size..]
+    heads = add_heads(design).design.shapes()[design.marks.size..]
     expect heads.all(head => spring_of(head) == spring_of(heads[0]))
   }
 }
@@ -198,5 +198,5 @@ test "heads are still brought level with one that was drawn by hand, if they all
   bars = [250.0, 390.0].map(x => mullion(x, 445.0))
   shapes = [tall_window, drawn] + bars
   design = exactly(shapes)
-  expect arch_the_lights(design).design.shapes()[4..].map(spring_of) == [470.0, 470.0]
+  expect add_heads(design).design.shapes()[4..].map(spring_of) == [470.0, 470.0]
 }

@@ -8,7 +8,7 @@ import ./design { Design }
 import ./edits { move_mark }
 import ./helpers { doodle, exactly, steadily }
 import ./patterns { Pattern }
-import ./pen { Refusal }
+import ./refusal { Refusal }
 
 const light =
   Shape.arch(Arch { left: 260.0, right: 380.0, apex: 330.0, spring: 440.0, foot: 620.0 })

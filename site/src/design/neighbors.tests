@@ -8,12 +8,13 @@ import ./edits { move_mark }
 import ./helpers {
   deepest_overlap, exactly, marks_of, saved_earlier, steadily, three_circles, three_heads,
 }
-import ./lights { arch_the_lights }
-import ./pen { Refusal, add_marks }
+import ./lights { add_heads }
+import ./pen { add_marks }
+import ./refusal { Refusal }
 
 test "arching the lights pushes no circle through another mark" {
   (x, y) = each((225.0, 335.0), (230.0, 340.0), (240.0, 340.0))
-  shapes = arch_the_lights(steadily(three_circles(x, y))).design.shapes()
+  shapes = add_heads(steadily(three_circles(x, y))).design.shapes()
   expect shapes[6..] is [:arch(_), :arch(_), :arch(_)]
   expect deepest_overlap(shapes) <= 1.0
 
@@ -28,14 +29,14 @@ test "heads that are drawn by hand push no circle through another mark" {
 
 test "circles that were drawn apart stay apart, whether the heads are added or drawn" {
   design = steadily(three_circles(225.0, 335.0))
-  for arched in [arch_the_lights(design).design, steadily(three_heads(), on: design)] {
+  for arched in [add_heads(design).design, steadily(three_heads(), on: design)] {
     expect arched.marks.size == 9 and arched.marks[4].shape.gap(arched.marks[5].shape) > 13.0
   }
 }
 
 test "the heads rise to circles that can't come down to them, and the other touches are kept" {
   (x, y) = each((225.0, 335.0), (230.0, 340.0))
-  shapes = arch_the_lights(steadily(three_circles(x, y))).design.shapes()
+  shapes = add_heads(steadily(three_circles(x, y))).design.shapes()
   for (a, b) in [(3, 4), (3, 5), (4, 6), (4, 7), (5, 7), (5, 8)] {
     expect shapes[a].gap(shapes[b]) < 0.01
   }
@@ -51,7 +52,7 @@ test "marks that are drawn at one moment are all judged before any is fitted" {
 }
 
 test "circles that were close touch once the lights are arched" {
-  shapes = arch_the_lights(steadily(three_circles(240.0, 340.0))).design.shapes()
+  shapes = add_heads(steadily(three_circles(240.0, 340.0))).design.shapes()
   expect shapes[4].gap(shapes[5]) < 0.01 and overlap(shapes[4], shapes[5]) < 0.01
 }
 
@@ -81,7 +82,7 @@ test "circles that were drawn apart touch once one is dropped near the other" {
 fn drifted() -> Design { steadily(three_circles(225.0, 335.0)) }
 
 fn gap_once_arched(design: Design, first: Int) -> F64 {
-  shapes = arch_the_lights(design).design.shapes()
+  shapes = add_heads(design).design.shapes()
   shapes[first].gap(shapes[first + 1])
 }
 
@@ -162,7 +163,7 @@ test "a move is refused if rounding would make two marks touch that it carries, 
 test "the lights can be arched beside a mark that's barely apart from an upright that's cut" {
   uprights = [mullion(320.0, 560.0), mullion(each(215.0, 215.3), 440.3)]
   design = barely_apart([tall_window] + uprights, circle(270.0, each(540.0, 581.7, 700.1), 15.0))
-  shapes = arch_the_lights(design).design.shapes()
+  shapes = add_heads(design).design.shapes()
   expect shapes[2].bounds().top > 550.0 and shapes[2].gap(shapes[3]) > 13.0
 }
 

@@ -11,22 +11,7 @@ import ./change { Change }
 import ./design { Design, Mark, max_marks }
 import ./layout { Layout, silled }
 import ./ornament { Ornament }
-
-pub type Refusal =
-  | unreadable
-  | already_there
-  | too_many_lobes
-  | too_many_marks
-  | off_the_floor
-  | would_touch
-  | too_many_copies(total: Int)
-  | copy_too_small
-  | copy_hidden
-  | copy_off_the_floor
-  | out_of_its_circle
-  | not_a_width
-  | too_small
-  | no_room_for_petals
+import ./refusal { Refusal }
 
 pub fn draw(design: Design, rough: [Point]) -> Change {
   spec reading = read_stroke(rough, design.shapes())

@@ -2,16 +2,18 @@ import ../fitting/contacts { touch_points }
 import ../geometry/foil { foil }
 import ../geometry/point { xy }
 import ../geometry/samples { circle, mullion, tall_window }
+import ./arching { arch_the_lights, has_bare_lights }
 import ./drag { Drag }
 import ./edits { mirror_mark, move_mark }
 import ./helpers {
   deepest_overlap, expect_sets, hub, repeated, rim, rose_center, steadily, wheel, with_petals_of,
 }
 import ./pen { draw }
+import ./refusal { Refusal }
 import ./repeat { circle_of }
 
 fn arched(design: Design) -> Design {
-  after = arch_windows_and_roses(design).design
+  after = arch_the_lights(design).design
   expect_sets(after)
   expect not has_bare_lights(after)
   after
@@ -51,7 +53,7 @@ test "only three or more spokes are arched" {
     repeated(steadily([rim, each(chord, circle(320.0, 200.0, 40.0))]), 6),
   ] {
     expect not has_bare_lights(design)
-    expect arch_windows_and_roses(design) fails Refusal.already_there
+    expect arch_the_lights(design) fails Refusal.already_there
   }
 }
 
@@ -92,7 +94,7 @@ test "if one petal has no room, none is added" {
 
 test "petals that would make more than sixty marks are refused" {
   design = repeated(steadily([circle(320.0, 355.0, 22.0)], on: wheel(24)), 11)
-  expect arch_windows_and_roses(design) fails Refusal.too_many_copies(61)
+  expect arch_the_lights(design) fails Refusal.too_many_copies(61)
 }
 
 test "one press arches both a window and the rose in it" {

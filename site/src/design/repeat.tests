@@ -10,7 +10,8 @@ import ./helpers {
   spoke, steadily,
 }
 import ./lights { missing_heads }
-import ./pen { Refusal, add_mark, draw }
+import ./pen { add_mark, draw }
+import ./refusal { Refusal }
 
 fn lobes(design: Design) -> List<Int> { design.marks.map(mark => Int(mark.ornament.lobes)) }
 

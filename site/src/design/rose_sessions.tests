@@ -11,6 +11,7 @@ import ../geometry/shape { Bar, Ring }
 import ../masonry/glass { panes_of }
 import ../masonry/stones { stones_of }
 import ../sketch/hand { trace_by_hand }
+import ./arching { arch_the_lights }
 import ./change { Change }
 import ./copies { Count }
 import ./design { Design }
@@ -18,7 +19,6 @@ import ./drag { Drag }
 import ./edits { carried_with, mirror_mark }
 import ./helpers { doodle, expect_sets, hub, rim, rings, steadily }
 import ./pen { draw }
-import ./petals { arch_windows_and_roses }
 import ./repeat { circle_of, repeat_mark }
 import ./width { Width, give_width, width_of }
 
@@ -59,7 +59,7 @@ fn after_a_turn(design: Design, edit dice: Rng) -> Design {
       next = checked(change)
       expect set_sizes(next) == set_sizes(design)
     }
-    11 | 12 => next = added(design, arch_windows_and_roses(design))
+    11 | 12 => next = added(design, arch_the_lights(design))
     13 => next = added(design, mirror_mark(design, at))
     14 => if design.marks[at].shape is not :bar(_) {
       lobes = LobeCount.of(3 + dice.below(3)) else never

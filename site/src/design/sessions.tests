@@ -10,7 +10,7 @@ import ./change { Change }
 import ./design { Design }
 import ./edits { mirror_mark, move_mark }
 import ./helpers { doodle }
-import ./lights { arch_the_lights, missing_heads }
+import ./lights { add_heads, missing_heads }
 import ./pen { draw }
 
 type Deed = added(count: Int) | dropped(carried: List<Int>) | removed(at: Int)
@@ -63,7 +63,7 @@ fn Sitting.mirror(edit self, at: Int) {
 
 fn Sitting.arch(edit self) {
   heads = missing_heads(@design).map(mark => mark.shape)
-  @add(heads, arch_the_lights(@design))
+  @add(heads, add_heads(@design))
 }
 
 // Marks are followed by their positions, so a change that joins some together is passed over.

@@ -9,7 +9,7 @@ import ../geometry/shape { Ring, Shape, least_length }
 import ./change { Change }
 import ./design { Design }
 import ./edits { carried_with, is_carried, is_drop, put_down, redrawn }
-import ./pen { Refusal }
+import ./refusal { Refusal }
 
 pub const least_width = 24
 pub const most_width = 640

@@ -5,7 +5,7 @@ import ../geometry/foil { max_lobes }
 import ../geometry/shape { Shape }
 import ./change { Change }
 import ./design { Design, Mark, max_marks }
-import ./pen { Refusal }
+import ./refusal { Refusal }
 import ./width { least_width, most_width }
 
 pub fn name(mark: Mark) -> Text {

@@ -1,6 +1,7 @@
 // The design that's being worked on, which is saved as it changes, and all that can be done to it.
 import storage
 import extra/undo { History }
+import ../design/arching
 import ../design/change { Change }
 import ../design/copies { Count }
 import ../design/design { Design }
@@ -8,7 +9,7 @@ import ../design/drag { Drag }
 import ../design/edits
 import ../design/patterns { Pattern }
 import ../design/pen
-import ../design/petals
+import ../design/refusal { Refusal }
 import ../design/repeat
 import ../design/width { give_width, read_width, width_of }
 import ../design/words
@@ -30,7 +31,7 @@ var waiting: Design? = none
 // A first visit starts with a finished window, which shows what the pen can do.
 pub live design = @waiting else (@saved.found else Pattern.great_window.design())
 pub live shown = playback.design else @design
-pub live has_bare_lights = petals.has_bare_lights(@design)
+pub live has_bare_lights = arching.has_bare_lights(@design)
 pub live can_undo = @history.can_undo()
 pub live can_redo = @history.can_redo()
 
@@ -143,7 +144,7 @@ pub fn mirror() {
 }
 
 pub fn arch_the_lights() {
-  change = petals.arch_windows_and_roses(@design) catch refusal { return refuse(refusal) }
+  change = arching.arch_the_lights(@design) catch refusal { return refuse(refusal) }
   accept(change)
   playback.show_change(change)
 }
@@ -229,12 +230,12 @@ fn say(text: Text?) {
   @has_refused = @held_excuse is not none
 }
 
-fn refuse(refusal: pen.Refusal) {
+fn refuse(refusal: Refusal) {
   say(words.excuse(refusal))
   @has_refused = true
 }
 
-fn refuse_width(refusal: pen.Refusal) {
+fn refuse_width(refusal: Refusal) {
   say(words.width_excuse(refusal))
   @has_refused = true
 }
