@@ -296,7 +296,10 @@ fn with_copies(design: Design, plan: Plan, old_marks: [Int]) -> (Design, MarkSet
     } else {
       angle = angle_of(place, count)
       set.members.push(marks.size)
-      marks.push(Mark { shape, ornament: ornament.redrawn(point => point.swung(center, angle)) })
+      marks.push(Mark {
+        shape,
+        ornament: ornament.with_sketch_moved(point => point.swung(center, angle)),
+      })
     }
   }
 

@@ -11,7 +11,7 @@ import ./copies {
   stays_on_floor,
 }
 import ./design { Design }
-import ./edits { dragged, is_drop, move_mark, redrawn }
+import ./edits { dragged, is_drop, move_mark, relaid }
 import ./petals { adds_petals }
 import ./refusal { Refusal }
 import ./repeat { aimed, model_petal, uncut }
@@ -139,7 +139,7 @@ fn Drag.plan(self, design: Design, set: MarkSet) -> Plan {
 
   (motions, shown) = (@motions(design, set), @swung(design, set))
   marks = List.filled_by(design.marks.size, i => {
-    redrawn(design.marks[i], shown[i], point => motions[i]?.of_point(point) else point)
+    relaid(design.marks[i], shown[i], point => motions[i]?.of_point(point) else point)
   })
 
   at = set.members[@place(set)]

@@ -113,7 +113,7 @@ pub fn move_mark(design: Design, at: Int, by: Point) -> Change {
   marks = List.filled_by(design.marks.size, i => {
     mark = design.marks[i]
     if not is_carried(design, at, i) { return mark }
-    redrawn(mark, shapes[i], point => point + offset)
+    relaid(mark, shapes[i], point => point + offset)
   })
 
   prove identical(marks.map(mark => mark.shape), shapes)
@@ -195,10 +195,11 @@ pub fn mirror_mark(design: Design, at: Int) -> Change {
 
   mark = design.marks[at]
   axis = axis_of(mark.shape, design.shapes())
-  add_mark(design, redrawn(mark, mark.shape.mirrored(axis), point => point.mirrored(axis)))
+  add_mark(design, relaid(mark, mark.shape.mirrored(axis), point => point.mirrored(axis)))
 }
 
-pub fn redrawn(mark: Mark, shape: Shape, place: fn(Point) -> Point) -> Mark {
+// The mark with another shape, and with each point of its chalk at its new `place`.
+pub fn relaid(mark: Mark, shape: Shape, place: fn(Point) -> Point) -> Mark {
   claim if succeeds {
     identical(result.shape, shape) and result.ornament.has_count_of(mark.ornament)
   }
@@ -206,6 +207,6 @@ pub fn redrawn(mark: Mark, shape: Shape, place: fn(Point) -> Point) -> Mark {
   Mark {
     shape: SoundShape.of(shape) else fail Refusal.off_the_floor,
     stroke: mark.stroke.map(place),
-    ornament: mark.ornament.redrawn(place),
+    ornament: mark.ornament.with_sketch_moved(place),
   }
 }

@@ -60,7 +60,7 @@ pub fn Ornament.without_chalk(self) -> Ornament {
 }
 
 // The same ornament, with its sketch drawn somewhere else.
-pub fn Ornament.redrawn(self, place: fn(Point) -> Point) -> Ornament {
+pub fn Ornament.with_sketch_moved(self, place: fn(Point) -> Point) -> Ornament {
   claim result.has_count_of(self)
 
   Ornament {

@@ -57,7 +57,7 @@ pub fn draw(design: Design, rough: [Point]) -> Change {
   match read_stroke(rough, design.shapes()) {
     :scallops(host, found, is_whole) => {
       var changed = design
-      if not changed.count_in(host, rounded(found), kept(rough), is_whole) {
+      if not changed.count_in(host, rounded(found), shortened(rough), is_whole) {
         fail Refusal.too_many_lobes
       }
 
@@ -81,11 +81,11 @@ fn mark_of(figure: Figure) -> Mark {
     fail Refusal.too_many_lobes
   }
 
-  Mark { shape: figure.shape, stroke: kept(figure.stroke), ornament }
+  Mark { shape: figure.shape, stroke: shortened(figure.stroke), ornament }
 }
 
 // A stroke is saved with its mark, so it's kept short.
-fn kept(rough: [Point]) -> List<Point> {
+fn shortened(rough: [Point]) -> List<Point> {
   rounded(stroke.resampled(rough, max(4.0, stroke.length(rough) / 120.0)))
 }
 
@@ -182,14 +182,14 @@ fn joined(design: Design, rough: [Point]) -> Change? {
   shapes = design.shapes()
   if host_of(rough, shapes) is some(host) and shapes[host] is :ring(_) | :petal(_) { return none }
   is_upright = fit_straight(stroke.steadied(rough))?.is_upright() else false
-  chalk = kept(rough)
+  chalk = shortened(rough)
   for at, mark in reverse design.marks {
     :bar(bar) = mark.shape else continue
     if design.is_in_set(at) or (is_upright and bar.is_upright()) { continue }
     whole = end_to_end(mark.stroke, rough) else continue
     shape = fit_shape(stroke.steadied(whole)) else continue
     if shape is :bar(_) { continue }
-    made = Mark { shape, stroke: kept(whole) }
+    made = Mark { shape, stroke: shortened(whole) }
     laid = silled(made, shapes, is_newest: true).shape
     if not (follows(laid, mark.stroke) and follows(laid, chalk)) { continue }
     if not is_mostly_drawn(shape, mark.stroke, chalk) { continue }

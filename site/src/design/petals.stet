@@ -143,7 +143,7 @@ fn ornament_for(petal: Petal, model: Mark) -> Ornament {
   claim result.has_count_of(model.ornament)
 
   :petal(was) = model.shape else return model.ornament
-  model.ornament.redrawn(point => {
+  model.ornament.with_sketch_moved(point => {
     out = (was.stood_up(point) - was.base()) * petal.span() / was.span()
     (petal.base() + out).swung(petal.base(), petal.turn())
   })

@@ -8,7 +8,7 @@ import ../fitting/tie { exact }
 import ../geometry/shape { Ring, Shape, least_length }
 import ./change { Change }
 import ./design { Design }
-import ./edits { carried_with, is_carried, is_drop, put_down, redrawn }
+import ./edits { carried_with, is_carried, is_drop, put_down, relaid }
 import ./refusal { Refusal }
 
 pub const least_width = 24
@@ -52,7 +52,7 @@ pub fn give_width(design: Design, at: Int, width: Width) -> Change {
   marks = List.filled_by(design.marks.size, i => {
     mark = design.marks[i]
     if not is_carried(design, at, i) { return mark }
-    redrawn(mark, shapes[i], point => ring.center.toward(point, share))
+    relaid(mark, shapes[i], point => ring.center.toward(point, share))
   })
 
   prove identical(marks.map(mark => mark.shape), shapes)

@@ -8,7 +8,7 @@ pub fn keeps_alike(drawn: [Shape], fitted: [Shape], hub: Int) -> Bool {
   every rim in 0..drawn.size {
     not is_hub_of(drawn[hub], drawn[rim]) or every i in 0..drawn.size {
       every j in 0..i {
-        not stand_alike(drawn, i, j, rim) or are_alike(fitted, i, j, rim)
+        not stand_alike(drawn, i, j, rim) or are_as_wide_and_as_far(fitted, i, j, rim)
       }
     }
   }
@@ -34,11 +34,11 @@ fn is_hub_of(hub: Shape, rim: Shape) -> Bool {
 }
 
 fn stand_alike(shapes: [Shape], i: Int, j: Int, rim: Int) -> Bool {
-  shapes[rim].holds(shapes[i].middle()) and are_alike(shapes, i, j, rim)
+  shapes[rim].holds(shapes[i].middle()) and are_as_wide_and_as_far(shapes, i, j, rim)
 }
 
 // Whether two circles are as wide, and as far from a rim's center, to within 2 cm.
-fn are_alike(shapes: [Shape], i: Int, j: Int, rim: Int) -> Bool {
+fn are_as_wide_and_as_far(shapes: [Shape], i: Int, j: Int, rim: Int) -> Bool {
   (:ring(one), :ring(other)) = (shapes[i], shapes[j]) else return false
   center = shapes[rim].middle()
   (2.0 * one.radius - 2.0 * other.radius).abs() <= 2.0

@@ -53,9 +53,10 @@ pub fn solve(
     equations =
       goals.flat_map(goal => equations_of(goal, shapes, newest, hubs, pins_rings, linkage))
 
-    // The spokes that meet at a rose's center give many more equations than they have measures.
-    is_rose = has_sets or equations.size > max(100, 5 * shapes.size)
-    moves = if is_rose or linkage.body is not none {
+    // Linked marks have few measures between them, and a crowd that meets at one point, as spokes
+    // do, has many equations. Either way it's quicker to solve for the measures.
+    is_crowded = equations.size > max(100, 5 * shapes.size)
+    moves = if has_sets or linkage.body is not none or is_crowded {
       moves_by_measure(shapes, equations)
     } else {
       moves_by_pull(shapes, equations)

@@ -55,7 +55,7 @@ pub fn panes_of(design: Design) -> List<Pane> {
   marks.flat_map(mark => arch_panes(mark, shapes)) + openings.flat_map(at => match shapes[at] {
     :ring(ring) => {
       petals = design.sets.filter(set => set.circle == at).flat_map(set => rose_panes(design, set))
-      ring_panes(ring, design.marks[at], is_rose: not petals.is_empty()) + petals
+      ring_panes(ring, design.marks[at], has_petals: not petals.is_empty()) + petals
     }
     :petal(petal) if not design.is_in_set(at) =>
       petal_panes(design.marks[at], petal, edge(shapes[at]))
@@ -164,11 +164,11 @@ fn medallion_panes(ring: Ring, tint: Tint) -> List<Pane> {
 
 // A foil has a petal for each lobe. A plain ring has bands, so that it can't be taken for one,
 // unless it's the ground for the lights of a rose.
-fn ring_panes(ring: Ring, mark: Mark, is_rose: Bool) -> List<Pane> {
+fn ring_panes(ring: Ring, mark: Mark, has_petals: Bool) -> List<Pane> {
   lobes = mark.ornament.lobes
   if lobes == 0 {
     ground = Pane { outline: edge(mark.shape), tint: :field, is_quarried: true }
-    if is_rose { return [ground] }
+    if has_petals { return [ground] }
     return [
       ground,
       disc(ring, 0.62, :bright),
