@@ -1,10 +1,10 @@
 // What the page is given when a mark is drawn, moved or mirrored. Only this file can make one.
 import ../fitting/alike { keeps_alike }
+import ../fitting/cause { Cause, Fit }
 import ../fitting/centers { keeps_centers }
 import ../fitting/closeness { come_within }
 import ../fitting/rules { Proviso, has_same_levels, is_fair_fitting }
 import ../fitting/sets { MarkSet }
-import ../fitting/together { Fit }
 import ../geometry/shape { Shape }
 import ./design { Design, Mark }
 
@@ -22,23 +22,23 @@ pub type Change {
   claim is_fair_fitting(@as_drawn, @design.shapes())
   claim keeps_centers(@as_drawn, @design.shapes(), @kept.size)
 
-// Fits the mark at `first`, or the last `count` marks, which start there.
+// Fits the marks that have just been drawn, dropped or given a width.
 pub fn Change.fitting(
   drawn: Design,
   kept: [Int],
-  first: Int,
-  count: Int = 1,
-  carried: [Int] = [],
-  is_rigid: Bool = false,
+  cause: Cause,
   proviso: Proviso? = none,
 ) -> Change {
-  require 0 <= first < first + count <= drawn.marks.size
-  proved require kept.size == (if carried.is_empty() { first } else { drawn.marks.size })
+  require cause is not :copied(_, _), 0 <= cause.first() < drawn.marks.size
+  proved require kept.size == cause.first_new(drawn.marks.size)
 
-  claim result.at == first + count - 1 and result.design.marks.size == drawn.marks.size
+  claim result.at == cause.last(drawn.marks.size) and result.design.marks.size == drawn.marks.size
   claim result.as_drawn.size == drawn.marks.size and result.kept == kept
   claim identical(result.design.sets, drawn.sets)
-  claim if is_rigid { keeps_alike(result.as_drawn, result.design.shapes(), first) }
+  claim if cause is :given_a_width(load) {
+    keeps_alike(result.as_drawn, result.design.shapes(), load.at)
+  }
+
   claim if proviso == :same_levels { has_same_levels(result.as_drawn, result.design.shapes()) }
   claim every i, mark in drawn.marks {
     identical(result.as_drawn[i], mark.shape)
@@ -50,14 +50,8 @@ pub fn Change.fitting(
   }
 
   Change {
-    design: drawn.fitted(
-      first,
-      count: count,
-      carried: carried,
-      is_rigid: is_rigid,
-      proviso: proviso,
-    ),
-    at: first + count - 1,
+    design: drawn.fitted(cause, proviso: proviso),
+    at: cause.last(drawn.marks.size),
     as_drawn: drawn.shapes(),
     kept,
   }

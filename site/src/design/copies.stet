@@ -1,9 +1,9 @@
 // Sets out the copies of a mark, when it's repeated or when its set is dropped.
 import math { pi }
+import ../fitting/cause { Fit }
 import ../fitting/closeness { come_within }
 import ../fitting/hiding { retraces }
 import ../fitting/sets { MarkSet, angle_of, circles_round, copy_of, in_step }
-import ../fitting/together { Fit }
 import ../geometry/point { Point }
 import ../geometry/shape { Bar, Ring, Shape }
 import ../geometry/track { Extent, Track }

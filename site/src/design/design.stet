@@ -1,6 +1,7 @@
 // A design is the marks on the floor. Only this file can change one.
 import json { Json }
 import ../fitting/alike { keeps_alike }
+import ../fitting/cause { Cause, Fit }
 import ../fitting/centers { keeps_centers }
 import ../fitting/closeness {
   Apartness, are_close, come_within, keeps_apart, no_nearer_without_sills, were_apart,
@@ -10,8 +11,8 @@ import ../fitting/sets {
   MarkSet, all_stay_whole, are_regular, are_separate, is_renumbered, regular_without_sills,
   set_with, sets_keeping,
 }
-import ../fitting/settle { first_new, settle }
-import ../fitting/together { Fit, settle_set }
+import ../fitting/settle { settle }
+import ../fitting/together { settle_set }
 import ../geometry/foil { LobeCount, foil }
 import ../geometry/outline { Outline }
 import ../geometry/point { Point }
@@ -244,21 +245,14 @@ pub fn Design.set_out(
   }
 }
 
-// Fits the mark at `newest` in among the rest, or the last `count` marks, which start there.
-pub fn Design.fitted(
-  self,
-  newest: Int,
-  count: Int = 1,
-  carried: [Int] = [],
-  is_rigid: Bool = false,
-  proviso: Proviso? = none,
-) -> Design {
-  require 0 <= newest < newest + count <= @marks.size
+// Fits the marks that have just been drawn, dropped or given a width in among the rest.
+pub fn Design.fitted(self, cause: Cause, proviso: Proviso? = none) -> Design {
+  require cause is not :copied(_, _), 0 <= cause.first() < @marks.size
 
   claim result.marks.size == @marks.size and identical(result.sets, @sets)
   claim is_fair_fitting(@shapes(), result.shapes())
-  claim keeps_centers(@shapes(), result.shapes(), first_new(@marks.size, newest, carried))
-  claim if is_rigid { keeps_alike(@shapes(), result.shapes(), newest) }
+  claim keeps_centers(@shapes(), result.shapes(), cause.first_new(@marks.size))
+  claim if cause is :given_a_width(load) { keeps_alike(@shapes(), result.shapes(), load.at) }
   claim if proviso == :same_levels { has_same_levels(@shapes(), result.shapes()) }
   claim every i in 0..@marks.size { identical(result.marks[i].ornament, @marks[i].ornament) }
   claim every i in 0..@marks.size {
@@ -276,18 +270,7 @@ pub fn Design.fitted(
 
   drawn = @shapes()
   apart = for_each_pair(drawn.size, (i, j) => were_apart(@apart, drawn, i, j))
-  shapes = settle(
-    drawn,
-    newest,
-    count: count,
-    apart: apart,
-    carried: carried,
-    is_rigid: is_rigid,
-    proviso: proviso,
-    sets: @sets,
-  )
-
-  @reshaped(shapes, apart)
+  @reshaped(settle(drawn, cause, apart: apart, proviso: proviso, sets: @sets), apart)
 }
 
 // Fits the copies in a set together.

@@ -1,5 +1,6 @@
 // Changes to a design that aren't strokes of the pen. They're fitted just as strokes are.
 import ../fitting/alike { keeps_alike }
+import ../fitting/cause { Cause, Load }
 import ../fitting/closeness { come_within }
 import ../fitting/contacts { axis_of }
 import ../fitting/hiding { hides_no_mark, retraces }
@@ -41,6 +42,8 @@ pub fn carried_with(design: Design, at: Int) -> List<Int> {
 
   design.positions().filter(i => is_carried(design, at, i))
 }
+
+pub fn load_of(design: Design, at: Int) -> Load { Load { at, marks: carried_with(design, at) } }
 
 fn kept_on_floor(shape: Shape, by: Point) -> Point {
   box = shape.bounds()
@@ -117,20 +120,28 @@ pub fn move_mark(design: Design, at: Int, by: Point) -> Change {
   })
 
   prove identical(marks.map(mark => mark.shape), shapes)
-  put_down(design, at, marks)
+  put_down(design, :dropped(load_of(design, at)), marks)
 }
 
-// Fits the mark at `at` in where it has been dropped, with all that it carries. `marks` are the
-// design's own, as they now stand.
-pub fn put_down(design: Design, at: Int, marks: [Mark], is_rigid: Bool = false) -> Change {
-  proved require 0 <= at < design.marks.size == marks.size
+// Fits a mark in where it has been dropped or given its width, with all that it carries. `marks`
+// are the design's own, as they now stand.
+pub fn put_down(design: Design, cause: Cause, marks: [Mark]) -> Change {
+  proved require cause is :dropped(load) | :given_a_width(load)
+    and 0 <= load.at < design.marks.size == marks.size
+    and load.marks == carried_with(design, load.at)
   proved require every i, mark in design.marks { marks[i].ornament.has_count_of(mark.ornament) }
 
-  claim if succeeds { is_drop(result, design, at, marks.map(mark => mark.shape)) }
-  claim if succeeds and is_rigid { keeps_alike(result.as_drawn, result.design.shapes(), at) }
+  claim if succeeds {
+    is_drop(result, design, cause.first(), marks.map(mark => mark.shape))
+  }
 
+  claim if succeeds and cause is :given_a_width(load) {
+    keeps_alike(result.as_drawn, result.design.shapes(), load.at)
+  }
+
+  :dropped(load) | :given_a_width(load) = cause else never
+  (at, carried) = (load.at, load.marks)
   (shapes, places) = (design.shapes(), marks.map(mark => mark.shape))
-  carried = carried_with(design, at)
   if lies_on_one_left(marks, at, carried) { fail Refusal.already_there }
 
   // An arch that's taken out of its window goes without a sill if that would touch something that
@@ -142,19 +153,12 @@ pub fn put_down(design: Design, at: Int, marks: [Mark], is_rigid: Bool = false) 
 
   // Two marks that are carried keep their gap only to within rounding, so they too could touch.
   dropped = design.redrawn(put, carried: carried) else fail Refusal.would_touch
-  var change = Change.fitting(dropped, design.positions(), at, carried: carried, is_rigid: is_rigid)
+  var change = Change.fitting(dropped, design.positions(), cause)
 
   // Where closing a gap would hide a mark, the gap is left.
   if not lies_on_one_left(change.design.marks, at, carried)
       and not hides_no_mark(shapes, change.design.shapes()) {
-    change = Change.fitting(
-      dropped,
-      design.positions(),
-      at,
-      carried: carried,
-      is_rigid: is_rigid,
-      proviso: :nothing_hidden,
-    )
+    change = Change.fitting(dropped, design.positions(), cause, proviso: :nothing_hidden)
   }
 
   fitted = change.design.shapes()
@@ -165,10 +169,10 @@ pub fn put_down(design: Design, at: Int, marks: [Mark], is_rigid: Bool = false) 
   if not stays_on_floor(shapes, fitted) { fail Refusal.off_the_floor }
 
   // These four are the parts of `is_drop`.
-  prove keeps_in_sight(change.design, design, at, carried)
+  prove keeps_in_sight(change.design, design, at, carried_with(design, at))
   prove keeps_counts(change.design, design)
   prove starts_as_shown(change, at, places)
-  prove judges_what_is_carried(change, design, carried)
+  prove judges_what_is_carried(change, design, carried_with(design, at))
   change
 }
 

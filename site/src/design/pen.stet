@@ -151,8 +151,7 @@ pub fn add_marks(
   if layout.new.is_empty() { fail Refusal.already_there }
   if not layout.is_on_floor() { fail Refusal.off_the_floor }
   first = layout.older.size
-  change =
-    Change.fitting(layout.judged(), layout.kept(), first, count: layout.new.size, proviso: proviso)
+  change = Change.fitting(layout.judged(), layout.kept(), :drawn(first), proviso: proviso)
 
   // Tidying may put a line that was only near another right on top of it.
   shapes = change.design.shapes()

@@ -1,14 +1,15 @@
 // Gives a circle a width. All that it would carry grows or shrinks with it.
 import ../fitting/alike { keeps_alike }
+import ../fitting/cause { Load }
 import ../fitting/contacts { contacts }
-import ../fitting/linkage { Body, Linkage }
+import ../fitting/linkage { Linkage }
 import ../fitting/sets { is_centered }
 import ../fitting/solver { solve }
 import ../fitting/tie { exact }
 import ../geometry/shape { Ring, Shape, least_length }
 import ./change { Change }
 import ./design { Design }
-import ./edits { carried_with, is_carried, is_drop, put_down, relaid }
+import ./edits { carried_with, is_carried, is_drop, load_of, put_down, relaid }
 import ./refusal { Refusal }
 
 pub const least_width = 24
@@ -56,7 +57,7 @@ pub fn give_width(design: Design, at: Int, width: Width) -> Change {
   })
 
   prove identical(marks.map(mark => mark.shape), shapes)
-  change = put_down(design, at, marks, is_rigid: true)
+  change = put_down(design, :given_a_width(load_of(design, at)), marks)
   if not has_width(change.design, design, at, width) { panic("the fitting resized a rigid body") }
   change
 }
@@ -112,8 +113,10 @@ fn with_touches_kept(design: Design, at: Int, scaled: [Shape]) -> List<Shape> {
   })
 
   if touches.all(tie => tie.miss(scaled) < exact) { return scaled.list() }
-  linkage = Linkage { sets: design.sets, body: Body { circle: at, marks: [at] } }
-  mended = solve(scaled, touches, at, linkage: linkage) else return scaled.list()
+
+  // Only the circle itself keeps its size, so that what's in it can give way.
+  linkage = Linkage { sets: design.sets, cause: :given_a_width(Load { at, marks: [at] }) }
+  mended = solve(scaled, touches, at, linkage) else return scaled.list()
   is_slight = every i in 0..scaled.size { mended[i].difference(scaled[i]) <= most_mended }
   if is_slight { mended } else { scaled.list() }
 }

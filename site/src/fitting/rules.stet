@@ -1,6 +1,7 @@
 // All that a fitting has to keep to, and a way to solve ties that does.
 import ../geometry/shape { Shape }
 import ./alike { keeps_alike }
+import ./cause { Cause }
 import ./centers { keeps_centers }
 import ./closeness { Apartness, come_within, is_allowed, keeps_apart }
 import ./contacts { contacts }
@@ -14,15 +15,13 @@ import ./tie { Tie }
 // One more rule, for a second try at a change whose first fitting broke it.
 pub type Proviso = same_levels | nothing_hidden
 
-// `drawn` has the marks as they were before the fitting, and those from `first_new` on are new.
-// The circle at `given_a_width` has just been given one.
+// `drawn` has the marks as they were before the fitting.
 pub data Rules {
   drawn: List<Shape>,
-  first_new: Int,
+  cause: Cause,
   apart: Apartness,
   proviso: Proviso?,
   sets: List<MarkSet>,
-  given_a_width: Int? = none,
 }
 
 pub data Solution { ties: List<Tie>, shapes: List<Shape> }
@@ -60,18 +59,18 @@ pub fn Rules.allow(self, shapes: [Shape]) -> Bool {
   claim if result {
     is_fair_fitting(@drawn, shapes)
       and are_regular(@sets, shapes)
-      and keeps_centers(@drawn, shapes, @first_new)
+      and keeps_centers(@drawn, shapes, @cause.first_new(@drawn.size))
   }
 
-  claim if result and @given_a_width is some(hub) { keeps_alike(@drawn, shapes, hub) }
+  claim if result and @cause is :given_a_width(load) { keeps_alike(@drawn, shapes, load.at) }
 
   is_allowed(@drawn, shapes)
     and keeps_apart(@apart, shapes)
     and adds_no_crossing(@drawn, shapes)
-    and keeps_centers(@drawn, shapes, @first_new)
+    and keeps_centers(@drawn, shapes, @cause.first_new(@drawn.size))
     and stays_on_floor(@drawn, shapes)
     and are_regular(@sets, shapes)
-    and (@given_a_width is not some(hub) or keeps_alike(@drawn, shapes, hub))
+    and (@cause is not :given_a_width(load) or keeps_alike(@drawn, shapes, load.at))
     and match @proviso {
       some(:same_levels) => has_same_levels(@drawn, shapes)
       some(:nothing_hidden) => hides_no_mark(@drawn, shapes)
@@ -90,7 +89,7 @@ pub fn Rules.solve(
 ) -> Solution? {
   for pins_rings in [false, true] {
     var ties = wanted.list()
-    while solve(start, ties, newest, pins_rings: pins_rings, linkage: linkage) is some(shapes) {
+    while solve(start, ties, newest, linkage, pins_rings: pins_rings) is some(shapes) {
       if @allow(shapes) { return Solution { ties, shapes } }
       stops = contacts(start).filter(tie => not ties.has(tie) and @is_overrun(tie, shapes))
       if stops.is_empty() { break }

@@ -2,10 +2,11 @@
 // they propose is used unless the rules allow it.
 import ../geometry/shape { Shape }
 import ./alike { alike_gaps, keeps_alike }
+import ./cause { Cause }
 import ./centers { keeps_centers, shared_centers }
 import ./closeness { Apartness, is_allowed, keeps_apart, max_shift }
 import ./contacts { contacts, symmetries }
-import ./linkage { Body, Linkage }
+import ./linkage { Linkage }
 import ./rules { Proviso, Rules, Solution, has_same_levels, is_fair_fitting }
 import ./sets { MarkSet, are_regular }
 import ./solver { solve }
@@ -17,21 +18,16 @@ pub const max_attempts = 10
 
 data Fitting { shapes: List<Shape>, touch_count: Int }
 
-// `drawn` has the marks as they stand, with the one at `newest` as it was just drawn or dropped. If
-// `count` marks were drawn at once, they come last, and `newest` is the first of them. If it was
-// dropped, `carried` has its position and those of the marks that came with it. If it
-// `is_rigid`, those are only shifted, and all alike.
+// `drawn` has the marks as they stand, with some just drawn, dropped or given a width. A set's
+// copies are fitted by together.stet instead.
 pub fn settle(
   drawn: [Shape],
-  newest: Int,
-  count: Int = 1,
+  cause: Cause,
   apart: Apartness = [],
-  carried: [Int] = [],
-  is_rigid: Bool = false,
   proviso: Proviso? = none,
   sets: [MarkSet] = [],
 ) -> List<Shape> {
-  require 0 <= newest < newest + count <= drawn.size
+  require cause is not :copied(_, _), 0 <= cause.first() < drawn.size
 
   claim result.size == drawn.size
 
@@ -41,8 +37,8 @@ pub fn settle(
   // Nor were they apart when they were drawn, however they've drifted since.
   claim if keeps_apart(apart, drawn) { keeps_apart(apart, result) }
 
-  claim keeps_centers(drawn, result, first_new(drawn.size, newest, carried))
-  claim if is_rigid { keeps_alike(drawn, result, newest) }
+  claim keeps_centers(drawn, result, cause.first_new(drawn.size))
+  claim if cause is :given_a_width(load) { keeps_alike(drawn, result, load.at) }
   claim if are_regular(sets, drawn) { are_regular(sets, result) }
   claim if proviso == :same_levels { has_same_levels(drawn, result) }
 
@@ -54,40 +50,18 @@ pub fn settle(
 
   // A fitting may break a rule on its way to a good end, so at first only its end is judged. If
   // that won't do, it's done again with each step held to the rules.
-  rules = Rules {
-    drawn,
-    first_new: first_new(drawn.size, newest, carried),
-    apart,
-    proviso,
-    sets,
-    given_a_width: if is_rigid { newest } else { none },
-  }
-
-  body = if is_rigid { some(Body { circle: newest, marks: carried }) } else { none }
-  linkage = Linkage { sets, body }
-  free = fitted_in_turn(drawn, newest, count, carried, linkage, none)
+  rules = Rules { drawn, cause, apart, proviso, sets }
+  linkage = Linkage { sets, cause }
+  free = fitted_in_turn(drawn, linkage, none)
   if rules.allow(free) { return free }
-  careful = fitted_in_turn(drawn, newest, count, carried, linkage, rules)
+  careful = fitted_in_turn(drawn, linkage, rules)
   if rules.allow(careful) { careful } else { drawn.list() }
 }
 
-// Where the marks that were just drawn begin. One that's dropped isn't new.
-pub fn first_new(size: Int, newest: Int, carried: [Int]) -> Int {
-  if carried.is_empty() { newest } else { size }
-}
-
-fn fitted_in_turn(
-  drawn: [Shape],
-  newest: Int,
-  count: Int,
-  carried: [Int],
-  linkage: Linkage,
-  rules: read Rules?,
-) -> List<Shape> {
+fn fitted_in_turn(drawn: [Shape], linkage: Linkage, rules: read Rules?) -> List<Shape> {
   var shapes = drawn.list()
-  for turn in 0..count {
-    present = drawn.size - (count - 1 - turn)
-    best = best_fitting(shapes, present, newest + turn, carried, linkage, rules) else continue
+  for newest in linkage.cause.first()..=linkage.cause.last(drawn.size) {
+    best = best_fitting(shapes, newest, linkage, rules) else continue
     for i, shape in best.shapes { shapes[i] = shape }
   }
 
@@ -95,21 +69,20 @@ fn fitted_in_turn(
 }
 
 // Tries each tidier form of the new mark and then the mark as it was drawn, and keeps the first of
-// those that touch the most neighbors. Only the first `present` marks count as neighbors, and the
-// rest are waiting their turn.
-fn best_fitting(
-  drawn: [Shape],
-  present: Int,
-  newest: Int,
-  carried: [Int],
-  linkage: Linkage,
-  rules: read Rules?,
-) -> Fitting? {
-  keeps_shape = carried.size > 1 or linkage.body is not none
+// those that touch the most neighbors.
+fn best_fitting(drawn: [Shape], newest: Int, linkage: Linkage, rules: read Rules?) -> Fitting? {
+  // Of marks that were drawn at once, one that has had its turn is no longer new, and one that's
+  // still waiting isn't yet a neighbor.
+  (first_new, present) = if linkage.cause is :drawn(_) {
+    (newest, newest + 1)
+  } else {
+    (drawn.size, drawn.size)
+  }
+
   var best: Fitting? = none
-  for start in tidier_floors(drawn, present, newest, carried, keeps_shape) + [drawn.list()] {
+  for start in tidier_floors(drawn, present, newest, linkage.cause) + [drawn.list()] {
     if not is_allowed(drawn, start) { continue }
-    centers = shared_centers(start[..present], first_new(drawn.size, newest, carried))
+    centers = shared_centers(start[..present], first_new)
     fitting = close_gaps(drawn, start, present, newest, centers, linkage, rules)
     if rules is some(strict) and not strict.allow(fitting.shapes) { continue }
     if fitting.touch_count > (best?.touch_count else -1) { best = fitting }
@@ -119,22 +92,16 @@ fn best_fitting(
 }
 
 // All of the marks, once for each way to tidy the new one. What it carries goes with it.
-fn tidier_floors(
-  drawn: [Shape],
-  present: Int,
-  newest: Int,
-  carried: [Int],
-  keeps_shape: Bool,
-) -> List<List<Shape>> {
+fn tidier_floors(drawn: [Shape], present: Int, newest: Int, cause: Cause) -> List<List<Shape>> {
   others = List
     .filled_by(present, i => i)
-    .filter(i => i != newest and not carried.has(i))
+    .filter(i => i != newest and not cause.carries(i))
     .map(i => drawn[i])
-  if not keeps_shape {
+  if not cause.keeps_shape() {
     return tidied(drawn[newest], others).map(form => drawn[..newest] + [form] + drawn[newest + 1..])
   }
 
-  tidy_shifts(drawn[newest], others).map(by => List.filled_by(drawn.size, i => if carried.has(i) {
+  tidy_shifts(drawn[newest], others).map(by => List.filled_by(drawn.size, i => if cause.carries(i) {
     drawn[i].moved(by)
   } else {
     drawn[i]
@@ -162,10 +129,10 @@ fn close_gaps(
   wanted = found
     .filter(tie => tie.involves(newest) and tie.miss(start) >= exact)
     .sorted_by(tie => tie.miss(start))
-  gaps = if linkage.body is none {
-    wanted.map(tie => [tie].list())
-  } else {
+  gaps = if linkage.cause is :given_a_width(_) {
     alike_gaps(wanted, start, newest)
+  } else {
+    wanted.map(tie => [tie].list())
   }
 
   for attempt, ties in gaps {
@@ -188,7 +155,7 @@ fn solution(
   rules: read Rules?,
 ) -> Solution? {
   if rules is some(strict) { return strict.solve(start, ties, newest, linkage) }
-  Solution { shapes: try solve(start, ties, newest, linkage: linkage), ties }
+  Solution { shapes: try solve(start, ties, newest, linkage), ties }
 }
 
 // The number of different places at which the new mark is tied to others.

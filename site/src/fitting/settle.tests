@@ -1,6 +1,7 @@
 import ../geometry/point { xy }
 import ../geometry/samples { circle, upright }
 import ../geometry/shape { Arch, Bar }
+import ./cause { Load }
 import ./closeness { bar_width }
 
 fn head(left: F64, right: F64, apex: F64, spring: F64) -> Shape {
@@ -19,7 +20,7 @@ const window = Shape.arch(Arch {
 
 fn drawn_in_turn(marks: [Shape]) -> List<Shape> {
   var shapes = List<Shape>()
-  for i, mark in marks { shapes = settle(shapes + [mark], newest: i) }
+  for i, mark in marks { shapes = settle(shapes + [mark], :drawn(i)) }
   shapes
 }
 
@@ -61,14 +62,14 @@ test "a ring isn't grown to touch one side if that would bring it against anothe
   rails = [80.0, 240.0].map(y => Shape.bar(Bar { from: xy(0.0, y), to: xy(230.0, y) }))
   drawn =
     [upright(40.0, 0.0, 400.0), upright(204.0, 0.0, 400.0)] + rails + [circle(120.0, 160.0, 50.0)]
-  shapes = settle(drawn, newest: 4)
+  shapes = settle(drawn, :drawn(4))
   expect shapes[4].gap(shapes[0]) < 1e-3
   expect shapes[4].gap(shapes[1]) > bar_width
 }
 
 test "a ring that's grown to reach an upright stops where it touches its neighbor" {
   drawn = [circle(200.0, 200.0, 50.0), circle(200.0, 305.0, 50.0), upright(270.0, 280.0, 500.0)]
-  [:ring(above), :ring(grown), _] = settle(drawn, newest: 2) else panic("they aren't rings")
+  [:ring(above), :ring(grown), _] = settle(drawn, :drawn(2)) else panic("they aren't rings")
   expect (grown.center.x + grown.radius).is_near(270.0, 1e-3)
   expect above.center.distance(grown.center).is_near(above.radius + grown.radius, 1e-3)
 }
@@ -110,7 +111,7 @@ fn Sample.shape(self) -> Shape {
 
 test "whatever is added, rings that touched still do" (samples: [Sample; 5]) {
   before = drawn_in_turn([window] + samples[1..].map(sample => sample.shape()))
-  after = settle(before + [samples[0].shape()], newest: before.size)
+  after = settle(before + [samples[0].shape()], :drawn(before.size))
   for tie in contacts(before).filter(tie => tie is :tangent(_, _, _) and tie.miss(before) < 1e-3) {
     expect tie.miss(after) < exact
   }
@@ -118,7 +119,7 @@ test "whatever is added, rings that touched still do" (samples: [Sample; 5]) {
 
 test "an upright that's drawn through a ring's edge doesn't pull the ring off what it touched" {
   before = drawn_in_turn([window, circle(130.0, 111.0, 56.0)])
-  after = settle(before + [upright(168.0, 90.0, 730.0)], newest: 2)
+  after = settle(before + [upright(168.0, 90.0, 730.0)], :drawn(2))
   expect before[0].gap(before[1]) < exact and after[0].gap(after[1]) < exact
 }
 
@@ -140,26 +141,27 @@ test "a bar that's close to two uprights, and can end on only one, ends on the n
   (end, nearer) = each((208.0, 200.0), (227.0, 235.0))
   uprights = [200.0, 235.0].map(x => upright(x, 100.0, 500.0))
   bar = Shape.bar(Bar { from: xy(60.0, 300.0), to: xy(end, 300.0) })
-  expect settle(uprights + [bar], newest: 2)[2].bounds().right.is_near(nearer, 0.01)
+  expect settle(uprights + [bar], :drawn(2))[2].bounds().right.is_near(nearer, 0.01)
 }
 
-test "a rigid ring is shifted to touch a window, with what it carries, and neither is resized" {
+test "a ring that's given a width is shifted to touch a window, with what it carries, and neither is resized" {
   drawn = [window, circle(200.0, 600.0, 60.0), circle(170.0, 580.0, 15.0)]
-  shapes = settle(drawn, newest: 1, carried: [1, 2], is_rigid: true)
+  shapes = settle(drawn, :given_a_width(Load { at: 1, marks: [1, 2] }))
   expect shapes[0] == window
   for i in 1..3 {
     expect shapes[i].difference(drawn[i].moved(xy(-20.0, 0.0))) < 1e-3
   }
 }
 
-test "a rigid ring doesn't grow to fill a window, or to match its twin" {
+test "a ring that's given a width doesn't grow to fill a window, or to match its twin" {
   (others, drawn) = each(
     ([window].list(), circle(320.0, 500.0, 180.0)),
     ([circle(120.0, 400.0, 60.0)].list(), circle(520.0, 400.0, 50.0)),
   )
-  expect settle(others + [drawn], newest: 1, carried: [1])[1].bounds().width()
+  load = Load { at: 1, marks: [1] }
+  expect settle(others + [drawn], :dropped(load))[1].bounds().width()
     > drawn.bounds().width() + 19.0
-  expect settle(others + [drawn], newest: 1, carried: [1], is_rigid: true)[1]
+  expect settle(others + [drawn], :given_a_width(load))[1]
     .bounds()
     .width()
     .is_near(drawn.bounds().width(), 1e-9)

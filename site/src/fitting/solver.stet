@@ -36,8 +36,8 @@ pub fn solve(
   start: [Shape],
   ties: [Tie],
   newest: Int,
+  linkage: Linkage,
   pins_rings: Bool = false,
-  linkage: Linkage = Linkage {},
 ) -> List<Shape>? {
   // A set has too little freedom to mend a touch that's a hair out, so that's kept as it is.
   has_sets = not linkage.sets.is_empty()
@@ -56,7 +56,7 @@ pub fn solve(
     // Linked marks have few measures between them, and a crowd that meets at one point, as spokes
     // do, has many equations. Either way it's quicker to solve for the measures.
     is_crowded = equations.size > max(100, 5 * shapes.size)
-    moves = if has_sets or linkage.body is not none or is_crowded {
+    moves = if has_sets or linkage.cause is :given_a_width(_) or is_crowded {
       moves_by_measure(shapes, equations)
     } else {
       moves_by_pull(shapes, equations)

@@ -14,9 +14,14 @@ const window = Shape.arch(Arch {
   has_sill: true,
 })
 
+fn with_last_fitted(drawn: [Shape]) -> List<Shape>? {
+  last = drawn.size - 1
+  solve(drawn, contacts(drawn), last, Linkage { sets: [], cause: :drawn(last) })
+}
+
 test "a ring in the corner of a window swells to touch its three sides" {
   drawn = [window, :ring(Ring { center: xy(195.0, 395.0), radius: 85.0 })]
-  solved = solve(drawn, contacts(drawn), newest: 1) else panic("it wasn't solved")
+  solved = with_last_fitted(drawn) else panic("it wasn't solved")
   expect solved[0] == window
   expect solved[1].difference(:ring(Ring { center: xy(200.0, 400.0), radius: 100.0 })) < 1e-3
   expect touch_points(solved).map(point => point.svg()) == ["100 400", "300 400", "200 500"]
@@ -24,7 +29,7 @@ test "a ring in the corner of a window swells to touch its three sides" {
 
 test "an upright stretches to the sill and to the tip, and stays upright" {
   drawn = [window, bar(200.0, 120.0, 200.0, 485.0)]
-  solved = solve(drawn, contacts(drawn), newest: 1) else panic("it wasn't solved")
+  solved = with_last_fitted(drawn) else panic("it wasn't solved")
   expect solved[1].outline().svg() == "M200 100L200 500"
 }
 
@@ -37,5 +42,5 @@ test "ties that can't all hold have no solution" {
     :ring(Ring { center: xy(150.0, 250.0), radius: 52.0 }),
   ]
   expect contacts(drawn).size == 4
-  expect solve(drawn, contacts(drawn), newest: 4) is none
+  expect with_last_fitted(drawn) is none
 }

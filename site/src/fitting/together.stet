@@ -1,5 +1,6 @@
 // Fits the copies in a set together, so that they all make a touch alike or all leave the gap.
 import ../geometry/shape { Shape }
+import ./cause { Cause, Fit }
 import ./centers { keeps_centers, shared_centers }
 import ./closeness { Apartness, keeps_apart }
 import ./contacts { contacts }
@@ -12,9 +13,6 @@ import ./tie { Tie, exact }
 
 // Two copies have the same gap to their neighbors if it differs by no more than this.
 const most_unlike = 2.0
-
-// Whether a set stays just as it's set out, keeps its direction, or may turn to close a gap.
-pub type Fit = as_it_is | in_line | turning
 
 // `set` is one of the `sets`, unless it has just one member.
 pub fn settle_set(
@@ -31,13 +29,9 @@ pub fn settle_set(
   claim every i in 0..drawn.size { identical(result[i], drawn[i]) or result[i].is_sound() }
 
   if fit == :as_it_is { return drawn.list() }
-  rules = Rules { drawn, first_new: drawn.size, apart, proviso: :nothing_hidden, sets }
-  linkage = Linkage {
-    sets: if sets.has(set) { sets } else { sets + [set] },
-    turning: if fit == :turning { 1.0 } else { 0.0 },
-    alone: set,
-  }
-
+  cause = Cause.copied(set, fit)
+  rules = Rules { drawn, cause, apart, proviso: :nothing_hidden, sets }
+  linkage = Linkage { sets: if sets.has(set) { sets } else { sets + [set] }, cause }
   closed = with_gaps_closed(set, rules, linkage)
   if closed != drawn and rules.allow(closed) { closed } else { drawn.list() }
 }
@@ -55,7 +49,7 @@ fn with_gaps_closed(set: MarkSet, rules: Rules, linkage: Linkage) -> List<Shape>
   })
 
   // A hub that's a hair off its rim's center is left free to come onto it.
-  centers = shared_centers(drawn, rules.first_new)
+  centers = shared_centers(drawn, rules.cause.first_new(drawn.size))
   held.append(
     centers.filter(
       tie => not linkage.is_hub(drawn, tie.marks().0) or linkage.is_hub(drawn, tie.marks().1)
@@ -66,7 +60,7 @@ fn with_gaps_closed(set: MarkSet, rules: Rules, linkage: Linkage) -> List<Shape>
     ties = held + (for_every_copy(tie, found, set, drawn) else continue)
     if tie.miss(drawn) >= exact { attempts += 1 }
     if attempts > max_attempts { break }
-    solved = solve(drawn, ties, first, linkage: linkage) else continue
+    solved = solve(drawn, ties, first, linkage) else continue
     if solved == shapes or rules.allow(solved) { (held, shapes) = (ties, solved) }
   }
 
