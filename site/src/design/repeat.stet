@@ -1,6 +1,7 @@
 // Repeats a mark round the center of the circle that it's in.
 import math { pi }
-import ../fitting/sets { can_repeat, is_centered }
+import ../fitting/hubs { is_centered }
+import ../fitting/sets { can_repeat }
 import ../geometry/point { Point }
 import ../geometry/shape { Bar, Ring, Shape }
 import ../geometry/track { Extent, Track }

@@ -2,8 +2,8 @@
 import ../fitting/alike { keeps_alike }
 import ../fitting/cause { Load }
 import ../fitting/contacts { contacts }
+import ../fitting/hubs { is_hub_of_set }
 import ../fitting/linkage { Linkage }
-import ../fitting/sets { is_centered }
 import ../fitting/solver { solve }
 import ../fitting/tie { exact }
 import ../geometry/shape { Ring, Shape, least_length }
@@ -68,9 +68,8 @@ fn crowds_petals(design: Design, at: Int, radius: F64) -> Bool {
   :ring(hub) = shapes[at] else panic("only a circle has a width")
   radius > hub.radius and design.sets.any(set => {
     some(:petal(petal)) = set.petals.first().map(first => shapes[first]) else return false
-    rim = set.ring(shapes)
-    springing = petal.from.distance(rim.center)
-    is_centered(shapes[at], rim) and hub.radius < springing < radius + least_length
+    springing = petal.from.distance(set.ring(shapes).center)
+    is_hub_of_set(shapes, at, set) and hub.radius < springing < radius + least_length
   })
 }
 

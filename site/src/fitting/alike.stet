@@ -1,7 +1,7 @@
 // A rule that limits the fitting of a hub that has been given a width: the circles that stood alike
 // round it stay alike, even if they're no set.
 import ../geometry/shape { Shape }
-import ./sets { is_centered }
+import ./hubs { is_hub_of }
 import ./tie { Tie }
 
 pub fn keeps_alike(drawn: [Shape], fitted: [Shape], hub: Int) -> Bool {
@@ -27,10 +27,6 @@ pub fn alike_gaps(wanted: [Tie], shapes: [Shape], hub: Int) -> List<List<Tie>> {
   }
 
   groups
-}
-
-fn is_hub_of(hub: Shape, rim: Shape) -> Bool {
-  rim is :ring(ring) and rim.area() > hub.area() and is_centered(hub, ring)
 }
 
 fn stand_alike(shapes: [Shape], i: Int, j: Int, rim: Int) -> Bool {

@@ -1,11 +1,8 @@
 // A rule that limits all fitting: it never parts two circles that share a center.
 import ../geometry/shape { Shape }
 import ./closeness { are_close }
+import ./hubs { hub_and_rim, share_a_center }
 import ./tie { Tie }
-
-pub fn share_a_center(a: Shape, b: Shape) -> Bool {
-  (a, b) is (:ring(one), :ring(other)) and one.center.distance(other.center) <= 1.0
-}
 
 // Whether the circles that shared a center still do. The marks from `first_new` on were just drawn.
 pub fn keeps_centers(drawn: [Shape], fitted: [Shape], first_new: Int) -> Bool {
@@ -25,7 +22,7 @@ pub fn shared_centers(shapes: [Shape], first_new: Int) -> List<Tie> {
     if i >= first_new and is_close_inside_one(shapes, i) { continue }
     for j in 0..i {
       if not share_a_center(shape, shapes[j]) { continue }
-      (hub, rim) = if shape.area() < shapes[j].area() { (i, j) } else { (j, i) }
+      (hub, rim) = hub_and_rim(shapes, i, j)
       found.push(:centered(hub, rim, shapes[hub].middle() - shapes[rim].middle()))
     }
   }

@@ -1,14 +1,29 @@
-// How sets give way in a fitting. Only a set's first member and its circle are solved for, and the
-// rest follow, so that they all change alike. A circle that has been given a width makes a
-// body with what it carries, and that follows it in the same way.
+// How marks give way in a fitting. Only a few leaders are solved for, and the rest follow them. A
+// set follows its first member and its circle, so that it all changes alike. A body, which is a
+// circle that has been given a width and all that it carries, follows that circle.
 import ../geometry/point { turn_between }
 import ../geometry/shape { Shape }
 import ../geometry/track { Track }
 import ./cause { Cause }
-import ./sets { MarkSet, circles_round, in_step, is_centered, set_with }
+import ./hubs { is_hub_of_set }
+import ./sets { MarkSet, circles_round, in_step, set_with }
 import ./tie { Tie }
 
 pub data Linkage { sets: List<MarkSet>, cause: Cause }
+
+// How a leader may give way.
+pub type Freedom =
+  // As any mark of its kind does.
+  | usual
+  // As usual, but only after all else has.
+  | reluctant
+  // A circle may be shifted, but not resized.
+  | shifts
+  // A bar may move either of its ends, even if it's upright or level.
+  | both_ends
+  // A spoke may move just its inner end.
+  | inner_end
+  | fixed
 
 pub fn Linkage.links(self, mark: Int) -> Bool {
   @is_in_body(mark) or @sets.any(set => set.has(mark))
@@ -30,9 +45,8 @@ pub fn Linkage.worth_solving(self, ties: [Tie], shapes: [Shape]) -> List<Tie> {
   ties.filter(
     tie => not @is_within_body(tie) and not @sets.any(set => {
       both = [tie.marks().0, tie.marks().1]
-      hub = if @is_body_hub_of(set, shapes) { some(@cause.first()) } else { none }
       both.any(at => set.has(at))
-        and both.all(at => set.has(at) or at == set.circle or at == hub)
+        and both.all(at => set.has(at) or at == set.circle or @is_body_at_hub(at, set, shapes))
         and not both.any(at => at == set.members[0] or at == set.petals.first())
     })
   )
@@ -44,50 +58,70 @@ pub fn Linkage.leaders(self, mark: Int) -> List<Int> {
   ([mark] + circles_round(@sets, mark)).map(at => set_with(@sets, at)?.members[0] else at)
 }
 
-// The share of its freedom that each of a leader's measures has, unless it's as for any mark.
-pub fn Linkage.freedoms(self, shapes: [Shape], leader: Int, is_newest: Bool) -> List<F64>? {
-  // A hub that can't be resized would only go off center to touch a few of the marks round it.
-  if @cause is :given_a_width(body)
-      and (leader == body.at or @sets.any(set => set.circle == leader)) {
-    if @sets.any(set => @is_body_hub_of(set, shapes)) { return some([]) }
-    if leader == body.at { return [1.0, 1.0, 0.0] }
+pub fn Linkage.freedom(self, shapes: [Shape], leader: Int, is_newest: Bool) -> Freedom {
+  match @cause {
+    :drawn(_) | :dropped(_) => @freedom_among_sets(shapes, leader, is_newest)
+    :given_a_width(body) => @freedom_for_a_width(shapes, leader, body.at)
+    :copied(set, _) => @freedom_for_copies(shapes, leader, set)
   }
-
-  if @cause is :copied(set, _) and leader != set.members[0] {
-    return if @is_hub(shapes, leader) { [1.0, 1.0, 0.0] } else { [] }
-  }
-
-  // A circle takes its whole set with it, so it's the last to give way.
-  own = set_with(@sets, leader) else {
-    if not is_newest and @sets.any(set => set.circle == leader) { return [0.01, 0.01, 0.01] }
-    return none
-  }
-
-  // Spokes that have petals only go where their circle takes them, but that their inner ends follow
-  // a hub that's given a width.
-  if not own.petals.is_empty() {
-    return if @is_body_hub_of(own, shapes) { [1.0, 1.0] } else { [] }
-  }
-
-  if shapes[leader] is :bar(_) { [1.0, 1.0, 1.0, 1.0] } else { none }
 }
 
-fn Linkage.is_body_hub_of(self, set: MarkSet, shapes: [Shape]) -> Bool {
+fn Linkage.freedom_among_sets(self, shapes: [Shape], leader: Int, is_newest: Bool) -> Freedom {
+  // A rim takes its whole set with it, so it's the last to give way.
+  own = set_with(@sets, leader) else {
+    return if not is_newest and @is_rim(leader) { :reluctant } else { :usual }
+  }
+
+  // Spokes that have petals only go where their rim takes them.
+  if not own.petals.is_empty() { return :fixed }
+  if shapes[leader] is :bar(_) { :both_ends } else { :usual }
+}
+
+fn Linkage.freedom_for_a_width(self, shapes: [Shape], leader: Int, circle: Int) -> Freedom {
+  // A hub that can't be resized would only go off center to touch a few of the marks round it. So
+  // neither it nor any rim moves.
+  if (leader == circle or @is_rim(leader))
+      and @sets.any(set => @is_body_at_hub(circle, set, shapes)) {
+    return :fixed
+  }
+
+  if leader == circle { return :shifts }
+
+  // Spokes follow their hub even if they have petals.
+  if set_with(@sets, leader) is some(own)
+      and not own.petals.is_empty()
+      and @is_body_at_hub(circle, own, shapes) {
+    return :inner_end
+  }
+
+  @freedom_among_sets(shapes, leader, is_newest: false)
+}
+
+// Trying a count leaves no trace on the marks outside the set, but for its hub.
+fn Linkage.freedom_for_copies(self, shapes: [Shape], leader: Int, set: MarkSet) -> Freedom {
+  if leader == set.members[0] { return @freedom_among_sets(shapes, leader, is_newest: true) }
+  if @may_be_centered(shapes, leader) { :shifts } else { :fixed }
+}
+
+fn Linkage.is_rim(self, mark: Int) -> Bool { @sets.any(set => set.circle == mark) }
+
+// Whether a mark is the body's circle, and the hub of a set that it hasn't brought along.
+fn Linkage.is_body_at_hub(self, mark: Int, set: MarkSet, shapes: [Shape]) -> Bool {
   @cause is :given_a_width(body)
+    and mark == body.at
     and not body.marks.has(set.circle)
-    and is_centered(shapes[body.at], set.ring(shapes))
+    and is_hub_of_set(shapes, mark, set)
 }
 
 // Earlier fittings may have left a hub a little off center, where its spokes couldn't all touch it.
-// So it's the one other mark that can shift while a set is fitted alone. One spoke would only pull
+// So it's the one other mark that can shift while copies are fitted. One spoke would only pull
 // it further off.
-pub fn Linkage.is_hub(self, shapes: [Shape], mark: Int) -> Bool {
+pub fn Linkage.may_be_centered(self, shapes: [Shape], mark: Int) -> Bool {
   :copied(set, _) = @cause else return false
   set.members.size > 1
-    and shapes[mark] is :ring(_)
+    and is_hub_of_set(shapes, mark, set)
     and not @links(mark)
     and not circles_round(@sets, set.members[0]).has(mark)
-    and is_centered(shapes[mark], set.ring(shapes))
 }
 
 // All of the marks, once some leaders have been changed from `before`.

@@ -4,7 +4,6 @@ import math { tau }
 import ../geometry/point { Point, turn_between }
 import ../geometry/shape { Ring, Shape }
 import ../geometry/track { Extent }
-import ./tidy { stray }
 import ./tie { exact }
 
 // Marks are named by position, and the members run clockwise. `sketched` is the extent that each
@@ -59,11 +58,6 @@ pub fn in_step(sets: [MarkSet], before: [Shape], take after: List<Shape>) -> Lis
   }
 
   shapes
-}
-
-// Whether a mark is so near to a circle's center that it was meant to be on it.
-pub fn is_centered(shape: Shape, circle: Ring) -> Bool {
-  shape.middle().distance(circle.center) <= min(stray, 0.2 * shape.bounds().longer_side())
 }
 
 pub fn are_regular(sets: [MarkSet], shapes: [Shape]) -> Bool {

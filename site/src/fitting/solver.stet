@@ -1,6 +1,6 @@
 // Moves and resizes marks, as little as it can, until some ties hold. It uses Newton's method.
 import ../geometry/shape { Shape }
-import ./linkage { Linkage }
+import ./linkage { Freedom, Linkage }
 import ./tie { Tie, exact }
 
 const max_rounds = 16
@@ -69,17 +69,23 @@ pub fn solve(
   if has_sets and ties.all(tie => tie.miss(shapes) < exact) { shapes } else { none }
 }
 
-// How freely each of a mark's measures moves. An arch can only rise or sink at its tip, and a whole
-// window not even that. An upright or a level bar can only stretch, and an older petal stays put.
-fn freedoms(shape: Shape, is_newest: Bool) -> List<F64> {
+// How freely each of a mark's measures moves. Those past the end of the list don't move at all.
+fn freedoms(shape: Shape, freedom: Freedom, is_newest: Bool) -> List<F64> {
   free = if is_newest { 1.0 } else { older_freedom }
-  match shape {
-    :arch(arch) => [0.0, 0.0, if arch.has_sill { 0.0 } else { 0.001 }, 0.0, 0.0]
-    :ring(_) => [free, free, free]
-    :bar(bar) if bar.is_upright() => [0.0, free, 0.0, free, 0.0]
-    :bar(bar) if bar.is_level() => [free, 0.0, free, 0.0, 0.0]
-    :bar(bar) => [free, free, free, free, if bar.bow == 0.0 { 0.0 } else { free }]
-    :petal(_) => List.filled(4, if is_newest { free } else { 0.0 })
+  match (freedom, shape) {
+    (:fixed, _) => []
+    (:shifts | :inner_end, _) => [free, free]
+    (:both_ends, _) => [free, free, free, free]
+    (:reluctant, _) => List.filled(3, 0.01 * free)
+
+    // An arch can only rise or sink at its tip, and a whole window not even that. An upright or a
+    // level bar can only stretch, and an older petal stays put.
+    (:usual, :arch(arch)) => [0.0, 0.0, if arch.has_sill { 0.0 } else { 0.001 }]
+    (:usual, :ring(_)) => [free, free, free]
+    (:usual, :bar(bar)) if bar.is_upright() => [0.0, free, 0.0, free]
+    (:usual, :bar(bar)) if bar.is_level() => [free, 0.0, free, 0.0]
+    (:usual, :bar(bar)) => [free, free, free, free, if bar.bow == 0.0 { 0.0 } else { free }]
+    (:usual, :petal(_)) => List.filled(4, if is_newest { free } else { 0.0 })
   }
 }
 
@@ -97,9 +103,8 @@ fn equations_of(
   var trial = shapes.list()
   for mark in Set.of(linkage.leaders(first) + linkage.leaders(second)) {
     is_pinned = pins_rings and mark != newest and shapes[mark] is :ring(_)
-    free = if mark == newest { 1.0 } else { older_freedom }
-    own = linkage.freedoms(shapes, mark, mark == newest)?.map(share => share * free)
-    for measure, usual in own else freedoms(shapes[mark], mark == newest) {
+    own = linkage.freedom(shapes, mark, mark == newest)
+    for measure, usual in freedoms(shapes[mark], own, mark == newest) {
       is_hub_center = measure < 2 and hubs.has(mark)
       if usual == 0.0 or (is_pinned and not is_hub_center) { continue }
       freedom = if is_hub_center { hub_freedom } else { usual }

@@ -4,9 +4,10 @@ import ./cause { Cause, Fit }
 import ./centers { keeps_centers, shared_centers }
 import ./closeness { Apartness, keeps_apart }
 import ./contacts { contacts }
+import ./hubs { is_hub_of_set }
 import ./linkage { Linkage }
 import ./rules { Rules, is_fair_fitting }
-import ./sets { MarkSet, angle_of, are_regular, is_centered }
+import ./sets { MarkSet, angle_of, are_regular }
 import ./settle { max_attempts }
 import ./solver { solve }
 import ./tie { Tie, exact }
@@ -44,7 +45,7 @@ fn with_gaps_closed(set: MarkSet, rules: Rules, linkage: Linkage) -> List<Shape>
   var held = found.filter(tie => {
     (a, b) = tie.marks()
     tie.miss(drawn) < exact
-      and (linkage.is_hub(drawn, a) or linkage.is_hub(drawn, b))
+      and (linkage.may_be_centered(drawn, a) or linkage.may_be_centered(drawn, b))
       and not set.members.any(at => tie.involves(at))
   })
 
@@ -52,7 +53,8 @@ fn with_gaps_closed(set: MarkSet, rules: Rules, linkage: Linkage) -> List<Shape>
   centers = shared_centers(drawn, rules.cause.first_new(drawn.size))
   held.append(
     centers.filter(
-      tie => not linkage.is_hub(drawn, tie.marks().0) or linkage.is_hub(drawn, tie.marks().1)
+      tie => not linkage.may_be_centered(drawn, tie.marks().0)
+        or linkage.may_be_centered(drawn, tie.marks().1)
     )
   )
 
@@ -72,20 +74,20 @@ fn for_every_copy(tie: Tie, found: [Tie], set: MarkSet, shapes: [Shape]) -> List
   if is_within(tie, set) { return [tie] }
 
   // A ring round the same center is there for every copy, even if it's a little off.
-  circle = set.ring(shapes)
   if tie is :tangent(ring, other, side) {
-    if ring == set.members[0] and shapes[other] is :ring(_) and is_centered(shapes[other], circle) {
+    if ring == set.members[0] and is_hub_of_set(shapes, other, set) {
       return set.members.map(at => Tie.tangent(at, other, side))
     }
 
-    if other == set.members[0] and is_centered(shapes[ring], circle) {
+    if other == set.members[0] and is_hub_of_set(shapes, ring, set) {
       return set.members.map(at => Tie.tangent(ring, at, side))
     }
   }
 
+  center = set.ring(shapes).center
   var ties = List<Tie>()
   for place, at in set.members {
-    image = (try tie.place(shapes)).swung(circle.center, angle_of(place, set.members.size))
+    image = (try tie.place(shapes)).swung(center, angle_of(place, set.members.size))
     alike = found.filter(
       other => other.involves(at)
         and not is_within(other, set)
