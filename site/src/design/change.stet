@@ -5,6 +5,7 @@ import ../fitting/centers { keeps_centers }
 import ../fitting/closeness { come_within }
 import ../fitting/rules { Proviso, has_same_levels, is_fair_fitting }
 import ../fitting/sets { MarkSet }
+import ../fitting/sight { retraces }
 import ../geometry/shape { Shape }
 import ./design { Design, Mark }
 
@@ -108,8 +109,21 @@ pub spec fn Change.adds_to(self, before: Design) -> Bool {
 
 // A mark is only off the floor if it already was, as in a design that an earlier version saved.
 pub spec fn Change.keeps_to_floor(self, before: Design) -> Bool {
-  @keeps_ornaments_of(before) and every i, mark in @design.marks {
+  every i, mark in @design.marks {
     mark.shape.is_on_floor() or (i < @kept.size and not before.marks[@kept[i]].shape.is_on_floor())
+  }
+}
+
+// A mark only lies along another if it already did.
+pub spec fn Change.hides_none(self, before: Design) -> Bool {
+  every i, mark in @design.marks {
+    every j, other in @design.marks {
+      i == j
+        or not retraces(mark.shape, other.shape)
+        or (i < @kept.size
+          and j < @kept.size
+          and retraces(before.marks[@kept[i]].shape, before.marks[@kept[j]].shape))
+    }
   }
 }
 

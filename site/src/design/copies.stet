@@ -2,8 +2,8 @@
 import math { pi }
 import ../fitting/cause { Fit }
 import ../fitting/closeness { come_within }
-import ../fitting/hiding { retraces }
 import ../fitting/sets { MarkSet, angle_of, circles_round, copy_of, in_step }
+import ../fitting/sight { hides_no_mark, stays_on_floor }
 import ../geometry/point { Point }
 import ../geometry/shape { Bar, Ring, Shape }
 import ../geometry/track { Extent, Track }
@@ -34,13 +34,6 @@ pub data Plan {
 pub fn set_out(design: Design, plan: Plan) -> Change {
   claim if succeeds { result.design.marks.size <= 60 }
   claim if succeeds and plan.count > 1 { heads_a_set(result.design, result.at, plan.count) }
-  claim if succeeds and design.marks.all(mark => mark.shape.is_on_floor()) {
-    result.design.marks.all(mark => mark.shape.is_on_floor())
-  }
-
-  claim if succeeds and plan.fit != :as_it_is and has_none_hidden(design.shapes()) {
-    has_none_hidden(result.design.shapes())
-  }
 
   // The copies are fitted together, and then nothing is added but petals like the plan's.
   claim if succeeds {
@@ -52,8 +45,8 @@ pub fn set_out(design: Design, plan: Plan) -> Change {
   }
 
   claim if succeeds and plan.petal is none { identical(result, fitted_copies(design, plan)) }
-  claim if succeeds { stays_on_floor(result, design) }
-  claim if succeeds and plan.fit != :as_it_is { hides_none(result, design) }
+  claim if succeeds { result.keeps_to_floor(design) }
+  claim if succeeds and plan.fit != :as_it_is { result.hides_none(design) }
 
   var change = fitted_copies(design, plan)
   if plan.petal is not none
@@ -62,15 +55,12 @@ pub fn set_out(design: Design, plan: Plan) -> Change {
     change = Change.unfitted(arched.on_trial(copy change.design.trial), change.kept, change.at)
   }
 
-  (shapes, before) = (change.design.shapes(), design.shapes())
+  (shapes, before) = (change.design.shapes(), design.shapes_at(change.kept))
   if shapes.size > max_marks { fail Refusal.too_many_copies(shapes.size) }
-  if leaves_the_floor(shapes, before, change.kept) { fail Refusal.off_the_floor }
+  if not stays_on_floor(before, shapes) { fail Refusal.off_the_floor }
 
   // A set that goes back to how it stood hides only what it hid then.
-  if plan.fit != :as_it_is and hides_a_mark(shapes, before, change.kept) {
-    fail Refusal.copy_hidden
-  }
-
+  if plan.fit != :as_it_is and not hides_no_mark(before, shapes) { fail Refusal.copy_hidden }
   change
 }
 
@@ -221,37 +211,6 @@ spec fn is_judged(
   }
 }
 
-// A mark is only off the floor if it already was.
-pub spec fn stays_on_floor(change: Change, before: Design) -> Bool {
-  every i, mark in change.design.marks {
-    mark.shape.is_on_floor()
-      or (i < change.kept.size and not before.marks[change.kept[i]].shape.is_on_floor())
-  }
-}
-
-// A mark only lies along another if it already did.
-pub spec fn hides_none(change: Change, before: Design) -> Bool {
-  has_none_newly_hidden(change.design.shapes(), before.shapes(), change.kept)
-}
-
-spec fn has_none_newly_hidden(shapes: [Shape], before: [Shape], kept: [Int]) -> Bool {
-  every i in 0..shapes.size {
-    every j in 0..shapes.size { not is_newly_hidden(shapes, before, kept, i, j) }
-  }
-}
-
-spec fn is_newly_hidden(shapes: [Shape], before: [Shape], kept: [Int], i: Int, j: Int) -> Bool {
-  i != j
-    and retraces(shapes[i], shapes[j])
-    and not (i < kept.size and j < kept.size and retraces(before[kept[i]], before[kept[j]]))
-}
-
-spec fn has_none_hidden(shapes: [Shape]) -> Bool {
-  every i, shape in shapes {
-    every j, other in shapes { i == j or not retraces(shape, other) }
-  }
-}
-
 // Whether a mark is the first of a set of exactly so many.
 pub spec fn heads_a_set(design: Design, at: Int, count: Int) -> Bool {
   any set in design.sets { set.members.size == count and set.members[0] == at }
@@ -373,40 +332,3 @@ pub fn carrier_of(design: Design, copies: [Int], at: Int) -> Int? {
   outermost = design.marks[circles.last() else at].shape
   copies.first_where(one => design.marks[one].shape.encloses(outermost))
 }
-
-// Whether a mark lies along another that it didn't lie along `before`. `kept` has the position that
-// each of the older ones had then.
-fn hides_a_mark(shapes: [Shape], before: [Shape], kept: [Int]) -> Bool {
-  proved require every was in kept { 0 <= was < before.size }
-
-  claim result or has_none_newly_hidden(shapes, before, kept)
-
-  for i in 0..shapes.size {
-    invariant every done in 0..i {
-      every j in 0..shapes.size { not is_newly_hidden(shapes, before, kept, done, j) }
-    }
-
-    for j in 0..shapes.size {
-      invariant every done in 0..j { not is_newly_hidden(shapes, before, kept, i, done) }
-
-      if i != j and retraces(shapes[i], shapes[j]) and not lay_along(i, j, before, kept) {
-        return true
-      }
-    }
-  }
-
-  false
-}
-
-fn lay_along(at: Int, other: Int, before: [Shape], kept: [Int]) -> Bool {
-  (earlier(at, before, kept), earlier(other, before, kept)) is (some(one), some(under))
-    and retraces(one, under)
-}
-
-fn leaves_the_floor(shapes: [Shape], before: [Shape], kept: [Int]) -> Bool {
-  any i in 0..shapes.size {
-    not shapes[i].is_on_floor() and (earlier(i, before, kept)?.is_on_floor() else true)
-  }
-}
-
-fn earlier(at: Int, before: [Shape], kept: [Int]) -> Shape? { before.get(try kept.get(at)) }

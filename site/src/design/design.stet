@@ -99,6 +99,10 @@ pub fn Design.new() -> Design { Design {} }
 
 pub fn Design.shapes(self) -> List<Shape> { @marks.map(mark => mark.shape) }
 
+pub fn Design.shapes_at(self, positions: [Int]) -> List<Shape> {
+  positions.map(at => @marks[at].shape)
+}
+
 pub fn Design.positions(self) -> List<Int> { List.filled_by(@marks.size, i => i) }
 
 pub fn Design.set_with(self, at: Int) -> MarkSet? { set_with(@sets, at) }

@@ -6,10 +6,7 @@ import ../geometry/shape { Ring, Shape }
 import ../geometry/track { Track }
 import ../lists { is_among }
 import ./change { Change }
-import ./copies {
-  Count, Plan, carrier_of, drops_a_set, fitted_copies, heads_a_set, hides_none, set_out,
-  stays_on_floor,
-}
+import ./copies { Count, Plan, carrier_of, drops_a_set, fitted_copies, heads_a_set, set_out }
 import ./design { Design }
 import ./edits { dragged, is_drop, move_mark, relaid }
 import ./petals { adds_petals }
@@ -47,9 +44,7 @@ pub fn Drag.dropped(self, design: Design) -> Change {
   claim if succeeds and not is_of_a_set { is_drop(result, design, @at, @shapes(design)) }
 
   claim if succeeds and is_of_a_set { keeps_lobes(result, design) }
-  claim if succeeds and is_of_a_set {
-    stays_on_floor(result, design) and hides_none(result, design)
-  }
+  claim if succeeds and is_of_a_set { result.keeps_to_floor(design) and result.hides_none(design) }
 
   claim if succeeds and design.set_with(@at) is some(set) {
     heads_a_set(result.design, result.at, set.members.size)

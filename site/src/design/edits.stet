@@ -3,9 +3,8 @@ import ../fitting/alike { keeps_alike }
 import ../fitting/cause { Cause, Load }
 import ../fitting/closeness { come_within }
 import ../fitting/contacts { axis_of }
-import ../fitting/hiding { hides_no_mark, retraces }
-import ../fitting/rules { stays_on_floor }
 import ../fitting/sets { circles_round }
+import ../fitting/sight { hides_no_mark, lies_along_any, retraces, stays_on_floor }
 import ../geometry/point { Point, xy }
 import ../geometry/shape { Shape, floor_height, floor_width }
 import ./change { Change }
@@ -142,7 +141,7 @@ pub fn put_down(design: Design, cause: Cause, marks: [Mark]) -> Change {
   :dropped(load) | :given_a_width(load) = cause else never
   (at, carried) = (load.at, load.marks)
   (shapes, places) = (design.shapes(), marks.map(mark => mark.shape))
-  if lies_on_one_left(marks, at, carried) { fail Refusal.already_there }
+  if lies_along_any(places[at], places, except: carried) { fail Refusal.already_there }
 
   // An arch that's taken out of its window goes without a sill if that would touch something that
   // it carries, and that it wasn't close to, or would hide a mark.
@@ -154,16 +153,17 @@ pub fn put_down(design: Design, cause: Cause, marks: [Mark]) -> Change {
   // Two marks that are carried keep their gap only to within rounding, so they too could touch.
   dropped = design.redrawn(put, carried: carried) else fail Refusal.would_touch
   var change = Change.fitting(dropped, design.positions(), cause)
+  var fitted = change.design.shapes()
 
-  // Where closing a gap would hide a mark, the gap is left.
-  if not lies_on_one_left(change.design.marks, at, carried)
-      and not hides_no_mark(shapes, change.design.shapes()) {
+  // Tidying may put a line that was only near another right on top of it, and that's refused. But
+  // where closing a gap would hide any other mark, the gap is left.
+  if lies_along_any(fitted[at], fitted, except: carried) { fail Refusal.already_there }
+  if not hides_no_mark(shapes, fitted) {
     change = Change.fitting(dropped, design.positions(), cause, proviso: :nothing_hidden)
-  }
-
-  fitted = change.design.shapes()
-  if lies_on_one_left(change.design.marks, at, carried) or not hides_no_mark(shapes, fitted) {
-    fail Refusal.already_there
+    fitted = change.design.shapes()
+    if lies_along_any(fitted[at], fitted, except: carried) or not hides_no_mark(shapes, fitted) {
+      fail Refusal.already_there
+    }
   }
 
   if not stays_on_floor(shapes, fitted) { fail Refusal.off_the_floor }
@@ -174,17 +174,6 @@ pub fn put_down(design: Design, cause: Cause, marks: [Mark]) -> Change {
   prove starts_as_shown(change, at, places)
   prove judges_what_is_carried(change, design, carried_with(design, at))
   change
-}
-
-// This is asked again after the fitting, since tidying may put a line that was only near another
-// right on top of it.
-fn lies_on_one_left(marks: [Mark], at: Int, carried: [Int]) -> Bool {
-  claim result
-    or every i, mark in marks { carried.has(i) or not retraces(marks[at].shape, mark.shape) }
-
-  any i in 0..marks.size {
-    not carried.has(i) and retraces(marks[at].shape, marks[i].shape)
-  }
 }
 
 // Adds a copy of a mark, with its lobes, on the other side of its window.

@@ -67,14 +67,6 @@ pub fn Layout.shapes(self) -> List<Shape> {
 
 pub fn Layout.kept(self) -> List<Int> { @older.map(old_one => old_one.was) }
 
-// Whether each mark has some of its line on the floor, unless it was saved without any.
-pub fn Layout.is_on_floor(self) -> Bool {
-  @new.all(mark => mark.shape.is_on_floor())
-    and @older.all(
-      old_one => not old_one.mark.shape.has_left_floor(@design.marks[old_one.was].shape)
-    )
-}
-
 pub fn Layout.add(edit self, mark: Mark) {
   claim identical(@design, old @design) and identical(@drawn, old @drawn + [mark])
   claim @older.size <= old @older.size and @replaced == old @replaced

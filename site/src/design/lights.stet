@@ -1,6 +1,6 @@
 // Puts pointed heads over the lights of a window, which are the spaces between its uprights.
-import ../fitting/hiding { retraces }
 import ../fitting/rules { has_same_levels }
+import ../fitting/sight { retraces }
 import ../fitting/tidy { stray, uprights }
 import ../geometry/point { xy }
 import ../geometry/shape { Arch, Bar, Shape, equilateral_rise, least_span }

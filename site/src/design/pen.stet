@@ -1,7 +1,7 @@
 // What a stroke of the pen does to a design.
 import ../fitting/closeness { reach }
-import ../fitting/hiding { retraces }
 import ../fitting/rules { Proviso, has_same_levels }
+import ../fitting/sight { lies_along_any, retraces, stays_on_floor }
 import ../geometry/point { Point, xy }
 import ../sketch/fit { fit_shape, fit_straight }
 import ../sketch/joining { follows, is_mostly_drawn }
@@ -143,20 +143,21 @@ pub fn add_marks(
       any given in marks { identical(drawn, given) }
     }
 
-    if layout.shapes().any(other => retraces(mark.shape, other)) { continue }
+    if lies_along_any(mark.shape, layout.shapes()) { continue }
     layout.add(mark)
     if layout.older.size + layout.new.size > max_marks { fail Refusal.too_many_marks }
   }
 
   if layout.new.is_empty() { fail Refusal.already_there }
-  if not layout.is_on_floor() { fail Refusal.off_the_floor }
+  kept = layout.kept()
+  if not stays_on_floor(design.shapes_at(kept), layout.shapes()) { fail Refusal.off_the_floor }
   first = layout.older.size
-  change = Change.fitting(layout.judged(), layout.kept(), :drawn(first), proviso: proviso)
+  change = Change.fitting(layout.judged(), kept, :drawn(first), proviso: proviso)
 
   // Tidying may put a line that was only near another right on top of it.
   shapes = change.design.shapes()
   for at in first..shapes.size {
-    if shapes[..at].any(other => retraces(shapes[at], other)) {
+    if lies_along_any(shapes[at], shapes[..at]) {
       var rest = copy layout.drawn
       _ = rest.remove(at - first)
       return add_marks(design, rest, replaced: replaced, proviso: proviso)

@@ -1,8 +1,8 @@
 // Puts a petal in each gap between the spokes of a rose.
 import math { pi }
 import ../fitting/closeness { come_within }
-import ../fitting/hiding { retraces }
 import ../fitting/sets { MarkSet, angle_of, copy_of }
+import ../fitting/sight { lies_along_any, retraces }
 import ../fitting/tie { exact }
 import ../geometry/outline { Outline }
 import ../geometry/point { Point }
@@ -116,7 +116,11 @@ pub fn with_petals(design: Design, set: MarkSet, model: Mark? = none) -> Design?
     })
   }
 
-  if (set.members + arched.petals).any(at => lies_along_another(marks, at)) { return none }
+  laid = marks.map(mark => mark.shape)
+  if (set.members + arched.petals).any(at => lies_along_any(laid[at], laid, except: [at])) {
+    return none
+  }
+
   sets = design.sets.map(other => if other == set { copy arched } else { other })
   design.set_out(marks, sets, List.filled(marks.size, 0))
 }
@@ -126,16 +130,6 @@ proof fn spokes_are_bars(design: Design, set: MarkSet) {
     design.marks.get(set.members.first() else -1)?.shape is some(:bar(_))
 
   claim every at in set.members { design.marks[at].shape is :bar(_) }
-}
-
-fn lies_along_another(marks: [Mark], at: Int) -> Bool {
-  require 0 <= at < marks.size
-
-  claim result or every i, mark in marks { i == at or not retraces(marks[at].shape, mark.shape) }
-
-  any other in 0..marks.size {
-    other != at and retraces(marks[at].shape, marks[other].shape)
-  }
 }
 
 // The ornament of another petal, with its sketch laid over this one.

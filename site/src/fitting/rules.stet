@@ -6,9 +6,9 @@ import ./centers { keeps_centers }
 import ./closeness { Apartness, come_within, is_allowed, keeps_apart }
 import ./contacts { contacts }
 import ./crossing { adds_no_crossing, are_pushed_through, cross_no_further, have_hopped }
-import ./hiding { hides_no_mark }
 import ./linkage { Linkage }
 import ./sets { MarkSet, are_regular }
+import ./sight { hides_no_mark, stays_on_floor }
 import ./solver { solve }
 import ./tie { Tie }
 
@@ -45,14 +45,6 @@ pub fn has_same_levels(drawn: [Shape], fitted: [Shape]) -> Bool {
   every i in 0..drawn.size {
     fitted[i].springing()?.bits() == drawn[i].springing()?.bits()
   }
-}
-
-pub fn stays_on_floor(before: [Shape], after: [Shape]) -> Bool {
-  claim if result {
-    every i in 0..after.size { not after[i].has_left_floor(before[i]) }
-  }
-
-  every i in 0..after.size { not after[i].has_left_floor(before[i]) }
 }
 
 pub fn Rules.allow(self, shapes: [Shape]) -> Bool {
