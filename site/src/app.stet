@@ -21,7 +21,7 @@ import ./ui/studio
 claim never uses Design.redrawn except [add_marks, put_down, add_heads]
 claim never uses Design.fitted except [add_marks, put_down]
 claim never uses put_down except [move_mark, give_width]
-claim never uses Design.set_out except [set_out, with_petals]
+claim never uses Design.rearranged except [Design.redrawn, set_out, with_petals]
 claim never uses Design.fitted_together except [set_out]
 
 // A drag or a press only reaches those by the function whose claims cover all that it does.

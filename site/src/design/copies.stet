@@ -1,8 +1,7 @@
 // Sets out the copies of a mark, when it's repeated or when its set is dropped.
 import math { pi }
 import ../fitting/cause { Fit }
-import ../fitting/closeness { come_within }
-import ../fitting/sets { MarkSet, angle_of, circles_round, copy_of, in_step }
+import ../fitting/sets { MarkSet, angle_of, copy_of, in_step }
 import ../fitting/sight { hides_no_mark, stays_on_floor }
 import ../geometry/point { Point }
 import ../geometry/shape { Bar, Ring, Shape }
@@ -10,6 +9,7 @@ import ../geometry/track { Extent, Track }
 import ../lists { is_among }
 import ./change { Change }
 import ./design { Design, Mark, SoundShape, Trial, max_marks }
+import ./judging { are_all_judged, are_judged_in_place, judged_when_renumbered, parties_of }
 import ./petals { adds_petals, with_petals }
 import ./refusal { Refusal }
 
@@ -115,27 +115,10 @@ proof fn sets_outlast_petals(design: Design, kept: [Int]) {
   claim every set in design.sets { kept.has(set.circle) and set.members.all(at => kept.has(at)) }
 }
 
-proof fn judged_when_renumbered(change: Change, drawn: Design, before: Design, copies: [Int]) {
-  require drawn.marks.size == before.marks.size, change.design.marks.size == change.kept.size
-  require every i, was in change.kept {
-    0 <= was < drawn.marks.size
-      and identical(change.as_drawn[i], drawn.marks[was].shape)
-      and every j in 0..i {
-        change.kept[j] < was
-          and change.design.were_apart(i, j) == drawn.were_apart(was, change.kept[j])
-      }
-  }
-
-  require are_judged_in_place(drawn, before, copies)
-
-  claim are_all_judged(change, before, copies)
-}
-
 // A mark's set and its petals, or just that mark.
 fn old_marks_of(design: Design, at: Int) -> List<Int> {
   require 0 <= at < design.marks.size
 
-  claim every was in result { was >= 0 }
   claim every was in design.fellows(at) { result.has(was) }
   claim if design.set_with(at) is some(set) and set.members.has(at) {
     every i: Int { result.has(i) == set.has(i) }
@@ -168,49 +151,6 @@ pub spec fn drops_a_set(change: Change, before: Design, plan: Plan) -> Bool {
     }
 }
 
-spec fn are_all_judged(change: Change, before: Design, copies: [Int]) -> Bool {
-  every i, was in change.kept {
-    every j in 0..i {
-      one = Dropped { was, shape: change.as_drawn[i] }
-      other = Dropped { was: change.kept[j], shape: change.as_drawn[j] }
-      is_judged(change.design.were_apart(i, j), one, other, before, copies)
-    }
-  }
-}
-
-// The same, while the old petals are still among the marks.
-spec fn are_judged_in_place(drawn: Design, before: Design, copies: [Int]) -> Bool {
-  every i, mark in drawn.marks {
-    every j in 0..i {
-      (one, other) =
-        (Dropped { was: i, shape: mark.shape }, Dropped { was: j, shape: drawn.marks[j].shape })
-      is_judged(drawn.were_apart(i, j), one, other, before, copies)
-    }
-  }
-}
-
-// A mark by its position in the design, and its shape as it was dropped.
-spec data Dropped { was: Int, shape: Shape }
-
-// Each of the `copies` is judged afresh against every mark, and so is whatever has gone along with
-// one against whatever hasn't. Two that have both stayed keep their record.
-spec fn is_judged(
-  are_apart: Bool,
-  one: Dropped,
-  other: Dropped,
-  before: Design,
-  copies: [Int],
-) -> Bool {
-  one_stays = one.shape == before.marks[one.was].shape
-  other_stays = other.shape == before.marks[other.was].shape
-  is_afresh = are_apart == not come_within(32.0, one.shape, other.shape)
-  if copies.has(one.was) or copies.has(other.was) or one_stays != other_stays {
-    is_afresh
-  } else {
-    are_apart == before.were_apart(one.was, other.was) or (is_afresh and not one_stays)
-  }
-}
-
 // Whether a mark is the first of a set of exactly so many.
 pub spec fn heads_a_set(design: Design, at: Int, count: Int) -> Bool {
   any set in design.sets { set.members.size == count and set.members[0] == at }
@@ -219,7 +159,6 @@ pub spec fn heads_a_set(design: Design, at: Int, count: Int) -> Bool {
 // The design with the copies as well as the `old_marks`, and the set that they make. A mark whose
 // direction is still wanted becomes the copy there, so it keeps its chalk and its number.
 fn with_copies(design: Design, plan: Plan, old_marks: [Int]) -> (Design, MarkSet) {
-  proved require every was in old_marks { was >= 0 }
   proved require every was in design.fellows(plan.at) { old_marks.has(was) }
 
   claim if succeeds {
@@ -273,7 +212,7 @@ fn with_copies(design: Design, plan: Plan, old_marks: [Int]) -> (Design, MarkSet
 
   parties = parties_of(design, marks, set.members, old_marks)
   sets = if count > 1 { others + [set] } else { others }
-  (design.set_out(marks, sets, parties) else fail Refusal.would_touch, set)
+  (design.rearranged(marks, sets, parties) else fail Refusal.would_touch, set)
 }
 
 spec fn has_only_sets_shifted(marks: [Mark], dropped: [Mark], design: Design) -> Bool {
@@ -281,26 +220,6 @@ spec fn has_only_sets_shifted(marks: [Mark], dropped: [Mark], design: Design) ->
     identical(marks[i].ornament, mark.ornament)
       and (design.is_in_set(i) or identical(marks[i].shape, mark.shape))
   }
-}
-
-// Each copy counts as drawn now. What has gone along with one is judged afresh against the rest.
-fn parties_of(design: Design, marks: [Mark], members: [Int], old_marks: [Int]) -> List<Int> {
-  proved require every at in old_marks { at >= 0 }
-
-  claim result.size == marks.size
-  claim every i, party in result {
-    if members.has(i) or old_marks.has(i) {
-      party == i
-    } else {
-      party < 0 and (party == -1) == (marks[i].shape == design.marks[i].shape)
-    }
-  }
-
-  List.filled_by(marks.size, i => {
-    if members.has(i) or old_marks.has(i) { return i }
-    if marks[i].shape == design.marks[i].shape { return -1 }
-    -2 - (carrier_of(design, old_marks, i) else panic("it moved by itself"))
-  })
 }
 
 // The first of so many copies. Rings that would overlap are made to just touch, and reach as far.
@@ -321,14 +240,4 @@ fn as_if_drawn(shape: Shape) -> Shape {
       :bar(Bar { from: bar.to, to: bar.from })
     else => shape
   }
-}
-
-// Which of some copies another mark goes along with.
-pub fn carrier_of(design: Design, copies: [Int], at: Int) -> Int? {
-  claim if result is some(carrier) { copies.has(carrier) }
-
-  circles = circles_round(design.sets, at)
-  if circles.first_where(circle => copies.has(circle)) is some(circle) { return circle }
-  outermost = design.marks[circles.last() else at].shape
-  copies.first_where(one => design.marks[one].shape.encloses(outermost))
 }

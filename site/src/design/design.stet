@@ -153,85 +153,37 @@ pub proof fn apart_marks_never_touch(design: Design, later: Int, earlier: Int) {
   claim not come_within(13.0, design.marks[later].shape, design.marks[earlier].shape)
 }
 
-// The design with its marks as they've just been drawn, dropped or cut, before any fitting. New
-// marks come last, and are judged as they stand. So are the `carried` marks, against those that
-// were left behind. It's none if that would bring together two others that were apart, or break up
-// a set.
-pub fn Design.redrawn(self, take marks: List<Mark>, carried: [Int] = []) -> Design? {
-  claim never panics
+// What an edit has done with a mark. Two marks of one party keep their record, and two of different
+// parties are judged afresh.
+pub type Party =
+  | stayed
+  // It's the mark that was dropped, or was carried by that.
+  | carried
+  // It's one of a set's copies or old petals, at this position, and so a party by itself.
+  | alone(at: Int)
+  // It's in the copy or the petal at this position, and went along with that.
+  | inside(at: Int)
 
-  // Adding marks and taking away sills is never refused.
-  claim if marks.size >= @marks.size and every i, mark in @marks { marks[i].is_still(mark) } {
-    result is not none
-  }
-
-  claim if result is some(next) {
-    identical(next.marks, marks) and identical(next.sets, @sets) and every i in 0..marks.size {
-      every j in 0..i {
-        if i >= @marks.size or carried.has(i) != carried.has(j) {
-          next.were_apart(i, j) == not come_within(32.0, marks[i].shape, marks[j].shape)
-        } else {
-          next.were_apart(i, j) == @were_apart(i, j)
-        }
-      }
-    }
-  }
-
-  (before, after) = (@shapes(), marks.map(mark => mark.shape))
-  apart = for_each_pair(marks.size, (i, j) => {
-    is_afresh = i >= before.size or carried.has(i) != carried.has(j)
-    if is_afresh { not are_close(after[i], after[j]) } else { were_apart(@apart, before, i, j) }
-  })
-
-  prove every i in 0..min(before.size, after.size) {
-    every j in 0..i {
-      apart[i][j] == false
-        or carried.has(i) != carried.has(j)
-        or not come_within(13.0, before[i], before[j])
-    }
-  }
-
-  proof no_nearer_without_sills(before, after)
-  prove if marks.size >= @marks.size and every i, mark in @marks { marks[i].is_still(mark) } {
-    are_whole(@sets, marks)
-  } by {
-    whole_without_sills(self, marks)
-  }
-
-  if not (keeps_apart(apart, after) and are_whole(@sets, marks)) { return none }
-  Design { marks, apart, sets: @sets, trial: none }
-}
-
-// No arch is in a set, so adding marks and taking away sills leaves the sets whole.
-proof fn whole_without_sills(design: Design, marks: [Mark]) {
-  require marks.size >= design.marks.size, every i, mark in design.marks { marks[i].is_still(mark) }
-
-  claim are_whole(design.sets, marks)
-
-  prove every set in design.sets { set.is_regular(marks.map(mark => mark.shape)) } by {
-    regular_without_sills(set, design.shapes(), marks.map(mark => mark.shape))
-  }
-}
-
-// The design with some copies just set out, before any fitting. Each mark has a `party`, and is
-// judged afresh against those of other parties. It's none if that would bring together two of one
-// party that were apart, or if a set isn't whole.
-pub fn Design.set_out(
+// The design with other marks and sets, before any fitting. New marks come last, and are judged as
+// they stand. It's none if that would bring together two of one party that were apart, or if a set
+// isn't whole.
+pub fn Design.rearranged(
   self,
   take marks: List<Mark>,
   take sets: List<MarkSet>,
-  parties: [Int],
+  parties: [Party],
 ) -> Design? {
-  require parties.size == marks.size
+  proved require parties.size == marks.size
+
+  claim never panics
+
+  // Adding marks and taking away sills is never refused.
+  claim if identical(sets, @sets) and @is_start_of(marks) { result is not none }
 
   claim if result is some(next) {
     identical(next.marks, marks) and identical(next.sets, sets) and every i in 0..marks.size {
       every j in 0..i {
-        if i >= @marks.size or parties[i] != parties[j] {
-          next.were_apart(i, j) == not come_within(32.0, marks[i].shape, marks[j].shape)
-        } else {
-          next.were_apart(i, j) == @were_apart(i, j)
-        }
+        next.records(i, j, self, is_afresh: parties[i] != parties[j])
       }
     }
   }
@@ -242,10 +194,60 @@ pub fn Design.set_out(
     if is_afresh { not are_close(after[i], after[j]) } else { were_apart(@apart, before, i, j) }
   })
 
-  if keeps_apart(apart, after) and are_whole(sets, marks) {
-    Design { marks, apart, sets }
+  prove every i in 0..min(before.size, after.size) {
+    every j in 0..i {
+      apart[i][j] == false
+        or parties[i] != parties[j]
+        or not come_within(13.0, before[i], before[j])
+    }
+  }
+
+  proof no_nearer_without_sills(before, after)
+  prove if @is_start_of(marks) { are_whole(@sets, marks) } by { whole_without_sills(self, marks) }
+
+  if not (keeps_apart(apart, after) and are_whole(sets, marks)) { return none }
+  Design { marks, apart, sets }
+}
+
+// The same for an edit that leaves the sets as they are, and has just drawn, dropped or cut marks.
+pub fn Design.redrawn(self, take marks: List<Mark>, carried: [Int] = []) -> Design? {
+  claim never panics
+  claim if @is_start_of(marks) { result is not none }
+  claim if result is some(next) {
+    identical(next.marks, marks) and identical(next.sets, @sets) and every i in 0..marks.size {
+      every j in 0..i {
+        next.records(i, j, self, is_afresh: carried.has(i) != carried.has(j))
+      }
+    }
+  }
+
+  parties = List.filled_by(marks.size, i => if carried.has(i) { Party.carried } else { :stayed })
+  @rearranged(marks, @sets, parties)
+}
+
+// Whether two marks are on record as they stand, if they're judged afresh or the later is new, and
+// otherwise as they were `before`.
+spec fn Design.records(self, later: Int, earlier: Int, before: Design, is_afresh: Bool) -> Bool {
+  if is_afresh or later >= before.marks.size {
+    @were_apart(later, earlier) == not come_within(32.0, @marks[later].shape, @marks[earlier].shape)
   } else {
-    none
+    @were_apart(later, earlier) == before.were_apart(later, earlier)
+  }
+}
+
+// Whether some marks begin with its own, as they are but for any sills that they've lost.
+spec fn Design.is_start_of(self, marks: [Mark]) -> Bool {
+  marks.size >= @marks.size and every i, mark in @marks { marks[i].is_still(mark) }
+}
+
+// No arch is in a set, so adding marks and taking away sills leaves the sets whole.
+proof fn whole_without_sills(design: Design, marks: [Mark]) {
+  require design.is_start_of(marks)
+
+  claim are_whole(design.sets, marks)
+
+  prove every set in design.sets { set.is_regular(marks.map(mark => mark.shape)) } by {
+    regular_without_sills(set, design.shapes(), marks.map(mark => mark.shape))
   }
 }
 

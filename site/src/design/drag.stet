@@ -6,9 +6,10 @@ import ../geometry/shape { Ring, Shape }
 import ../geometry/track { Track }
 import ../lists { is_among }
 import ./change { Change }
-import ./copies { Count, Plan, carrier_of, drops_a_set, fitted_copies, heads_a_set, set_out }
+import ./copies { Count, Plan, drops_a_set, fitted_copies, heads_a_set, set_out }
 import ./design { Design }
 import ./edits { dragged, is_drop, move_mark, relaid }
+import ./judging { carrier_of }
 import ./petals { adds_petals }
 import ./refusal { Refusal }
 import ./repeat { aimed, model_petal, uncut }

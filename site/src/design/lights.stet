@@ -79,8 +79,12 @@ pub fn add_heads(design: Design) -> Change {
   // Only rounding could bring a shorter upright nearer to a mark, and then nothing is cut.
   ready = design.redrawn(marks) else design
 
-  // No cut takes an upright off the floor. Saying so here keeps the proof quick.
-  prove every i, mark in design.marks { not ready.marks[i].shape.has_left_floor(mark.shape) }
+  // Only uprights are cut, and none is taken off the floor. Saying so here keeps the proof quick.
+  prove every i, mark in design.marks {
+    shape = ready.marks[i].shape
+    (identical(shape, mark.shape) or is_cut_from(shape, mark.shape))
+      and not shape.has_left_floor(mark.shape)
+  }
 
   // Each head is tidied by itself, and may find a level that the rest of its row can't follow.
   change = add_marks(ready, heads)

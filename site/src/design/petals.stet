@@ -8,7 +8,7 @@ import ../geometry/outline { Outline }
 import ../geometry/point { Point }
 import ../geometry/shape { Bar, Petal, Ring, Shape }
 import ../geometry/track { Extent, Track }
-import ./design { Design, Mark, SoundShape }
+import ./design { Design, Mark, Party, SoundShape }
 import ./ornament { Ornament }
 
 // The README's rules for adding any number of petals, each with so many lobes. They aren't fitted.
@@ -122,7 +122,7 @@ pub fn with_petals(design: Design, set: MarkSet, model: Mark? = none) -> Design?
   }
 
   sets = design.sets.map(other => if other == set { copy arched } else { other })
-  design.set_out(marks, sets, List.filled(marks.size, 0))
+  design.rearranged(marks, sets, List.filled(marks.size, Party.stayed))
 }
 
 proof fn spokes_are_bars(design: Design, set: MarkSet) {
