@@ -16,6 +16,7 @@ import ./ui/earlier_windows { EarlierWindows }
 import ./ui/floor
 import ./ui/pattern_book { PatternBook }
 import ./ui/studio
+import ./ui/width_box
 
 // No handler puts down or shifts a mark but through these, which claim to keep the rules.
 claim never uses Design.redrawn except [add_marks, put_down, add_heads]
@@ -55,7 +56,7 @@ fn run(shortcut: Shortcut) {
 
 // Once a width has been entered, Ctrl+Z in its box is for the design, and not for the typing.
 fn press_key(event: KeyEvent) {
-  is_for_design = (event.ctrl or event.meta) and studio.typed_width is none
+  is_for_design = (event.ctrl or event.meta) and not width_box.is_typing
   key = KeyEvent { ..event, in_text_field: event.in_text_field and not is_for_design }
   if @listener.press(key, commands) is some(shortcut) { run(shortcut) }
 }

@@ -3,6 +3,7 @@ import icons { Icon }
 import ./archive
 import ./floor { Floor }
 import ./inspector { Inspector }
+import ./note
 import ./studio
 
 pub view Bench() {
@@ -27,7 +28,9 @@ pub view Bench() {
       </p>
     }
     <Inspector/>
-    <p id="note" class="note" class.refused={studio.has_refused} role="status">{studio.note}</p>
+    <p id="note" class="note" class.refused={note.is_refusal} role="status">
+      {note.said else studio.hint}
+    </p>
   </section>
 }
 

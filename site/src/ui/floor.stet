@@ -6,6 +6,7 @@ import ../sketch/stroke
 import ./playback
 import ./studio
 import ./tracing { Guide, Plaster, Tracing }
+import ./width_box
 
 pub type Tool = draw | move
 
@@ -43,7 +44,7 @@ fn press(event: PointerEvent) {
   if event.button != 0 or (@gesture is some(held) and held.pointer != event.id) { return }
 
   // A finger doesn't take the focus from the Width box until it has lifted, if it does then.
-  studio.leave_width()
+  width_box.leave()
   playback.stop()
   @gesture = Gesture { pointer: event.id, tool: @tool, points: [place_of(event)] }
 }

@@ -6,6 +6,7 @@ import ../design/ornament { Ornament }
 import ../design/words
 import ../geometry/foil { max_lobes }
 import ./studio
+import ./width_box { WidthBox }
 
 pub view Inspector() {
   <div class="inspector">
@@ -28,7 +29,7 @@ pub view Inspector() {
 view Controls(mark: Mark) {
   if mark.shape is not :bar(_) { <Lobes ornament={mark.ornament}/> }
   if studio.chosen_count is some(count) { <Repeat count={count}/> }
-  if studio.chosen_width is some(width) { <Width width={width}/> }
+  if studio.chosen_width is some(width) { <WidthBox width={width}/> }
   <button
     class="ghost icon end"
     aria-label="Mirror"
@@ -57,27 +58,6 @@ view Repeat(count: Int) {
     >
       for choice in 1..=max_count { <option value="{choice}">"{choice}"</option> }
     </select>
-  </label>
-}
-
-// On a short screen, the note may be out of sight below the box.
-fn enter_width() {
-  studio.enter_width()
-  if studio.has_refused { Window.scroll_into_view("note") }
-}
-
-view Width(width: Int) {
-  <label class="width" data-tip="How far across it is, in centimeters">
-    "Width"
-    <input
-      inputmode="numeric"
-      enterkeyhint="done"
-      autocomplete="off"
-      value={studio.typed_width else "{width}"}
-      on.input={studio.type_width(value)}
-      on.keydown.enter={enter_width()}
-      on.blur={studio.leave_width()}
-    />
   </label>
 }
 

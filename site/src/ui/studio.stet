@@ -16,7 +16,9 @@ import ../design/words
 import ../geometry/foil { LobeCount }
 import ../geometry/point { Point }
 import ./archive
+import ./note
 import ./playback
+import ./width_box
 
 const first_hint = "Draw a tall pointed arch to begin. Rough is fine."
 const later_hint = "The red chalk is the sketch. Draw on it, or press New window to start your own."
@@ -55,19 +57,8 @@ pub live chosen_width = if @chosen is some(at) and @chosen_mark is not none {
   none
 }
 
-// What has been typed in the Width box, until it's entered.
-pub var typed_width: Text? = none
-
-// What the mason last said, and whether it was a refusal.
-var said: Text? = none
-pub var has_refused = false
-
-// Why a width was refused a moment ago, as its box was left.
-var held_excuse: Text? = none
-
-pub live note = @said else @hint
-
-live hint = if @saved.is_unreadable and @saved.found is none {
+// What the note shows while the mason has nothing to say.
+pub live hint = if @saved.is_unreadable and @saved.found is none {
   unreadable_hint
 } else if @design.marks.is_empty() {
   first_hint
@@ -86,7 +77,7 @@ pub fn choose(at: Int?) {
   position = at else return
   if not (0 <= position < @design.marks.size) { return }
   @chosen = at
-  say(words.summary(@design, position))
+  note.say(words.summary(@design, position))
 }
 
 pub fn add_lobes(count: Int) {
@@ -112,29 +103,13 @@ pub fn repeat_chosen(count: Count) {
   playback.show_fitting(change)
 }
 
-pub fn type_width(typed: Str) { @typed_width = typed }
+pub fn resize_chosen(typed: Str) {
+  change = give_width(@design, @chosen else return, read_width(typed)) catch refusal {
+    return note.refuse(words.width_excuse(refusal))
+  }
 
-pub fn enter_width() {
-  (some(typed), some(at), some(_)) = (@typed_width.take(), @chosen, @chosen_width) else return
-  @held_excuse = none
-  change = give_width(@design, at, read_width(typed)) catch refusal { return refuse_width(refusal) }
   accept(change)
   playback.show_fitting(change)
-}
-
-// The press that leaves the box may do something else too, whose note mustn't hide a refusal.
-pub fn leave_width() {
-  if @typed_width is none { return }
-  enter_width()
-  if @has_refused { hold_excuse() }
-}
-
-action hold_excuse() {
-  restart if running
-
-  @held_excuse = @said
-  await sleep(2s)
-  @held_excuse = none
 }
 
 pub fn mirror() {
@@ -156,13 +131,13 @@ pub fn remove() {
   next.remove(at)
   keep(next)
   forget()
-  say(news)
+  note.say(news)
 }
 
 pub fn sketch_pattern(pattern: Pattern) {
   steps = pattern.steps()
   replace_with(steps.last()?.change.design else Design())
-  say("{pattern.title}, from {steps.size} rough strokes. Draw on it, or undo to go back.")
+  note.say("{pattern.title}, from {steps.size} rough strokes. Draw on it, or undo to go back.")
   playback.show_sketching(steps)
 }
 
@@ -170,7 +145,7 @@ pub fn clear() { replace_with(Design()) }
 
 pub fn bring_back(window: Design) {
   replace_with(window)
-  say("An earlier window is back on the floor. Draw on it, or undo to go back.")
+  note.say("An earlier window is back on the floor. Draw on it, or undo to go back.")
 }
 
 pub fn undo() {
@@ -188,7 +163,7 @@ pub fn redo() {
 }
 
 fn accept(change: Change) {
-  say(words.news_since(@design, change))
+  note.say(words.news_since(@design, change))
   keep(change.design)
   @chosen = change.at
 }
@@ -225,27 +200,14 @@ task save_when_archived {
   if @waiting is some(next) { save(next) }
 }
 
-fn say(text: Text?) {
-  @said = if @held_excuse is some(excuse) { "{excuse} {text else ""}".trim() } else { text }
-  @has_refused = @held_excuse is not none
-}
+fn refuse(refusal: Refusal) { note.refuse(words.excuse(refusal)) }
 
-fn refuse(refusal: Refusal) {
-  say(words.excuse(refusal))
-  @has_refused = true
-}
-
-fn refuse_width(refusal: Refusal) {
-  say(words.width_excuse(refusal))
-  @has_refused = true
-}
-
-// The choice, the note and the playback were about a design that has gone.
+// The choice, the typing, the note and the playback were about a design that has gone.
 fn forget() {
   playback.stop()
   @chosen = none
-  @typed_width = none
-  say(none)
+  width_box.discard()
+  note.say(none)
 }
 
 // Another tab has changed the design, and undoing a step from here would erase its work.
