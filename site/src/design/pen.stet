@@ -157,6 +157,12 @@ pub fn add_marks(
   // Tidying may put a line that was only near another right on top of it.
   shapes = change.design.shapes()
   for at in first..shapes.size {
+    invariant every i in first..at {
+      every j in 0..i {
+        not retraces(change.design.marks[i].shape, change.design.marks[j].shape)
+      }
+    }
+
     if lies_along_any(shapes[at], shapes[..at]) {
       var rest = copy layout.drawn
       _ = rest.remove(at - first)

@@ -121,6 +121,10 @@ pub fn with_petals(design: Design, set: MarkSet, model: Mark? = none) -> Design?
     return none
   }
 
+  prove every at in design.marks.size..marks.size {
+    every j in 0..at { not retraces(marks[at].shape, marks[j].shape) }
+  }
+
   sets = design.sets.map(other => if other == set { copy arched } else { other })
   design.rearranged(marks, sets, List.filled(marks.size, Party.stayed))
 }
